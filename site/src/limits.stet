@@ -1,0 +1,52 @@
+// The sizes that a depot works to. A value of these types always makes sense as a whole.
+import json { Json }
+import ./wheels { Length, Tie }
+
+// How far apart two diameters may be. Wheels that are more closely tied never get more room.
+pub data Tolerances { axle: Length, bogie: Length, car: Length } where axle <= bogie <= car
+
+pub fn Tolerances.of_tie(self, tie: Tie) -> Length {
+  match tie {
+    :axle => @axle
+    :bogie => @bogie
+    :car => @car
+  }
+}
+
+pub fn Tolerances.is_within(self, other: Tolerances) -> Bool {
+  @axle <= other.axle and @bogie <= other.bogie and @car <= other.car
+}
+
+// The millimeters of diameter that the lathe takes off to win back one of flange.
+pub type CutRatio = Decimal(1) where 0.1 <= it <= 20
+
+pub data Limits {
+  new_diameter: Length,
+  scrap_diameter: Length,
+  full_flange: Length,
+  thinnest_flange: Length,
+  cut_ratio: CutRatio,
+  // Reshaping a wheel takes at least this much, however good its flange is.
+  lightest_cut: Length,
+  // A car is due at the lathe when it reaches one of these.
+  in_service: Tolerances,
+  // It leaves the lathe within these, so that it has room to wear before it's due again.
+  off_lathe: Tolerances,
+}
+  where scrap_diameter < new_diameter
+    and thinnest_flange < full_flange
+    and off_lathe.is_within(in_service)
+
+pub Limits is Json
+
+// Plausible for a passenger car, and there to be replaced by the depot's own.
+pub const example_limits = Limits {
+  new_diameter: 920,
+  scrap_diameter: 840,
+  full_flange: 32,
+  thinnest_flange: 26,
+  cut_ratio: 2.5,
+  lightest_cut: 2,
+  in_service: Tolerances { axle: 2, bogie: 8, car: 16 },
+  off_lathe: Tolerances { axle: 0.5, bogie: 4, car: 10 },
+}
