@@ -1,0 +1,78 @@
+// Splits a car's record into runs, which are the stretches between its lathe visits. Wear is only
+// ever measured inside a run, so metal that the lathe took off is never mistaken for it.
+import ./cars { Car, Entry }
+import ./wheels { Mm, Reading }
+
+// Wheels don't grow, so a gain of this much is more than a gauge's error.
+const flange_gain_of_a_cut: Mm = 1.5
+const diameter_gain_of_a_new_wheel: Mm = 3
+
+// The positions of a run's first and last entries in its car's record.
+pub data Run { first: Size, last: Size } where first <= last
+
+pub fn runs_of(car: Car) -> List<Run> {
+  // The runs follow one another, and leave no entry out.
+  claim result.is_empty() == car.entries.is_empty()
+  claim every i, run in result {
+    run.first == if i == 0 { 0 } else { result[i - 1].last + 1 }
+      and run.last < car.entries.size
+      and (i < result.size - 1 or run.last == car.entries.size - 1)
+  }
+
+  // A run ends just where it has to.
+  claim every run in result {
+    not is_joined(car.entries, run.first)
+      and every at in run.first + 1..=run.last { is_joined(car.entries, at) }
+  }
+
+  var runs = List<Run>()
+  for at in 0..car.entries.size {
+    if is_joined(car.entries, at) {
+      runs[runs.size - 1].last = at
+    } else {
+      runs.push(Run { first: at, last: at })
+    }
+  }
+
+  runs
+}
+
+// Going by dates alone, no lathe visit falls between two entries of one run or on either's day,
+// unless it's the visit that the run starts from.
+pub proof fn never_crosses_a_visit(car: Car) {
+  claim every run in runs_of(car) {
+    every at, visit in car.entries {
+      visit.kind != :lathe
+        or at == run.first
+        or run.first == run.last
+        or visit.day() < car.entries[run.first].day()
+        or visit.day() > car.entries[run.last].day()
+    }
+  }
+
+  car.is_in_order(car.entries.size)
+}
+
+// Whether wear may be measured from the entry before this one.
+fn is_joined(entries: [Entry], at: Size) -> Bool {
+  if at == 0 or entries[at].kind == :lathe { return false }
+
+  // Nothing says whether an inspection on the day of a lathe visit came before the cut or after it.
+  shares_a_day = at + 1 < entries.size and entries[at + 1].day() == entries[at].day()
+  not shares_a_day and not looks_reshaped(entries[at - 1], entries[at])
+}
+
+// Whether a car seems to have been to the lathe between two entries, which matters if nobody
+// wrote the visit down.
+pub fn looks_reshaped(before: Entry, after: Entry) -> Bool {
+  for wheel in 0..min(before.readings.size, after.readings.size) {
+    if has_grown(before.readings[wheel], after.readings[wheel]) { return true }
+  }
+
+  false
+}
+
+pub fn has_grown(before: Reading, after: Reading) -> Bool {
+  after.flange - before.flange >= flange_gain_of_a_cut
+    or after.diameter - before.diameter >= diameter_gain_of_a_new_wheel
+}
