@@ -10,6 +10,8 @@ const diameter_gain_of_a_new_wheel: Mm = 3
 // The positions of a run's first and last entries in its car's record.
 pub data Run { first: Size, last: Size } where first <= last
 
+pub fn Run.entry_count(self) -> Int { @last - @first + 1 }
+
 pub fn runs_of(car: Car) -> List<Run> {
   // The runs follow one another, and leave no entry out.
   claim result.is_empty() == car.entries.is_empty()
