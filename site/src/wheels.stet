@@ -21,6 +21,8 @@ pub type Wheel = Int where 0 <= it < 12
 pub fn Layout.axle_count(self) -> Int { 2 * @axles_per_bogie }
 pub fn Layout.wheel_count(self) -> Int { 2 * @axle_count() }
 
+pub fn Layout.wheels(self) -> List<Wheel> { List.filled_by(@wheel_count(), wheel => Wheel(wheel)) }
+
 pub fn axle_of(wheel: Wheel) -> Int { wheel / 2 }
 
 // The wheel at the other end of the same axle.
