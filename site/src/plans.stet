@@ -1,0 +1,158 @@
+// A plan for one lathe visit: what's done to each wheel, why, and how much of its life that costs.
+import ./forecast { Condition, WheelState }
+import ./lathe { Outcome, Request }
+import ./limits { Limits }
+import ./wear { Wear }
+import ./wheels { Length, Mm, Reading, Wheel }
+
+// What's wanted for one wheel. `damage` is the diameter that has to go to remove a flat or a crack.
+pub data Job { reshape: Bool = false, replace: Bool = false, damage: Length = 0 }
+
+// `flange` is the thickness that reshaped wheels are brought back to.
+pub data Order { day: Int, flange: Length, jobs: List<Job> }
+
+pub type Months = Decimal(1)
+
+pub data Step {
+  wheel: Wheel,
+  before: Reading,
+  after: Reading,
+  is_replaced: Bool,
+  // The diameter that's taken off for the wheel's own sake, and then to match the wheel it follows.
+  own_cut: Mm,
+  forced_cut: Mm,
+  follows: Wheel?,
+}
+
+pub fn Step.cut(self) -> Mm { @own_cut + @forced_cut }
+
+pub fn steps_for(limits: Limits, condition: Condition, order: Order) -> List<Step> {
+  require order.jobs.size == condition.wheels.size
+  claim result.size == condition.wheels.size
+
+  // The depot's rules are said again here, of the very figures that the page shows. No cut leaves a
+  // wheel larger than it was measured, or than it's expected to be on the day, or below scrap.
+  claim every i, step in result {
+    step.wheel == i
+      and step.after.diameter >= limits.scrap_diameter
+      and (step.is_replaced
+        or step.after.diameter <= step.before.diameter <= condition.wheels[i].size.diameter)
+  }
+
+  claim every a in result {
+    every b in result {
+      a.after.diameter - b.after.diameter
+          <= limits.off_lathe.of_tie(condition.layout.tie(a.wheel, b.wheel))
+        and a.after.diameter - b.after.diameter
+          <= limits.in_service.of_tie(condition.layout.tie(a.wheel, b.wheel))
+    }
+  }
+
+  // The cuts that are shown account for all of the metal that goes.
+  claim every step in result {
+    step.own_cut >= 0
+      and step.forced_cut >= 0
+      and (step.is_replaced or step.before.diameter - step.cut() == step.after.diameter)
+  }
+
+  sizes = condition.sizes_on(order.day)
+  requests =
+    List.filled_by(sizes.size, i => request_for(limits, sizes[i], order.jobs[i], order.flange))
+  outcomes = lathe.propose(limits, condition.layout, requests)
+  List.filled_by(sizes.size, i => step_for(limits, i, sizes[i], requests[i].cut, outcomes[i]))
+}
+
+fn request_for(limits: Limits, size: Reading, job: Job, flange: Length) -> Request {
+  for_shape = if job.reshape { reshaping_cut(limits, size, flange) } else { 0 }
+  Request { diameter: size.diameter, cut: max(for_shape, job.damage), wants_replacing: job.replace }
+}
+
+// This is rounded up, so that the flange does come back to `flange`.
+fn reshaping_cut(limits: Limits, size: Reading, flange: Length) -> Length {
+  needed = Mm.units(((flange - size.flange).units * limits.cut_ratio.units).ceil_div(10))
+  max(min(needed, size.diameter), limits.lightest_cut)
+}
+
+fn step_for(
+  limits: Limits,
+  wheel: Wheel,
+  before: Reading,
+  own_cut: Length,
+  outcome: Outcome,
+) -> Step {
+  cut: Mm = if outcome.is_replaced { 0 } else { before.diameter - outcome.diameter }
+  flange = if outcome.is_replaced {
+    limits.full_flange
+  } else {
+    flange_after(limits, before.flange, cut)
+  }
+
+  Step {
+    wheel,
+    before,
+    after: Reading { diameter: outcome.diameter, flange },
+    is_replaced: outcome.is_replaced,
+    own_cut: if outcome.is_replaced { 0 } else { own_cut },
+    forced_cut: if outcome.is_replaced { 0 } else { cut - own_cut },
+    follows: outcome.follows,
+  }
+}
+
+// Any cut wins back some flange, even one that was only made to match a partner.
+fn flange_after(limits: Limits, flange: Length, cut: Mm) -> Length {
+  regained = Mm.units(cut.units * 10 / limits.cut_ratio.units)
+  max(flange, min(flange + regained, limits.full_flange))
+}
+
+// The months of running that a step costs a wheel. `discarded` is what a replaced one had left.
+pub data Cost { own: Months, forced: Months, discarded: Months }
+
+pub fn Cost.total(self) -> Months { @own + @forced + @discarded }
+
+// This is none if metal goes from a wheel that has no wear rate to turn it into time.
+pub fn Step.cost(self, limits: Limits, wear: Wear) -> Cost? {
+  left: Mm = if @is_replaced { max(@before.diameter - limits.scrap_diameter, 0) } else { 0 }
+  Cost {
+    own: try months_in(@own_cut, limits, wear),
+    forced: try months_in(@forced_cut, limits, wear),
+    discarded: try months_in(left, limits, wear),
+  }
+}
+
+// A wheel loses diameter in two ways: its tread wears, and the lathe makes good its flange.
+fn months_in(metal: Mm, limits: Limits, wear: Wear) -> Months? {
+  if metal == 0 { return 0 }
+  thousandths_a_year = wear.diameter.units * 10 + wear.flange.units * limits.cut_ratio.units
+  if thousandths_a_year == 0 { return none }
+  Months.from_ratio(metal.units * 100 * 12, thousandths_a_year, :half_up)
+}
+
+// The car as it would leave the lathe, with each position wearing as it did before.
+pub fn condition_after(before: Condition, day: Int, steps: [Step]) -> Condition {
+  wheels = steps.map(step => WheelState { size: step.after, wear: before.wheels[step.wheel].wear })
+  Condition { ..before, day, wheels }
+}
+
+// Deals with each wheel that would otherwise bring the car back soon after `day`.
+pub fn suggested_jobs(limits: Limits, condition: Condition, day: Int) -> List<Job> {
+  pressing = condition.dues(limits).filter(due => due.day <= day + forecast.soon_days)
+  condition.layout.wheels().map(wheel => Job {
+    reshape: pressing.any(due => due.cause == :thin_flange(wheel)),
+    replace: pressing.any(due => due.cause == :scrap_size(wheel)),
+  })
+}
+
+// The day that a car is due, unless that has passed or there isn't one.
+pub fn suggested_day(limits: Limits, condition: Condition, today: Int) -> Int {
+  earliest = max(today, condition.day)
+  max(condition.next_due(limits)?.day else earliest, earliest)
+}
+
+pub fn suggested_steps(limits: Limits, condition: Condition, today: Int) -> List<Step> {
+  day = suggested_day(limits, condition, today)
+  steps_for(limits, condition, Order {
+    day,
+    flange: limits.full_flange,
+    jobs: suggested_jobs(limits, condition, day),
+  })
+}

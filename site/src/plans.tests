@@ -1,0 +1,67 @@
+import ./limits { example_limits }
+
+// Each wheel uses 5 mm of diameter a year on its tread, and 2.5 × 2 mm for its flange.
+const steady = Wear { flange: 2, diameter: 5 }
+
+fn car_of(diameter: Length, flanges: [Length]) -> Condition {
+  wheels = flanges.map(flange => WheelState { size: Reading { diameter, flange }, wear: steady })
+  Condition { day: 0, layout: :two_axles, wheels, has_rates: true }
+}
+
+fn with_first(condition: Condition, job: Job, flange: Length = 32) -> List<Step> {
+  steps_for(example_limits, condition, Order {
+    day: 0,
+    flange,
+    jobs: [job, Job {}, Job {}, Job {}],
+  })
+}
+
+test "a suggested visit reshapes the wheel that's due, at the sizes expected that day" {
+  // The first flange has half a year left, in which each wheel loses 2.5 mm across.
+  steps = suggested_steps(example_limits, car_of(900, [27, 30, 30, 30]), 0)
+  expect steps[0].before == Reading { diameter: 897.5, flange: 26 }
+  expect steps.map(step => step.own_cut) == [15, 0, 0, 0]
+  expect steps.map(step => step.forced_cut) == [0, 14.5, 5, 5]
+  expect steps.map(step => step.after.flange) == [32, 32, 31, 31]
+  expect steps.map(step => step.cost(example_limits, steady)?.total()) == [18, 17.4, 6, 6]
+}
+
+test "a wheel that's due within 90 days of the visit is reshaped with it" {
+  jobs = suggested_jobs(example_limits, car_of(900, [26, 26.4, 26.5, 30]), 0)
+  expect jobs.map(job => job.reshape) == [true, true, false, false]
+}
+
+test "a reshaping takes the lightest cut or the damage, if either is deeper" {
+  car = car_of(900, [31.9, 32, 32, 32])
+  expect with_first(car, Job { reshape: true })[0].own_cut == 2
+  expect with_first(car, Job { reshape: true, damage: 7 })[0].own_cut == 7
+  expect with_first(car, Job { damage: 0.5 }).map(step => step.cut()) == [0.5, 0, 0, 0]
+}
+
+test "a thinner flange can save a wheelset" {
+  car = car_of(850, [26, 30, 30, 30])
+  full = with_first(car, Job { reshape: true })
+  expect full.map(step => step.is_replaced) == [true, true, false, false]
+  expect full[0].after == Reading { diameter: 860, flange: 32 }
+  expect full[0].cost(example_limits, steady) == Cost { own: 0, forced: 0, discarded: 12 }
+
+  thinner = with_first(car, Job { reshape: true }, flange: 30)
+  expect thinner[0].after == Reading { diameter: 840, flange: 30 }
+}
+
+test "a cut has no cost in months without a wear rate" {
+  steps = with_first(car_of(900, [30, 30, 30, 30]), Job { damage: 1 })
+  expect steps.map(step => step.cost(example_limits, Wear {})?.total()) == [none, none, 0, 0]
+}
+
+type Thickness = Length where 20 <= it <= 32
+
+test "a reshaped flange is as thick as was asked" (
+  worn: Thickness,
+  wanted: Thickness,
+  ratio: limits.CutRatio,
+) {
+  depot = Limits { ..example_limits, cut_ratio: ratio }
+  cut = reshaping_cut(depot, Reading { diameter: 900, flange: worn }, wanted)
+  expect flange_after(depot, worn, cut) >= wanted
+}
