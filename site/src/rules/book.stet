@@ -1,0 +1,66 @@
+// Everything that a depot has entered. This is the value that's saved.
+import json { Json }
+import unicode
+import ./cars { Car }
+import ./limits { Limits, example_limits }
+import ./wheels { Layout }
+
+pub data Book {
+  limits: Limits = example_limits,
+  cars: List<Car> = [],
+  // The page says so for as long as the cars are made up.
+  is_example: Bool = false,
+} where Set.of(cars.map(car => car.id)).size == cars.size, "two cars have the same id"
+
+pub Book is Json
+
+pub type NameRefusal = blank | taken
+
+pub fn Book.car(self, id: Int) -> read Car? { @cars.first_where(car => car.id == id) }
+
+pub fn Book.car_named(self, name: Str) -> read Car? {
+  key = unicode.name_key(unicode.trim(name))
+  @cars.first_where(car => unicode.name_key(car.name) == key)
+}
+
+// Returns the new car's id.
+pub fn Book.add_car(edit self, name: Str, layout: Layout) -> Int {
+  id = (@cars.map(car => car.id).max() else 0) + 1
+  @cars.push(Car(id, @checked_name(name, id), layout))
+  id
+}
+
+pub fn Book.rename_car(edit self, id: Int, name: Str) {
+  checked = @checked_name(name, id)
+  @change_car(id, car => car.name = copy checked)
+}
+
+pub fn Book.remove_car(edit self, id: Int) { @cars.retain(car => car.id != id) }
+
+pub data NoSuchCar {}
+
+// Leaves the book as it was if the change fails partway.
+pub fn Book.change_car<E>(edit self, id: Int, change: fn(edit Car) fails E) fails E | NoSuchCar {
+  position = @cars.find_where(car => car.id == id) else fail NoSuchCar {}
+  var car = copy @cars[position]
+  change(edit car)
+  @cars[position] = car
+}
+
+fn Book.checked_name(self, name: Str, id: Int) -> Text {
+  trimmed = unicode.trim(name)
+  if trimmed.is_empty() { fail NameRefusal.blank }
+  if @car_named(trimmed) is some(other) and other.id != id { fail NameRefusal.taken }
+  trimmed
+}
+
+test "each car needs a name of its own" {
+  var book = Book {}
+  first = book.add_car(" Coach 1 ", :four_axles)
+  second = book.add_car("Coach 2", :two_axles)
+  expect book.add_car("coach 1", :four_axles) fails NameRefusal.taken
+  expect book.add_car("  ", :four_axles) fails NameRefusal.blank
+  expect book.rename_car(second, "COACH 1") fails NameRefusal.taken
+  book.rename_car(first, "COACH 1")
+  expect book.cars.map(car => car.name) == ["COACH 1", "Coach 2"]
+}
