@@ -26,6 +26,17 @@ pub data Step {
 
 pub fn Step.cut(self) -> Mm { @own_cut + @forced_cut }
 
+// `forced` counts the wheels that would have been left alone but for their partners.
+pub data Tally { reshaped: Int, forced: Int, wheelsets: Int }
+
+pub fn tally(steps: [Step]) -> Tally {
+  Tally {
+    reshaped: steps.count(step => step.own_cut > 0),
+    forced: steps.count(step => step.own_cut == 0 and step.forced_cut > 0),
+    wheelsets: steps.count(step => step.is_replaced) / 2,
+  }
+}
+
 pub fn steps_for(limits: Limits, condition: Condition, order: Order) -> List<Step> {
   require order.jobs.size == condition.wheels.size
   claim result.size == condition.wheels.size
@@ -117,6 +128,18 @@ pub fn Step.cost(self, limits: Limits, wear: Wear) -> Cost? {
     forced: try months_in(@forced_cut, limits, wear),
     discarded: try months_in(left, limits, wear),
   }
+}
+
+pub fn total_cost(limits: Limits, condition: Condition, steps: [Step]) -> Cost? {
+  var total = Cost { own: 0, forced: 0, discarded: 0 }
+  for step in steps {
+    cost = try step.cost(limits, condition.wheels[step.wheel].wear)
+    total.own += cost.own
+    total.forced += cost.forced
+    total.discarded += cost.discarded
+  }
+
+  total
 }
 
 // A wheel loses diameter in two ways: its tread wears, and the lathe makes good its flange.

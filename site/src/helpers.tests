@@ -1,0 +1,58 @@
+// A small depot for the page tests, whose figures can be worked out by hand. A test's clock starts
+// on 1 March 2027, and the limits are the example ones.
+import json
+import test_tabs { BrowserTab, css, open_tab }
+import time { Date }
+import ./rules/book { Book }
+import ./rules/cars { Entry, Kind }
+import ./rules/wheels { Length, Reading }
+
+fn entry(day: Str, kind: Kind, diameters: [Length; 4], flanges: [Length; 4]) -> Entry {
+  Entry {
+    date: Date.parse(day) else panic("{day} isn't a date"),
+    kind,
+    readings: List.filled_by(4, i => Reading { diameter: diameters[i], flange: flanges[i] }),
+  }
+}
+
+fn Book.add_wagon(edit self, name: Str, entries: [Entry]) {
+  id = @add_car(name, :two_axles)
+  for each in entries { @change_car(id, car => car.add(each)) }
+}
+
+pub fn small_book() -> Book {
+  var book = Book {}
+
+  // Every tread loses 5 mm a year. The flange of 1R loses 5 mm a year and the others 2, so on
+  // 1 March it has 1 mm left, which is 73 days.
+  book.add_wagon("Alder", [
+    entry("2025-03-01", :inspection, [920; 4], [30; 4]),
+    entry("2026-02-28", :inspection, [916; 4], [29, 26, 29, 29]),
+    entry("2026-03-01", :lathe, [901, 901, 905, 905], [32; 4]),
+    entry("2026-10-06", :inspection, [898, 898, 902, 902], [30.8, 29, 30.8, 30.8]),
+    entry("2027-03-01", :inspection, [896, 896, 900, 900], [30, 27, 30, 30]),
+  ])
+
+  // The flange of 2L reached its limit ten days ago, with too little diameter left to restore it.
+  book.add_wagon("Birch", [
+    entry("2026-02-19", :inspection, [855; 4], [32, 32, 30, 32]),
+    entry("2027-02-19", :inspection, [852; 4], [31, 31, 26, 31]),
+  ])
+
+  book.add_wagon("Cedar", [entry("2027-02-01", :inspection, [920; 4], [32; 4])])
+  book.add_wagon("Damson", [])
+  book
+}
+
+pub fn open_depot(address: Str) -> BrowserTab {
+  tab = open_tab("/")
+  book = small_book() catch _ { panic("the small book breaks a rule") }
+  tab.store(:local, "wheel-book", json.encode(book))
+  tab.visit(address)
+  tab
+}
+
+// The text of each row in the table that has this label.
+pub fn rows(tab: BrowserTab, label: Str) -> List<Text> {
+  tab.texts(css("table[aria-label=\"{label}\"] tbody tr"))
+}

@@ -1,0 +1,94 @@
+// The first screen, which says which cars need the lathe next.
+import fields
+import time { Date }
+import extra/data_table { DataTable, column }
+import ../depot
+import ../rules/fleet { Summary }
+import ../rules/forecast
+import ../rules/plans { Months }
+import ../words
+import ./diary { Diary }
+import ./frame { Frame }
+
+pub view Fleet() at "/" in Frame {
+  live cars = fleet.summaries(depot.book, depot.today)
+
+  <title>"Wheel Wear Book"</title>
+  <header>
+    <hgroup>
+      <h1>"Fleet"</h1>
+      <p>
+        "When each car next needs the wheel lathe, and what one worn wheel will cost its partners."
+      </p>
+    </hgroup>
+  </header>
+  <Totals totals={fleet.totals(@cars, depot.today)} car_count={@cars.size}/>
+  <Diary slots={fleet.diary(@cars, depot.date)}/>
+  <CarTable cars={@cars}/>
+}
+
+view Totals(totals: fleet.Totals, car_count: Int) {
+  <dl class="stats">
+    <div><dt>"Cars"</dt><dd>"{car_count}"</dd></div>
+    <div><dt>"Due now"</dt><dd class.danger={totals.overdue > 0}>"{totals.overdue}"</dd></div>
+    <div><dt>"Due in the next {forecast.soon_days} days"</dt><dd>"{totals.soon}"</dd></div>
+    <div><dt>"Wheelsets to replace within a year"</dt><dd>"{totals.wheelsets}"</dd></div>
+  </dl>
+}
+
+data Row {
+  id: Int,
+  name: Text,
+  urgency: forecast.Urgency,
+  due: Date?,
+  cause: Text,
+  work: Text,
+  life_lost: Months?,
+  measured_on: Date?,
+}
+
+pub Row is fields.Fields
+
+fn row_of(car: Summary) -> Row {
+  Row {
+    id: car.id,
+    name: car.name,
+    urgency: car.urgency,
+    due: car.due.map(due => Date.from_day_number(due.day)),
+    cause: car.due.map(due => words.cause(due.cause, car.layout)) else "",
+    work: if car.due is none { "" } else { words.work(car.steps) },
+    life_lost: car.life_lost,
+    measured_on: car.measured_on,
+  }
+}
+
+view CarTable(cars: List<Summary>) {
+  live columns = [
+    column("name", "Car"),
+    column("urgency", "State", cell_class: "card-top"),
+    column("due", "Lathe due"),
+    column("cause", "Why, and the work", sortable: false, cell_class: "wrap", also_shows: ["work"]),
+    column("life_lost", "Life it costs"),
+    column("measured_on", "Last measured"),
+  ]
+  live table = data_table.table(cars.map(row_of), row => "{row.id}", @columns)
+
+  <DataTable table={@table} label="Cars">
+    view cell(row, field) {
+      match field {
+        "name" => <a class="row-link" href="/cars/{row.id}">{row.name}</a>
+        "urgency" => <span class="status {words.tone(row.urgency)}">{row.urgency.label}</span>
+        "due" => if row.due is some(due) {
+          <span class="two-lines">
+            "{words.day(due.day_number())} "
+            <small>{words.from_today(due.day_number(), depot.today)}</small>
+          </span>
+        }
+        "cause" => <span class="two-lines">"{row.cause} " <small>{row.work}</small></span>
+        "life_lost" => if row.life_lost is some(months) { "{months} wheel-months" }
+        "measured_on" => if row.measured_on is some(day) { {words.day(day.day_number())} }
+        else => "{@table.cell_text(row, field)}"
+      }
+    }
+  </DataTable>
+}

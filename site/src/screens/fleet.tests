@@ -1,0 +1,35 @@
+import test_tabs { css, open_tab, wait }
+import ../helpers { open_depot, rows }
+
+with test_tabs
+
+test "the fleet is listed by when each car is due, with the work and its cost" {
+  tab = open_depot("/")
+  expect tab.texts(css(".stats dd")) == ["4", "1", "1", "1"]
+
+  // Alder's 1R loses 15 mm at 17.5 mm a year, which is 10.3 months. The others use 10 mm a year,
+  // and lose 14.5, 9 and 9 mm, which is 39 months. Birch discards 12 mm each at 13 and 5.5 mm a
+  // year.
+  expect rows(tab, "Cars") == [
+    "Birch Due now Feb 19, 2027 10 days ago Thin flange on 2L Replace 1 wheelset 37.3 wheel-months Feb 19, 2027",
+    "Alder Due soon May 13, 2027 in 73 days Thin flange on 1R Reshape 1 wheel, cut 3 to match 49.3 wheel-months Mar 1, 2027",
+    "Cedar No forecast yet Feb 1, 2027",
+    "Damson No forecast yet",
+  ]
+}
+
+test "the diary has each car in the month that it's due" {
+  tab = open_depot("/")
+  expect tab.texts(css(".diary li")) == [
+    "Now Birch Feb 19", "Mar 2027", "Apr", "May Alder May 13", "Jun", "Jul", "Aug", "Sep", "Oct",
+    "Nov", "Dec", "Jan 2028", "Feb",
+  ]
+}
+
+test "a page that's left on overnight moves to the new day" {
+  tab = open_depot("/")
+  wait(24h)
+  expect tab.is_visible("in 72 days")
+}
+
+test "a first visit shows the example fleet" { expect rows(open_tab("/"), "Cars").size == 8 }
