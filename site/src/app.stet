@@ -1,5 +1,6 @@
 // A depot's record of wheel wear. The rules are in rules/, the state is in depot.stet, and each
 // screen is in screens/.
+import ./screens/car
 import ./screens/fleet
 import ./screens/frame { Frame }
 

@@ -71,6 +71,13 @@ pub type Cause = thin_flange(Wheel) | scrap_size(Wheel) | mismatch(larger: Wheel
 
 pub data Due { day: Int, cause: Cause }
 
+// Of two wheels that have drifted apart, this is the one that has worn smaller.
+pub fn Cause.main_wheel(self) -> Wheel {
+  match self {
+    :thin_flange(wheel) | :scrap_size(wheel) | :mismatch(_, wheel) => wheel
+  }
+}
+
 pub fn Cause.involves(self, wheel: Wheel) -> Bool {
   match self {
     :thin_flange(other) | :scrap_size(other) => other == wheel

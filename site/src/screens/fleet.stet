@@ -7,7 +7,7 @@ import ../rules/fleet { Summary }
 import ../rules/forecast
 import ../rules/plans { Months }
 import ../words
-import ./diary { Diary }
+import ../drawings/diary { Diary }
 import ./frame { Frame }
 
 pub view Fleet() at "/" in Frame {

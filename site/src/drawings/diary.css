@@ -53,8 +53,8 @@ h2 {
   transition: translate 0.2s;
 }
 
-.carriage[data-urgency="soon"] { --paint: #ffc857 }
-.carriage[data-urgency="overdue"] { --paint: #ff8a7a }
+.carriage[data-urgency="soon"] { --paint: var(--soon) }
+.carriage[data-urgency="overdue"] { --paint: var(--overdue) }
 .carriage:hover { translate: 2px 0 }
 .carriage b { overflow: hidden; text-overflow: ellipsis; white-space: nowrap }
 .carriage small { color: inherit; font-size: inherit }

@@ -1,0 +1,118 @@
+// A car's wheels as they were last measured, and how each is wearing.
+import fields
+import time { Date }
+import extra/data_table { column }
+import ../depot
+import ../drawings/profile { Profile }
+import ../drawings/undercarriage { Disc, Undercarriage }
+import ../rules/cars { Car }
+import ../rules/forecast { Condition, Due }
+import ../rules/wear { Rate }
+import ../rules/wheels { Length, Wheel, wheel_name }
+import ../words
+
+pub view WearTab(car: Car, condition: Condition) {
+  var picked: Wheel? = none
+  live dues = condition.dues(depot.limits)
+  live chosen: Wheel = @picked else (@dues.first()?.cause.main_wheel() else 0)
+
+  <div class="panel">
+    <Undercarriage layout={car.layout}>
+      view wheel(wheel) {
+        size = condition.wheels[wheel].size
+        <button
+          class="wheel"
+          aria-label="Wheel {wheel_name(wheel)}"
+          aria-pressed={wheel == @chosen}
+          data-urgency={
+            forecast.urgency_of(first_due(@dues, wheel), condition.has_rates, depot.today).name
+          }
+          on.click={@picked = wheel}
+        >
+          <Disc wheel={wheel} limits={depot.limits} diameter={size.diameter}/>
+          <span><b>"⌀ {size.diameter} "</b><small>"flange {size.flange}"</small></span>
+        </button>
+      }
+      view axle(left) {
+        difference = condition.wheels[left].size.diameter - condition.wheels[left + 1].size.diameter
+        <span class="axle-tag">"Δ {difference.abs()}"</span>
+      }
+    </Undercarriage>
+    <CloseUp wheel={@chosen} flange={condition.wheels[@chosen].size.flange}/>
+    <ul class="legend">
+      <li data-key="steel">"Metal left above scrap size"</li>
+      <li data-key="soon">"Due soon"</li>
+      <li data-key="overdue">"Due now"</li>
+      <li class="muted">
+        "In mm, as measured on {words.day(condition.day)}. Δ is the difference on an axle."
+      </li>
+    </ul>
+  </div>
+  <WheelTable condition={condition} dues={@dues}/>
+}
+
+fn first_due(dues: [Due], wheel: Wheel) -> Due? {
+  dues.first_where(due => due.cause.involves(wheel))
+}
+
+view CloseUp(wheel: Wheel, flange: Length) {
+  <figure class="close-up">
+    <Profile flange={flange} limits={depot.limits}/>
+    <figcaption>
+      <b>"The flange of {wheel_name(wheel)} "</b>
+      <small>
+        "This rim guides the wheel along the rail. The dotted line is its full shape. Pick any wheel to see its wear."
+      </small>
+    </figcaption>
+  </figure>
+}
+
+data Row {
+  wheel: Text,
+  diameter: Length,
+  diameter_rate: Rate?,
+  flange: Length,
+  flange_rate: Rate?,
+  due: Date?,
+  cause: Text,
+}
+
+pub Row is fields.Fields
+
+fn row_of(condition: Condition, wheel: Wheel, due: Due?) -> Row {
+  state = condition.wheels[wheel]
+  Row {
+    wheel: wheel_name(wheel),
+    diameter: state.size.diameter,
+    diameter_rate: if condition.has_rates { state.wear.diameter } else { none },
+    flange: state.size.flange,
+    flange_rate: if condition.has_rates { state.wear.flange } else { none },
+    due: due.map(it => Date.from_day_number(it.day)),
+    cause: due.map(it => words.cause(it.cause, condition.layout)) else "",
+  }
+}
+
+view WheelTable(condition: Condition, dues: List<Due>) {
+  live rows =
+    condition.layout.wheels().map(wheel => row_of(condition, wheel, first_due(dues, wheel)))
+  live columns = [
+    column("wheel", "Wheel"),
+    column("diameter", "Diameter, mm"),
+    column("diameter_rate", "Loses a year"),
+    column("flange", "Flange, mm"),
+    column("flange_rate", "Thins a year"),
+    column("due", "Reaches a limit"),
+    column("cause", "Which limit", sortable: false),
+  ]
+  live table = data_table.table(@rows, row => row.wheel, @columns)
+
+  <data_table.Table table={@table} label="Wheels">
+    view cell(row, field) {
+      if field == "due" and row.due is some(due) {
+        {words.day(due.day_number())}
+      } else {
+        "{@table.cell_text(row, field)}"
+      }
+    }
+  </data_table.Table>
+}

@@ -1,0 +1,42 @@
+import test_tabs { css }
+import ../helpers { open_depot, rows }
+
+with test_tabs
+
+test "a car says when it's due, and lists each wheel's sizes, rates and limit" {
+  tab = open_depot("/")
+  tab.click(css("table a", text: "Alder"))
+  expect tab.texts(css(".verdict"))
+    == ["Due at the lathe on May 13, 2027, in 73 days. Thin flange on 1R."]
+
+  // The other flanges have two years left, which take in a leap day.
+  expect rows(tab, "Wheels") == [
+    "1L 896.0 5.00 30.0 2.00 Feb 28, 2029 Thin flange on 1L",
+    "1R 896.0 5.00 27.0 5.00 May 13, 2027 Thin flange on 1R",
+    "2L 900.0 5.00 30.0 2.00 Feb 28, 2029 Thin flange on 2L",
+    "2R 900.0 5.00 30.0 2.00 Feb 28, 2029 Thin flange on 2R",
+  ]
+}
+
+test "the drawing marks the wheel that's due, and shows its flange until another is picked" {
+  tab = open_depot("/cars/1")
+  expect tab.texts(css(".wheel[data-urgency=soon] span")) == ["⌀ 896.0 flange 27.0"]
+  expect tab.attribute(css(".profile"), "aria-label") == "The flange is 27.0 mm thick"
+
+  tab.click("Wheel 2L")
+  expect tab.is_visible("The flange of 2L")
+  expect tab.attribute(css(".profile"), "aria-label") == "The flange is 30.0 mm thick"
+
+  // 900 mm is three quarters of the way from scrap to new, which are drawn at 21 and 46.
+  expect tab.attribute(css(".wheel[aria-pressed=true] .tire"), "r") == "39.75"
+}
+
+test "a car with one inspection has sizes, and no rates or forecast" {
+  tab = open_depot("/cars/3")
+  expect tab.has_text(css(".verdict"), "No forecast yet.")
+  expect rows(tab, "Wheels")[0] == "1L 920.0 32.0"
+}
+
+test "an address for a car that isn't there says so" {
+  expect open_depot("/cars/99").is_visible("This car isn't in the book")
+}
