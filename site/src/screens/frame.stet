@@ -1,6 +1,7 @@
 // The bar and the notices that are round every screen.
 import icons { Icon }
 import router
+import widgets/tooltips
 
 pub view Frame(children: view()) {
   live section = router.segments().first() else "cars"
@@ -17,5 +18,6 @@ pub view Frame(children: view()) {
       </nav>
     </header>
     <main class="flow">children()</main>
+    <tooltips.Tooltips/>
   </div>
 }

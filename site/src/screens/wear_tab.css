@@ -6,6 +6,9 @@
   margin: 0 auto;
 }
 
+.chart { flex-basis: 22rem; margin: 0.5rem 0 0 }
+.chart h2 { margin-bottom: 0.4rem; font-size: 1rem }
+
 figcaption { display: grid; gap: 0.2rem; color: inherit }
 
 @media (max-width: 70rem) {

@@ -5,9 +5,11 @@ import extra/data_table { column }
 import ../depot
 import ../drawings/profile { Profile }
 import ../drawings/undercarriage { Disc, Undercarriage }
+import ../drawings/wear_chart { WearChart }
 import ../rules/cars { Car }
 import ../rules/forecast { Condition, Due }
-import ../rules/wear { Rate }
+import ../rules/history
+import ../rules/wear { Measure, Rate }
 import ../rules/wheels { Length, Wheel, wheel_name }
 import ../words
 
@@ -48,6 +50,7 @@ pub view WearTab(car: Car, condition: Condition) {
       </li>
     </ul>
   </div>
+  <Charts car={car} condition={condition} wheel={@chosen}/>
   <WheelTable condition={condition} dues={@dues}/>
 }
 
@@ -65,6 +68,36 @@ view CloseUp(wheel: Wheel, flange: Length) {
       </small>
     </figcaption>
   </figure>
+}
+
+view Charts(car: Car, condition: Condition, wheel: Wheel) {
+  <div class="columns">
+    for measure in Measure.all {
+      title = "{measure.label} of {wheel_name(wheel)}, mm"
+      <figure class="chart">
+        <h2>{title}</h2>
+        <WearChart
+          history={history.history_of(car, condition, depot.limits, wheel, measure, depot.today)}
+          label={title}
+          limit_name={if measure == :flange { "thinnest allowed" } else { "scrap size" }}
+          today={depot.today}
+        />
+      </figure>
+    }
+  </div>
+  <p class="muted basis">
+    "Dots are measurements, gray lines are the other wheels, and dashes are the forecast. {basis(car)}"
+  </p>
+}
+
+fn basis(car: Car) -> Text {
+  runs = wear.evidence(car)
+  first = runs.first() else return ""
+  count = runs.sum(run => run.entry_count())
+  from = words.day(car.entries[first.first].day())
+  to = words.day(car.entries[runs[runs.size - 1].last].day())
+  gaps = if runs.size > 1 { ", leaving out the steps that the lathe made" } else { "" }
+  "Its rates are fitted to {count} sets of measurements from {from} to {to}{gaps}."
 }
 
 data Row {

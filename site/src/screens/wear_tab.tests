@@ -40,3 +40,31 @@ test "a car with one inspection has sizes, and no rates or forecast" {
 test "an address for a car that isn't there says so" {
   expect open_depot("/cars/99").is_visible("This car isn't in the book")
 }
+
+test "a chart fits a line on each side of the lathe visit, and runs the forecast to the limit" {
+  tab = open_depot("/cars/1")
+  chart = `svg[aria-label="Flange thickness of 1R, mm"]`
+  expect tab.texts(css("{chart} .rate")) == ["4.01 a year", "5.00 a year"]
+  expect tab.count(css("{chart} circle")) == 5
+
+  // The chart is 470 wide for 985 days, and 218 high for 25 to 33 mm.
+  expect tab.attribute(css("{chart} .lathe line"), "x1") == "214.2"
+  expect tab.attribute(css("{chart} line.limit"), "y1") == "212.8"
+  expect tab.attribute(css("{chart} .ahead"), "d") == "M388.3 185.5L423.2 212.8"
+  expect tab.has_text(
+    css(".basis"),
+    "fitted to 3 sets of measurements from Mar 1, 2026 to Mar 1, 2027.",
+  )
+
+  tab.click("Wheel 2R")
+  expect tab.texts(css(".rate")) == ["1.00 a year", "2.00 a year", "4.01 a year", "5.00 a year"]
+  expect tab.attribute(css(".chart:last-child circle:last-of-type"), "data-tip")
+    == "900.0 mm on Mar 1, 2027"
+}
+
+test "the scrap size is drawn only on the chart of a wheel that's near it" {
+  tab = open_depot("/cars/1")
+  expect tab.texts(css("text.limit", showing: "scrap")) == []
+  tab.visit("/cars/2")
+  expect tab.texts(css("text.limit", showing: "scrap")) == ["scrap size"]
+}

@@ -1,0 +1,116 @@
+// What a chart of one wheel shows, in days and millimeters.
+import ./cars { Car }
+import ./forecast { Condition }
+import ./limits { Limits }
+import ./plans
+import ./runs { Run, runs_of }
+import ./wear { Measure, Rate, days_in_a_year }
+import ./wheels { Wheel }
+
+// A chart runs on for half a year after the car is due, and at most this far past today.
+const most_days_ahead = 3 * days_in_a_year
+
+pub data Point { day: Int, size: F64 }
+pub data Line { from: Point, to: Point, rate: Rate }
+
+pub data History {
+  first_day: Int,
+  last_day: Int,
+  low: F64,
+  high: F64,
+  // This is none if the limit is so far below that showing it would flatten the wear.
+  limit: F64?,
+  readings: List<Point>,
+  // One line for each run that's long enough to fit. None of them crosses a lathe visit.
+  fits: List<Line>,
+  ahead: Line?,
+  lathe_days: List<Int>,
+  // The other wheels' readings, with a list for each of their runs.
+  partners: List<List<Point>>,
+}
+
+pub fn history_of(
+  car: Car,
+  condition: Condition,
+  limits: Limits,
+  wheel: Wheel,
+  measure: Measure,
+  today: Int,
+) -> History {
+  runs = runs_of(car)
+  limit = F64(if measure == :flange { limits.thinnest_flange } else { limits.scrap_diameter })
+  last_day = last_day_shown(condition, limits, today)
+  ahead = line_ahead(condition, wheel, measure, limit, last_day)
+  (low, high) = size_range(car, measure, ahead)
+  last_quarter = F64(limits.new_diameter - limits.scrap_diameter) / 4.0
+  shows_limit = measure == :flange or low - limit <= max(high - low, last_quarter)
+
+  History {
+    first_day: car.entries[0].day(),
+    last_day,
+    low: if shows_limit { min(low, limit) } else { low },
+    high: if shows_limit { max(high, limit) } else { high },
+    limit: if shows_limit { limit } else { none },
+    readings: runs.flat_map(run => points(car, run, wheel, measure)),
+    fits: runs
+      .filter(run => wear.is_long_enough(car, run))
+      .map(run => fit(car, run, wheel, measure)),
+    ahead,
+    lathe_days: car.entries.filter(entry => entry.kind == :lathe).map(entry => entry.day()),
+    partners: car.layout.wheels()
+      .filter(other => other != wheel)
+      .flat_map(other => runs.map(run => points(car, run, other, measure))),
+  }
+}
+
+fn last_day_shown(condition: Condition, limits: Limits, today: Int) -> Int {
+  due = plans.suggested_day(limits, condition, today)
+  max(min(due, today + most_days_ahead), condition.day) + days_in_a_year / 2
+}
+
+fn points(car: Car, run: Run, wheel: Wheel, measure: Measure) -> List<Point> {
+  car.entries[run.first..run.last + 1].map(entry => Point {
+    day: entry.day(),
+    size: F64(measure.of(entry.readings[wheel])),
+  })
+}
+
+fn fit(car: Car, run: Run, wheel: Wheel, measure: Measure) -> Line {
+  trend = wear.trend_of(car, run, wheel, measure)
+  (first, last) = (car.entries[run.first].day(), car.entries[run.last].day())
+  Line {
+    from: Point { day: first, size: trend.size_on(first) },
+    to: Point { day: last, size: trend.size_on(last) },
+    rate: trend.rate(),
+  }
+}
+
+// The forecast runs from the last reading to the limit, or to the chart's edge if that's sooner.
+fn line_ahead(
+  condition: Condition,
+  wheel: Wheel,
+  measure: Measure,
+  limit: F64,
+  last_day: Int,
+) -> Line? {
+  state = condition.wheels[wheel]
+  size = F64(measure.of(state.size))
+  if not condition.has_rates or size <= limit { return none }
+
+  rate = if measure == :flange { state.wear.flange } else { state.wear.diameter }
+  daily = F64(rate) / F64(days_in_a_year)
+  room = last_day - condition.day
+  days = if rate == 0 { room } else { ((size - limit) / daily).round().to_int_clamped(0, room) }
+  Line {
+    from: Point { day: condition.day, size },
+    to: Point { day: condition.day + days, size: size - daily * F64(days) },
+    rate,
+  }
+}
+
+fn size_range(car: Car, measure: Measure, ahead: Line?) -> (F64, F64) {
+  sizes = car.entries.flat_map(entry => entry.readings.map(reading => measure.of(reading)))
+  low = F64(sizes.min() else panic("the car has an entry"))
+  high = F64(sizes.max() else panic("the car has an entry"))
+  (min(low, ahead?.to.size else low), high)
+}
