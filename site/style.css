@@ -12,8 +12,11 @@
   --overdue: #ff8a7a;
   --own-cut: #ff9d3b;
   --forced-cut: #e36bff;
+  --replaced: #4fd1c5;
   font-variant-numeric: tabular-nums;
 }
+
+.verdict { max-width: none }
 
 .two-lines { display: inline-grid; line-height: 1.3; padding-block: 0.2rem }
 .two-lines small { color: var(--muted-foreground) }
@@ -54,8 +57,12 @@
 .wheel[aria-pressed="true"] { border-color: #ffffff80; background: #ffffff18 }
 .wheel[data-urgency="soon"] { --tire: var(--soon) }
 .wheel[data-urgency="overdue"] { --tire: var(--overdue) }
+.wheel.replaced { --tire: var(--replaced) }
 
 .axle-tag {
+  display: flex;
+  align-items: center;
+  gap: 0.3rem;
   padding: 0.1rem 0.45rem;
   border: 1px solid #ffffff40;
   border-radius: 1rem;
@@ -70,6 +77,9 @@
 .legend li[data-key]::before { content: ""; width: 0.7rem; height: 0.7rem; border-radius: 50%; background: var(--steel) }
 .legend li[data-key="soon"]::before { background: var(--soon) }
 .legend li[data-key="overdue"]::before { background: var(--overdue) }
+.legend li[data-key="own"]::before { background: var(--own-cut) }
+.legend li[data-key="forced"]::before { background: var(--forced-cut) }
+.legend li[data-key="replaced"]::before { background: var(--replaced) }
 
 @media (max-width: 44rem) {
   .panel { padding: 0.75rem 0.5rem; font-size: 0.85rem }

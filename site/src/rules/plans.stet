@@ -165,9 +165,11 @@ pub fn suggested_jobs(limits: Limits, condition: Condition, day: Int) -> List<Jo
   })
 }
 
+pub fn earliest_day(condition: Condition, today: Int) -> Int { max(today, condition.day) }
+
 // The day that a car is due, unless that has passed or there isn't one.
 pub fn suggested_day(limits: Limits, condition: Condition, today: Int) -> Int {
-  earliest = max(today, condition.day)
+  earliest = earliest_day(condition, today)
   max(condition.next_due(limits)?.day else earliest, earliest)
 }
 

@@ -1,21 +1,31 @@
 // One car: when it's due, and tabs for the detail.
+import widgets/tabs
 import ../depot
 import ../rules/cars { Car }
+import ../rules/choices { Choices }
 import ../rules/fleet { Summary }
-import ../rules/forecast
+import ../rules/forecast { Condition }
 import ../rules/wear
 import ../words
 import ./frame { Frame }
+import ./plan_tab { PlanTab }
 import ./wear_tab { WearTab }
 
-pub view CarScreen(id: Int) at "/cars/{id}" in Frame {
+pub table Tab | label: Str {
+  wear        | "Wear"
+  plan        | "Lathe plan"
+}
+
+pub view CarScreen(id: Int, edit tab: Tab = :wear) at "/cars/{id}" in Frame {
   if depot.book.car(id) is some(car) {
     <title>"{car.name} · Wheel Wear Book"</title>
     <header>
       <hgroup><h1>{car.name}</h1><p>{car.layout.label}</p></hgroup>
     </header>
     <Verdict summary={fleet.summary_of(car, depot.limits, depot.today)}/>
-    if forecast.condition_of(car) is some(condition) { <WearTab car={car} condition={condition}/> }
+    if forecast.condition_of(car) is some(condition) {
+      <Details car={car} condition={condition} tab={edit @tab}/>
+    }
   } else {
     <title>"No such car"</title>
     <div class="empty">
@@ -23,6 +33,33 @@ pub view CarScreen(id: Int) at "/cars/{id}" in Frame {
       <a class="button" href="/">"Back to the fleet"</a>
     </div>
   }
+}
+
+view Details(car: Car, condition: Condition, edit tab: Tab) {
+  var choices = Choices {}
+
+  // Choices that were made for one set of measurements don't carry over to the next.
+  task start_over {
+    restart on condition
+
+    @choices = Choices {}
+  }
+
+  <tabs.Tabs
+    id="car"
+    aria-label="About this car"
+    items={Tab.all}
+    selected={@tab}
+    on.select={@tab = value}
+  >
+    view label(each) { {each.label} }
+  </tabs.Tabs>
+  <tabs.Panel id="car" class="stack">
+    match @tab {
+      :wear => <WearTab car={car} condition={condition}/>
+      :plan => <PlanTab condition={condition} choices={edit @choices}/>
+    }
+  </tabs.Panel>
 }
 
 view Verdict(summary: Summary) {

@@ -1,0 +1,30 @@
+// What someone has changed about the suggested plan. Whatever they haven't touched goes on
+// following the suggestion, so moving the day brings in the wheels that are due by then.
+import ./forecast { Condition }
+import ./limits { Limits }
+import ./plans { Job, Order }
+import ./wheels { Length, Wheel, axle_of }
+
+pub data Choices {
+  day: Int? = none,
+  flange: Length? = none,
+  reshape: Map<Wheel, Bool> = Map(),
+  replace_axle: Map<Int, Bool> = Map(),
+  damage: Map<Wheel, Length> = Map(),
+}
+
+pub fn Choices.order(self, limits: Limits, condition: Condition, today: Int) -> Order {
+  day = max(
+    @day else plans.suggested_day(limits, condition, today),
+    plans.earliest_day(condition, today),
+  )
+  suggested = plans.suggested_jobs(limits, condition, day)
+  jobs = condition.layout.wheels().map(wheel => Job {
+    reshape: @reshape.get(wheel) else suggested[wheel].reshape,
+    replace: @replace_axle.get(axle_of(wheel)) else suggested[wheel].replace,
+    damage: @damage.get(wheel) else 0,
+  })
+
+  flange = (@flange else limits.full_flange).clamp(limits.thinnest_flange, limits.full_flange)
+  Order { day, flange, jobs }
+}

@@ -1,0 +1,89 @@
+// The next lathe visit. Any wheel can be put on the lathe, to see what that does to the others.
+import ../depot
+import ../drawings/undercarriage { Disc, Undercarriage }
+import ../rules/choices { Choices }
+import ../rules/forecast { Condition }
+import ../rules/plans { Order, Step }
+import ../rules/wheels { Wheel, axle_of, wheel_name }
+import ./plan_controls { PlanControls }
+import ./plan_table { PlanTable }
+
+pub view PlanTab(condition: Condition, edit choices: Choices) {
+  live order = @choices.order(depot.limits, condition, depot.today)
+  live steps = plans.steps_for(depot.limits, condition, @order)
+
+  <div class="panel">
+    <Undercarriage layout={condition.layout}>
+      view wheel(wheel) {
+        is_chosen = @order.jobs[wheel].reshape
+        <PlannedWheel
+          step={@steps[wheel]}
+          is_chosen={is_chosen}
+          on.toggle={@choices.reshape[wheel] = not is_chosen}
+        />
+      }
+      view axle(left) {
+        <ReplaceSwitch
+          left={left}
+          order={@order}
+          is_replaced={@steps[left].is_replaced}
+          on.choose={@choices.replace_axle[axle_of(left)] = value}
+        />
+      }
+    </Undercarriage>
+    <PlanControls condition={condition} order={@order} choices={edit @choices}/>
+    <ul class="legend">
+      <li data-key="own">"Cut for its own sake"</li>
+      <li data-key="forced">"Cut to match a partner"</li>
+      <li data-key="replaced">"Replaced"</li>
+      <li class="muted">"Press a wheel to reshape it, or to leave it be."</li>
+    </ul>
+  </div>
+  <PlanTable condition={condition} steps={@steps}/>
+}
+
+view PlannedWheel(step: Step, is_chosen: Bool, on.toggle) {
+  <button
+    class="wheel"
+    class.replaced={step.is_replaced}
+    aria-label="Reshape {wheel_name(step.wheel)}"
+    aria-pressed={is_chosen}
+    on.click={on.toggle()}
+  >
+    <Disc
+      wheel={step.wheel}
+      limits={depot.limits}
+      diameter={step.after.diameter}
+      own_cut={step.own_cut}
+      forced_cut={step.forced_cut}
+    />
+    <span>
+      <b>
+        if step.is_replaced {
+          "replace "
+        } else if step.cut() > 0 {
+          "−{step.cut()} "
+        } else {
+          "no cut "
+        }
+      </b>
+      <small>"⌀ {step.after.diameter}"</small>
+    </span>
+  </button>
+}
+
+// A wheelset that can't take its cut has to go, so there's nothing to choose.
+view ReplaceSwitch(left: Wheel, order: Order, is_replaced: Bool, on.choose: Bool) {
+  live is_forced = is_replaced and not order.jobs[left].replace and not order.jobs[left + 1].replace
+
+  <label class="axle-tag" data-tip={if @is_forced { "Too little is left to make this cut." }}>
+    <input
+      type="checkbox"
+      aria-label="Replace wheelset {axle_of(left) + 1}"
+      checked={is_replaced}
+      disabled={@is_forced}
+      on.change={on.choose(checked)}
+    />
+    "Replace"
+  </label>
+}
