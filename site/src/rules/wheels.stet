@@ -46,6 +46,14 @@ pub fn Layout.tie(self, a: Wheel, b: Wheel) -> Tie {
   if @is_in_front(a) == @is_in_front(b) { :bogie } else { :car }
 }
 
+// Among the pairs of wheels that are tied in just this way. A bogie with one axle has no such pair.
+pub fn Layout.largest_difference(self, tie: Tie, diameters: [Length]) -> Mm? {
+  wheels = @wheels()
+  wheels
+    .flat_map(a => wheels.filter(b => @tie(a, b) == tie).map(b => diameters[a] - diameters[b]))
+    .max()
+}
+
 fn Layout.is_in_front(self, wheel: Wheel) -> Bool { axle_of(wheel) < @axles_per_bogie }
 
 expect [wheel_name(0), wheel_name(1), wheel_name(10)] == ["1L", "1R", "6L"]
@@ -56,4 +64,9 @@ test "wheels are tied by their axle, then their bogie, then their car" {
     == [:bogie, :bogie, :axle, :axle, :car, :car, :car, :car]
   expect List.filled_by(12, i => Layout.six_axles.tie(6, i))
     == [:car, :car, :car, :car, :car, :car, :axle, :axle, :bogie, :bogie, :bogie, :bogie]
+}
+
+test "the largest difference is found for each tie" {
+  diameters: List<Length> = [900, 901, 905, 904.5, 890, 892, 891, 891]
+  expect Tie.all.map(tie => Layout.four_axles.largest_difference(tie, diameters)) == [2, 5, 15]
 }

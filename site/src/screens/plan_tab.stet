@@ -6,6 +6,7 @@ import ../rules/forecast { Condition }
 import ../rules/plans { Order, Step }
 import ../rules/wheels { Wheel, axle_of, wheel_name }
 import ./plan_controls { PlanControls }
+import ./plan_outcome { PlanOutcome }
 import ./plan_table { PlanTable }
 
 pub view PlanTab(condition: Condition, edit choices: Choices) {
@@ -39,6 +40,12 @@ pub view PlanTab(condition: Condition, edit choices: Choices) {
       <li class="muted">"Press a wheel to reshape it, or to leave it be."</li>
     </ul>
   </div>
+  <PlanOutcome
+    condition={condition}
+    order={@order}
+    steps={@steps}
+    on.reshape={@choices.reshape[value] = true}
+  />
   <PlanTable condition={condition} steps={@steps}/>
 }
 

@@ -65,3 +65,60 @@ test "a wheel that can't take its cut is replaced with its mate, by a pair that 
   tab.click("Replace wheelset 1")
   expect tab.texts(css(".wheel small")) == ["⌀ 920.0", "⌀ 920.0", "⌀ 920.0", "⌀ 920.0"]
 }
+
+test "a plan adds up the life that it costs, and says when the car is due again" {
+  tab = open_depot("/cars/1?tab=plan")
+  expect tab.texts(css("h2.work")) == ["Reshape 1 wheel, cut 3 to match"]
+
+  // 1R has 6 mm of flange to lose again, at 5 mm a year.
+  expect tab.texts(css(".stats > div")) == [
+    "Life lost to reshaping 10.3 wheel-months",
+    "Life lost to matching partners 39.0 wheel-months",
+    "Due again after 14 months Thin flange on 1R",
+  ]
+  expect tab.texts(css(".differences li")) == [
+    "On one axle at most 0.5 mm off the lathe 0.0 → 0.5",
+    "On one car at most 10.0 mm off the lathe 4.0 → 10.0",
+  ]
+
+  tab.visit("/cars/2?tab=plan")
+  expect tab.texts(css(".stats > div"))[2] == "Life left in replaced wheels 37.3 wheel-months"
+}
+
+test "the bars show what's kept and what's cut, with an arc to each follower" {
+  tab = open_depot("/cars/1?tab=plan")
+  expect tab.texts(css(".bar .name")) == ["1L", "1R", "2L", "2R"]
+  expect tab.texts(css(".bar .cut")) == ["−14.5", "−15.0", "−9.0", "−9.0"]
+  expect tab.texts(css(".bar .size")) == ["880.5", "880.0", "890.0", "890.0"]
+  expect tab.count(css(".arc")) == 3 and tab.count(css(".arc[data-from='1R']")) == 3
+
+  // The 59 mm from scrap to the largest wheel are drawn from 270 up to 84.
+  tops = ["own", "forced", "kept"].map(
+    part => tab.attribute(css(".bar:nth-child(2) .{part}"), "y") else ""
+  )
+  expect tops == ["96.6", "143.9", "143.9"]
+  expect tab.attribute(css(".bar:nth-child(3) .forced"), "y") == "84"
+  expect tab.attribute(css(".bar:nth-child(3) .kept"), "y") == "112.4"
+}
+
+test "a plan that leaves a worn wheel says so, and offers to add it" {
+  tab = open_depot("/cars/1?tab=plan")
+  tab.click("Reshape 1R")
+  expect tab.texts(css(".next-visit dd.danger")) == ["0 days"]
+  tab.click("Reshape 1R too")
+  expect cuts(tab)[1] == "−15.0"
+}
+
+test "a visit that's put off past the limit gets a warning" {
+  tab = open_depot("/cars/1?tab=plan")
+  expect tab.count(css(".alert.danger")) == 0
+  tab.type("Days until the visit", "80")
+  expect tab.texts(css(".alert.danger")) == ["That's 7 days after the car reaches a limit."]
+}
+
+test "a car with no rates gets its cuts, and no made-up cost" {
+  tab = open_depot("/cars/3?tab=plan")
+  tab.click("Reshape 1L")
+  expect cuts(tab) == ["−2.0", "−1.5", "no cut", "no cut"]
+  expect tab.texts(css(".stats dd:nth-of-type(1)")) == ["?", "?", "?"]
+}

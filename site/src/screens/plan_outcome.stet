@@ -1,0 +1,100 @@
+// What a plan comes to: the life that it costs, the differences that it leaves, and what's next.
+import icons { Icon }
+import ../depot
+import ../drawings/cascade { Cascade }
+import ../rules/forecast { Condition }
+import ../rules/plans { Months, Order, Step }
+import ../rules/wheels { Layout, Tie, Wheel, wheel_name }
+import ../words
+
+pub view PlanOutcome(condition: Condition, order: Order, steps: List<Step>, on.reshape: Wheel) {
+  live cost = plans.total_cost(depot.limits, condition, steps)
+
+  <h2 class="work">{words.work(steps)}</h2>
+  if condition.next_due(depot.limits) is some(due) and order.day > max(due.day, depot.today) {
+    <p class="alert danger">
+      "That's {words.span(order.day - due.day)} after the car reaches a limit."
+    </p>
+  }
+  <dl class="stats">
+    <Loss label="Life lost to reshaping" months={@cost?.own}/>
+    <Loss label="Life lost to matching partners" months={@cost?.forced}/>
+    if steps.any(step => step.is_replaced) {
+      <Loss label="Life left in replaced wheels" months={@cost?.discarded}/>
+    }
+    <NextVisit
+      after={plans.condition_after(condition, order.day, steps)}
+      order={order}
+      steps={steps}
+      on.reshape={on.reshape(value)}
+    />
+  </dl>
+  <div class="outcome">
+    <Cascade steps={steps} layout={condition.layout} limits={depot.limits}/>
+    <Differences steps={steps} layout={condition.layout}/>
+  </div>
+}
+
+view Loss(label: Str, months: Months?) {
+  <div>
+    <dt>{label}</dt>
+    if months is some(count) {
+      <dd>"{count}"</dd>
+      <dd>"wheel-months"</dd>
+    } else {
+      <dd>"?"</dd>
+      <dd>"A wheel has no wear rate yet"</dd>
+    }
+  </div>
+}
+
+view NextVisit(after: Condition, order: Order, steps: List<Step>, on.reshape: Wheel) {
+  <div class="next-visit">
+    <dt>"Due again after"</dt>
+    if after.next_due(depot.limits) is some(due) {
+      <dd class.danger={due.day - after.day <= forecast.soon_days}>
+        {words.span(due.day - after.day)}
+      </dd>
+      <dd>
+        "{words.cause(due.cause, after.layout)} "
+        if due.cause is :thin_flange(wheel)
+            and not order.jobs[wheel].reshape
+            and steps[wheel].after.flange < order.flange {
+          <button class="link" on.click={on.reshape(wheel)}>
+            "Reshape {wheel_name(wheel)} too"
+          </button>
+        }
+      </dd>
+    } else if after.has_rates {
+      <dd>"{forecast.horizon_years}+ years"</dd>
+    } else {
+      <dd>"?"</dd>
+    }
+  </div>
+}
+
+view Differences(steps: List<Step>, layout: Layout) {
+  <div class="differences">
+    <h3>"Largest differences in diameter"</h3>
+    <ul class="list">
+      for tie in Tie.all {
+        before =
+          layout.largest_difference(tie, steps.map(step => step.before.diameter)) else continue
+        after = layout.largest_difference(tie, steps.map(step => step.after.diameter)) else continue
+        limit = depot.limits.off_lathe.of_tie(tie)
+        <li>
+          <div>"On one {tie.name} " <small>"at most {limit} mm off the lathe"</small></div>
+          <span class="change">
+            <span class.danger={before > limit}>" {before}"</span>
+            " → "
+            <b>"{after}"</b>
+            if after <= limit { <Icon name={icons.circle_check} class="success"/> }
+          </span>
+        </li>
+      }
+    </ul>
+    <small class="muted">
+      "A wheel's life is the time it would take to use up that much diameter, counting both tread wear and the cuts that keep its flange in shape."
+    </small>
+  </div>
+}
