@@ -84,3 +84,7 @@
 @media (max-width: 44rem) {
   .panel { padding: 0.75rem 0.5rem; font-size: 0.85rem }
 }
+
+@media print {
+  .screen-only { display: none }
+}

@@ -2,6 +2,7 @@
 import locale
 import storage
 import time { Date }
+import ./rules/cars { Entry, EntryId }
 import ./rules/example
 
 pub var date = local_date()
@@ -14,6 +15,14 @@ live saved = storage.slot("wheel-book", @first_book)
 
 pub live book = @saved.value
 pub live limits = @book.limits
+
+// `replacing` is the entry that this one corrects, if any.
+pub fn save_entry(car_id: Int, entry: Entry, replacing: EntryId?) {
+  @saved.change(book => book.change_car(car_id, car => {
+    if replacing is some(id) { car.remove(id) }
+    car.add(entry)
+  }))
+}
 
 fn local_date() -> Date { locale.local_date(Clock.now()) else time.date(Clock.now()) }
 

@@ -56,3 +56,11 @@ pub fn open_depot(address: Str) -> BrowserTab {
 pub fn rows(tab: BrowserTab, label: Str) -> List<Text> {
   tab.texts(css("table[aria-label=\"{label}\"] tbody tr"))
 }
+
+// Gives all four wheels the same sizes, in the form that's open.
+pub fn fill_in(tab: BrowserTab, diameter: Str, flange: Str) {
+  for wheel in ["1L", "1R", "2L", "2R"] {
+    tab.type("{wheel} diameter", diameter)
+    tab.type("{wheel} flange", flange)
+  }
+}

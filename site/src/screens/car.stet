@@ -1,12 +1,15 @@
 // One car: when it's due, and tabs for the detail.
+import icons { Icon }
 import widgets/tabs
 import ../depot
 import ../rules/cars { Car }
 import ../rules/choices { Choices }
 import ../rules/fleet { Summary }
 import ../rules/forecast { Condition }
+import ../rules/sheet { Sheet }
 import ../rules/wear
 import ../words
+import ./entry_dialog { EntryDialog, Opening }
 import ./frame { Frame }
 import ./plan_tab { PlanTab }
 import ./wear_tab { WearTab }
@@ -18,14 +21,8 @@ pub table Tab | label: Str {
 
 pub view CarScreen(id: Int, edit tab: Tab = :wear) at "/cars/{id}" in Frame {
   if depot.book.car(id) is some(car) {
-    <title>"{car.name} · Wheel Wear Book"</title>
-    <header>
-      <hgroup><h1>{car.name}</h1><p>{car.layout.label}</p></hgroup>
-    </header>
-    <Verdict summary={fleet.summary_of(car, depot.limits, depot.today)}/>
-    if forecast.condition_of(car) is some(condition) {
-      <Details car={car} condition={condition} tab={edit @tab}/>
-    }
+    // Another tab can give this id to a car with other wheels, by restoring a backup.
+    <CarPage key={car.layout.name} car={car} tab={edit @tab}/>
   } else {
     <title>"No such car"</title>
     <div class="empty">
@@ -35,7 +32,36 @@ pub view CarScreen(id: Int, edit tab: Tab = :wear) at "/cars/{id}" in Frame {
   }
 }
 
-view Details(car: Car, condition: Condition, edit tab: Tab) {
+view CarPage(car: Car, edit tab: Tab) {
+  var opening: Opening? = none
+
+  <title>"{car.name} · Wheel Wear Book"</title>
+  <header>
+    <hgroup><h1>{car.name}</h1><p>{car.layout.label}</p></hgroup>
+    <button
+      class="primary"
+      on.click={@opening = Opening { sheet: Sheet.blank(car.layout, depot.date, :inspection) }}
+    >
+      <Icon name={icons.ruler}/>"Record measurements"
+    </button>
+  </header>
+  if forecast.condition_of(car) is some(condition) {
+    <Verdict summary={fleet.summary_of(car, depot.limits, depot.today)}/>
+    <Details car={car} condition={condition} tab={edit @tab} on.open={@opening = value}/>
+  } else {
+    <div class="empty">
+      <h2>"Nothing has been measured yet"</h2>
+      <p>
+        "Record each wheel's diameter and flange. A second inspection, a month or more later, gives a forecast."
+      </p>
+    </div>
+  }
+  if @opening is some(opened) {
+    <EntryDialog car={car} opening={opened} on.close={@opening = none}/>
+  }
+}
+
+view Details(car: Car, condition: Condition, edit tab: Tab, on.open: Opening) {
   var choices = Choices {}
 
   // Choices that were made for one set of measurements don't carry over to the next.
@@ -57,7 +83,14 @@ view Details(car: Car, condition: Condition, edit tab: Tab) {
   <tabs.Panel id="car" class="stack">
     match @tab {
       :wear => <WearTab car={car} condition={condition}/>
-      :plan => <PlanTab condition={condition} choices={edit @choices}/>
+      :plan => <PlanTab
+        condition={condition}
+        choices={edit @choices}
+        on.record={on.open(Opening {
+          sheet: Sheet.blank(car.layout, depot.date, :lathe),
+          planned: value,
+        })}
+      />
     }
   </tabs.Panel>
 }

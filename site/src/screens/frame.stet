@@ -1,6 +1,8 @@
 // The bar and the notices that are round every screen.
 import icons { Icon }
 import router
+import widgets/dialog
+import widgets/toasts
 import widgets/tooltips
 
 pub view Frame(children: view()) {
@@ -19,5 +21,7 @@ pub view Frame(children: view()) {
     </header>
     <main class="flow">children()</main>
     <tooltips.Tooltips/>
+    <toasts.ToastList/>
+    <dialog.ConfirmDialog/>
   </div>
 }

@@ -1,15 +1,16 @@
 // The next lathe visit. Any wheel can be put on the lathe, to see what that does to the others.
+import icons { Icon }
 import ../depot
 import ../drawings/undercarriage { Disc, Undercarriage }
 import ../rules/choices { Choices }
 import ../rules/forecast { Condition }
 import ../rules/plans { Order, Step }
-import ../rules/wheels { Wheel, axle_of, wheel_name }
+import ../rules/wheels { Reading, Wheel, axle_of, wheel_name }
 import ./plan_controls { PlanControls }
 import ./plan_outcome { PlanOutcome }
 import ./plan_table { PlanTable }
 
-pub view PlanTab(condition: Condition, edit choices: Choices) {
+pub view PlanTab(condition: Condition, edit choices: Choices, on.record: List<Reading>) {
   live order = @choices.order(depot.limits, condition, depot.today)
   live steps = plans.steps_for(depot.limits, condition, @order)
 
@@ -47,6 +48,14 @@ pub view PlanTab(condition: Condition, edit choices: Choices) {
     on.reshape={@choices.reshape[value] = true}
   />
   <PlanTable condition={condition} steps={@steps}/>
+  <div class="row screen-only">
+    <button on.click={on.record(@steps.map(step => step.after))}>
+      <Icon name={icons.clipboard_check}/>"Record the lathe visit"
+    </button>
+    <button class="ghost" on.click={Window.print()}>
+      <Icon name={icons.printer}/>"Print this plan"
+    </button>
+  </div>
 }
 
 view PlannedWheel(step: Step, is_chosen: Bool, on.toggle) {

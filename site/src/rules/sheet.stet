@@ -1,0 +1,106 @@
+// An inspection sheet as it's being typed, and the checks that it gets on its way into the book.
+import time { Date }
+import ./cars { Car, Entry, EntryId, Kind }
+import ./limits { Limits }
+import ./runs
+import ./wear { Measure, days_in_a_year }
+import ./wheels { Layout, Length, Mm, Reading, Wheel }
+
+// An earlier year than this is a slip of the keys, such as 1027.
+pub const earliest_year = 1900
+
+pub data Cells { diameter: Text = "", flange: Text = "" }
+
+pub fn Cells.of(reading: Reading) -> Cells {
+  Cells { diameter: "{reading.diameter}", flange: "{reading.flange}" }
+}
+
+pub data Sheet { date: Date?, kind: Kind, cells: List<Cells> }
+
+pub fn Sheet.blank(layout: Layout, date: Date, kind: Kind) -> Sheet {
+  Sheet { date, kind, cells: List.filled(layout.wheel_count(), Cells {}) }
+}
+
+pub fn Sheet.of(entry: Entry) -> Sheet {
+  Sheet { date: entry.date, kind: entry.kind, cells: entry.readings.map(Cells.of) }
+}
+
+// Reads a size with a decimal point or a decimal comma. One such as 1,000 could mean two things.
+pub fn read_length(text: Str) -> Length? {
+  number = text.trim().replace(",", ".")
+  if not number.bytes.all(c => c.is_digit() or c == '.') { return none }
+  if number.cut('.') is (_, some(decimals)) and decimals.size > 2 { return none }
+  Length.of(try Mm.read(number))
+}
+
+// No wheel measures nothing, so a zero is taken for a cell that was skipped.
+pub fn read_size(text: Str) -> Length? {
+  size = try read_length(text)
+  if size > 0 { size } else { none }
+}
+
+pub type Problem = no_date | in_the_future | unreadable(Wheel, Measure)
+
+pub fn Sheet.entry(self, today: Date) -> Entry {
+  date = @date else fail Problem.no_date
+  if date.year < earliest_year { fail Problem.no_date }
+  if date > today { fail Problem.in_the_future }
+
+  var readings = List<Reading>()
+  for wheel, cells in @cells {
+    diameter = read_size(cells.diameter) else fail Problem.unreadable(wheel, :diameter)
+    flange = read_size(cells.flange) else fail Problem.unreadable(wheel, :flange)
+    readings.push(Reading { diameter, flange })
+  }
+
+  Entry { date, kind: @kind, readings }
+}
+
+// The entry that this sheet would follow. `replacing` is the one that it corrects, if any.
+pub fn Sheet.previous(self, car: Car, replacing: EntryId?) -> read Entry? {
+  date = try @date
+  car.entries.last_where(
+    entry => entry.id() != replacing
+      and (entry.date < date
+        or (entry.date == date and entry.kind == :inspection and @kind == :lathe))
+  )
+}
+
+// A reading that can be saved, but is more likely to be a mistake than to be true.
+pub type Doubt = out_of_range | has_grown | has_dropped
+
+pub fn Sheet.doubts(self, previous: read Entry?, limits: Limits) -> List<(Wheel, Doubt)> {
+  var doubts = List<(Wheel, Doubt)>()
+  for wheel, cells in @cells {
+    diameter = read_size(cells.diameter) else continue
+    flange = read_size(cells.flange) else continue
+    reading = Reading { diameter, flange }
+    if not is_plausible(reading, limits) {
+      doubts.push((wheel, :out_of_range))
+    } else if @kind == :inspection and previous is some(entry) and @date is some(date) {
+      days = date.day_number() - entry.day()
+      if runs.has_grown(entry.readings[wheel], reading) {
+        doubts.push((wheel, :has_grown))
+      } else if has_dropped(entry.readings[wheel], reading, days) {
+        doubts.push((wheel, :has_dropped))
+      }
+    }
+  }
+
+  doubts
+}
+
+fn is_plausible(reading: Reading, limits: Limits) -> Bool {
+  limits.scrap_diameter - 20 <= reading.diameter <= limits.new_diameter + 10
+    and limits.thinnest_flange - 8 <= reading.flange <= limits.full_flange + 3
+}
+
+// These allow for a gauge's error, and for several times the usual wear.
+fn has_dropped(before: Reading, after: Reading, days: Int) -> Bool {
+  years = F64(days) / F64(days_in_a_year)
+  F64(before.diameter - after.diameter) > 3.0 + 20.0 * years
+    or F64(before.flange - after.flange) > 1.5 + 12.0 * years
+}
+
+expect [" 851 ", "851.2", "851,2"].map(text => read_size(text)) == [851, 851.2, 851.2]
+expect ["", "0", "-3", "851.25", "1,000", "10000", "8e2", "mm"].all(text => read_size(text) is none)

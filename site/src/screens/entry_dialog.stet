@@ -1,0 +1,157 @@
+// The form for an inspection or a lathe visit, whether it's new or being corrected.
+import router
+import widgets/dialog
+import widgets/toasts
+import ../depot
+import ../rules/book { NoSuchCar }
+import ../rules/cars { Car, Entry, EntryId, EntryRefusal, Kind }
+import ../rules/sheet { Cells, Doubt, Problem, Sheet }
+import ../rules/wear { Measure }
+import ../rules/wheels { Reading, Wheel, wheel_name }
+import ../words
+
+// `planned` has the sizes from a lathe plan, which can be copied into the form.
+pub data Opening { sheet: Sheet, replacing: EntryId? = none, planned: List<Reading>? = none }
+
+pub view EntryDialog(car: Car, opening: Opening, on.close) {
+  var draft = opening.sheet
+  var problem: Text? = none
+  live is_changed = @draft != opening.sheet
+  live previous: Entry? = @draft.previous(car, opening.replacing)
+  live doubts = @draft.doubts(@previous, depot.limits)
+
+  task guard_the_typing {
+    run while @is_changed
+
+    await router.ask_before_leaving("Leave without saving these measurements?")
+  }
+
+  action cancel() {
+    skip if running
+
+    if @is_changed
+        and not await dialog.confirm(
+          "Discard these measurements?",
+          accept: "Discard",
+          decline: "Keep typing",
+        ) {
+      return
+    }
+
+    await on.close()
+  }
+
+  fn save() {
+    depot.save_entry(car.id, @draft.entry(depot.date), opening.replacing) catch refusal {
+      @problem = match refusal {
+        Problem(found) => explain(found)
+        EntryRefusal(:already_there) =>
+          "This car already has one {@draft.kind.noun} on that day. You can correct it in the log."
+        else => "This car has been changed in another tab."
+      }
+
+      if refusal is Problem(:unreadable(wheel, measure)) { Window.focus(cell_id(wheel, measure)) }
+      return
+    }
+
+    toasts.show("The {@draft.kind.noun} is in the book.", kind: :success)
+    on.close()
+  }
+
+  <dialog.AlertDialog class="entry" aria-label="Measurements for {car.name}" on.close={cancel()}>
+    <form on.submit={save()} on.input={@problem = none}>
+      <h2>"Measurements for {car.name}"</h2>
+      <Occasion draft={edit @draft}/>
+      if @draft.kind == :lathe and opening.planned is some(planned) {
+        <button type="button" class="small" on.click={@draft.cells = planned.map(Cells.of)}>
+          "Fill in the planned sizes"
+        </button>
+      }
+      <div class="cells">
+        for wheel in car.layout.wheels() {
+          <WheelFields
+            wheel={wheel}
+            cells={edit @draft.cells[wheel]}
+            last={@previous?.readings.get(wheel)}
+          />
+        }
+      </div>
+      <Doubts doubts={@doubts}/>
+      if @problem is some(message) { <p class="alert danger" role="alert">{message}</p> }
+      <footer>
+        <button type="button" on.click={cancel()}>"Cancel"</button>
+        <button class="primary">
+          if @doubts.is_empty() { "Save" } else { "Save anyway" }
+        </button>
+      </footer>
+    </form>
+  </dialog.AlertDialog>
+}
+
+view Occasion(edit draft: Sheet) {
+  <div class="occasion">
+    <label>
+      "What happened"
+      <select value={edit @draft.kind}>
+        for kind in Kind.all { <option value={kind.name}>{kind.label}</option> }
+      </select>
+    </label>
+    <label>"Date" <input type="date" value={edit @draft.date}/></label>
+  </div>
+  <p class="muted">
+    match @draft.kind {
+      :inspection => "Enter every wheel's diameter and flange thickness, in mm."
+      :lathe => "Enter every wheel's sizes in mm as it left the lathe, whether it was cut, replaced or left alone."
+    }
+  </p>
+}
+
+view WheelFields(wheel: Wheel, edit cells: Cells, last: read Reading?) {
+  <div class="wheel-fields">
+    <b>{wheel_name(wheel)}</b>
+    <SizeField wheel={wheel} measure={:diameter} text={edit @cells.diameter} last={last}/>
+    <SizeField wheel={wheel} measure={:flange} text={edit @cells.flange} last={last}/>
+  </div>
+}
+
+view SizeField(wheel: Wheel, measure: Measure, edit text: Text, last: read Reading?) {
+  <label>
+    <input
+      id="size-{wheel}-{measure.name}"
+      inputmode="decimal"
+      autocomplete="off"
+      autofocus={wheel == 0 and measure == :diameter}
+      aria-label="{wheel_name(wheel)} {measure.name}"
+      aria-invalid={not @text.is_blank() and sheet.read_size(@text) is none}
+      placeholder={measure.name}
+      value={edit @text}
+    />
+    if last is some(reading) { <small>"was {measure.of(reading)}"</small> }
+  </label>
+}
+
+fn cell_id(wheel: Wheel, measure: Measure) -> Text { "size-{wheel}-{measure.name}" }
+
+view Doubts(doubts: List<(Wheel, Doubt)>) {
+  for doubt in Doubt.all {
+    names = doubts.filter(((_, found)) => found == doubt).map(((wheel, _)) => wheel_name(wheel))
+    if not names.is_empty() {
+      <p class="alert warning">"Check {names.join(", ")}: {reason_for(doubt)}"</p>
+    }
+  }
+}
+
+table reason_for(doubt: Doubt) -> Str {
+  :out_of_range => "far outside the sizes that this depot's wheels have."
+  :has_grown    => "larger than last time. If the car has been on the lathe, record that visit first."
+  :has_dropped  => "smaller than wear would explain. If the car has been on the lathe, record that visit first."
+}
+
+fn explain(problem: Problem) -> Text {
+  match problem {
+    :no_date => "Enter the date of the measurements."
+    :in_the_future => "That date is in the future. Today is {words.day(depot.today)}."
+    :unreadable(wheel, measure) =>
+      "Enter the {measure.name} of {wheel_name(wheel)} in mm, with at most one decimal place."
+  }
+}

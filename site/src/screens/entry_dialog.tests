@@ -1,0 +1,98 @@
+import test_tabs { BrowserTab, css, role }
+import ../helpers { fill_in, open_depot, rows }
+
+with test_tabs
+
+fn start_on_cedar() -> BrowserTab {
+  tab = open_depot("/cars/3")
+  tab.click("Record measurements")
+  tab
+}
+
+test "a second inspection gives a car its forecast, which outlasts a reload" {
+  tab = start_on_cedar()
+  fill_in(tab, "919,6", "31.5")
+  tab.click("Save")
+  tab.reload()
+
+  // Half a millimeter in 28 days is 6.52 a year, and the 5.5 that are left then take 308 days.
+  expect rows(tab, "Wheels")[0] == "1L 919.6 5.21 31.5 6.52 Jan 3, 2028 Thin flange on 1L"
+}
+
+test "a half-filled sheet isn't saved, keeps its typing, and goes to the first gap" {
+  tab = start_on_cedar()
+  tab.type("1L diameter", "919")
+  tab.click("Save")
+  expect tab.texts(role(:alert))
+    == ["Enter the flange of 1L in mm, with at most one decimal place."]
+  expect tab.is_focused("1L flange") and tab.value("1L diameter") == "919"
+}
+
+test "a date that's missing, in the future or already used is refused" {
+  tab = start_on_cedar()
+  fill_in(tab, "920", "32")
+  for (date, message) in [
+    ("", "Enter the date of the measurements."),
+    ("1027-03-01", "Enter the date of the measurements."),
+    ("2027-03-02", "That date is in the future. Today is Mar 1, 2027."),
+    (
+      "2027-02-01",
+      "This car already has one inspection on that day. You can correct it in the log.",
+    ),
+  ] {
+    tab.type("Date", date)
+    tab.click("Save")
+    expect tab.texts(role(:alert)) == [message]
+  }
+
+  // The field itself turns down a year that's only half typed, before the form is sent.
+  tab.type("Date", "0027-03-01")
+  tab.click("Save")
+  expect tab.count(css("dialog input[type=date]:invalid")) == 1
+}
+
+test "a likely slip is pointed out, and can still be saved" {
+  tab = start_on_cedar()
+  fill_in(tab, "920", "32")
+  tab.type("1R diameter", "92")
+  tab.type("2L flange", "33.5")
+  tab.type("2R diameter", "910")
+  expect tab.texts(css("dialog .warning")).map(text => text[..18])
+    == ["Check 1R: far outs", "Check 2L: larger t", "Check 2R: smaller "]
+
+  tab.type("What happened", "Lathe visit")
+  expect tab.count(css("dialog .warning")) == 1
+  tab.click("Save anyway")
+  expect rows(tab, "Wheels")[1].starts_with("1R 92.0")
+}
+
+test "closing a sheet asks first, but only if something has been typed" {
+  tab = start_on_cedar()
+  tab.press("escape")
+  expect not tab.is_visible("1L diameter")
+
+  tab.click("Record measurements")
+  tab.type("1L diameter", "919")
+  tab.press("escape")
+  tab.click("Keep typing")
+  expect tab.value("1L diameter") == "919"
+
+  tab.click("Cancel")
+  tab.click("Discard")
+  tab.click("Record measurements")
+  expect tab.value("1L diameter") == ""
+}
+
+test "a plan can be recorded as a lathe visit, and its cut isn't taken for wear" {
+  tab = open_depot("/cars/1?tab=plan")
+  tab.type("Days until the visit", "0")
+  tab.click("Record the lathe visit")
+  tab.click("Fill in the planned sizes")
+  tab.click("Save")
+  expect tab.is_disabled("Back to the suggested plan")
+
+  // The day's inspection no longer counts, which leaves runs of 364 days at 4.01 mm a year and 219
+  // days at 5. Weighted by the squares of their lengths, those come to 4.27.
+  tab.click("Wear")
+  expect rows(tab, "Wheels")[1].starts_with("1R 883.5 4.27 32.0 4.27")
+}
