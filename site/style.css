@@ -18,6 +18,7 @@
 
 .verdict { max-width: none }
 
+.entry-buttons { display: inline-flex }
 .two-lines { display: inline-grid; line-height: 1.3; padding-block: 0.2rem }
 .two-lines small { color: var(--muted-foreground) }
 

@@ -1,7 +1,9 @@
-// The page's state: the saved book, and today's date.
+// The page's state: the saved book, its earlier versions and today's date.
 import locale
 import storage
 import time { Date }
+import extra/undo { History }
+import ./rules/book { Book, NoSuchCar }
 import ./rules/cars { Entry, EntryId }
 import ./rules/example
 
@@ -11,17 +13,49 @@ pub live today: Int = @date.day_number()
 // A first visit gets the example fleet, with its dates counted back from the day of that visit.
 var first_book = example.example_book(local_date().day_number())
 
-live saved = storage.slot("wheel-book", @first_book)
+var history = History<Book>.new(max_steps: 50)
+
+// Undo would take another tab's work with it, so a change from outside ends the history.
+live saved = storage.slot("wheel-book", @first_book, on.outside_change: @history.clear())
 
 pub live book = @saved.value
 pub live limits = @book.limits
 
+pub live can_undo = @history.can_undo()
+pub live can_redo = @history.can_redo()
+
+// Every change goes through here, and is one step for Undo. One that fails changes nothing.
+fn change<E>(make_change: pure fn(edit Book) fails E) fails E {
+  before = @saved.change(latest => {
+    var changed = copy latest
+    make_change(edit changed)
+    replace(edit latest, changed)
+  })
+
+  if before != @book { @history.record(before) }
+}
+
+pub fn undo() {
+  var earlier = copy @book
+  if @history.undo(edit earlier) { @saved.set(earlier) }
+}
+
+pub fn redo() {
+  var later = copy @book
+  if @history.redo(edit later) { @saved.set(later) }
+}
+
 // `replacing` is the entry that this one corrects, if any.
 pub fn save_entry(car_id: Int, entry: Entry, replacing: EntryId?) {
-  @saved.change(book => book.change_car(car_id, car => {
+  change(latest => latest.change_car(car_id, car => {
     if replacing is some(id) { car.remove(id) }
     car.add(entry)
   }))
+}
+
+// If another tab has just removed the whole car, the entry has gone with it.
+pub fn remove_entry(car_id: Int, id: EntryId) {
+  change(latest => latest.change_car(car_id, car => car.remove(id))) catch NoSuchCar(_) {}
 }
 
 fn local_date() -> Date { locale.local_date(Clock.now()) else time.date(Clock.now()) }

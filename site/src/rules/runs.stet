@@ -58,10 +58,12 @@ pub proof fn never_crosses_a_visit(car: Car) {
 // Whether wear may be measured from the entry before this one.
 fn is_joined(entries: [Entry], at: Size) -> Bool {
   if at == 0 or entries[at].kind == :lathe { return false }
+  not shares_a_day(entries, at) and not looks_reshaped(entries[at - 1], entries[at])
+}
 
-  // Nothing says whether an inspection on the day of a lathe visit came before the cut or after it.
-  shares_a_day = at + 1 < entries.size and entries[at + 1].day() == entries[at].day()
-  not shares_a_day and not looks_reshaped(entries[at - 1], entries[at])
+// Nothing says whether an inspection on the day of a lathe visit came before the cut or after it.
+pub fn shares_a_day(entries: [Entry], at: Size) -> Bool {
+  at + 1 < entries.size and entries[at + 1].day() == entries[at].day()
 }
 
 // Whether a car seems to have been to the lathe between two entries, which matters if nobody

@@ -11,12 +11,14 @@ import ../rules/wear
 import ../words
 import ./entry_dialog { EntryDialog, Opening }
 import ./frame { Frame }
+import ./log_tab { LogTab }
 import ./plan_tab { PlanTab }
 import ./wear_tab { WearTab }
 
 pub table Tab | label: Str {
   wear        | "Wear"
   plan        | "Lathe plan"
+  log         | "Log"
 }
 
 pub view CarScreen(id: Int, edit tab: Tab = :wear) at "/cars/{id}" in Frame {
@@ -90,6 +92,10 @@ view Details(car: Car, condition: Condition, edit tab: Tab, on.open: Opening) {
           sheet: Sheet.blank(car.layout, depot.date, :lathe),
           planned: value,
         })}
+      />
+      :log => <LogTab
+        car={car}
+        on.correct={on.open(Opening { sheet: Sheet.of(value), replacing: value.id() })}
       />
     }
   </tabs.Panel>

@@ -4,6 +4,7 @@ import router
 import widgets/dialog
 import widgets/toasts
 import widgets/tooltips
+import ../depot
 
 pub view Frame(children: view()) {
   live section = router.segments().first() else "cars"
@@ -18,6 +19,26 @@ pub view Frame(children: view()) {
           <Icon name={icons.train_front}/>"Fleet"
         </a>
       </nav>
+      <div class="row screen-only">
+        <button
+          class="ghost icon"
+          aria-label="Undo"
+          data-tip="Undo"
+          disabled={not depot.can_undo}
+          on.click={depot.undo()}
+        >
+          <Icon name={icons.undo_2}/>
+        </button>
+        <button
+          class="ghost icon"
+          aria-label="Redo"
+          data-tip="Redo"
+          disabled={not depot.can_redo}
+          on.click={depot.redo()}
+        >
+          <Icon name={icons.redo_2}/>
+        </button>
+      </div>
     </header>
     <main class="flow">children()</main>
     <tooltips.Tooltips/>

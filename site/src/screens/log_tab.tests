@@ -1,0 +1,64 @@
+import test_tabs { open_tab, role }
+import ../helpers { open_depot, rows }
+
+with test_tabs
+
+test "the log lists every entry, newest first" {
+  expect rows(open_depot("/cars/1?tab=log"), "Log") == [
+    "Mar 1, 2027 Inspection 896.0 on 1L 27.0 on 1R",
+    "Oct 6, 2026 Inspection 898.0 on 1L 29.0 on 1R",
+    "Mar 1, 2026 Lathe visit 901.0 on 1L 32.0 on 1L Wear is measured afresh from here.",
+    "Feb 28, 2026 Inspection 916.0 on 1L 26.0 on 1R",
+    "Mar 1, 2025 Inspection 920.0 on 1L 30.0 on 1L",
+  ]
+}
+
+test "a correction replaces its entry, and one that's refused leaves the entry as it was" {
+  tab = open_depot("/cars/1?tab=log")
+  tab.click("Correct the inspection of Oct 6, 2026")
+  tab.type("2R flange", "28.9")
+  tab.type("Date", "2027-03-01")
+  tab.click("Save")
+  expect tab.count(role(:alert)) == 1 and rows(tab, "Log").size == 5
+
+  tab.type("Date", "2026-10-07")
+  tab.click("Save")
+  expect rows(tab, "Log").size == 5
+  expect rows(tab, "Log")[1] == "Oct 7, 2026 Inspection 898.0 on 1L 28.9 on 2R"
+}
+
+test "wear isn't measured across a lathe visit, even once that's been deleted" {
+  tab = open_depot("/cars/1?tab=log")
+  tab.click("Delete the lathe visit of Mar 1, 2026")
+  expect rows(tab, "Log")[1].contains("Is a lathe visit missing?")
+
+  // Runs of 364 days at 4.01 mm a year and of 146 days at 5 come to 4.15.
+  tab.click("Wear")
+  expect rows(tab, "Wheels")[0].starts_with("1L 896.0 4.15")
+}
+
+test "a deletion can be undone and redone" {
+  tab = open_depot("/cars/3?tab=log")
+  expect tab.is_disabled("Undo") and tab.is_disabled("Redo")
+  tab.click("Delete the inspection of Feb 1, 2027")
+  expect tab.is_visible("Nothing has been measured yet")
+  tab.click("Undo")
+  expect rows(tab, "Log").size == 1
+  tab.click("Redo")
+  expect tab.is_visible("Nothing has been measured yet")
+}
+
+test "two tabs keep each other's changes, and neither can undo the other's" {
+  first = open_depot("/cars/1?tab=log")
+  second = open_tab("/cars/1?tab=log")
+  first.click("Delete the inspection of Mar 1, 2025")
+  second.click("Correct the inspection of Oct 6, 2026")
+  first.click("Delete the inspection of Feb 28, 2026")
+  second.type("1R flange", "29.1")
+  second.click("Save")
+
+  expect rows(first, "Log").size == 3 and rows(first, "Log")[1].ends_with("29.1 on 1R")
+  expect first.is_disabled("Undo")
+  second.click("Undo")
+  expect rows(first, "Log").size == 3 and second.is_disabled("Undo")
+}
