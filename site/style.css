@@ -16,7 +16,7 @@
   font-variant-numeric: tabular-nums;
 }
 
-.verdict { max-width: none }
+.verdict, .example-note { max-width: none }
 
 .entry-buttons { display: inline-flex }
 .two-lines { display: inline-grid; line-height: 1.3; padding-block: 0.2rem }

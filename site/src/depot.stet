@@ -6,6 +6,7 @@ import extra/undo { History }
 import ./rules/book { Book, NoSuchCar }
 import ./rules/cars { Entry, EntryId }
 import ./rules/example
+import ./rules/wheels { Layout }
 
 pub var date = local_date()
 pub live today: Int = @date.day_number()
@@ -19,6 +20,7 @@ var history = History<Book>.new(max_steps: 50)
 live saved = storage.slot("wheel-book", @first_book, on.outside_change: @history.clear())
 
 pub live book = @saved.value
+pub live is_unreadable = @saved.is_unreadable
 pub live limits = @book.limits
 
 pub live can_undo = @history.can_undo()
@@ -43,6 +45,22 @@ pub fn undo() {
 pub fn redo() {
   var later = copy @book
   if @history.redo(edit later) { @saved.set(later) }
+}
+
+// Returns the new car's id.
+pub fn add_car(name: Str, layout: Layout) -> Int {
+  change(latest => _ = latest.add_car(name, layout))
+  @book.car_named(name)?.id else panic("the car was just added")
+}
+
+pub fn rename_car(id: Int, name: Str) {
+  change(latest => latest.rename_car(id, name)) catch NoSuchCar(_) {}
+}
+
+pub fn remove_car(id: Int) { change(latest => latest.remove_car(id)) }
+
+pub fn remove_examples() {
+  change(latest => latest.cars.retain(car => not car.is_example))
 }
 
 // `replacing` is the entry that this one corrects, if any.

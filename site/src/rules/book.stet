@@ -5,12 +5,8 @@ import ./cars { Car }
 import ./limits { Limits, example_limits }
 import ./wheels { Layout }
 
-pub data Book {
-  limits: Limits = example_limits,
-  cars: List<Car> = [],
-  // The page says so for as long as the cars are made up.
-  is_example: Bool = false,
-} where Set.of(cars.map(car => car.id)).size == cars.size, "two cars have the same id"
+pub data Book { limits: Limits = example_limits, cars: List<Car> = [] }
+  where Set.of(cars.map(car => car.id)).size == cars.size, "two cars have the same id"
 
 pub Book is Json
 

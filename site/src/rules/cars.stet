@@ -28,6 +28,8 @@ pub type Car {
   pub name: Text,
   pub readonly layout: Layout,
   pub readonly entries: List<Entry>,
+  // The made-up cars of a first visit can be removed together.
+  pub is_example: Bool = false,
 }
   claim every entry in @entries { entry.readings.size == @layout.wheel_count() }
   claim every at in 1..@entries.size { @entries[at - 1].order() < @entries[at].order() }

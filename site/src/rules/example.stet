@@ -83,15 +83,13 @@ const stories: List<Story> = [
 ]
 
 pub fn example_book(today: Int) -> Book {
-  Book {
-    cars: List.filled_by(stories.size, i => lived(i + 1, stories[i], today)),
-    is_example: true,
-  }
+  Book { cars: List.filled_by(stories.size, i => lived(i + 1, stories[i], today)) }
 }
 
 fn lived(id: Int, story: Story, today: Int) -> Car {
   var chance = random.new(u64(id))
   var car = Car(id, story.name, story.layout)
+  car.is_example = true
   var truth = when_new(story, today - story.days, edit chance)
 
   for day in today - story.days..today by days_between_inspections {

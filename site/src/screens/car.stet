@@ -1,5 +1,8 @@
 // One car: when it's due, and tabs for the detail.
 import icons { Icon }
+import router
+import widgets/dialog
+import widgets/menus
 import widgets/tabs
 import ../depot
 import ../rules/cars { Car }
@@ -9,6 +12,7 @@ import ../rules/forecast { Condition }
 import ../rules/sheet { Sheet }
 import ../rules/wear
 import ../words
+import ./car_dialog { RenameDialog }
 import ./entry_dialog { EntryDialog, Opening }
 import ./frame { Frame }
 import ./log_tab { LogTab }
@@ -40,6 +44,7 @@ view CarPage(car: Car, edit tab: Tab) {
   <title>"{car.name} · Wheel Wear Book"</title>
   <header>
     <hgroup><h1>{car.name}</h1><p>{car.layout.label}</p></hgroup>
+    <CarMenu car={car}/>
     <button
       class="primary"
       on.click={@opening = Opening { sheet: Sheet.blank(car.layout, depot.date, :inspection) }}
@@ -60,6 +65,29 @@ view CarPage(car: Car, edit tab: Tab) {
   }
   if @opening is some(opened) {
     <EntryDialog car={car} opening={opened} on.close={@opening = none}/>
+  }
+}
+
+view CarMenu(car: Car) {
+  var is_renaming = false
+
+  action remove() {
+    skip if running
+
+    detail = "Its log has {car.entries.size.with_noun("entry", "entries")}, which will go with it."
+    if await dialog.confirm("Remove {car.name}?", detail, accept: "Remove", is_destructive: true) {
+      router.push("/")
+      depot.remove_car(car.id)
+    }
+  }
+
+  <menus.Menu class="ghost icon screen-only" aria-label="More for this car">
+    view label() { <Icon name={icons.ellipsis}/> }
+    <menus.MenuItem on.click={@is_renaming = true}>"Rename"</menus.MenuItem>
+    <menus.MenuItem on.click={remove()}>"Remove this car"</menus.MenuItem>
+  </menus.Menu>
+  if @is_renaming {
+    <RenameDialog id={car.id} old_name={car.name} on.close={@is_renaming = false}/>
   }
 }
 

@@ -1,5 +1,6 @@
 // The first screen, which says which cars need the lathe next.
 import fields
+import icons { Icon }
 import time { Date }
 import extra/data_table { DataTable, column }
 import ../depot
@@ -8,9 +9,11 @@ import ../rules/forecast
 import ../rules/plans { Months }
 import ../words
 import ../drawings/diary { Diary }
+import ./car_dialog { AddCarDialog }
 import ./frame { Frame }
 
 pub view Fleet() at "/" in Frame {
+  var is_adding = false
   live cars = fleet.summaries(depot.book, depot.today)
 
   <title>"Wheel Wear Book"</title>
@@ -21,10 +24,29 @@ pub view Fleet() at "/" in Frame {
         "When each car next needs the wheel lathe, and what one worn wheel will cost its partners."
       </p>
     </hgroup>
+    <button class="primary" on.click={@is_adding = true}>
+      <Icon name={icons.plus}/>"Add a car"
+    </button>
   </header>
-  <Totals totals={fleet.totals(@cars, depot.today)} car_count={@cars.size}/>
-  <Diary slots={fleet.diary(@cars, depot.date)}/>
-  <CarTable cars={@cars}/>
+  if @cars.is_empty() {
+    <div class="empty">
+      <h2>"There are no cars in the book yet"</h2>
+      <p>"Add a car, and record its wheels at each inspection."</p>
+    </div>
+  } else {
+    <Totals totals={fleet.totals(@cars, depot.today)} car_count={@cars.size}/>
+    <Diary slots={fleet.diary(@cars, depot.date)}/>
+    if depot.book.cars.any(car => car.is_example) { <ExampleNote/> }
+    <CarTable cars={@cars}/>
+  }
+  if @is_adding { <AddCarDialog on.close={@is_adding = false}/> }
+}
+
+view ExampleNote() {
+  <p class="example-note muted">
+    "This book comes with some made-up cars. Open one to see its wear and its lathe plan. "
+    <button class="link" on.click={depot.remove_examples()}>"Remove the examples"</button>
+  </p>
 }
 
 view Totals(totals: fleet.Totals, car_count: Int) {

@@ -40,7 +40,14 @@ pub view Frame(children: view()) {
         </button>
       </div>
     </header>
-    <main class="flow">children()</main>
+    <main class="flow">
+      if depot.is_unreadable {
+        <p class="alert danger" role="alert">
+          "The book that's saved in this browser couldn't be read, so the examples are showing. Restore a backup if you have one."
+        </p>
+      }
+      children()
+    </main>
     <tooltips.Tooltips/>
     <toasts.ToastList/>
     <dialog.ConfirmDialog/>
