@@ -3,6 +3,7 @@
 import ./screens/car
 import ./screens/fleet
 import ./screens/frame { Frame }
+import ./screens/limits
 
 view NotFound() at else in Frame {
   <title>"Not found"</title>

@@ -6,6 +6,7 @@ import extra/undo { History }
 import ./rules/book { Book, NoSuchCar }
 import ./rules/cars { Entry, EntryId }
 import ./rules/example
+import ./rules/limits { Limits }
 import ./rules/wheels { Layout }
 
 pub var date = local_date()
@@ -46,6 +47,8 @@ pub fn redo() {
   var later = copy @book
   if @history.redo(edit later) { @saved.set(later) }
 }
+
+pub fn set_limits(entered: Limits) { change(latest => latest.limits = copy entered) }
 
 // Returns the new car's id.
 pub fn add_car(name: Str, layout: Layout) -> Int {

@@ -1,6 +1,6 @@
 // The sizes that a depot works to. A value of these types always makes sense as a whole.
 import json { Json }
-import ./wheels { Length, Tie }
+import ./wheels { Length, Mm, Tie }
 
 // How far apart two diameters may be. Wheels that are more closely tied never get more room.
 pub data Tolerances { axle: Length, bogie: Length, car: Length } where axle <= bogie <= car
@@ -18,7 +18,7 @@ pub fn Tolerances.is_within(self, other: Tolerances) -> Bool {
 }
 
 // The millimeters of diameter that the lathe takes off to win back one of flange.
-pub type CutRatio = Decimal(1) where 0.1 <= it <= 20
+pub type CutRatio = Mm where 0.1 <= it <= 20
 
 pub data Limits {
   new_diameter: Length,

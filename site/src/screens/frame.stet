@@ -18,6 +18,9 @@ pub view Frame(children: view()) {
         <a href="/" aria-current={if @section == "cars" { "page" }}>
           <Icon name={icons.train_front}/>"Fleet"
         </a>
+        <a href="/limits" aria-current={if @section == "limits" { "page" }}>
+          <Icon name={icons.sliders_horizontal}/>"Limits"
+        </a>
       </nav>
       <div class="row screen-only">
         <button

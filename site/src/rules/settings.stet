@@ -1,0 +1,100 @@
+// The depot's limits as they're being typed, and why a set of them might be turned down.
+import ./limits { CutRatio, Limits, Tolerances }
+import ./sheet { read_length }
+import ./wheels { Length }
+
+pub table Setting | label: Str {
+  new_diameter    | "Diameter when new"
+  scrap_diameter  | "Scrap size"
+  full_flange     | "Full flange"
+  thinnest_flange | "Thinnest flange"
+  cut_ratio       | "Cut per mm of flange"
+  lightest_cut    | "Lightest cut"
+  service_axle    | "On one axle, in service"
+  service_bogie   | "On one bogie, in service"
+  service_car     | "On one car, in service"
+  lathe_axle      | "On one axle, off the lathe"
+  lathe_bogie     | "On one bogie, off the lathe"
+  lathe_car       | "On one car, off the lathe"
+}
+
+table value_of(setting: Setting, limits: Limits) -> Length {
+  :new_diameter    | _ => limits.new_diameter
+  :scrap_diameter  | _ => limits.scrap_diameter
+  :full_flange     | _ => limits.full_flange
+  :thinnest_flange | _ => limits.thinnest_flange
+  :cut_ratio       | _ => limits.cut_ratio
+  :lightest_cut    | _ => limits.lightest_cut
+  :service_axle    | _ => limits.in_service.axle
+  :service_bogie   | _ => limits.in_service.bogie
+  :service_car     | _ => limits.in_service.car
+  :lathe_axle      | _ => limits.off_lathe.axle
+  :lathe_bogie     | _ => limits.off_lathe.bogie
+  :lathe_car       | _ => limits.off_lathe.car
+}
+
+// There's a text for each setting, in the order of the table above.
+pub data Typed { texts: List<Text> }
+
+pub fn Typed.of(limits: Limits) -> Typed {
+  Typed { texts: Setting.all.map(setting => "{value_of(setting, limits)}") }
+}
+
+pub data Refusal { setting: Setting, reason: Text }
+
+pub fn Typed.limits(self) -> Limits {
+  @require_below(:scrap_diameter, :new_diameter)
+  @require_below(:thinnest_flange, :full_flange)
+  in_service = @tolerances(:service_axle, :service_bogie, :service_car)
+  off_lathe = @tolerances(:lathe_axle, :lathe_bogie, :lathe_car)
+  @require_at_most(:lathe_axle, :service_axle)
+  @require_at_most(:lathe_bogie, :service_bogie)
+  @require_at_most(:lathe_car, :service_car)
+  cut_ratio =
+    CutRatio.of(@number(:cut_ratio)) else fail refusal(:cut_ratio, "has to be from 0.1 to 20")
+
+  Limits {
+    new_diameter: @number(:new_diameter),
+    scrap_diameter: @number(:scrap_diameter),
+    full_flange: @number(:full_flange),
+    thinnest_flange: @number(:thinnest_flange),
+    cut_ratio,
+    lightest_cut: @number(:lightest_cut),
+    in_service,
+    off_lathe,
+  }
+}
+
+fn Typed.tolerances(self, axle: Setting, bogie: Setting, car: Setting) -> Tolerances {
+  @require_at_most(axle, bogie)
+  @require_at_most(bogie, car)
+  Tolerances { axle: @number(axle), bogie: @number(bogie), car: @number(car) }
+}
+
+fn Typed.number(self, setting: Setting) -> Length {
+  read_length(@texts[Int(setting)])
+    else fail refusal(setting, "needs a number, with at most one decimal place")
+}
+
+fn Typed.require_below(self, small: Setting, large: Setting) {
+  if @number(small) >= @number(large) { fail refusal(small, "has to be less than “{large.label}”") }
+}
+
+fn Typed.require_at_most(self, small: Setting, large: Setting) {
+  if @number(small) > @number(large) { fail refusal(small, "can't be more than “{large.label}”") }
+}
+
+fn refusal(setting: Setting, fault: Str) -> Refusal {
+  Refusal { setting, reason: "“{setting.label}” {fault}." }
+}
+
+test "any limits read back as they were" (given: Limits) {
+  expect Typed.of(given).limits() == given
+}
+
+test "a changed setting is taken or refused, and never panics" (setting: Setting, number: Length) {
+  var typed = Typed.of(limits.example_limits)
+  typed.texts[Int(setting)] = "{number}"
+  taken = typed.limits() catch _ { return }
+  expect value_of(setting, taken) == number
+}

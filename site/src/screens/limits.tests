@@ -1,0 +1,51 @@
+import test_tabs { css, role }
+import ../helpers { open_depot, rows }
+
+with test_tabs
+
+test "new limits change the forecast and the plan" {
+  tab = open_depot("/limits")
+  tab.type("Thinnest flange", "25")
+  tab.type("Cut per mm of flange", "2")
+  tab.type("On one car, off the lathe", "16")
+  tab.click("Save the limits")
+  expect tab.is_disabled("Save the limits")
+
+  // 1R now lasts 146 days, and needs 7 × 2 mm. The other axle starts 4 mm larger.
+  tab.visit("/cars/1?tab=plan")
+  expect tab.has_text(css(".verdict"), "in 5 months") and tab.is_visible("Jul 25, 2027")
+  expect tab.texts(css(".wheel b")) == ["−13.5", "−14.0", "−2.0", "−2.0"]
+}
+
+test "a lower scrap size saves a wheelset" {
+  tab = open_depot("/limits")
+  tab.type("Scrap size", "830")
+  tab.click("Save the limits")
+  tab.click("Fleet")
+  expect rows(tab, "Cars")[0].contains("Reshape 1 wheel, cut 3 to match")
+}
+
+test "limits that make no sense are refused, with the field that's at fault" {
+  tab = open_depot("/limits")
+  for (field, text, fault) in [
+    ("Scrap size", "920", "has to be less than “Diameter when new”"),
+    ("Thinnest flange", "33", "has to be less than “Full flange”"),
+    ("Lightest cut", "", "needs a number, with at most one decimal place"),
+    ("Cut per mm of flange", "0", "has to be from 0.1 to 20"),
+    ("On one bogie, in service", "17", "can't be more than “On one car, in service”"),
+    ("On one axle, off the lathe", "2.1", "can't be more than “On one axle, in service”"),
+  ] {
+    tab.type(field, text)
+    tab.click("Save the limits")
+    expect tab.texts(role(:alert)) == ["“{field}” {fault}."] and tab.is_focused(field)
+    tab.click("Discard changes")
+  }
+}
+
+test "the form follows Undo" {
+  tab = open_depot("/limits")
+  tab.type("Scrap size", "830")
+  tab.click("Save the limits")
+  tab.click("Undo")
+  expect tab.value("Scrap size") == "840.0"
+}
