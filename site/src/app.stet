@@ -1,6 +1,7 @@
 // A depot's record of wheel wear. The rules are in rules/, the state is in depot.stet, and each
 // screen is in screens/.
 import ./screens/car
+import ./screens/files
 import ./screens/fleet
 import ./screens/frame { Frame }
 import ./screens/limits

@@ -7,6 +7,7 @@ import ./rules/book { Book, NoSuchCar }
 import ./rules/cars { Entry, EntryId }
 import ./rules/example
 import ./rules/limits { Limits }
+import ./rules/spreadsheet
 import ./rules/wheels { Layout }
 
 pub var date = local_date()
@@ -49,6 +50,13 @@ pub fn redo() {
 }
 
 pub fn set_limits(entered: Limits) { change(latest => latest.limits = copy entered) }
+
+pub fn restore(backup: Book) { change(latest => latest = copy backup) }
+
+pub fn add_spreadsheet(text: Str) {
+  latest_date = @date
+  change(latest => latest = spreadsheet.merged(latest, text, latest_date))
+}
 
 // Returns the new car's id.
 pub fn add_car(name: Str, layout: Layout) -> Int {

@@ -21,7 +21,7 @@ fn Book.add_wagon(edit self, name: Str, entries: [Entry]) {
 }
 
 pub fn small_book() -> Book {
-  var book = Book {}
+  var book = Book()
 
   // Every tread loses 5 mm a year. The flange of 1R loses 5 mm a year and the others 2, so on
   // 1 March it has 1 mm left, which is 73 days.

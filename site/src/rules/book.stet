@@ -1,18 +1,23 @@
-// Everything that a depot has entered. This is the value that's saved.
+// Everything that a depot has entered. This is the value that's saved. Its fields have no defaults,
+// so that some other JSON file can't be read as an empty book.
 import json { Json }
 import unicode
 import ./cars { Car }
 import ./limits { Limits, example_limits }
 import ./wheels { Layout }
 
-pub data Book { limits: Limits = example_limits, cars: List<Car> = [] }
+pub data Book { limits: Limits, cars: List<Car> }
   where Set.of(cars.map(car => car.id)).size == cars.size, "two cars have the same id"
 
 pub Book is Json
 
+pub fn Book.new() -> Book { Book { limits: example_limits, cars: [] } }
+
 pub type NameRefusal = blank | taken
 
 pub fn Book.car(self, id: Int) -> read Car? { @cars.first_where(car => car.id == id) }
+
+pub fn Book.entry_count(self) -> Int { @cars.sum(car => car.entries.size) }
 
 pub fn Book.car_named(self, name: Str) -> read Car? {
   key = unicode.name_key(unicode.trim(name))
@@ -51,7 +56,7 @@ fn Book.checked_name(self, name: Str, id: Int) -> Text {
 }
 
 test "each car needs a name of its own" {
-  var book = Book {}
+  var book = Book()
   first = book.add_car(" Coach 1 ", :four_axles)
   second = book.add_car("Coach 2", :two_axles)
   expect book.add_car("coach 1", :four_axles) fails NameRefusal.taken

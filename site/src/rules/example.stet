@@ -83,7 +83,10 @@ const stories: List<Story> = [
 ]
 
 pub fn example_book(today: Int) -> Book {
-  Book { cars: List.filled_by(stories.size, i => lived(i + 1, stories[i], today)) }
+  Book {
+    limits: example_limits,
+    cars: List.filled_by(stories.size, i => lived(i + 1, stories[i], today)),
+  }
 }
 
 fn lived(id: Int, story: Story, today: Int) -> Car {

@@ -7,7 +7,7 @@ fn rows_for(car: Str, wheels: [Str], flange: Str = "30") -> Text {
   wheels.map(wheel => "{car},2027-01-05,inspection,{wheel},900,{flange}\n").join("")
 }
 
-fn read(text: Str) -> Book { merged(Book {}, text, date("2027-03-01")) }
+fn read(text: Str) -> Book { merged(Book(), text, date("2027-03-01")) }
 
 fn complaint(text: Str) -> Text {
   _ = read(text) catch refusal { return "{refusal.line}: {refusal.reason}" }

@@ -21,6 +21,9 @@ pub view Frame(children: view()) {
         <a href="/limits" aria-current={if @section == "limits" { "page" }}>
           <Icon name={icons.sliders_horizontal}/>"Limits"
         </a>
+        <a href="/files" aria-current={if @section == "files" { "page" }}>
+          <Icon name={icons.hard_drive}/>"Files"
+        </a>
       </nav>
       <div class="row screen-only">
         <button

@@ -1,0 +1,126 @@
+// Moves the book in and out of this browser.
+import browser
+import icons { Icon }
+import json
+import uploads { DropZone, FileButton }
+import widgets/dialog
+import widgets/toasts
+import ../depot
+import ../rules/book { Book }
+import ../rules/spreadsheet
+import ./frame { Frame }
+
+pub view FilesScreen() at "/files" in Frame {
+  <title>"Files · Wheel Wear Book"</title>
+  <header>
+    <hgroup>
+      <h1>"Files"</h1>
+      <p>"The book is kept in this browser and nowhere else, so download a backup now and then."</p>
+    </hgroup>
+  </header>
+  <div class="columns">
+    <Backup/>
+    <Spreadsheet/>
+  </div>
+}
+
+view Backup() {
+  var problem: Text? = none
+
+  action restore(file: File) {
+    skip if running
+
+    @problem = none
+    restored = json.try_decode<Book>(await Files.read_text(file) else "") else {
+      @problem = "That file isn't a backup of a wheel wear book, or it's been damaged."
+      return
+    }
+
+    detail = "The backup has {restored.cars.size.with_noun("car", "cars")}. It takes the place of every car and limit here."
+    if await dialog.confirm(
+      "Restore this backup?",
+      detail,
+      accept: "Restore",
+      is_destructive: true,
+    ) {
+      depot.restore(restored)
+      toasts.show("The backup is restored.", kind: :success)
+    }
+  }
+
+  <DropZone class="card stack backup" on.files={if value.first() is some(file) { restore(file) }}>
+    <h2>"Backup"</h2>
+    <p>
+      "One file holds every car, every entry and the limits. Use it to move the book to another device too."
+    </p>
+    <div class="row">
+      <button
+        on.click={Files.download(File([json.encode(depot.book)], "wheel-book-{depot.date}.json"))}
+      >
+        <Icon name={icons.download}/>"Download a backup"
+      </button>
+      <FileButton
+        accept=".json"
+        multiple={false}
+        on.files={if value.first() is some(file) { restore(file) }}
+      >
+        <Icon name={icons.upload}/>"Restore a backup"
+      </FileButton>
+    </div>
+    if @problem is some(message) { <p class="alert danger" role="alert">{message}</p> }
+  </DropZone>
+}
+
+view Spreadsheet() {
+  var problem: Text? = none
+
+  action add_rows(file: File) {
+    skip if running
+
+    @problem = none
+    text = await Files.read_text(file) else {
+      @problem = "That file couldn't be read. Save it as “CSV UTF-8”, and try again."
+      return
+    }
+
+    before = depot.book.entry_count()
+    depot.add_spreadsheet(text) catch fault {
+      @problem = "Line {fault.line}: {fault.reason}. Nothing was added."
+      return
+    }
+
+    toasts.show(
+      "Added {(depot.book.entry_count() - before).with_noun("new entry", "new entries")}."
+    )
+  }
+
+  <DropZone
+    class="card stack spreadsheet"
+    on.files={if value.first() is some(file) { add_rows(file) }}
+  >
+    <h2>"Spreadsheet"</h2>
+    <p>
+      "A CSV file has a row for each wheel of each entry. Adding one brings in the cars and entries that the book lacks."
+    </p>
+    <pre>
+      "{spreadsheet.column_names.join(",")}\nCoach 12,2026-03-09,inspection,1L,884.2,26.4\nCoach 12,2026-03-20,lathe,1L,870.0,32.0"
+    </pre>
+    <div class="row">
+      <button
+        on.click={Files.download(
+          File([spreadsheet.write(depot.book)], "wheel-book-{depot.date}.csv")
+        )}
+      >
+        <Icon name={icons.download}/>"Download as CSV"
+      </button>
+      <FileButton
+        accept=".csv"
+        multiple={false}
+        on.files={if value.first() is some(file) { add_rows(file) }}
+      >
+        <Icon name={icons.upload}/>"Add from CSV"
+      </FileButton>
+    </div>
+    if @problem is some(message) { <p class="alert danger" role="alert">{message}</p> }
+  </DropZone>
+}

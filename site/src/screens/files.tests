@@ -1,0 +1,57 @@
+import test_tabs { BrowserTab, css, open_tab, role }
+import ../helpers { open_depot, rows }
+
+with test_tabs
+
+fn drop(tab: BrowserTab, card: Str, text: Str) {
+  tab.add_file("chosen", "text/plain", text.bytes)
+  tab.drop_files(css(".{card}"), ["chosen"])
+}
+
+test "a backup moves the whole book to another browser" {
+  here = open_depot("/files")
+  here.click("Download a backup")
+  backup = here.downloads()[0]
+  expect backup.name == "wheel-book-2027-03-01.json"
+
+  there = open_tab("/files", browser: "phone")
+  drop(there, "backup", backup.text())
+  there.click("Restore")
+  here.click("Fleet")
+  there.click("Fleet")
+  expect rows(there, "Cars") == rows(here, "Cars")
+}
+
+test "a file that isn't a sound backup is refused" {
+  tab = open_depot("/files")
+  tab.click("Download a backup")
+  good = tab.downloads()[0].text()
+  for bad in [
+    "",
+    `{"name":"something else"}`,
+    good[..200],
+    good.replace("840.0", "940.0"),
+    good.replace(`"id":2`, `"id":1`),
+  ] {
+    drop(tab, "backup", bad)
+    expect tab.has_text(role(:alert), "isn't a backup") and tab.is_disabled("Undo")
+  }
+}
+
+test "a spreadsheet adds what's new, or nothing if it has a fault" {
+  tab = open_depot("/files")
+  tab.click("Download as CSV")
+  text = tab.downloads()[0].text()
+  expect text.lines()[2] == "Alder,2025-03-01,inspection,1R,920.0,30.0"
+
+  with_elm = text.replace("Cedar", "Elm")
+  drop(tab, "spreadsheet", with_elm + "Oak,soon,lathe,1L,900,30\r\n")
+  expect tab.texts(role(:alert))
+    == ["Line 34: The date has to be written like 2027-03-01. Nothing was added."]
+  expect tab.is_disabled("Undo")
+
+  drop(tab, "spreadsheet", with_elm)
+  expect tab.is_visible("Added 1 new entry.")
+  tab.click("Fleet")
+  expect rows(tab, "Cars")[4] == "Elm No forecast yet Feb 1, 2027"
+}
