@@ -12,5 +12,5 @@ line.scrap { stroke: var(--destructive); stroke-width: 1.5 }
 text.scrap { fill: var(--destructive) }
 
 @media (max-width: 30rem) {
-  text { font-size: 17px }
+  .cascade text { font-size: var(--label-size, 19px) }
 }

@@ -68,7 +68,7 @@ view Bar(step: Step, scale: Scale) {
     <rect class="forced" x={@left} width={@thickness} y={@matched} height={@kept - @matched}/>
     <rect class="kept" x={@left} width={@thickness} y={@kept} height={bottom - @kept}/>
     <text class="cut" x={@x} y={@whole - 6.0}>
-      if step.is_replaced { "replace" } else if step.cut() > 0 { "−{step.cut()}" }
+      if step.is_replaced { "swap" } else if step.cut() > 0 { "−{step.cut()}" }
     </text>
     <text class="name" x={@x} y={bottom + 17.0}>{wheel_name(step.wheel)}</text>
     <text class="size" x={@x} y={bottom + 33.0}>"{step.after.diameter}"</text>

@@ -64,6 +64,7 @@
   .front :global(svg) { rotate: 90deg }
   .bogie { flex: none; padding-block: 0.4rem }
   .bogie::before { inset: 0 30% }
+  .disc text { font-size: 20px }
   .wheelset { flex: none; flex-direction: row }
   .wheelset > :global(.wheel) { flex: 1; flex-direction: row-reverse }
   .wheelset > :global(.wheel:last-child) { flex-direction: row }

@@ -3,13 +3,18 @@ import ./forecast { Condition, WheelState }
 import ./lathe { Outcome, Request }
 import ./limits { Limits }
 import ./wear { Wear }
-import ./wheels { Length, Mm, Reading, Wheel }
+import ./wheels { Length, Mm, Reading, Wheel, mate_of }
 
 // What's wanted for one wheel. `damage` is the diameter that has to go to remove a flat or a crack.
 pub data Job { reshape: Bool = false, replace: Bool = false, damage: Length = 0 }
 
 // `flange` is the thickness that reshaped wheels are brought back to.
 pub data Order { day: Int, flange: Length, jobs: List<Job> }
+
+// Whether the wheelset that has this wheel was asked to go, as opposed to being too small to cut.
+pub fn Order.asks_to_replace(self, wheel: Wheel) -> Bool {
+  @jobs[wheel].replace or @jobs[mate_of(wheel)].replace
+}
 
 pub type Months = Decimal(1)
 

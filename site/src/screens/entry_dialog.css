@@ -1,5 +1,6 @@
 .entry { width: min(40rem, 100% - 1rem); max-width: none }
 .occasion { display: grid; grid-template-columns: 1fr 1fr; gap: 1rem }
+p { margin: 0; max-width: none }
 button.small { justify-self: start }
 
 /* Each row is an axle, with its left wheel and then its right. */

@@ -123,10 +123,15 @@ view SizeField(wheel: Wheel, measure: Measure, edit text: Text, last: read Readi
       autofocus={wheel == 0 and measure == :diameter}
       aria-label="{wheel_name(wheel)} {measure.name}"
       aria-invalid={not @text.is_blank() and sheet.read_size(@text) is none}
-      placeholder={measure.name}
       value={edit @text}
     />
-    if last is some(reading) { <small>"was {measure.of(reading)}"</small> }
+    <small>
+      if last is some(reading) {
+        "{if measure == :flange { "flange" } else { "⌀" }} was {measure.of(reading)}"
+      } else {
+        {measure.name}
+      }
+    </small>
   </label>
 }
 

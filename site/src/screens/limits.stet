@@ -86,7 +86,7 @@ view Field(setting: Setting, edit text: Text, is_refused: Bool) {
         aria-invalid={is_refused}
         value={edit @text}
       />
-      "mm"
+      <span>"mm"</span>
     </span>
   </label>
 }

@@ -10,7 +10,7 @@
 .control > span { display: flex; align-items: center; gap: 0.4rem; white-space: nowrap }
 .control b { margin-inline-start: auto }
 .control select { width: auto; min-height: 0; padding-block: 0.1rem; background-color: var(--night); color: inherit }
-.control input { width: 100%; margin: 0; accent-color: var(--own-cut) }
+.control input { width: 100%; margin: 0 }
 button { background: #ffffff1f; color: inherit }
 
 @media (max-width: 70rem) {

@@ -4,7 +4,7 @@ import ../depot
 import ../drawings/cascade { Cascade }
 import ../rules/forecast { Condition }
 import ../rules/plans { Months, Order, Step }
-import ../rules/wheels { Layout, Tie, Wheel, wheel_name }
+import ../rules/wheels { Layout, Tie, Wheel, axle_of, wheel_name }
 import ../words
 
 pub view PlanOutcome(condition: Condition, order: Order, steps: List<Step>, on.reshape: Wheel) {
@@ -15,6 +15,9 @@ pub view PlanOutcome(condition: Condition, order: Order, steps: List<Step>, on.r
     <p class="alert danger">
       "That's {words.span(order.day - due.day)} after the car reaches a limit."
     </p>
+  }
+  for step in steps if step.is_replaced and step.wheel % 2 == 0 key step.wheel {
+    <Replacement step={step} is_asked_for={order.asks_to_replace(step.wheel)}/>
   }
   <dl class="stats">
     <Loss label="Life lost to reshaping" months={@cost?.own}/>
@@ -30,9 +33,27 @@ pub view PlanOutcome(condition: Condition, order: Order, steps: List<Step>, on.r
     />
   </dl>
   <div class="outcome">
-    <Cascade steps={steps} layout={condition.layout} limits={depot.limits}/>
+    <div class="bars" data-layout={condition.layout.name}>
+      <Cascade steps={steps} layout={condition.layout} limits={depot.limits}/>
+    </div>
     <Differences steps={steps} layout={condition.layout}/>
   </div>
+}
+
+view Replacement(step: Step, is_asked_for: Bool) {
+  <p class="replacement">
+    <b>"Wheelset {axle_of(step.wheel) + 1}"</b>
+    if is_asked_for {
+      " is replaced. "
+    } else {
+      " has to go, as it would leave the lathe below the scrap size. "
+    }
+    if step.follows is none {
+      "A new one fits."
+    } else {
+      "To suit the rest of the car, fit a part-worn or turned-down one of {step.after.diameter} mm."
+    }
+  </p>
 }
 
 view Loss(label: Str, months: Months?) {

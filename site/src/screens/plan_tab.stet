@@ -90,7 +90,7 @@ view PlannedWheel(step: Step, is_chosen: Bool, on.toggle) {
 
 // A wheelset that can't take its cut has to go, so there's nothing to choose.
 view ReplaceSwitch(left: Wheel, order: Order, is_replaced: Bool, on.choose: Bool) {
-  live is_forced = is_replaced and not order.jobs[left].replace and not order.jobs[left + 1].replace
+  live is_forced = is_replaced and not order.asks_to_replace(left)
 
   <label class="axle-tag" data-tip={if @is_forced { "Too little is left to make this cut." }}>
     <input

@@ -62,7 +62,12 @@ test "a wheel that can't take its cut is replaced with its mate, by a pair that 
   ]
   expect tab.is_checked("Replace wheelset 2") and tab.is_disabled("Replace wheelset 2")
 
+  expect tab.texts(css(".replacement")) == [
+    "Wheelset 2 has to go, as it would leave the lathe below the scrap size. To suit the rest of the car, fit a part-worn or turned-down one of 862.0 mm.",
+  ]
+
   tab.click("Replace wheelset 1")
+  expect tab.texts(css(".replacement"))[0] == "Wheelset 1 is replaced. A new one fits."
   expect tab.texts(css(".wheel small")) == ["⌀ 920.0", "⌀ 920.0", "⌀ 920.0", "⌀ 920.0"]
 }
 
