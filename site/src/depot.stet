@@ -19,10 +19,12 @@ var first_book = example.example_book(local_date().day_number())
 var history = History<Book>.new(max_steps: 50)
 
 // Undo would take another tab's work with it, so a change from outside ends the history.
-live saved = storage.slot("wheel-book", @first_book, on.outside_change: @history.clear())
+live saved =
+  storage.slot("wheel-book", @first_book, shows_notice: false, on.outside_change: @history.clear())
 
 pub live book = @saved.value
 pub live is_unreadable = @saved.is_unreadable
+pub live has_save_failed = @saved.has_failed
 pub live limits = @book.limits
 
 pub live can_undo = @history.can_undo()

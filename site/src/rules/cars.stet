@@ -8,8 +8,15 @@ pub table Kind | label: Str    | noun: Str {
   lathe        | "Lathe visit" | "lathe visit"
 }
 
+// An earlier year than this is a slip of the keys, such as 1027.
+pub const earliest_year = 1900
+
+// Dates end in 9999, and a forecast needs room to run on from its last entry.
+const latest_year = 9000
+
 // Every wheel's sizes on one day. For a lathe visit, they're the sizes that the car left with.
 pub data Entry { date: Date, kind: Kind, readings: List<Reading> }
+  where earliest_year <= date.year <= latest_year
 
 // A day has at most one entry of each kind, so the two together name an entry.
 pub data EntryId { date: Date, kind: Kind }

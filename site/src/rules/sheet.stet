@@ -1,13 +1,10 @@
 // An inspection sheet as it's being typed, and the checks that it gets on its way into the book.
 import time { Date }
-import ./cars { Car, Entry, EntryId, Kind }
+import ./cars { Car, Entry, EntryId, Kind, earliest_year }
 import ./limits { Limits }
 import ./runs
 import ./wear { Measure, days_in_a_year }
 import ./wheels { Layout, Length, Mm, Reading, Wheel }
-
-// An earlier year than this is a slip of the keys, such as 1027.
-pub const earliest_year = 1900
 
 pub data Cells { diameter: Text = "", flange: Text = "" }
 

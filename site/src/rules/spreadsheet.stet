@@ -2,8 +2,8 @@
 import csv
 import time { Date }
 import ./book { Book }
-import ./cars { Entry, Kind }
-import ./sheet { earliest_year, read_size }
+import ./cars { Entry, Kind, earliest_year }
+import ./sheet { read_size }
 import ./wheels { Layout, Reading, Wheel, wheel_name }
 
 pub const column_names: List<Text> = ["car", "date", "entry", "wheel", "diameter", "flange"]

@@ -52,6 +52,11 @@ pub view Frame(children: view()) {
           "The book that's saved in this browser couldn't be read, so the examples are showing. Restore a backup if you have one."
         </p>
       }
+      if depot.has_save_failed {
+        <p class="alert danger" role="alert">
+          "This browser couldn't save your latest changes. Download a backup from Files before you close the page."
+        </p>
+      }
       children()
     </main>
     <tooltips.Tooltips/>

@@ -56,6 +56,7 @@ view LimitsForm() {
         <div><h2>{group.title}</h2><p class="muted">{group.help}</p></div>
         <div class="fields">
           for setting in group.settings {
+            // allow(old-index): Each setting has a fixed place in the list.
             <Field
               setting={setting}
               text={edit @typed.texts[Int(setting)]}

@@ -1,0 +1,60 @@
+// Tests of the page as a whole, on odd books and in bad conditions.
+import json
+import test_tabs { css, open_tab, role }
+import ./helpers { open_depot, small_book }
+
+with test_tabs
+
+const addresses: List<Text> = [
+  "/", "/cars/1", "/cars/1?tab=plan", "/cars/1?tab=log", "/limits", "/files",
+]
+
+test "clicking and typing at random never breaks the page" {
+  set_time_limit(120s)
+  open_depot(each("/", "/cars/1?tab=plan", "/cars/2?tab=log")).run_random_steps(60)
+}
+
+test "every screen fits a phone" {
+  set_time_limit(120s)
+  tab = open_tab("/")
+  tab.resize(360, 740)
+  for address in addresses + ["/cars/6", "/cars/6?tab=plan"] {
+    tab.visit(address)
+    expect not tab.overflows_horizontally(css("html"))
+  }
+}
+
+test "an unknown address leads back to the fleet" {
+  tab = open_tab("/nowhere")
+  tab.click("Back to the fleet")
+  expect tab.texts(css("h1")) == ["Fleet"]
+}
+
+test "when the browser can't save, the page says so and the work can still be downloaded" {
+  tab = open_depot("/")
+  tab.set_storage_full(true)
+  tab.click("Add a car")
+  tab.type("Name or number", "Elm")
+  tab.click("Add")
+  expect tab.has_text(role(:alert), "couldn't save")
+
+  tab.click("Files")
+  tab.click("Download a backup")
+  expect tab.downloads()[0].text().contains("Elm")
+}
+
+test "a book with a date too far off to forecast from isn't loaded" {
+  tab = open_tab("/")
+  tab.store(:local, "wheel-book", json.encode(small_book()).replace("2027-02-01", "9999-12-31"))
+  tab.reload()
+  expect tab.has_text(role(:alert), "couldn't be read")
+}
+
+test "an entry from the future, as a wrong clock would leave, is planned from" {
+  tab = open_tab("/")
+  tab.store(:local, "wheel-book", json.encode(small_book()).replace("2027-02-01", "2127-02-01"))
+  tab.visit("/cars/3?tab=plan")
+  expect tab.is_visible("Sizes are as measured on Feb 1, 2127.")
+  tab.click("Wear")
+  expect tab.count(css(".wear-chart circle")) == 2
+}

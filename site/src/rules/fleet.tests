@@ -1,0 +1,47 @@
+import ./cars { Entry, Kind }
+import ./choices { Choices }
+import ./helpers { date }
+import ./history
+import ./wear { Measure }
+import ./wheels { Reading }
+
+fn due_on(day: Str, today: Str) -> Summary {
+  due = Due { day: date(day).day_number(), cause: :thin_flange(0) }
+  urgency = forecast.urgency_of(due, true, date(today).day_number())
+  Summary { id: 1, name: day, layout: :two_axles, due, urgency }
+}
+
+test "the diary has each car once, up to the end of its twelfth month" {
+  days = ["2027-01-05", "2027-01-31", "2027-02-01", "2027-02-28", "2027-12-31", "2028-01-01"]
+  slots = diary(days.map(day => due_on(day, "2027-01-31")), date("2027-01-31"))
+  expect slots.map(slot => slot.cars.size) == [2, 0, 2, 0, 0, 0, 0, 0, 0, 0, 0, 0, 1]
+}
+
+data Wild { day: u16, kind: Kind, readings: [Reading; 4] }
+
+test "any record and any limits can be summed up, planned for and charted" (
+  given: List<Wild>,
+  limits: Limits,
+  today: u16,
+  measure: Measure,
+) {
+  var car = Car(1, "Wild", :two_axles)
+  for wild in given {
+    entry = Entry {
+      date: Date.from_day_number(wild.day),
+      kind: wild.kind,
+      readings: wild.readings.list(),
+    }
+
+    car.add(entry) catch :already_there { continue }
+  }
+
+  _ = diary([summary_of(car, limits, today)], Date.from_day_number(today))
+  condition = forecast.condition_of(car) else return
+  steps = plans.steps_for(limits, condition, Choices {}.order(limits, condition, today))
+  expect steps.all(step => step.after.flange >= step.before.flange or step.is_replaced)
+
+  chart = history.history_of(car, condition, limits, 3, measure, today)
+  expect chart.readings.size == car.entries.size and chart.first_day < chart.last_day
+  expect chart.fits.all(line => not chart.lathe_days.any(day => line.from.day < day <= line.to.day))
+}
