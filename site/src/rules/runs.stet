@@ -7,8 +7,8 @@ import ./wheels { Mm, Reading }
 const flange_gain_of_a_cut: Mm = 1.5
 const diameter_gain_of_a_new_wheel: Mm = 3
 
-// The positions of a run's first and last entries in its car's record.
-pub data Run { first: Size, last: Size } where first <= last
+// The positions of a run's first and last entries in its car's record. Only this file can make one.
+pub type Run { pub readonly first: Size, pub readonly last: Size } where first <= last
 
 pub fn Run.entry_count(self) -> Int { @last - @first + 1 }
 
