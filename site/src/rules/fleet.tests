@@ -45,3 +45,24 @@ test "any record and any limits can be summed up, planned for and charted" (
   expect chart.readings.size == car.entries.size and chart.first_day < chart.last_day
   expect chart.fits.all(line => not chart.lathe_days.any(day => line.from.day < day <= line.to.day))
 }
+
+test "only the wheelsets that are needed within a year are counted" {
+  size = Reading { diameter: 900, flange: 32 }
+  replaced = Step {
+    wheel: 0,
+    before: size,
+    after: size,
+    is_replaced: true,
+    own_cut: 0,
+    forced_cut: 0,
+    follows: none,
+  }
+
+  cars = ["2026-12-01", "2028-01-31", "2028-02-01"].map(day => Summary {
+    ..due_on(day, "2027-01-31"),
+    steps: [replaced, replaced],
+  })
+
+  expect totals(cars, date("2027-01-31").day_number())
+    == Totals { overdue: 1, soon: 0, wheelsets: 2 }
+}

@@ -31,6 +31,13 @@ test "a wheel that's due within 90 days of the visit is reshaped with it" {
   expect jobs.map(job => job.reshape) == [true, true, false, false]
 }
 
+test "wheels that wear down to the scrap size are replaced, though their flanges are good" {
+  steps = suggested_steps(example_limits, car_of(841, [32, 32, 32, 32]), 0)
+  expect steps.all(
+    step => step.is_replaced and step.before.diameter == 840 and step.after.diameter == 920
+  )
+}
+
 test "a reshaping takes the lightest cut or the damage, if either is deeper" {
   car = car_of(900, [31.9, 32, 32, 32])
   expect with_first(car, Job { reshape: true })[0].own_cut == 2

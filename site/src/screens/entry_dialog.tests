@@ -96,3 +96,13 @@ test "a plan can be recorded as a lathe visit, and its cut isn't taken for wear"
   tab.click("Wear")
   expect rows(tab, "Wheels")[1].starts_with("1R 883.5 4.27 32.0 4.27")
 }
+
+test "each field shows that wheel's size from the entry before the chosen date" {
+  tab = open_depot("/cars/1")
+  tab.click("Record measurements")
+  tab.type("Date", "2026-12-01")
+  expect tab.texts(css(".cells small"))[..6] == [
+    "⌀ was 898.0", "flange was 30.8", "⌀ was 898.0", "flange was 29.0", "⌀ was 902.0",
+    "flange was 30.8",
+  ]
+}

@@ -33,3 +33,12 @@ test "a page that's left on overnight moves to the new day" {
 }
 
 test "a first visit shows the example fleet" { expect rows(open_tab("/"), "Cars").size == 8 }
+
+test "a crowded month in the diary counts the cars that it has no room for" {
+  // Every example car but the newest is past this limit.
+  tab = open_tab("/limits")
+  tab.type("Thinnest flange", "31.5")
+  tab.click("Save the limits")
+  tab.click("Fleet")
+  expect tab.count(css(".now .carriage")) == 4 and tab.is_visible("and 3 more")
+}

@@ -127,3 +127,17 @@ test "a car with no rates gets its cuts, and no made-up cost" {
   expect cuts(tab) == ["−2.0", "−1.5", "no cut", "no cut"]
   expect tab.texts(css(".stats dd:nth-of-type(1)")) == ["?", "?", "?"]
 }
+
+test "a wheel's rings tell its own cut from one that's forced" {
+  // 895, 880.5 and 880 mm are drawn at these radii, between 21 for scrap and 46 for new.
+  tab = open_depot("/cars/1?tab=plan")
+  for (wheel, radii) in [
+    ("1L", ["38.1875", "38.1875", "33.65625"]),
+    ("1R", ["38.1875", "33.5", "33.5"]),
+  ] {
+    button = "[aria-label='Reshape {wheel}']"
+    expect ["own", "forced", "tire"].map(
+      ring => tab.attribute(css("{button} .{ring}"), "r") else ""
+    ) == radii.map(radius => Text(radius))
+  }
+}

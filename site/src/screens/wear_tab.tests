@@ -1,4 +1,4 @@
-import test_tabs { css }
+import test_tabs { css, open_tab }
 import ../helpers { open_depot, rows }
 
 with test_tabs
@@ -67,4 +67,30 @@ test "the scrap size is drawn only on the chart of a wheel that's near it" {
   expect tab.texts(css("text.limit", showing: "scrap")) == []
   tab.visit("/cars/2")
   expect tab.texts(css("text.limit", showing: "scrap")) == ["scrap size"]
+}
+
+test "each axle shows the difference between its two wheels" {
+  tab = open_depot("/cars/1?tab=log")
+  tab.click("Correct the inspection of Mar 1, 2027")
+  tab.type("1R diameter", "896.8")
+  tab.click("Save")
+  tab.click("Wear")
+  expect tab.texts(css(".axle-tag")) == ["Δ 0.8", "Δ 0.0"]
+}
+
+test "a car with six axles has three on each bogie" {
+  tab = open_tab("/cars/6")
+  expect tab.texts(css(".bogie:last-child .disc text")) == ["4L", "4R", "5L", "5R", "6L", "6R"]
+}
+
+test "the flange is drawn to scale, beside its limit" {
+  // A full flange of 32 mm is drawn from 30 to 108, and this one is 27 mm with a limit of 26.
+  tab = open_depot("/cars/1")
+  expect tab.attribute(css(".profile .gauge"), "d")?.contains("H95.8125") == true
+  expect tab.attribute(css(".profile line.limit"), "x1") == "93.375"
+}
+
+test "the other three wheels each have a gray line on either side of the lathe visit" {
+  tab = open_depot("/cars/1")
+  expect tab.attribute(css(".chart:first-child .partners"), "d")?.bytes.count(c => c == 'M') == 6
 }
