@@ -87,5 +87,5 @@
 }
 
 @media print {
-  .screen-only { display: none }
+  .screen-only, [role="tablist"] { display: none }
 }

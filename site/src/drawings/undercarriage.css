@@ -69,5 +69,5 @@
   .wheelset > :global(.wheel) { flex: 1; flex-direction: row-reverse }
   .wheelset > :global(.wheel:last-child) { flex-direction: row }
   .disc { flex: none; width: 3.6rem }
-  .axle { width: 4rem; background: linear-gradient(#5d7185, #b5c3d1, #5d7185) center / 100% 7px no-repeat }
+  .axle { min-width: 4rem; background: linear-gradient(#5d7185, #b5c3d1, #5d7185) center / 100% 7px no-repeat }
 }

@@ -46,7 +46,7 @@ view CarPage(car: Car, edit tab: Tab) {
     <hgroup><h1>{car.name}</h1><p>{car.layout.label}</p></hgroup>
     <CarMenu car={car}/>
     <button
-      class="primary"
+      class="primary screen-only"
       on.click={@opening = Opening { sheet: Sheet.blank(car.layout, depot.date, :inspection) }}
     >
       <Icon name={icons.ruler}/>"Record measurements"

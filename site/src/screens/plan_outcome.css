@@ -1,4 +1,5 @@
 .work { margin-top: 0.75rem }
+.work small { color: var(--muted-foreground); font-weight: 400 }
 .replacement { max-width: none; padding-inline-start: 0.75rem; border-inline-start: 4px solid var(--replaced) }
 .outcome { display: grid; grid-template-columns: 2fr 1fr; align-items: center; gap: 1rem 3rem }
 .differences { display: grid; gap: 0.75rem }

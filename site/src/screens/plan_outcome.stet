@@ -10,7 +10,9 @@ import ../words
 pub view PlanOutcome(condition: Condition, order: Order, steps: List<Step>, on.reshape: Wheel) {
   live cost = plans.total_cost(depot.limits, condition, steps)
 
-  <h2 class="work">{words.work(steps)}</h2>
+  <h2 class="work">
+    "{words.work(steps)} " <small>"for a visit on {words.day(order.day)}"</small>
+  </h2>
   if condition.next_due(depot.limits) is some(due) and order.day > max(due.day, depot.today) {
     <p class="alert danger">
       "That's {words.span(order.day - due.day)} after the car reaches a limit."

@@ -14,7 +14,7 @@ pub view PlanTab(condition: Condition, edit choices: Choices, on.record: List<Re
   live order = @choices.order(depot.limits, condition, depot.today)
   live steps = plans.steps_for(depot.limits, condition, @order)
 
-  <div class="panel">
+  <div class="panel screen-only">
     <Undercarriage layout={condition.layout}>
       view wheel(wheel) {
         is_chosen = @order.jobs[wheel].reshape

@@ -73,7 +73,8 @@ test "a wheel that can't take its cut is replaced with its mate, by a pair that 
 
 test "a plan adds up the life that it costs, and says when the car is due again" {
   tab = open_depot("/cars/1?tab=plan")
-  expect tab.texts(css("h2.work")) == ["Reshape 1 wheel, cut 3 to match"]
+  expect tab.texts(css("h2.work"))
+    == ["Reshape 1 wheel, cut 3 to match for a visit on May 13, 2027"]
 
   // 1R has 6 mm of flange to lose again, at 5 mm a year.
   expect tab.texts(css(".stats > div")) == [
@@ -140,4 +141,12 @@ test "a wheel's rings tell its own cut from one that's forced" {
       ring => tab.attribute(css("{button} .{ring}"), "r") else ""
     ) == radii.map(radius => Text(radius))
   }
+}
+
+test "a printed plan has its date and its work order, without the controls" {
+  tab = open_depot("/cars/1?tab=plan")
+  expect tab.is_visible("Restore flanges to")
+  tab.set_printing(true)
+  expect not tab.is_visible("Restore flanges to")
+  expect tab.is_visible("for a visit on May 13, 2027") and rows(tab, "Work order").size == 4
 }

@@ -130,11 +130,11 @@ view WheelTable(condition: Condition, dues: List<Due>) {
     condition.layout.wheels().map(wheel => row_of(condition, wheel, first_due(dues, wheel)))
   live columns = [
     column("wheel", "Wheel"),
-    column("diameter", "Diameter, mm"),
+    column("diameter", "Diameter"),
     column("diameter_rate", "Loses a year"),
-    column("flange", "Flange, mm"),
+    column("flange", "Flange"),
     column("flange_rate", "Thins a year"),
-    column("due", "Reaches a limit"),
+    column("due", "At a limit on"),
     column("cause", "Which limit", sortable: false),
   ]
   live table = data_table.table(@rows, row => row.wheel, @columns)
