@@ -100,6 +100,7 @@ fn match_sizes(tolerances: Tolerances, layout: Layout, ceilings: [Length]) -> Li
     if size.follows is some(j) { result[j].follows is none }
   }
 
+  // The prover can do without this step, but it tells a reader why the claims hold.
   proof no_shortcuts(tolerances, layout)
   List.filled_by(ceilings.size, wheel => match_size(tolerances, layout, ceilings, wheel))
 }
