@@ -9,6 +9,8 @@ It's written in Stet, whose pages are experimental, and it has only been tried i
     stet prove          # proves the claims
     stet release        # writes the site to site/dist
 
+Serve site/dist at the top of its site, and have the host answer any unknown path with index.html, so that an address such as /cars/1 can be reloaded.
+
 ## Using it
 
 A first visit has a made-up fleet to explore. The limits that come with it are examples, and not any railway's standard.
@@ -31,7 +33,7 @@ A first visit has a made-up fleet to explore. The limits that come with it are e
 
 **Only tested:**
 
-- Which wheels share an axle or a bogie, and which limit goes with each. The proofs above rely on both.
+- Which wheels share an axle or a bogie, which limit goes with each, and how two entries are put in order. The proofs above rely on these.
 - The fitted rates, the day that a car is due, the cut that a flange needs, the flange that a cut leaves, and the life that's lost.
 - Reading what's typed, CSV, saving, Undo, and all that the page draws. Page tests compare its figures and drawings with answers that were worked out by hand.
 
