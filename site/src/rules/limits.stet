@@ -1,6 +1,6 @@
 // The sizes that a depot works to. A value of these types always makes sense as a whole.
 import json { Json }
-import ./wheels { Length, Mm, Tie }
+import ./wheels { Layout, Length, Mm, Tie, Wheel, share_a_bogie, share_an_axle }
 
 // How far apart two diameters may be. Wheels that are more closely tied never get more room.
 pub data Tolerances { axle: Length, bogie: Length, car: Length } where axle <= bogie <= car
@@ -11,6 +11,18 @@ pub fn Tolerances.of_tie(self, tie: Tie) -> Length {
     :bogie => @bogie
     :car => @car
   }
+}
+
+// The depot's rule about two wheels, for claims. It uses neither `tie` nor `of_tie`.
+pub spec fn Tolerances.allow(self, layout: Layout, a: Wheel, b: Wheel, difference: Mm) -> Bool {
+  difference <= @car
+    and (difference <= @bogie or not share_a_bogie(layout, a, b))
+    and (difference <= @axle or not share_an_axle(a, b))
+}
+
+// The one limit that the code picks for two wheels allows just what the rule does.
+pub proof fn Tolerances.picks_the_right_limit(self, layout: Layout, a: Wheel, b: Wheel, gap: Mm) {
+  claim (gap <= @of_tie(layout.tie(a, b))) == @allow(layout, a, b, gap)
 }
 
 pub fn Tolerances.is_within(self, other: Tolerances) -> Bool {

@@ -55,12 +55,12 @@ pub fn steps_for(limits: Limits, condition: Condition, order: Order) -> List<Ste
         or step.after.diameter <= step.before.diameter <= condition.wheels[i].size.diameter)
   }
 
+  // Afterward every difference is within both sets of limits, even those of replacements.
   claim every a in result {
     every b in result {
-      a.after.diameter - b.after.diameter
-          <= limits.off_lathe.of_tie(condition.layout.tie(a.wheel, b.wheel))
-        and a.after.diameter - b.after.diameter
-          <= limits.in_service.of_tie(condition.layout.tie(a.wheel, b.wheel))
+      difference = a.after.diameter - b.after.diameter
+      limits.off_lathe.allow(condition.layout, a.wheel, b.wheel, difference)
+        and limits.in_service.allow(condition.layout, a.wheel, b.wheel, difference)
     }
   }
 
