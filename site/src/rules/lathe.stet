@@ -6,8 +6,11 @@
 import ./limits { Limits, Tolerances }
 import ./wheels { Layout, Length, Mm, Wheel, mate_of }
 
+// The diameter that a job needs taken off, which can be more than the wheel has.
+pub type Cut = Mm where it >= 0
+
 // What's asked for one wheel, before its partners are considered.
-pub data Request { diameter: Length, cut: Length = 0, wants_replacing: Bool = false }
+pub data Request { diameter: Length, cut: Cut = 0, wants_replacing: Bool = false }
 
 pub data Outcome {
   // For a wheel that's replaced, this is the largest replacement that suits the rest of the car.

@@ -1,9 +1,9 @@
 // A plan for one lathe visit: what's done to each wheel, why, and how much of its life that costs.
 import ./forecast { Condition, WheelState }
-import ./lathe { Outcome, Request }
+import ./lathe { Cut, Outcome, Request }
 import ./limits { Limits }
 import ./wear { Wear }
-import ./wheels { Length, Mm, Reading, Wheel, mate_of }
+import ./wheels { Length, Mm, Reading, Wheel, mate_of, share_an_axle }
 
 // What's wanted for one wheel. `damage` is the diameter that has to go to remove a flat or a crack.
 pub data Job { reshape: Bool = false, replace: Bool = false, damage: Length = 0 }
@@ -14,6 +14,13 @@ pub data Order { day: Int, flange: Length, jobs: List<Job> }
 // Whether the wheelset that has this wheel was asked to go, as opposed to being too small to cut.
 pub fn Order.asks_to_replace(self, wheel: Wheel) -> Bool {
   @jobs[wheel].replace or @jobs[mate_of(wheel)].replace
+}
+
+// For claims: whether taking `cut` off a wheel of this size does all that's wanted for it.
+spec fn Order.is_met(self, wheel: Wheel, limits: Limits, size: Reading, cut: Mm) -> Bool {
+  job = @jobs[wheel]
+  wins_the_flange = 10 * cut.units >= (@flange - size.flange).units * limits.cut_ratio.units
+  cut >= job.damage and (not job.reshape or (wins_the_flange and cut >= limits.lightest_cut))
 }
 
 pub type Months = Decimal(1)
@@ -71,11 +78,89 @@ pub fn steps_for(limits: Limits, condition: Condition, order: Order) -> List<Ste
       and (step.is_replaced or step.before.diameter - step.cut() == step.after.diameter)
   }
 
+  // The plan starts from the sizes that are expected on its day.
+  claim every i, step in result { step.before == condition.sizes_on(order.day)[i] }
+
+  // A wheel that stays gets all of the cut that its job needs, and a tenth less wouldn't do.
+  claim every i, step in result {
+    step.is_replaced
+      or (order.is_met(i, limits, step.before, step.own_cut)
+        and not order.is_met(i, limits, step.before, step.own_cut - 0.1))
+  }
+
+  // A wheelset goes just when that's asked for, or when even a cut down to the scrap size wouldn't
+  // do the job of one of its wheels.
+  claim every i, step in result {
+    step.is_replaced == any j, other in result {
+      share_an_axle(i, j)
+        and (order.jobs[j].replace
+          or not order.is_met(
+            j,
+            limits,
+            other.before,
+            other.before.diameter - limits.scrap_diameter,
+          ))
+    }
+  }
+
+  // No flange is left thinner than it was, or than a reshaping asked for. A replacement has a full
+  // one, and is no larger than new.
+  claim every i, step in result {
+    if step.is_replaced {
+      step.after.flange == limits.full_flange and step.after.diameter <= limits.new_diameter
+    } else {
+      step.after.flange >= step.before.flange
+        and (not order.jobs[i].reshape
+          or step.after.flange >= min(order.flange, limits.full_flange))
+    }
+  }
+
+  // A wheel is only made smaller for a partner's sake if a tenth more would be too far from the
+  // partner that's named, whose own size isn't forced.
+  claim every i, step in result {
+    if step.follows is some(j) {
+      j < result.size
+        and result[j].follows is none
+        and (step.is_replaced or step.forced_cut > 0)
+        and not limits.off_lathe.allow(
+          condition.layout,
+          i,
+          j,
+          step.after.diameter + 0.1 - result[j].after.diameter,
+        )
+    } else {
+      step.forced_cut == 0 and (not step.is_replaced or step.after.diameter == limits.new_diameter)
+    }
+  }
+
   sizes = condition.sizes_on(order.day)
   requests =
     List.filled_by(sizes.size, i => request_for(limits, sizes[i], order.jobs[i], order.flange))
   outcomes = lathe.propose(limits, condition.layout, requests)
   List.filled_by(sizes.size, i => step_for(limits, i, sizes[i], requests[i].cut, outcomes[i]))
+}
+
+// No metal is wasted. Take any other diameters that do the job of each wheel that stays, are no
+// larger than new for the rest, and are within the off-the-lathe limits: none is above the plan's.
+pub proof fn takes_the_least(limits: Limits, condition: Condition, order: Order, others: [Length]) {
+  require order.jobs.size == condition.wheels.size and others.size == condition.wheels.size
+  require every i, a in others {
+    every j, b in others { limits.off_lathe.allow(condition.layout, i, j, a - b) }
+  }
+
+  claim if steps_for(limits, condition, order) returns steps {
+    would_do = every i, step in steps {
+      if step.is_replaced {
+        others[i] <= limits.new_diameter
+      } else {
+        order.is_met(i, limits, step.before, step.before.diameter - others[i])
+      }
+    }
+
+    if would_do {
+      every i, step in steps { others[i] <= step.after.diameter }
+    }
+  }
 }
 
 fn request_for(limits: Limits, size: Reading, job: Job, flange: Length) -> Request {
@@ -84,18 +169,12 @@ fn request_for(limits: Limits, size: Reading, job: Job, flange: Length) -> Reque
 }
 
 // This is rounded up, so that the flange does come back to `flange`.
-fn reshaping_cut(limits: Limits, size: Reading, flange: Length) -> Length {
+fn reshaping_cut(limits: Limits, size: Reading, flange: Length) -> Cut {
   needed = Mm.units(((flange - size.flange).units * limits.cut_ratio.units).ceil_div(10))
-  max(min(needed, size.diameter), limits.lightest_cut)
+  max(needed, limits.lightest_cut)
 }
 
-fn step_for(
-  limits: Limits,
-  wheel: Wheel,
-  before: Reading,
-  own_cut: Length,
-  outcome: Outcome,
-) -> Step {
+fn step_for(limits: Limits, wheel: Wheel, before: Reading, own_cut: Cut, outcome: Outcome) -> Step {
   cut: Mm = if outcome.is_replaced { 0 } else { before.diameter - outcome.diameter }
   flange = if outcome.is_replaced {
     limits.full_flange

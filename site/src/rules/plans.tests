@@ -56,6 +56,14 @@ test "a thinner flange can save a wheelset" {
   expect thinner[0].after == Reading { diameter: 840, flange: 30 }
 }
 
+test "a wheel that's smaller than its cut is replaced, even where the scrap size is nothing" {
+  // The first flange needs a cut of 15 mm.
+  order = Order { day: 0, flange: 32, jobs: [Job { reshape: true }, Job {}, Job {}, Job {}] }
+  steps =
+    steps_for(Limits { ..example_limits, scrap_diameter: 0 }, car_of(10, [26, 32, 32, 32]), order)
+  expect steps.map(step => step.is_replaced) == [true, true, false, false]
+}
+
 test "a cut has no cost in months without a wear rate" {
   steps = with_first(car_of(900, [30, 30, 30, 30]), Job { damage: 1 })
   expect steps.map(step => step.cost(example_limits, Wear {})?.total()) == [none, none, 0, 0]
