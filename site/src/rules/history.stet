@@ -29,6 +29,11 @@ pub data History {
   partners: List<List<Point>>,
 }
 
+// For claims. A line may start from a lathe visit's sizes, but may not end on its day.
+spec fn has_visit_between(car: Car, from: Point, to: Point) -> Bool {
+  any visit in car.entries { visit.kind == :lathe and from.day < visit.day() <= to.day }
+}
+
 pub fn history_of(
   car: Car,
   condition: Condition,
@@ -37,6 +42,14 @@ pub fn history_of(
   measure: Measure,
   today: Int,
 ) -> History {
+  // No fitted line, and no gray line of another wheel, is drawn across a lathe visit.
+  claim every line in result.fits { not has_visit_between(car, line.from, line.to) }
+  claim every line in result.partners {
+    every a in line {
+      every b in line { not has_visit_between(car, a, b) }
+    }
+  }
+
   runs = runs_of(car)
   limit = F64(if measure == :flange { limits.thinnest_flange } else { limits.scrap_diameter })
   last_day = last_day_shown(condition, limits, today)
@@ -69,6 +82,12 @@ fn last_day_shown(condition: Condition, limits: Limits, today: Int) -> Int {
 }
 
 fn points(car: Car, run: Run, wheel: Wheel, measure: Measure) -> List<Point> {
+  proved require run.crosses_no_visit(car)
+  claim every a in result {
+    every b in result { not has_visit_between(car, a, b) }
+  }
+
+  proof car.is_in_order(car.entries.size)
   car.entries[run.first..run.last + 1].map(entry => Point {
     day: entry.day(),
     size: F64(measure.of(entry.readings[wheel])),
@@ -76,11 +95,14 @@ fn points(car: Car, run: Run, wheel: Wheel, measure: Measure) -> List<Point> {
 }
 
 fn fit(car: Car, run: Run, wheel: Wheel, measure: Measure) -> Line {
+  proved require run.crosses_no_visit(car)
+
   trend = wear.trend_of(car, run, wheel, measure)
   (first, last) = (car.entries[run.first].day(), car.entries[run.last].day())
+  start = F64(measure.of(car.entries[run.first].readings[wheel]))
   Line {
-    from: Point { day: first, size: trend.size_on(first) },
-    to: Point { day: last, size: trend.size_on(last) },
+    from: Point { day: first, size: start + trend.change_after(0) },
+    to: Point { day: last, size: start + trend.change_after(last - first) },
     rate: trend.rate(),
   }
 }

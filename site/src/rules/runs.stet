@@ -12,7 +12,21 @@ pub type Run { pub readonly first: Size, pub readonly last: Size } where first <
 
 pub fn Run.entry_count(self) -> Int { @last - @first + 1 }
 
+// For claims. Going by dates alone, no lathe visit falls between two entries of the run or on
+// either's day, unless it's the visit that the run starts from.
+pub spec fn Run.crosses_no_visit(self, car: Car) -> Bool {
+  @last < car.entries.size and every at, visit in car.entries {
+    visit.kind != :lathe
+      or at == @first
+      or @first == @last
+      or visit.day() < car.entries[@first].day()
+      or visit.day() > car.entries[@last].day()
+  }
+}
+
 pub fn runs_of(car: Car) -> List<Run> {
+  claim every run in result { run.crosses_no_visit(car) }
+
   // The runs follow one another, and leave no entry out.
   claim result.is_empty() == car.entries.is_empty()
   claim every i, run in result {
@@ -36,21 +50,14 @@ pub fn runs_of(car: Car) -> List<Run> {
     }
   }
 
+  prove every run in runs { run.crosses_no_visit(car) } by { joined_crosses_no_visit(car, run) }
   runs
 }
 
-// Going by dates alone, no lathe visit falls between two entries of one run or on either's day,
-// unless it's the visit that the run starts from.
-pub proof fn never_crosses_a_visit(car: Car) {
-  claim every run in runs_of(car) {
-    every at, visit in car.entries {
-      visit.kind != :lathe
-        or at == run.first
-        or run.first == run.last
-        or visit.day() < car.entries[run.first].day()
-        or visit.day() > car.entries[run.last].day()
-    }
-  }
+proof fn joined_crosses_no_visit(car: Car, run: Run) {
+  require run.last < car.entries.size
+  require every at in run.first + 1..=run.last { is_joined(car.entries, at) }
+  claim run.crosses_no_visit(car)
 
   car.is_in_order(car.entries.size)
 }
@@ -69,6 +76,10 @@ pub fn shares_a_day(entries: [Entry], at: Size) -> Bool {
 // Whether a car seems to have been to the lathe between two entries, which matters if nobody
 // wrote the visit down.
 pub fn looks_reshaped(before: Entry, after: Entry) -> Bool {
+  claim result == any wheel in 0..min(before.readings.size, after.readings.size) {
+    has_grown(before.readings[wheel], after.readings[wheel])
+  }
+
   for wheel in 0..min(before.readings.size, after.readings.size) {
     if has_grown(before.readings[wheel], after.readings[wheel]) { return true }
   }

@@ -1,7 +1,7 @@
 // Fits straight lines to a wheel's measurements, by least squares, to find how fast it wears.
 import ./cars { Car }
 import ./runs { Run, runs_of }
-import ./wheels { Length, Reading, Wheel }
+import ./wheels { Length, Mm, Reading, Wheel }
 
 pub const days_in_a_year = 365
 
@@ -28,6 +28,8 @@ pub data Wear { flange: Rate = 0, diameter: Rate = 0 }
 
 // The runs that a car's rates come from. There are none if it has too short a record.
 pub fn evidence(car: Car) -> List<Run> {
+  claim every run in result { run.crosses_no_visit(car) }
+
   runs = runs_of(car)
   if runs.last() is some(present) and is_trusted(car, present) { return [present] }
   runs.filter(run => is_long_enough(car, run))
@@ -42,6 +44,8 @@ fn is_trusted(car: Car, run: Run) -> Bool {
 fn days_of(car: Car, run: Run) -> Int { car.entries[run.last].day() - car.entries[run.first].day() }
 
 pub fn wear_of(car: Car, runs: [Run], wheel: Wheel) -> Wear {
+  proved require every run in runs { run.crosses_no_visit(car) }
+
   Wear {
     flange: rate_of(car, runs, wheel, :flange),
     diameter: rate_of(car, runs, wheel, :diameter),
@@ -51,32 +55,53 @@ pub fn wear_of(car: Car, runs: [Run], wheel: Wheel) -> Wear {
 // The runs share one slope, but each is measured from its own average. So the step that the lathe
 // makes between two runs can't get into the rate.
 fn rate_of(car: Car, runs: [Run], wheel: Wheel, measure: Measure) -> Rate {
+  proved require every run in runs { run.crosses_no_visit(car) }
+
   trends = runs.map(run => trend_of(car, run, wheel, measure))
   rate_from(trends.sum(trend => trend.covariation), trends.sum(trend => trend.variation))
 }
 
-// The best line through one run. It passes through the average day and the average size.
-pub type Trend { mean_day: F64, mean_size: F64, variation: F64, covariation: F64 }
+// How far an entry is from the first of its run. A fit sees only these exact differences, so even
+// its rounding can't depend on what size the lathe left the wheel.
+data Change { days: Int, size: Mm }
+
+fn changes_in(car: Car, run: Run, wheel: Wheel, measure: Measure) -> List<Change> {
+  proved require run.crosses_no_visit(car)
+
+  first = car.entries[run.first]
+  car.entries[run.first..run.last + 1].map(entry => Change {
+    days: entry.day() - first.day(),
+    size: measure.of(entry.readings[wheel]) - measure.of(first.readings[wheel]),
+  })
+}
+
+// The best line through one run's changes. It passes through their average.
+pub type Trend { mean_days: F64, mean_size: F64, variation: F64, covariation: F64 }
 
 pub fn trend_of(car: Car, run: Run, wheel: Wheel, measure: Measure) -> Trend {
-  points = car.entries[run.first..run.last + 1].map(
-    entry => (F64(entry.day()), F64(measure.of(entry.readings[wheel])))
-  )
-  mean_day = points.sum(((day, _)) => day) / F64(points.size)
+  proved require run.crosses_no_visit(car)
+
+  best_line(changes_in(car, run, wheel, measure))
+}
+
+fn best_line(changes: [Change]) -> Trend {
+  points = changes.map(change => (F64(change.days), F64(change.size)))
+  mean_days = points.sum(((days, _)) => days) / F64(points.size)
   mean_size = points.sum(((_, size)) => size) / F64(points.size)
 
   Trend {
-    mean_day,
+    mean_days,
     mean_size,
-    variation: points.sum(((day, _)) => (day - mean_day) * (day - mean_day)),
-    covariation: points.sum(((day, size)) => (day - mean_day) * (size - mean_size)),
+    variation: points.sum(((days, _)) => (days - mean_days) * (days - mean_days)),
+    covariation: points.sum(((days, size)) => (days - mean_days) * (size - mean_size)),
   }
 }
 
 pub fn Trend.rate(self) -> Rate { rate_from(@covariation, @variation) }
 
-pub fn Trend.size_on(self, day: Int) -> F64 {
-  @mean_size - F64(@rate()) * (F64(day) - @mean_day) / F64(days_in_a_year)
+// How far the line is above the run's first reading, this many days later.
+pub fn Trend.change_after(self, days: Int) -> F64 {
+  @mean_size - F64(@rate()) * (F64(days) - @mean_days) / F64(days_in_a_year)
 }
 
 // A line that rises is a gauge's error, and counts as no wear.

@@ -56,3 +56,17 @@ test "the depth of a cut makes no difference to a rate" (cut: Depth, gain: Depth
   entries.push(uniform("2025-08-09", :inspection, 896 - cut, 28 + gain))
   expect fitted(entries) == Wear { flange: 2.6, diameter: 6 }
 }
+
+test "nor does it tip a rate that's halfway between two hundredths" {
+  // A tenth in 100 days is 0.365 mm a year.
+  rates = List.filled_by(20, deeper => {
+    size = 880 - Mm.units(deeper)
+    fitted([
+      uniform("2024-06-01", :inspection, 900, 30),
+      uniform("2025-01-01", :lathe, size, 32),
+      uniform("2025-04-11", :inspection, size - 0.1, 32),
+    ])?.diameter
+  })
+
+  expect rates[0] is some(0.36 | 0.37) and rates.all(rate => rate == rates[0])
+}

@@ -1,0 +1,144 @@
+// Checks the rates and the charts against a plain model, on cars of every layout with several lathe
+// visits and with wheels that all differ. The model is given the stretches that the record was made
+// from, so it uses none of the code that finds runs or fits lines.
+import random
+import time { Date }
+import ./cars { Entry, Kind }
+import ./limits { example_limits }
+import ./wheels { Layout, Mm, Reading }
+
+// The days from each entry to the next. The last leads to the lathe visit that ends the stretch.
+type Gap = Int where 1 <= it <= 90
+type Gaps = List<Gap> where 1 <= it.size <= 5
+data Stretch { gaps: Gaps, is_inspected_at_visit: Bool }
+type Story = List<Stretch> where 1 <= it.size <= 5
+
+// Returns the car, and the entries of each stretch.
+fn lived(layout: Layout, story: Story, seed: u64) -> (Car, List<List<Entry>>) {
+  var chance = random.new(seed), day = 20_000
+  var entries = List<Entry>(), stretches = List<List<Entry>>()
+  var sizes = layout.wheels().map(_ => Reading { diameter: 1000, flange: 40 })
+  for number, stretch in story {
+    // No wheel grows at a visit, so only its entry tells the code that there was one.
+    if stretch.is_inspected_at_visit and number > 0 {
+      entries.push(entry_on(day, :inspection, smaller(sizes, 60, edit chance)))
+    }
+
+    sizes = smaller(sizes, 60, edit chance)
+    start = entries.size
+    for at, gap in stretch.gaps {
+      entries.push(entry_on(day, if at == 0 and number > 0 { :lathe } else { :inspection }, sizes))
+      sizes = smaller(sizes, 12, edit chance)
+      day += gap
+    }
+
+    stretches.push(entries[start..].list())
+  }
+
+  var car = Car(1, "Test car", layout)
+  for entry in entries.reversed() {
+    car.add(entry) catch _ { panic("the entries fit the car") }
+  }
+
+  (car, stretches)
+}
+
+fn entry_on(day: Int, kind: Kind, readings: List<Reading>) -> Entry {
+  Entry { date: Date.from_day_number(day), kind, readings }
+}
+
+// A gauge's error can make a wheel seem a tenth larger.
+fn smaller(sizes: [Reading], most_tenths: Int, edit chance: random.Rng) -> List<Reading> {
+  sizes.map(size => Reading {
+    diameter: size.diameter - Mm.units(chance.below(most_tenths) - 1),
+    flange: size.flange - Mm.units(chance.below(most_tenths / 3) - 1),
+  })
+}
+
+fn length_of(stretch: [Entry]) -> Int { stretch[stretch.size - 1].day() - stretch[0].day() }
+
+fn size_in(entry: Entry, wheel: Wheel, measure: Measure) -> Mm {
+  match measure {
+    :flange => entry.readings[wheel].flange
+    :diameter => entry.readings[wheel].diameter
+  }
+}
+
+// Least squares in whole numbers, as a weighted average of the slopes between every two entries of
+// a stretch. The rate has to be the nearest hundredth to that.
+fn is_best_rate(rate: Rate, stretches: [List<Entry>], wheel: Wheel, measure: Measure) -> Bool {
+  var lost = 0, spread = 0
+  for stretch in stretches {
+    weight = 60 / stretch.size
+    for a in stretch {
+      for b in stretch {
+        days = b.day() - a.day()
+        lost += weight * days * (size_in(a, wheel, measure) - size_in(b, wheel, measure)).units
+        spread += weight * days * days
+      }
+    }
+  }
+
+  if lost <= 0 { rate == 0 } else { 2 * (rate.units * spread - lost * 3650).abs() <= spread }
+}
+
+test "each wheel's rates come from its own readings, within the stretches between visits" (
+  layout: Layout,
+  story: Story,
+  seed: u64,
+) {
+  (car, stretches) = lived(layout, story, seed)
+  present = stretches[stretches.size - 1]
+  used: List<List<Entry>> = if present.size >= 3 and length_of(present) >= 60 {
+    [present]
+  } else {
+    stretches.filter(stretch => length_of(stretch) >= 28)
+  }
+
+  condition = forecast.condition_of(car) else panic("the car has entries")
+  expect condition.has_rates == not used.is_empty()
+  for wheel, state in condition.wheels {
+    expect is_best_rate(state.wear.flange, used, wheel, :flange)
+    expect is_best_rate(state.wear.diameter, used, wheel, :diameter)
+  }
+}
+
+fn points_in(entries: [Entry], wheel: Wheel, measure: Measure) -> List<Point> {
+  entries.map(entry => Point { day: entry.day(), size: F64(size_in(entry, wheel, measure)) })
+}
+
+test "a chart has every reading, and the best line through each stretch of four weeks or more" (
+  layout: Layout,
+  story: Story,
+  seed: u64,
+  picked: Wheel,
+  measure: Measure,
+) {
+  (car, stretches) = lived(layout, story, seed)
+  wheel: Wheel = picked % layout.wheel_count()
+  condition = forecast.condition_of(car) else panic("the car has entries")
+  chart = history_of(car, condition, example_limits, wheel, measure, condition.day)
+  expect chart.readings == points_in(car.entries, wheel, measure)
+  expect chart.lathe_days == stretches[1..].map(stretch => stretch[0].day())
+
+  long = stretches.filter(stretch => length_of(stretch) >= 28)
+  expect chart.fits.size == long.size
+  for i, line in chart.fits {
+    dots = points_in(long[i], wheel, measure)
+    expect (line.from.day, line.to.day) == (dots[0].day, dots[dots.size - 1].day)
+    expect is_best_rate(line.rate, long[i..i + 1], wheel, measure)
+
+    // The line falls at its rate, and has as much of the readings above it as below.
+    daily = (line.from.size - line.to.size) / F64(line.to.day - line.from.day)
+    expect (daily * 365.0 - F64(line.rate)).abs() < 1e-6
+    above = dots.sum(dot => dot.size - line.from.size + daily * F64(dot.day - line.from.day))
+    expect above.abs() < 1e-6
+  }
+
+  // A gray line with only one point isn't seen.
+  joined = stretches.filter(stretch => stretch.size > 1)
+  expect chart.partners.filter(line => line.size > 1)
+    == layout.wheels()
+      .filter(other => other != wheel)
+      .flat_map(other => joined.map(stretch => points_in(stretch, other, measure)))
+}
