@@ -2,7 +2,8 @@
 // Days are counted as `Date.day_number` counts them.
 import ./cars { Car }
 import ./limits { Limits }
-import ./wear { Rate, Wear, days_in_a_year, evidence, wear_of }
+import ./runs { differ_only_at_visits }
+import ./wear { Rate, Wear, days_in_a_year, evidence, same_evidence, same_wear, wear_of }
 import ./wheels { Layout, Length, Mm, Reading, Wheel, share_a_bogie, share_an_axle }
 
 // No fit says anything useful about a day that's further off than this.
@@ -35,6 +36,21 @@ pub fn condition_of(car: Car) -> Condition? {
   })
 
   Condition { day: latest.day(), layout: car.layout, wheels, has_rates: not runs.is_empty() }
+}
+
+// Wear is never measured across a lathe visit: whatever the lathe did, no wheel's rates change.
+pub proof fn visits_change_no_rate(a: Car, b: Car) {
+  require differ_only_at_visits(a, b)
+  claim if condition_of(a) returns some(x) and condition_of(b) returns some(y) {
+    x.has_rates == y.has_rates and every i, wheel in x.wheels { wheel.wear == y.wheels[i].wear }
+  }
+
+  if condition_of(a) returns some(x) and condition_of(b) returns some(y) {
+    same_evidence(a, b)
+    prove every i, wheel in x.wheels { wheel.wear == y.wheels[i].wear } by {
+      same_wear(a, b, evidence(a), i)
+    }
+  }
 }
 
 // The sizes that are expected on a later day. An earlier one gets the sizes as they are.

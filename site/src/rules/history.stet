@@ -50,6 +50,11 @@ pub fn history_of(
     }
   }
 
+  // Each fitted line is that of one run.
+  claim every line in result.fits {
+    any run in runs_of(car) { identical(line, fit(car, run, wheel, measure)) }
+  }
+
   runs = runs_of(car)
   limit = F64(if measure == :flange { limits.thinnest_flange } else { limits.scrap_diameter })
   last_day = last_day_shown(condition, limits, today)
@@ -105,6 +110,18 @@ fn fit(car: Car, run: Run, wheel: Wheel, measure: Measure) -> Line {
     to: Point { day: last, size: start + trend.change_after(last - first) },
     rate: trend.rate(),
   }
+}
+
+// Nothing outside a run can move its line, or change the rate that's written under it.
+pub proof fn fit_reads_only_its_run(a: Car, b: Car, run: Run, wheel: Wheel, measure: Measure) {
+  require a.layout == b.layout and wheel < a.layout.wheel_count()
+  require run.crosses_no_visit(a) and run.crosses_no_visit(b)
+  require every at in run.first..=run.last { identical(a.entries[at], b.entries[at]) }
+  claim if fit(a, run, wheel, measure) returns x and fit(b, run, wheel, measure) returns y {
+    identical(x, y)
+  }
+
+  wear.same_trend(a, b, run, wheel, measure)
 }
 
 // The forecast runs from the last reading to the limit, or to the chart's edge if that's sooner.

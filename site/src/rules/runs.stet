@@ -1,7 +1,9 @@
 // Splits a car's record into runs, which are the stretches between its lathe visits. Wear is only
 // ever measured inside a run, so metal that the lathe took off is never mistaken for it.
 import ./cars { Car, Entry }
-import ./wheels { Mm, Reading }
+import ./wheels { Mm, Reading, Wheel }
+
+part proofs/runs
 
 // Wheels don't grow, so a gain of this much is more than a gauge's error.
 const flange_gain_of_a_cut: Mm = 1.5
@@ -54,12 +56,34 @@ pub fn runs_of(car: Car) -> List<Run> {
   runs
 }
 
-proof fn joined_crosses_no_visit(car: Car, run: Run) {
-  require run.last < car.entries.size
-  require every at in run.first + 1..=run.last { is_joined(car.entries, at) }
-  claim run.crosses_no_visit(car)
+// For claims: two records have the same dates, and every wheel changes by the same amount from each
+// entry to the next, except on the days of lathe visits. There the sizes may jump in any way.
+pub spec fn differ_only_at_visits(a: Car, b: Car) -> Bool {
+  a.layout == b.layout
+    and a.entries.size == b.entries.size
+    and every at, entry in a.entries {
+      entry.day() == b.entries[at].day() and entry.kind == b.entries[at].kind
+    }
+    and every at in 1..a.entries.size {
+      is_a_lathe_day(a, a.entries[at].day())
+        or every wheel in 0..a.layout.wheel_count() { moves_alike(a, b, at - 1, at, wheel) }
+    }
+}
 
-  car.is_in_order(car.entries.size)
+spec fn is_a_lathe_day(car: Car, day: Int) -> Bool {
+  any visit in car.entries { visit.kind == :lathe and visit.day() == day }
+}
+
+// For claims: a wheel changes by as much between these two entries in one record as in the other.
+pub spec fn moves_alike(a: Car, b: Car, from: Int, to: Int, wheel: Int) -> Bool {
+  require a.layout == b.layout
+  require 0 <= from <= to < min(a.entries.size, b.entries.size)
+    and 0 <= wheel < a.layout.wheel_count()
+
+  (a0, a1) = (a.entries[from].readings[wheel], a.entries[to].readings[wheel])
+  (b0, b1) = (b.entries[from].readings[wheel], b.entries[to].readings[wheel])
+  a1.diameter - a0.diameter == b1.diameter - b0.diameter
+    and a1.flange - a0.flange == b1.flange - b0.flange
 }
 
 // Whether wear may be measured from the entry before this one.

@@ -1,7 +1,9 @@
 // Fits straight lines to a wheel's measurements, by least squares, to find how fast it wears.
 import ./cars { Car }
-import ./runs { Run, runs_of }
+import ./runs { Run, differ_only_at_visits, moves_alike, runs_of, same_moves, same_runs }
 import ./wheels { Length, Mm, Reading, Wheel }
+
+part proofs/wear
 
 pub const days_in_a_year = 365
 
@@ -57,7 +59,18 @@ pub fn wear_of(car: Car, runs: [Run], wheel: Wheel) -> Wear {
 fn rate_of(car: Car, runs: [Run], wheel: Wheel, measure: Measure) -> Rate {
   proved require every run in runs { run.crosses_no_visit(car) }
 
-  trends = runs.map(run => trend_of(car, run, wheel, measure))
+  shared_rate(trends_of(car, runs, wheel, measure))
+}
+
+fn trends_of(car: Car, runs: [Run], wheel: Wheel, measure: Measure) -> List<Trend> {
+  proved require every run in runs { run.crosses_no_visit(car) }
+  claim result.size == runs.size
+  claim every i, trend in result { identical(trend, trend_of(car, runs[i], wheel, measure)) }
+
+  runs.map(run => trend_of(car, run, wheel, measure))
+}
+
+fn shared_rate(trends: [Trend]) -> Rate {
   rate_from(trends.sum(trend => trend.covariation), trends.sum(trend => trend.variation))
 }
 
@@ -66,7 +79,9 @@ fn rate_of(car: Car, runs: [Run], wheel: Wheel, measure: Measure) -> Rate {
 data Change { days: Int, size: Mm }
 
 fn changes_in(car: Car, run: Run, wheel: Wheel, measure: Measure) -> List<Change> {
+  require wheel < car.layout.wheel_count()
   proved require run.crosses_no_visit(car)
+  claim never panics
 
   first = car.entries[run.first]
   car.entries[run.first..run.last + 1].map(entry => Change {
@@ -79,7 +94,9 @@ fn changes_in(car: Car, run: Run, wheel: Wheel, measure: Measure) -> List<Change
 pub type Trend { mean_days: F64, mean_size: F64, variation: F64, covariation: F64 }
 
 pub fn trend_of(car: Car, run: Run, wheel: Wheel, measure: Measure) -> Trend {
+  require wheel < car.layout.wheel_count()
   proved require run.crosses_no_visit(car)
+  claim never panics
 
   best_line(changes_in(car, run, wheel, measure))
 }
