@@ -30,6 +30,14 @@ fn Entry.order(self) -> Int {
   2 * @day() + if @kind == :lathe { 1 } else { 0 }
 }
 
+// The claims below go by `order`, so this says what that means on the calendar.
+pub proof fn order_is_by_date(a: Entry, b: Entry) {
+  claim (a.order() == b.order()) == (a.day() == b.day() and a.kind == b.kind)
+  claim (a.order() < b.order())
+    == (a.day() < b.day() or (a.day() == b.day() and a.kind == :inspection and b.kind == :lathe))
+  claim (a.day() < b.day()) == (a.date < b.date)
+}
+
 pub type Car {
   pub readonly id: Int,
   pub name: Text,
@@ -80,6 +88,11 @@ pub fn Car.add(edit self, take entry: Entry) {
 }
 
 pub fn Car.remove(edit self, id: EntryId) {
+  // That entry goes, and no other. Losing a lathe visit would let wear be measured across it.
+  claim every entry in @entries { entry.id() != id and (old @entries).has(entry) }
+  claim every entry in old @entries { entry.id() == id or @entries.has(entry) }
+
+  proof @is_in_order(@entries.size)
   if @entries.find_where(entry => entry.id() == id) is some(position) {
     _ = @entries.remove(position)
   }

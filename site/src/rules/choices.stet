@@ -14,6 +14,18 @@ pub data Choices {
 }
 
 pub fn Choices.order(self, limits: Limits, condition: Condition, today: Int) -> Order {
+  claim result.day >= today and result.day >= condition.day
+  claim limits.thinnest_flange <= result.flange <= limits.full_flange
+
+  // Each wheel's job is what was chosen for it or its axle, and otherwise what's suggested.
+  claim result.jobs.size == condition.wheels.size
+  claim every wheel, job in result.jobs {
+    usual = plans.suggested_jobs(limits, condition, result.day)[wheel]
+    job.reshape == (@reshape.get(wheel) else usual.reshape)
+      and job.replace == (@replace_axle.get(wheel / 2) else usual.replace)
+      and job.damage == (@damage.get(wheel) else 0)
+  }
+
   day = max(
     @day else plans.suggested_day(limits, condition, today),
     plans.earliest_day(condition, today),

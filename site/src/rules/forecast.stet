@@ -125,7 +125,7 @@ spec fn is_rounded_from(shown: Length, exact: Int) -> Bool {
 
 // For claims: whether the car is at or past this limit, some days after it was measured. Two wheels
 // that are exactly at their tolerance only count if they're drifting further apart.
-spec fn Condition.has_reached(self, limits: Limits, cause: Cause, days: Int) -> Bool {
+pub spec fn Condition.has_reached(self, limits: Limits, cause: Cause, days: Int) -> Bool {
   match cause {
     :thin_flange(i) => i < @wheels.size
       and exact_size(@wheels[i].size.flange, @wheels[i].wear.flange, days)

@@ -242,6 +242,16 @@ pub fn condition_after(before: Condition, day: Int, steps: [Step]) -> Condition 
 
 // Deals with each wheel that would otherwise bring the car back soon after `day`.
 pub fn suggested_jobs(limits: Limits, condition: Condition, day: Int) -> List<Job> {
+  claim result.size == condition.wheels.size
+
+  // It asks for a cut or a replacement just where a wheel's own limit is within 90 days.
+  claim every wheel, job in result {
+    days = (day - condition.day + 90).clamp(-1, 20 * 365)
+    job.damage == 0
+      and job.reshape == (days >= 0 and condition.has_reached(limits, :thin_flange(wheel), days))
+      and job.replace == (days >= 0 and condition.has_reached(limits, :scrap_size(wheel), days))
+  }
+
   pressing = condition.dues(limits).filter(due => due.day <= day + forecast.soon_days)
   condition.layout.wheels().map(wheel => Job {
     reshape: pressing.any(due => due.cause == :thin_flange(wheel)),
@@ -253,6 +263,9 @@ pub fn earliest_day(condition: Condition, today: Int) -> Int { max(today, condit
 
 // The day that a car is due, unless that has passed or there isn't one.
 pub fn suggested_day(limits: Limits, condition: Condition, today: Int) -> Int {
+  claim result >= today and result >= condition.day
+  claim if condition.next_due(limits) is some(due) and due.day >= today { result == due.day }
+
   earliest = earliest_day(condition, today)
   max(condition.next_due(limits)?.day else earliest, earliest)
 }
