@@ -5,18 +5,21 @@ import test_tabs { BrowserTab, css, open_tab }
 import time { Date }
 import ./rules/book { Book }
 import ./rules/cars { Entry, Kind }
-import ./rules/wheels { Length, Reading }
+import ./rules/wheels { Layout, Length, Reading }
 
-fn entry(day: Str, kind: Kind, diameters: [Length; 4], flanges: [Length; 4]) -> Entry {
+fn entry(day: Str, kind: Kind, diameters: [Length], flanges: [Length]) -> Entry {
   Entry {
     date: Date.parse(day) else panic("{day} isn't a date"),
     kind,
-    readings: List.filled_by(4, i => Reading { diameter: diameters[i], flange: flanges[i] }),
+    readings: List.filled_by(diameters.size, i => Reading {
+      diameter: diameters[i],
+      flange: flanges[i],
+    }),
   }
 }
 
-fn Book.add_wagon(edit self, name: Str, entries: [Entry]) {
-  id = @add_car(name, :two_axles)
+fn Book.add_wagon(edit self, name: Str, entries: [Entry], layout: Layout = :two_axles) {
+  id = @add_car(name, layout)
   for each in entries { @change_car(id, car => car.add(each)) }
 }
 
@@ -44,9 +47,40 @@ pub fn small_book() -> Book {
   book
 }
 
+// Two longer cars, which were first measured a year ago. Their flanges lose 1 mm a year and their
+// treads 2, except that the third axle of Elm and the rear bogie of Fir lose 6.
+fn long_cars() -> Book {
+  var book = Book()
+  elm: List<Length> = [898, 898, 898, 898, 894, 894, 898, 898, 898, 898, 898, 898]
+  book.add_wagon(
+    "Elm",
+    entries: [
+      entry("2026-03-01", :inspection, [900; 12], [32; 12]),
+      entry("2027-03-01", :inspection, elm, [31; 12]),
+    ],
+    layout: :six_axles,
+  )
+  book.add_wagon(
+    "Fir",
+    entries: [
+      entry("2026-03-01", :inspection, [900; 8], [32; 8]),
+      entry("2027-03-01", :inspection, [898, 898, 898, 898, 894, 894, 894, 894], [31; 8]),
+    ],
+    layout: :four_axles,
+  )
+  book
+}
+
 pub fn open_depot(address: Str) -> BrowserTab {
+  open_book(small_book() catch _ { panic("the small book breaks a rule") }, address)
+}
+
+pub fn open_long_cars(address: Str) -> BrowserTab {
+  open_book(long_cars() catch _ { panic("the long cars break a rule") }, address)
+}
+
+fn open_book(book: Book, address: Str) -> BrowserTab {
   tab = open_tab("/")
-  book = small_book() catch _ { panic("the small book breaks a rule") }
   tab.store(:local, "wheel-book", json.encode(book))
   tab.visit(address)
   tab

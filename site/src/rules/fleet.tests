@@ -3,7 +3,7 @@ import ./choices { Choices }
 import ./helpers { date }
 import ./history
 import ./wear { Measure }
-import ./wheels { Reading }
+import ./wheels { Reading, Wheel }
 
 fn due_on(day: Str, today: Str) -> Summary {
   due = Due { day: date(day).day_number(), cause: :thin_flange(0) }
@@ -17,20 +17,22 @@ test "the diary has each car once, up to the end of its twelfth month" {
   expect slots.map(slot => slot.cars.size) == [2, 0, 2, 0, 0, 0, 0, 0, 0, 0, 0, 0, 1]
 }
 
-data Wild { day: u16, kind: Kind, readings: [Reading; 4] }
+data Wild { day: u16, kind: Kind, readings: [Reading; 12] }
 
 test "any record and any limits can be summed up, planned for and charted" (
+  layout: Layout,
   given: List<Wild>,
   limits: Limits,
   today: u16,
+  wheel: Wheel,
   measure: Measure,
 ) {
-  var car = Car(1, "Wild", :two_axles)
+  var car = Car(1, "Wild", layout)
   for wild in given {
     entry = Entry {
       date: Date.from_day_number(wild.day),
       kind: wild.kind,
-      readings: wild.readings.list(),
+      readings: wild.readings[..layout.wheel_count()].list(),
     }
 
     car.add(entry) catch :already_there { continue }
@@ -41,7 +43,7 @@ test "any record and any limits can be summed up, planned for and charted" (
   steps = plans.steps_for(limits, condition, Choices {}.order(limits, condition, today))
   expect steps.all(step => step.after.flange >= step.before.flange or step.is_replaced)
 
-  chart = history.history_of(car, condition, limits, 3, measure, today)
+  chart = history.history_of(car, condition, limits, wheel % layout.wheel_count(), measure, today)
   expect chart.readings.size == car.entries.size and chart.first_day < chart.last_day
   expect chart.fits.all(line => not chart.lathe_days.any(day => line.from.day < day <= line.to.day))
 }

@@ -1,5 +1,5 @@
 import test_tabs { BrowserTab, css }
-import ../helpers { open_depot, rows }
+import ../helpers { open_depot, open_long_cars, rows }
 
 with test_tabs
 
@@ -149,4 +149,34 @@ test "a printed plan has its date and its work order, without the controls" {
   tab.set_printing(true)
   expect not tab.is_visible("Restore flanges to")
   expect tab.is_visible("for a visit on May 13, 2027") and rows(tab, "Work order").size == 4
+}
+
+test "on six axles, a worn axle forces cuts on its bogie, and damage reaches the whole car" {
+  // In a year the third axle is at 888 mm, and the others are at 896.
+  tab = open_long_cars("/cars/1?tab=plan")
+  expect tab.texts(css(".wheel small")).map(size => Text(size.replace("⌀ ", ""))).join(" ")
+    == "892.0 892.0 892.0 892.0 888.0 888.0 896.0 896.0 896.0 896.0 896.0 896.0"
+  expect rows(tab, "Work order")[3]
+    == "2R Cut to match 3L on its bogie 896.0 4.0 892.0 30.0 → 31.6 10.7"
+  expect tab.texts(css(".differences li")) == [
+    "On one axle at most 0.5 mm off the lathe 0.0 → 0.0",
+    "On one bogie at most 4.0 mm off the lathe 8.0 → 4.0",
+    "On one car at most 10.0 mm off the lathe 8.0 → 8.0",
+  ]
+
+  tab.type("Damaged wheel", "6R")
+  tab.type("Diameter lost to damage", "20")
+  expect cuts(tab).join(" ")
+    == "−10.0 −10.0 −10.0 −10.0 −2.0 −2.0 −16.0 −16.0 −16.0 −16.0 −19.5 −20.0"
+}
+
+test "on four axles, the switch on an axle replaces just its two wheels" {
+  // In three years the front bogie is at 892 mm, and the rear one is at 876.
+  tab = open_long_cars("/cars/2?tab=plan")
+  expect cuts(tab).join(" ") == "−6.0 −6.0 −6.0 −6.0 no cut no cut no cut no cut"
+
+  tab.click("Replace wheelset 3")
+  expect cuts(tab).join(" ") == "−6.0 −6.0 −6.0 −6.0 replace replace no cut no cut"
+  expect rows(tab, "Work order")[4]
+    .starts_with("3L Replace, with a wheel sized to match 4L on its bogie 876.0 880.0")
 }

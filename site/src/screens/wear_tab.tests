@@ -1,5 +1,5 @@
 import test_tabs { css, open_tab }
-import ../helpers { open_depot, rows }
+import ../helpers { open_depot, open_long_cars, rows }
 
 with test_tabs
 
@@ -93,4 +93,23 @@ test "the flange is drawn to scale, beside its limit" {
 test "the other three wheels each have a gray line on either side of the lathe visit" {
   tab = open_depot("/cars/1")
   expect tab.attribute(css(".chart:first-child .partners"), "d")?.bytes.count(c => c == 'M') == 6
+}
+
+test "a car can be due for the limit on a bogie, or on the whole car" {
+  // The gaps are 4 mm now and grow by 4 mm a year, toward 8 on a bogie and 16 on a car.
+  tab = open_long_cars("/cars/1")
+  expect tab.texts(css(".verdict"))
+    == ["Due at the lathe on Feb 29, 2028, in 12 months. 1L and 3L too far apart for one bogie."]
+
+  // Each wheel's row has the first limit that it has a part in, as the larger wheel or the smaller.
+  expect rows(tab, "Wheels")[3..7] == [
+    "2R 898.0 2.00 31.0 1.00 Feb 29, 2028 2R and 3L too far apart for one bogie",
+    "3L 894.0 6.00 31.0 1.00 Feb 29, 2028 1L and 3L too far apart for one bogie",
+    "3R 894.0 6.00 31.0 1.00 Feb 29, 2028 1L and 3R too far apart for one bogie",
+    "4L 898.0 2.00 31.0 1.00 Feb 28, 2030 4L and 3L too far apart for one car",
+  ]
+
+  tab.visit("/cars/2")
+  expect tab.texts(css(".verdict"))
+    == ["Due at the lathe on Feb 28, 2030, in 3.0 years. 1L and 3L too far apart for one car."]
 }
