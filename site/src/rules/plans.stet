@@ -115,6 +115,15 @@ pub fn steps_for(limits: Limits, condition: Condition, order: Order) -> List<Ste
     }
   }
 
+  // Nor is more flange promised than the cut wins back, or than a full one, which would put off
+  // the next visit.
+  claim every step in result {
+    gain = step.after.flange - step.before.flange
+    step.is_replaced
+      or (gain.units * limits.cut_ratio.units <= 10 * step.cut().units
+        and step.after.flange <= max(step.before.flange, limits.full_flange))
+  }
+
   // A wheel is only made smaller for a partner's sake if a tenth more would be too far from the
   // partner that's named, whose own size isn't forced.
   claim every i, step in result {
@@ -236,6 +245,11 @@ fn months_in(metal: Mm, limits: Limits, wear: Wear) -> Months? {
 
 // The car as it would leave the lathe, with each position wearing as it did before.
 pub fn condition_after(before: Condition, day: Int, steps: [Step]) -> Condition {
+  claim result.day == day and result.layout == before.layout
+  claim every i, wheel in result.wheels {
+    wheel.size == steps[i].after and wheel.wear == before.wheels[steps[i].wheel].wear
+  }
+
   wheels = steps.map(step => WheelState { size: step.after, wear: before.wheels[step.wheel].wear })
   Condition { ..before, day, wheels }
 }

@@ -1,5 +1,5 @@
-import test_tabs { open_tab, role }
-import ../helpers { open_depot, rows }
+import test_tabs { css, open_tab, role }
+import ../helpers { fill_in, open_depot, rows }
 
 with test_tabs
 
@@ -35,6 +35,22 @@ test "wear isn't measured across a lathe visit, even once that's been deleted" {
   // Runs of 364 days at 4.01 mm a year and of 146 days at 5 come to 4.15.
   tab.click("Wear")
   expect rows(tab, "Wheels")[0].starts_with("1L 896.0 4.15")
+}
+
+test "an inspection that's typed in late, for the day of a lathe visit, changes no rate" {
+  tab = open_depot("/cars/1")
+  (wheels, line_rates) = (rows(tab, "Wheels"), tab.texts(css(".rate")))
+
+  // This diameter is from after the cut, and would steepen the run before it.
+  tab.click("Record measurements")
+  tab.type("Date", "2026-03-01")
+  fill_in(tab, "901", "26")
+  tab.click("Save anyway")
+  expect rows(tab, "Wheels") == wheels and tab.texts(css(".rate")) == line_rates
+
+  tab.click("Log")
+  expect rows(tab, "Log")[3]
+    .ends_with("Left out of the wear rates, as it's on the day of a lathe visit.")
 }
 
 test "a deletion can be undone and redone" {
