@@ -259,16 +259,8 @@ fn Condition.possible_causes(self) -> List<Cause> {
   scraps = wheels.map(wheel => Cause.scrap_size(wheel))
   flanges = wheels.map(wheel => Cause.thin_flange(wheel))
   pairs = wheels.flat_map(a => wheels.filter(b => b != a).map(b => Cause.mismatch(a, b)))
-  prove every i in 0..wheels.size {
-    scraps[i] == :scrap_size(i) and flanges[i] == :thin_flange(i)
-  }
-
   prove every a in wheels {
     every b in wheels { a == b or pairs.has(:mismatch(a, b)) }
-  }
-
-  prove every a in 0..wheels.size {
-    every b in 0..wheels.size { a == b or pairs.has(:mismatch(wheels[a], wheels[b])) }
   }
 
   scraps + flanges + pairs

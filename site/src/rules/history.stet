@@ -121,6 +121,7 @@ pub proof fn fit_reads_only_its_run(a: Car, b: Car, run: Run, wheel: Wheel, meas
     identical(x, y)
   }
 
+  // The line is its run's trend, raised to the run's first reading.
   wear.same_trend(a, b, run, wheel, measure)
 }
 

@@ -26,9 +26,7 @@ proof fn same_first_runs(a: Car, b: Car, count: Size) {
 
   if count > 0 {
     same_first_runs(a, b, count - 1)
-    prove count <= runs_of(b).size
     (x, y) = (runs_of(a)[count - 1], runs_of(b)[count - 1])
-    prove x.first == y.first
 
     // If one run ended first, the entry after it would be joined in only one of the records.
     if x.last < y.last {
@@ -36,12 +34,7 @@ proof fn same_first_runs(a: Car, b: Car, count: Size) {
       joined_alike(a, b, x.last + 1)
     }
 
-    if y.last < x.last {
-      prove runs_of(b)[count].first == y.last + 1
-      joined_alike(a, b, y.last + 1)
-    }
-
-    prove x == y
+    if y.last < x.last { joined_alike(a, b, y.last + 1) }
   }
 }
 
@@ -52,14 +45,6 @@ proof fn joined_alike(a: Car, b: Car, at: Size) {
   a.is_in_order(a.entries.size)
   if at > 0 and a.entries[at].kind != :lathe and not shares_a_day(a.entries, at) {
     prove not is_a_lathe_day(a, a.entries[at].day())
-    prove every wheel in 0..a.layout.wheel_count() {
-      moves_alike(a, b, at - 1, at, wheel)
-        and has_grown(a.entries[at - 1].readings[wheel], a.entries[at].readings[wheel])
-          == has_grown(b.entries[at - 1].readings[wheel], b.entries[at].readings[wheel])
-    }
-
-    prove looks_reshaped(a.entries[at - 1], a.entries[at])
-      == looks_reshaped(b.entries[at - 1], b.entries[at])
   }
 }
 
@@ -73,6 +58,5 @@ pub proof fn same_moves(a: Car, b: Car, run: Run, at: Size, wheel: Wheel) {
     same_moves(a, b, run, at - 1, wheel)
     a.is_in_order(a.entries.size)
     prove not is_a_lathe_day(a, a.entries[at].day())
-    prove moves_alike(a, b, at - 1, at, wheel)
   }
 }

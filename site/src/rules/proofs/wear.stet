@@ -38,11 +38,6 @@ proof fn same_rate(a: Car, b: Car, runs: [Run], wheel: Wheel, measure: Measure) 
 
     same_trend(a, b, run, wheel, measure)
   }
-
-  (xs, ys) = (trends_of(a, runs, wheel, measure), trends_of(b, runs, wheel, measure))
-  prove xs.size == ys.size
-  prove every i in 0..xs.size { identical(xs[i], ys[i]) }
-  prove identical(xs, ys)
 }
 
 pub proof fn same_wear(a: Car, b: Car, runs: [Run], wheel: Wheel) {
@@ -51,6 +46,7 @@ pub proof fn same_wear(a: Car, b: Car, runs: [Run], wheel: Wheel) {
   require wear_of(a, runs, wheel) returns _ and wear_of(b, runs, wheel) returns _
   claim wear_of(a, runs, wheel) == wear_of(b, runs, wheel)
 
+  // The argument is the same for both measures.
   same_rate(a, b, runs, wheel, :flange)
   same_rate(a, b, runs, wheel, :diameter)
 }
