@@ -4,6 +4,7 @@
 import random
 import time { Date }
 import ./cars { Entry, Kind }
+import ./helpers { car_with, date, uniform }
 import ./limits { example_limits }
 import ./wheels { Layout, Mm, Reading }
 
@@ -141,4 +142,23 @@ test "a chart has every reading, and the best line through each stretch of four 
     == layout.wheels()
       .filter(other => other != wheel)
       .flat_map(other => joined.map(stretch => points_in(stretch, other, measure)))
+}
+
+test "a forecast runs from the last reading at its own measure's rate, to the limit or the edge" {
+  // The tread has 73 days left at 5 mm a year, and the chart goes on for 182 more.
+  car = car_with([
+    uniform("2025-01-01", :inspection, 846, 32),
+    uniform("2026-01-01", :inspection, 841, 30),
+  ])
+  condition = forecast.condition_of(car) else panic("the car has entries")
+  today = date("2026-01-01").day_number()
+  for (measure, limit, days, end) in [
+    (Measure.diameter, 840.0, 73, "841.00 to 840.00"),
+    (Measure.flange, 26.0, 255, "30.00 to 28.60"),
+  ] {
+    chart = history_of(car, condition, example_limits, 2, measure, today)
+    line = chart.ahead else panic("the wheel has rates")
+    expect chart.limit == limit and (line.from.day, line.to.day) == (today, today + days)
+    expect "{line.from.size.to_fixed(2)} to {line.to.size.to_fixed(2)}" == end
+  }
 }

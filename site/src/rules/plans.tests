@@ -64,6 +64,38 @@ test "a wheel that's smaller than its cut is replaced, even where the scrap size
   expect steps.map(step => step.is_replaced) == [true, true, false, false]
 }
 
+test "a wheel that's reshaped and then cut to match is counted once" {
+  jobs = [Job { damage: 15 }, Job { damage: 1 }, Job {}, Job { replace: true }]
+  order = Order { day: 0, flange: 32, jobs }
+  steps = steps_for(example_limits, car_of(900, [32; 4]), order)
+  expect steps[1].forced_cut == 13.5
+  expect tally(steps) == Tally { reshaped: 2, forced: 0, wheelsets: 1 }
+
+  // Asking for one wheel to go is asking for its mate too.
+  expect List.filled_by(4, wheel => order.asks_to_replace(wheel)) == [false, false, true, true]
+}
+
+test "a wheel that's already below the scrap size has no life left to lose" {
+  steps = with_first(car_of(835, [32; 4]), Job {})
+  expect steps[0].is_replaced and steps[0].cost(example_limits, steady)?.total() == 0
+}
+
+test "each wheel's cut is costed at its own rate" {
+  // The wheels use 1 to 8 mm a year. The last loses 12 mm, its mate 11.5, the rest of its bogie 8,
+  // and the front bogie 2.
+  wheels = List.filled_by(8, i => WheelState {
+    size: Reading { diameter: 900, flange: 32 },
+    wear: Wear { diameter: wear.Rate.units(100 * (i + 1)) },
+  })
+
+  car = Condition { day: 0, layout: :four_axles, wheels, has_rates: true }
+  jobs = List.filled(7, Job {}) + [Job { damage: 12 }]
+  steps = steps_for(example_limits, car, Order { day: 0, flange: 32, jobs })
+
+  // The forced cuts cost 24, 12, 8, 6, 19.2, 16 and 19.7 months.
+  expect total_cost(example_limits, car, steps) == Cost { own: 18, forced: 104.9, discarded: 0 }
+}
+
 test "a cut has no cost in months without a wear rate" {
   steps = with_first(car_of(900, [30, 30, 30, 30]), Job { damage: 1 })
   expect steps.map(step => step.cost(example_limits, Wear {})?.total()) == [none, none, 0, 0]

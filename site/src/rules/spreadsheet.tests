@@ -51,4 +51,10 @@ test "a fault is reported with its line" {
   expect complaint(elm.replace(",30", ",thin")).starts_with("2: Sizes have to be in mm")
 }
 
+test "an entry that's neither kind is refused, so a lathe visit can't pass for an inspection" {
+  elm = header + rows_for("Elm", ["1L", "1R", "2L", "2R"])
+  expect complaint(elm.replace("inspection", each("lathe visit", "lahte", "")))
+    == "2: The entry has to be “inspection” or “lathe”"
+}
+
 test "no text makes the reader panic" (text: Text) { _ = complaint(header + text) }

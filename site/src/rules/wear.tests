@@ -48,6 +48,22 @@ test "a young run leans on earlier ones, and then takes over" {
   expect fitted(entries) == Wear { flange: 5, diameter: 10 }
 }
 
+test "three entries take over once they cover 60 days, and not a day sooner" {
+  runs_used = ["2025-10-06", "2025-10-07"].map(
+    day => evidence(
+      car_with(
+        earlier_run.list() + [
+          uniform("2025-08-08", :lathe, 880, 32),
+          uniform("2025-09-08", :inspection, 879, 31.5),
+          uniform(day, :inspection, 878, 31),
+        ]
+      )
+    ).size
+  )
+
+  expect runs_used == [2, 1]
+}
+
 type Depth = Length where it <= 100
 
 test "the depth of a cut makes no difference to a rate" (cut: Depth, gain: Depth) {
