@@ -50,7 +50,8 @@ pub fn history_of(
     }
   }
 
-  // Each fitted line is that of one run.
+  // Each fitted line is that of one run, and there are as many as there are runs of four weeks.
+  claim result.fits.size == runs_of(car).count(run => wear.is_long_enough(car, run))
   claim every line in result.fits {
     any run in runs_of(car) { identical(line, fit(car, run, wheel, measure)) }
   }
@@ -88,6 +89,7 @@ fn last_day_shown(condition: Condition, limits: Limits, today: Int) -> Int {
 
 fn points(car: Car, run: Run, wheel: Wheel, measure: Measure) -> List<Point> {
   proved require run.crosses_no_visit(car)
+  claim result.size == run.entry_count()
   claim every a in result {
     every b in result { not has_visit_between(car, a, b) }
   }

@@ -31,6 +31,9 @@ pub data Wear { flange: Rate = 0, diameter: Rate = 0 }
 // The runs that a car's rates come from. There are none if it has too short a record.
 pub fn evidence(car: Car) -> List<Run> {
   claim every run in result { run.crosses_no_visit(car) }
+  claim result.is_empty() == every run in runs_of(car) {
+    car.entries[run.last].day() - car.entries[run.first].day() < 28
+  }
 
   runs = runs_of(car)
   if runs.last() is some(present) and is_trusted(car, present) { return [present] }
@@ -84,9 +87,10 @@ fn changes_in(car: Car, run: Run, wheel: Wheel, measure: Measure) -> List<Change
   claim never panics
 
   first = car.entries[run.first]
+  (first_day, first_size) = (first.day(), measure.of(first.readings[wheel]))
   car.entries[run.first..run.last + 1].map(entry => Change {
-    days: entry.day() - first.day(),
-    size: measure.of(entry.readings[wheel]) - measure.of(first.readings[wheel]),
+    days: entry.day() - first_day,
+    size: measure.of(entry.readings[wheel]) - first_size,
   })
 }
 
