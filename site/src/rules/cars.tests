@@ -36,3 +36,8 @@ test "a saved car whose entries are out of order isn't loaded" {
   expect json.try_decode<Car>(json.encode(car)) == car
   expect json.try_decode<Car>(json.encode(car).replace("2026-04", "2026-02")) is none
 }
+
+test "nor is one whose entries have too few wheels for its layout" {
+  car = car_with([uniform("2026-03-01", :inspection, 900, 27)])
+  expect json.try_decode<Car>(json.encode(car).replace("two_axles", "four_axles")) is none
+}

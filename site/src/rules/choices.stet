@@ -40,3 +40,17 @@ pub fn Choices.order(self, limits: Limits, condition: Condition, today: Int) -> 
   flange = (@flange else limits.full_flange).clamp(limits.thinnest_flange, limits.full_flange)
   Order { day, flange, jobs }
 }
+
+// The work that the fleet lists for a car is the plan that its own screen opens with.
+pub proof fn starts_as_suggested(limits: Limits, condition: Condition, today: Int) {
+  claim if Choices {}.order(limits, condition, today) returns order
+      and plans.steps_for(limits, condition, order) returns shown
+      and plans.suggested_steps(limits, condition, today) returns listed {
+    shown == listed
+  }
+
+  if Choices {}.order(limits, condition, today) returns order {
+    prove order.day == plans.suggested_day(limits, condition, today)
+    prove identical(order.jobs, plans.suggested_jobs(limits, condition, order.day))
+  }
+}

@@ -31,6 +31,9 @@ pub fn summary_of(car: Car, limits: Limits, today: Int) -> Summary {
   // The due day that the fleet and the car's own screen show is the forecast's.
   claim result.id == car.id and result.due == forecast.condition_of(car)?.next_due(limits)
   claim (result.urgency == :overdue) == (result.due is some(due) and due.day <= today)
+  claim if result.due is not none and forecast.condition_of(car) is some(condition) {
+    result.steps == plans.suggested_steps(limits, condition, today)
+  }
 
   blank = Summary { id: car.id, name: car.name, layout: car.layout }
   condition = forecast.condition_of(car) else return blank
