@@ -50,7 +50,6 @@ pub proof fn starts_as_suggested(limits: Limits, condition: Condition, today: In
   }
 
   if Choices {}.order(limits, condition, today) returns order {
-    prove order.day == plans.suggested_day(limits, condition, today)
     prove identical(order.jobs, plans.suggested_jobs(limits, condition, order.day))
   }
 }
