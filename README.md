@@ -23,18 +23,39 @@ A first visit has a made-up fleet to explore. The limits that come with it are e
 
 ## The rules that it keeps
 
-**Proved,** for any sizes and any limits:
+**Proved,** for any sizes, any limits and cars of every layout:
 
-- A proposed cut never makes a wheel larger, and never takes it below the scrap size. (`rules/lathe.stet` and `rules/plans.stet`)
-- After the proposed cuts, every two diameters are within the entered limit for their axle, bogie or car. That includes the size that's proposed for a replacement.
-- Given the cut that each wheel needs, it gets at least that, and no other sizes within the off-the-lathe limits would leave any wheel larger. A wheelset is replaced just when that's asked for, or when one of its wheels can't take its own cut and stay at or above the scrap size.
-- A car's record is split into runs, and no run reaches across a recorded lathe visit. (`rules/runs.stet`) That the wear rates are then fitted within those runs is only tested.
-- A car's entries are always in order of date, with a reading for every wheel. A saved book or a backup is checked for that as it loads. (`rules/cars.stet`)
+*The lathe plan* (`steps_for` and `takes_the_least` in `rules/plans.stet`, which give the figures that the page shows)
+
+- A proposed cut never makes a wheel larger, and never takes it below the scrap size. A plan for a later day goes by the sizes that are forecast for that day.
+- After the proposed cuts, every two diameters are within the entered limits for their axle, bogie and car. That includes the size that's proposed for a replacement. The claims have their own table of which wheels share what, and the code is proved to agree with it.
+- A wheel that stays gets all of the cut that its damage or its reshaping needs. No other sizes that do those jobs within the off-the-lathe limits would leave any wheel larger.
+- A reshaped flange comes out at least as thick as was asked, up to a full one, and no flange is promised more than its cut wins back.
+- A wheelset is replaced just when that's asked for, or when a cut down to the scrap size wouldn't do the job of one of its wheels. The suggested plan asks for a reshaping or a replacement just where a flange or a diameter reaches its limit within 90 days of the visit, and what you choose overrides that.
+
+*Wear* (`rules/runs.stet`, `rules/wear.stet`, `rules/history.stet`, and `visits_change_no_rate` in `rules/forecast.stet`)
+
+- Wear is never measured across a recorded lathe visit. Two records that differ only in how the sizes jump on the days of their visits give every wheel exactly the same rates. That they're the right rates is only tested.
+- A car's record is split into runs, and no run reaches across a recorded visit. Each fitted line on a chart comes from the entries of one run alone, and neither it nor another wheel's gray line is drawn across a visit.
+
+*The due day* (`rules/forecast.stet`, and `summary_of` in `rules/fleet.stet`)
+
+- Given its rates, a car is due on the first day, from its last entry on, that it reaches any limit: a flange, the scrap size, or a difference on an axle, a bogie or the car. The limit that's named is one that it reaches that day. It has no due day only if it reaches none within 20 years of that entry.
+- On each day before then, all the sizes that are forecast are within the limits for service.
+
+*The record* (`rules/cars.stet`)
+
+- A car's entries are always in order of date, with a reading for every wheel. Adding or deleting one leaves the others as they were.
+
+The proofs stop at the functions in `rules/`, and cover the calls that return. That the screens pass them the right values and show their answers is only tested, and so is that no record makes them panic.
+
+**Checked as it runs:** a saved book or a backup isn't loaded if a car's entries are out of order or lack a wheel, or if its limits contradict each other.
 
 **Only tested:**
 
-- Which wheels share an axle or a bogie, which limit goes with each, and how two entries are put in order. The proofs above rely on these.
-- The fitted rates, the day that a car is due, the cut that a flange needs, the flange that a cut leaves, and the life that's lost.
+- The value of each rate, which runs it comes from, and the height of each fitted line. These are compared with a plain model in whole numbers, on generated cars with up to four visits.
+- How much growth is taken for a visit that nobody recorded.
+- The life that's lost, the counts of wheels and wheelsets, the fleet's order and diary, the limit that's listed for each wheel, and a chart's dashed forecast.
 - Reading what's typed, CSV, saving, Undo, and all that the page draws. Page tests compare its figures and drawings with answers that were worked out by hand.
 
 ## What it assumes
@@ -45,8 +66,9 @@ The brief leaves these open.
 - **A lathe visit ends the run for the whole car,** even for wheels that weren't cut. An inspection on the same day is left out of the rates, since it could have come before the cut or after.
 - **A visit that nobody recorded** ends a run too, if a flange has grown by 1.5 mm or a diameter by 3 mm. One that made nothing grow can't be told from wear, though the form warns of a sudden drop.
 - **There are two sets of difference limits.** A car is due when it reaches those for service, and leaves the lathe within tighter ones, or it would be due again at once.
+- **A limit is reached when a size gets to it.** But two wheels may sit exactly at their limit for as long as they aren't drifting apart.
 - **A millimeter of flange costs a fixed cut,** which the depot enters. A cut that's only made to match a partner has no least depth.
-- **The suggested plan** also deals with any flange or diameter that would reach its limit within 90 days of the visit.
+- **The suggested plan** also deals with any flange or diameter that would reach its limit within 90 days of the visit. That goes by the sizes before the cut, so it may cut a wheel down to the scrap size, and then says that the car is due again at once.
 - **Wheels are replaced in pairs,** by the largest wheelset that suits the rest of the car, which is often a part-worn one. The metal lost in turning a new one down to that size isn't counted.
 - **Life lost** is the cut, divided by the diameter that the wheel uses in a year: its tread wear, plus the cut that makes good a year's flange wear. It gives no credit for the flange that a forced cut wins back.
 - **One set of limits covers every car,** and a car has 2, 4 or 6 axles. Sizes are in millimeters, to a tenth.
@@ -55,8 +77,9 @@ A browser gives the book about 5 MB, and an entry for four axles takes about 330
 
 ## The code
 
-- `site/src/rules/` has the rules, as plain functions with no vars or views. Start with `lathe.stet` and `runs.stet`.
+- `site/src/rules/` has the rules, as plain functions with no vars or views. Start with `lathe.stet` and `runs.stet`. The longer lemmas are in `rules/proofs/`.
 - `site/src/depot.stet` has the state, and every change to the book goes through it.
+- `proofs/found/` has the results of the prover's longer searches, which `stet prove` writes.
 - `site/src/screens/` and `site/src/drawings/` have the views.
 
 It uses Stet's look, data tables, dialogs, menus, tabs, toasts, tooltips, uploads, icons and undo. The form for measurements doesn't use the data table's grid, since a grid keeps each cell as it's typed, and a sheet has to be checked and saved as a whole. Stet has no part for charts, so those are SVG.
