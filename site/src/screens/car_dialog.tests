@@ -1,5 +1,5 @@
 import test_tabs { BrowserTab, css, open_tab, role }
-import ../helpers { open_depot, rows }
+import ../helpers { fill_in, open_depot, rows }
 
 with test_tabs
 
@@ -56,6 +56,16 @@ test "removing the examples keeps the depot's own cars" {
   tab.reload()
   expect rows(tab, "Cars") == ["Elm No forecast yet"]
   expect not tab.is_visible("Remove the examples")
+}
+
+test "removing the examples keeps one that the depot has recorded measurements on" {
+  tab = open_tab("/cars/7")
+  tab.click("Record measurements")
+  fill_in(tab, "880", "29")
+  tab.click(css("dialog button.primary"))
+  tab.click("Fleet")
+  tab.click("Remove the examples")
+  expect tab.texts(css("table a")) == ["Wagon 88"]
 }
 
 test "an empty book says how to begin" {
