@@ -42,6 +42,9 @@ pub data NoSuchCar {}
 
 // Leaves the book as it was if the change fails partway.
 pub fn Book.change_car<E>(edit self, id: Int, change: fn(edit Car) fails E) fails E | NoSuchCar {
+  // Examples are removed without a question, so no car that holds someone's work may pass for one.
+  claim every at, car in @cars { not car.is_example or identical(car, (old @cars)[at]) }
+
   position = @cars.find_where(car => car.id == id) else fail NoSuchCar {}
   var car = copy @cars[position]
   change(edit car)
