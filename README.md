@@ -13,7 +13,7 @@ Serve site/dist at the top of its site, and have the host answer any unknown pat
 
 ## Using it
 
-A first visit has a made-up fleet to explore. The limits that come with it are examples, and not any railway's standard.
+A first visit has a made-up fleet to explore. **Remove the examples** keeps any that you've renamed or whose log you've changed, with their made-up entries. The limits that come with it are examples, and not any railway's standard.
 
 1. Under **Limits**, enter the depot's scrap size, its flange sizes, and how far diameters may differ on an axle, a bogie and a car. The flange is the rim that guides a wheel.
 2. **Add a car**, and **record** each wheel's diameter and flange at every inspection and after every lathe visit.

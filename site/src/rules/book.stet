@@ -48,6 +48,7 @@ pub fn Book.change_car<E>(edit self, id: Int, change: fn(edit Car) fails E) fail
   position = @cars.find_where(car => car.id == id) else fail NoSuchCar {}
   var car = copy @cars[position]
   change(edit car)
+  car.is_example = false
   @cars[position] = car
 }
 

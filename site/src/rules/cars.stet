@@ -43,7 +43,7 @@ pub type Car {
   pub name: Text,
   pub readonly layout: Layout,
   pub readonly entries: List<Entry>,
-  // The made-up cars of a first visit can be removed together.
+  // The made-up cars of a first visit can be removed together, until someone changes them.
   pub is_example: Bool = false,
 }
   claim every entry in @entries { entry.readings.size == @layout.wheel_count() }
