@@ -1,5 +1,6 @@
+import json
 import test_tabs { css, open_tab, role }
-import ../helpers { fill_in, open_depot, rows }
+import ../helpers { fill_in, open_depot, rows, small_book }
 
 with test_tabs
 
@@ -77,4 +78,33 @@ test "two tabs keep each other's changes, and neither can undo the other's" {
   expect first.is_disabled("Undo")
   second.click("Undo")
   expect rows(first, "Log").size == 3 and second.is_disabled("Undo")
+}
+
+test "Undo keeps what another tab saved while this one couldn't save" {
+  first = open_depot("/cars/1?tab=log")
+  first.set_storage_full(true)
+  first.click("Delete the inspection of Mar 1, 2025")
+  first.set_storage_full(false)
+
+  second = open_tab("/cars/3")
+  second.click("Record measurements")
+  fill_in(second, "919.6", "31.5")
+  second.click("Save")
+
+  first.click("Undo")
+  second.visit("/cars/3?tab=log")
+  expect rows(second, "Log").size == 2
+}
+
+test "Undo keeps what another tab saved while this one was asleep" {
+  tab = open_depot("/cars/1?tab=log")
+  tab.click("Delete the inspection of Mar 1, 2025")
+  tab.store(
+    :local,
+    "wheel-book",
+    json.encode(small_book()).replace("Cedar", "Elm"),
+    is_heard: false,
+  )
+  tab.click("Undo")
+  expect tab.stored(:local, "wheel-book")?.contains("Elm") == true
 }
