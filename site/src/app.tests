@@ -1,7 +1,8 @@
 // Tests of the page as a whole, on odd books and in bad conditions.
 import json
-import test_tabs { css, open_tab, role }
+import test_tabs { BrowserTab, css, open_tab, role }
 import ./helpers { open_depot, small_book }
+import ./rules/book { Book }
 
 with test_tabs
 
@@ -57,4 +58,43 @@ test "an entry from the future, as a wrong clock would leave, is planned from" {
   expect tab.is_visible("Sizes are as measured on Feb 1, 2127.")
   tab.click("Wear")
   expect tab.count(css(".wear-chart circle")) == 2
+}
+
+fn stored_book(tab: BrowserTab) -> Book {
+  json.try_decode<Book>(tab.stored(:local, "wheel-book") else "") else panic("a book is saved")
+}
+
+type Elsewhere = heard | unheard | after_a_failed_save
+type Press = save | undo | redo
+
+fn press(tab: BrowserTab, button: Press) {
+  if button == :save {
+    tab.type("Lightest cut", "{(tab.value("Lightest cut").to_float() else 0.0) + 1.0}")
+    tab.click("Save the limits")
+    return
+  }
+
+  label = if button == :undo { "Undo" } else { "Redo" }
+  if not tab.is_disabled(label) { tab.click(label) }
+}
+
+test "no two presses lose what another tab has saved, whether or not this one heard of it" {
+  set_time_limit(120s)
+  tab = open_depot("/limits")
+  for button in [Press.save, :save, :save, :undo] { press(tab, button) }
+
+  elsewhere = each(Elsewhere.all)
+  if elsewhere == :after_a_failed_save {
+    tab.set_storage_full(true)
+    press(tab, :undo)
+    tab.set_storage_full(false)
+  }
+
+  var theirs = stored_book(tab)
+  _ = theirs.add_car("Elm", :two_axles)
+  tab.store(:local, "wheel-book", json.encode(theirs), is_heard: elsewhere != :unheard)
+
+  press(tab, each(Press.all))
+  press(tab, each(Press.all))
+  expect stored_book(tab).car_named("Elm") is not none
 }
