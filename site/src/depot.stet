@@ -43,12 +43,19 @@ fn change<E>(make_change: pure fn(edit Book) fails E) fails E {
 
 pub fn undo() {
   var earlier = copy @book
-  if @history.undo(edit earlier) { @saved.set(earlier) }
+  if @history.undo(edit earlier) { go_to(earlier) }
 }
 
 pub fn redo() {
   var later = copy @book
-  if @history.redo(edit later) { @saved.set(later) }
+  if @history.redo(edit later) { go_to(later) }
+}
+
+// A tab that was asleep, or couldn't save, may not have heard of another's change. So this uses
+// `change`, which sees what's really saved, and never `set`, which would write over it.
+fn go_to(version: Book) {
+  shown = @book
+  @saved.change(latest => if latest == shown { latest = copy version })
 }
 
 pub fn set_limits(entered: Limits) { change(latest => latest.limits = copy entered) }
