@@ -1,5 +1,6 @@
+import json
 import test_tabs { BrowserTab, css, role }
-import ../helpers { fill_in, open_depot, rows }
+import ../helpers { fill_in, open_depot, rows, small_book }
 
 with test_tabs
 
@@ -105,4 +106,15 @@ test "each field shows that wheel's size from the entry before the chosen date" 
     "⌀ was 898.0", "flange was 30.8", "⌀ was 898.0", "flange was 29.0", "⌀ was 902.0",
     "flange was 30.8",
   ]
+}
+
+test "a sheet warns if another tab has put a different car in its place" {
+  tab = start_on_cedar()
+  fill_in(tab, "919.6", "31.5")
+  expect tab.count(css("dialog .warning")) == 0
+
+  tab.store(:local, "wheel-book", json.encode(small_book()).replace("Cedar", "Elm"))
+  expect tab.texts(css("dialog .warning"))
+    == ["This sheet was begun for Cedar, but another tab has put Elm in its place."]
+  expect tab.value("1L diameter") == "919.6" and tab.is_visible("Save anyway")
 }

@@ -108,3 +108,17 @@ test "Undo keeps what another tab saved while this one was asleep" {
   tab.click("Undo")
   expect tab.stored(:local, "wheel-book")?.contains("Elm") == true
 }
+
+test "a correction doesn't write over one that another tab made meanwhile" {
+  first = open_depot("/cars/1?tab=log")
+  second = open_tab("/cars/1?tab=log")
+  first.click("Correct the inspection of Mar 1, 2027")
+  second.click("Correct the inspection of Mar 1, 2027")
+  first.type("2L flange", "25")
+  first.click("Save")
+
+  second.type("1L diameter", "895.9")
+  second.click("Save")
+  expect rows(first, "Log")[0] == "Mar 1, 2027 Inspection 896.0 on 1L 25.0 on 2L"
+  expect second.has_text(role(:alert), "in another tab") and second.value("1L diameter") == "895.9"
+}
