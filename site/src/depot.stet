@@ -84,10 +84,9 @@ pub fn remove_examples() {
 }
 
 // `replacing` is the entry that this one corrects, if any.
-pub fn save_entry(car_id: Int, entry: Entry, replacing: EntryId?) {
+pub fn save_entry(car_id: Int, entry: Entry, replacing: Entry?) {
   change(latest => latest.change_car(car_id, car => {
-    if replacing is some(id) { car.remove(id) }
-    car.add(entry)
+    if replacing is some(seen) { car.correct(seen, entry) } else { car.add(entry) }
   }))
 }
 

@@ -97,3 +97,13 @@ pub fn Car.remove(edit self, id: EntryId) {
     _ = @entries.remove(position)
   }
 }
+
+// `seen` is the entry as it was when someone began to correct it.
+pub fn Car.correct(edit self, seen: Entry, take corrected: Entry) {
+  // No measurement is written over unless its corrector saw it.
+  claim every entry in old @entries { entry == seen or @entries.has(entry) }
+  claim if succeeds { (old @entries).has(seen) and @entries.has(corrected) }
+
+  @remove(seen.id())
+  @add(corrected)
+}

@@ -123,7 +123,7 @@ view Details(car: Car, condition: Condition, edit tab: Tab, on.open: Opening) {
       />
       :log => <LogTab
         car={car}
-        on.correct={on.open(Opening { sheet: Sheet.of(value), replacing: value.id() })}
+        on.correct={on.open(Opening { sheet: Sheet.of(value), replacing: value })}
       />
     }
   </tabs.Panel>

@@ -4,20 +4,20 @@ import widgets/dialog
 import widgets/toasts
 import ../depot
 import ../rules/book { NoSuchCar }
-import ../rules/cars { Car, Entry, EntryId, EntryRefusal, Kind }
+import ../rules/cars { Car, Entry, EntryRefusal, Kind }
 import ../rules/sheet { Cells, Doubt, Problem, Sheet }
 import ../rules/wear { Measure }
 import ../rules/wheels { Reading, Wheel, wheel_name }
 import ../words
 
 // `planned` has the sizes from a lathe plan, which can be copied into the form.
-pub data Opening { sheet: Sheet, replacing: EntryId? = none, planned: List<Reading>? = none }
+pub data Opening { sheet: Sheet, replacing: Entry? = none, planned: List<Reading>? = none }
 
 pub view EntryDialog(car: Car, opening: Opening, on.close) {
   var draft = opening.sheet
   var problem: Text? = none
   live is_changed = @draft != opening.sheet
-  live previous: Entry? = @draft.previous(car, opening.replacing)
+  live previous: Entry? = @draft.previous(car, opening.replacing?.id())
   live doubts = @draft.doubts(@previous, depot.limits)
 
   task guard_the_typing {
