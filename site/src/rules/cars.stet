@@ -68,7 +68,7 @@ pub fn Car.entry(self, id: EntryId) -> read Entry? {
   @entries.first_where(entry => entry.id() == id)
 }
 
-pub type EntryRefusal = already_there | wrong_wheel_count
+pub type EntryRefusal = already_there | wrong_wheel_count | has_changed
 
 // Puts an entry in its place by date, so that an old inspection sheet can be typed in late.
 pub fn Car.add(edit self, take entry: Entry) {
@@ -104,6 +104,8 @@ pub fn Car.correct(edit self, seen: Entry, take corrected: Entry) {
   claim every entry in old @entries { entry == seen or @entries.has(entry) }
   claim if succeeds { (old @entries).has(seen) and @entries.has(corrected) }
 
+  if not @entries.has(seen) { fail EntryRefusal.has_changed }
+  proof @is_in_order(@entries.size)
   @remove(seen.id())
   @add(corrected)
 }

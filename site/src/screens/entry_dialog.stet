@@ -16,6 +16,7 @@ pub data Opening { sheet: Sheet, replacing: Entry? = none, planned: List<Reading
 pub view EntryDialog(car: Car, opening: Opening, on.close) {
   var draft = opening.sheet
   var problem: Text? = none
+  var begun_for = car.name
   live is_changed = @draft != opening.sheet
   live previous: Entry? = @draft.previous(car, opening.replacing?.id())
   live doubts = @draft.doubts(@previous, depot.limits)
@@ -47,6 +48,7 @@ pub view EntryDialog(car: Car, opening: Opening, on.close) {
         Problem(found) => explain(found)
         EntryRefusal(:already_there) =>
           "This car already has one {@draft.kind.noun} on that day. You can correct it in the log."
+        EntryRefusal(:has_changed) => "This entry has been changed or deleted in another tab. Cancel, and look at the log again."
         else => "This car has been changed in another tab."
       }
 
@@ -77,11 +79,16 @@ pub view EntryDialog(car: Car, opening: Opening, on.close) {
         }
       </div>
       <Doubts doubts={@doubts}/>
+      if car.name != @begun_for {
+        <p class="alert warning">
+          "This sheet was begun for {@begun_for}, but another tab has put {car.name} in its place."
+        </p>
+      }
       if @problem is some(message) { <p class="alert danger" role="alert">{message}</p> }
       <footer>
         <button type="button" on.click={cancel()}>"Cancel"</button>
         <button class="primary">
-          if @doubts.is_empty() { "Save" } else { "Save anyway" }
+          if @doubts.is_empty() and car.name == @begun_for { "Save" } else { "Save anyway" }
         </button>
       </footer>
     </form>
