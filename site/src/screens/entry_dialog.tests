@@ -1,6 +1,6 @@
 import json
 import test_tabs { BrowserTab, css, role }
-import ../helpers { fill_in, open_depot, rows, small_book }
+import ../helpers { fill_in, open_depot, open_long_cars, rows, small_book }
 
 with test_tabs
 
@@ -96,6 +96,15 @@ test "a plan can be recorded as a lathe visit, and its cut isn't taken for wear"
   // days at 5. Weighted by the squares of their lengths, those come to 4.27.
   tab.click("Wear")
   expect rows(tab, "Wheels")[1].starts_with("1R 883.5 4.27 32.0 4.27")
+}
+
+test "a plan for a later day can't be filled in as today's sizes" {
+  tab = open_long_cars("/cars/2?tab=plan")
+  tab.click("Record the lathe visit")
+  expect not tab.is_visible("Fill in the planned sizes")
+  expect tab.is_visible(
+    "The plan is for Feb 28, 2030, so its sizes can't be filled in for this day."
+  )
 }
 
 test "each field shows that wheel's size from the entry before the chosen date" {
