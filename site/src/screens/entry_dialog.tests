@@ -107,6 +107,16 @@ test "a plan for a later day can't be filled in as today's sizes" {
   )
 }
 
+test "whatever day a plan is for, the form never fills in wear that hasn't happened" {
+  // Fir's rear wheels were 894 mm today, and no plan cuts them.
+  tab = open_long_cars("/cars/2?tab=plan")
+  days = each(0, 7, 90, 1095, 1400)
+  tab.type("Days until the visit", "{days}")
+  tab.click("Record the lathe visit")
+  if tab.is_visible("Fill in the planned sizes") { tab.click("Fill in the planned sizes") }
+  expect tab.value("4R diameter") == if days == 0 { "894.0" } else { "" }
+}
+
 test "each field shows that wheel's size from the entry before the chosen date" {
   tab = open_depot("/cars/1")
   tab.click("Record measurements")
