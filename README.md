@@ -18,7 +18,7 @@ A first visit has a made-up fleet to explore. **Remove the examples** keeps any 
 1. Under **Limits**, enter the depot's scrap size, its flange sizes, and how far diameters may differ on an axle, a bogie and a car. The flange is the rim that guides a wheel.
 2. **Add a car**, and **record** each wheel's diameter and flange at every inspection and after every lathe visit.
 3. **Fleet** shows which cars are due, and when. A car's **Wear** tab charts each wheel.
-4. In a car's **Lathe plan**, press a wheel to reshape it, move the day, restore a thinner flange or cut out damage, and watch the other wheels follow. Then print the plan, or record the visit.
+4. In a car's **Lathe plan**, press a wheel to reshape it, move the day, restore a thinner flange or cut out damage, and watch the other wheels follow. Then print the plan, or record the visit. The planned sizes can be filled in only for the day that the plan is for.
 5. **Log** corrects or deletes an entry, and Undo takes back the last 50 changes until the page is reloaded. **Files** has backups and CSV.
 
 ## The rules that it keeps

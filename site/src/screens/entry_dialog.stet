@@ -10,8 +10,11 @@ import ../rules/wear { Measure }
 import ../rules/wheels { Reading, Wheel, wheel_name }
 import ../words
 
-// `planned` has the sizes from a lathe plan, which can be copied into the form.
-pub data Opening { sheet: Sheet, replacing: Entry? = none, planned: List<Reading>? = none }
+// The sizes that a lathe plan would leave. They include the wear that's forecast up to its day, so
+// they can only be copied into a sheet for that day.
+pub data Planned { day: Int, sizes: List<Reading> }
+
+pub data Opening { sheet: Sheet, replacing: Entry? = none, planned: Planned? = none }
 
 pub view EntryDialog(car: Car, opening: Opening, on.close) {
   var draft = opening.sheet
@@ -65,9 +68,7 @@ pub view EntryDialog(car: Car, opening: Opening, on.close) {
       <h2>"Measurements for {car.name}"</h2>
       <Occasion draft={edit @draft}/>
       if @draft.kind == :lathe and opening.planned is some(planned) {
-        <button type="button" class="small" on.click={@draft.cells = planned.map(Cells.of)}>
-          "Fill in the planned sizes"
-        </button>
+        <FillFromPlan planned={planned} draft={edit @draft}/>
       }
       <div class="cells">
         for wheel in car.layout.wheels() {
@@ -111,6 +112,18 @@ view Occasion(edit draft: Sheet) {
       :lathe => "Enter every wheel's sizes in mm as it left the lathe, whether it was cut, replaced or left alone."
     }
   </p>
+}
+
+view FillFromPlan(planned: Planned, edit draft: Sheet) {
+  if @draft.date?.day_number() == planned.day {
+    <button type="button" class="small" on.click={@draft.cells = planned.sizes.map(Cells.of)}>
+      "Fill in the planned sizes"
+    </button>
+  } else {
+    <p class="muted">
+      "The plan is for {words.day(planned.day)}, so its sizes can't be filled in for this day."
+    </p>
+  }
 }
 
 view WheelFields(wheel: Wheel, edit cells: Cells, last: read Reading?) {

@@ -5,12 +5,13 @@ import ../drawings/undercarriage { Disc, Undercarriage }
 import ../rules/choices { Choices }
 import ../rules/forecast { Condition }
 import ../rules/plans { Order, Step }
-import ../rules/wheels { Reading, Wheel, axle_of, wheel_name }
+import ../rules/wheels { Wheel, axle_of, wheel_name }
+import ./entry_dialog { Planned }
 import ./plan_controls { PlanControls }
 import ./plan_outcome { PlanOutcome }
 import ./plan_table { PlanTable }
 
-pub view PlanTab(condition: Condition, edit choices: Choices, on.record: List<Reading>) {
+pub view PlanTab(condition: Condition, edit choices: Choices, on.record: Planned) {
   live order = @choices.order(depot.limits, condition, depot.today)
   live steps = plans.steps_for(depot.limits, condition, @order)
 
@@ -49,7 +50,7 @@ pub view PlanTab(condition: Condition, edit choices: Choices, on.record: List<Re
   />
   <PlanTable condition={condition} steps={@steps}/>
   <div class="row screen-only">
-    <button on.click={on.record(@steps.map(step => step.after))}>
+    <button on.click={on.record(Planned { day: @order.day, sizes: @steps.map(step => step.after) })}>
       <Icon name={icons.clipboard_check}/>"Record the lathe visit"
     </button>
     <button class="ghost" on.click={Window.print()}>
