@@ -38,6 +38,14 @@ test "wheels that wear down to the scrap size are replaced, though their flanges
   )
 }
 
+test "a wheel that its cut would leave at or near the scrap size is replaced instead" {
+  // The first flange needs a cut of 15 mm, and a tread loses 1.23 mm in 90 days.
+  for (diameter, first_after) in [(Length(855), Length(865)), (856.2, 866.2), (856.3, 841.3)] {
+    steps = suggested_steps(example_limits, car_of(diameter, [26, 32, 32, 32]), 0)
+    expect steps[0].after.diameter == first_after
+  }
+}
+
 test "a reshaping takes the lightest cut or the damage, if either is deeper" {
   car = car_of(900, [31.9, 32, 32, 32])
   expect with_first(car, Job { reshape: true })[0].own_cut == 2

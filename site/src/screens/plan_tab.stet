@@ -50,7 +50,9 @@ pub view PlanTab(condition: Condition, edit choices: Choices, on.record: Planned
   />
   <PlanTable condition={condition} steps={@steps}/>
   <div class="row screen-only">
-    <button on.click={on.record(Planned { day: @order.day, sizes: @steps.map(step => step.after) })}>
+    <button
+      on.click={on.record(Planned { day: @order.day, sizes: @steps.map(step => step.after) })}
+    >
       <Icon name={icons.clipboard_check}/>"Record the lathe visit"
     </button>
     <button class="ghost" on.click={Window.print()}>

@@ -71,6 +71,22 @@ test "a wheel that can't take its cut is replaced with its mate, by a pair that 
   expect tab.texts(css(".wheel small")) == ["⌀ 920.0", "⌀ 920.0", "⌀ 920.0", "⌀ 920.0"]
 }
 
+test "a cut to the scrap size isn't suggested, but can be chosen, and a lighter one saves the wheels" {
+  tab = open_depot("/limits")
+  tab.type("Scrap size", "880")
+  tab.click("Save the limits")
+  tab.visit("/cars/1?tab=plan")
+  expect cuts(tab) == ["replace", "replace", "no cut", "no cut"]
+
+  tab.type("Restore flanges to", "30")
+  expect cuts(tab) == ["−9.5", "−10.0", "−4.0", "−4.0"]
+
+  tab.click("Back to the suggested plan")
+  tab.click("Replace wheelset 1")
+  expect cuts(tab) == ["−14.5", "−15.0", "−9.0", "−9.0"]
+  expect tab.texts(css(".next-visit dd.danger")) == ["0 days"]
+}
+
 test "a plan adds up the life that it costs, and says when the car is due again" {
   tab = open_depot("/cars/1?tab=plan")
   expect tab.texts(css("h2.work"))
