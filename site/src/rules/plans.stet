@@ -285,6 +285,11 @@ pub fn suggested_day(limits: Limits, condition: Condition, today: Int) -> Int {
 }
 
 pub fn suggested_steps(limits: Limits, condition: Condition, today: Int) -> List<Step> {
+  // No wheel is sent out at a size that would bring it straight back.
+  claim every step in result {
+    step.after.diameter > limits.scrap_diameter and step.after.flange > limits.thinnest_flange
+  }
+
   day = suggested_day(limits, condition, today)
   steps_for(limits, condition, Order {
     day,
