@@ -31,7 +31,8 @@ A first visit has a made-up fleet to explore. **Remove the examples** keeps any 
 - After the proposed cuts, every two diameters are within the entered limits for their axle, bogie and car. That includes the size that's proposed for a replacement. The claims have their own table of which wheels share what, and the code is proved to agree with it.
 - A wheel that stays gets all of the cut that its damage or its reshaping needs. No other sizes that do those jobs within the off-the-lathe limits would leave any wheel larger.
 - A reshaped flange comes out at least as thick as was asked, up to a full one, and no flange is promised more than its cut wins back.
-- A wheelset is replaced just when that's asked for, or when a cut down to the scrap size wouldn't do the job of one of its wheels. The suggested plan asks for a reshaping or a replacement just where a flange or a diameter reaches its limit within 90 days of the visit, and what you choose overrides that.
+- A wheelset is replaced just when that's asked for, or when a cut down to the scrap size wouldn't do the job of one of its wheels. The suggested plan asks for a reshaping or a replacement just where a flange, or a diameter less its own cut, reaches its limit within 90 days of the visit, and what you choose overrides that.
+- The suggested plan sends no wheel out at the scrap size or the thinnest flange. The car can still be due again soon, for a difference or for a partner that wears faster.
 
 *Wear* (`rules/runs.stet`, `rules/wear.stet`, `rules/history.stet`, and `visits_change_no_rate` in `rules/forecast.stet`)
 
@@ -68,7 +69,7 @@ The brief leaves these open.
 - **There are two sets of difference limits.** A car is due when it reaches those for service, and leaves the lathe within tighter ones, or it would be due again at once.
 - **A limit is reached when a size gets to it.** But two wheels may sit exactly at their limit for as long as they aren't drifting apart.
 - **A millimeter of flange costs a fixed cut,** which the depot enters. A cut that's only made to match a partner has no least depth.
-- **The suggested plan** also deals with any flange or diameter that would reach its limit within 90 days of the visit. That goes by the sizes before the cut, so it may cut a wheel down to the scrap size, and then says that the car is due again at once.
+- **The suggested plan** also deals with any flange or diameter that would reach its limit within 90 days of the visit. For a diameter, that counts the wheel's own cut, so a wheel that the cut would leave that near the scrap size is replaced. You can clear its Replace box.
 - **Wheels are replaced in pairs,** by the largest wheelset that suits the rest of the car, which is often a part-worn one. The metal lost in turning a new one down to that size isn't counted.
 - **Life lost** is the cut, divided by the diameter that the wheel uses in a year: its tread wear, plus the cut that makes good a year's flange wear. It gives no credit for the flange that a forced cut wins back.
 - **One set of limits covers every car,** and a car has 2, 4 or 6 axles. Sizes are in millimeters, to a tenth.

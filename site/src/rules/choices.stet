@@ -22,7 +22,7 @@ pub fn Choices.order(self, limits: Limits, condition: Condition, today: Int) -> 
   claim every wheel, job in result.jobs {
     usual = plans.suggested_jobs(limits, condition, result.day)[wheel]
     job.reshape == (@reshape.get(wheel) else usual.reshape)
-      and job.replace == (@replace_axle.get(wheel / 2) else usual.replace)
+      and job.replace == (@replace_axle.get(wheel / 2) else result.wears_out_soon(limits, condition, wheel))
       and job.damage == (@damage.get(wheel) else 0)
   }
 
@@ -31,13 +31,20 @@ pub fn Choices.order(self, limits: Limits, condition: Condition, today: Int) -> 
     plans.earliest_day(condition, today),
   )
   suggested = plans.suggested_jobs(limits, condition, day)
-  jobs = condition.layout.wheels().map(wheel => Job {
+  cuts = condition.layout.wheels().map(wheel => Job {
     reshape: @reshape.get(wheel) else suggested[wheel].reshape,
-    replace: @replace_axle.get(axle_of(wheel)) else suggested[wheel].replace,
     damage: @damage.get(wheel) else 0,
   })
 
   flange = (@flange else limits.full_flange).clamp(limits.thinnest_flange, limits.full_flange)
+
+  // Whether a wheel is worth keeping depends on the cut that's been chosen for it.
+  order = Order { day, flange, jobs: cuts }
+  jobs = condition.layout.wheels().map(wheel => Job {
+    ..cuts[wheel],
+    replace: @replace_axle.get(axle_of(wheel)) else order.wears_out_soon(limits, condition, wheel),
+  })
+
   Order { day, flange, jobs }
 }
 

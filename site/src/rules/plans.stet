@@ -260,17 +260,36 @@ pub fn suggested_jobs(limits: Limits, condition: Condition, day: Int) -> List<Jo
 
   // It asks for a cut or a replacement just where a wheel's own limit is within 90 days.
   claim every wheel, job in result {
-    days = (day - condition.day + 90).clamp(-1, 20 * 365)
+    days = max(day - condition.day + 90, 0)
+    order = Order { day, flange: limits.full_flange, jobs: result }
     job.damage == 0
-      and job.reshape == (days >= 0 and condition.has_reached(limits, :thin_flange(wheel), days))
-      and job.replace == (days >= 0 and condition.has_reached(limits, :scrap_size(wheel), days))
+      and job.reshape == condition.has_reached(limits, :thin_flange(wheel), days)
+      and job.replace == order.wears_out_soon(limits, condition, wheel)
   }
 
-  pressing = condition.dues(limits).filter(due => due.day <= day + forecast.soon_days)
-  condition.layout.wheels().map(wheel => Job {
-    reshape: pressing.any(due => due.cause == :thin_flange(wheel)),
-    replace: pressing.any(due => due.cause == :scrap_size(wheel)),
-  })
+  soon = condition.sizes_on(day + forecast.soon_days)
+  cuts = soon.map(size => Job { reshape: size.flange <= limits.thinnest_flange })
+  order = Order { day, flange: limits.full_flange, jobs: cuts }
+  condition.layout.wheels()
+    .map(wheel => Job { ..cuts[wheel], replace: order.wears_out_soon(limits, condition, wheel) })
+}
+
+// Whether a wheel would be down to the scrap size within 90 days of the visit, by wear alone or
+// with the cut that its job needs. A cut that it can't take isn't counted, since that leaves no
+// choice to suggest: `steps_for` replaces the wheel whatever is asked.
+pub fn Order.wears_out_soon(self, limits: Limits, condition: Condition, wheel: Wheel) -> Bool {
+  require wheel < @jobs.size and wheel < condition.wheels.size
+  spec before = condition.sizes_on(@day)[wheel]
+  spec left_in_90_days = condition.sizes_on(@day + 90)[wheel].diameter - limits.scrap_diameter
+  claim result
+    == (left_in_90_days <= 0
+      or (@is_met(wheel, limits, before, before.diameter - limits.scrap_diameter)
+        and not @is_met(wheel, limits, before, left_in_90_days - 0.1)))
+
+  size = condition.sizes_on(@day)[wheel]
+  needed = request_for(limits, size, @jobs[wheel], @flange).cut
+  cut = if size.diameter - needed >= limits.scrap_diameter { needed } else { 0 }
+  condition.sizes_on(@day + forecast.soon_days)[wheel].diameter - cut <= limits.scrap_diameter
 }
 
 pub fn earliest_day(condition: Condition, today: Int) -> Int { max(today, condition.day) }

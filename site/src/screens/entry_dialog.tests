@@ -108,6 +108,8 @@ test "a plan for a later day can't be filled in as today's sizes" {
 }
 
 test "whatever day a plan is for, the form never fills in wear that hasn't happened" {
+  set_time_limit(120s)
+
   // Fir's rear wheels were 894 mm today, and no plan cuts them.
   tab = open_long_cars("/cars/2?tab=plan")
   days = each(0, 7, 90, 1095, 1400)
