@@ -1,5 +1,6 @@
+import json
 import test_tabs { BrowserTab, css, open_tab, role }
-import ../helpers { open_depot, rows }
+import ../helpers { open_depot, rows, small_book }
 
 with test_tabs
 
@@ -54,4 +55,17 @@ test "a spreadsheet adds what's new, or nothing if it has a fault" {
   expect tab.is_visible("Added 1 new entry.")
   tab.click("Fleet")
   expect rows(tab, "Cars")[4] == "Elm No forecast yet Feb 1, 2027"
+}
+
+fn damaged_book() -> Text {
+  json.encode(small_book()).replace("2027-02-01", "2027-02-31")
+}
+
+test "a saved book that can't be read can be downloaded, to be mended" {
+  tab = open_depot("/files")
+  expect not tab.is_visible("Download what couldn't be read")
+  tab.store(:local, "wheel-book", damaged_book())
+  tab.reload()
+  tab.click("Download what couldn't be read")
+  expect tab.downloads().map(file => file.text()) == [damaged_book()]
 }
