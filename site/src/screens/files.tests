@@ -69,3 +69,19 @@ test "a saved book that can't be read can be downloaded, to be mended" {
   tab.click("Download what couldn't be read")
   expect tab.downloads().map(file => file.text()) == [damaged_book()]
 }
+
+test "no book that couldn't be read is lost, however the page has been used since" {
+  set_time_limit(120s)
+  tab = open_tab("/")
+  books = [damaged_book(), damaged_book()[..300]][..each(1, 2)].list()
+  is_used_after = each(false, true)
+  for at, text in books {
+    tab.store(:local, "wheel-book", text)
+    tab.visit("/")
+    if is_used_after or at + 1 < books.size { tab.click("Remove the examples") }
+  }
+
+  tab.visit("/files")
+  tab.click("Download what couldn't be read")
+  expect tab.downloads().map(file => file.text()).sorted() == books.sorted()
+}
