@@ -10,6 +10,8 @@ import ./rules/limits { Limits }
 import ./rules/spreadsheet
 import ./rules/wheels { Layout }
 
+const book_key = "wheel-book"
+
 pub var date = local_date()
 pub live today: Int = @date.day_number()
 
@@ -20,7 +22,7 @@ var history = History<Book>.new(max_steps: 50)
 
 // Undo would take another tab's work with it, so a change from outside ends the history.
 live saved =
-  storage.slot("wheel-book", @first_book, shows_notice: false, on.outside_change: @history.clear())
+  storage.slot(book_key, @first_book, shows_notice: false, on.outside_change: @history.clear())
 
 pub live book = @saved.value
 pub live is_unreadable = @saved.is_unreadable
@@ -93,6 +95,14 @@ pub fn save_entry(car_id: Int, entry: Entry, replacing: Entry?) {
 // If another tab has just removed the whole car, the entry has gone with it.
 pub fn remove_entry(car_id: Int, id: EntryId) {
   change(latest => latest.change_car(car_id, car => car.remove(id))) catch NoSuchCar(_) {}
+}
+
+// The text of each saved book that couldn't be read. The slot sets one aside when it saves over it.
+pub fn unread_books() -> List<Text> {
+  keys = Storage.keys(:local).filter(
+    key => key.starts_with("{book_key}.unread") or (key == book_key and @is_unreadable)
+  )
+  keys.filter_map(key => Storage.get(:local, key))
 }
 
 fn local_date() -> Date { locale.local_date(Clock.now()) else time.date(Clock.now()) }

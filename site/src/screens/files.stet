@@ -22,6 +22,29 @@ pub view FilesScreen() at "/files" in Frame {
     <Backup/>
     <Spreadsheet/>
   </div>
+  <Unread key={depot.is_unreadable}/>
+}
+
+view Unread() {
+  var texts = depot.unread_books()
+
+  fn download() {
+    for at, text in @texts {
+      Files.download(File([text], "wheel-book-unread-{at + 1}.json"))
+    }
+  }
+
+  if not @texts.is_empty() {
+    <section class="card stack">
+      <h2>"A book that couldn't be read"</h2>
+      <p>"This browser has kept its text. Once that's mended, it can be restored as a backup."</p>
+      <div class="row">
+        <button on.click={download()}>
+          <Icon name={icons.download}/>"Download what couldn't be read"
+        </button>
+      </div>
+    </section>
+  }
 }
 
 view Backup() {

@@ -49,7 +49,7 @@ pub view Frame(children: view()) {
     <main class="flow">
       if depot.is_unreadable {
         <p class="alert danger" role="alert">
-          "The book that's saved in this browser couldn't be read, so the examples are showing. Restore a backup if you have one."
+          "The book that's saved in this browser couldn't be read, so the examples are showing. In Files, you can download it or restore a backup."
         </p>
       }
       if depot.has_save_failed {
