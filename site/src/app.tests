@@ -1,7 +1,7 @@
 // Tests of the page as a whole, on odd books and in bad conditions.
 import json
 import test_tabs { BrowserTab, css, open_tab, role }
-import ./helpers { open_depot, small_book }
+import ./helpers { fill_in, open_depot, small_book }
 import ./rules/book { Book }
 
 with test_tabs
@@ -42,6 +42,16 @@ test "when the browser can't save, the page says so and the work can still be do
   tab.click("Files")
   tab.click("Download a backup")
   expect tab.downloads()[0].text().contains("Elm")
+}
+
+test "the browser asks before it drops an inspection that it couldn't save" {
+  tab = open_depot("/cars/3")
+  tab.set_storage_full(true)
+  tab.click("Record measurements")
+  fill_in(tab, "919.6", "31.5")
+  tab.click("Save")
+  tab.reload()
+  expect tab.browser_messages() == ["Leave site?"]
 }
 
 test "a book with a date too far off to forecast from isn't loaded" {
