@@ -54,6 +54,24 @@ test "the browser asks before it drops an inspection that it couldn't save" {
   expect tab.browser_messages() == ["Leave site?"]
 }
 
+test "on any screen, a reload asks just while a change is unsaved, and links don't ask" {
+  set_time_limit(120s)
+  tab = open_depot("/cars/1?tab=log")
+  tab.set_storage_full(true)
+  tab.click("Delete the inspection of Mar 1, 2025")
+  is_saved_since = each(false, true)
+  if is_saved_since {
+    tab.set_storage_full(false)
+    tab.click("Undo")
+  }
+
+  screen = each("Fleet", "Limits", "Files")
+  tab.click(screen)
+  expect tab.texts(css("h1")) == [screen] and tab.browser_messages().is_empty()
+  tab.reload()
+  expect tab.browser_messages().size == if is_saved_since { 0 } else { 1 }
+}
+
 test "a book with a date too far off to forecast from isn't loaded" {
   tab = open_tab("/")
   tab.store(:local, "wheel-book", json.encode(small_book()).replace("2027-02-01", "9999-12-31"))
