@@ -72,6 +72,22 @@ test "on any screen, a reload asks just while a change is unsaved, and links don
   expect tab.browser_messages().size == if is_saved_since { 0 } else { 1 }
 }
 
+test "a form still asks about its typing while the book is unsaved" {
+  tab = open_depot("/cars/1?tab=log")
+  tab.set_storage_full(true)
+  tab.click("Delete the inspection of Mar 1, 2025")
+  tab.click("Limits")
+  tab.type("Scrap size", "830")
+  tab.set_allowed(:dialogs, false)
+  if each(false, true) { tab.back() } else { tab.click("Fleet") }
+  expect tab.browser_messages() == ["Leave without saving these limits?"]
+  expect tab.value("Scrap size") == "830"
+
+  tab.click("Discard changes")
+  tab.back()
+  expect tab.texts(css("h1")) == ["Alder"]
+}
+
 test "a book with a date too far off to forecast from isn't loaded" {
   tab = open_tab("/")
   tab.store(:local, "wheel-book", json.encode(small_book()).replace("2027-02-01", "9999-12-31"))

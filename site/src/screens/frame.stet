@@ -8,6 +8,14 @@ import ../depot
 
 pub view Frame(children: view()) {
   live section = router.segments().first() else "cars"
+  live leaving = router.hold_before_leaving(depot.has_save_failed, "Leave without your latest changes?")
+
+  // Changes that couldn't be saved are lost with the page, but not by a move between its screens.
+  task allow_other_screens {
+    run while @leaving.is_held
+
+    @leaving.go_on()
+  }
 
   <div class="shell">
     <header>
