@@ -165,6 +165,7 @@ test "a printed plan has its date and its work order, without the controls" {
   tab.set_printing(true)
   expect not tab.is_visible("Restore flanges to")
   expect tab.is_visible("for a visit on May 13, 2027") and rows(tab, "Work order").size == 4
+  expect tab.is_visible("Sizes are estimates, 73 days on from the last measurements.")
 }
 
 test "on six axles, a worn axle forces cuts on its bogie, and damage reaches the whole car" {
