@@ -168,6 +168,19 @@ test "a printed plan has its date and its work order, without the controls" {
   expect tab.is_visible("Sizes are estimates, 73 days on from the last measurements.")
 }
 
+test "every printed plan says where its sizes come from" {
+  set_time_limit(120s)
+  (car, days, note) = each(
+    (1, 0, "Sizes are as measured on Mar 1, 2027."),
+    (2, 0, "Sizes are estimates, 10 days on from the last measurements."),
+    (3, 30, "Sizes are as measured on Feb 1, 2027."),
+  )
+  tab = open_depot("/cars/{car}?tab=plan")
+  tab.type("Days until the visit", "{days}")
+  tab.set_printing(true)
+  expect tab.is_visible(note)
+}
+
 test "on six axles, a worn axle forces cuts on its bogie, and damage reaches the whole car" {
   // In a year the third axle is at 888 mm, and the others are at 896.
   tab = open_long_cars("/cars/1?tab=plan")
