@@ -26,7 +26,6 @@ pub view PlanControls(condition: Condition, order: Order, edit choices: Choices)
         value={order.day - depot.today}
         on.input={@choices.day = depot.today + value}
       />
-      <small>{sizes_note(condition, order.day)}</small>
     </div>
     <div class="control">
       <span>"Restore flanges to" <b>" {order.flange} mm"</b></span>
@@ -70,12 +69,4 @@ view DamageControl(condition: Condition, order: Order, edit choices: Choices) {
     />
     <small>"For a flat or a crack. Drag it, and watch the partners follow."</small>
   </div>
-}
-
-fn sizes_note(condition: Condition, day: Int) -> Text {
-  if day == condition.day or not condition.has_rates {
-    return "Sizes are as measured on {words.day(condition.day)}."
-  }
-
-  "Sizes are estimates, {words.span(day - condition.day)} on from the last measurements."
 }

@@ -13,6 +13,7 @@ pub view PlanOutcome(condition: Condition, order: Order, steps: List<Step>, on.r
   <h2 class="work">
     "{words.work(steps)} " <small>"for a visit on {words.day(order.day)}"</small>
   </h2>
+  <p class="muted">{sizes_note(condition, order.day)}</p>
   if condition.next_due(depot.limits) is some(due) and order.day > max(due.day, depot.today) {
     <p class="alert danger">
       "That's {words.span(order.day - due.day)} after the car reaches a limit."
@@ -40,6 +41,14 @@ pub view PlanOutcome(condition: Condition, order: Order, steps: List<Step>, on.r
     </div>
     <Differences steps={steps} layout={condition.layout}/>
   </div>
+}
+
+fn sizes_note(condition: Condition, day: Int) -> Text {
+  if day == condition.day or not condition.has_rates {
+    return "Sizes are as measured on {words.day(condition.day)}."
+  }
+
+  "Sizes are estimates, {words.span(day - condition.day)} on from the last measurements."
 }
 
 view Replacement(step: Step, is_asked_for: Bool) {
