@@ -57,6 +57,14 @@ test "a spreadsheet adds what's new, or nothing if it has a fault" {
   expect rows(tab, "Cars")[4] == "Elm No forecast yet Feb 1, 2027"
 }
 
+test "a sudden drop that comes in by CSV is pointed out in the log" {
+  tab = open_depot("/files")
+  wheels = ["1L", "1R", "2L", "2R"].map(wheel => "Cedar,2027-03-01,inspection,{wheel},905,32\n")
+  drop(tab, "spreadsheet", "car,date,entry,wheel,diameter,flange\n{wheels.join("")}")
+  tab.visit("/cars/3?tab=log")
+  expect rows(tab, "Log")[0].contains("Is a lathe visit missing?")
+}
+
 fn damaged_book() -> Text {
   json.encode(small_book()).replace("2027-02-01", "2027-02-31")
 }
