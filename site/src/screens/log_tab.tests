@@ -1,6 +1,9 @@
 import json
 import test_tabs { css, open_tab, role }
 import ../helpers { fill_in, open_depot, rows, small_book }
+import ../rules/limits { example_limits }
+import ../rules/sheet { Sheet }
+import ../rules/wheels { Mm, Reading, Wheel }
 
 with test_tabs
 
@@ -121,4 +124,23 @@ test "a correction doesn't write over one that another tab made meanwhile" {
   second.click("Save")
   expect rows(first, "Log")[0] == "Mar 1, 2027 Inspection 896.0 on 1L 25.0 on 2L"
   expect second.has_text(role(:alert), "in another tab") and second.value("1L diameter") == "895.9"
+}
+
+type Tenths = Int where -60 <= it <= 60
+type Days = Int where 1 <= it <= 100
+
+test "the log asks about a missing visit just where the form would have" (
+  wheel: Wheel,
+  diameter_change: Tenths,
+  flange_change: Tenths,
+  days: Days,
+) {
+  size = Reading { diameter: 900, flange: 28 }
+  before = Entry { date: Date.from_day_number(0), kind: :inspection, readings: [size; 12].list() }
+  var after = Entry { ..before, date: Date.from_day_number(days) }
+  after.readings[wheel].diameter += Mm.units(diameter_change)
+  after.readings[wheel].flange += Mm.units(flange_change)
+
+  is_doubted = not Sheet.of(after).doubts(before, example_limits).is_empty()
+  expect note_on([before, after], 1).contains("Is a lathe visit missing?") == is_doubted
 }
