@@ -65,7 +65,7 @@ The brief leaves these open.
 
 - **Wear goes by the calendar,** since the book has no mileage. A rate is a least-squares line. It comes from the present run once that has three entries over 60 days, and until then from all runs of 28 days or more, each measured from its own average. A forecast starts from the last entry, and looks 20 years ahead.
 - **A lathe visit ends the run for the whole car,** even for wheels that weren't cut. An inspection on the same day is left out of the rates, since it could have come before the cut or after.
-- **A visit that nobody recorded** ends a run too, if a flange has grown by 1.5 mm or a diameter by 3 mm. One that made nothing grow can't be told from wear, though the form warns of a sudden drop.
+- **A visit that nobody recorded** ends a run too, if a flange has grown by 1.5 mm or a diameter by 3 mm. One that made nothing grow counts as wear, though the form and the log both point out a sudden drop.
 - **There are two sets of difference limits.** A car is due when it reaches those for service, and leaves the lathe within tighter ones, or it would be due again at once.
 - **A limit is reached when a size gets to it.** But two wheels may sit exactly at their limit for as long as they aren't drifting apart.
 - **A millimeter of flange costs a fixed cut,** which the depot enters. A cut that's only made to match a partner has no least depth.

@@ -93,7 +93,7 @@ fn is_plausible(reading: Reading, limits: Limits) -> Bool {
 }
 
 // These allow for a gauge's error, and for several times the usual wear.
-fn has_dropped(before: Reading, after: Reading, days: Int) -> Bool {
+pub fn has_dropped(before: Reading, after: Reading, days: Int) -> Bool {
   years = F64(days) / F64(days_in_a_year)
   F64(before.diameter - after.diameter) > 3.0 + 20.0 * years
     or F64(before.flange - after.flange) > 1.5 + 12.0 * years

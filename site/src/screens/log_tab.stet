@@ -7,6 +7,7 @@ import widgets/toasts
 import ../depot
 import ../rules/cars { Car, Entry, EntryId, Kind }
 import ../rules/runs
+import ../rules/sheet
 import ../rules/wheels { Length, wheel_name }
 import ../words
 
@@ -86,8 +87,16 @@ fn note_on(entries: [Entry], at: Size) -> Text {
     return "Left out of the wear rates, as it's on the day of a lathe visit."
   }
 
-  if at > 0 and runs.looks_reshaped(entries[at - 1], entries[at]) {
+  if at == 0 { return "" }
+  (before, after) = (entries[at - 1], entries[at])
+  if runs.looks_reshaped(before, after) {
     return "A wheel has grown. Is a lathe visit missing? Wear is measured afresh from here."
+  }
+
+  for wheel, reading in after.readings {
+    if sheet.has_dropped(before.readings[wheel], reading, after.day() - before.day()) {
+      return "{wheel_name(wheel)} has lost more than wear would explain. Is a lathe visit missing? Until one is recorded, this counts as wear."
+    }
   }
 
   ""
