@@ -69,3 +69,8 @@ test "each car needs a name of its own" {
   book.rename_car(first, "COACH 1")
   expect book.cars.map(car => car.name) == ["COACH 1", "Coach 2"]
 }
+
+test "a car can be added to a backup that has the largest id" {
+  var book = Book { limits: example_limits, cars: [Car(Int.max_value(), "Last", :two_axles)] }
+  expect book.add_car("Next", :two_axles) == 1
+}
