@@ -74,3 +74,9 @@ test "a car can be added to a backup that has the largest id" {
   var book = Book { limits: example_limits, cars: [Car(Int.max_value(), "Last", :two_axles)] }
   expect book.add_car("Next", :two_axles) == 1
 }
+
+test "a new car gets an id of its own, whatever ids the book has" (ids: Set<Int>) {
+  var book = Book()
+  for id in ids { book.cars.push(Car(id, "Car {id}", :two_axles)) }
+  expect not ids.has(book.add_car("New", :two_axles))
+}
