@@ -26,7 +26,7 @@ pub fn Book.car_named(self, name: Str) -> read Car? {
 
 // Returns the new car's id.
 pub fn Book.add_car(edit self, name: Str, layout: Layout) -> Int {
-  id = (@cars.map(car => car.id).max() else 0) + 1
+  id = @next_id()
   @cars.push(Car(id, @checked_name(name, id), layout))
   id
 }
@@ -50,6 +50,13 @@ pub fn Book.change_car<E>(edit self, id: Int, change: fn(edit Car) fails E) fail
   change(edit car)
   car.is_example = false
   @cars[position] = car
+}
+
+// A backup can have any ids, so there may be none above the highest.
+fn Book.next_id(self) -> Int {
+  var id = (@cars.map(car => car.id).max() else 0).checked_add(1) else 1
+  while @car(id) is not none { id += 1 }
+  id
 }
 
 fn Book.checked_name(self, name: Str, id: Int) -> Text {
