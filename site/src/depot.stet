@@ -99,9 +99,8 @@ pub fn remove_entry(car_id: Int, id: EntryId) {
 
 // The text of each saved book that couldn't be read. The slot sets one aside when it saves over it.
 pub fn unread_books() -> List<Text> {
-  keys = Storage.keys(:local).filter(
-    key => key.starts_with("{book_key}.unread") or (key == book_key and @is_unreadable)
-  )
+  keys = Storage.keys(:local)
+    .filter(key => key.starts_with("{book_key}.unread") or (key == book_key and @is_unreadable))
   keys.filter_map(key => Storage.get(:local, key))
 }
 

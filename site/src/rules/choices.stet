@@ -22,7 +22,8 @@ pub fn Choices.order(self, limits: Limits, condition: Condition, today: Int) -> 
   claim every wheel, job in result.jobs {
     usual = plans.suggested_jobs(limits, condition, result.day)[wheel]
     job.reshape == (@reshape.get(wheel) else usual.reshape)
-      and job.replace == (@replace_axle.get(wheel / 2) else result.wears_out_soon(limits, condition, wheel))
+      and job.replace
+        == (@replace_axle.get(wheel / 2) else result.wears_out_soon(limits, condition, wheel))
       and job.damage == (@damage.get(wheel) else 0)
   }
 

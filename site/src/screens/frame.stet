@@ -8,7 +8,8 @@ import ../depot
 
 pub view Frame(children: view()) {
   live section = router.segments().first() else "cars"
-  live leaving = router.hold_before_leaving(depot.has_save_failed, "Leave without your latest changes?")
+  live leaving =
+    router.hold_before_leaving(depot.has_save_failed, "Leave without your latest changes?")
 
   // Changes that couldn't be saved are lost with the page, but not by a move between its screens.
   task allow_other_screens {
