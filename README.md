@@ -11,6 +11,18 @@ It's written in Stet, whose pages are experimental, and it has only been tried i
 
 Serve site/dist at the top of its site, and have the host answer any unknown path with index.html, so that an address such as /cars/1 can be reloaded.
 
+## Questions for the owner
+
+The brief doesn't settle these. Each says what the page does today.
+
+1. **May the off-the-lathe limits equal those for service?** They may. A car that's due for a difference can then be planned as "Nothing to cut", and is due again at once. The form could refuse them.
+2. **Should a sudden drop end a run?** It counts as wear, with a note in the log, so an unrecorded cut for a flat makes a car due far too early. Ending the run would hide a wheel that really is wearing fast.
+3. **Is "no wear" believable after two inspections?** Two equal readings four weeks apart give "No lathe visit is in sight", even with a flange 0.1 mm from its limit. The depot could enter a least rate to assume.
+4. **Can an inspection follow a lathe visit on the same day?** It's taken to come first, so a bad wheel that it finds doesn't make the car due. An entry could say which it was.
+5. **Does turning down a new wheelset count as life lost?** It doesn't, though fitting 862 mm in place of 920 can cost several times the figure that's shown.
+6. **Should unfinished work be kept?** A plan's choices, including damage, go when you leave the car or its sizes or rates change. A half-typed sheet goes if another tab removes its car, and half-typed limits go if another tab saves others.
+7. **Is the browser's ordinary storage enough?** By Stet's guide, a browser that's killed can lose a minute of saves, and two tabs that save within a few milliseconds can lose one change. Safer storage would mean moving every saved book, which an older version of the page then couldn't find.
+
 ## Using it
 
 A first visit has a made-up fleet to explore. **Remove the examples** keeps any that you've renamed or whose log you've changed, with their made-up entries. The limits that come with it are examples, and not any railway's standard.
@@ -19,7 +31,7 @@ A first visit has a made-up fleet to explore. **Remove the examples** keeps any 
 2. **Add a car**, and **record** each wheel's diameter and flange at every inspection and after every lathe visit.
 3. **Fleet** shows which cars are due, and when. A car's **Wear** tab charts each wheel.
 4. In a car's **Lathe plan**, press a wheel to reshape it, move the day, restore a thinner flange or cut out damage, and watch the other wheels follow. Then print the plan, or record the visit. The planned sizes can be filled in only for the day that the plan is for.
-5. **Log** corrects or deletes an entry, and Undo takes back the last 50 changes until the page is reloaded. **Files** has backups and CSV.
+5. **Log** corrects or deletes an entry, and Undo takes back the last 50 changes until the page is reloaded. **Files** has backups and CSV, and the text of any saved book that couldn't be read.
 
 ## The rules that it keeps
 
@@ -44,9 +56,11 @@ A first visit has a made-up fleet to explore. **Remove the examples** keeps any 
 - Given its rates, a car is due on the first day, from its last entry on, that it reaches any limit: a flange, the scrap size, or a difference on an axle, a bogie or the car. The limit that's named is one that it reaches that day. It has no due day only if it reaches none within 20 years of that entry.
 - On each day before then, all the sizes that are forecast are within the limits for service.
 
-*The record* (`rules/cars.stet`)
+*The record* (`rules/cars.stet`, and `change_car` in `rules/book.stet`)
 
 - A car's entries are always in order of date, with a reading for every wheel. Adding or deleting one leaves the others as they were.
+- A correction writes over no entry but the one that was opened, as it was when it was opened. That it's accepted when nothing has changed is only tested.
+- An example car stops being one as soon as it's changed.
 
 The proofs stop at the functions in `rules/`, and cover the calls that return. That the screens pass them the right values and show their answers is only tested, and so is that no record makes them panic.
 
@@ -57,7 +71,7 @@ The proofs stop at the functions in `rules/`, and cover the calls that return. T
 - The value of each rate, which runs it comes from, and the height of each fitted line. These are compared with a plain model in whole numbers, on generated cars with up to four visits.
 - How much growth is taken for a visit that nobody recorded.
 - The life that's lost, the counts of wheels and wheelsets, the fleet's order and diary, the limit that's listed for each wheel, and a chart's dashed forecast.
-- Reading what's typed, CSV, saving, Undo, and all that the page draws. Page tests compare its figures and drawings with answers that were worked out by hand.
+- Reading what's typed, CSV, saving, Undo, two tabs at once, removing the examples, and all that the page draws. Page tests compare its figures and drawings with answers that were worked out by hand.
 
 ## What it assumes
 
@@ -66,7 +80,7 @@ The brief leaves these open.
 - **Wear goes by the calendar,** since the book has no mileage. A rate is a least-squares line. It comes from the present run once that has three entries over 60 days, and until then from all runs of 28 days or more, each measured from its own average. A forecast starts from the last entry, and looks 20 years ahead.
 - **A lathe visit ends the run for the whole car,** even for wheels that weren't cut. An inspection on the same day is left out of the rates, since it could have come before the cut or after.
 - **A visit that nobody recorded** ends a run too, if a flange has grown by 1.5 mm or a diameter by 3 mm. One that made nothing grow counts as wear, though the form and the log both point out a sudden drop.
-- **There are two sets of difference limits.** A car is due when it reaches those for service, and leaves the lathe within tighter ones, or it would be due again at once.
+- **There are two sets of difference limits.** A car is due when it reaches those for service, and leaves the lathe within the others, which should be tighter, or it can be due again at once.
 - **A limit is reached when a size gets to it.** But two wheels may sit exactly at their limit for as long as they aren't drifting apart.
 - **A millimeter of flange costs a fixed cut,** which the depot enters. A cut that's only made to match a partner has no least depth.
 - **The suggested plan** also deals with any flange or diameter that would reach its limit within 90 days of the visit. For a diameter, that counts the wheel's own cut, so a wheel that the cut would leave that near the scrap size is replaced. You can clear its Replace box.
@@ -74,7 +88,7 @@ The brief leaves these open.
 - **Life lost** is the cut, divided by the diameter that the wheel uses in a year: its tread wear, plus the cut that makes good a year's flange wear. It gives no credit for the flange that a forced cut wins back.
 - **One set of limits covers every car,** and a car has 2, 4 or 6 axles. Sizes are in millimeters, to a tenth.
 
-A browser gives the book about 5 MB, and an entry for four axles takes about 330 bytes. A book of 100 cars with 60 entries each opened in about half a second. If two tabs save within a few milliseconds of each other, one change may be lost.
+A browser gives the book about 5 MB, and an entry for four axles takes about 330 bytes. A book of 100 cars with 60 entries each opened in about half a second. If a save fails, the page says so, and the browser asks before it's closed.
 
 ## The code
 
