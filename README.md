@@ -22,6 +22,7 @@ The brief doesn't settle these. Each says what the page does today.
 5. **Does turning down a new wheelset count as life lost?** It doesn't, though fitting 862 mm in place of 920 can cost several times the figure that's shown.
 6. **Should unfinished work be kept?** A plan's choices, including damage, go when you leave the car or its sizes or rates change. A half-typed sheet goes if another tab removes its car, and half-typed limits go if another tab saves others.
 7. **Is the browser's ordinary storage enough?** By Stet's guide, a browser that's killed can lose a minute of saves, and two tabs that save within a few milliseconds can lose one change. Safer storage would mean moving every saved book, which an older version of the page then couldn't find.
+8. **Can the lathe take less than the lightest cut, to match a partner?** The plan assumes so, and may ask for 0.1 mm. If it can't, such cuts would be deeper, and could force others.
 
 ## Using it
 
