@@ -7,7 +7,7 @@ import ./rules/book { Book }
 import ./rules/cars { Entry, Kind }
 import ./rules/wheels { Layout, Length, Reading }
 
-fn entry(day: Str, kind: Kind, diameters: [Length], flanges: [Length]) -> Entry {
+pub fn entry(day: Str, kind: Kind, diameters: [Length], flanges: [Length]) -> Entry {
   Entry {
     date: Date.parse(day) else panic("{day} isn't a date"),
     kind,
@@ -71,6 +71,18 @@ fn long_cars() -> Book {
   book
 }
 
+// A book whose only car has two axles and these entries.
+pub fn book_with(entries: [Entry]) -> Book {
+  var book = Book()
+  book.add_wagon("Gum", entries) catch _ { panic("the entries don't fit the car") }
+  book
+}
+
+// The flange of 1L is 0.1 mm from its limit, and the gauge has seen no change in four weeks.
+pub fn unchanged_readings() -> List<Entry> {
+  ["2027-02-01", "2027-03-01"].map(day => entry(day, :inspection, [900; 4], [26.1, 30, 30, 30]))
+}
+
 pub fn open_depot(address: Str) -> BrowserTab {
   open_book(small_book() catch _ { panic("the small book breaks a rule") }, address)
 }
@@ -79,7 +91,7 @@ pub fn open_long_cars(address: Str) -> BrowserTab {
   open_book(long_cars() catch _ { panic("the long cars break a rule") }, address)
 }
 
-fn open_book(book: Book, address: Str) -> BrowserTab {
+pub fn open_book(book: Book, address: Str) -> BrowserTab {
   tab = open_tab("/")
   tab.store(:local, "wheel-book", json.encode(book))
   tab.visit(address)

@@ -1,5 +1,5 @@
 import test_tabs { css, open_tab }
-import ../helpers { open_depot, open_long_cars, rows }
+import ../helpers { book_with, open_book, open_depot, open_long_cars, rows, unchanged_readings }
 
 with test_tabs
 
@@ -112,4 +112,12 @@ test "a car can be due for the limit on a bogie, or on the whole car" {
   tab.visit("/cars/2")
   expect tab.texts(css(".verdict"))
     == ["Due at the lathe on Feb 28, 2030, in 3.0 years. 1L and 3L too far apart for one car."]
+}
+
+test "a flange that's 0.1 mm from its limit is due soon, though it read the same twice" {
+  tab = open_book(book_with(unchanged_readings()), "/cars/1")
+  expect tab.texts(css(".verdict"))
+    == ["Due at the lathe on Apr 7, 2027, in 37 days. Thin flange on 1L."]
+  tab.click("Fleet")
+  expect rows(tab, "Cars")[0].starts_with("Gum Due soon")
 }
