@@ -83,6 +83,19 @@ pub fn unchanged_readings() -> List<Entry> {
   ["2027-02-01", "2027-03-01"].map(day => entry(day, :inspection, [900; 4], [26.1, 30, 30, 30]))
 }
 
+// The same readings, as the page saved them before it had a least flange wear.
+pub const older_book = `{"limits":{"new_diameter":920.0,"scrap_diameter":840.0,"full_flange":32.0,`
+  + `"thinnest_flange":26.0,"cut_ratio":2.5,"lightest_cut":2.0,`
+  + `"in_service":{"axle":2.0,"bogie":8.0,"car":16.0},`
+  + `"off_lathe":{"axle":0.5,"bogie":4.0,"car":10.0}},`
+  + `"cars":[{"id":1,"name":"Gum","layout":"two_axles","entries":[`
+  + `{"date":"2027-02-01","kind":"inspection","readings":[`
+  + `{"diameter":900.0,"flange":26.1},{"diameter":900.0,"flange":30.0},`
+  + `{"diameter":900.0,"flange":30.0},{"diameter":900.0,"flange":30.0}]},`
+  + `{"date":"2027-03-01","kind":"inspection","readings":[`
+  + `{"diameter":900.0,"flange":26.1},{"diameter":900.0,"flange":30.0},`
+  + `{"diameter":900.0,"flange":30.0},{"diameter":900.0,"flange":30.0}]}],"is_example":false}]}`
+
 pub fn open_depot(address: Str) -> BrowserTab {
   open_book(small_book() catch _ { panic("the small book breaks a rule") }, address)
 }

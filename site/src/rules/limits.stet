@@ -37,6 +37,8 @@ pub data Limits {
   scrap_diameter: Length,
   full_flange: Length,
   thinnest_flange: Length,
+  // In millimeters a year. Books that were saved without one get this default.
+  least_flange_wear: Length = 1,
   cut_ratio: CutRatio,
   // Reshaping a wheel takes at least this much, however good its flange is.
   lightest_cut: Length,
@@ -57,6 +59,7 @@ pub const example_limits = Limits {
   scrap_diameter: 840,
   full_flange: 32,
   thinnest_flange: 26,
+  least_flange_wear: 1,
   cut_ratio: 2.5,
   lightest_cut: 2,
   in_service: Tolerances { axle: 2, bogie: 8, car: 16 },

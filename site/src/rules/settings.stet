@@ -3,34 +3,40 @@ import ./limits { CutRatio, Limits, Tolerances }
 import ./sheet { read_length }
 import ./wheels { Length }
 
-pub table Setting | label: Str {
-  new_diameter    | "Diameter when new"
-  scrap_diameter  | "Scrap size"
-  full_flange     | "Full flange"
-  thinnest_flange | "Thinnest flange"
-  cut_ratio       | "Cut per mm of flange"
-  lightest_cut    | "Lightest cut"
-  service_axle    | "On one axle, in service"
-  service_bogie   | "On one bogie, in service"
-  service_car     | "On one car, in service"
-  lathe_axle      | "On one axle, off the lathe"
-  lathe_bogie     | "On one bogie, off the lathe"
-  lathe_car       | "On one car, off the lathe"
+pub table Setting   | label: Str {
+  new_diameter      | "Diameter when new"
+  scrap_diameter    | "Scrap size"
+  full_flange       | "Full flange"
+  thinnest_flange   | "Thinnest flange"
+  least_flange_wear | "Least flange wear"
+  cut_ratio         | "Cut per mm of flange"
+  lightest_cut      | "Lightest cut"
+  service_axle      | "On one axle, in service"
+  service_bogie     | "On one bogie, in service"
+  service_car       | "On one car, in service"
+  lathe_axle        | "On one axle, off the lathe"
+  lathe_bogie       | "On one bogie, off the lathe"
+  lathe_car         | "On one car, off the lathe"
+}
+
+pub fn Setting.unit(self) -> Str {
+  if self == :least_flange_wear { "mm a year" } else { "mm" }
 }
 
 table value_of(setting: Setting, limits: Limits) -> Length {
-  :new_diameter    | _ => limits.new_diameter
-  :scrap_diameter  | _ => limits.scrap_diameter
-  :full_flange     | _ => limits.full_flange
-  :thinnest_flange | _ => limits.thinnest_flange
-  :cut_ratio       | _ => limits.cut_ratio
-  :lightest_cut    | _ => limits.lightest_cut
-  :service_axle    | _ => limits.in_service.axle
-  :service_bogie   | _ => limits.in_service.bogie
-  :service_car     | _ => limits.in_service.car
-  :lathe_axle      | _ => limits.off_lathe.axle
-  :lathe_bogie     | _ => limits.off_lathe.bogie
-  :lathe_car       | _ => limits.off_lathe.car
+  :new_diameter      | _ => limits.new_diameter
+  :scrap_diameter    | _ => limits.scrap_diameter
+  :full_flange       | _ => limits.full_flange
+  :thinnest_flange   | _ => limits.thinnest_flange
+  :least_flange_wear | _ => limits.least_flange_wear
+  :cut_ratio         | _ => limits.cut_ratio
+  :lightest_cut      | _ => limits.lightest_cut
+  :service_axle      | _ => limits.in_service.axle
+  :service_bogie     | _ => limits.in_service.bogie
+  :service_car       | _ => limits.in_service.car
+  :lathe_axle        | _ => limits.off_lathe.axle
+  :lathe_bogie       | _ => limits.off_lathe.bogie
+  :lathe_car         | _ => limits.off_lathe.car
 }
 
 // There's a text for each setting, in the order of the table above.
@@ -58,6 +64,7 @@ pub fn Typed.limits(self) -> Limits {
     scrap_diameter: @number(:scrap_diameter),
     full_flange: @number(:full_flange),
     thinnest_flange: @number(:thinnest_flange),
+    least_flange_wear: @number(:least_flange_wear),
     cut_ratio,
     lightest_cut: @number(:lightest_cut),
     in_service,

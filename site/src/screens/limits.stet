@@ -87,7 +87,7 @@ view Field(setting: Setting, edit text: Text, is_refused: Bool) {
         aria-invalid={is_refused}
         value={edit @text}
       />
-      <span>"mm"</span>
+      <span>{setting.unit()}</span>
     </span>
   </label>
 }
@@ -102,8 +102,8 @@ const groups: List<Group> = [
   },
   Group {
     title: "Flange thickness",
-    help: "A wheel is due at the lathe when its flange, the rim that guides it, wears down to the thinnest size.",
-    settings: [:full_flange, :thinnest_flange],
+    help: "A wheel is due at the lathe when its flange, the rim that guides it, wears down to the thinnest size. A gauge can miss slow wear, so no flange is forecast to thin by less than the least wear. Enter 0 to turn that off.",
+    settings: [:full_flange, :thinnest_flange, :least_flange_wear],
   },
   Group {
     title: "The lathe",

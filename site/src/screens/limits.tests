@@ -1,5 +1,5 @@
-import test_tabs { css, role }
-import ../helpers { open_depot, rows }
+import test_tabs { css, open_tab, role }
+import ../helpers { older_book, open_depot, rows }
 
 with test_tabs
 
@@ -31,6 +31,9 @@ test "limits that make no sense are refused, with the field that's at fault" {
     ("Scrap size", "920", "has to be less than “Diameter when new”"),
     ("Thinnest flange", "33", "has to be less than “Full flange”"),
     ("Lightest cut", "", "needs a number, with at most one decimal place"),
+    ("Least flange wear", "-1", "needs a number, with at most one decimal place"),
+    ("Least flange wear", "0.25", "needs a number, with at most one decimal place"),
+    ("Least flange wear", "", "needs a number, with at most one decimal place"),
     ("Cut per mm of flange", "0", "has to be from 0.1 to 20"),
     ("On one bogie, in service", "17", "can't be more than “On one car, in service”"),
     ("On one axle, off the lathe", "2.1", "can't be more than “On one axle, in service”"),
@@ -48,4 +51,17 @@ test "the form follows Undo" {
   tab.click("Save the limits")
   tab.click("Undo")
   expect tab.value("Scrap size") == "840.0"
+}
+
+test "an older book gets a least flange wear of 1.0, and keeps a 0 once that's entered" {
+  tab = open_tab("/")
+  tab.store(:local, "wheel-book", older_book)
+  tab.visit("/limits")
+  expect tab.count(role(:alert)) == 0 and tab.value("Least flange wear") == "1.0"
+  expect tab.texts(css("label:has(#least_flange_wear)")) == ["Least flange wear mm a year"]
+
+  tab.type("Least flange wear", "0")
+  tab.click("Save the limits")
+  tab.reload()
+  expect tab.value("Least flange wear") == "0.0"
 }
