@@ -5,7 +5,7 @@ import ./cars { Car }
 import ./forecast { Due, Urgency }
 import ./limits { Limits }
 import ./plans { Months, Step }
-import ./wheels { Layout }
+import ./wheels { Layout, Wheel }
 import ./wear
 
 pub data Summary {
@@ -47,6 +47,21 @@ pub fn summary_of(car: Car, limits: Limits, today: Int) -> Summary {
     urgency: forecast.urgency_of(due, condition.has_rates, today),
     steps,
     life_lost: if due is none { none } else { plans.total_cost(limits, condition, steps)?.total() },
+  }
+}
+
+// However little wear the gauge has seen, a car with rates is due by the day that any flange would
+// reach its limit at the least flange wear.
+pub proof fn misses_no_thin_flange(car: Car, limits: Limits, today: Int, wheel: Wheel, days: Int) {
+  require wheel < car.layout.wheel_count() and 0 <= days <= 20 * 365
+
+  claim if summary_of(car, limits, today) returns summary
+      and forecast.condition_of(car) returns some(condition)
+      and condition.has_rates
+      and car.entries.last() is some(last) {
+    left = last.readings[wheel].flange - limits.thinnest_flange
+    limits.least_flange_wear.units * days < left.units * 365
+      or (summary.due is some(due) and due.day <= last.day() + days)
   }
 }
 
