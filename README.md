@@ -17,7 +17,6 @@ The brief doesn't settle these. Each says what the page does today.
 
 1. **May the off-the-lathe limits equal those for service?** They may. A car that's due for a difference can then be planned as "Nothing to cut", and is due again at once. The form could refuse them.
 2. **Should a sudden drop end a run?** It counts as wear, with a note in the log, so an unrecorded cut for a flat makes a car due far too early. Ending the run would hide a wheel that really is wearing fast.
-3. **Is "no wear" believable after two inspections?** Two equal readings four weeks apart give "No lathe visit is in sight", even with a flange 0.1 mm from its limit. The depot could enter a least rate to assume.
 4. **Can an inspection follow a lathe visit on the same day?** It's taken to come first, so a bad wheel that it finds doesn't make the car due. An entry could say which it was.
 5. **Does turning down a new wheelset count as life lost?** It doesn't, though fitting 862 mm in place of 920 can cost several times the figure that's shown.
 6. **Should unfinished work be kept?** A plan's choices, including damage, go when you leave the car or its sizes or rates change. A half-typed sheet goes if another tab removes its car, and half-typed limits go if another tab saves others.
@@ -28,7 +27,7 @@ The brief doesn't settle these. Each says what the page does today.
 
 A first visit has a made-up fleet to explore. **Remove the examples** keeps any that you've renamed or whose log you've changed, with their made-up entries. The limits that come with it are examples, and not any railway's standard.
 
-1. Under **Limits**, enter the depot's scrap size, its flange sizes, and how far diameters may differ on an axle, a bogie and a car. The flange is the rim that guides a wheel.
+1. Under **Limits**, enter the depot's scrap size, its flange sizes, the least flange wear to assume, and how far diameters may differ on an axle, a bogie and a car. The flange is the rim that guides a wheel.
 2. **Add a car**, and **record** each wheel's diameter and flange at every inspection and after every lathe visit.
 3. **Fleet** shows which cars are due, and when. A car's **Wear** tab charts each wheel.
 4. In a car's **Lathe plan**, press a wheel to reshape it, move the day, restore a thinner flange or cut out damage, and watch the other wheels follow. Then print the plan, or record the visit. The planned sizes can be filled in only for the day that the plan is for.
@@ -52,8 +51,9 @@ A first visit has a made-up fleet to explore. **Remove the examples** keeps any 
 - Wear is never measured across a recorded lathe visit. Two records that differ only in how the sizes jump on the days of their visits give every wheel exactly the same rates. That they're the right rates is only tested.
 - A car's record is split into runs, and no run reaches across a recorded visit. Each fitted line on a chart comes from the entries of one run alone, and neither it nor another wheel's gray line is drawn across a visit.
 
-*The due day* (`rules/forecast.stet`, and `summary_of` in `rules/fleet.stet`)
+*The due day* (`rules/forecast.stet`, and `summary_of` and `misses_no_thin_flange` in `rules/fleet.stet`)
 
+- Once a car has rates, no flange is forecast to thin more slowly than the least flange wear. So the car is due by the day that any flange would reach its limit at that rate, if that's within 20 years.
 - Given its rates, a car is due on the first day, from its last entry on, that it reaches any limit: a flange, the scrap size, or a difference on an axle, a bogie or the car. The limit that's named is one that it reaches that day. It has no due day only if it reaches none within 20 years of that entry.
 - On each day before then, all the sizes that are forecast are within the limits for service.
 
@@ -69,7 +69,7 @@ The proofs stop at the functions in `rules/`, and cover the calls that return. T
 
 **Only tested:**
 
-- The value of each rate, which runs it comes from, and the height of each fitted line. These are compared with a plain model in whole numbers, on generated cars with up to four visits.
+- The value of each rate, which runs it comes from, which rates are marked "assumed", and the height of each fitted line. These are compared with a plain model in whole numbers, on generated cars with up to four visits.
 - How much growth is taken for a visit that nobody recorded.
 - The life that's lost, the counts of wheels and wheelsets, the fleet's order and diary, the limit that's listed for each wheel, and a chart's dashed forecast.
 - Reading what's typed, CSV, saving, Undo, two tabs at once, removing the examples, and all that the page draws. Page tests compare its figures and drawings with answers that were worked out by hand.
@@ -79,6 +79,7 @@ The proofs stop at the functions in `rules/`, and cover the calls that return. T
 The brief leaves these open.
 
 - **Wear goes by the calendar,** since the book has no mileage. A rate is a least-squares line. It comes from the present run once that has three entries over 60 days, and until then from all runs of 28 days or more, each measured from its own average. A forecast starts from the last entry, and looks 20 years ahead.
+- **A flange always wears,** even if a gauge can't see it. Once a car has rates, a flange whose fitted rate is below the least flange wear is taken to thin at that rate, in due days, plans, life lost and the chart's forecast. The Wear table marks it "assumed", and the fitted lines stay as measured. The least wear is 1.0 mm a year in the example limits and in books and backups that were saved without one, and 0 turns it off.
 - **A lathe visit ends the run for the whole car,** even for wheels that weren't cut. An inspection on the same day is left out of the rates, since it could have come before the cut or after.
 - **A visit that nobody recorded** ends a run too, if a flange has grown by 1.5 mm or a diameter by 3 mm. One that made nothing grow counts as wear, though the form and the log both point out a sudden drop.
 - **There are two sets of difference limits.** A car is due when it reaches those for service, and leaves the lathe within the others, which should be tighter, or it can be due again at once.

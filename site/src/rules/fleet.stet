@@ -29,14 +29,14 @@ pub fn summaries(book: Book, today: Int) -> List<Summary> {
 
 pub fn summary_of(car: Car, limits: Limits, today: Int) -> Summary {
   // The due day that the fleet and the car's own screen show is the forecast's.
-  claim result.id == car.id and result.due == forecast.condition_of(car)?.next_due(limits)
+  claim result.id == car.id and result.due == forecast.condition_of(car, limits)?.next_due(limits)
   claim (result.urgency == :overdue) == (result.due is some(due) and due.day <= today)
-  claim if result.due is not none and forecast.condition_of(car) is some(condition) {
+  claim if result.due is not none and forecast.condition_of(car, limits) is some(condition) {
     result.steps == plans.suggested_steps(limits, condition, today)
   }
 
   blank = Summary { id: car.id, name: car.name, layout: car.layout }
-  condition = forecast.condition_of(car) else return blank
+  condition = forecast.condition_of(car, limits) else return blank
   due = condition.next_due(limits)
   steps = if due is none { [] } else { plans.suggested_steps(limits, condition, today) }
 
@@ -56,12 +56,20 @@ pub proof fn misses_no_thin_flange(car: Car, limits: Limits, today: Int, wheel: 
   require wheel < car.layout.wheel_count() and 0 <= days <= 20 * 365
 
   claim if summary_of(car, limits, today) returns summary
-      and forecast.condition_of(car) returns some(condition)
+      and forecast.condition_of(car, limits) returns some(condition)
       and condition.has_rates
       and car.entries.last() is some(last) {
     left = last.readings[wheel].flange - limits.thinnest_flange
     limits.least_flange_wear.units * days < left.units * 365
       or (summary.due is some(due) and due.day <= last.day() + days)
+  }
+
+  if forecast.condition_of(car, limits) returns some(condition) and condition.has_rates {
+    state = condition.wheels[wheel]
+    prove state.wear.flange.units * days >= 10 * limits.least_flange_wear.units * days
+    prove condition.has_reached(limits, :thin_flange(wheel), days)
+      or limits.least_flange_wear.units * days
+        < (state.size.flange - limits.thinnest_flange).units * 365
   }
 }
 

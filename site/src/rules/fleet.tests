@@ -39,7 +39,7 @@ test "any record and any limits can be summed up, planned for and charted" (
   }
 
   _ = diary([summary_of(car, limits, today)], Date.from_day_number(today))
-  condition = forecast.condition_of(car) else return
+  condition = forecast.condition_of(car, limits) else return
   steps = plans.steps_for(limits, condition, Choices {}.order(limits, condition, today))
   expect steps.all(step => step.after.flange >= step.before.flange or step.is_replaced)
 

@@ -13,14 +13,15 @@ const horizon_days = horizon_years * days_in_a_year
 // Rates are in hundredths a year and sizes in tenths, so this many rate-days wear off one tenth.
 const rate_days_per_tenth = 10 * days_in_a_year
 
-pub data WheelState { size: Reading, wear: Wear }
+// A flange's rate is assumed if it's the depot's least flange wear, in place of a lower fitted one.
+pub data WheelState { size: Reading, wear: Wear, is_flange_assumed: Bool = false }
 
 // A car's wheels on one day, and how fast each is wearing.
 pub data Condition { day: Int, layout: Layout, wheels: List<WheelState>, has_rates: Bool }
   where wheels.size == layout.wheel_count()
 
 // The car as it was last measured. Until it has rates, it's taken not to wear.
-pub fn condition_of(car: Car) -> Condition? {
+pub fn condition_of(car: Car, limits: Limits) -> Condition? {
   claim (result is none) == car.entries.is_empty()
   claim if result is some(condition) and car.entries.last() is some(last) {
     condition.day == last.day()
@@ -28,24 +29,39 @@ pub fn condition_of(car: Car) -> Condition? {
       and every i, wheel in condition.wheels { wheel.size == last.readings[i] }
   }
 
+  // Once a car has rates, no flange thins more slowly than the least flange wear. Only a flange
+  // that's taken to thin at just that rate is called assumed.
+  claim if result is some(condition) {
+    every wheel in condition.wheels {
+      above_least = wheel.wear.flange.units - 10 * limits.least_flange_wear.units
+      (above_least >= 0 or not condition.has_rates)
+        and (not wheel.is_flange_assumed or (condition.has_rates and above_least == 0))
+    }
+  }
+
   latest = try car.entries.last()
   runs = evidence(car)
-  wheels = List.filled_by(latest.readings.size, wheel => WheelState {
-    size: latest.readings[wheel],
-    wear: wear_of(car, runs, wheel),
+  least: Rate = if runs.is_empty() { 0 } else { Rate.units(10 * limits.least_flange_wear.units) }
+  wheels = List.filled_by(latest.readings.size, wheel => {
+    fitted = wear_of(car, runs, wheel)
+    WheelState {
+      size: latest.readings[wheel],
+      wear: Wear { ..fitted, flange: max(fitted.flange, least) },
+      is_flange_assumed: fitted.flange < least,
+    }
   })
 
   Condition { day: latest.day(), layout: car.layout, wheels, has_rates: not runs.is_empty() }
 }
 
 // Wear is never measured across a lathe visit: whatever the lathe did, no wheel's rates change.
-pub proof fn visits_change_no_rate(a: Car, b: Car) {
+pub proof fn visits_change_no_rate(a: Car, b: Car, limits: Limits) {
   require differ_only_at_visits(a, b)
-  claim if condition_of(a) returns some(x) and condition_of(b) returns some(y) {
+  claim if condition_of(a, limits) returns some(x) and condition_of(b, limits) returns some(y) {
     x.has_rates == y.has_rates and every i, wheel in x.wheels { wheel.wear == y.wheels[i].wear }
   }
 
-  if condition_of(a) returns some(x) and condition_of(b) returns some(y) {
+  if condition_of(a, limits) returns some(x) and condition_of(b, limits) returns some(y) {
     same_evidence(a, b)
     prove every i, wheel in x.wheels { wheel.wear == y.wheels[i].wear } by {
       same_wear(a, b, evidence(a), i)

@@ -41,7 +41,7 @@ test "the forecast starts from the last entry, at the fitted rates" {
     uniform("2025-01-01", :inspection, 850, 32),
     uniform("2026-01-01", :inspection, 844, 31),
   ])
-  condition = condition_of(car) else panic("it has entries")
+  condition = condition_of(car, example_limits) else panic("it has entries")
   expect condition.sizes_on(date("2026-03-15").day_number())[0]
     == Reading { diameter: 842.8, flange: 30.8 }
   expect condition.sizes_on(0)[0] == Reading { diameter: 844, flange: 31 }

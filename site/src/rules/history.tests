@@ -6,7 +6,7 @@ import time { Date }
 import ./cars { Entry, Kind }
 import ./helpers { car_with, date, uniform }
 import ./limits { example_limits }
-import ./wheels { Layout, Mm, Reading }
+import ./wheels { Layout, Length, Mm, Reading }
 
 // The days from each entry to the next. The last leads to the lathe visit that ends the stretch.
 type Gap = Int where 1 <= it <= 90
@@ -83,10 +83,19 @@ fn is_best_rate(rate: Rate, stretches: [List<Entry>], wheel: Wheel, measure: Mea
   if lost <= 0 { rate == 0 } else { 2 * (rate.units * spread - lost * 3650).abs() <= spread }
 }
 
+fn with_least_wear(car: Car, least_flange_wear: Length) -> Condition {
+  forecast.condition_of(car, Limits { ..example_limits, least_flange_wear })
+    else panic("the car has entries")
+}
+
+// These cars' flanges lose a few millimeters a year, so this can be above their rates or below.
+type LeastWear = Length where it <= 10
+
 test "each wheel's rates come from its own readings, within the stretches between visits" (
   layout: Layout,
   story: Story,
   seed: u64,
+  least: LeastWear,
 ) {
   (car, stretches) = lived(layout, story, seed)
   present = stretches[stretches.size - 1]
@@ -96,11 +105,22 @@ test "each wheel's rates come from its own readings, within the stretches betwee
     stretches.filter(stretch => length_of(stretch) >= 28)
   }
 
-  condition = forecast.condition_of(car) else panic("the car has entries")
+  condition = with_least_wear(car, 0)
   expect condition.has_rates == not used.is_empty()
   for wheel, state in condition.wheels {
-    expect is_best_rate(state.wear.flange, used, wheel, :flange)
+    expect is_best_rate(state.wear.flange, used, wheel, :flange) and not state.is_flange_assumed
     expect is_best_rate(state.wear.diameter, used, wheel, :diameter)
+  }
+
+  // A least flange wear takes the place of each lower flange rate, and changes nothing else.
+  for wheel, state in with_least_wear(car, least).wheels {
+    var expected = copy condition.wheels[wheel]
+    if not used.is_empty() and expected.wear.flange.units < 10 * least.units {
+      expected.wear.flange = Rate.units(10 * least.units)
+      expected.is_flange_assumed = true
+    }
+
+    expect state == expected
   }
 }
 
@@ -117,7 +137,7 @@ test "a chart has every reading, and the best line through each stretch of four 
 ) {
   (car, stretches) = lived(layout, story, seed)
   wheel: Wheel = picked % layout.wheel_count()
-  condition = forecast.condition_of(car) else panic("the car has entries")
+  condition = forecast.condition_of(car, example_limits) else panic("the car has entries")
   chart = history_of(car, condition, example_limits, wheel, measure, condition.day)
   expect chart.readings == points_in(car.entries, wheel, measure)
   expect chart.lathe_days == stretches[1..].map(stretch => stretch[0].day())
@@ -150,7 +170,7 @@ test "a forecast runs from the last reading at its own measure's rate, to the li
     uniform("2025-01-01", :inspection, 846, 32),
     uniform("2026-01-01", :inspection, 841, 30),
   ])
-  condition = forecast.condition_of(car) else panic("the car has entries")
+  condition = forecast.condition_of(car, example_limits) else panic("the car has entries")
   today = date("2026-01-01").day_number()
   for (measure, limit, days, end) in [
     (Measure.diameter, 840.0, 73, "841.00 to 840.00"),
@@ -161,4 +181,15 @@ test "a forecast runs from the last reading at its own measure's rate, to the li
     expect chart.limit == limit and (line.from.day, line.to.day) == (today, today + days)
     expect "{line.from.size.to_fixed(2)} to {line.to.size.to_fixed(2)}" == end
   }
+}
+
+test "a chart forecasts at the least flange wear, but its fitted line stays as measured" {
+  car = car_with([
+    uniform("2025-01-01", :inspection, 900, 26.3),
+    uniform("2026-01-01", :inspection, 900, 26.2),
+  ])
+  today = date("2026-01-01").day_number()
+  chart = history_of(car, with_least_wear(car, 1), example_limits, 0, :flange, today)
+  expect chart.fits.map(line => line.rate) == [0.1]
+  expect chart.ahead?.rate == 1 and chart.ahead?.to.day == today + 73
 }

@@ -250,7 +250,7 @@ pub fn condition_after(before: Condition, day: Int, steps: [Step]) -> Condition 
     wheel.size == steps[i].after and wheel.wear == before.wheels[steps[i].wheel].wear
   }
 
-  wheels = steps.map(step => WheelState { size: step.after, wear: before.wheels[step.wheel].wear })
+  wheels = steps.map(step => WheelState { ..before.wheels[step.wheel], size: step.after })
   Condition { ..before, day, wheels }
 }
 

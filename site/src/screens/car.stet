@@ -52,7 +52,7 @@ view CarPage(car: Car, edit tab: Tab) {
       <Icon name={icons.ruler}/>"Record measurements"
     </button>
   </header>
-  if forecast.condition_of(car) is some(condition) {
+  if forecast.condition_of(car, depot.limits) is some(condition) {
     <Verdict summary={fleet.summary_of(car, depot.limits, depot.today)}/>
     <Details car={car} condition={condition} tab={edit @tab} on.open={@opening = value}/>
   } else {

@@ -59,7 +59,10 @@ test "an older book gets a least flange wear of 1.0, and keeps a 0 once that's e
   tab.visit("/limits")
   expect tab.count(role(:alert)) == 0 and tab.value("Least flange wear") == "1.0"
   expect tab.texts(css("label:has(#least_flange_wear)")) == ["Least flange wear mm a year"]
+  tab.click("Fleet")
+  expect rows(tab, "Cars")[0].starts_with("Gum Due soon Apr 7, 2027")
 
+  tab.click("Limits")
   tab.type("Least flange wear", "0")
   tab.click("Save the limits")
   tab.reload()

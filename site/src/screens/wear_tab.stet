@@ -106,6 +106,7 @@ data Row {
   diameter_rate: Rate?,
   flange: Length,
   flange_rate: Rate?,
+  is_flange_assumed: Bool,
   due: Date?,
   cause: Text,
 }
@@ -120,6 +121,7 @@ fn row_of(condition: Condition, wheel: Wheel, due: Due?) -> Row {
     diameter_rate: if condition.has_rates { state.wear.diameter } else { none },
     flange: state.size.flange,
     flange_rate: if condition.has_rates { state.wear.flange } else { none },
+    is_flange_assumed: state.is_flange_assumed,
     due: due.map(it => Date.from_day_number(it.day)),
     cause: due.map(it => words.cause(it.cause, condition.layout)) else "",
   }
@@ -143,6 +145,13 @@ view WheelTable(condition: Condition, dues: List<Due>) {
     view cell(row, field) {
       if field == "due" and row.due is some(due) {
         {words.day(due.day_number())}
+      } else if field == "flange_rate" and row.is_flange_assumed {
+        <span>
+          "{@table.cell_text(row, field)} "
+          <small class="muted" data-tip="The fitted rate is below the least flange wear in Limits.">
+            "assumed"
+          </small>
+        </span>
       } else {
         "{@table.cell_text(row, field)}"
       }

@@ -118,6 +118,44 @@ test "a flange that's 0.1 mm from its limit is due soon, though it read the same
   tab = open_book(book_with(unchanged_readings()), "/cars/1")
   expect tab.texts(css(".verdict"))
     == ["Due at the lathe on Apr 7, 2027, in 37 days. Thin flange on 1L."]
+  expect rows(tab, "Wheels") == [
+    "1L 900.0 0.00 26.1 1.00 assumed Apr 7, 2027 Thin flange on 1L",
+    "1R 900.0 0.00 30.0 1.00 assumed Feb 28, 2031 Thin flange on 1R",
+    "2L 900.0 0.00 30.0 1.00 assumed Feb 28, 2031 Thin flange on 2L",
+    "2R 900.0 0.00 30.0 1.00 assumed Feb 28, 2031 Thin flange on 2R",
+  ]
+
+  tab.click("Lathe plan")
+  expect rows(tab, "Work order") == [
+    "1L Reshape 900.0 15.0 885.0 26.0 → 32.0 72.0",
+    "1R Cut to match 1L on its axle 900.0 14.5 885.5 29.9 → 32.0 69.6",
+    "2L Cut to match 1L on its car 900.0 5.0 895.0 29.9 → 31.9 24.0",
+    "2R Cut to match 1L on its car 900.0 5.0 895.0 29.9 → 31.9 24.0",
+  ]
+
   tab.click("Fleet")
   expect rows(tab, "Cars")[0].starts_with("Gum Due soon")
+}
+
+test "the least flange wear can be lowered, or turned off" {
+  (least, verdict, first_row) = each(
+    (
+      "0.5",
+      "Due at the lathe on May 13, 2027",
+      "1L 900.0 0.00 26.1 0.50 assumed May 13, 2027 Thin flange on 1L",
+    ),
+    ("0", "No lathe visit is in sight.", "1L 900.0 0.00 26.1 0.00"),
+  )
+  tab = open_book(book_with(unchanged_readings()), "/limits")
+  tab.type("Least flange wear", least)
+  tab.click("Save the limits")
+  tab.visit("/cars/1")
+  expect tab.has_text(css(".verdict"), verdict) and rows(tab, "Wheels")[0] == first_row
+  expect tab.screen().contains("assumed") == (least != "0")
+}
+
+test "no wear is assumed for a car that has no rates" {
+  tab = open_book(book_with(unchanged_readings()[1..]), "/cars/1")
+  expect tab.has_text(css(".verdict"), "No forecast yet.")
+  expect rows(tab, "Wheels")[0] == "1L 900.0 26.1"
 }
