@@ -1,5 +1,8 @@
 import test_tabs { css, open_tab }
-import ../helpers { book_with, open_book, open_depot, open_long_cars, rows, unchanged_readings }
+import ../rules/cars { Entry }
+import ../helpers {
+  book_with, entry, open_book, open_depot, open_long_cars, rows, unchanged_readings,
+}
 
 with test_tabs
 
@@ -158,4 +161,29 @@ test "no wear is assumed for a car that has no rates" {
   tab = open_book(book_with(unchanged_readings()[1..]), "/cars/1")
   expect tab.has_text(css(".verdict"), "No forecast yet.")
   expect rows(tab, "Wheels")[0] == "1L 900.0 26.1"
+}
+
+// A year in which every tread loses 4 mm, and every flange 2.
+fn steady_year() -> List<Entry> {
+  [
+    entry("2025-01-01", :inspection, [920; 4], [32; 4]),
+    entry("2026-01-01", :inspection, [916; 4], [30; 4]),
+  ]
+}
+
+test "a reading that's 0.2 mm out, 60 days after a visit, doesn't make a car due for a drift" {
+  since = [
+    entry("2026-12-31", :lathe, [900; 4], [32; 4]),
+    entry("2027-01-30", :inspection, [899.7; 4], [31.8; 4]),
+    entry("2027-03-01", :inspection, [899.6, 899.2, 899.4, 899.4], [31.6; 4]),
+  ]
+  tab = open_book(book_with(steady_year() + since), "/cars/1")
+  expect tab.texts(css(".verdict"))
+    == ["Due at the lathe on Jun 20, 2029, in 2.3 years. Thin flange on 1L."]
+  expect rows(tab, "Wheels") == [
+    "1L 899.6 3.96 31.6 2.43 Jun 20, 2029 Thin flange on 1L",
+    "1R 899.2 4.02 31.6 2.43 Jun 20, 2029 Thin flange on 1R",
+    "2L 899.4 3.99 31.6 2.43 Jun 20, 2029 Thin flange on 2L",
+    "2R 899.4 3.99 31.6 2.43 Jun 20, 2029 Thin flange on 2R",
+  ]
 }
