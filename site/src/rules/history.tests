@@ -83,9 +83,40 @@ fn is_best_rate(rate: Rate, stretches: [List<Entry>], wheel: Wheel, measure: Mea
   if lost <= 0 { rate == 0 } else { 2 * (rate.units * spread - lost * 3650).abs() <= spread }
 }
 
+// The present stretch stands alone once it has three entries over this many days.
+fn stretches_used(stretches: [List<Entry>], days: Int) -> List<List<Entry>> {
+  present = stretches[stretches.size - 1]
+  if present.size >= 3 and length_of(present) >= days { return [present] }
+  stretches.filter(stretch => length_of(stretch) >= 28)
+}
+
 fn with_least_wear(car: Car, least_flange_wear: Length) -> Condition {
   forecast.condition_of(car, Limits { ..example_limits, least_flange_wear })
     else panic("the car has entries")
+}
+
+fn check_rates(layout: Layout, story: Story, seed: u64, least: Length) {
+  (car, stretches) = lived(layout, story, seed)
+  (for_flanges, for_diameters) = (stretches_used(stretches, 60), stretches_used(stretches, 180))
+  condition = with_least_wear(car, 0)
+  expect condition.has_rates == not for_flanges.is_empty()
+  expect condition.has_rates == not for_diameters.is_empty()
+  for wheel, state in condition.wheels {
+    expect is_best_rate(state.wear.flange, for_flanges, wheel, :flange)
+      and not state.is_flange_assumed
+    expect is_best_rate(state.wear.diameter, for_diameters, wheel, :diameter)
+  }
+
+  // A least flange wear takes the place of each lower flange rate, and changes nothing else.
+  for wheel, state in with_least_wear(car, least).wheels {
+    var expected = copy condition.wheels[wheel]
+    if condition.has_rates and expected.wear.flange.units < 10 * least.units {
+      expected.wear.flange = Rate.units(10 * least.units)
+      expected.is_flange_assumed = true
+    }
+
+    expect state == expected
+  }
 }
 
 // These cars' flanges lose a few millimeters a year, so this can be above their rates or below.
@@ -97,30 +128,18 @@ test "each wheel's rates come from its own readings, within the stretches betwee
   seed: u64,
   least: LeastWear,
 ) {
-  (car, stretches) = lived(layout, story, seed)
-  present = stretches[stretches.size - 1]
-  used: List<List<Entry>> = if present.size >= 3 and length_of(present) >= 60 {
-    [present]
-  } else {
-    stretches.filter(stretch => length_of(stretch) >= 28)
-  }
+  check_rates(layout, story, seed, least)
+}
 
-  condition = with_least_wear(car, 0)
-  expect condition.has_rates == not used.is_empty()
-  for wheel, state in condition.wheels {
-    expect is_best_rate(state.wear.flange, used, wheel, :flange) and not state.is_flange_assumed
-    expect is_best_rate(state.wear.diameter, used, wheel, :diameter)
-  }
-
-  // A least flange wear takes the place of each lower flange rate, and changes nothing else.
-  for wheel, state in with_least_wear(car, least).wheels {
-    var expected = copy condition.wheels[wheel]
-    if not used.is_empty() and expected.wear.flange.units < 10 * least.units {
-      expected.wear.flange = Rate.units(10 * least.units)
-      expected.is_flange_assumed = true
-    }
-
-    expect state == expected
+// A generated story seldom ends with a few months that follow a longer stretch.
+test "the present stretch takes over each measure on its own day, and no sooner" {
+  earlier = Stretch { gaps: [90, 90, 90, 30], is_inspected_at_visit: false }
+  steps = each(1..=4)
+  for days in steps..=min(90 * steps, 200) {
+    var gaps = List.filled_by(steps, step => Gap((days + step) / steps))
+    gaps.push(1)
+    present = Stretch { gaps, is_inspected_at_visit: days % 2 == 0 }
+    check_rates(:two_axles, [earlier, present], u64(days), 4)
   }
 }
 
