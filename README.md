@@ -78,7 +78,8 @@ The proofs stop at the functions in `rules/`, and cover the calls that return. T
 
 The brief leaves these open.
 
-- **Wear goes by the calendar,** since the book has no mileage. A rate is a least-squares line. It comes from the present run once that has three entries over 60 days, and until then from all runs of 28 days or more, each measured from its own average. A forecast starts from the last entry, and looks 20 years ahead.
+- **Wear goes by the calendar,** since the book has no mileage. A rate is a least-squares line. A forecast starts from the last entry, and looks 20 years ahead.
+- **A young run leans on earlier ones.** Flange rates come from the present run alone once it has three entries over 60 days, and diameter rates once it has three over 180 days. Until then they come from all runs of 28 days or more, each measured from its own average, and the Wear tab says which entries were used. So a real change in tread wear can take 180 days to show in full.
 - **A flange always wears,** even if a gauge can't see it. Once a car has rates, a flange whose fitted rate is below the least flange wear is taken to thin at that rate, in due days, plans, life lost and the chart's forecast. The Wear table marks it "assumed", and the fitted lines stay as measured. The least wear is 1.0 mm a year in the example limits and in books and backups that were saved without one, and 0 turns it off.
 - **A lathe visit ends the run for the whole car,** even for wheels that weren't cut. An inspection on the same day is left out of the rates, since it could have come before the cut or after.
 - **A visit that nobody recorded** ends a run too, if a flange has grown by 1.5 mm or a diameter by 3 mm. One that made nothing grow counts as wear, though the form and the log both point out a sudden drop.

@@ -10,8 +10,11 @@ pub const days_in_a_year = 365
 // Over less time than this, a gauge's error would swamp the wear.
 pub const shortest_run_days = 28
 
-// With this much to go on, the present run says more about a car than its earlier ones do.
-const trusted_run_days = 60
+// With this much to go on, the present run says more about a car than its earlier ones do. A fast
+// flange has to show early. Diameters wait longer, since a gauge's error on one wheel would pass
+// for a drift from its partners.
+const trusted_flange_days = 60
+const trusted_diameter_days = 180
 const trusted_run_entries = 3
 
 // Millimeters a year.
@@ -28,32 +31,49 @@ pub fn Measure.of(self, reading: Reading) -> Length {
 
 pub data Wear { flange: Rate = 0, diameter: Rate = 0 }
 
-// The runs that a car's rates come from. There are none if it has too short a record.
-pub fn evidence(car: Car) -> List<Run> {
-  claim every run in result { run.crosses_no_visit(car) }
+// The runs that each of a car's rates come from. There are none if it has too short a record.
+pub data Evidence { flange: List<Run>, diameter: List<Run> }
+
+pub fn Evidence.is_empty(self) -> Bool { @flange.is_empty() }
+
+pub spec fn Evidence.crosses_no_visit(self, car: Car) -> Bool {
+  (every run in @flange { run.crosses_no_visit(car) })
+    and (every run in @diameter { run.crosses_no_visit(car) })
+}
+
+pub fn evidence(car: Car) -> Evidence {
+  claim result.crosses_no_visit(car)
+  claim result.flange.is_empty() == result.diameter.is_empty()
   claim result.is_empty() == every run in runs_of(car) {
     car.entries[run.last].day() - car.entries[run.first].day() < 28
   }
 
   runs = runs_of(car)
-  if runs.last() is some(present) and is_trusted(car, present) { return [present] }
+  Evidence {
+    flange: runs_to_fit(car, runs, trusted_flange_days),
+    diameter: runs_to_fit(car, runs, trusted_diameter_days),
+  }
+}
+
+fn runs_to_fit(car: Car, runs: [Run], trusted_days: Int) -> List<Run> {
+  if runs.last() is some(present) and is_trusted(car, present, trusted_days) { return [present] }
   runs.filter(run => is_long_enough(car, run))
 }
 
 pub fn is_long_enough(car: Car, run: Run) -> Bool { days_of(car, run) >= shortest_run_days }
 
-fn is_trusted(car: Car, run: Run) -> Bool {
-  run.entry_count() >= trusted_run_entries and days_of(car, run) >= trusted_run_days
+fn is_trusted(car: Car, run: Run, trusted_days: Int) -> Bool {
+  run.entry_count() >= trusted_run_entries and days_of(car, run) >= trusted_days
 }
 
 fn days_of(car: Car, run: Run) -> Int { car.entries[run.last].day() - car.entries[run.first].day() }
 
-pub fn wear_of(car: Car, runs: [Run], wheel: Wheel) -> Wear {
-  proved require every run in runs { run.crosses_no_visit(car) }
+pub fn wear_of(car: Car, runs: Evidence, wheel: Wheel) -> Wear {
+  proved require runs.crosses_no_visit(car)
 
   Wear {
-    flange: rate_of(car, runs, wheel, :flange),
-    diameter: rate_of(car, runs, wheel, :diameter),
+    flange: rate_of(car, runs.flange, wheel, :flange),
+    diameter: rate_of(car, runs.diameter, wheel, :diameter),
   }
 }
 

@@ -44,11 +44,15 @@ test "a young run leans on earlier ones, and then takes over" {
   entries.push(uniform("2025-10-20", :inspection, 878, 31))
   expect fitted(entries) == Wear { flange: 2.6, diameter: 6 }
 
+  // After 146 days it has taken over for the flange. For the diameter, the two runs weigh the same.
   entries.push(uniform("2026-01-01", :inspection, 876, 30))
+  expect fitted(entries) == Wear { flange: 5, diameter: 7.5 }
+
+  entries.push(uniform("2026-03-15", :inspection, 874, 29))
   expect fitted(entries) == Wear { flange: 5, diameter: 10 }
 }
 
-test "three entries take over once they cover 60 days, and not a day sooner" {
+test "three entries take over for flanges once they cover 60 days, and not a day sooner" {
   runs_used = ["2025-10-06", "2025-10-07"].map(
     day => evidence(
       car_with(
@@ -58,10 +62,22 @@ test "three entries take over once they cover 60 days, and not a day sooner" {
           uniform(day, :inspection, 878, 31),
         ]
       )
-    ).size
+    ).flange.size
   )
 
   expect runs_used == [2, 1]
+}
+
+test "they take over for diameters once they cover 180 days" {
+  rates = ["2026-09-02", "2026-09-03"].map(visit => fitted([
+    uniform("2025-01-01", :inspection, 920, 32),
+    uniform("2026-01-01", :inspection, 916, 30),
+    uniform(visit, :lathe, 900, 32),
+    uniform("2026-12-01", :inspection, 898, 31.5),
+    uniform("2027-03-01", :inspection, 896, 31),
+  ]))
+
+  expect rates == [Wear { flange: 2.03, diameter: 8.11 }, Wear { flange: 2.04, diameter: 4.81 }]
 }
 
 type Depth = Length where it <= 100

@@ -9,6 +9,7 @@ import ../drawings/wear_chart { WearChart }
 import ../rules/cars { Car }
 import ../rules/forecast { Condition, Due }
 import ../rules/history
+import ../rules/runs { Run }
 import ../rules/wear { Measure, Rate }
 import ../rules/wheels { Length, Wheel, wheel_name }
 import ../words
@@ -92,12 +93,17 @@ view Charts(car: Car, condition: Condition, wheel: Wheel) {
 
 fn basis(car: Car) -> Text {
   runs = wear.evidence(car)
-  first = runs.first() else return ""
+  if runs.is_empty() { return "" }
+  if runs.flange == runs.diameter { return "Its rates are fitted to {source(car, runs.flange)}." }
+  "Its flange rates are fitted to {source(car, runs.flange)}. Its diameter rates are fitted to {source(car, runs.diameter)}."
+}
+
+fn source(car: Car, runs: [Run]) -> Text {
   count = runs.sum(run => run.entry_count())
-  from = words.day(car.entries[first.first].day())
+  from = words.day(car.entries[runs[0].first].day())
   to = words.day(car.entries[runs[runs.size - 1].last].day())
   gaps = if runs.size > 1 { ", leaving out the steps that the lathe made" } else { "" }
-  "Its rates are fitted to {count} sets of measurements from {from} to {to}{gaps}."
+  "{count} sets of measurements from {from} to {to}{gaps}"
 }
 
 data Row {

@@ -56,7 +56,7 @@ test "a chart fits a line on each side of the lathe visit, and runs the forecast
   expect tab.attribute(css("{chart} .ahead"), "d") == "M388.3 185.5L423.2 212.8"
   expect tab.has_text(
     css(".basis"),
-    "fitted to 3 sets of measurements from Mar 1, 2026 to Mar 1, 2027.",
+    "Its rates are fitted to 3 sets of measurements from Mar 1, 2026 to Mar 1, 2027.",
   )
 
   tab.click("Wheel 2R")
@@ -186,4 +186,9 @@ test "a reading that's 0.2 mm out, 60 days after a visit, doesn't make a car due
     "2L 899.4 3.99 31.6 2.43 Jun 20, 2029 Thin flange on 2L",
     "2R 899.4 3.99 31.6 2.43 Jun 20, 2029 Thin flange on 2R",
   ]
+  expect tab.texts(css(".basis"))[0].ends_with(
+    "Its flange rates are fitted to 3 sets of measurements from Dec 31, 2026 to Mar 1, 2027. "
+      + "Its diameter rates are fitted to 5 sets of measurements from Jan 1, 2025 to Mar 1, 2027, "
+      + "leaving out the steps that the lathe made."
+  )
 }

@@ -40,13 +40,13 @@ proof fn same_rate(a: Car, b: Car, runs: [Run], wheel: Wheel, measure: Measure) 
   }
 }
 
-pub proof fn same_wear(a: Car, b: Car, runs: [Run], wheel: Wheel) {
+pub proof fn same_wear(a: Car, b: Car, runs: Evidence, wheel: Wheel) {
   require differ_only_at_visits(a, b) and wheel < a.layout.wheel_count()
-  require every run in runs { run.crosses_no_visit(a) and run.crosses_no_visit(b) }
+  require runs.crosses_no_visit(a) and runs.crosses_no_visit(b)
   require wear_of(a, runs, wheel) returns _ and wear_of(b, runs, wheel) returns _
   claim wear_of(a, runs, wheel) == wear_of(b, runs, wheel)
 
   // The argument is the same for both measures.
-  same_rate(a, b, runs, wheel, :flange)
-  same_rate(a, b, runs, wheel, :diameter)
+  same_rate(a, b, runs.flange, wheel, :flange)
+  same_rate(a, b, runs.diameter, wheel, :diameter)
 }
