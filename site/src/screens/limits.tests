@@ -68,3 +68,15 @@ test "an older book gets a least flange wear of 1.0, and keeps a 0 once that's e
   tab.reload()
   expect tab.value("Least flange wear") == "0.0"
 }
+
+test "an off-the-lathe limit that equals its limit for service is refused, and both are named" {
+  tab = open_depot("/limits")
+  for (tie, equal) in [("axle", "2"), ("bogie", "8"), ("car", "16")] {
+    field = "On one {tie}, off the lathe"
+    tab.type(field, equal)
+    tab.click("Save the limits")
+    expect tab.texts(role(:alert)) == ["“{field}” has to be less than “On one {tie}, in service”."]
+    expect tab.is_focused(field) and tab.is_disabled("Undo")
+    tab.click("Discard changes")
+  }
+}
