@@ -53,6 +53,14 @@ pub data Limits {
 
 pub Limits is Json
 
+// For claims: a car that leaves the lathe has some room to drift before it's due again. A saved
+// book may have limits that leave none, so this isn't part of the type.
+pub spec fn Limits.leave_room(self) -> Bool {
+  @off_lathe.axle < @in_service.axle
+    and @off_lathe.bogie < @in_service.bogie
+    and @off_lathe.car < @in_service.car
+}
+
 // Plausible for a passenger car, and there to be replaced by the depot's own.
 pub const example_limits = Limits {
   new_diameter: 920,

@@ -316,3 +316,14 @@ pub fn suggested_steps(limits: Limits, condition: Condition, today: Int) -> List
     jobs: suggested_jobs(limits, condition, day),
   })
 }
+
+// Under limits that the form accepts, the plan for a car's due day cuts or replaces something.
+pub proof fn due_day_has_work(limits: Limits, condition: Condition, today: Int) {
+  require limits.leave_room()
+
+  claim if condition.next_due(limits) returns some(due)
+      and due.day >= today
+      and suggested_steps(limits, condition, today) returns steps {
+    any step in steps { step.is_replaced or step.cut() > 0 }
+  }
+}

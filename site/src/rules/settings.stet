@@ -49,6 +49,9 @@ pub fn Typed.of(limits: Limits) -> Typed {
 pub data Refusal { setting: Setting, reason: Text }
 
 pub fn Typed.limits(self) -> Limits {
+  // This is what `plans.due_day_has_work` needs.
+  claim if succeeds { result.leave_room() }
+
   @require_below(:scrap_diameter, :new_diameter)
   @require_below(:thinnest_flange, :full_flange)
   in_service = @tolerances(:service_axle, :service_bogie, :service_car)
