@@ -15,7 +15,6 @@ Serve site/dist at the top of its site, and have the host answer any unknown pat
 
 The brief doesn't settle these. Each says what the page does today.
 
-1. **May the off-the-lathe limits equal those for service?** They may. A car that's due for a difference can then be planned as "Nothing to cut", and is due again at once. The form could refuse them.
 2. **Should a sudden drop end a run?** It counts as wear, with a note in the log, so an unrecorded cut for a flat makes a car due far too early. Ending the run would hide a wheel that really is wearing fast.
 4. **Can an inspection follow a lathe visit on the same day?** It's taken to come first, so a bad wheel that it finds doesn't make the car due. An entry could say which it was.
 5. **Does turning down a new wheelset count as life lost?** It doesn't, though fitting 862 mm in place of 920 can cost several times the figure that's shown.
@@ -45,6 +44,7 @@ A first visit has a made-up fleet to explore. **Remove the examples** keeps any 
 - A reshaped flange comes out at least as thick as was asked, up to a full one, and no flange is promised more than its cut wins back.
 - A wheelset is replaced just when that's asked for, or when a cut down to the scrap size wouldn't do the job of one of its wheels. The suggested plan asks for a reshaping or a replacement just where a flange, or a diameter less its own cut, reaches its limit within 90 days of the visit, and what you choose overrides that.
 - The suggested plan sends no wheel out at the scrap size or the thinnest flange. The car can still be due again soon, for a difference or for a partner that wears faster.
+- Under limits that the form accepts, the plan that's suggested for a car's due day cuts or replaces something (`due_day_has_work`, and `Typed.limits` in `rules/settings.stet`).
 
 *Wear* (`rules/runs.stet`, `rules/wear.stet`, `rules/history.stet`, and `visits_change_no_rate` in `rules/forecast.stet`)
 
@@ -83,7 +83,7 @@ The brief leaves these open.
 - **A flange always wears,** even if a gauge can't see it. Once a car has rates, a flange whose fitted rate is below the least flange wear is taken to thin at that rate, in due days, plans, life lost and the chart's forecast. The Wear table marks it "assumed", and the fitted lines stay as measured. The least wear is 1.0 mm a year in the example limits and in books and backups that were saved without one, and 0 turns it off.
 - **A lathe visit ends the run for the whole car,** even for wheels that weren't cut. An inspection on the same day is left out of the rates, since it could have come before the cut or after.
 - **A visit that nobody recorded** ends a run too, if a flange has grown by 1.5 mm or a diameter by 3 mm. One that made nothing grow counts as wear, though the form and the log both point out a sudden drop.
-- **There are two sets of difference limits.** A car is due when it reaches those for service, and leaves the lathe within the others, which should be tighter, or it can be due again at once.
+- **There are two sets of difference limits.** A car is due when it reaches those for service, and leaves the lathe within the others. The form takes those only if each is less than its limit for service. A saved book or a backup with an equal pair still opens, and Limits points the pair out until it's put right.
 - **A limit is reached when a size gets to it.** But two wheels may sit exactly at their limit for as long as they aren't drifting apart.
 - **A millimeter of flange costs a fixed cut,** which the depot enters. A cut that's only made to match a partner has no least depth.
 - **The suggested plan** also deals with any flange or diameter that would reach its limit within 90 days of the visit. For a diameter, that counts the wheel's own cut, so a wheel that the cut would leave that near the scrap size is replaced. You can clear its Replace box.

@@ -48,6 +48,20 @@ pub fn Typed.of(limits: Limits) -> Typed {
 
 pub data Refusal { setting: Setting, reason: Text }
 
+// Each off-the-lathe limit, with its limit for service.
+const difference_pairs: List<(Setting, Setting)> = [
+  (:lathe_axle, :service_axle), (:lathe_bogie, :service_bogie), (:lathe_car, :service_car),
+]
+
+// What the form would refuse in the limits of a saved book or a backup, which open all the same.
+pub fn faults_in(saved: Limits) -> List<Refusal> {
+  claim result.is_empty() == saved.leave_room()
+
+  difference_pairs
+    .filter(((lathe, service)) => value_of(lathe, saved) >= value_of(service, saved))
+    .map(((lathe, service)) => not_below(lathe, service))
+}
+
 pub fn Typed.limits(self) -> Limits {
   // This is what `plans.due_day_has_work` needs.
   claim if succeeds { result.leave_room() }
@@ -56,9 +70,7 @@ pub fn Typed.limits(self) -> Limits {
   @require_below(:thinnest_flange, :full_flange)
   in_service = @tolerances(:service_axle, :service_bogie, :service_car)
   off_lathe = @tolerances(:lathe_axle, :lathe_bogie, :lathe_car)
-  @require_at_most(:lathe_axle, :service_axle)
-  @require_at_most(:lathe_bogie, :service_bogie)
-  @require_at_most(:lathe_car, :service_car)
+  for (lathe, service) in difference_pairs { @require_below(lathe, service) }
   cut_ratio =
     CutRatio.of(@number(:cut_ratio)) else fail refusal(:cut_ratio, "has to be from 0.1 to 20")
 
@@ -87,19 +99,28 @@ fn Typed.number(self, setting: Setting) -> Length {
 }
 
 fn Typed.require_below(self, small: Setting, large: Setting) {
-  if @number(small) >= @number(large) { fail refusal(small, "has to be less than “{large.label}”") }
+  if @number(small) >= @number(large) { fail not_below(small, large) }
 }
 
 fn Typed.require_at_most(self, small: Setting, large: Setting) {
   if @number(small) > @number(large) { fail refusal(small, "can't be more than “{large.label}”") }
 }
 
+fn not_below(small: Setting, large: Setting) -> Refusal {
+  refusal(small, "has to be less than “{large.label}”")
+}
+
 fn refusal(setting: Setting, fault: Str) -> Refusal {
   Refusal { setting, reason: "“{setting.label}” {fault}." }
 }
 
-test "any limits read back as they were" (given: Limits) {
-  expect Typed.of(given).limits() == given
+test "any limits read back as they were, unless a pair of them is equal" (given: Limits) {
+  (lathe, service) = (given.off_lathe, given.in_service)
+  if lathe.axle == service.axle or lathe.bogie == service.bogie or lathe.car == service.car {
+    expect Typed.of(given).limits() fails refused and refused == faults_in(given)[0]
+  } else {
+    expect Typed.of(given).limits() == given
+  }
 }
 
 test "a changed setting is taken or refused, and never panics" (setting: Setting, number: Length) {

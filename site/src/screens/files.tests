@@ -1,6 +1,6 @@
 import json
 import test_tabs { BrowserTab, css, open_tab, role }
-import ../helpers { open_depot, rows, small_book }
+import ../helpers { older_book, open_depot, rows, small_book }
 
 with test_tabs
 
@@ -37,6 +37,17 @@ test "a file that isn't a sound backup is refused" {
     drop(tab, "backup", bad)
     expect tab.has_text(role(:alert), "isn't a backup") and tab.is_disabled("Undo")
   }
+}
+
+test "a backup with a pair of equal limits is restored, and Limits points out that pair" {
+  tab = open_tab("/files")
+  drop(tab, "backup", older_book.replace(`"bogie":4.0`, `"bogie":8.0`))
+  tab.click("Restore")
+  tab.click("Limits")
+  expect tab.value("On one bogie, off the lathe") == "8.0"
+    and tab.value("Least flange wear") == "1.0"
+  expect tab.texts(css(".warning")).map(text => text.cut('.').0)
+    == ["“On one bogie, off the lathe” has to be less than “On one bogie, in service”"]
 }
 
 test "a spreadsheet adds what's new, or nothing if it has a fault" {

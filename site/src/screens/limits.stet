@@ -15,6 +15,11 @@ pub view LimitsScreen() at "/limits" in Frame {
       </p>
     </hgroup>
   </header>
+  for fault in settings.faults_in(depot.limits) key fault.setting.name {
+    <p class="alert warning">
+      "{fault.reason} While they're equal, a car that's due can be planned as “Nothing to cut”."
+    </p>
+  }
   <LimitsForm/>
 }
 

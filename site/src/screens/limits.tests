@@ -1,5 +1,6 @@
 import test_tabs { css, open_tab, role }
-import ../helpers { older_book, open_depot, rows }
+import ../helpers { book_with, entry, older_book, open_book, open_depot, rows }
+import ../rules/book { Book }
 
 with test_tabs
 
@@ -7,14 +8,14 @@ test "new limits change the forecast and the plan" {
   tab = open_depot("/limits")
   tab.type("Thinnest flange", "25")
   tab.type("Cut per mm of flange", "2")
-  tab.type("On one car, off the lathe", "16")
+  tab.type("On one car, off the lathe", "15.9")
   tab.click("Save the limits")
   expect tab.is_disabled("Save the limits")
 
   // 1R now lasts 146 days, and needs 7 × 2 mm. The other axle starts 4 mm larger.
   tab.visit("/cars/1?tab=plan")
   expect tab.has_text(css(".verdict"), "in 5 months") and tab.is_visible("Jul 25, 2027")
-  expect tab.texts(css(".wheel b")) == ["−13.5", "−14.0", "−2.0", "−2.0"]
+  expect tab.texts(css(".wheel b")) == ["−13.5", "−14.0", "−2.1", "−2.1"]
 }
 
 test "a lower scrap size saves a wheelset" {
@@ -36,7 +37,7 @@ test "limits that make no sense are refused, with the field that's at fault" {
     ("Least flange wear", "", "needs a number, with at most one decimal place"),
     ("Cut per mm of flange", "0", "has to be from 0.1 to 20"),
     ("On one bogie, in service", "17", "can't be more than “On one car, in service”"),
-    ("On one axle, off the lathe", "2.1", "can't be more than “On one axle, in service”"),
+    ("On one axle, off the lathe", "2.1", "has to be less than “On one axle, in service”"),
   ] {
     tab.type(field, text)
     tab.click("Save the limits")
@@ -79,4 +80,44 @@ test "an off-the-lathe limit that equals its limit for service is refused, and b
     expect tab.is_focused(field) and tab.is_disabled("Undo")
     tab.click("Discard changes")
   }
+}
+
+// Its limits off the lathe are those for service, and its first axle has just reached its 2 mm.
+fn book_with_equal_limits() -> Book {
+  var book = book_with([
+    entry("2026-03-01", :inspection, [904, 903, 904, 904], [31; 4]),
+    entry("2027-03-01", :inspection, [900, 898, 900, 900], [30; 4]),
+  ])
+  book.limits.off_lathe = book.limits.in_service
+  book
+}
+
+test "a book with equal limits opens as it was, and Limits points out each pair until it's mended" {
+  tab = open_book(book_with_equal_limits(), "/")
+  expect rows(tab, "Cars")[0].starts_with(
+    "Gum Due now Mar 1, 2027 today 1L and 1R too far apart for one axle Nothing to cut"
+  )
+
+  tab.click("Limits")
+  ties = ["axle", "bogie", "car"]
+  expect ties.map(tie => tab.value("On one {tie}, off the lathe")) == ["2.0", "8.0", "16.0"]
+  expect tab.texts(css(".warning")) == ties.map(
+    tie => "“On one {tie}, off the lathe” has to be less than “On one {tie}, in service”. "
+      + "While they're equal, a car that's due can be planned as “Nothing to cut”."
+  )
+
+  for (typed, is_taken) in [
+    (["2", "4", "10"], false),
+    (["0.5", "8", "10"], false),
+    (["0.5", "4", "16"], false),
+    (["1.9", "4", "10"], true),
+  ] {
+    for at, tie in ties { tab.type("On one {tie}, off the lathe", typed[at]) }
+    tab.click("Save the limits")
+    expect (tab.count(role(:alert)), tab.count(css(".warning")))
+      == if is_taken { (0, 0) } else { (1, 3) }
+  }
+
+  tab.visit("/cars/1?tab=plan")
+  expect tab.texts(css(".wheel b")) == ["−0.1", "no cut", "no cut", "no cut"]
 }
