@@ -1,6 +1,8 @@
 import json
 import test_tabs { BrowserTab, css, role }
-import ../helpers { fill_in, open_depot, open_long_cars, rows, small_book }
+import ../helpers {
+  book_with, entry, fill_in, open_book, open_depot, open_long_cars, rows, small_book,
+}
 
 with test_tabs
 
@@ -138,4 +140,35 @@ test "a sheet warns if another tab has put a different car in its place" {
   expect tab.texts(css("dialog .warning"))
     == ["This sheet was begun for Cedar, but another tab has put Elm in its place."]
   expect tab.value("1L diameter") == "919.6" and tab.is_visible("Save anyway")
+}
+
+const same_day_warning =
+  "This car has a lathe visit on that day. These sizes count as before the cut, "
+    + "and won't change the forecast. Sizes found after the cut belong in the visit's entry, "
+    + "which you can correct in the log."
+
+test "an inspection on the day of a lathe visit is told that it counts as before the cut" {
+  book = book_with([
+    entry("2027-01-01", :inspection, [910; 4], [28; 4]),
+    entry("2027-02-28", :inspection, [909.4; 4], [27.7; 4]),
+    entry("2027-03-01", :lathe, [898; 4], [32; 4]),
+  ])
+  tab = open_book(book, "/cars/1?tab=log")
+  expect tab.has_text(css(".verdict"), "Due at the lathe on May 3, 2030")
+
+  tab.click("Record measurements")
+  fill_in(tab, "898", "32")
+  tab.type("1R diameter", "895")
+  tab.type("Date", "2027-02-27")
+  expect not tab.is_visible(same_day_warning)
+  tab.type("Date", "2027-03-01")
+  expect tab.is_visible(same_day_warning)
+  tab.click("Save anyway")
+  expect rows(tab, "Log").size == 4
+  expect tab.has_text(css(".verdict"), "Due at the lathe on May 3, 2030")
+
+  tab.click("Correct the lathe visit of Mar 1, 2027")
+  tab.type("1R diameter", "895")
+  tab.click("Save")
+  expect tab.has_text(css(".verdict"), "Due at the lathe on Mar 1, 2027, today.")
 }
