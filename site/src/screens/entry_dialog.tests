@@ -3,6 +3,7 @@ import test_tabs { BrowserTab, css, role }
 import ../helpers {
   book_with, entry, fill_in, open_book, open_depot, open_long_cars, rows, small_book,
 }
+import ../rules/cars { Kind }
 
 with test_tabs
 
@@ -171,4 +172,38 @@ test "an inspection on the day of a lathe visit is told that it counts as before
   tab.type("1R diameter", "895")
   tab.click("Save")
   expect tab.has_text(css(".verdict"), "Due at the lathe on Mar 1, 2027, today.")
+}
+
+test "any sheet warns just when saving it would leave an inspection on the day of a visit" {
+  set_time_limit(120s)
+
+  // No size ever changes, so there's nothing else to warn of.
+  logged = [
+    ("2027-01-01", Kind.inspection),
+    ("2027-01-20", :lathe),
+    ("2027-02-01", :inspection),
+    ("2027-02-01", :lathe),
+  ].map(((day, kind)) => entry(day, kind, [900; 4], [30; 4]))
+  tab = open_book(book_with(logged), "/cars/1?tab=log")
+
+  // The other entries stay in the log. One past the last stands for a new sheet.
+  opened = each(0..=logged.size)
+  var others = copy logged
+  if opened < logged.size {
+    corrected = others.remove(opened)
+    month = if corrected.date.month == 1 { "Jan" } else { "Feb" }
+    tab.click("Correct the {corrected.kind.noun} of {month} {corrected.date.day}, 2027")
+  } else {
+    tab.click("Record measurements")
+  }
+
+  for kind in Kind.all {
+    tab.type("What happened", kind.label)
+    for day in ["2027-01-01", "2027-01-19", "2027-01-20", "2027-01-21", "2027-02-01", ""] {
+      tab.type("Date", day)
+      warns = kind == :inspection and others.any(it => it.kind == :lathe and "{it.date}" == day)
+      expect tab.texts(css("dialog .warning")) == if warns { [same_day_warning].list() } else { [] }
+      expect tab.texts(css("dialog button.primary")) == [if warns { "Save anyway" } else { "Save" }]
+    }
+  }
 }
