@@ -16,7 +16,6 @@ Serve site/dist at the top of its site, and have the host answer any unknown pat
 The brief doesn't settle these. Each says what the page does today.
 
 2. **Should a sudden drop end a run?** It counts as wear, with a note in the log, so an unrecorded cut for a flat makes a car due far too early. Ending the run would hide a wheel that really is wearing fast.
-4. **Can an inspection follow a lathe visit on the same day?** It's taken to come first, so a bad wheel that it finds doesn't make the car due. An entry could say which it was.
 5. **Does turning down a new wheelset count as life lost?** It doesn't, though fitting 862 mm in place of 920 can cost several times the figure that's shown.
 6. **Should unfinished work be kept?** A plan's choices, including damage, go when you leave the car or its sizes or rates change. A half-typed sheet goes if another tab removes its car, and half-typed limits go if another tab saves others.
 7. **Is the browser's ordinary storage enough?** By Stet's guide, a browser that's killed can lose a minute of saves, and two tabs that save within a few milliseconds can lose one change. Safer storage would mean moving every saved book, which an older version of the page then couldn't find.
@@ -81,7 +80,7 @@ The brief leaves these open.
 - **Wear goes by the calendar,** since the book has no mileage. A rate is a least-squares line. A forecast starts from the last entry, and looks 20 years ahead.
 - **A young run leans on earlier ones.** Flange rates come from the present run alone once it has three entries over 60 days, and diameter rates once it has three over 180 days. Until then they come from all runs of 28 days or more, each measured from its own average, and the Wear tab says which entries were used. So a real change in tread wear can take 180 days to show in full.
 - **A flange always wears,** even if a gauge can't see it. Once a car has rates, a flange whose fitted rate is below the least flange wear is taken to thin at that rate, in due days, plans, life lost and the chart's forecast. The Wear table marks it "assumed", and the fitted lines stay as measured. The least wear is 1.0 mm a year in the example limits and in books and backups that were saved without one, and 0 turns it off.
-- **A lathe visit ends the run for the whole car,** even for wheels that weren't cut. An inspection on the same day is left out of the rates, since it could have come before the cut or after.
+- **A lathe visit ends the run for the whole car,** even for wheels that weren't cut. An inspection on the same day counts as before the cut, and is left out of the rates, so it doesn't change the forecast. Its sheet warns of that. Sizes that are found after the cut belong in the visit's entry.
 - **A visit that nobody recorded** ends a run too, if a flange has grown by 1.5 mm or a diameter by 3 mm. One that made nothing grow counts as wear, though the form and the log both point out a sudden drop.
 - **There are two sets of difference limits.** A car is due when it reaches those for service, and leaves the lathe within the others. The form takes those only if each is less than its limit for service. A saved book or a backup with an equal pair still opens, and Limits points the pair out until it's put right.
 - **A limit is reached when a size gets to it.** But two wheels may sit exactly at their limit for as long as they aren't drifting apart.

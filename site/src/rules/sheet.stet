@@ -63,6 +63,14 @@ pub fn Sheet.previous(self, car: Car, replacing: EntryId?) -> read Entry? {
   )
 }
 
+// Whether this is an inspection on the day of a lathe visit, which is taken to come before the cut.
+// A visit that's being corrected doesn't count, since the sheet would take its place.
+pub fn Sheet.counts_as_before_a_cut(self, car: Car, replacing: EntryId?) -> Bool {
+  date = @date else return false
+  visit = EntryId { date, kind: :lathe }
+  @kind == :inspection and car.entry(visit) is not none and replacing != visit
+}
+
 // A reading that can be saved, but is more likely to be a mistake than to be true.
 pub type Doubt = out_of_range | has_grown | has_dropped
 

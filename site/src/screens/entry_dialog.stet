@@ -23,6 +23,8 @@ pub view EntryDialog(car: Car, opening: Opening, on.close) {
   live is_changed = @draft != opening.sheet
   live previous: Entry? = @draft.previous(car, opening.replacing?.id())
   live doubts = @draft.doubts(@previous, depot.limits)
+  live is_before_a_cut = @draft.counts_as_before_a_cut(car, opening.replacing?.id())
+  live has_warning = @is_before_a_cut or not @doubts.is_empty() or car.name != @begun_for
 
   task guard_the_typing {
     run while @is_changed
@@ -79,6 +81,11 @@ pub view EntryDialog(car: Car, opening: Opening, on.close) {
           />
         }
       </div>
+      if @is_before_a_cut {
+        <p class="alert warning">
+          "This car has a lathe visit on that day. These sizes count as before the cut, and won't change the forecast. Sizes found after the cut belong in the visit's entry, which you can correct in the log."
+        </p>
+      }
       <Doubts doubts={@doubts}/>
       if car.name != @begun_for {
         <p class="alert warning">
@@ -89,7 +96,7 @@ pub view EntryDialog(car: Car, opening: Opening, on.close) {
       <footer>
         <button type="button" on.click={cancel()}>"Cancel"</button>
         <button class="primary">
-          if @doubts.is_empty() and car.name == @begun_for { "Save" } else { "Save anyway" }
+          if @has_warning { "Save anyway" } else { "Save" }
         </button>
       </footer>
     </form>
