@@ -1,6 +1,8 @@
 import json
 import test_tabs { BrowserTab, css, open_tab, role }
-import ../helpers { older_book, open_depot, rows, small_book }
+import ../helpers { older_book, open_book, open_depot, rows, small_book }
+import ../rules/book { Book }
+import ../rules/cars { Car }
 
 with test_tabs
 
@@ -37,6 +39,42 @@ test "a file that isn't a sound backup is refused" {
     drop(tab, "backup", bad)
     expect tab.has_text(role(:alert), "isn't a backup") and tab.is_disabled("Undo")
   }
+}
+
+// This goes round "Add a car", as editing a backup by hand does.
+fn book_of(names: [Str]) -> Book {
+  var book = Book()
+  for at, name in names { book.cars.push(Car(at + 1, name, :two_axles)) }
+  book
+}
+
+test "a backup with a blank name, or two cars of one name, is refused and changes nothing" {
+  tab = open_depot("/files")
+  before = tab.stored(:local, "wheel-book")
+  drop(tab, "backup", json.encode(book_of(["Car 1", " car 1"])))
+  expect tab.texts(role(:alert))
+    == ["That backup has more than one car named “car 1”. Nothing was changed."]
+
+  drop(tab, "backup", json.encode(book_of([" "])))
+  expect tab.texts(role(:alert))
+    == ["That backup has a car whose name is blank. Nothing was changed."]
+  expect not tab.is_visible("Restore") and tab.is_disabled("Undo")
+  expect tab.stored(:local, "wheel-book") == before
+}
+
+test "a book that's already saved with such names opens, and its cars can be renamed" {
+  tab = open_book(book_of(["Car 1", " car 1", " "]), "/")
+  expect tab.count(role(:alert)) == 0
+  for id in [3, 2] {
+    tab.click(css("table a[href='/cars/{id}']"))
+    tab.click("More for this car")
+    tab.click("Rename")
+    tab.type("Name or number", "Car {id}")
+    tab.click("Save")
+    tab.click("Fleet")
+  }
+
+  expect tab.texts(css("table a")) == ["Car 1", "Car 2", "Car 3"]
 }
 
 test "a backup with a pair of equal limits is restored, and Limits points out that pair" {
