@@ -62,6 +62,34 @@ test "a backup with a blank name, or two cars of one name, is refused and change
   expect tab.stored(:local, "wheel-book") == before
 }
 
+test "a backup is offered for restoring just if “Add a car” would have taken each of its names" {
+  set_time_limit(120s)
+  tab = open_depot("/files")
+  names: List<Text> = [
+    "",
+    "\u{a0}\u{feff}",
+    "Car 1",
+    "\tCAR 1\u{a0}",
+    "Car  1",
+    "Café",
+    "cafe\u{301}",
+  ]
+  for first in names {
+    for last in names {
+      cars: List<Str> = [first, "Between", last]
+      var by_hand = Book()
+      for name in cars {
+        _ = by_hand.add_car(name, :two_axles) catch _ { break }
+      }
+
+      is_sound = by_hand.cars.size == cars.size
+      drop(tab, "backup", json.encode(book_of(cars)))
+      expect (tab.is_visible("Restore"), tab.count(role(:alert)) == 0) == (is_sound, is_sound)
+      if is_sound { tab.click("Cancel") }
+    }
+  }
+}
+
 test "a book that's already saved with such names opens, and its cars can be renamed" {
   tab = open_book(book_of(["Car 1", " car 1", " "]), "/")
   expect tab.count(role(:alert)) == 0
