@@ -88,6 +88,7 @@ The brief leaves these open.
 - **The suggested plan** also deals with any flange or diameter that would reach its limit within 90 days of the visit. For a diameter, that counts the wheel's own cut, so a wheel that the cut would leave that near the scrap size is replaced. You can clear its Replace box.
 - **Wheels are replaced in pairs,** by the largest wheelset that suits the rest of the car, which is often a part-worn one. The metal lost in turning a new one down to that size isn't counted.
 - **Life lost** is the cut, divided by the diameter that the wheel uses in a year: its tread wear, plus the cut that makes good a year's flange wear. It gives no credit for the flange that a forced cut wins back.
+- **Each car has a name of its own,** whatever its case or the spaces round it. A backup with a blank or repeated name is refused. A book that's already saved with such names opens, but rename those cars before you back it up, or that backup will be refused.
 - **One set of limits covers every car,** and a car has 2, 4 or 6 axles. Sizes are in millimeters, to a tenth.
 
 A browser gives the book about 5 MB, and an entry for four axles takes about 330 bytes. A book of 100 cars with 60 entries each opened in about half a second. If a save fails, the page says so, and the browser asks before it's closed.

@@ -38,6 +38,18 @@ pub fn Book.rename_car(edit self, id: Int, name: Str) {
 
 pub fn Book.remove_car(edit self, id: Int) { @cars.retain(car => car.id != id) }
 
+pub data BadName { name: Text, refusal: NameRefusal }
+
+// Holds every car to the rule for a new one's name. That's asked of a backup, and isn't part of the
+// type, since a book that's already saved has to open whatever its names are.
+pub fn Book.check_names(self) {
+  for car in @cars {
+    _ = @checked_name(car.name, car.id) catch refusal {
+      fail BadName { name: unicode.trim(car.name), refusal }
+    }
+  }
+}
+
 pub data NoSuchCar {}
 
 // Leaves the book as it was if the change fails partway.

@@ -6,7 +6,7 @@ import uploads { DropZone, FileButton }
 import widgets/dialog
 import widgets/toasts
 import ../depot
-import ../rules/book { Book }
+import ../rules/book { BadName, Book }
 import ../rules/spreadsheet
 import ./frame { Frame }
 
@@ -59,6 +59,11 @@ view Backup() {
       return
     }
 
+    restored.check_names() catch bad {
+      @problem = "That backup has {describe(bad)}. Nothing was changed."
+      return
+    }
+
     detail = "The backup has {restored.cars.size.with_noun("car", "cars")}. It takes the place of every car and limit here."
     if await dialog.confirm(
       "Restore this backup?",
@@ -92,6 +97,13 @@ view Backup() {
     </div>
     if @problem is some(message) { <p class="alert danger" role="alert">{message}</p> }
   </DropZone>
+}
+
+fn describe(bad: BadName) -> Text {
+  match bad.refusal {
+    :blank => "a car whose name is blank"
+    :taken => "more than one car named “{bad.name}”"
+  }
 }
 
 view Spreadsheet() {

@@ -58,7 +58,7 @@ test "a backup with a blank name, or two cars of one name, is refused and change
   drop(tab, "backup", json.encode(book_of([" "])))
   expect tab.texts(role(:alert))
     == ["That backup has a car whose name is blank. Nothing was changed."]
-  expect not tab.is_visible("Restore") and tab.is_disabled("Undo")
+  expect not tab.is_visible(role(:button, "Restore")) and tab.is_disabled("Undo")
   expect tab.stored(:local, "wheel-book") == before
 }
 
@@ -84,7 +84,8 @@ test "a backup is offered for restoring just if “Add a car” would have taken
 
       is_sound = by_hand.cars.size == cars.size
       drop(tab, "backup", json.encode(book_of(cars)))
-      expect (tab.is_visible("Restore"), tab.count(role(:alert)) == 0) == (is_sound, is_sound)
+      expect (tab.is_visible(role(:button, "Restore")), tab.count(role(:alert)) == 0)
+        == (is_sound, is_sound)
       if is_sound { tab.click("Cancel") }
     }
   }
