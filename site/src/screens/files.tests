@@ -95,7 +95,7 @@ test "a book that's already saved with such names opens, and its cars can be ren
   tab = open_book(book_of(["Car 1", " car 1", " "]), "/")
   expect tab.count(role(:alert)) == 0
   for id in [3, 2] {
-    tab.click(css("table a[href='/cars/{id}']"))
+    tab.press_in(css("table a[href='/cars/{id}']"), "enter")
     tab.click("More for this car")
     tab.click("Rename")
     tab.type("Name or number", "Car {id}")
