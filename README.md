@@ -11,16 +11,6 @@ It's written in Stet, whose pages are experimental, and it has only been tried i
 
 Serve site/dist at the top of its site, and have the host answer any unknown path with index.html, so that an address such as /cars/1 can be reloaded.
 
-## Questions for the owner
-
-The brief doesn't settle these. Each says what the page does today.
-
-2. **Should a sudden drop end a run?** It counts as wear, with a note in the log, so an unrecorded cut for a flat makes a car due far too early. Ending the run would hide a wheel that really is wearing fast.
-5. **Does turning down a new wheelset count as life lost?** It doesn't, though fitting 862 mm in place of 920 can cost several times the figure that's shown.
-6. **Should unfinished work be kept?** A plan's choices, including damage, go when you leave the car or its sizes or rates change. A half-typed sheet goes if another tab removes its car, and half-typed limits go if another tab saves others.
-7. **Is the browser's ordinary storage enough?** By Stet's guide, a browser that's killed can lose a minute of saves, and two tabs that save within a few milliseconds can lose one change. Safer storage would mean moving every saved book, which an older version of the page then couldn't find.
-8. **Can the lathe take less than the lightest cut, to match a partner?** The plan assumes so, and may ask for 0.1 mm. If it can't, such cuts would be deeper, and could force others.
-
 ## Using it
 
 A first visit has a made-up fleet to explore. **Remove the examples** keeps any that you've renamed or whose log you've changed, with their made-up entries. The limits that come with it are examples, and not any railway's standard.
@@ -64,32 +54,33 @@ A first visit has a made-up fleet to explore. **Remove the examples** keeps any 
 
 The proofs stop at the functions in `rules/`, and cover the calls that return. That the screens pass them the right values and show their answers is only tested, and so is that no record makes them panic.
 
-**Checked as it runs:** a saved book or a backup isn't loaded if a car's entries are out of order or lack a wheel, or if its limits contradict each other.
+**Checked as it runs:** a saved book or a backup isn't loaded if a car's entries are out of order or lack a wheel, or if its limits contradict each other. A backup isn't restored if a name is blank or repeated.
 
 **Only tested:**
 
 - The value of each rate, which runs it comes from, which rates are marked "assumed", and the height of each fitted line. These are compared with a plain model in whole numbers, on generated cars with up to four visits.
 - How much growth is taken for a visit that nobody recorded.
 - The life that's lost, the counts of wheels and wheelsets, the fleet's order and diary, the limit that's listed for each wheel, and a chart's dashed forecast.
-- Reading what's typed, CSV, saving, Undo, two tabs at once, removing the examples, and all that the page draws. Page tests compare its figures and drawings with answers that were worked out by hand.
+- Reading what's typed, a sheet's warnings, the rule for names, CSV, saving, Undo, two tabs at once, removing the examples, and all that the page draws. Page tests compare its figures and drawings with answers that were worked out by hand.
 
 ## What it assumes
-
-The brief leaves these open.
 
 - **Wear goes by the calendar,** since the book has no mileage. A rate is a least-squares line. A forecast starts from the last entry, and looks 20 years ahead.
 - **A young run leans on earlier ones.** Flange rates come from the present run alone once it has three entries over 60 days, and diameter rates once it has three over 180 days. Until then they come from all runs of 28 days or more, each measured from its own average, and the Wear tab says which entries were used. So a real change in tread wear can take 180 days to show in full.
 - **A flange always wears,** even if a gauge can't see it. Once a car has rates, a flange whose fitted rate is below the least flange wear is taken to thin at that rate, in due days, plans, life lost and the chart's forecast. The Wear table marks it "assumed", and the fitted lines stay as measured. The least wear is 1.0 mm a year in the example limits and in books and backups that were saved without one, and 0 turns it off.
 - **A lathe visit ends the run for the whole car,** even for wheels that weren't cut. An inspection on the same day counts as before the cut, and is left out of the rates, so it doesn't change the forecast. Its sheet warns of that. Sizes that are found after the cut belong in the visit's entry.
-- **A visit that nobody recorded** ends a run too, if a flange has grown by 1.5 mm or a diameter by 3 mm. One that made nothing grow counts as wear, though the form and the log both point out a sudden drop.
+- **A visit that nobody recorded** ends a run too, if a flange has grown by 1.5 mm or a diameter by 3 mm. One that made nothing grow, such as a cut for a flat, counts as wear and can make the car due far too early. The form and the log both point out such a sudden drop, and recording the visit puts it right.
 - **There are two sets of difference limits.** A car is due when it reaches those for service, and leaves the lathe within the others. The form takes those only if each is less than its limit for service. A saved book or a backup with an equal pair still opens, and Limits points the pair out until it's put right.
 - **A limit is reached when a size gets to it.** But two wheels may sit exactly at their limit for as long as they aren't drifting apart.
-- **A millimeter of flange costs a fixed cut,** which the depot enters. A cut that's only made to match a partner has no least depth.
+- **A millimeter of flange costs a fixed cut,** which the depot enters. A cut that's only made to match a partner has no least depth, and may be 0.1 mm.
 - **The suggested plan** also deals with any flange or diameter that would reach its limit within 90 days of the visit. For a diameter, that counts the wheel's own cut, so a wheel that the cut would leave that near the scrap size is replaced. You can clear its Replace box.
-- **Wheels are replaced in pairs,** by the largest wheelset that suits the rest of the car, which is often a part-worn one. The metal lost in turning a new one down to that size isn't counted.
+- **An overdue car is planned for today,** at the sizes that are forecast for today. If it was due for a difference that's forecast to have closed since, because the larger wheel wears faster, its plan can be "Nothing to cut". It stays due until it's measured again.
+- **Wheels are replaced in pairs,** by the largest wheelset that suits the rest of the car, which is often a part-worn one. The metal lost in turning a new one down to that size isn't counted as life lost, though it can be several times the figure that's shown.
 - **Life lost** is the cut, divided by the diameter that the wheel uses in a year: its tread wear, plus the cut that makes good a year's flange wear. It gives no credit for the flange that a forced cut wins back.
 - **Each car has a name of its own,** whatever its case or the spaces round it. A backup with a blank or repeated name is refused. A book that's already saved with such names opens, but rename those cars before you back it up, or that backup will be refused.
 - **One set of limits covers every car,** and a car has 2, 4 or 6 axles. Sizes are in millimeters, to a tenth.
+- **Unfinished work isn't kept.** A plan's choices, including damage, go when you leave the car or its sizes or rates change. A half-typed sheet goes if another tab removes its car, and half-typed limits go if another tab saves others.
+- **The book is in the browser's ordinary storage.** A browser that's killed can lose a minute of saves, and two tabs that save within a few milliseconds can lose one change.
 
 A browser gives the book about 5 MB, and an entry for four axles takes about 330 bytes. A book of 100 cars with 60 entries each opened in about half a second. If a save fails, the page says so, and the browser asks before it's closed.
 
