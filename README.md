@@ -33,7 +33,7 @@ A first visit has a made-up fleet to explore. **Remove the examples** keeps any 
 - A reshaped flange comes out at least as thick as was asked, up to a full one, and no flange is promised more than its cut wins back.
 - A wheelset is replaced just when that's asked for, or when a cut down to the scrap size wouldn't do the job of one of its wheels. The suggested plan asks for a reshaping or a replacement just where a flange, or a diameter less its own cut, reaches its limit within 90 days of the visit, and what you choose overrides that.
 - The suggested plan sends no wheel out at the scrap size or the thinnest flange. The car can still be due again soon, for a difference or for a partner that wears faster.
-- Under limits that the form accepts, the plan that's suggested for a car's due day cuts or replaces something (`due_day_has_work`, and `Typed.limits` in `rules/settings.stet`).
+- Under limits that the form accepts, the plan that's suggested for a car's due day cuts or replaces something (`due_day_has_work`, and `Typed.limits` in `rules/settings.stet`). That the form takes all the limits that it should is only tested.
 
 *Wear* (`rules/runs.stet`, `rules/wear.stet`, `rules/history.stet`, and `visits_change_no_rate` in `rules/forecast.stet`)
 
