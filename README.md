@@ -75,8 +75,14 @@ The proofs stop at the functions in `rules/`, and cover the calls that return. T
 - **A millimeter of flange costs a fixed cut,** which the depot enters. A cut that's only made to match a partner has no least depth, and may be 0.1 mm.
 - **The suggested plan** also deals with any flange or diameter that would reach its limit within 90 days of the visit. For a diameter, that counts the wheel's own cut, so a wheel that the cut would leave that near the scrap size is replaced. You can clear its Replace box.
 - **An overdue car is planned for today,** at the sizes that are forecast for today. If it was due for a difference that's forecast to have closed since, because the larger wheel wears faster, its plan can be "Nothing to cut". It stays due until it's measured again.
-- **Wheels are replaced in pairs,** by the largest wheelset that suits the rest of the car, which is often a part-worn one. The metal lost in turning a new one down to that size isn't counted as life lost, though it can be several times the figure that's shown.
-- **Life lost** is the cut, divided by the diameter that the wheel uses in a year: its tread wear, plus the cut that makes good a year's flange wear. It gives no credit for the flange that a forced cut wins back.
+- **Wheels are replaced in pairs,** by a spare or a new wheelset. The store has no say in which axles are replaced.
+- **A spare starts from its stored sizes,** left on the left, and takes its position's wear rates. It doesn't wear in the store. A flange that's thinner than "Restore flanges to" is reshaped to that, and the spare is then matched like any wheel. It can't be fitted if its own cut, even one of nothing, would leave a wheel below the scrap size or within 90 days of it.
+- **The suggestion saves metal,** which is the sum of all of a plan's cuts. From the front, each replaced axle gets the choice that makes that least, with undecided axles counted as new, so another combination can sometimes take less. In a tie a spare beats a new wheelset, then the spare whose smaller wheel is larger wins, then the one added first.
+- **Picks are settled first,** and the suggestion fills the rest, so a pick can change what's suggested for another axle. A pick that's gone or can't be fitted gives way to the suggestion for as long as that's so.
+- **Cars take spares in the fleet's order,** each by its suggested plan and for that plan's day, which is today if it's overdue. A car with no due day takes none. A car is never suggested a spare that a car ahead has taken, but staff may pick it. Changing a plan reserves nothing, and a changed plan may be suggested a spare that a car behind has taken.
+- **Saving a new lathe visit takes its spares out of the store,** in the same Undo step. It's refused if one is named twice or has left the store. Correcting or deleting the visit doesn't bring them back.
+- **A spare is known by its serial,** which is unique among spares by the rule for car names. So to an open plan or sheet, one whose serial has been corrected has left the store. Backups hold the store, CSV doesn't, and older books and backups have an empty one.
+- **Life lost** is the cut, divided by the diameter that the wheel uses in a year: its tread wear, plus the cut that makes good a year's flange wear. It gives no credit for the flange that a forced cut wins back. All that's cut from a spare or a new wheelset is "Life lost to sizing replacements", at its position's rates.
 - **Each car has a name of its own,** whatever its case or the spaces round it. A backup with a blank or repeated name is refused. A book that's already saved with such names opens, but rename those cars before you back it up, or that backup will be refused.
 - **One set of limits covers every car,** and a car has 2, 4 or 6 axles. Sizes are in millimeters, to a tenth.
 - **Unfinished work isn't kept.** A plan's choices, including damage, go when you leave the car or its sizes or rates change. A half-typed sheet goes if another tab removes its car, and half-typed limits go if another tab saves others.
