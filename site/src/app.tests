@@ -1,8 +1,7 @@
 // Tests of the page as a whole, on odd books and in bad conditions.
 import json
 import test_tabs { BrowserTab, css, open_tab, role }
-import ./helpers { fill_in, open_depot, small_book }
-import ./rules/book { Book }
+import ./helpers { fill_in, open_depot, small_book, stored_book }
 
 with test_tabs
 
@@ -102,10 +101,6 @@ test "an entry from the future, as a wrong clock would leave, is planned from" {
   expect tab.is_visible("Sizes are as measured on Feb 1, 2127.")
   tab.click("Wear")
   expect tab.count(css(".wear-chart circle")) == 2
-}
-
-fn stored_book(tab: BrowserTab) -> Book {
-  json.try_decode<Book>(tab.stored(:local, "wheel-book") else "") else panic("a book is saved")
 }
 
 type Elsewhere = heard | unheard | after_a_failed_save

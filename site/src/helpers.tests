@@ -111,6 +111,10 @@ pub fn open_book(book: Book, address: Str) -> BrowserTab {
   tab
 }
 
+pub fn stored_book(tab: BrowserTab) -> Book {
+  json.try_decode<Book>(tab.stored(:local, "wheel-book") else "") else panic("a book is saved")
+}
+
 // The text of each row in the table that has this label.
 pub fn rows(tab: BrowserTab, label: Str) -> List<Text> {
   tab.texts(css("table[aria-label=\"{label}\"] tbody tr"))

@@ -1,12 +1,14 @@
-// Everything that a depot has entered. This is the value that's saved. Its fields have no defaults,
-// so that some other JSON file can't be read as an empty book.
+// Everything that a depot has entered. This is the value that's saved. Its limits and cars have no
+// defaults, so that some other JSON file can't be read as an empty book.
 import json { Json }
 import unicode
 import ./cars { Car }
 import ./limits { Limits, example_limits }
+import ./spares { Spare }
 import ./wheels { Layout }
 
-pub data Book { limits: Limits, cars: List<Car> }
+// The spares are in the order that they were added. Older books were saved without any.
+pub data Book { limits: Limits, cars: List<Car>, spares: List<Spare> = [] }
   where Set.of(cars.map(car => car.id)).size == cars.size, "two cars have the same id"
 
 pub Book is Json
@@ -38,14 +40,21 @@ pub fn Book.rename_car(edit self, id: Int, name: Str) {
 
 pub fn Book.remove_car(edit self, id: Int) { @cars.retain(car => car.id != id) }
 
-pub data BadName { name: Text, refusal: NameRefusal }
+pub type Named = car | spare
+pub data BadName { of: Named, name: Text, refusal: NameRefusal }
 
-// Holds every car to the rule for a new one's name. That's asked of a backup, and isn't part of the
-// type, since a book that's already saved has to open whatever its names are.
+// Holds every car and spare to the rule for a new one's name. That's asked of a backup, and isn't
+// part of the type, since a book that's already saved has to open whatever its names are.
 pub fn Book.check_names(self) {
   for car in @cars {
     _ = @checked_name(car.name, car.id) catch refusal {
-      fail BadName { name: unicode.trim(car.name), refusal }
+      fail BadName { of: :car, name: unicode.trim(car.name), refusal }
+    }
+  }
+
+  for at, spare in @spares {
+    _ = @checked_serial(spare.serial, at) catch refusal {
+      fail BadName { of: :spare, name: unicode.trim(spare.serial), refusal }
     }
   }
 }
@@ -75,6 +84,40 @@ fn Book.checked_name(self, name: Str, id: Int) -> Text {
   trimmed = unicode.trim(name)
   if trimmed.is_empty() { fail NameRefusal.blank }
   if @car_named(trimmed) is some(other) and other.id != id { fail NameRefusal.taken }
+  trimmed
+}
+
+pub fn Book.add_spare(edit self, spare: Spare) {
+  serial = @checked_serial(spare.serial, @spares.size)
+  @spares.push(Spare { ..spare, serial })
+}
+
+pub data SpareHasChanged {}
+
+// `seen` is the spare as it was when someone began to correct it. It keeps its place in the store.
+pub fn Book.correct_spare(edit self, seen: Spare, corrected: Spare) {
+  // No spare is written over unless its corrector saw it, and none that's changed is an example.
+  claim @spares.size == (old @spares).size
+  claim every at, spare in @spares {
+    spare == (old @spares)[at] or ((old @spares)[at] == seen and not spare.is_example)
+  }
+
+  position = @spares.find(seen) else fail SpareHasChanged {}
+  serial = @checked_serial(corrected.serial, position)
+  if (serial, corrected.left, corrected.right) != (seen.serial, seen.left, seen.right) {
+    @spares[position] = Spare { ..corrected, serial, is_example: false }
+  }
+}
+
+pub fn Book.remove_spare(edit self, serial: Str) { @spares.retain(spare => spare.serial != serial) }
+
+// `position` is where the spare that's to have this serial is in the store.
+fn Book.checked_serial(self, serial: Str, position: Int) -> Text {
+  trimmed = unicode.trim(serial)
+  if trimmed.is_empty() { fail NameRefusal.blank }
+  key = unicode.name_key(trimmed)
+  holder = @spares.find_where(spare => unicode.name_key(spare.serial) == key)
+  if holder is some(other) and other != position { fail NameRefusal.taken }
   trimmed
 }
 

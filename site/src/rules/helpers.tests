@@ -1,6 +1,7 @@
 // Builds small cars whose figures can be worked out by hand.
 import time { Date }
 import ./cars { Car, Entry, Kind }
+import ./spares { Spare }
 import ./wheels { Length, Reading }
 
 pub fn date(text: Str) -> Date { Date.parse(text) else panic("{text} isn't a date") }
@@ -17,4 +18,18 @@ pub fn car_with(entries: [Entry]) -> Car {
   }
 
   car
+}
+
+// A spare whose two wheels are alike.
+pub fn spare_of(serial: Str, diameter: Length, flange: Length) -> Spare {
+  Spare { serial, left: Reading { diameter, flange }, right: Reading { diameter, flange } }
+}
+
+pub fn four_spares() -> List<Spare> {
+  [
+    Spare { ..spare_of("S1", 866, 32), right: Reading { diameter: 863, flange: 32 } },
+    spare_of("S2", 850, 32),
+    spare_of("S3", 880, 28),
+    spare_of("S4", 850.5, 28),
+  ]
 }

@@ -64,7 +64,7 @@ view Backup() {
       return
     }
 
-    detail = "The backup has {restored.cars.size.with_noun("car", "cars")}. It takes the place of every car and limit here."
+    detail = "The backup has {restored.cars.size.with_noun("car", "cars")} and {restored.spares.size.with_noun("spare", "spares")}. It takes the place of every car, spare and limit here."
     if await dialog.confirm(
       "Restore this backup?",
       detail,
@@ -79,7 +79,7 @@ view Backup() {
   <DropZone class="card stack backup" on.files={if value.first() is some(file) { restore(file) }}>
     <h2>"Backup"</h2>
     <p>
-      "One file holds every car, every entry and the limits. Use it to move the book to another device too."
+      "One file holds every car, every entry, the spares and the limits. Use it to move the book to another device too."
     </p>
     <div class="row">
       <button
@@ -100,9 +100,11 @@ view Backup() {
 }
 
 fn describe(bad: BadName) -> Text {
-  match bad.refusal {
-    :blank => "a car whose name is blank"
-    :taken => "more than one car named “{bad.name}”"
+  match (bad.of, bad.refusal) {
+    (:car, :blank) => "a car whose name is blank"
+    (:car, :taken) => "more than one car named “{bad.name}”"
+    (:spare, :blank) => "a spare whose serial is blank"
+    (:spare, :taken) => "more than one spare with the serial “{bad.name}”"
   }
 }
 
@@ -135,7 +137,7 @@ view Spreadsheet() {
   >
     <h2>"Spreadsheet"</h2>
     <p>
-      "A CSV file has a row for each wheel of each entry. Adding one brings in the cars and entries that the book lacks."
+      "A CSV file has a row for each wheel of each entry. Adding one brings in the cars and entries that the book lacks. It has no spares."
     </p>
     <pre>
       "{spreadsheet.column_names.join(",")}\nCoach 12,2026-03-09,inspection,1L,884.2,26.4\nCoach 12,2026-03-20,lathe,1L,870.0,32.0"

@@ -1,8 +1,9 @@
 import json
 import test_tabs { BrowserTab, css, open_tab, role }
-import ../helpers { older_book, open_book, open_depot, rows, small_book }
+import ../helpers { older_book, open_book, open_depot, rows, small_book, stored_book }
 import ../rules/book { Book }
 import ../rules/cars { Car }
+import ../rules/helpers as samples { four_spares, spare_of }
 
 with test_tabs
 
@@ -115,6 +116,45 @@ test "a backup with a pair of equal limits is restored, and Limits points out th
     and tab.value("Least flange wear") == "1.0"
   expect tab.texts(css(".warning")).map(text => text.cut('.').0)
     == ["“On one bogie, off the lathe” has to be less than “On one bogie, in service”"]
+}
+
+test "a backup brings back the spares in their order, and an older one leaves the store empty" {
+  here = open_book(Book { ..Book(), spares: four_spares().reversed() }, "/files")
+  here.click("Download a backup")
+
+  there = open_tab("/files", browser: "phone")
+  drop(there, "backup", here.downloads()[0].text())
+  expect there.has_text(css("dialog"), "The backup has 0 cars and 4 spares.")
+  there.click("Restore")
+  expect stored_book(there).spares == four_spares().reversed()
+
+  drop(there, "backup", older_book)
+  there.click("Restore")
+  expect stored_book(there).spares.is_empty()
+}
+
+test "a backup with a blank or repeated serial is refused and changes nothing" {
+  tab = open_depot("/files")
+  for (serial, fault) in [
+    (" ", "a spare whose serial is blank"),
+    (" s1", "more than one spare with the serial “s1”"),
+    ("S4", "more than one spare with the serial “S4”"),
+  ] {
+    spares = four_spares() + [spare_of(serial, 900, 32)]
+    drop(tab, "backup", json.encode(Book { ..Book(), spares }))
+    expect tab.texts(role(:alert)) == ["That backup has {fault}. Nothing was changed."]
+    expect not tab.is_visible(role(:button, "Restore")) and stored_book(tab) == small_book()
+  }
+}
+
+test "a spreadsheet has no spares, and adding one leaves the store alone" {
+  tab = open_book(Book { ..small_book(), spares: four_spares() }, "/files")
+  tab.click("Download as CSV")
+  text = tab.downloads()[0].text()
+  expect not text.contains("S1")
+
+  drop(tab, "spreadsheet", text.replace("Cedar", "Elm"))
+  expect stored_book(tab).cars.size == 5 and stored_book(tab).spares == four_spares()
 }
 
 test "a spreadsheet adds what's new, or nothing if it has a fault" {

@@ -1,0 +1,13 @@
+// A wheelset on the depot's shelves. It doesn't wear there, so its sizes have no date.
+import json { Json }
+import ./wheels { Reading }
+
+pub data Spare {
+  serial: Text,
+  left: Reading,
+  right: Reading,
+  // The made-up spares of a first visit go with the made-up cars, until someone changes them.
+  is_example: Bool = false,
+}
+
+pub Spare is Json
