@@ -5,6 +5,7 @@ import ./screens/files
 import ./screens/fleet
 import ./screens/frame { Frame }
 import ./screens/limits
+import ./screens/spares
 
 view NotFound() at else in Frame {
   <title>"Not found"</title>

@@ -6,7 +6,7 @@ import ./helpers { fill_in, open_depot, small_book, stored_book }
 with test_tabs
 
 const addresses: List<Text> = [
-  "/", "/cars/1", "/cars/1?tab=plan", "/cars/1?tab=log", "/limits", "/files",
+  "/", "/cars/1", "/cars/1?tab=plan", "/cars/1?tab=log", "/spares", "/limits", "/files",
 ]
 
 test "clicking and typing at random never breaks the page" {

@@ -7,6 +7,7 @@ import ./rules/book { Book, NoSuchCar }
 import ./rules/cars { Entry, EntryId }
 import ./rules/example
 import ./rules/limits { Limits }
+import ./rules/spares { Spare }
 import ./rules/spreadsheet
 import ./rules/wheels { Layout }
 
@@ -96,6 +97,15 @@ pub fn save_entry(car_id: Int, entry: Entry, replacing: Entry?) {
 pub fn remove_entry(car_id: Int, id: EntryId) {
   change(latest => latest.change_car(car_id, car => car.remove(id))) catch NoSuchCar(_) {}
 }
+
+// `replacing` is the spare that this one corrects, if any.
+pub fn save_spare(spare: Spare, replacing: Spare?) {
+  change(latest => {
+    if replacing is some(seen) { latest.correct_spare(seen, spare) } else { latest.add_spare(spare) }
+  })
+}
+
+pub fn remove_spare(serial: Str) { change(latest => latest.remove_spare(serial)) }
 
 // The text of each saved book that couldn't be read. The slot sets one aside when it saves over it.
 pub fn unread_books() -> List<Text> {

@@ -3,6 +3,7 @@ import time { Date }
 import ./cars { Car, Entry, EntryId, Kind, earliest_year }
 import ./limits { Limits }
 import ./runs
+import ./spares { Side, Spare }
 import ./wear { Measure, days_in_a_year }
 import ./wheels { Layout, Length, Mm, Reading, Wheel }
 
@@ -93,6 +94,33 @@ pub fn Sheet.doubts(self, previous: read Entry?, limits: Limits) -> List<(Wheel,
   }
 
   doubts
+}
+
+// A spare as it's being typed. Its sizes get the checks that a car's do.
+pub data SpareSheet { serial: Text = "", left: Cells = Cells {}, right: Cells = Cells {} }
+
+pub fn SpareSheet.of(spare: Spare) -> SpareSheet {
+  SpareSheet { serial: spare.serial, left: Cells.of(spare.left), right: Cells.of(spare.right) }
+}
+
+pub data UnreadableSpare { side: Side, measure: Measure }
+
+pub fn SpareSheet.spare(self) -> Spare {
+  Spare { serial: @serial, left: @reading(:left), right: @reading(:right) }
+}
+
+pub fn SpareSheet.doubts(self, limits: Limits) -> List<Side> {
+  Side.all.filter(side => {
+    reading = @reading(side) catch _ { return false }
+    not is_plausible(reading, limits)
+  })
+}
+
+fn SpareSheet.reading(self, side: Side) -> Reading {
+  cells = if side == :left { @left } else { @right }
+  diameter = read_size(cells.diameter) else fail UnreadableSpare { side, measure: :diameter }
+  flange = read_size(cells.flange) else fail UnreadableSpare { side, measure: :flange }
+  Reading { diameter, flange }
 }
 
 fn is_plausible(reading: Reading, limits: Limits) -> Bool {

@@ -11,3 +11,8 @@ pub data Spare {
 }
 
 pub Spare is Json
+
+pub table Side | label: Str {
+  left | "Left"
+  right | "Right"
+}

@@ -27,6 +27,9 @@ pub view Frame(children: view()) {
         <a href="/" aria-current={if @section == "cars" { "page" }}>
           <Icon name={icons.train_front}/>"Fleet"
         </a>
+        <a href="/spares" aria-current={if @section == "spares" { "page" }}>
+          <Icon name={icons.warehouse}/>"Spares"
+        </a>
         <a href="/limits" aria-current={if @section == "limits" { "page" }}>
           <Icon name={icons.sliders_horizontal}/>"Limits"
         </a>

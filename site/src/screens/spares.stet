@@ -1,0 +1,102 @@
+// The store of spare wheelsets.
+import fields
+import icons { Icon }
+import extra/data_table { DataTable, column }
+import widgets/toasts
+import ../depot
+import ../rules/spares { Spare }
+import ../rules/wheels { Length }
+import ./frame { Frame }
+import ./spare_dialog { SpareDialog }
+
+pub view SparesScreen() at "/spares" in Frame {
+  var is_adding = false
+  var correcting: Spare? = none
+
+  <title>"Spares · Wheel Wear Book"</title>
+  <header>
+    <hgroup>
+      <h1>"Spares"</h1>
+      <p>"The wheelsets in the store, which a plan can fit in place of new ones."</p>
+    </hgroup>
+    <button class="primary" on.click={@is_adding = true}>
+      <Icon name={icons.plus}/>"Add a spare"
+    </button>
+  </header>
+  if depot.book.spares.is_empty() {
+    <div class="empty">
+      <h2>"There are no spares in the store"</h2>
+      <p>"Until there are, each wheelset that's replaced gets a new one."</p>
+    </div>
+  } else {
+    <SpareTable spares={depot.book.spares} on.correct={@correcting = value}/>
+  }
+  if @is_adding { <SpareDialog seen={none} on.close={@is_adding = false}/> }
+  if @correcting is some(seen) { <SpareDialog seen={seen} on.close={@correcting = none}/> }
+}
+
+data Row {
+  position: Int,
+  serial: Text,
+  left_diameter: Length,
+  left_flange: Length,
+  right_diameter: Length,
+  right_flange: Length,
+}
+
+pub Row is fields.Fields
+
+fn row_of(position: Int, spare: Spare) -> Row {
+  Row {
+    position,
+    serial: spare.serial,
+    left_diameter: spare.left.diameter,
+    left_flange: spare.left.flange,
+    right_diameter: spare.right.diameter,
+    right_flange: spare.right.flange,
+  }
+}
+
+view SpareTable(spares: List<Spare>, on.correct: Spare) {
+  live rows = List.filled_by(spares.size, at => row_of(at, spares[at]))
+  live columns = [
+    column("serial", "Serial"),
+    column("left_diameter", "Left ⌀"),
+    column("left_flange", "Left flange"),
+    column("right_diameter", "Right ⌀"),
+    column("right_flange", "Right flange"),
+    data_table.actions_column("Changes", width: 96),
+  ]
+  live table = data_table.table(@rows, row => row.serial, @columns)
+
+  fn remove(serial: Str) {
+    depot.remove_spare(serial)
+    toasts.show("{serial} is removed. Undo brings it back.")
+  }
+
+  <DataTable table={@table} label="Spares">
+    view cell(row, field) {
+      match field {
+        "actions" => <span class="entry-buttons">
+          <button
+            class="ghost icon small"
+            aria-label="Correct {row.serial}"
+            data-tip="Correct"
+            on.click={on.correct(spares[row.position])}
+          >
+            <Icon name={icons.pencil}/>
+          </button>
+          <button
+            class="ghost icon small"
+            aria-label="Remove {row.serial}"
+            data-tip="Remove"
+            on.click={remove(row.serial)}
+          >
+            <Icon name={icons.trash_2}/>
+          </button>
+        </span>
+        else => "{@table.cell_text(row, field)}"
+      }
+    }
+  </DataTable>
+}
