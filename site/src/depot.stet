@@ -83,7 +83,10 @@ pub fn rename_car(id: Int, name: Str) {
 pub fn remove_car(id: Int) { change(latest => latest.remove_car(id)) }
 
 pub fn remove_examples() {
-  change(latest => latest.cars.retain(car => not car.is_example))
+  change(latest => {
+    latest.cars.retain(car => not car.is_example)
+    latest.spares.retain(spare => not spare.is_example)
+  })
 }
 
 // `replacing` is the entry that this one corrects, if any.

@@ -7,6 +7,7 @@ import ./cars { Car, Entry, Kind }
 import ./forecast { Condition, WheelState }
 import ./limits { example_limits }
 import ./plans
+import ./spares { Spare }
 import ./wear { Rate, Wear }
 import ./wheels { Layout, Length, Mm, Reading, Wheel }
 
@@ -86,6 +87,21 @@ pub fn example_book(today: Int) -> Book {
   Book {
     limits: example_limits,
     cars: List.filled_by(stories.size, i => lived(i + 1, stories[i], today)),
+    spares: [
+      shelved("WS-1187", 862.5, 861.8, 31.2),
+      shelved("WS-1240", 884, 884.3, 28.5),
+      shelved("WS-0963", 851, 851.2, 32),
+      shelved("WS-0871", 849.6, 849.9, 28.4),
+    ],
+  }
+}
+
+fn shelved(serial: Str, left: Length, right: Length, flange: Length) -> Spare {
+  Spare {
+    serial,
+    left: Reading { diameter: left, flange },
+    right: Reading { diameter: right, flange },
+    is_example: true,
   }
 }
 

@@ -10,6 +10,7 @@ import ../rules/plans { Months }
 import ../words
 import ../drawings/diary { Diary }
 import ./car_dialog { AddCarDialog }
+import ./example_note { ExampleNote }
 import ./frame { Frame }
 
 pub view Fleet() at "/" in Frame {
@@ -33,20 +34,14 @@ pub view Fleet() at "/" in Frame {
       <h2>"There are no cars in the book yet"</h2>
       <p>"Add a car, and record its wheels at each inspection."</p>
     </div>
+    <ExampleNote/>
   } else {
     <Totals totals={fleet.totals(@cars, depot.today)} car_count={@cars.size}/>
     <Diary slots={fleet.diary(@cars, depot.date)}/>
-    if depot.book.cars.any(car => car.is_example) { <ExampleNote/> }
+    <ExampleNote/>
     <CarTable cars={@cars}/>
   }
   if @is_adding { <AddCarDialog on.close={@is_adding = false}/> }
-}
-
-view ExampleNote() {
-  <p class="example-note muted">
-    "This book comes with some made-up cars. Open one to see its wear and its lathe plan. "
-    <button class="link" on.click={depot.remove_examples()}>"Remove the examples"</button>
-  </p>
 }
 
 view Totals(totals: fleet.Totals, car_count: Int) {

@@ -6,6 +6,7 @@ import widgets/toasts
 import ../depot
 import ../rules/spares { Spare }
 import ../rules/wheels { Length }
+import ./example_note { ExampleNote }
 import ./frame { Frame }
 import ./spare_dialog { SpareDialog }
 
@@ -29,6 +30,7 @@ pub view SparesScreen() at "/spares" in Frame {
       <p>"Until there are, each wheelset that's replaced gets a new one."</p>
     </div>
   } else {
+    <ExampleNote/>
     <SpareTable spares={depot.book.spares} on.correct={@correcting = value}/>
   }
   if @is_adding { <SpareDialog seen={none} on.close={@is_adding = false}/> }
@@ -38,6 +40,7 @@ pub view SparesScreen() at "/spares" in Frame {
 data Row {
   position: Int,
   serial: Text,
+  is_example: Bool,
   left_diameter: Length,
   left_flange: Length,
   right_diameter: Length,
@@ -50,6 +53,7 @@ fn row_of(position: Int, spare: Spare) -> Row {
   Row {
     position,
     serial: spare.serial,
+    is_example: spare.is_example,
     left_diameter: spare.left.diameter,
     left_flange: spare.left.flange,
     right_diameter: spare.right.diameter,
@@ -77,6 +81,10 @@ view SpareTable(spares: List<Spare>, on.correct: Spare) {
   <DataTable table={@table} label="Spares">
     view cell(row, field) {
       match field {
+        "serial" => <span>
+          "{row.serial} "
+          if row.is_example { <span class="badge">"Example"</span> }
+        </span>
         "actions" => <span class="entry-buttons">
           <button
             class="ghost icon small"

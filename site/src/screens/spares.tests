@@ -87,3 +87,26 @@ test "a correction doesn't write over another tab's, or bring back a spare that 
   expect tab.has_text(role(:alert), "changed or removed in another tab")
   expect stored_book(tab) == theirs
 }
+
+test "the example spares go with the examples, unless they've been changed" {
+  tab = open_tab("/spares")
+  expect serials(tab) == ["WS-1187", "WS-1240", "WS-0963", "WS-0871"]
+  tab.click("Correct WS-1187")
+  tab.click("Save")
+  tab.click("Correct WS-0963")
+  tab.type("Left flange", "31")
+  tab.click("Save")
+  begin_spare(tab, "S1", "866")
+  tab.click("Save")
+  expect tab.count(css("table .badge")) == 3
+
+  tab.click("Remove the examples")
+  expect serials(tab) == ["WS-0963", "S1"] and not tab.is_visible("Remove the examples")
+}
+
+test "example spares can still be removed once the example cars have gone" {
+  spare = Spare { ..spare_of("S1", 866, 32), is_example: true }
+  tab = open_book(Book { ..Book(), spares: [spare] }, "/")
+  tab.click("Remove the examples")
+  expect stored_book(tab) == Book()
+}
