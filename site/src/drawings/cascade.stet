@@ -25,9 +25,7 @@ fn Scale.y(self, diameter: Mm) -> F64 {
   ((bottom - (bottom - top) * share) * 10.0).round() / 10.0
 }
 
-fn height_of(step: Step) -> Mm {
-  if step.is_replaced { step.after.diameter } else { step.before.diameter }
-}
+fn height_of(step: Step) -> Mm { step.start.diameter }
 
 pub view Cascade(steps: List<Step>, layout: Layout, limits: Limits) {
   live scale = Scale {
@@ -44,7 +42,7 @@ pub view Cascade(steps: List<Step>, layout: Layout, limits: Limits) {
   >
     for step in steps key step.wheel { <Bar step={step} scale={@scale}/> }
     for step in steps key step.wheel {
-      if step.follows is some(leader) and not step.is_replaced {
+      if step.follows is some(leader) {
         <Arc from={steps[leader]} to={step} scale={@scale}/>
       }
     }
@@ -68,7 +66,7 @@ view Bar(step: Step, scale: Scale) {
     <rect class="forced" x={@left} width={@thickness} y={@matched} height={@kept - @matched}/>
     <rect class="kept" x={@left} width={@thickness} y={@kept} height={bottom - @kept}/>
     <text class="cut" x={@x} y={@whole - 6.0}>
-      if step.is_replaced { "swap" } else if step.cut() > 0 { "−{step.cut()}" }
+      if step.cut() > 0 { "−{step.cut()}" } else if step.is_replaced { "swap" }
     </text>
     <text class="name" x={@x} y={bottom + 17.0}>{wheel_name(step.wheel)}</text>
     <text class="size" x={@x} y={bottom + 33.0}>"{step.after.diameter}"</text>

@@ -53,6 +53,7 @@ test "only the wheelsets that are needed within a year are counted" {
   replaced = Step {
     wheel: 0,
     before: size,
+    start: size,
     after: size,
     is_replaced: true,
     own_cut: 0,

@@ -28,6 +28,8 @@ pub type Months = Decimal(1)
 pub data Step {
   wheel: Wheel,
   before: Reading,
+  // What goes on the lathe, which is the replacement if there is one.
+  start: Reading,
   after: Reading,
   is_replaced: Bool,
   // The diameter that's taken off for the wheel's own sake, and then to match the wheel it follows.
@@ -38,13 +40,14 @@ pub data Step {
 
 pub fn Step.cut(self) -> Mm { @own_cut + @forced_cut }
 
-// `forced` counts the wheels that would have been left alone but for their partners.
+// `forced` counts the wheels that would have been left alone but for their partners. A replacement
+// is counted only as a wheelset, however it's cut.
 pub data Tally { reshaped: Int, forced: Int, wheelsets: Int }
 
 pub fn tally(steps: [Step]) -> Tally {
   Tally {
-    reshaped: steps.count(step => step.own_cut > 0),
-    forced: steps.count(step => step.own_cut == 0 and step.forced_cut > 0),
+    reshaped: steps.count(step => not step.is_replaced and step.own_cut > 0),
+    forced: steps.count(step => not step.is_replaced and step.own_cut == 0 and step.forced_cut > 0),
     wheelsets: steps.count(step => step.is_replaced) / 2,
   }
 }
@@ -57,7 +60,7 @@ pub fn steps_for(limits: Limits, condition: Condition, order: Order) -> List<Ste
   // wheel larger than it was measured, or than it's expected to be on the day, or below scrap.
   claim every i, step in result {
     step.wheel == i
-      and step.after.diameter >= limits.scrap_diameter
+      and limits.scrap_diameter <= step.after.diameter <= step.start.diameter
       and (step.is_replaced
         or step.after.diameter <= step.before.diameter <= condition.wheels[i].size.diameter)
   }
@@ -75,11 +78,19 @@ pub fn steps_for(limits: Limits, condition: Condition, order: Order) -> List<Ste
   claim every step in result {
     step.own_cut >= 0
       and step.forced_cut >= 0
-      and (step.is_replaced or step.before.diameter - step.cut() == step.after.diameter)
+      and step.start.diameter - step.cut() == step.after.diameter
   }
 
   // The plan starts from the sizes that are expected on its day.
   claim every i, step in result { step.before == condition.sizes_on(order.day)[i] }
+  claim every step in result {
+    step.start
+      == if step.is_replaced {
+        Reading { diameter: limits.new_diameter, flange: limits.full_flange }
+      } else {
+        step.before
+      }
+  }
 
   // A wheel that stays gets all of the cut that its job needs, and a tenth less wouldn't do.
   claim every i, step in result {
@@ -130,7 +141,7 @@ pub fn steps_for(limits: Limits, condition: Condition, order: Order) -> List<Ste
     if step.follows is some(j) {
       j < result.size
         and result[j].follows is none
-        and (step.is_replaced or step.forced_cut > 0)
+        and step.forced_cut > 0
         and not limits.off_lathe.allow(
           condition.layout,
           i,
@@ -183,21 +194,19 @@ fn reshaping_cut(limits: Limits, size: Reading, flange: Length) -> Cut {
   max(needed, limits.lightest_cut)
 }
 
-fn step_for(limits: Limits, wheel: Wheel, before: Reading, own_cut: Cut, outcome: Outcome) -> Step {
-  cut: Mm = if outcome.is_replaced { 0 } else { before.diameter - outcome.diameter }
-  flange = if outcome.is_replaced {
-    limits.full_flange
-  } else {
-    flange_after(limits, before.flange, cut)
-  }
-
+fn step_for(limits: Limits, wheel: Wheel, before: Reading, needed: Cut, outcome: Outcome) -> Step {
+  new_wheel = Reading { diameter: limits.new_diameter, flange: limits.full_flange }
+  start = if outcome.is_replaced { new_wheel } else { before }
+  own_cut: Mm = if outcome.is_replaced { 0 } else { needed }
+  cut: Mm = start.diameter - outcome.diameter
   Step {
     wheel,
     before,
-    after: Reading { diameter: outcome.diameter, flange },
+    start,
+    after: Reading { diameter: outcome.diameter, flange: flange_after(limits, start.flange, cut) },
     is_replaced: outcome.is_replaced,
-    own_cut: if outcome.is_replaced { 0 } else { own_cut },
-    forced_cut: if outcome.is_replaced { 0 } else { cut - own_cut },
+    own_cut,
+    forced_cut: cut - own_cut,
     follows: outcome.follows,
   }
 }
@@ -208,27 +217,38 @@ fn flange_after(limits: Limits, flange: Length, cut: Mm) -> Length {
   max(flange, min(flange + regained, limits.full_flange))
 }
 
-// The months of running that a step costs a wheel. `discarded` is what a replaced one had left.
-pub data Cost { own: Months, forced: Months, discarded: Months }
+// The months of running that a step costs a wheel. `discarded` is what a replaced one had left, and
+// `sizing` is all that's cut from its replacement.
+pub data Cost { own: Months, forced: Months, sizing: Months, discarded: Months }
 
-pub fn Cost.total(self) -> Months { @own + @forced + @discarded }
+pub fn Cost.total(self) -> Months { @own + @forced + @sizing + @discarded }
 
 // This is none if metal goes from a wheel that has no wear rate to turn it into time.
 pub fn Step.cost(self, limits: Limits, wear: Wear) -> Cost? {
-  left: Mm = if @is_replaced { max(@before.diameter - limits.scrap_diameter, 0) } else { 0 }
+  if @is_replaced {
+    return Cost {
+      own: 0,
+      forced: 0,
+      sizing: try months_in(@cut(), limits, wear),
+      discarded: try months_in(max(@before.diameter - limits.scrap_diameter, 0), limits, wear),
+    }
+  }
+
   Cost {
     own: try months_in(@own_cut, limits, wear),
     forced: try months_in(@forced_cut, limits, wear),
-    discarded: try months_in(left, limits, wear),
+    sizing: 0,
+    discarded: 0,
   }
 }
 
 pub fn total_cost(limits: Limits, condition: Condition, steps: [Step]) -> Cost? {
-  var total = Cost { own: 0, forced: 0, discarded: 0 }
+  var total = Cost { own: 0, forced: 0, sizing: 0, discarded: 0 }
   for step in steps {
     cost = try step.cost(limits, condition.wheels[step.wheel].wear)
     total.own += cost.own
     total.forced += cost.forced
+    total.sizing += cost.sizing
     total.discarded += cost.discarded
   }
 

@@ -58,7 +58,8 @@ test "a thinner flange can save a wheelset" {
   full = with_first(car, Job { reshape: true })
   expect full.map(step => step.is_replaced) == [true, true, false, false]
   expect full[0].after == Reading { diameter: 860, flange: 32 }
-  expect full[0].cost(example_limits, steady) == Cost { own: 0, forced: 0, discarded: 12 }
+  expect full[0].cost(example_limits, steady)
+    == Cost { own: 0, forced: 0, sizing: 72, discarded: 12 }
 
   thinner = with_first(car, Job { reshape: true }, flange: 30)
   expect thinner[0].after == Reading { diameter: 840, flange: 30 }
@@ -101,7 +102,8 @@ test "each wheel's cut is costed at its own rate" {
   steps = steps_for(example_limits, car, Order { day: 0, flange: 32, jobs })
 
   // The forced cuts cost 24, 12, 8, 6, 19.2, 16 and 19.7 months.
-  expect total_cost(example_limits, car, steps) == Cost { own: 18, forced: 104.9, discarded: 0 }
+  expect total_cost(example_limits, car, steps)
+    == Cost { own: 18, forced: 104.9, sizing: 0, discarded: 0 }
 }
 
 test "a cut has no cost in months without a wear rate" {

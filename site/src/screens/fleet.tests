@@ -9,9 +9,9 @@ test "the fleet is listed by when each car is due, with the work and its cost" {
 
   // Alder's 1R loses 15 mm at 17.5 mm a year, which is 10.3 months. The others use 10 mm a year,
   // and lose 14.5, 9 and 9 mm, which is 39 months. Birch discards 12 mm each at 13 and 5.5 mm a
-  // year.
+  // year, which is 37.3 months, and its new wheels lose 58 mm each, which is 53.5 and 126.5.
   expect rows(tab, "Cars") == [
-    "Birch Due now Feb 19, 2027 10 days ago Thin flange on 2L Replace 1 wheelset 37.3 wheel-months Feb 19, 2027",
+    "Birch Due now Feb 19, 2027 10 days ago Thin flange on 2L Replace 1 wheelset 217.3 wheel-months Feb 19, 2027",
     "Alder Due soon May 13, 2027 in 73 days Thin flange on 1R Reshape 1 wheel, cut 3 to match 49.3 wheel-months Mar 1, 2027",
     "Cedar No forecast yet Feb 1, 2027",
     "Damson No forecast yet",

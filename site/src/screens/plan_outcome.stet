@@ -26,6 +26,7 @@ pub view PlanOutcome(condition: Condition, order: Order, steps: List<Step>, on.r
     <Loss label="Life lost to reshaping" months={@cost?.own}/>
     <Loss label="Life lost to matching partners" months={@cost?.forced}/>
     if steps.any(step => step.is_replaced) {
+      <Loss label="Life lost to sizing replacements" months={@cost?.sizing}/>
       <Loss label="Life left in replaced wheels" months={@cost?.discarded}/>
     }
     <NextVisit
@@ -62,7 +63,7 @@ view Replacement(step: Step, is_asked_for: Bool) {
     if step.follows is none {
       "A new one fits."
     } else {
-      "To suit the rest of the car, fit a part-worn or turned-down one of {step.after.diameter} mm."
+      "To suit the rest of the car, a new one is turned down to {step.after.diameter} mm."
     }
   </p>
 }

@@ -57,13 +57,13 @@ test "a wheel that can't take its cut is replaced with its mate, by a pair that 
   tab = open_depot("/cars/2?tab=plan")
   expect rows(tab, "Work order")[1..] == [
     "1R Leave as it is 852.0 0.0 852.0 31.0 → 31.0 0.0",
-    "2L Replace, with a wheel sized to match 1L on its car 852.0 862.0 25.9 → 32.0 11.1",
-    "2R Replace, with a wheel sized to match 1L on its car 852.0 862.0 31.0 → 32.0 26.2",
+    "2L Replace with a new wheel, and cut to match 1L on its car Old wheel: ⌀ 852.0, flange 25.9 920.0 58.0 862.0 32.0 → 32.0 64.6",
+    "2R Replace with a new wheel, and cut to match 1L on its car Old wheel: ⌀ 852.0, flange 31.0 920.0 58.0 862.0 32.0 → 32.0 152.7",
   ]
   expect tab.is_checked("Replace wheelset 2") and tab.is_disabled("Replace wheelset 2")
 
   expect tab.texts(css(".replacement")) == [
-    "Wheelset 2 has to go, as it would leave the lathe below the scrap size. To suit the rest of the car, fit a part-worn or turned-down one of 862.0 mm.",
+    "Wheelset 2 has to go, as it would leave the lathe below the scrap size. To suit the rest of the car, a new one is turned down to 862.0 mm.",
   ]
 
   tab.click("Replace wheelset 1")
@@ -104,7 +104,12 @@ test "a plan adds up the life that it costs, and says when the car is due again"
   ]
 
   tab.visit("/cars/2?tab=plan")
-  expect tab.texts(css(".stats > div"))[2] == "Life left in replaced wheels 37.3 wheel-months"
+  expect tab.texts(css(".stats > div"))[2..4] == [
+    "Life lost to sizing replacements 180.0 wheel-months",
+    "Life left in replaced wheels 37.3 wheel-months",
+  ]
+  expect tab.texts(css(".bar .cut")).join(" ").trim() == "−58.0 −58.0"
+  expect tab.count(css(".arc[data-from='1L']")) == 2
 }
 
 test "the bars show what's kept and what's cut, with an arc to each follower" {
@@ -207,6 +212,7 @@ test "on four axles, the switch on an axle replaces just its two wheels" {
 
   tab.click("Replace wheelset 3")
   expect cuts(tab).join(" ") == "−6.0 −6.0 −6.0 −6.0 replace replace no cut no cut"
-  expect rows(tab, "Work order")[4]
-    .starts_with("3L Replace, with a wheel sized to match 4L on its bogie 876.0 880.0")
+  expect rows(tab, "Work order")[4].starts_with(
+    "3L Replace with a new wheel, and cut to match 4L on its bogie Old wheel: ⌀ 876.0, flange 28.0 920.0 40.0 880.0"
+  )
 }

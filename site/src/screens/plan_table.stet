@@ -9,8 +9,9 @@ import ../rules/wheels { Layout, Length, Mm, wheel_name }
 data Row {
   wheel: Text,
   work: Text,
+  old_wheel: Text,
   before: Length,
-  cut: Mm?,
+  cut: Mm,
   after: Length,
   flange: Text,
   life_lost: Months?,
@@ -22,16 +23,21 @@ pub view PlanTable(condition: Condition, steps: List<Step>) {
   live rows = steps.map(step => Row {
     wheel: wheel_name(step.wheel),
     work: work_on(step, condition.layout),
-    before: step.before.diameter,
-    cut: if step.is_replaced { none } else { step.cut() },
+    old_wheel: if step.is_replaced {
+      "Old wheel: ⌀ {step.before.diameter}, flange {step.before.flange}"
+    } else {
+      ""
+    },
+    before: step.start.diameter,
+    cut: step.cut(),
     after: step.after.diameter,
-    flange: "{step.before.flange} → {step.after.flange}",
+    flange: "{step.start.flange} → {step.after.flange}",
     life_lost: step.cost(depot.limits, condition.wheels[step.wheel].wear)?.total(),
   })
 
   live columns = [
     column("wheel", "Wheel"),
-    column("work", "Work", sortable: false, cell_class: "wrap"),
+    column("work", "Work", sortable: false, cell_class: "wrap", also_shows: ["old_wheel"]),
     column("before", "⌀ before"),
     column("cut", "Cut"),
     column("after", "⌀ after"),
@@ -40,7 +46,15 @@ pub view PlanTable(condition: Condition, steps: List<Step>) {
   ]
   live table = data_table.table(@rows, row => row.wheel, @columns)
 
-  <data_table.Table table={@table} label="Work order"/>
+  <data_table.Table table={@table} label="Work order">
+    view cell(row, field) {
+      if field == "work" and not row.old_wheel.is_empty() {
+        <span class="two-lines">"{row.work} " <small>{row.old_wheel}</small></span>
+      } else {
+        "{@table.cell_text(row, field)}"
+      }
+    }
+  </data_table.Table>
 }
 
 fn work_on(step: Step, layout: Layout) -> Text {
@@ -50,7 +64,7 @@ fn work_on(step: Step, layout: Layout) -> Text {
   }
 
   partner = "to match {wheel_name(leader)} on its {layout.tie(step.wheel, leader).name}"
-  if step.is_replaced { return "Replace, with a wheel sized {partner}" }
+  if step.is_replaced { return "Replace with a new wheel, and cut {partner}" }
   if step.own_cut > 0 {
     "Reshape, and cut {step.forced_cut} more {partner}"
   } else {
