@@ -89,7 +89,7 @@ pub fn Condition.sizes_on(self, day: Int) -> List<Reading> {
   })
 }
 
-fn worn(size: Length, rate: Rate, days: Int) -> Length {
+pub fn worn(size: Length, rate: Rate, days: Int) -> Length {
   require days >= 0
 
   Mm.units(max(size.units - rate.units * days / rate_days_per_tenth, 0))

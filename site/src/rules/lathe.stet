@@ -10,10 +10,16 @@ import ./wheels { Layout, Length, Mm, Wheel, mate_of }
 pub type Cut = Mm where it >= 0
 
 // What's asked for one wheel, before its partners are considered.
-pub data Request { diameter: Length, cut: Cut = 0, wants_replacing: Bool = false }
+pub data Request {
+  diameter: Length,
+  cut: Cut = 0,
+  wants_replacing: Bool = false,
+  // The diameter of the wheel that would take its place, after any cut of that wheel's own.
+  replacement: Length,
+}
 
 pub data Outcome {
-  // For a wheel that's replaced, this is the largest replacement that suits the rest of the car.
+  // For a wheel that's replaced, this is the size that its replacement is cut to.
   diameter: Length,
   is_replaced: Bool,
   // The wheel that this one has to be made smaller to match, if there is one.
@@ -22,6 +28,7 @@ pub data Outcome {
 
 pub fn propose(limits: Limits, layout: Layout, requests: [Request]) -> List<Outcome> {
   require requests.size == layout.wheel_count()
+  require every request in requests { request.replacement >= limits.scrap_diameter }
   claim result.size == requests.size
 
   // No cut makes a wheel larger, or takes it below the scrap size.
@@ -38,11 +45,11 @@ pub fn propose(limits: Limits, layout: Layout, requests: [Request]) -> List<Outc
     }
   }
 
-  // A wheel that stays gets all of the cut that it needs, and no replacement is larger than new.
+  // A wheel that stays gets all of the cut that it needs, and so does a replacement.
   claim every i, outcome in result {
     outcome.diameter
       <= if outcome.is_replaced {
-        limits.new_diameter
+        requests[i].replacement
       } else {
         requests[i].diameter - requests[i].cut
       }
@@ -79,6 +86,7 @@ pub fn propose(limits: Limits, layout: Layout, requests: [Request]) -> List<Outc
 // No metal is wasted. Whatever other sizes would do, none of them leaves any wheel larger.
 pub proof fn takes_the_least(limits: Limits, layout: Layout, requests: [Request], sizes: [Length]) {
   require requests.size == layout.wheel_count() and sizes.size == requests.size
+  require every request in requests { request.replacement >= limits.scrap_diameter }
   require every i, size in sizes { size <= ceiling(limits, requests, i) }
   require every i, a in sizes {
     every j, b in sizes { a - b <= limits.off_lathe.of_tie(layout.tie(i, j)) }
@@ -153,7 +161,7 @@ proof fn no_shortcuts(tolerances: Tolerances, layout: Layout) {
 }
 
 fn ceiling(limits: Limits, requests: [Request], wheel: Wheel) -> Length {
-  if is_replaced(limits, requests, wheel) { return limits.new_diameter }
+  if is_replaced(limits, requests, wheel) { return requests[wheel].replacement }
   requests[wheel].diameter - requests[wheel].cut
 }
 

@@ -2,7 +2,9 @@ import ./limits { example_limits }
 
 // The example limits allow 0.5 mm on an axle, 4 on a bogie and 10 on a car, and scrap at 840.
 
-fn car_of(diameters: [Length]) -> List<Request> { diameters.map(diameter => Request { diameter }) }
+fn car_of(diameters: [Length]) -> List<Request> {
+  diameters.map(diameter => Request { diameter, replacement: 920 })
+}
 
 fn diameters_after(requests: [Request]) -> List<Length> {
   propose(example_limits, :four_axles, requests).map(outcome => outcome.diameter)

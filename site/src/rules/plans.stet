@@ -2,14 +2,16 @@
 import ./forecast { Condition, WheelState }
 import ./lathe { Cut, Outcome, Request }
 import ./limits { Limits }
+import ./spares { Spare }
 import ./wear { Wear }
-import ./wheels { Length, Mm, Reading, Wheel, mate_of, share_an_axle }
+import ./wheels { Length, Mm, Reading, Wheel, axle_of, mate_of, share_an_axle }
 
 // What's wanted for one wheel. `damage` is the diameter that has to go to remove a flat or a crack.
 pub data Job { reshape: Bool = false, replace: Bool = false, damage: Length = 0 }
 
-// `flange` is the thickness that reshaped wheels are brought back to.
-pub data Order { day: Int, flange: Length, jobs: List<Job> }
+// `flange` is the thickness that reshaped wheels are brought back to. An axle that's replaced gets
+// its entry in `spares` if that can be fitted, and otherwise a new wheelset.
+pub data Order { day: Int, flange: Length, jobs: List<Job>, spares: Map<Int, Spare> = Map() }
 
 // Whether the wheelset that has this wheel was asked to go, as opposed to being too small to cut.
 pub fn Order.asks_to_replace(self, wheel: Wheel) -> Bool {
@@ -23,6 +25,62 @@ spec fn Order.is_met(self, wheel: Wheel, limits: Limits, size: Reading, cut: Mm)
   cut >= job.damage and (not job.reshape or (wins_the_flange and cut >= limits.lightest_cut))
 }
 
+// For claims: whether cutting this many tenths gives a spare's wheel the flange that's wanted.
+spec fn Order.readies(self, limits: Limits, size: Reading, tenths: Int) -> Bool {
+  wins_the_flange = 10 * tenths >= (@flange - size.flange).units * limits.cut_ratio.units
+  tenths >= 0
+    and (size.flange >= @flange or (wins_the_flange and tenths >= limits.lightest_cut.units))
+}
+
+// For claims: whether a spare's wheel can be readied, and still be above the scrap size after 90
+// days in this position.
+spec fn Order.can_use(self, limits: Limits, size: Reading, position: WheelState) -> Bool {
+  wear_in_90_days = position.wear.diameter.units * 90 / 3650
+  @readies(limits, size, size.diameter.units - limits.scrap_diameter.units - wear_in_90_days - 1)
+}
+
+pub spec fn Order.can_fit(
+  self,
+  limits: Limits,
+  condition: Condition,
+  axle: Int,
+  spare: Spare,
+) -> Bool {
+  0 <= axle < condition.layout.axle_count()
+    and @can_use(limits, spare.left, condition.wheels[2 * axle])
+    and @can_use(limits, spare.right, condition.wheels[2 * axle + 1])
+}
+
+// Why a spare can't be fitted: the wheel that would go in this position is too small after `cut`.
+pub data Misfit { wheel: Wheel, cut: Cut, is_below_scrap: Bool }
+
+pub fn Order.misfit(
+  self,
+  limits: Limits,
+  condition: Condition,
+  axle: Int,
+  spare: Spare,
+) -> Misfit? {
+  require 0 <= axle < condition.layout.axle_count()
+  claim (result is none) == @can_fit(limits, condition, axle, spare)
+
+  if @misfit_at(limits, condition, 2 * axle, spare.left) is some(misfit) { return misfit }
+  @misfit_at(limits, condition, 2 * axle + 1, spare.right)
+}
+
+fn Order.misfit_at(
+  self,
+  limits: Limits,
+  condition: Condition,
+  wheel: Wheel,
+  size: Reading,
+) -> Misfit? {
+  cut = readying_cut(limits, size, @flange)
+  soon = forecast.worn(size.diameter, condition.wheels[wheel].wear.diameter, forecast.soon_days)
+  if soon - cut > limits.scrap_diameter { return none }
+  Misfit { wheel, cut, is_below_scrap: size.diameter - cut < limits.scrap_diameter }
+}
+
 pub type Months = Decimal(1)
 
 pub data Step {
@@ -32,6 +90,8 @@ pub data Step {
   start: Reading,
   after: Reading,
   is_replaced: Bool,
+  // The serial of the spare that it's replaced with, unless that's a new wheelset.
+  spare: Text? = none,
   // The diameter that's taken off for the wheel's own sake, and then to match the wheel it follows.
   own_cut: Mm,
   forced_cut: Mm,
@@ -83,13 +143,27 @@ pub fn steps_for(limits: Limits, condition: Condition, order: Order) -> List<Ste
 
   // The plan starts from the sizes that are expected on its day.
   claim every i, step in result { step.before == condition.sizes_on(order.day)[i] }
+
+  // A replaced axle gets the order's spare just if that can be fitted, left on the left.
+  claim every i, step in result {
+    if not step.is_replaced {
+      step.spare is none and step.start == step.before
+    } else if order.spares.get(i / 2) is some(spare)
+        and order.can_fit(limits, condition, i / 2, spare) {
+      step.spare == spare.serial and step.start == if i % 2 == 0 { spare.left } else { spare.right }
+    } else {
+      step.spare is none
+        and step.start == Reading { diameter: limits.new_diameter, flange: limits.full_flange }
+        and step.own_cut == 0
+    }
+  }
+
+  // A spare gets all of the cut that its flange needs, and a tenth less wouldn't do. So the old
+  // wheel's job doesn't pass to it.
   claim every step in result {
-    step.start
-      == if step.is_replaced {
-        Reading { diameter: limits.new_diameter, flange: limits.full_flange }
-      } else {
-        step.before
-      }
+    step.spare is none
+      or (order.readies(limits, step.start, step.own_cut.units)
+        and not order.readies(limits, step.start, step.own_cut.units - 1))
   }
 
   // A wheel that stays gets all of the cut that its job needs, and a tenth less wouldn't do.
@@ -114,14 +188,14 @@ pub fn steps_for(limits: Limits, condition: Condition, order: Order) -> List<Ste
     }
   }
 
-  // No flange is left thinner than it was, or than a reshaping asked for. A replacement has a full
-  // one, and is no larger than new.
+  // No flange is left thinner than it was, or than a reshaping asked for, and nor is a spare's. A
+  // new wheel has a full one, and is no larger than new.
   claim every i, step in result {
-    if step.is_replaced {
+    if step.is_replaced and step.spare is none {
       step.after.flange == limits.full_flange and step.after.diameter <= limits.new_diameter
     } else {
-      step.after.flange >= step.before.flange
-        and (not order.jobs[i].reshape
+      step.after.flange >= step.start.flange
+        and (not (order.jobs[i].reshape or step.is_replaced)
           or step.after.flange >= min(order.flange, limits.full_flange))
     }
   }
@@ -129,10 +203,9 @@ pub fn steps_for(limits: Limits, condition: Condition, order: Order) -> List<Ste
   // Nor is more flange promised than the cut wins back, or than a full one, which would put off
   // the next visit.
   claim every step in result {
-    gain = step.after.flange - step.before.flange
-    step.is_replaced
-      or (gain.units * limits.cut_ratio.units <= 10 * step.cut().units
-        and step.after.flange <= max(step.before.flange, limits.full_flange))
+    gain = step.after.flange - step.start.flange
+    gain.units * limits.cut_ratio.units <= 10 * step.cut().units
+      and step.after.flange <= max(step.start.flange, limits.full_flange)
   }
 
   // A wheel is only made smaller for a partner's sake if a tenth more would be too far from the
@@ -149,19 +222,29 @@ pub fn steps_for(limits: Limits, condition: Condition, order: Order) -> List<Ste
           step.after.diameter + 0.1 - result[j].after.diameter,
         )
     } else {
-      step.forced_cut == 0 and (not step.is_replaced or step.after.diameter == limits.new_diameter)
+      step.forced_cut == 0
     }
   }
 
   sizes = condition.sizes_on(order.day)
-  requests =
-    List.filled_by(sizes.size, i => request_for(limits, sizes[i], order.jobs[i], order.flange))
+  replacements = List.filled_by(sizes.size, i => order.replacement_for(limits, condition, i))
+  requests = List.filled_by(sizes.size, i => Request {
+    diameter: sizes[i].diameter,
+    cut: cut_for(limits, sizes[i], order.jobs[i], order.flange),
+    wants_replacing: order.jobs[i].replace,
+    replacement: replacements[i].size.diameter - replacements[i].cut,
+  })
+
   outcomes = lathe.propose(limits, condition.layout, requests)
-  List.filled_by(sizes.size, i => step_for(limits, i, sizes[i], requests[i].cut, outcomes[i]))
+  List.filled_by(sizes.size, i => {
+    kept = Workpiece { size: sizes[i], cut: requests[i].cut }
+    piece = if outcomes[i].is_replaced { replacements[i] } else { kept }
+    step_for(limits, i, sizes[i], piece, outcomes[i])
+  })
 }
 
-// No metal is wasted. Take any other diameters that do the job of each wheel that stays, are no
-// larger than new for the rest, and are within the off-the-lathe limits: none is above the plan's.
+// No metal is wasted. Take any other diameters that do the job of each wheel that stays and of
+// each replacement, and are within the off-the-lathe limits: none is above the plan's.
 pub proof fn takes_the_least(limits: Limits, condition: Condition, order: Order, others: [Length]) {
   require order.jobs.size == condition.wheels.size and others.size == condition.wheels.size
   require every i, a in others {
@@ -170,7 +253,9 @@ pub proof fn takes_the_least(limits: Limits, condition: Condition, order: Order,
 
   claim if steps_for(limits, condition, order) returns steps {
     would_do = every i, step in steps {
-      if step.is_replaced {
+      if step.spare is not none {
+        order.readies(limits, step.start, step.start.diameter.units - others[i].units)
+      } else if step.is_replaced {
         others[i] <= limits.new_diameter
       } else {
         order.is_met(i, limits, step.before, step.before.diameter - others[i])
@@ -183,9 +268,26 @@ pub proof fn takes_the_least(limits: Limits, condition: Condition, order: Order,
   }
 }
 
-fn request_for(limits: Limits, size: Reading, job: Job, flange: Length) -> Request {
+// A wheel that goes on the lathe, with the cut that it needs for its own sake.
+data Workpiece { size: Reading, cut: Cut, spare: Text? = none }
+
+fn Order.replacement_for(self, limits: Limits, condition: Condition, wheel: Wheel) -> Workpiece {
+  axle = axle_of(wheel)
+  if @spares.get(axle) is some(spare) and @misfit(limits, condition, axle, spare) is none {
+    size = spare.size_at(wheel)
+    return Workpiece { size, cut: readying_cut(limits, size, @flange), spare: spare.serial }
+  }
+
+  Workpiece { size: Reading { diameter: limits.new_diameter, flange: limits.full_flange }, cut: 0 }
+}
+
+fn cut_for(limits: Limits, size: Reading, job: Job, flange: Length) -> Cut {
   for_shape = if job.reshape { reshaping_cut(limits, size, flange) } else { 0 }
-  Request { diameter: size.diameter, cut: max(for_shape, job.damage), wants_replacing: job.replace }
+  max(for_shape, job.damage)
+}
+
+fn readying_cut(limits: Limits, size: Reading, flange: Length) -> Cut {
+  if size.flange < flange { reshaping_cut(limits, size, flange) } else { 0 }
 }
 
 // This is rounded up, so that the flange does come back to `flange`.
@@ -194,19 +296,24 @@ fn reshaping_cut(limits: Limits, size: Reading, flange: Length) -> Cut {
   max(needed, limits.lightest_cut)
 }
 
-fn step_for(limits: Limits, wheel: Wheel, before: Reading, needed: Cut, outcome: Outcome) -> Step {
-  new_wheel = Reading { diameter: limits.new_diameter, flange: limits.full_flange }
-  start = if outcome.is_replaced { new_wheel } else { before }
-  own_cut: Mm = if outcome.is_replaced { 0 } else { needed }
-  cut: Mm = start.diameter - outcome.diameter
+fn step_for(
+  limits: Limits,
+  wheel: Wheel,
+  before: Reading,
+  piece: Workpiece,
+  outcome: Outcome,
+) -> Step {
+  cut: Mm = piece.size.diameter - outcome.diameter
+  flange = flange_after(limits, piece.size.flange, cut)
   Step {
     wheel,
     before,
-    start,
-    after: Reading { diameter: outcome.diameter, flange: flange_after(limits, start.flange, cut) },
+    start: piece.size,
+    after: Reading { diameter: outcome.diameter, flange },
     is_replaced: outcome.is_replaced,
-    own_cut,
-    forced_cut: cut - own_cut,
+    spare: piece.spare,
+    own_cut: piece.cut,
+    forced_cut: cut - piece.cut,
     follows: outcome.follows,
   }
 }
@@ -307,7 +414,7 @@ pub fn Order.wears_out_soon(self, limits: Limits, condition: Condition, wheel: W
         and not @is_met(wheel, limits, before, left_in_90_days - 0.1)))
 
   size = condition.sizes_on(@day)[wheel]
-  needed = request_for(limits, size, @jobs[wheel], @flange).cut
+  needed = cut_for(limits, size, @jobs[wheel], @flange)
   cut = if size.diameter - needed >= limits.scrap_diameter { needed } else { 0 }
   condition.sizes_on(@day + forecast.soon_days)[wheel].diameter - cut <= limits.scrap_diameter
 }

@@ -1,3 +1,4 @@
+import ./helpers { spare_of }
 import ./limits { example_limits }
 
 // Each wheel uses 5 mm of diameter a year on its tread, and 2.5 × 2 mm for its flange.
@@ -109,6 +110,43 @@ test "each wheel's cut is costed at its own rate" {
 test "a cut has no cost in months without a wear rate" {
   steps = with_first(car_of(900, [30, 30, 30, 30]), Job { damage: 1 })
   expect steps.map(step => step.cost(example_limits, Wear {})?.total()) == [none, none, 0, 0]
+}
+
+// The first wheelset goes, with a job that mustn't pass to the spare.
+fn order_with(spare: Spare) -> Order {
+  jobs = [Job { reshape: true, replace: true, damage: 7 }, Job {}, Job {}, Job {}]
+  var order = Order { day: 0, flange: 32, jobs }
+  order.spares[0] = spare
+  order
+}
+
+test "a spare's thin flange is reshaped, and then it's matched like any wheel" {
+  spare = Spare { ..spare_of("S1", 890, 32), right: Reading { diameter: 891, flange: 30 } }
+  steps = steps_for(example_limits, car_of(900, [30; 4]), order_with(spare))
+  expect steps.map(step => step.spare) == ["S1", "S1", none, none]
+  expect steps.map(step => step.own_cut) == [0, 5, 0, 0]
+  expect steps.map(step => step.after.diameter) == [886.5, 886, 896, 896]
+  expect tally(steps) == Tally { reshaped: 0, forced: 2, wheelsets: 1 }
+  expect steps[1].cost(example_limits, steady)
+    == Cost { own: 0, forced: 0, sizing: 6, discarded: 72 }
+}
+
+test "a spare can't be fitted if its own cut leaves it below the scrap size or within 90 days" {
+  // A flange of 28 mm needs a cut of 10, and a tread loses 1.23 mm in 90 days.
+  car = car_of(850, [30; 4])
+  cases: List<(Spare, Bool?)> = [
+    (spare_of("S1", 849.9, 28), true),
+    (spare_of("S1", 850, 28), false),
+    (spare_of("S1", 851.2, 28), false),
+    (spare_of("S1", 851.3, 28), none),
+    (spare_of("S1", 841.2, 32), false),
+    (spare_of("S1", 841.3, 32), none),
+  ]
+  for (spare, is_below_scrap) in cases {
+    order = order_with(spare)
+    expect order.misfit(example_limits, car, 0, spare)?.is_below_scrap == is_below_scrap
+    expect (steps_for(example_limits, car, order)[0].spare == "S1") == (is_below_scrap is none)
+  }
 }
 
 type Thickness = Length where 20 <= it <= 32

@@ -1,6 +1,6 @@
 // A wheelset on the depot's shelves. It doesn't wear there, so its sizes have no date.
 import json { Json }
-import ./wheels { Reading }
+import ./wheels { Reading, Wheel }
 
 pub data Spare {
   serial: Text,
@@ -11,6 +11,11 @@ pub data Spare {
 }
 
 pub Spare is Json
+
+// The spare's wheel that would go in this position.
+pub fn Spare.size_at(self, wheel: Wheel) -> Reading {
+  if wheel % 2 == 0 { @left } else { @right }
+}
 
 pub table Side | label: Str {
   left | "Left"
