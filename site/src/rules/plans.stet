@@ -100,6 +100,8 @@ pub data Step {
 
 pub fn Step.cut(self) -> Mm { @own_cut + @forced_cut }
 
+pub fn metal(steps: [Step]) -> Mm { Mm.units(steps.sum(step => step.cut().units)) }
+
 // `forced` counts the wheels that would have been left alone but for their partners. A replacement
 // is counted only as a wheelset, however it's cut.
 pub data Tally { reshaped: Int, forced: Int, wheelsets: Int }

@@ -1,0 +1,130 @@
+// Decides which spare, if any, goes on each axle that a plan replaces.
+import ./forecast { Condition }
+import ./limits { Limits }
+import ./plans { Order, Step }
+import ./spares { Spare }
+
+// The car that a spare is suggested for, and the day of that car's plan.
+pub data Taker { id: Int, name: Text, day: Int }
+
+// The store as one car finds it. `taken` has the serials that the cars ahead of it have taken.
+pub data Stock { spares: List<Spare> = [], taken: Map<Text, Taker> = Map() }
+
+// What staff have chosen for an axle.
+pub type Pick = new | spare(serial: Text)
+
+// Settles the picks, and then suggests a choice for each other replaced axle, from the front.
+pub fn with_spares(
+  limits: Limits,
+  condition: Condition,
+  order: Order,
+  stock: Stock,
+  picks: Map<Int, Pick>,
+) -> Order {
+  claim identical(result, Order { ..order, spares: result.spares })
+  claim are_all_different(result.spares)
+
+  // Each spare is in the store and can be fitted, and a car ahead has it only if it was picked.
+  claim every axle, spare in result.spares {
+    stock.spares.has(spare)
+      and order.can_fit(limits, condition, axle, spare)
+      and (not stock.taken.has(spare.serial) or picks.get(axle) == Pick.spare(spare.serial))
+  }
+
+  axles = replaced_axles(limits, condition, order)
+  var filled = Order { ..order, spares: settled(limits, condition, order, stock, picks, axles) }
+  for axle in axles {
+    if filled.spares.has(axle) or picks.get(axle) == Pick.new { continue }
+    if best_spare(limits, condition, filled, stock, axle) is some(spare) {
+      filled.spares[axle] = spare
+    }
+  }
+
+  filled
+}
+
+pub spec fn are_all_different(fitted: Map<Int, Spare>) -> Bool {
+  every i, a in fitted {
+    every j, b in fitted { i == j or a.serial != b.serial }
+  }
+}
+
+fn replaced_axles(limits: Limits, condition: Condition, order: Order) -> List<Int> {
+  steps = plans.steps_for(limits, condition, order)
+  List
+    .filled_by(condition.layout.axle_count(), axle => axle)
+    .filter(axle => steps[2 * axle].is_replaced)
+}
+
+// The picked spares that are still in the store and can be fitted.
+fn settled(
+  limits: Limits,
+  condition: Condition,
+  order: Order,
+  stock: Stock,
+  picks: Map<Int, Pick>,
+  axles: [Int],
+) -> Map<Int, Spare> {
+  var fitted = Map<Int, Spare>()
+  for axle in axles {
+    some(:spare(serial)) = picks.get(axle) else continue
+    spare = stock.spares.first_where(spare => spare.serial == serial) else continue
+    if order.misfit(limits, condition, axle, spare) is none
+        and not is_elsewhere(fitted, axle, spare) {
+      fitted[axle] = spare
+    }
+  }
+
+  fitted
+}
+
+fn is_elsewhere(fitted: Map<Int, Spare>, axle: Int, spare: Spare) -> Bool {
+  fitted.any((other_axle, other) => other_axle != axle and other.serial == spare.serial)
+}
+
+// This is none if a new wheelset is the best choice.
+fn best_spare(
+  limits: Limits,
+  condition: Condition,
+  order: Order,
+  stock: Stock,
+  axle: Int,
+) -> Spare? {
+  var best: Spare? = none
+  var best_rank = rank(none, steps_with(limits, condition, order, axle, none))
+  for spare in stock.spares {
+    if stock.taken.has(spare.serial) or is_elsewhere(order.spares, axle, spare) { continue }
+    if order.misfit(limits, condition, axle, spare) is not none { continue }
+    its_rank = rank(spare, steps_with(limits, condition, order, axle, spare))
+    if its_rank < best_rank {
+      best = spare
+      best_rank = its_rank
+    }
+  }
+
+  best
+}
+
+// Less metal comes first, then a spare before a new wheelset, and then the larger spare.
+fn rank(choice: Spare?, steps: [Step]) -> (Int, Bool, Int) {
+  smaller_wheel = choice.map(spare => min(spare.left.diameter, spare.right.diameter).units) else 0
+  (plans.metal(steps).units, choice is none, -smaller_wheel)
+}
+
+// The plan with this choice on one axle, and the other axles as they are.
+fn steps_with(
+  limits: Limits,
+  condition: Condition,
+  order: Order,
+  axle: Int,
+  choice: Spare?,
+) -> List<Step> {
+  var changed = copy order
+  if choice is some(spare) {
+    changed.spares[axle] = spare
+  } else {
+    _ = changed.spares.swap_remove(axle)
+  }
+
+  plans.steps_for(limits, condition, changed)
+}

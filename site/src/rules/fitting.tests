@@ -1,0 +1,149 @@
+import ./forecast { WheelState }
+import ./helpers { four_spares, spare_of }
+import ./limits { example_limits }
+import ./plans { Job }
+import ./wear { Rate, Wear }
+import ./wheels { Layout, Length, Mm, Reading }
+
+// The first axle's spare and the plan's metal, when that axle of a car of this size is replaced.
+fn suggestion(diameter: Length, spares: List<Spare>) -> (Text?, Mm) {
+  wheel = WheelState {
+    size: Reading { diameter, flange: 30 },
+    wear: Wear { diameter: 4, flange: 2 },
+  }
+
+  car = Condition { day: 0, layout: :four_axles, wheels: List.filled(8, wheel), has_rates: true }
+  bare = Order { day: 0, flange: 32, jobs: List.filled_by(8, i => Job { replace: i < 2 }) }
+  order = with_spares(example_limits, car, bare, Stock { spares }, Map())
+  steps = plans.steps_for(example_limits, car, order)
+  (steps[0].spare, plans.metal(steps))
+}
+
+test "the choice that takes the least metal is suggested, even if it's a new wheelset" {
+  expect suggestion(860, four_spares()) == ("S1", 2.5)
+  expect suggestion(900, [spare_of("S3", 880, 28)]) == (none, 32)
+}
+
+test "a tie goes to a spare, then to the one whose smaller wheel is larger, then to the first" {
+  spares = [spare_of("T1", 860, 32), spare_of("T2", 863, 32), spare_of("T3", 863, 32)].list()
+  expect suggestion(860, spares) == ("T2", 0)
+  expect suggestion(860, [spare_of("T4", 920, 32)]) == ("T4", 112)
+
+  uneven = Spare { ..spare_of("T5", 863.4, 32), right: Reading { diameter: 862.9, flange: 32 } }
+  expect suggestion(860, [uneven, spares[1]]) == ("T2", 0)
+}
+
+// What follows is a plain model of the rules under the example limits, in tenths of a millimeter.
+// Its sizes come in a few coarse grades, so that ties and spares that can't be fitted are common.
+type Grade = Int where 0 <= it <= 5
+
+data DrawnAxle { left: Grade, right: Grade, wear: Grade, is_replaced: Bool, pick: Grade? }
+data DrawnSpare { left: Grade, right: Grade, is_thin: Bool, is_taken: Bool }
+type DrawnStore = List<DrawnSpare> where it.size <= 8
+
+fn tenths(grade: Grade) -> Int { [8600, 8630, 8505, 8800, 8520, 9200][grade] }
+
+// A thin flange is 28 mm, and only the right wheel has one. It takes a cut of 10 mm.
+fn DrawnSpare.readied(self) -> [Int; 2] {
+  [tenths(@left), tenths(@right) - if @is_thin { 100 } else { 0 }]
+}
+
+// A right wheel wears `wear` mm a year, and a left one doesn't wear.
+fn DrawnSpare.suits(self, axle: DrawnAxle) -> Bool {
+  (@readied()[1] - 8400) * 365 > axle.wear * 10 * 90
+}
+
+// Cuts any wheel that's too large for another, until none is. Returns the sizes and the metal.
+fn model_plan(axles: [DrawnAxle], store: [DrawnSpare], chosen: [Int?]) -> (List<Int>, Int) {
+  var sizes = List<Int>(), at_start = 0
+  for at, axle in axles {
+    if chosen[at] is some(k) {
+      sizes.extend(store[k].readied())
+      at_start += tenths(store[k].left) + tenths(store[k].right)
+    } else {
+      pair = if axle.is_replaced { [9200, 9200] } else { [tenths(axle.left), tenths(axle.right)] }
+      sizes.extend(pair)
+      at_start += pair.sum()
+    }
+  }
+
+  for _ in 0..3 {
+    for a in 0..sizes.size {
+      for b in 0..sizes.size {
+        room = if a / 2 == b / 2 { 5 } else if a / axles.size == b / axles.size { 40 } else { 100 }
+        sizes[a] = min(sizes[a], sizes[b] + room)
+      }
+    }
+  }
+
+  (sizes, at_start - sizes.sum())
+}
+
+// A pick of 5 stands for a new wheelset, and any other for that spare, which may have gone.
+fn model_choices(axles: [DrawnAxle], store: [DrawnSpare]) -> List<Int?> {
+  var chosen: List<Int?> = List.filled(axles.size, none), undecided = List<Int>()
+  for at, axle in axles {
+    if not axle.is_replaced or axle.pick == 5 { continue }
+    if axle.pick is some(k) and k < store.size and store[k].suits(axle) and not chosen.has(k) {
+      chosen[at] = k
+    } else {
+      undecided.push(at)
+    }
+  }
+
+  for at in undecided {
+    var tries = [(model_plan(axles, store, chosen).1, 0, store.size)].list()
+    for k, spare in store {
+      if spare.is_taken or chosen.has(k) or not spare.suits(axles[at]) { continue }
+      var tried = copy chosen
+      tried[at] = k
+      smaller = min(tenths(spare.left), tenths(spare.right))
+      tries.push((model_plan(axles, store, tried).1, -smaller, k))
+    }
+
+    best = tries.sorted()[0].2
+    if best < store.size { chosen[at] = best }
+  }
+
+  chosen
+}
+
+fn reading(grade: Grade, flange: Length) -> Reading {
+  Reading { diameter: Mm.units(tenths(grade)), flange }
+}
+
+test "the spares, sizes and metal of any plan agree with a plain model" (
+  layout: Layout,
+  drawn: [DrawnAxle; 6],
+  store: DrawnStore,
+) {
+  axles = drawn[..layout.axle_count()]
+  var wheels = List<WheelState>(), jobs = List<Job>(), picks = Map<Int, Pick>()
+  for at, axle in axles {
+    wheels.push(WheelState { size: reading(axle.left, 30), wear: Wear {} })
+    wheels.push(WheelState {
+      size: reading(axle.right, 30),
+      wear: Wear { diameter: Rate.units(100 * axle.wear) },
+    })
+
+    jobs.extend([Job { replace: axle.is_replaced }, Job {}])
+    if axle.pick is some(k) {
+      picks[at] = if k == 5 { :new } else { :spare("S{k}") }
+    }
+  }
+
+  var stock = Stock {}
+  for k, spare in store {
+    right = reading(spare.right, if spare.is_thin { 28 } else { 32 })
+    stock.spares.push(Spare { serial: "S{k}", left: reading(spare.left, 32), right })
+    if spare.is_taken { stock.taken["S{k}"] = Taker { id: 1, name: "Ahead", day: 0 } }
+  }
+
+  car = Condition { day: 0, layout, wheels, has_rates: true }
+  order = with_spares(example_limits, car, Order { day: 0, flange: 32, jobs }, stock, picks)
+  steps = plans.steps_for(example_limits, car, order)
+  chosen = model_choices(axles, store)
+  expect steps.all(step => step.spare == chosen[step.wheel / 2].map(k => "S{k}"))
+  expect (steps.map(step => step.after.diameter.units), plans.metal(steps).units)
+    == model_plan(axles, store, chosen)
+}
