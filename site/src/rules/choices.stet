@@ -1,5 +1,6 @@
 // What someone has changed about the suggested plan. Whatever they haven't touched goes on
 // following the suggestion, so moving the day brings in the wheels that are due by then.
+import ./fitting { Pick, Stock }
 import ./forecast { Condition }
 import ./limits { Limits }
 import ./plans { Job, Order }
@@ -11,6 +12,7 @@ pub data Choices {
   reshape: Map<Wheel, Bool> = Map(),
   replace_axle: Map<Int, Bool> = Map(),
   damage: Map<Wheel, Length> = Map(),
+  picks: Map<Int, Pick> = Map(),
 }
 
 pub fn Choices.order(self, limits: Limits, condition: Condition, today: Int) -> Order {
@@ -50,10 +52,11 @@ pub fn Choices.order(self, limits: Limits, condition: Condition, today: Int) -> 
 }
 
 // The work that the fleet lists for a car is the plan that its own screen opens with.
-pub proof fn starts_as_suggested(limits: Limits, condition: Condition, today: Int) {
+pub proof fn starts_as_suggested(limits: Limits, condition: Condition, today: Int, stock: Stock) {
   claim if Choices {}.order(limits, condition, today) returns order
-      and plans.steps_for(limits, condition, order) returns shown
-      and plans.suggested_steps(limits, condition, today) returns listed {
+      and fitting.with_spares(limits, condition, order, stock, Choices {}.picks) returns filled
+      and plans.steps_for(limits, condition, filled) returns shown
+      and plans.suggested_steps(limits, condition, today, stock) returns listed {
     shown == listed
   }
 

@@ -2,7 +2,8 @@
 import time { Date }
 import ./book { Book }
 import ./cars { Car }
-import ./forecast { Due, Urgency }
+import ./fitting { Stock, Taker }
+import ./forecast { Condition, Due, Urgency }
 import ./limits { Limits }
 import ./plans { Months, Step }
 import ./wheels { Layout, Wheel }
@@ -12,6 +13,7 @@ pub data Summary {
   key id: Int,
   name: Text,
   layout: Layout,
+  condition: Condition? = none,
   measured_on: Date? = none,
   due: Due? = none,
   urgency: Urgency = :unknown,
@@ -20,33 +22,86 @@ pub data Summary {
   life_lost: Months? = none,
 }
 
-// The most pressing car comes first.
+// The most pressing car comes first, and has first call on the spares.
 pub fn summaries(book: Book, today: Int) -> List<Summary> {
-  book.cars
+  // No spare is suggested for two cars.
+  claim every later, b in result {
+    every earlier in 0..later { result[earlier].shares_no_spare_with(b) }
+  }
+
+  unplanned = book.cars
     .map(car => summary_of(car, book.limits, today))
     .sorted_by(summary => summary.due?.day else Int.max_value())
+  var stock = Stock { spares: book.spares }
+  var cars = List<Summary>()
+  for summary in unplanned {
+    car = summary.planned(book.limits, today, stock)
+    car.take_spares(edit stock, today)
+    cars.push(car)
+  }
+
+  cars
 }
 
+spec fn Summary.shares_no_spare_with(self, other: Summary) -> Bool {
+  every a in @steps {
+    every b in other.steps { a.spare is none or a.spare != b.spare }
+  }
+}
+
+// The store as the car with this id finds it, or with no id, once every car has had its turn.
+pub fn stock_for(book: Book, today: Int, id: Int?) -> Stock {
+  var stock = Stock { spares: book.spares }
+  if book.spares.is_empty() { return stock }
+  for car in summaries(book, today) {
+    if car.id == id { break }
+    car.take_spares(edit stock, today)
+  }
+
+  stock
+}
+
+fn Summary.take_spares(self, edit stock: Stock, today: Int) {
+  due = @due else return
+  for step in @steps {
+    serial = step.spare else continue
+    stock.taken[serial] = Taker { id: @id, name: copy @name, day: max(due.day, today) }
+  }
+}
+
+fn Summary.planned(self, limits: Limits, today: Int, stock: Stock) -> Summary {
+  claim identical(result, Summary { ..self, steps: result.steps, life_lost: result.life_lost })
+  claim if @due is not none and @condition is some(condition) {
+    result.steps == plans.suggested_steps(limits, condition, today, stock)
+  } else {
+    result.steps.is_empty()
+  }
+
+  if @due is not none and @condition is some(condition) {
+    steps = plans.suggested_steps(limits, condition, today, stock)
+    return Summary { ..self, steps, life_lost: plans.total_cost(limits, condition, steps)?.total() }
+  }
+
+  Summary { ..self, steps: [], life_lost: none }
+}
+
+// This has no plan yet, since that depends on the spares that other cars take.
 pub fn summary_of(car: Car, limits: Limits, today: Int) -> Summary {
   // The due day that the fleet and the car's own screen show is the forecast's.
   claim result.id == car.id and result.due == forecast.condition_of(car, limits)?.next_due(limits)
   claim (result.urgency == :overdue) == (result.due is some(due) and due.day <= today)
-  claim if result.due is not none and forecast.condition_of(car, limits) is some(condition) {
-    result.steps == plans.suggested_steps(limits, condition, today)
-  }
+  claim result.condition == forecast.condition_of(car, limits)
 
   blank = Summary { id: car.id, name: car.name, layout: car.layout }
   condition = forecast.condition_of(car, limits) else return blank
   due = condition.next_due(limits)
-  steps = if due is none { [] } else { plans.suggested_steps(limits, condition, today) }
 
   Summary {
     ..blank,
+    condition,
     measured_on: Date.from_day_number(condition.day),
     due,
     urgency: forecast.urgency_of(due, condition.has_rates, today),
-    steps,
-    life_lost: if due is none { none } else { plans.total_cost(limits, condition, steps)?.total() },
   }
 }
 
@@ -73,7 +128,7 @@ pub proof fn misses_no_thin_flange(car: Car, limits: Limits, today: Int, wheel: 
   }
 }
 
-pub data Totals { overdue: Int, soon: Int, wheelsets: Int }
+pub data Totals { overdue: Int, soon: Int, wheelsets: Int, new_wheelsets: Int }
 
 // `wheelsets` counts the replacements at the visits that are due within a year.
 pub fn totals(cars: [Summary], today: Int) -> Totals {
@@ -83,6 +138,9 @@ pub fn totals(cars: [Summary], today: Int) -> Totals {
     overdue: cars.count(car => car.urgency == :overdue),
     soon: cars.count(car => car.urgency == :soon),
     wheelsets: within_a_year.sum(car => plans.tally(car.steps).wheelsets),
+    new_wheelsets: within_a_year.sum(
+      car => car.steps.count(step => step.is_replaced and step.spare is none) / 2
+    ),
   }
 }
 

@@ -2,6 +2,7 @@ import ./cars { Entry, Kind }
 import ./choices { Choices }
 import ./helpers { date }
 import ./history
+import ./spares { Spare }
 import ./wear { Measure }
 import ./wheels { Reading, Wheel }
 
@@ -23,6 +24,7 @@ test "any record and any limits can be summed up, planned for and charted" (
   layout: Layout,
   given: List<Wild>,
   limits: Limits,
+  store: [Spare; 3],
   today: u16,
   wheel: Wheel,
   measure: Measure,
@@ -38,7 +40,10 @@ test "any record and any limits can be summed up, planned for and charted" (
     car.add(entry) catch :already_there { continue }
   }
 
-  _ = diary([summary_of(car, limits, today)], Date.from_day_number(today))
+  _ = diary(
+    summaries(Book { limits, cars: [car], spares: store.list() }, today),
+    Date.from_day_number(today),
+  )
   condition = forecast.condition_of(car, limits) else return
   steps = plans.steps_for(limits, condition, Choices {}.order(limits, condition, today))
   expect steps.all(step => step.after.flange >= step.before.flange or step.is_replaced)
@@ -67,5 +72,5 @@ test "only the wheelsets that are needed within a year are counted" {
   })
 
   expect totals(cars, date("2027-01-31").day_number())
-    == Totals { overdue: 1, soon: 0, wheelsets: 2 }
+    == Totals { overdue: 1, soon: 0, wheelsets: 2, new_wheelsets: 2 }
 }

@@ -1,4 +1,5 @@
 // A plan for one lathe visit: what's done to each wheel, why, and how much of its life that costs.
+import ./fitting { Stock }
 import ./forecast { Condition, WheelState }
 import ./lathe { Cut, Outcome, Request }
 import ./limits { Limits }
@@ -432,27 +433,27 @@ pub fn suggested_day(limits: Limits, condition: Condition, today: Int) -> Int {
   max(condition.next_due(limits)?.day else earliest, earliest)
 }
 
-pub fn suggested_steps(limits: Limits, condition: Condition, today: Int) -> List<Step> {
+pub fn suggested_steps(limits: Limits, condition: Condition, today: Int, stock: Stock = Stock {}) -> List<Step> {
   // No wheel is sent out at a size that would bring it straight back.
   claim every step in result {
     step.after.diameter > limits.scrap_diameter and step.after.flange > limits.thinnest_flange
   }
 
+  // No spare is suggested that a car ahead has taken.
+  claim every step in result { if step.spare is some(serial) { not stock.taken.has(serial) } }
+
   day = suggested_day(limits, condition, today)
-  steps_for(limits, condition, Order {
-    day,
-    flange: limits.full_flange,
-    jobs: suggested_jobs(limits, condition, day),
-  })
+  order = Order { day, flange: limits.full_flange, jobs: suggested_jobs(limits, condition, day) }
+  steps_for(limits, condition, fitting.with_spares(limits, condition, order, stock, Map()))
 }
 
 // Under limits that the form accepts, the plan for a car's due day cuts or replaces something.
-pub proof fn due_day_has_work(limits: Limits, condition: Condition, today: Int) {
+pub proof fn due_day_has_work(limits: Limits, condition: Condition, today: Int, stock: Stock) {
   require limits.leave_room()
 
   claim if condition.next_due(limits) returns some(due)
       and due.day >= today
-      and suggested_steps(limits, condition, today) returns steps {
+      and suggested_steps(limits, condition, today, stock) returns steps {
     any step in steps { step.is_replaced or step.cut() > 0 }
   }
 }

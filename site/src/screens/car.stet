@@ -114,6 +114,7 @@ view Details(car: Car, condition: Condition, edit tab: Tab, on.open: Opening) {
     match @tab {
       :wear => <WearTab car={car} condition={condition}/>
       :plan => <PlanTab
+        car_id={car.id}
         condition={condition}
         choices={edit @choices}
         on.record={on.open(Opening {

@@ -49,7 +49,11 @@ view Totals(totals: fleet.Totals, car_count: Int) {
     <div><dt>"Cars"</dt><dd>"{car_count}"</dd></div>
     <div><dt>"Due now"</dt><dd class.danger={totals.overdue > 0}>"{totals.overdue}"</dd></div>
     <div><dt>"Due in the next {forecast.soon_days} days"</dt><dd>"{totals.soon}"</dd></div>
-    <div><dt>"Wheelsets to replace within a year"</dt><dd>"{totals.wheelsets}"</dd></div>
+    <div>
+      <dt>"Wheelsets to replace within a year"</dt>
+      <dd>"{totals.wheelsets}"</dd>
+      <dd>"{totals.new_wheelsets} must be new"</dd>
+    </div>
   </dl>
 }
 

@@ -5,7 +5,7 @@ with test_tabs
 
 test "the fleet is listed by when each car is due, with the work and its cost" {
   tab = open_depot("/")
-  expect tab.texts(css(".stats dd")) == ["4", "1", "1", "1"]
+  expect tab.texts(css(".stats dd")) == ["4", "1", "1", "1", "1 must be new"]
 
   // Alder's 1R loses 15 mm at 17.5 mm a year, which is 10.3 months. The others use 10 mm a year,
   // and lose 14.5, 9 and 9 mm, which is 39 months. Birch discards 12 mm each at 13 and 5.5 mm a

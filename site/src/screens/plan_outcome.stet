@@ -60,7 +60,9 @@ view Replacement(step: Step, is_asked_for: Bool) {
     } else {
       " has to go, as it would leave the lathe below the scrap size. "
     }
-    if step.follows is none {
+    if step.spare is some(serial) {
+      "Fit the spare {serial}."
+    } else if step.follows is none {
       "A new one fits."
     } else {
       "To suit the rest of the car, a new one is turned down to {step.after.diameter} mm."

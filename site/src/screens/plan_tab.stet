@@ -3,6 +3,8 @@ import icons { Icon }
 import ../depot
 import ../drawings/undercarriage { Disc, Undercarriage }
 import ../rules/choices { Choices }
+import ../rules/fitting
+import ../rules/fleet
 import ../rules/forecast { Condition }
 import ../rules/plans { Order, Step }
 import ../rules/wheels { Wheel, axle_of, wheel_name }
@@ -11,8 +13,10 @@ import ./plan_controls { PlanControls }
 import ./plan_outcome { PlanOutcome }
 import ./plan_table { PlanTable }
 
-pub view PlanTab(condition: Condition, edit choices: Choices, on.record: Planned) {
-  live order = @choices.order(depot.limits, condition, depot.today)
+pub view PlanTab(car_id: Int, condition: Condition, edit choices: Choices, on.record: Planned) {
+  live stock = fleet.stock_for(depot.book, depot.today, car_id)
+  live bare_order = @choices.order(depot.limits, condition, depot.today)
+  live order = fitting.with_spares(depot.limits, condition, @bare_order, @stock, @choices.picks)
   live steps = plans.steps_for(depot.limits, condition, @order)
 
   <div class="panel screen-only">

@@ -58,16 +58,17 @@ pub view PlanTable(condition: Condition, steps: List<Step>) {
 }
 
 fn work_on(step: Step, layout: Layout) -> Text {
+  replacement = step.spare.map(serial => "spare {serial}") else "a new wheel"
   some(leader) = step.follows else {
-    if step.is_replaced { return "Replace with a new wheel" }
-    return if step.own_cut > 0 { "Reshape" } else { "Leave as it is" }
+    if not step.is_replaced { return if step.own_cut > 0 { "Reshape" } else { "Leave as it is" } }
+    return "Replace with {replacement}{if step.own_cut > 0 { ", and reshape" } else { "" }}"
   }
 
   partner = "to match {wheel_name(leader)} on its {layout.tie(step.wheel, leader).name}"
-  if step.is_replaced { return "Replace with a new wheel, and cut {partner}" }
-  if step.own_cut > 0 {
-    "Reshape, and cut {step.forced_cut} more {partner}"
-  } else {
-    "Cut {partner}"
+  match (step.is_replaced, step.own_cut > 0) {
+    (true, true) => "Replace with {replacement}, reshape, and cut {step.forced_cut} more {partner}"
+    (true, false) => "Replace with {replacement}, and cut {partner}"
+    (false, true) => "Reshape, and cut {step.forced_cut} more {partner}"
+    (false, false) => "Cut {partner}"
   }
 }

@@ -1,11 +1,15 @@
 // The store of spare wheelsets.
 import fields
 import icons { Icon }
+import time { Date }
 import extra/data_table { DataTable, column }
 import widgets/toasts
 import ../depot
+import ../rules/fitting { Taker }
+import ../rules/fleet
 import ../rules/spares { Spare }
 import ../rules/wheels { Length }
+import ../words
 import ./example_note { ExampleNote }
 import ./frame { Frame }
 import ./spare_dialog { SpareDialog }
@@ -45,11 +49,14 @@ data Row {
   left_flange: Length,
   right_diameter: Length,
   right_flange: Length,
+  car_id: Int?,
+  car: Text,
+  day: Date?,
 }
 
 pub Row is fields.Fields
 
-fn row_of(position: Int, spare: Spare) -> Row {
+fn row_of(position: Int, spare: Spare, taker: read Taker?) -> Row {
   Row {
     position,
     serial: spare.serial,
@@ -58,17 +65,24 @@ fn row_of(position: Int, spare: Spare) -> Row {
     left_flange: spare.left.flange,
     right_diameter: spare.right.diameter,
     right_flange: spare.right.flange,
+    car_id: taker?.id,
+    car: taker?.name else "",
+    day: taker.map(car => Date.from_day_number(car.day)),
   }
 }
 
 view SpareTable(spares: List<Spare>, on.correct: Spare) {
-  live rows = List.filled_by(spares.size, at => row_of(at, spares[at]))
+  live stock = fleet.stock_for(depot.book, depot.today, none)
+  live rows =
+    List.filled_by(spares.size, at => row_of(at, spares[at], @stock.taken.get(spares[at].serial)))
   live columns = [
     column("serial", "Serial"),
     column("left_diameter", "Left ⌀"),
     column("left_flange", "Left flange"),
     column("right_diameter", "Right ⌀"),
     column("right_flange", "Right flange"),
+    column("car", "Suggested for"),
+    column("day", "Day"),
     data_table.actions_column("Changes", width: 96),
   ]
   live table = data_table.table(@rows, row => row.serial, @columns)
@@ -85,6 +99,8 @@ view SpareTable(spares: List<Spare>, on.correct: Spare) {
           "{row.serial} "
           if row.is_example { <span class="badge">"Example"</span> }
         </span>
+        "car" => if row.car_id is some(id) { <a href="/cars/{id}?tab=plan">{row.car}</a> }
+        "day" => if row.day is some(day) { {words.day(day.day_number())} }
         "actions" => <span class="entry-buttons">
           <button
             class="ghost icon small"

@@ -1,6 +1,6 @@
 import json
-import test_tabs { BrowserTab, css, open_tab, role }
-import ../helpers { older_book, open_book, rows, stored_book }
+import test_tabs { BrowserTab, css, open_tab, role, wait }
+import ../helpers { older_book, open_book, rows, stored_book, worn_book }
 import ../rules/book { Book }
 import ../rules/helpers as samples { four_spares, spare_of }
 
@@ -109,4 +109,50 @@ test "example spares can still be removed once the example cars have gone" {
   tab = open_book(Book { ..Book(), spares: [spare] }, "/")
   tab.click("Remove the examples")
   expect stored_book(tab) == Book()
+}
+
+test "cars take spares in the fleet's order, and the store shows each one's car and day" {
+  tab = open_book(worn_book([:c, :a]), "/spares")
+  expect rows(tab, "Spares") == [
+    "S1 866.0 32.0 863.0 32.0 Car A Mar 1, 2027",
+    "S2 850.0 32.0 850.0 32.0 Car C Jun 1, 2027",
+    "S3 880.0 28.0 880.0 28.0",
+    "S4 850.5 28.0 850.5 28.0",
+  ]
+
+  tab.click("Car C")
+  expect rows(tab, "Work order")[1..3] == [
+    "1R Replace with spare S2 Old wheel: ⌀ 851.0, flange 26.0 850.0 0.0 850.0 32.0 → 32.0 14.7",
+    "2L Cut to match 1L on its bogie 859.0 5.0 854.0 29.5 → 31.5 6.7",
+  ]
+
+  tab.click("Fleet")
+  expect rows(tab, "Cars")[1].contains("Replace 1 wheelset, cut 2 to match 42.8 wheel-months")
+  expect tab.texts(css(".stats dd"))[3..] == ["2", "0 must be new"]
+
+  // An overdue car's plan is for today.
+  wait(24h)
+  tab.click("Spares")
+  expect rows(tab, "Spares")[0].ends_with("Car A Mar 2, 2027")
+}
+
+test "a car that finds the store used up is suggested a new wheelset, which the fleet counts" {
+  tab = open_book(worn_book([:c, :a], [four_spares()[0]]), "/")
+  expect tab.texts(css(".stats dd"))[3..] == ["2", "1 must be new"]
+  tab.visit("/cars/1?tab=plan")
+  expect tab.has_text(css(".replacement"), "a new one is turned down to 863.0 mm")
+}
+
+test "a car in a book from before the store gets a new wheelset, and the fleet counts its sizing" {
+  tab = open_tab("/")
+  text = json.encode(worn_book([:a], [])).replace(`,"spares":[]`, "")
+  expect not text.contains("spares")
+  tab.store(:local, "wheel-book", text)
+  expect rows(tab, "Cars")[0].contains("Replace 1 wheelset 181.4 wheel-months")
+  expect tab.texts(css(".stats dd"))[3..] == ["1", "1 must be new"]
+
+  tab.visit("/cars/1?tab=plan")
+  expect tab.texts(css(".bar .cut")).join(" ").trim() == "−56.0 −56.0"
+  expect rows(tab, "Work order")[0].ends_with("920.0 56.0 864.0 32.0 → 32.0 90.7")
+  expect tab.texts(css(".stats dd:nth-of-type(1)")) == ["0.0", "0.0", "149.4", "32.0", "2.0 years"]
 }
