@@ -1,7 +1,7 @@
 // Puts the figures into words, so that every screen says a thing in the same way.
 import locale
 import time { Date }
-import ./rules/forecast { Cause, Urgency }
+import ./rules/forecast { Cause, Condition, Due, Urgency }
 import ./rules/plans { Step }
 import ./rules/wheels { Layout, wheel_name }
 
@@ -20,6 +20,12 @@ pub fn span(days: Int) -> Text {
   if days <= forecast.soon_days { return days.with_noun("day", "days") }
   years = F64(days) / 365.0
   if years < 2.0 { "{(years * 12.0).to_fixed(0)} months" } else { "{years.to_fixed(1)} years" }
+}
+
+// How long a car that leaves the lathe in this condition can run.
+pub fn due_again(after: Condition, due: Due?) -> Text {
+  if due is some(next) { return span(next.day - after.day) }
+  if after.has_rates { "{forecast.horizon_years}+ years" } else { "?" }
 }
 
 pub fn cause(reason: Cause, layout: Layout) -> Text {

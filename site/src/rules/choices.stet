@@ -51,6 +51,12 @@ pub fn Choices.order(self, limits: Limits, condition: Condition, today: Int) -> 
   Order { day, flange, jobs }
 }
 
+// An earlier pick of the same spare may be lying idle on another axle, and mustn't take it back.
+pub fn Choices.pick(edit self, axle: Int, pick: Pick) {
+  if pick != :new { @picks.retain((_, earlier) => earlier != pick) }
+  @picks[axle] = pick
+}
+
 // The work that the fleet lists for a car is the plan that its own screen opens with.
 pub proof fn starts_as_suggested(limits: Limits, condition: Condition, today: Int, stock: Stock) {
   claim if Choices {}.order(limits, condition, today) returns order

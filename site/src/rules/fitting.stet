@@ -1,7 +1,7 @@
 // Decides which spare, if any, goes on each axle that a plan replaces.
 import ./forecast { Condition }
 import ./limits { Limits }
-import ./plans { Order, Step }
+import ./plans { Misfit, Order, Step }
 import ./spares { Spare }
 
 // The car that a spare is suggested for, and the day of that car's plan.
@@ -103,6 +103,28 @@ fn best_spare(
   }
 
   best
+}
+
+// One choice for an axle, with the plan that it would give. No spare means a new wheelset.
+pub data Alternative { spare: Spare?, steps: List<Step> }
+
+pub data Alternatives { ranked: List<Alternative>, misfits: List<(Spare, Misfit)> }
+
+// Every choice for one axle, in the suggestion's order, with the other axles staying as they are.
+pub fn alternatives(limits: Limits, condition: Condition, order: Order, store: [Spare], axle: Int) -> Alternatives {
+  var ranked = [Alternative { spare: none, steps: steps_with(limits, condition, order, axle, none) }].list()
+  var misfits = List<(Spare, Misfit)>()
+  for spare in store {
+    if is_elsewhere(order.spares, axle, spare) { continue }
+    if order.misfit(limits, condition, axle, spare) is some(misfit) {
+      misfits.push((spare, misfit))
+    } else {
+      ranked.push(Alternative { spare, steps: steps_with(limits, condition, order, axle, spare) })
+    }
+  }
+
+  ranked.sort_by(choice => rank(choice.spare, choice.steps))
+  Alternatives { ranked, misfits }
 }
 
 // Less metal comes first, then a spare before a new wheelset, and then the larger spare.

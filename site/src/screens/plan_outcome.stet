@@ -2,12 +2,14 @@
 import icons { Icon }
 import ../depot
 import ../drawings/cascade { Cascade }
+import ../rules/fitting { Pick, Stock }
 import ../rules/forecast { Condition }
 import ../rules/plans { Months, Order, Step }
 import ../rules/wheels { Layout, Tie, Wheel, axle_of, wheel_name }
 import ../words
+import ./plan_choices { AxleChoices }
 
-pub view PlanOutcome(condition: Condition, order: Order, steps: List<Step>, on.reshape: Wheel) {
+pub view PlanOutcome(condition: Condition, order: Order, stock: Stock, steps: List<Step>, on.reshape: Wheel, on.pick: (Int, Pick)) {
   live cost = plans.total_cost(depot.limits, condition, steps)
 
   <h2 class="work">
@@ -21,6 +23,8 @@ pub view PlanOutcome(condition: Condition, order: Order, steps: List<Step>, on.r
   }
   for step in steps if step.is_replaced and step.wheel % 2 == 0 key step.wheel {
     <Replacement step={step} is_asked_for={order.asks_to_replace(step.wheel)}/>
+    axle = axle_of(step.wheel)
+    <AxleChoices condition={condition} order={order} stock={stock} axle={axle} on.pick={on.pick((axle, value))}/>
   }
   <dl class="stats">
     <Loss label="Life lost to reshaping" months={@cost?.own}/>
@@ -88,7 +92,7 @@ view NextVisit(after: Condition, order: Order, steps: List<Step>, on.reshape: Wh
     <dt>"Due again after"</dt>
     if after.next_due(depot.limits) is some(due) {
       <dd class.danger={due.day - after.day <= forecast.soon_days}>
-        {words.span(due.day - after.day)}
+        {words.due_again(after, due)}
       </dd>
       <dd>
         "{words.cause(due.cause, after.layout)} "
@@ -100,10 +104,8 @@ view NextVisit(after: Condition, order: Order, steps: List<Step>, on.reshape: Wh
           </button>
         }
       </dd>
-    } else if after.has_rates {
-      <dd>"{forecast.horizon_years}+ years"</dd>
     } else {
-      <dd>"?"</dd>
+      <dd>{words.due_again(after, none)}</dd>
     }
   </div>
 }

@@ -49,8 +49,10 @@ pub view PlanTab(car_id: Int, condition: Condition, edit choices: Choices, on.re
   <PlanOutcome
     condition={condition}
     order={@order}
+    stock={@stock}
     steps={@steps}
     on.reshape={@choices.reshape[value] = true}
+    on.pick={@choices.pick(value.0, value.1)}
   />
   <PlanTable condition={condition} steps={@steps}/>
   <div class="row screen-only">
