@@ -89,11 +89,16 @@ pub fn remove_examples() {
   })
 }
 
-// `replacing` is the entry that this one corrects, if any.
-pub fn save_entry(car_id: Int, entry: Entry, replacing: Entry?) {
-  change(latest => latest.change_car(car_id, car => {
-    if replacing is some(seen) { car.correct(seen, entry) } else { car.add(entry) }
-  }))
+// `replacing` is the entry that this one corrects, if any. Only a new entry takes the spares that
+// were `fitted` out of the store.
+pub fn save_entry(car_id: Int, entry: Entry, replacing: Entry?, fitted: [Text]) {
+  change(latest => {
+    if replacing is some(seen) {
+      latest.change_car(car_id, car => car.correct(seen, entry))
+    } else {
+      latest.record(car_id, entry, fitted)
+    }
+  })
 }
 
 // If another tab has just removed the whole car, the entry has gone with it.

@@ -2,7 +2,7 @@
 // defaults, so that some other JSON file can't be read as an empty book.
 import json { Json }
 import unicode
-import ./cars { Car }
+import ./cars { Car, Entry }
 import ./limits { Limits, example_limits }
 import ./spares { Spare }
 import ./wheels { Layout }
@@ -110,6 +110,34 @@ pub fn Book.correct_spare(edit self, seen: Spare, corrected: Spare) {
 }
 
 pub fn Book.remove_spare(edit self, serial: Str) { @spares.retain(spare => spare.serial != serial) }
+
+pub type FittingRefusal = named_twice(serial: Text) | has_left(serial: Text)
+
+// Adds an entry, and takes the spares that were fitted at it out of the store.
+pub fn Book.record(edit self, id: Int, entry: Entry, fitted: [Text]) {
+  claim if fails { identical(self, old self) }
+
+  // No spare is still in the store once its fitting is saved, and no other spare goes.
+  claim if succeeds {
+    (every spare in @spares { not fitted.has(spare.serial) })
+      and @spares == (old @spares).filter(spare => not fitted.has(spare.serial))
+  }
+
+  // Each one was in the store, and went on just one axle.
+  claim if succeeds {
+    every at, serial in fitted {
+      not fitted[..at].has(serial) and any spare in old @spares { spare.serial == serial }
+    }
+  }
+
+  for at, serial in fitted {
+    if fitted[..at].has(serial) { fail FittingRefusal.named_twice(serial) }
+    if not @spares.any(spare => spare.serial == serial) { fail FittingRefusal.has_left(serial) }
+  }
+
+  @change_car(id, car => car.add(entry))
+  @spares.retain(spare => not fitted.has(spare.serial))
+}
 
 // `position` is where the spare that's to have this serial is in the store.
 fn Book.checked_serial(self, serial: Str, position: Int) -> Text {

@@ -13,14 +13,20 @@ pub fn Cells.of(reading: Reading) -> Cells {
   Cells { diameter: "{reading.diameter}", flange: "{reading.flange}" }
 }
 
-pub data Sheet { date: Date?, kind: Kind, cells: List<Cells> }
+// `spares` has a serial for each axle, which is empty if no spare went on it. A correction has none.
+pub data Sheet { date: Date?, kind: Kind, cells: List<Cells>, spares: List<Text> = [] }
 
 pub fn Sheet.blank(layout: Layout, date: Date, kind: Kind) -> Sheet {
-  Sheet { date, kind, cells: List.filled(layout.wheel_count(), Cells {}) }
+  cells = List.filled(layout.wheel_count(), Cells {})
+  Sheet { date, kind, cells, spares: List.filled(layout.axle_count(), "") }
 }
 
 pub fn Sheet.of(entry: Entry) -> Sheet {
   Sheet { date: entry.date, kind: entry.kind, cells: entry.readings.map(Cells.of) }
+}
+
+pub fn Sheet.fitted(self) -> List<Text> {
+  if @kind == :lathe { @spares.filter(serial => not serial.is_empty()) } else { [] }
 }
 
 // Reads a size with a decimal point or a decimal comma. One such as 1,000 could mean two things.

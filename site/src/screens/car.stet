@@ -118,7 +118,7 @@ view Details(car: Car, condition: Condition, edit tab: Tab, on.open: Opening) {
         condition={condition}
         choices={edit @choices}
         on.record={on.open(Opening {
-          sheet: Sheet.blank(car.layout, depot.date, :lathe),
+          sheet: Sheet { ..Sheet.blank(car.layout, depot.date, :lathe), spares: value.spares },
           planned: value,
         })}
       />

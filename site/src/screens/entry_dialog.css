@@ -1,5 +1,7 @@
 .entry { width: min(40rem, 100% - 1rem); max-width: none }
 .occasion { display: grid; grid-template-columns: 1fr 1fr; gap: 1rem }
+.spares { display: grid; grid-template-columns: repeat(auto-fit, minmax(8rem, 1fr)); gap: 0.6rem 1rem }
+.spares select { width: 100%; min-width: 0 }
 p { margin: 0; max-width: none }
 button.small { justify-self: start }
 

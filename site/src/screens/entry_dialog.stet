@@ -3,7 +3,7 @@ import router
 import widgets/dialog
 import widgets/toasts
 import ../depot
-import ../rules/book { NoSuchCar }
+import ../rules/book { FittingRefusal, NoSuchCar }
 import ../rules/cars { Car, Entry, EntryRefusal, Kind }
 import ../rules/sheet { Cells, Doubt, Problem, Sheet }
 import ../rules/wear { Measure }
@@ -11,8 +11,8 @@ import ../rules/wheels { Reading, Wheel, wheel_name }
 import ../words
 
 // The sizes that a lathe plan would leave. They include the wear that's forecast up to its day, so
-// they can only be copied into a sheet for that day.
-pub data Planned { day: Int, sizes: List<Reading> }
+// they can only be copied into a sheet for that day. Its spares suit a sheet for any day.
+pub data Planned { day: Int, sizes: List<Reading>, spares: List<Text> }
 
 pub data Opening { sheet: Sheet, replacing: Entry? = none, planned: Planned? = none }
 
@@ -48,12 +48,19 @@ pub view EntryDialog(car: Car, opening: Opening, on.close) {
   }
 
   fn save() {
-    depot.save_entry(car.id, @draft.entry(depot.date), opening.replacing) catch refusal {
+    depot.save_entry(
+      car.id,
+      @draft.entry(depot.date),
+      opening.replacing,
+      @draft.fitted(),
+    ) catch refusal {
       @problem = match refusal {
         Problem(found) => explain(found)
         EntryRefusal(:already_there) =>
           "This car already has one {@draft.kind.noun} on that day. You can correct it in the log."
         EntryRefusal(:has_changed) => "This entry has been changed or deleted in another tab. Cancel, and look at the log again."
+        FittingRefusal(:named_twice(serial)) => "{serial} is named on more than one axle."
+        FittingRefusal(:has_left(serial)) => "{serial} is no longer in the store."
         else => "This car has been changed in another tab."
       }
 
@@ -81,6 +88,9 @@ pub view EntryDialog(car: Car, opening: Opening, on.close) {
           />
         }
       </div>
+      if @draft.kind == :lathe and opening.replacing is none {
+        <SpareFields serials={edit @draft.spares}/>
+      }
       if @is_before_a_cut {
         <p class="alert warning">
           "This car has a lathe visit on that day. These sizes count as before the cut, and won't change the forecast. Sizes found after the cut belong in the visit's entry, which you can correct in the log."
@@ -131,6 +141,25 @@ view FillFromPlan(planned: Planned, edit draft: Sheet) {
       "The plan is for {words.day(planned.day)}, so its sizes can't be filled in for this day."
     </p>
   }
+}
+
+view SpareFields(edit serials: List<Text>) {
+  <div class="spares">
+    for axle, serial in @serials key axle {
+      <label>
+        "Spare on axle {axle + 1}"
+        <select value={edit @serials[axle]}>
+          <option value="">"None"</option>
+          for spare in depot.book.spares key spare.serial {
+            <option value={spare.serial}>{spare.serial}</option>
+          }
+          if not serial.is_empty() and not depot.book.spares.any(spare => spare.serial == serial) {
+            <option value={serial}>"{serial} (gone)"</option>
+          }
+        </select>
+      </label>
+    }
+  </div>
 }
 
 view WheelFields(wheel: Wheel, edit cells: Cells, last: read Reading?) {

@@ -1,8 +1,10 @@
 import json
-import test_tabs { BrowserTab, css, role }
+import test_tabs { BrowserTab, css, open_tab, role }
 import ../helpers {
-  book_with, entry, fill_in, open_book, open_depot, open_long_cars, rows, small_book,
+  book_with, entry, fill_in, open_book, open_depot, open_long_cars, rows, small_book, stored_book,
+  worn_book,
 }
+import ../rules/book { Book }
 import ../rules/cars { Kind }
 
 with test_tabs
@@ -206,4 +208,85 @@ test "any sheet warns just when saving it would leave an inspection on the day o
       expect tab.texts(css("dialog button.primary")) == [if warns { "Save anyway" } else { "Save" }]
     }
   }
+}
+
+fn record_car_a() -> BrowserTab {
+  tab = open_book(worn_book([:c, :a]), "/cars/2?tab=plan")
+  tab.click("Record the lathe visit")
+  tab.click("Fill in the planned sizes")
+  tab
+}
+
+fn store(tab: BrowserTab) -> List<Text> { stored_book(tab).spares.map(spare => spare.serial) }
+
+test "saving a visit takes the plan's spare out of the store, and one Undo takes back both" {
+  tab = record_car_a()
+  expect [1, 2, 3, 4].map(axle => tab.value("Spare on axle {axle}")) == ["S1", "", "", ""]
+  tab.click("Save")
+  expect store(tab) == ["S2", "S3", "S4"] and stored_book(tab).entry_count() == 5
+  tab.click("Undo")
+  expect stored_book(tab) == worn_book([:c, :a])
+}
+
+test "correcting or deleting a visit doesn't bring its spare back" {
+  tab = record_car_a()
+  tab.click("Save")
+  tab.click("Log")
+  tab.click("Correct the lathe visit of Mar 1, 2027")
+  expect not tab.is_visible("Spare on axle 1")
+  tab.type("1L diameter", "863.4")
+  tab.click("Save")
+  tab.click("Delete the lathe visit of Mar 1, 2027")
+  expect store(tab) == ["S2", "S3", "S4"] and stored_book(tab).entry_count() == 4
+}
+
+test "a sheet that names a spare on two axles is refused" {
+  tab = record_car_a()
+  tab.type("Spare on axle 2", "S2")
+  tab.type("Spare on axle 4", "S2")
+  tab.click("Save")
+  expect tab.texts(role(:alert)) == ["S2 is named on more than one axle."]
+  expect stored_book(tab) == worn_book([:c, :a])
+}
+
+test "a sheet is refused if another tab has removed its spare, whether or not this one heard" {
+  tab = record_car_a()
+  var theirs = worn_book([:c, :a])
+  theirs.remove_spare("S1")
+  tab.store(:local, "wheel-book", json.encode(theirs), is_heard: each(true, false))
+  tab.click("Save")
+  expect tab.texts(role(:alert)) == ["S1 is no longer in the store."]
+  expect stored_book(tab) == theirs and tab.value("Spare on axle 1") == "S1"
+
+  tab.type("Spare on axle 1", "None")
+  tab.click("Save")
+  expect stored_book(tab).entry_count() == 5
+}
+
+test "of two tabs that fit one spare to different cars, only the first to save does" {
+  first = record_car_a()
+  second = open_tab("/cars/1?tab=plan")
+  second.type("Days until the visit", "0")
+  second.click("Replace wheelset 1")
+  second.click("Fit S1 on axle 1")
+  second.click("Record the lathe visit")
+  second.click("Fill in the planned sizes")
+  second.click("Save")
+  first.click("Save")
+  expect first.texts(role(:alert)) == ["S1 is no longer in the store."]
+  expect stored_book(first).cars.map(car => car.entries.size) == [3, 2]
+}
+
+test "a sheet that isn't from a plan starts with no spares, and takes one only for a lathe visit" {
+  tab = open_book(Book { ..small_book(), spares: worn_book([]).spares }, "/cars/4")
+  tab.click("Record measurements")
+  fill_in(tab, "850", "32")
+  tab.type("What happened", "Lathe visit")
+  expect tab.value("Spare on axle 2") == ""
+  tab.type("Spare on axle 2", "S2")
+  kind = each(Kind.all)
+  tab.type("What happened", kind.label)
+  expect tab.is_visible("Spare on axle 2") == (kind == :lathe)
+  tab.click("Save")
+  expect stored_book(tab).cars[3].entries.size == 1 and store(tab).has("S2") == (kind != :lathe)
 }

@@ -56,15 +56,18 @@ pub view PlanTab(car_id: Int, condition: Condition, edit choices: Choices, on.re
   />
   <PlanTable condition={condition} steps={@steps}/>
   <div class="row screen-only">
-    <button
-      on.click={on.record(Planned { day: @order.day, sizes: @steps.map(step => step.after) })}
-    >
+    <button on.click={on.record(planned(@order.day, @steps))}>
       <Icon name={icons.clipboard_check}/>"Record the lathe visit"
     </button>
     <button class="ghost" on.click={Window.print()}>
       <Icon name={icons.printer}/>"Print this plan"
     </button>
   </div>
+}
+
+fn planned(day: Int, steps: [Step]) -> Planned {
+  spares = steps.filter(step => step.wheel % 2 == 0).map(step => Text(step.spare else ""))
+  Planned { day, sizes: steps.map(step => step.after), spares }
 }
 
 view PlannedWheel(step: Step, is_chosen: Bool, on.toggle) {
