@@ -61,7 +61,7 @@ view Bar(step: Step, scale: Scale) {
   live thickness = (scale.place() * 0.82).round()
   live left = @x - @thickness / 2.0
 
-  <g class="bar" class.replaced={step.is_replaced}>
+  <g class="bar" class.replaced={step.is_replaced} class.right={step.wheel % 2 == 1}>
     <rect class="own" x={@left} width={@thickness} y={@whole} height={@matched - @whole}/>
     <rect class="forced" x={@left} width={@thickness} y={@matched} height={@kept - @matched}/>
     <rect class="kept" x={@left} width={@thickness} y={@kept} height={bottom - @kept}/>

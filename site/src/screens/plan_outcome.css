@@ -10,5 +10,5 @@
 
   /* Twelve bars are too many for a phone's width, so they scroll. */
   .bars { overflow-x: auto }
-  .bars[data-layout="six_axles"] :global(svg) { min-width: 34rem; --label-size: 13px }
+  .bars[data-layout="six_axles"] :global(svg) { min-width: 40rem; --label-size: 13px }
 }

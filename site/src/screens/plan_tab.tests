@@ -1,4 +1,4 @@
-import test_tabs { BrowserTab, css }
+import test_tabs { BrowserTab, css, open_tab }
 import ../helpers { open_depot, open_long_cars, rows }
 
 with test_tabs
@@ -215,4 +215,29 @@ test "on four axles, the switch on an axle replaces just its two wheels" {
   expect rows(tab, "Work order")[4].starts_with(
     "3L Replace with a new wheel, and cut to match 4L on its bogie Old wheel: ⌀ 876.0, flange 28.0 920.0 40.0 880.0"
   )
+}
+
+test "on a phone, the labels under the bars are large enough to read, and clear of each other" {
+  set_time_limit(120s)
+  tab = open_tab("/")
+  tab.resize(360, 740)
+  for (car, wheels) in [(7, 4), (2, 8), (6, 12)] {
+    tab.visit("/cars/{car}?tab=plan")
+    var labels = [tab.bounding_box(css("text.scrap"))].list()
+    for bar in 1..=wheels {
+      for part in ["name", "size"] {
+        labels.push(tab.bounding_box(css(".bar:nth-child({bar}) .{part}")))
+      }
+    }
+
+    frame = tab.bounding_box(css(".bars"))
+    for at, a in labels {
+      expect a.height >= 13.0 and a.y + a.height <= frame.y + frame.height
+      for b in labels[..at] {
+        across = max(a.x - b.x - b.width, b.x - a.x - a.width)
+        down = max(a.y - b.y - b.height, b.y - a.y - a.height)
+        expect across >= 8.0 or down >= 0.0
+      }
+    }
+  }
 }
