@@ -109,7 +109,11 @@ pub fn remove_entry(car_id: Int, id: EntryId) {
 // `replacing` is the spare that this one corrects, if any.
 pub fn save_spare(spare: Spare, replacing: Spare?) {
   change(latest => {
-    if replacing is some(seen) { latest.correct_spare(seen, spare) } else { latest.add_spare(spare) }
+    if replacing is some(seen) {
+      latest.correct_spare(seen, spare)
+    } else {
+      latest.add_spare(spare)
+    }
   })
 }
 

@@ -76,21 +76,29 @@ fn long_cars() -> Book {
 // Cars whose first wheelsets are too small for the cut that their flanges need. Their other wheels
 // are 860 mm with flanges of 30, and every wheel loses 4 mm of diameter and 2 of flange a year.
 pub table WornCar | label: Str | worn_wheels: Int | flange: Length {
-  a | "Car A" | 2 | 26
-  b | "Car B" | 4 | 26
-  c | "Car C" | 2 | 26.5
+  a               | "Car A"    | 2                | 26
+  b               | "Car B"    | 4                | 26
+  c               | "Car C"    | 2                | 26.5
 }
 
 pub fn worn_book(cars: [WornCar], spares: List<Spare> = four_spares()) -> Book {
   var book = Book { ..Book(), spares }
   for car in cars {
     diameters: List<Length> = List.filled_by(8, i => if i < car.worn_wheels { 852 } else { 860 })
-    flanges: List<Length> = List.filled_by(8, i => if i < car.worn_wheels { car.flange } else { 30 })
+    flanges: List<Length> =
+      List.filled_by(8, i => if i < car.worn_wheels { car.flange } else { 30 })
     entries = [
-      entry("2026-03-01", :inspection, diameters.map(it => Length(it + 4)), flanges.map(it => Length(it + 2))),
+      entry(
+        "2026-03-01",
+        :inspection,
+        diameters.map(it => Length(it + 4)),
+        flanges.map(it => Length(it + 2)),
+      ),
       entry("2027-03-01", :inspection, diameters, flanges),
     ]
-    book.add_wagon(car.label, entries, layout: :four_axles) catch _ { panic("a car is there twice") }
+    book.add_wagon(car.label, entries, layout: :four_axles) catch _ {
+      panic("a car is there twice")
+    }
   }
 
   book

@@ -23,17 +23,13 @@ pub fn with_spares(
 ) -> Order {
   claim identical(result, Order { ..order, spares: result.spares })
   claim are_all_different(result.spares)
-
-  // Each spare is in the store and can be fitted, and a car ahead has it only if it was picked.
-  claim every axle, spare in result.spares {
-    stock.spares.has(spare)
-      and order.can_fit(limits, condition, axle, spare)
-      and (not stock.taken.has(spare.serial) or picks.get(axle) == Pick.spare(spare.serial))
-  }
+  claim stock.allows(result.spares, picks)
 
   axles = replaced_axles(limits, condition, order)
   var filled = Order { ..order, spares: settled(limits, condition, order, stock, picks, axles) }
   for axle in axles {
+    invariant are_all_different(filled.spares) and stock.allows(filled.spares, picks)
+
     if filled.spares.has(axle) or picks.get(axle) == Pick.new { continue }
     if best_spare(limits, condition, filled, stock, axle) is some(spare) {
       filled.spares[axle] = spare
@@ -46,6 +42,14 @@ pub fn with_spares(
 pub spec fn are_all_different(fitted: Map<Int, Spare>) -> Bool {
   every i, a in fitted {
     every j, b in fitted { i == j or a.serial != b.serial }
+  }
+}
+
+// For claims: each spare is in the store, and is one that a car ahead has only if it was picked.
+pub spec fn Stock.allows(self, fitted: Map<Int, Spare>, picks: Map<Int, Pick>) -> Bool {
+  every axle, spare in fitted {
+    @spares.has(spare)
+      and (not @taken.has(spare.serial) or picks.get(axle) == Pick.spare(spare.serial))
   }
 }
 
@@ -65,8 +69,12 @@ fn settled(
   picks: Map<Int, Pick>,
   axles: [Int],
 ) -> Map<Int, Spare> {
+  claim are_all_different(result) and stock.allows(result, picks)
+
   var fitted = Map<Int, Spare>()
   for axle in axles {
+    invariant are_all_different(fitted) and stock.allows(fitted, picks)
+
     some(:spare(serial)) = picks.get(axle) else continue
     spare = stock.spares.first_where(spare => spare.serial == serial) else continue
     if order.misfit(limits, condition, axle, spare) is none
@@ -82,6 +90,12 @@ fn is_elsewhere(fitted: Map<Int, Spare>, axle: Int, spare: Spare) -> Bool {
   fitted.any((other_axle, other) => other_axle != axle and other.serial == spare.serial)
 }
 
+spec fn Stock.is_free(self, spare: Spare, fitted: Map<Int, Spare>, axle: Int) -> Bool {
+  @spares.has(spare)
+    and not @taken.has(spare.serial)
+    and every other_axle, other in fitted { other_axle == axle or other.serial != spare.serial }
+}
+
 // This is none if a new wheelset is the best choice.
 fn best_spare(
   limits: Limits,
@@ -90,9 +104,13 @@ fn best_spare(
   stock: Stock,
   axle: Int,
 ) -> Spare? {
+  claim if result is some(spare) { stock.is_free(spare, order.spares, axle) }
+
   var best: Spare? = none
   var best_rank = rank(none, steps_with(limits, condition, order, axle, none))
   for spare in stock.spares {
+    invariant if best is some(found) { stock.is_free(found, order.spares, axle) }
+
     if stock.taken.has(spare.serial) or is_elsewhere(order.spares, axle, spare) { continue }
     if order.misfit(limits, condition, axle, spare) is not none { continue }
     its_rank = rank(spare, steps_with(limits, condition, order, axle, spare))
@@ -111,8 +129,15 @@ pub data Alternative { spare: Spare?, steps: List<Step> }
 pub data Alternatives { ranked: List<Alternative>, misfits: List<(Spare, Misfit)> }
 
 // Every choice for one axle, in the suggestion's order, with the other axles staying as they are.
-pub fn alternatives(limits: Limits, condition: Condition, order: Order, store: [Spare], axle: Int) -> Alternatives {
-  var ranked = [Alternative { spare: none, steps: steps_with(limits, condition, order, axle, none) }].list()
+pub fn alternatives(
+  limits: Limits,
+  condition: Condition,
+  order: Order,
+  store: [Spare],
+  axle: Int,
+) -> Alternatives {
+  var ranked =
+    [Alternative { spare: none, steps: steps_with(limits, condition, order, axle, none) }].list()
   var misfits = List<(Spare, Misfit)>()
   for spare in store {
     if is_elsewhere(order.spares, axle, spare) { continue }

@@ -35,6 +35,11 @@ pub fn summaries(book: Book, today: Int) -> List<Summary> {
   var stock = Stock { spares: book.spares }
   var cars = List<Summary>()
   for summary in unplanned {
+    invariant every ahead in cars { ahead.has_taken_from(stock) }
+    invariant every later, b in cars {
+      every earlier in 0..later { cars[earlier].shares_no_spare_with(b) }
+    }
+
     car = summary.planned(book.limits, today, stock)
     car.take_spares(edit stock, today)
     cars.push(car)
@@ -46,6 +51,12 @@ pub fn summaries(book: Book, today: Int) -> List<Summary> {
 spec fn Summary.shares_no_spare_with(self, other: Summary) -> Bool {
   every a in @steps {
     every b in other.steps { a.spare is none or a.spare != b.spare }
+  }
+}
+
+spec fn Summary.has_taken_from(self, stock: Stock) -> Bool {
+  every step in @steps {
+    if step.spare is some(serial) { stock.taken.has(serial) }
   }
 }
 
@@ -62,8 +73,16 @@ pub fn stock_for(book: Book, today: Int, id: Int?) -> Stock {
 }
 
 fn Summary.take_spares(self, edit stock: Stock, today: Int) {
+  claim @due is none or @has_taken_from(stock)
+  claim every serial, _ in old stock.taken { stock.taken.has(serial) }
+
   due = @due else return
-  for step in @steps {
+  for at, step in @steps {
+    invariant every serial, _ in old stock.taken { stock.taken.has(serial) }
+    invariant every done in @steps[..at] {
+      if done.spare is some(serial) { stock.taken.has(serial) }
+    }
+
     serial = step.spare else continue
     stock.taken[serial] = Taker { id: @id, name: copy @name, day: max(due.day, today) }
   }

@@ -433,14 +433,21 @@ pub fn suggested_day(limits: Limits, condition: Condition, today: Int) -> Int {
   max(condition.next_due(limits)?.day else earliest, earliest)
 }
 
-pub fn suggested_steps(limits: Limits, condition: Condition, today: Int, stock: Stock = Stock {}) -> List<Step> {
+pub fn suggested_steps(
+  limits: Limits,
+  condition: Condition,
+  today: Int,
+  stock: Stock = Stock {},
+) -> List<Step> {
   // No wheel is sent out at a size that would bring it straight back.
   claim every step in result {
     step.after.diameter > limits.scrap_diameter and step.after.flange > limits.thinnest_flange
   }
 
   // No spare is suggested that a car ahead has taken.
-  claim every step in result { if step.spare is some(serial) { not stock.taken.has(serial) } }
+  claim every step in result {
+    if step.spare is some(serial) { not stock.taken.has(serial) }
+  }
 
   day = suggested_day(limits, condition, today)
   order = Order { day, flange: limits.full_flange, jobs: suggested_jobs(limits, condition, day) }

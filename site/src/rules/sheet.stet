@@ -13,7 +13,8 @@ pub fn Cells.of(reading: Reading) -> Cells {
   Cells { diameter: "{reading.diameter}", flange: "{reading.flange}" }
 }
 
-// `spares` has a serial for each axle, which is empty if no spare went on it. A correction has none.
+// `spares` has a serial for each axle, which is empty if no spare went on it. A correction has
+// none.
 pub data Sheet { date: Date?, kind: Kind, cells: List<Cells>, spares: List<Text> = [] }
 
 pub fn Sheet.blank(layout: Layout, date: Date, kind: Kind) -> Sheet {

@@ -18,6 +18,6 @@ pub fn Spare.size_at(self, wheel: Wheel) -> Reading {
 }
 
 pub table Side | label: Str {
-  left | "Left"
-  right | "Right"
+  left         | "Left"
+  right        | "Right"
 }

@@ -9,7 +9,14 @@ import ../rules/wheels { Layout, Tie, Wheel, axle_of, wheel_name }
 import ../words
 import ./plan_choices { AxleChoices }
 
-pub view PlanOutcome(condition: Condition, order: Order, stock: Stock, steps: List<Step>, on.reshape: Wheel, on.pick: (Int, Pick)) {
+pub view PlanOutcome(
+  condition: Condition,
+  order: Order,
+  stock: Stock,
+  steps: List<Step>,
+  on.reshape: Wheel,
+  on.pick: (Int, Pick),
+) {
   live cost = plans.total_cost(depot.limits, condition, steps)
 
   <h2 class="work">
@@ -24,7 +31,13 @@ pub view PlanOutcome(condition: Condition, order: Order, stock: Stock, steps: Li
   for step in steps if step.is_replaced and step.wheel % 2 == 0 key step.wheel {
     <Replacement step={step} is_asked_for={order.asks_to_replace(step.wheel)}/>
     axle = axle_of(step.wheel)
-    <AxleChoices condition={condition} order={order} stock={stock} axle={axle} on.pick={on.pick((axle, value))}/>
+    <AxleChoices
+      condition={condition}
+      order={order}
+      stock={stock}
+      axle={axle}
+      on.pick={on.pick((axle, value))}
+    />
   }
   <dl class="stats">
     <Loss label="Life lost to reshaping" months={@cost?.own}/>

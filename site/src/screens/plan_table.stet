@@ -60,7 +60,10 @@ pub view PlanTable(condition: Condition, steps: List<Step>) {
 fn work_on(step: Step, layout: Layout) -> Text {
   replacement = step.spare.map(serial => "spare {serial}") else "a new wheel"
   some(leader) = step.follows else {
-    if not step.is_replaced { return if step.own_cut > 0 { "Reshape" } else { "Leave as it is" } }
+    if not step.is_replaced {
+      return if step.own_cut > 0 { "Reshape" } else { "Leave as it is" }
+    }
+
     return "Replace with {replacement}{if step.own_cut > 0 { ", and reshape" } else { "" }}"
   }
 

@@ -11,7 +11,11 @@ pub view SpareDialog(seen: Spare?, on.close) {
   var draft = seen.map(SpareSheet.of) else SpareSheet {}
   var problem: Text? = none
   live doubts = @draft.doubts(depot.limits)
-  live title: Text = if seen is some(spare) { "Correct the spare {spare.serial}" } else { "Add a spare" }
+  live title: Text = if seen is some(spare) {
+    "Correct the spare {spare.serial}"
+  } else {
+    "Add a spare"
+  }
 
   fn save() {
     depot.save_spare(@draft.spare(), seen) catch refusal {
