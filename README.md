@@ -13,13 +13,14 @@ Serve site/dist at the top of its site, and have the host answer any unknown pat
 
 ## Using it
 
-A first visit has a made-up fleet to explore. **Remove the examples** keeps any that you've renamed or whose log you've changed, with their made-up entries. The limits that come with it are examples, and not any railway's standard.
+A first visit has a made-up fleet to explore. **Remove the examples** keeps any that you've renamed or whose log you've changed, with their made-up entries, and any spare that you've changed. The limits that come with it are examples, and not any railway's standard.
 
 1. Under **Limits**, enter the depot's scrap size, its flange sizes, the least flange wear to assume, and how far diameters may differ on an axle, a bogie and a car. The flange is the rim that guides a wheel.
 2. **Add a car**, and **record** each wheel's diameter and flange at every inspection and after every lathe visit.
 3. **Fleet** shows which cars are due, and when. A car's **Wear** tab charts each wheel.
 4. In a car's **Lathe plan**, press a wheel to reshape it, move the day, restore a thinner flange or cut out damage, and watch the other wheels follow. Then print the plan, or record the visit. The planned sizes can be filled in only for the day that the plan is for.
-5. **Log** corrects or deletes an entry, and Undo takes back the last 50 changes until the page is reloaded. **Files** has backups and CSV, and the text of any saved book that couldn't be read.
+5. **Spares** has the wheelsets in the store, and the car that each is suggested for. In a plan, each replaced axle lists its choices, and **Fit** picks one. A new lathe visit's sheet asks which spares went on.
+6. **Log** corrects or deletes an entry, and Undo takes back the last 50 changes until the page is reloaded. **Files** has backups and CSV, and the text of any saved book that couldn't be read.
 
 ## The rules that it keeps
 
@@ -27,13 +28,21 @@ A first visit has a made-up fleet to explore. **Remove the examples** keeps any 
 
 *The lathe plan* (`steps_for` and `takes_the_least` in `rules/plans.stet`, which give the figures that the page shows)
 
-- A proposed cut never makes a wheel larger, and never takes it below the scrap size. A plan for a later day goes by the sizes that are forecast for that day.
-- After the proposed cuts, every two diameters are within the entered limits for their axle, bogie and car. That includes the size that's proposed for a replacement. The claims have their own table of which wheels share what, and the code is proved to agree with it.
+- A proposed cut never makes a wheel larger, and never takes it below the scrap size, spares included. A plan for a later day goes by the sizes that are forecast for that day.
+- After the proposed cuts, every two diameters are within the entered limits for their axle, bogie and car. That includes replacements, whichever spares are picked. The claims have their own table of which wheels share what, and the code is proved to agree with it.
 - A wheel that stays gets all of the cut that its damage or its reshaping needs. No other sizes that do those jobs within the off-the-lathe limits would leave any wheel larger.
+- A spare that's been chosen for a replaced axle goes on just if it can be fitted. It starts from its stored sizes, and its own cut is just what its flange needs.
 - A reshaped flange comes out at least as thick as was asked, up to a full one, and no flange is promised more than its cut wins back.
 - A wheelset is replaced just when that's asked for, or when a cut down to the scrap size wouldn't do the job of one of its wheels. The suggested plan asks for a reshaping or a replacement just where a flange, or a diameter less its own cut, reaches its limit within 90 days of the visit, and what you choose overrides that.
 - The suggested plan sends no wheel out at the scrap size or the thinnest flange. The car can still be due again soon, for a difference or for a partner that wears faster.
 - Under limits that the form accepts, the plan that's suggested for a car's due day cuts or replaces something (`due_day_has_work`, and `Typed.limits` in `rules/settings.stet`). That the form takes all the limits that it should is only tested.
+
+*Spares* (`with_spares` in `rules/fitting.stet`, `summaries` in `rules/fleet.stet`, and `record` and `correct_spare` in `rules/book.stet`)
+
+- No spare is on two axles of a plan, and each comes from the store. One that's marked as taken by a car ahead goes on only if it's picked. Which spare is chosen, and the marks that a car's own screen goes by, are only tested.
+- No spare is in the suggested plans of two cars on Fleet.
+- Saving a visit takes just the spares that it names out of the store, and each was there and named once. A visit that's refused changes nothing. That a sound one is accepted is only tested.
+- A correction writes over no spare but the one that was opened, as it was then, and a spare that it changes is no longer an example.
 
 *Wear* (`rules/runs.stet`, `rules/wear.stet`, `rules/history.stet`, and `visits_change_no_rate` in `rules/forecast.stet`)
 
@@ -54,14 +63,15 @@ A first visit has a made-up fleet to explore. **Remove the examples** keeps any 
 
 The proofs stop at the functions in `rules/`, and cover the calls that return. That the screens pass them the right values and show their answers is only tested, and so is that no record makes them panic.
 
-**Checked as it runs:** a saved book or a backup isn't loaded if a car's entries are out of order or lack a wheel, or if its limits contradict each other. A backup isn't restored if a name is blank or repeated.
+**Checked as it runs:** a saved book or a backup isn't loaded if a car's entries are out of order or lack a wheel, or if its limits contradict each other. A backup isn't restored if a name or a serial is blank or repeated.
 
 **Only tested:**
 
 - The value of each rate, which runs it comes from, which rates are marked "assumed", and the height of each fitted line. These are compared with a plain model in whole numbers, on generated cars with up to four visits.
+- Which spare is suggested, which picks stand, and a plan's metal. These are compared with a plain model, on generated cars and stores. An axle's list of choices is compared with cases that were worked out by hand.
 - How much growth is taken for a visit that nobody recorded.
 - The life that's lost, the counts of wheels and wheelsets, the fleet's order and diary, the limit that's listed for each wheel, and a chart's dashed forecast.
-- Reading what's typed, a sheet's warnings, the rule for names, CSV, saving, Undo, two tabs at once, removing the examples, and all that the page draws. Page tests compare its figures and drawings with answers that were worked out by hand.
+- Reading what's typed, a sheet's warnings, the rule for names and serials, CSV, saving, Undo, two tabs at once, removing the examples, and all that the page draws. Page tests compare its figures and drawings with answers that were worked out by hand.
 
 ## What it assumes
 
@@ -85,7 +95,7 @@ The proofs stop at the functions in `rules/`, and cover the calls that return. T
 - **Life lost** is the cut, divided by the diameter that the wheel uses in a year: its tread wear, plus the cut that makes good a year's flange wear. It gives no credit for the flange that a forced cut wins back. All that's cut from a spare or a new wheelset is "Life lost to sizing replacements", at its position's rates.
 - **Each car has a name of its own,** whatever its case or the spaces round it. A backup with a blank or repeated name is refused. A book that's already saved with such names opens, but rename those cars before you back it up, or that backup will be refused.
 - **One set of limits covers every car,** and a car has 2, 4 or 6 axles. Sizes are in millimeters, to a tenth.
-- **Unfinished work isn't kept.** A plan's choices, including damage, go when you leave the car or its sizes or rates change. A half-typed sheet goes if another tab removes its car, and half-typed limits go if another tab saves others.
+- **Unfinished work isn't kept.** A plan's choices, including damage and picks, go when you leave the car or its sizes or rates change. A half-typed spare goes when its form is closed. A half-typed sheet goes if another tab removes its car, and half-typed limits go if another tab saves others.
 - **The book is in the browser's ordinary storage.** A browser that's killed can lose a minute of saves, and two tabs that save within a few milliseconds can lose one change.
 
 A browser gives the book about 5 MB, and an entry for four axles takes about 330 bytes. A book of 100 cars with 60 entries each opened in about half a second. If a save fails, the page says so, and the browser asks before it's closed.
