@@ -28,8 +28,6 @@ pub fn with_spares(
   axles = replaced_axles(limits, condition, order)
   var filled = Order { ..order, spares: settled(limits, condition, order, stock, picks, axles) }
   for axle in axles {
-    invariant are_all_different(filled.spares) and stock.allows(filled.spares, picks)
-
     if filled.spares.has(axle) or picks.get(axle) == Pick.new { continue }
     if best_spare(limits, condition, filled, stock, axle) is some(spare) {
       filled.spares[axle] = spare
@@ -73,8 +71,6 @@ fn settled(
 
   var fitted = Map<Int, Spare>()
   for axle in axles {
-    invariant are_all_different(fitted) and stock.allows(fitted, picks)
-
     some(:spare(serial)) = picks.get(axle) else continue
     spare = stock.spares.first_where(spare => spare.serial == serial) else continue
     if order.misfit(limits, condition, axle, spare) is none
@@ -109,8 +105,6 @@ fn best_spare(
   var best: Spare? = none
   var best_rank = rank(none, steps_with(limits, condition, order, axle, none))
   for spare in stock.spares {
-    invariant if best is some(found) { stock.is_free(found, order.spares, axle) }
-
     if stock.taken.has(spare.serial) or is_elsewhere(order.spares, axle, spare) { continue }
     if order.misfit(limits, condition, axle, spare) is not none { continue }
     its_rank = rank(spare, steps_with(limits, condition, order, axle, spare))

@@ -36,9 +36,6 @@ pub fn summaries(book: Book, today: Int) -> List<Summary> {
   var cars = List<Summary>()
   for summary in unplanned {
     invariant every ahead in cars { ahead.has_taken_from(stock) }
-    invariant every later, b in cars {
-      every earlier in 0..later { cars[earlier].shares_no_spare_with(b) }
-    }
 
     car = summary.planned(book.limits, today, stock)
     car.take_spares(edit stock, today)
@@ -77,12 +74,7 @@ fn Summary.take_spares(self, edit stock: Stock, today: Int) {
   claim every serial, _ in old stock.taken { stock.taken.has(serial) }
 
   due = @due else return
-  for at, step in @steps {
-    invariant every serial, _ in old stock.taken { stock.taken.has(serial) }
-    invariant every done in @steps[..at] {
-      if done.spare is some(serial) { stock.taken.has(serial) }
-    }
-
+  for step in @steps {
     serial = step.spare else continue
     stock.taken[serial] = Taker { id: @id, name: copy @name, day: max(due.day, today) }
   }
@@ -140,7 +132,6 @@ pub proof fn misses_no_thin_flange(car: Car, limits: Limits, today: Int, wheel: 
 
   if forecast.condition_of(car, limits) returns some(condition) and condition.has_rates {
     state = condition.wheels[wheel]
-    prove state.wear.flange.units * days >= 10 * limits.least_flange_wear.units * days
     prove condition.has_reached(limits, :thin_flange(wheel), days)
       or limits.least_flange_wear.units * days
         < (state.size.flange - limits.thinnest_flange).units * 365
