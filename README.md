@@ -98,7 +98,7 @@ The proofs stop at the functions in `rules/`, and cover the calls that return. T
 - **Unfinished work isn't kept.** A plan's choices, including damage and picks, go when you leave the car or its sizes or rates change. A half-typed spare goes when its form is closed. A half-typed sheet goes if another tab removes its car, and half-typed limits go if another tab saves others.
 - **The book is in the browser's ordinary storage.** A browser that's killed can lose a minute of saves, and two tabs that save within a few milliseconds can lose one change.
 
-A browser gives the book about 5 MB, and an entry for four axles takes about 330 bytes. A book of 100 cars with 60 entries each opened in about half a second. If a save fails, the page says so, and the browser asks before it's closed.
+A browser gives the book about 5 MB, and an entry for four axles takes about 330 bytes. A book of 100 cars with 60 entries each opened in about half a second. With 300 spares, and 240 cars that each need three wheelsets, Fleet took about a second longer in a page test, and a move of a plan's slider about a third of a second. If a save fails, the page says so, and the browser asks before it's closed.
 
 ## The code
 
