@@ -82,11 +82,14 @@ The proofs stop at the functions in `rules/`, and cover the calls that return. T
 - **A visit that nobody recorded** ends a run too, if a flange has grown by 1.5 mm or a diameter by 3 mm. One that made nothing grow, such as a cut for a flat, counts as wear and can make the car due far too early. The form and the log both point out such a sudden drop, and recording the visit puts it right.
 - **There are two sets of difference limits.** A car is due when it reaches those for service, and leaves the lathe within the others. The form takes those only if each is less than its limit for service. A saved book or a backup with an equal pair still opens, and Limits points the pair out until it's put right.
 - **A limit is reached when a size gets to it.** But two wheels may sit exactly at their limit for as long as they aren't drifting apart.
-- **A millimeter of flange costs a fixed cut,** which the depot enters. A cut that's only made to match a partner has no least depth, and may be 0.1 mm.
+- **A millimeter of flange costs a fixed cut,** which the depot enters.
+- **No cut is lighter than the lightest cut,** on a wheel that stays, a spare or a new wheelset. It's the wheel's whole cut that counts, and 0 turns the rule off. A cut for damage is deepened as the wheel's own. A cut to match is deepened as life lost to matching, or on a replacement to sizing, and its row in the work order says so.
+- **A deepened cut can force others.** On an axle of 900.6 and 900.0 under the example limits, 2.0 off the larger wheel leaves the smaller one too large, so they end at 898.5 and 898.0. Only a row whose cut ends as just the lightest says that it is.
+- **A cut to match is never deepened to the scrap size, or below it.** That wheel's wheelset has to go instead. If several can't be matched, they go one at a time for as long as any can't, starting with the one that's most closely tied to the wheel it has to match. If the lightest cut is so deep that it would scrap a new wheel that needs sizing, every wheelset goes.
 - **The suggested plan** also deals with any flange or diameter that would reach its limit within 90 days of the visit. For a diameter, that counts the wheel's own cut, so a wheel that the cut would leave that near the scrap size is replaced. You can clear its Replace box.
 - **An overdue car is planned for today,** at the sizes that are forecast for today. If it was due for a difference that's forecast to have closed since, because the larger wheel wears faster, its plan can be "Nothing to cut". It stays due until it's measured again.
 - **Wheels are replaced in pairs,** by a spare or a new wheelset. The store has no say in which axles are replaced.
-- **A spare starts from its stored sizes,** left on the left, and takes its position's wear rates. It doesn't wear in the store. A flange that's thinner than "Restore flanges to" is reshaped to that, and the spare is then matched like any wheel. It can't be fitted if its own cut, even one of nothing, would leave a wheel below the scrap size or within 90 days of it.
+- **A spare starts from its stored sizes,** left on the left, and takes its position's wear rates. It doesn't wear in the store. A flange that's thinner than "Restore flanges to" is reshaped to that, and the spare is then matched like any wheel. It can't be fitted if its own cut, even one of nothing, would leave a wheel below the scrap size or within 90 days of it. Nor can it if, with the other axles as they are, a cut to match would have to be deepened to the scrap size, on the spare or on any other wheel.
 - **The suggestion saves metal,** which is the sum of all of a plan's cuts. From the front, each replaced axle gets the choice that makes that least, with undecided axles counted as new, so another combination can sometimes take less. In a tie a spare beats a new wheelset, then the spare whose smaller wheel is larger wins, then the one added first.
 - **Picks are settled first,** and the suggestion fills the rest, so a pick can change what's suggested for another axle. A pick that's gone or can't be fitted gives way to the suggestion for as long as that's so.
 - **Cars take spares in the fleet's order,** each by its suggested plan and for that plan's day, which is today if it's overdue. A car with no due day takes none. A car is never suggested a spare that a car ahead has taken, but staff may pick it. Changing a plan reserves nothing, and a changed plan may be suggested a spare that a car behind has taken.
