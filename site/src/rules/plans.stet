@@ -23,7 +23,9 @@ pub fn Order.asks_to_replace(self, wheel: Wheel) -> Bool {
 spec fn Order.is_met(self, wheel: Wheel, limits: Limits, size: Reading, cut: Mm) -> Bool {
   job = @jobs[wheel]
   wins_the_flange = 10 * cut.units >= (@flange - size.flange).units * limits.cut_ratio.units
-  cut >= job.damage and (not job.reshape or (wins_the_flange and cut >= limits.lightest_cut))
+  cut >= job.damage
+    and (job.damage == 0 or cut >= limits.lightest_cut)
+    and (not job.reshape or (wins_the_flange and cut >= limits.lightest_cut))
 }
 
 // For claims: whether cutting this many tenths gives a spare's wheel the flange that's wanted.
@@ -286,7 +288,8 @@ fn Order.replacement_for(self, limits: Limits, condition: Condition, wheel: Whee
 
 fn cut_for(limits: Limits, size: Reading, job: Job, flange: Length) -> Cut {
   for_shape = if job.reshape { reshaping_cut(limits, size, flange) } else { 0 }
-  max(for_shape, job.damage)
+  for_damage = if job.damage > 0 { max(job.damage, limits.lightest_cut) } else { 0 }
+  max(for_shape, for_damage)
 }
 
 fn readying_cut(limits: Limits, size: Reading, flange: Length) -> Cut {

@@ -51,7 +51,18 @@ test "a reshaping takes the lightest cut or the damage, if either is deeper" {
   car = car_of(900, [31.9, 32, 32, 32])
   expect with_first(car, Job { reshape: true })[0].own_cut == 2
   expect with_first(car, Job { reshape: true, damage: 7 })[0].own_cut == 7
-  expect with_first(car, Job { damage: 0.5 }).map(step => step.cut()) == [0.5, 0, 0, 0]
+}
+
+test "a cut for damage is at least the lightest cut, and is the wheel's own" {
+  for (damage, cut) in [(Length(0), Mm(0)), (0.5, 2), (2, 2), (2.5, 2.5)] {
+    steps = with_first(car_of(900, [30; 4]), Job { damage })
+    expect steps.map(step => step.own_cut) == [cut, 0, 0, 0]
+  }
+}
+
+test "light damage costs a wheelset that can't take the lightest cut" {
+  expect with_first(car_of(841.9, [30; 4]), Job { damage: 0.5 }).map(step => step.is_replaced)
+    == [true, true, false, false]
 }
 
 test "a thinner flange can save a wheelset" {
@@ -78,7 +89,7 @@ test "a wheel that's reshaped and then cut to match is counted once" {
   jobs = [Job { damage: 15 }, Job { damage: 1 }, Job {}, Job { replace: true }]
   order = Order { day: 0, flange: 32, jobs }
   steps = steps_for(example_limits, car_of(900, [32; 4]), order)
-  expect steps[1].forced_cut == 13.5
+  expect steps[1].forced_cut == 12.5
   expect tally(steps) == Tally { reshaped: 2, forced: 0, wheelsets: 1 }
 
   // Asking for one wheel to go is asking for its mate too.
