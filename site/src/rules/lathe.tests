@@ -2,9 +2,7 @@ import ./limits { example_limits }
 
 // The example limits allow 0.5 mm on an axle, 4 on a bogie and 10 on a car, and scrap at 840.
 
-fn car_of(diameters: [Length]) -> List<Request> {
-  diameters.map(diameter => Request { diameter, replacement: 920 })
-}
+fn car_of(diameters: [Length]) -> List<Request> { diameters.map(diameter => Request { diameter }) }
 
 fn diameters_after(requests: [Request]) -> List<Length> {
   propose(example_limits, :four_axles, requests).map(outcome => outcome.diameter)
@@ -21,19 +19,4 @@ test "one deep cut spreads to the axle, the bogie and the car" {
 test "wheels that are exactly at the tolerance are left alone" {
   diameters: List<Length> = [890, 890.5, 894, 894, 900, 900, 900, 899.5]
   expect diameters_after(car_of(diameters)) == diameters
-}
-
-test "a cut may end at the scrap size, and a tenth more calls for a wheelset" {
-  var requests = car_of([850; 8])
-  requests[7].cut = 10
-  expect diameters_after(requests) == [850, 850, 850, 850, 844, 844, 840.5, 840]
-
-  requests[7].cut = 10.1
-  expect diameters_after(requests) == [850, 850, 850, 850, 850, 850, 854, 854]
-  expect propose(example_limits, :four_axles, requests).map(outcome => outcome.is_replaced)
-    == [false, false, false, false, false, false, true, true]
-}
-
-test "a car that's worn below the scrap size gets new wheels" {
-  expect diameters_after(car_of([839.9; 8])) == List.filled(8, Length(920))
 }

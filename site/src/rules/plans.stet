@@ -232,20 +232,9 @@ pub fn steps_for(limits: Limits, condition: Condition, order: Order) -> List<Ste
   }
 
   sizes = condition.sizes_on(order.day)
-  replacements = List.filled_by(sizes.size, i => order.replacement_for(limits, condition, i))
-  requests = List.filled_by(sizes.size, i => Request {
-    diameter: sizes[i].diameter,
-    cut: cut_for(limits, sizes[i], order.jobs[i], order.flange),
-    wants_replacing: order.jobs[i].replace,
-    replacement: replacements[i].size.diameter - replacements[i].cut,
-  })
-
-  outcomes = lathe.propose(limits, condition.layout, requests)
-  List.filled_by(sizes.size, i => {
-    kept = Workpiece { size: sizes[i], cut: requests[i].cut }
-    piece = if outcomes[i].is_replaced { replacements[i] } else { kept }
-    step_for(limits, i, sizes[i], piece, outcomes[i])
-  })
+  pieces = order.workpieces(limits, condition, sizes)
+  outcomes = lathe.propose(limits, condition.layout, requests_for(pieces))
+  List.filled_by(sizes.size, i => step_for(limits, i, sizes[i], pieces[i], outcomes[i]))
 }
 
 // No metal is wasted. Take any other diameters that do the job of each wheel that stays and of
@@ -274,16 +263,47 @@ pub proof fn takes_the_least(limits: Limits, condition: Condition, order: Order,
 }
 
 // A wheel that goes on the lathe, with the cut that it needs for its own sake.
-data Workpiece { size: Reading, cut: Cut, spare: Text? = none }
+data Workpiece { size: Reading, cut: Cut, is_replacement: Bool = false, spare: Text? = none }
+
+fn requests_for(pieces: [Workpiece]) -> List<Request> {
+  pieces.map(piece => Request { diameter: piece.size.diameter, cut: piece.cut })
+}
+
+// What goes on the lathe in each position, for a car that comes in at these sizes.
+fn Order.workpieces(
+  self,
+  limits: Limits,
+  condition: Condition,
+  sizes: [Reading],
+) -> List<Workpiece> {
+  cuts = List.filled_by(sizes.size, i => cut_for(limits, sizes[i], @jobs[i], @flange))
+  has_to_go = List.filled_by(
+    sizes.size,
+    i => @jobs[i].replace or sizes[i].diameter - cuts[i] < limits.scrap_diameter,
+  )
+
+  // Two wheels are pressed onto one axle, so they're replaced together.
+  List.filled_by(sizes.size, i => if has_to_go[i] or has_to_go[mate_of(i)] {
+    @replacement_for(limits, condition, i)
+  } else {
+    Workpiece { size: sizes[i], cut: cuts[i] }
+  })
+}
 
 fn Order.replacement_for(self, limits: Limits, condition: Condition, wheel: Wheel) -> Workpiece {
   axle = axle_of(wheel)
   if @spares.get(axle) is some(spare) and @misfit(limits, condition, axle, spare) is none {
     size = spare.size_at(wheel)
-    return Workpiece { size, cut: readying_cut(limits, size, @flange), spare: spare.serial }
+    cut = readying_cut(limits, size, @flange)
+    return Workpiece { size, cut, is_replacement: true, spare: spare.serial }
   }
 
-  Workpiece { size: Reading { diameter: limits.new_diameter, flange: limits.full_flange }, cut: 0 }
+  new_wheel(limits)
+}
+
+fn new_wheel(limits: Limits) -> Workpiece {
+  size = Reading { diameter: limits.new_diameter, flange: limits.full_flange }
+  Workpiece { size, cut: 0, is_replacement: true }
 }
 
 fn cut_for(limits: Limits, size: Reading, job: Job, flange: Length) -> Cut {
@@ -316,7 +336,7 @@ fn step_for(
     before,
     start: piece.size,
     after: Reading { diameter: outcome.diameter, flange },
-    is_replaced: outcome.is_replaced,
+    is_replaced: piece.is_replacement,
     spare: piece.spare,
     own_cut: piece.cut,
     forced_cut: cut - piece.cut,

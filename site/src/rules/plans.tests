@@ -65,6 +65,34 @@ test "light damage costs a wheelset that can't take the lightest cut" {
     == [true, true, false, false]
 }
 
+// The plan for a car with four axles and these diameters, where only the last wheel has a job.
+fn long_plan(diameters: [Length], last: Job = Job {}) -> List<Step> {
+  wheels =
+    diameters.map(diameter => WheelState { size: Reading { diameter, flange: 30 }, wear: steady })
+  car = Condition { day: 0, layout: :four_axles, wheels, has_rates: true }
+  steps_for(example_limits, car, Order {
+    day: 0,
+    flange: 32,
+    jobs: List.filled(7, Job {}) + [last],
+  })
+}
+
+fn diameters_after(steps: [Step]) -> List<Length> { steps.map(step => step.after.diameter) }
+
+test "a cut may end at the scrap size, and a tenth more calls for a wheelset" {
+  expect diameters_after(long_plan([850; 8], Job { damage: 10 }))
+    == [850, 850, 850, 850, 844, 844, 840.5, 840]
+
+  steps = long_plan([850; 8], Job { damage: 10.1 })
+  expect diameters_after(steps) == [850, 850, 850, 850, 850, 850, 854, 854]
+  expect steps.map(step => step.is_replaced)
+    == [false, false, false, false, false, false, true, true]
+}
+
+test "a car that's worn below the scrap size gets new wheels" {
+  expect diameters_after(long_plan([839.9; 8])) == List.filled(8, Length(920))
+}
+
 test "a thinner flange can save a wheelset" {
   car = car_of(850, [26, 30, 30, 30])
   full = with_first(car, Job { reshape: true })
