@@ -35,13 +35,13 @@ test "a tie goes to a spare, then to the one whose smaller wheel is larger, then
 
 // What follows is a plain model of the rules under the example limits, in tenths of a millimeter.
 // Its sizes come in a few coarse grades, so that ties and spares that can't be fitted are common.
-type Grade = Int where 0 <= it <= 5
+type Grade = Int where 0 <= it <= 7
 
 data DrawnAxle { left: Grade, right: Grade, wear: Grade, is_replaced: Bool, pick: Grade? }
 data DrawnSpare { left: Grade, right: Grade, is_thin: Bool, is_taken: Bool }
 type DrawnStore = List<DrawnSpare> where it.size <= 8
 
-fn tenths(grade: Grade) -> Int { [8600, 8630, 8505, 8800, 8520, 9200][grade] }
+fn tenths(grade: Grade) -> Int { [8600, 8630, 8505, 8800, 8520, 9200, 8606, 9150][grade] }
 
 // A thin flange is 28 mm, and only the right wheel has one. It takes a cut of 10 mm.
 fn DrawnSpare.readied(self) -> [Int; 2] {
@@ -53,30 +53,32 @@ fn DrawnSpare.suits(self, axle: DrawnAxle) -> Bool {
   (@readied()[1] - 8400) * 365 > axle.wear * 10 * 90
 }
 
-// Cuts any wheel that's too large for another, until none is. Returns the sizes and the metal.
+// Cuts any wheel that's too large for another, by 2 mm in all at the least, until none is. Returns
+// the sizes and the metal.
 fn model_plan(axles: [DrawnAxle], store: [DrawnSpare], chosen: [Int?]) -> (List<Int>, Int) {
-  var sizes = List<Int>(), at_start = 0
+  var sizes = List<Int>(), starts = List<Int>()
   for at, axle in axles {
     if chosen[at] is some(k) {
       sizes.extend(store[k].readied())
-      at_start += tenths(store[k].left) + tenths(store[k].right)
+      starts.extend([tenths(store[k].left), tenths(store[k].right)])
     } else {
       pair = if axle.is_replaced { [9200, 9200] } else { [tenths(axle.left), tenths(axle.right)] }
       sizes.extend(pair)
-      at_start += pair.sum()
+      starts.extend(pair)
     }
   }
 
-  for _ in 0..3 {
+  loop {
+    total = sizes.sum()
     for a in 0..sizes.size {
       for b in 0..sizes.size {
         room = if a / 2 == b / 2 { 5 } else if a / axles.size == b / axles.size { 40 } else { 100 }
-        sizes[a] = min(sizes[a], sizes[b] + room)
+        if sizes[a] > sizes[b] + room { sizes[a] = min(sizes[b] + room, starts[a] - 20) }
       }
     }
-  }
 
-  (sizes, at_start - sizes.sum())
+    if sizes.sum() == total { return (sizes, starts.sum() - total) }
+  }
 }
 
 // A pick of 5 stands for a new wheelset, and any other for that spare, which may have gone.

@@ -3,6 +3,9 @@
 // Each wheel has a ceiling, which is the largest that it could be if it had no partners. It then
 // has to come within tolerance of every other wheel's ceiling. One pass is enough: a wheel that's
 // dragged down never drags another further than the wheel that began it does.
+//
+// A wheel whose cut comes out too light to make has its ceiling lowered by the lightest cut. That
+// can drag others down, so the pass is made again. No ceiling is lowered twice.
 import ./limits { Limits, Tolerances }
 import ./wheels { Layout, Length, Mm, Wheel }
 
@@ -15,12 +18,15 @@ pub data Request { diameter: Length, cut: Cut = 0 }
 pub data Outcome {
   diameter: Length,
   // The wheel that this one has to be made smaller to match, if there is one.
-  follows: Wheel?,
+  follows: Wheel? = none,
+  // It gets just the lightest cut, where less would have matched the wheel that it follows.
+  is_deepened: Bool = false,
 }
 
 pub fn propose(limits: Limits, layout: Layout, requests: [Request]) -> List<Outcome> {
   require requests.size == layout.wheel_count()
   require every request in requests { request.diameter - request.cut >= limits.scrap_diameter }
+  require every request in requests { request.cut == 0 or request.cut >= limits.lightest_cut }
   claim result.size == requests.size
 
   // Each wheel gets all of the cut that it needs, and none is taken below the scrap size.
@@ -36,34 +42,88 @@ pub fn propose(limits: Limits, layout: Layout, requests: [Request]) -> List<Outc
     }
   }
 
-  // The wheel that's blamed for a cut is exactly a tolerance smaller, and isn't following another.
+  // A cut is only left too light where the lightest would scrap the wheel.
+  claim every i, outcome in result { not requests[i].is_to_deepen(limits, outcome) }
+
+  // Unless a cut was deepened, the wheel that's blamed for it is exactly a tolerance smaller, and
+  // has a ceiling of its own.
   claim every i, outcome in result {
-    if outcome.follows is some(j) {
+    if outcome.is_deepened {
+      requests[i].is_deepened_to(outcome, i, limits, layout, result)
+    } else if outcome.follows is some(j) {
       j < result.size
-        and result[j].follows is none
+        and (result[j].follows is none or result[j].is_deepened)
+        and outcome.diameter < requests[i].diameter - requests[i].cut
         and outcome.diameter == result[j].diameter + limits.off_lathe.of_tie(layout.tie(i, j))
     } else {
       outcome.diameter == requests[i].diameter - requests[i].cut
     }
   }
 
-  ceilings = requests.map(request => Length(request.diameter - request.cut))
-  match_sizes(limits.off_lathe, layout, ceilings)
+  var ceilings = requests.map(request => Outcome { diameter: request.diameter - request.cut })
+  loop {
+    sizes = match_sizes(limits.off_lathe, layout, ceilings)
+    if not layout.wheels().any(i => requests[i].is_to_deepen(limits, sizes[i])) { return sizes }
+    ceilings = List.filled_by(sizes.size, i => if requests[i].is_to_deepen(limits, sizes[i]) {
+      Outcome {
+        ..sizes[i],
+        diameter: requests[i].diameter - limits.lightest_cut,
+        is_deepened: true,
+      }
+    } else {
+      ceilings[i]
+    })
+  }
+}
+
+fn Request.is_to_deepen(self, limits: Limits, outcome: Outcome) -> Bool {
+  @is_cut_too_lightly(limits, outcome) and @can_take_lightest_cut(limits)
+}
+
+fn Request.is_cut_too_lightly(self, limits: Limits, outcome: Outcome) -> Bool {
+  0 < @diameter - outcome.diameter < limits.lightest_cut
+}
+
+// A wheel that ended exactly at the scrap size would bring the car straight back.
+fn Request.can_take_lightest_cut(self, limits: Limits) -> Bool {
+  @diameter - limits.lightest_cut > limits.scrap_diameter
+}
+
+// The wheel gets just the lightest cut, and uncut it would be too far from the one it follows.
+spec fn Request.is_deepened_to(
+  self,
+  outcome: Outcome,
+  wheel: Wheel,
+  limits: Limits,
+  layout: Layout,
+  sizes: [Outcome],
+) -> Bool {
+  @cut == 0
+    and limits.scrap_diameter < outcome.diameter < @diameter
+    and outcome.diameter == @diameter - limits.lightest_cut
+    and outcome.follows is some(j)
+    and j < sizes.size
+    and @diameter > sizes[j].diameter + limits.off_lathe.of_tie(layout.tie(wheel, j))
 }
 
 // No metal is wasted. Whatever other sizes would do, none of them leaves any wheel larger.
 pub proof fn takes_the_least(limits: Limits, layout: Layout, requests: [Request], sizes: [Length]) {
   require requests.size == layout.wheel_count() and sizes.size == requests.size
-  require every request in requests { request.diameter - request.cut >= limits.scrap_diameter }
-  require every i, size in sizes { size <= requests[i].diameter - requests[i].cut }
+  require every i, size in sizes {
+    cut = requests[i].diameter - size
+    cut >= requests[i].cut and (cut == 0 or cut >= limits.lightest_cut)
+  }
+
   require every i, a in sizes {
     every j, b in sizes { a - b <= limits.off_lathe.of_tie(layout.tie(i, j)) }
   }
 
-  claim every i, outcome in propose(limits, layout, requests) { sizes[i] <= outcome.diameter }
+  claim if propose(limits, layout, requests) returns outcomes {
+    every i, outcome in outcomes { sizes[i] <= outcome.diameter }
+  }
 }
 
-fn match_sizes(tolerances: Tolerances, layout: Layout, ceilings: [Length]) -> List<Outcome> {
+fn match_sizes(tolerances: Tolerances, layout: Layout, ceilings: [Outcome]) -> List<Outcome> {
   require ceilings.size <= 12
   claim result.size == ceilings.size
   claim every i, size in result { size.is_largest_for(i, tolerances, layout, ceilings) }
@@ -73,8 +133,8 @@ fn match_sizes(tolerances: Tolerances, layout: Layout, ceilings: [Length]) -> Li
     }
   }
 
-  claim every size in result {
-    if size.follows is some(j) { result[j].follows is none }
+  claim every i, size in result {
+    if size != ceilings[i] and size.follows is some(j) { result[j] == ceilings[j] }
   }
 
   // The prover can do without this step, but it tells a reader why the claims hold.
@@ -82,13 +142,18 @@ fn match_sizes(tolerances: Tolerances, layout: Layout, ceilings: [Length]) -> Li
   List.filled_by(ceilings.size, wheel => match_size(tolerances, layout, ceilings, wheel))
 }
 
-fn match_size(tolerances: Tolerances, layout: Layout, ceilings: [Length], wheel: Wheel) -> Outcome {
+fn match_size(
+  tolerances: Tolerances,
+  layout: Layout,
+  ceilings: [Outcome],
+  wheel: Wheel,
+) -> Outcome {
   require wheel < ceilings.size <= 12
   claim result.is_largest_for(wheel, tolerances, layout, ceilings)
 
-  var size = Outcome { diameter: ceilings[wheel], follows: none }
+  var size = ceilings[wheel]
   for other in 0..ceilings.size {
-    allowed: Mm = ceilings[other] + tolerances.of_tie(layout.tie(wheel, other))
+    allowed: Mm = ceilings[other].diameter + tolerances.of_tie(layout.tie(wheel, other))
     if allowed < size.diameter { size = Outcome { diameter: allowed, follows: other } }
   }
 
@@ -101,17 +166,17 @@ spec fn Outcome.is_largest_for(
   wheel: Wheel,
   tolerances: Tolerances,
   layout: Layout,
-  ceilings: [Length],
+  ceilings: [Outcome],
 ) -> Bool {
-  is_held = match @follows {
-    some(j) => j < ceilings.size
-      and @diameter < ceilings[wheel]
-      and @diameter == ceilings[j] + tolerances.of_tie(layout.tie(wheel, j))
-    none => @diameter == ceilings[wheel]
-  }
+  is_dragged = not @is_deepened
+    and @follows is some(j)
+    and j < ceilings.size
+    and @diameter < ceilings[wheel].diameter
+    and @diameter == ceilings[j].diameter + tolerances.of_tie(layout.tie(wheel, j))
 
-  is_held
-    and every j, other in ceilings { @diameter <= other + tolerances.of_tie(layout.tie(wheel, j)) }
+  (self == ceilings[wheel] or is_dragged) and every k, other in ceilings {
+    @diameter <= other.diameter + tolerances.of_tie(layout.tie(wheel, k))
+  }
 }
 
 // Going by way of a third wheel never gives a tighter limit, which is why one pass is enough.

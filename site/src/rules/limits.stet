@@ -40,7 +40,7 @@ pub data Limits {
   // In millimeters a year. Books that were saved without one get this default.
   least_flange_wear: Length = 1,
   cut_ratio: CutRatio,
-  // Reshaping a wheel takes at least this much, however good its flange is.
+  // Any cut takes at least this much, since on a lighter pass the tool only rubs the tread.
   lightest_cut: Length,
   // A car is due at the lathe when it reaches one of these.
   in_service: Tolerances,

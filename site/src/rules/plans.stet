@@ -99,6 +99,8 @@ pub data Step {
   own_cut: Mm,
   forced_cut: Mm,
   follows: Wheel?,
+  // It gets just the lightest cut, where less would have matched the wheel that it follows.
+  is_deepened: Bool = false,
 }
 
 pub fn Step.cut(self) -> Mm { @own_cut + @forced_cut }
@@ -214,11 +216,25 @@ pub fn steps_for(limits: Limits, condition: Condition, order: Order) -> List<Ste
   }
 
   // A wheel is only made smaller for a partner's sake if a tenth more would be too far from the
-  // partner that's named, whose own size isn't forced.
+  // partner that's named, whose size is its own or comes from the lightest cut. A cut that's called
+  // deepened is just the lightest, and without it the wheel would be too far from that partner.
   claim every i, step in result {
-    if step.follows is some(j) {
+    if step.is_deepened {
+      step.own_cut == 0
+        and step.forced_cut == limits.lightest_cut
+        and step.forced_cut > 0
+        and step.after.diameter > limits.scrap_diameter
+        and step.follows is some(j)
+        and j < result.size
+        and not limits.off_lathe.allow(
+          condition.layout,
+          i,
+          j,
+          step.start.diameter - result[j].after.diameter,
+        )
+    } else if step.follows is some(j) {
       j < result.size
-        and result[j].follows is none
+        and (result[j].follows is none or result[j].is_deepened)
         and step.forced_cut > 0
         and not limits.off_lathe.allow(
           condition.layout,
@@ -238,7 +254,8 @@ pub fn steps_for(limits: Limits, condition: Condition, order: Order) -> List<Ste
 }
 
 // No metal is wasted. Take any other diameters that do the job of each wheel that stays and of
-// each replacement, and are within the off-the-lathe limits: none is above the plan's.
+// each replacement, by cuts that the lathe can make, and are within the off-the-lathe limits: none
+// is above the plan's.
 pub proof fn takes_the_least(limits: Limits, condition: Condition, order: Order, others: [Length]) {
   require order.jobs.size == condition.wheels.size and others.size == condition.wheels.size
   require every i, a in others {
@@ -256,7 +273,11 @@ pub proof fn takes_the_least(limits: Limits, condition: Condition, order: Order,
       }
     }
 
-    if would_do {
+    can_be_cut = every i, step in steps {
+      others[i] == step.start.diameter or step.start.diameter - others[i] >= limits.lightest_cut
+    }
+
+    if would_do and can_be_cut {
       every i, step in steps { others[i] <= step.after.diameter }
     }
   }
@@ -341,6 +362,7 @@ fn step_for(
     own_cut: piece.cut,
     forced_cut: cut - piece.cut,
     follows: outcome.follows,
+    is_deepened: outcome.is_deepened,
   }
 }
 

@@ -119,5 +119,5 @@ test "a book with equal limits opens as it was, and Limits points out each pair 
   }
 
   tab.visit("/cars/1?tab=plan")
-  expect tab.texts(css(".wheel b")) == ["−0.1", "no cut", "no cut", "no cut"]
+  expect tab.texts(css(".wheel b")) == ["−2.0", "no cut", "no cut", "no cut"]
 }

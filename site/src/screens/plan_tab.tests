@@ -146,7 +146,7 @@ test "a visit that's put off past the limit gets a warning" {
 test "a car with no rates gets its cuts, and no made-up cost" {
   tab = open_depot("/cars/3?tab=plan")
   tab.click("Reshape 1L")
-  expect cuts(tab) == ["−2.0", "−1.5", "no cut", "no cut"]
+  expect cuts(tab) == ["−2.0", "−2.0", "no cut", "no cut"]
   expect tab.texts(css(".stats dd:nth-of-type(1)")) == ["?", "?", "?"]
 }
 
