@@ -87,21 +87,31 @@ pub fn worn_book(cars: [WornCar], spares: List<Spare> = four_spares()) -> Book {
     diameters: List<Length> = List.filled_by(8, i => if i < car.worn_wheels { 852 } else { 860 })
     flanges: List<Length> =
       List.filled_by(8, i => if i < car.worn_wheels { car.flange } else { 30 })
-    entries = [
-      entry(
-        "2026-03-01",
-        :inspection,
-        diameters.map(it => Length(it + 4)),
-        flanges.map(it => Length(it + 2)),
-      ),
-      entry("2027-03-01", :inspection, diameters, flanges),
-    ]
-    book.add_wagon(car.label, entries, layout: :four_axles) catch _ {
-      panic("a car is there twice")
-    }
+    book.add_steady_car(car.label, diameters, flanges)
   }
 
   book
+}
+
+// A book whose only car has four axles, and these sizes today.
+pub fn steady_book(diameters: [Length], flanges: [Length], spares: List<Spare> = []) -> Book {
+  var book = Book { ..Book(), spares }
+  book.add_steady_car("Car D", diameters, flanges)
+  book
+}
+
+// Every wheel has lost 4 mm of diameter and 2 of flange in the last year.
+fn Book.add_steady_car(edit self, name: Str, diameters: [Length], flanges: [Length]) {
+  entries = [
+    entry(
+      "2026-03-01",
+      :inspection,
+      diameters.map(it => Length(it + 4)),
+      flanges.map(it => Length(it + 2)),
+    ),
+    entry("2027-03-01", :inspection, diameters, flanges),
+  ]
+  @add_wagon(name, entries, layout: :four_axles) catch _ { panic("a car is there twice") }
 }
 
 // A book whose only car has two axles and these entries.

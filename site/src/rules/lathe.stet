@@ -76,6 +76,17 @@ pub fn propose(limits: Limits, layout: Layout, requests: [Request]) -> List<Outc
   }
 }
 
+// A wheel that has to be cut to match, but is too near the scrap size for the lightest cut. Of
+// several, it's the one that's most closely tied to the wheel it follows, since an axle that can't
+// be matched in itself may be all that's dragging the others down.
+pub fn stuck_wheel(limits: Limits, layout: Layout, requests: [Request]) -> Wheel? {
+  if requests.all(request => request.can_take_lightest_cut(limits)) { return none }
+  outcomes = propose(limits, layout, requests)
+  layout.wheels()
+    .filter(i => requests[i].is_cut_too_lightly(limits, outcomes[i]))
+    .min_by(i => Int(layout.tie(i, outcomes[i].follows else panic("a light cut is one to match"))))
+}
+
 fn Request.is_to_deepen(self, limits: Limits, outcome: Outcome) -> Bool {
   @is_cut_too_lightly(limits, outcome) and @can_take_lightest_cut(limits)
 }

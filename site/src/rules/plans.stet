@@ -5,7 +5,7 @@ import ./lathe { Cut, Outcome, Request }
 import ./limits { Limits }
 import ./spares { Spare }
 import ./wear { Wear }
-import ./wheels { Length, Mm, Reading, Wheel, axle_of, mate_of, share_an_axle }
+import ./wheels { Layout, Length, Mm, Reading, Wheel, axle_of, mate_of, share_an_axle }
 
 // What's wanted for one wheel. `damage` is the diameter that has to go to remove a flat or a crack.
 pub data Job { reshape: Bool = false, replace: Bool = false, damage: Length = 0 }
@@ -93,6 +93,8 @@ pub data Step {
   start: Reading,
   after: Reading,
   is_replaced: Bool,
+  // It's only replaced because the lightest cut to match would scrap a wheel.
+  is_unmatchable: Bool = false,
   // The serial of the spare that it's replaced with, unless that's a new wheelset.
   spare: Text? = none,
   // The diameter that's taken off for the wheel's own sake, and then to match the wheel it follows.
@@ -181,9 +183,9 @@ pub fn steps_for(limits: Limits, condition: Condition, order: Order) -> List<Ste
   }
 
   // A wheelset goes just when that's asked for, or when even a cut down to the scrap size wouldn't
-  // do the job of one of its wheels.
+  // do the job of one of its wheels, or else when it can't be matched.
   claim every i, step in result {
-    step.is_replaced == any j, other in result {
+    (step.is_replaced and not step.is_unmatchable) == any j, other in result {
       share_an_axle(i, j)
         and (order.jobs[j].replace
           or not order.is_met(
@@ -192,6 +194,16 @@ pub fn steps_for(limits: Limits, condition: Condition, order: Order) -> List<Ste
             other.before,
             other.before.diameter - limits.scrap_diameter,
           ))
+    }
+  }
+
+  // That takes a wheel of its own, or else a new one, that the lightest cut would scrap.
+  claim every i, step in result {
+    if step.is_unmatchable {
+      smallest = min(step.before.diameter, result[mate_of(i)].before.diameter)
+      step.is_replaced
+        and limits.lightest_cut > 0
+        and min(smallest, limits.new_diameter) - limits.lightest_cut <= limits.scrap_diameter
     }
   }
 
@@ -284,7 +296,13 @@ pub proof fn takes_the_least(limits: Limits, condition: Condition, order: Order,
 }
 
 // A wheel that goes on the lathe, with the cut that it needs for its own sake.
-data Workpiece { size: Reading, cut: Cut, is_replacement: Bool = false, spare: Text? = none }
+data Workpiece {
+  size: Reading,
+  cut: Cut,
+  is_replacement: Bool = false,
+  is_for_unmatchable: Bool = false,
+  spare: Text? = none,
+}
 
 fn requests_for(pieces: [Workpiece]) -> List<Request> {
   pieces.map(piece => Request { diameter: piece.size.diameter, cut: piece.cut })
@@ -297,6 +315,19 @@ fn Order.workpieces(
   condition: Condition,
   sizes: [Reading],
 ) -> List<Workpiece> {
+  with_new = @without_spares(limits, condition.layout, sizes)
+  List.filled_by(sizes.size, i => if with_new[i].is_replacement {
+    Workpiece {
+      ..@replacement_for(limits, condition, i),
+      is_for_unmatchable: with_new[i].is_for_unmatchable,
+    }
+  } else {
+    with_new[i]
+  })
+}
+
+// Each wheelset that goes gives way to a new one here, so that the store has no say in which go.
+fn Order.without_spares(self, limits: Limits, layout: Layout, sizes: [Reading]) -> List<Workpiece> {
   cuts = List.filled_by(sizes.size, i => cut_for(limits, sizes[i], @jobs[i], @flange))
   has_to_go = List.filled_by(
     sizes.size,
@@ -304,11 +335,25 @@ fn Order.workpieces(
   )
 
   // Two wheels are pressed onto one axle, so they're replaced together.
-  List.filled_by(sizes.size, i => if has_to_go[i] or has_to_go[mate_of(i)] {
-    @replacement_for(limits, condition, i)
+  var pieces = List.filled_by(sizes.size, i => if has_to_go[i] or has_to_go[mate_of(i)] {
+    new_wheel(limits)
   } else {
     Workpiece { size: sizes[i], cut: cuts[i] }
   })
+
+  // Wheelsets that can't be matched go one at a time, as each may free the rest. If it's a new
+  // wheel that's stuck, they all go, since a car of new wheels needs no cut.
+  loop {
+    stuck = lathe.stuck_wheel(limits, layout, requests_for(pieces)) else return pieces
+    pieces = List.filled_by(sizes.size, i => {
+      goes = axle_of(i) == axle_of(stuck) or pieces[stuck].is_replacement
+      if goes and not pieces[i].is_replacement {
+        Workpiece { ..new_wheel(limits), is_for_unmatchable: true }
+      } else {
+        pieces[i]
+      }
+    })
+  }
 }
 
 fn Order.replacement_for(self, limits: Limits, condition: Condition, wheel: Wheel) -> Workpiece {
@@ -358,6 +403,7 @@ fn step_for(
     start: piece.size,
     after: Reading { diameter: outcome.diameter, flange },
     is_replaced: piece.is_replacement,
+    is_unmatchable: piece.is_for_unmatchable,
     spare: piece.spare,
     own_cut: piece.cut,
     forced_cut: cut - piece.cut,

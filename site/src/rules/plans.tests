@@ -66,11 +66,11 @@ test "light damage costs a wheelset that can't take the lightest cut" {
 }
 
 // The plan for a car with four axles and these diameters, where only the last wheel has a job.
-fn long_plan(diameters: [Length], last: Job = Job {}) -> List<Step> {
+fn long_plan(diameters: [Length], last: Job = Job {}, lightest_cut: Length = 2) -> List<Step> {
   wheels =
     diameters.map(diameter => WheelState { size: Reading { diameter, flange: 30 }, wear: steady })
   car = Condition { day: 0, layout: :four_axles, wheels, has_rates: true }
-  steps_for(example_limits, car, Order {
+  steps_for(Limits { ..example_limits, lightest_cut }, car, Order {
     day: 0,
     flange: 32,
     jobs: List.filled(7, Job {}) + [last],
@@ -91,6 +91,40 @@ test "a cut may end at the scrap size, and a tenth more calls for a wheelset" {
 
 test "a car that's worn below the scrap size gets new wheels" {
   expect diameters_after(long_plan([839.9; 8])) == List.filled(8, Length(920))
+}
+
+test "a wheelset goes if the lightest cut to match would leave a wheel at or below the scrap size" {
+  // In the last two, it's the deepened cut on the left wheel that forces one on the right.
+  cases: List<([Length; 2], List<Length>)> = [
+    ([841.9, 841.4], [841.9, 841.4]),
+    ([841.9, 841.3], [847, 847]),
+    ([842.6, 842], [847, 847]),
+    ([842.7, 842.1], [840.6, 840.1]),
+  ]
+  for (before, after) in cases {
+    steps = long_plan(before.list() + [843; 6])
+    expect diameters_after(steps) == after + [843; 6]
+    expect steps.all(step => step.is_unmatchable == (step.after.diameter == 847))
+  }
+}
+
+test "a wheelset that's only dragged down by one that has to go is kept" {
+  // Cutting 2L to 840.1 would leave both 2R and the first axle too large, with no room for a cut.
+  steps = long_plan([844.3, 844.3, 845.1, 844.5, 850, 850, 850, 850], lightest_cut: 5)
+  expect diameters_after(steps) == [844.3, 844.3, 848.3, 848.3, 850, 850, 850, 850]
+  expect tally(steps) == Tally { reshaped: 0, forced: 0, wheelsets: 1 }
+}
+
+test "it's the wheelset that can't take the cut that goes, and not the one that it has to match" {
+  steps = long_plan([841, 841, 845.5, 845.5, 850, 850, 850, 850], lightest_cut: 6)
+  expect diameters_after(steps) == [841, 841, 845, 845, 850, 850, 850, 850]
+  expect steps.filter(step => step.is_replaced).map(step => step.wheel) == [2, 3]
+}
+
+test "every wheelset goes if the lightest cut would scrap a new one that needs sizing" {
+  steps = long_plan([900; 8], Job { replace: true }, lightest_cut: 80)
+  expect diameters_after(steps) == List.filled(8, Length(920))
+  expect diameters_after(long_plan([900; 8], lightest_cut: 9999.9)) == List.filled(8, Length(900))
 }
 
 test "a thinner flange can save a wheelset" {

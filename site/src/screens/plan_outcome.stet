@@ -74,6 +74,8 @@ view Replacement(step: Step, is_asked_for: Bool) {
     <b>"Wheelset {axle_of(step.wheel) + 1}"</b>
     if is_asked_for {
       " is replaced. "
+    } else if step.is_unmatchable {
+      " has to go, as the lightest cut to match would leave a wheel at or below the scrap size. "
     } else {
       " has to go, as it would leave the lathe below the scrap size. "
     }

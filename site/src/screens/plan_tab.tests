@@ -1,5 +1,5 @@
 import test_tabs { BrowserTab, css, open_tab }
-import ../helpers { open_depot, open_long_cars, rows }
+import ../helpers { open_book, open_depot, open_long_cars, rows, steady_book }
 
 with test_tabs
 
@@ -69,6 +69,16 @@ test "a wheel that can't take its cut is replaced with its mate, by a pair that 
   tab.click("Replace wheelset 1")
   expect tab.texts(css(".replacement"))[0] == "Wheelset 1 is replaced. A new one fits."
   expect tab.texts(css(".wheel small")) == ["⌀ 920.0", "⌀ 920.0", "⌀ 920.0", "⌀ 920.0"]
+}
+
+test "a wheelset that's too small to be matched has to go, and the plan says why" {
+  book = steady_book([841.9, 841.3, 844, 844, 844, 844, 844, 844], [30; 8])
+  tab = open_book(book, "/cars/1?tab=plan")
+  tab.type("Days until the visit", "0")
+  expect tab.texts(css(".replacement")) == [
+    "Wheelset 1 has to go, as the lightest cut to match would leave a wheel at or below the scrap size. To suit the rest of the car, a new one is turned down to 848.0 mm.",
+  ]
+  expect tab.is_checked("Replace wheelset 1") and tab.is_disabled("Replace wheelset 1")
 }
 
 test "a cut to the scrap size isn't suggested, but can be chosen, and a lighter one saves the wheels" {
