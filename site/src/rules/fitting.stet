@@ -3,6 +3,7 @@ import ./forecast { Condition }
 import ./limits { Limits }
 import ./plans { Misfit, Order, Step }
 import ./spares { Spare }
+import ./wheels { Wheel }
 
 // The car that a spare is suggested for, and the day of that car's plan.
 pub data Taker { id: Int, name: Text, day: Int }
@@ -69,17 +70,34 @@ fn settled(
 ) -> Map<Int, Spare> {
   claim are_all_different(result) and stock.allows(result, picks)
 
-  var fitted = Map<Int, Spare>()
+  var picked = Order { ..order, spares: Map() }
   for axle in axles {
     some(:spare(serial)) = picks.get(axle) else continue
     spare = stock.spares.first_where(spare => spare.serial == serial) else continue
-    if order.misfit(limits, condition, axle, spare) is none
-        and not is_elsewhere(fitted, axle, spare) {
-      fitted[axle] = spare
+    if obstacle(limits, condition, picked, axle, spare) is none
+        and not is_elsewhere(picked.spares, axle, spare) {
+      picked.spares[axle] = spare
     }
   }
 
-  fitted
+  picked.spares
+}
+
+// Why a spare can't be fitted: it's too small in itself, or with it this wheel couldn't be matched.
+pub type Obstacle = too_small(Misfit) | stuck(Wheel)
+
+// This goes by the order's spares on the other axles.
+fn obstacle(
+  limits: Limits,
+  condition: Condition,
+  order: Order,
+  axle: Int,
+  spare: Spare,
+) -> Obstacle? {
+  if order.misfit(limits, condition, axle, spare) is some(misfit) { return :too_small(misfit) }
+  var changed = copy order
+  changed.spares[axle] = spare
+  :stuck(try changed.stuck_wheel(limits, condition))
 }
 
 fn is_elsewhere(fitted: Map<Int, Spare>, axle: Int, spare: Spare) -> Bool {
@@ -107,7 +125,11 @@ fn best_spare(
   for spare in stock.spares {
     if stock.taken.has(spare.serial) or is_elsewhere(order.spares, axle, spare) { continue }
     if order.misfit(limits, condition, axle, spare) is not none { continue }
-    its_rank = rank(spare, steps_with(limits, condition, order, axle, spare))
+
+    // A plan leaves off a spare with which a wheel would be stuck.
+    steps = steps_with(limits, condition, order, axle, spare)
+    if steps[2 * axle].spare is none { continue }
+    its_rank = rank(spare, steps)
     if its_rank < best_rank {
       best = spare
       best_rank = its_rank
@@ -120,7 +142,7 @@ fn best_spare(
 // One choice for an axle, with the plan that it would give. No spare means a new wheelset.
 pub data Alternative { spare: Spare?, steps: List<Step> }
 
-pub data Alternatives { ranked: List<Alternative>, misfits: List<(Spare, Misfit)> }
+pub data Alternatives { ranked: List<Alternative>, misfits: List<(Spare, Obstacle)> }
 
 // Every choice for one axle, in the suggestion's order, with the other axles staying as they are.
 pub fn alternatives(
@@ -132,11 +154,11 @@ pub fn alternatives(
 ) -> Alternatives {
   var ranked =
     [Alternative { spare: none, steps: steps_with(limits, condition, order, axle, none) }].list()
-  var misfits = List<(Spare, Misfit)>()
+  var misfits = List<(Spare, Obstacle)>()
   for spare in store {
     if is_elsewhere(order.spares, axle, spare) { continue }
-    if order.misfit(limits, condition, axle, spare) is some(misfit) {
-      misfits.push((spare, misfit))
+    if obstacle(limits, condition, order, axle, spare) is some(reason) {
+      misfits.push((spare, reason))
     } else {
       ranked.push(Alternative { spare, steps: steps_with(limits, condition, order, axle, spare) })
     }

@@ -33,6 +33,35 @@ test "a tie goes to a spare, then to the one whose smaller wheel is larger, then
   expect suggestion(860, [uneven, spares[1]]) == ("T2", 0)
 }
 
+// The spare on each axle of a car at 845.5 mm, whose lightest cut of 6 mm is more than it can take.
+fn near_scrap(replaced: Int, spares: List<Spare>, picks: Map<Int, Pick> = Map()) -> List<Text?> {
+  depot = Limits { ..example_limits, lightest_cut: 6 }
+  wheel = WheelState { size: Reading { diameter: 845.5, flange: 30 }, wear: Wear {} }
+  car = Condition { day: 0, layout: :four_axles, wheels: List.filled(8, wheel), has_rates: true }
+  bare = Order {
+    day: 0,
+    flange: 32,
+    jobs: List.filled_by(8, i => Job { replace: i / 2 < replaced }),
+  }
+
+  steps = plans.steps_for(depot, car, with_spares(depot, car, bare, Stock { spares }, picks))
+  steps.filter(step => step.is_replaced and step.wheel % 2 == 0).map(step => step.spare)
+}
+
+test "a spare that would cost another axle its wheelset isn't fitted, even if it's picked" {
+  picks = Map.of([0], axle => (axle, Pick.spare("Small")))
+  expect near_scrap(1, [spare_of("Small", 841.5, 32)]) == ["Small"]
+  expect near_scrap(1, [spare_of("Small", 841.4, 32)]) == [none]
+  expect near_scrap(1, [spare_of("Small", 841.4, 32), spare_of("Large", 849, 32)], picks: picks)
+    == ["Large"]
+}
+
+test "of two picks that can't be matched with each other, the one in front stands" {
+  spares = [spare_of("S0", 841, 32), spare_of("S1", 845.5, 32)].list()
+  expect near_scrap(2, spares, picks: Map.of([0, 1], axle => (axle, Pick.spare("S{axle}"))))
+    == ["S0", none]
+}
+
 // What follows is a plain model of the rules under the example limits, in tenths of a millimeter.
 // Its sizes come in a few coarse grades, so that ties and spares that can't be fitted are common.
 type Grade = Int where 0 <= it <= 7

@@ -11,7 +11,8 @@ import ./wheels { Layout, Length, Mm, Reading, Wheel, axle_of, mate_of, share_an
 pub data Job { reshape: Bool = false, replace: Bool = false, damage: Length = 0 }
 
 // `flange` is the thickness that reshaped wheels are brought back to. An axle that's replaced gets
-// its entry in `spares` if that can be fitted, and otherwise a new wheelset.
+// its entry in `spares` if that can be fitted and they leave no wheel stuck, and otherwise a new
+// wheelset.
 pub data Order { day: Int, flange: Length, jobs: List<Job>, spares: Map<Int, Spare> = Map() }
 
 // Whether the wheelset that has this wheel was asked to go, as opposed to being too small to cut.
@@ -84,6 +85,16 @@ fn Order.misfit_at(
   Misfit { wheel, cut, is_below_scrap: size.diameter - cut < limits.scrap_diameter }
 }
 
+// A wheel that couldn't be cut to match with the order's spares on. It needn't be a spare's.
+pub fn Order.stuck_wheel(self, limits: Limits, condition: Condition) -> Wheel? {
+  with_new = @without_spares(limits, condition.layout, condition.sizes_on(@day))
+  lathe.stuck_wheel(
+    limits,
+    condition.layout,
+    requests_for(@fit_spares(limits, condition, with_new)),
+  )
+}
+
 pub type Months = Decimal(1)
 
 pub data Step {
@@ -150,15 +161,22 @@ pub fn steps_for(limits: Limits, condition: Condition, order: Order) -> List<Ste
       and step.start.diameter - step.cut() == step.after.diameter
   }
 
+  // No wheel is cut by more than nothing and less than the lightest cut.
+  claim every step in result {
+    not (0 < step.start.diameter - step.after.diameter < limits.lightest_cut)
+  }
+
   // The plan starts from the sizes that are expected on its day.
   claim every i, step in result { step.before == condition.sizes_on(order.day)[i] }
 
-  // A replaced axle gets the order's spare just if that can be fitted, left on the left.
+  // A replaced axle gets the order's spare just if that can be fitted and no wheel would be stuck,
+  // left on the left.
   claim every i, step in result {
     if not step.is_replaced {
       step.spare is none and step.start == step.before
     } else if order.spares.get(i / 2) is some(spare)
-        and order.can_fit(limits, condition, i / 2, spare) {
+        and order.can_fit(limits, condition, i / 2, spare)
+        and order.stuck_wheel(limits, condition) is none {
       step.spare == spare.serial and step.start == if i % 2 == 0 { spare.left } else { spare.right }
     } else {
       step.spare is none
@@ -260,7 +278,10 @@ pub fn steps_for(limits: Limits, condition: Condition, order: Order) -> List<Ste
   }
 
   sizes = condition.sizes_on(order.day)
-  pieces = order.workpieces(limits, condition, sizes)
+  with_new = order.without_spares(limits, condition.layout, sizes)
+  fitted = order.fit_spares(limits, condition, with_new)
+  can_be_matched = lathe.stuck_wheel(limits, condition.layout, requests_for(fitted)) is none
+  pieces = if can_be_matched { fitted } else { with_new }
   outcomes = lathe.propose(limits, condition.layout, requests_for(pieces))
   List.filled_by(sizes.size, i => step_for(limits, i, sizes[i], pieces[i], outcomes[i]))
 }
@@ -308,25 +329,8 @@ fn requests_for(pieces: [Workpiece]) -> List<Request> {
   pieces.map(piece => Request { diameter: piece.size.diameter, cut: piece.cut })
 }
 
-// What goes on the lathe in each position, for a car that comes in at these sizes.
-fn Order.workpieces(
-  self,
-  limits: Limits,
-  condition: Condition,
-  sizes: [Reading],
-) -> List<Workpiece> {
-  with_new = @without_spares(limits, condition.layout, sizes)
-  List.filled_by(sizes.size, i => if with_new[i].is_replacement {
-    Workpiece {
-      ..@replacement_for(limits, condition, i),
-      is_for_unmatchable: with_new[i].is_for_unmatchable,
-    }
-  } else {
-    with_new[i]
-  })
-}
-
-// Each wheelset that goes gives way to a new one here, so that the store has no say in which go.
+// What goes on the lathe in each position, for a car that comes in at these sizes. Each wheelset
+// that goes gives way to a new one here, so that the store has no say in which go.
 fn Order.without_spares(self, limits: Limits, layout: Layout, sizes: [Reading]) -> List<Workpiece> {
   cuts = List.filled_by(sizes.size, i => cut_for(limits, sizes[i], @jobs[i], @flange))
   has_to_go = List.filled_by(
@@ -356,15 +360,29 @@ fn Order.without_spares(self, limits: Limits, layout: Layout, sizes: [Reading]) 
   }
 }
 
-fn Order.replacement_for(self, limits: Limits, condition: Condition, wheel: Wheel) -> Workpiece {
-  axle = axle_of(wheel)
-  if @spares.get(axle) is some(spare) and @misfit(limits, condition, axle, spare) is none {
-    size = spare.size_at(wheel)
-    cut = readying_cut(limits, size, @flange)
-    return Workpiece { size, cut, is_replacement: true, spare: spare.serial }
-  }
-
-  new_wheel(limits)
+// Puts each of the order's spares that can be fitted in the place of its axle's new wheelset.
+fn Order.fit_spares(
+  self,
+  limits: Limits,
+  condition: Condition,
+  pieces: [Workpiece],
+) -> List<Workpiece> {
+  List.filled_by(pieces.size, wheel => {
+    axle = axle_of(wheel)
+    if pieces[wheel].is_replacement
+        and @spares.get(axle) is some(spare)
+        and @misfit(limits, condition, axle, spare) is none {
+      size = spare.size_at(wheel)
+      Workpiece {
+        ..pieces[wheel],
+        size,
+        cut: readying_cut(limits, size, @flange),
+        spare: spare.serial,
+      }
+    } else {
+      pieces[wheel]
+    }
+  })
 }
 
 fn new_wheel(limits: Limits) -> Workpiece {

@@ -2,7 +2,7 @@
 import fields
 import extra/data_table { column }
 import ../depot
-import ../rules/fitting { Alternative, Pick, Stock }
+import ../rules/fitting { Alternative, Obstacle, Pick, Stock }
 import ../rules/forecast { Condition }
 import ../rules/plans { Misfit, Order }
 import ../rules/wheels { wheel_name }
@@ -85,7 +85,14 @@ fn row_of(choice: Alternative, condition: Condition, day: Int) -> Row {
   }
 }
 
-fn explain(misfit: Misfit) -> Text {
+fn explain(obstacle: Obstacle) -> Text {
+  match obstacle {
+    :too_small(misfit) => explain_size(misfit)
+    :stuck(wheel) => "Can't be fitted: the lightest cut to match would leave {wheel_name(wheel)} at or below the scrap size."
+  }
+}
+
+fn explain_size(misfit: Misfit) -> Text {
   wheel = wheel_name(misfit.wheel)
   state: Text = if misfit.is_below_scrap { "below" } else { "within {forecast.soon_days} days of" }
   if misfit.cut == 0 {

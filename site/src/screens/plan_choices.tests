@@ -1,7 +1,9 @@
 import json
 import test_tabs { BrowserTab, css }
-import ../helpers { open_book, rows, worn_book }
-import ../rules/helpers as samples { four_spares }
+import ../helpers { open_book, rows, steady_book, worn_book }
+import ../rules/helpers as samples { four_spares, spare_of }
+import ../rules/spares { Spare }
+import ../rules/wheels { Reading }
 
 with test_tabs
 
@@ -89,4 +91,13 @@ test "a pick on an axle that's kept after all doesn't hold its spare, or take it
   }
 
   expect fitted(tab)[2] == "S3"
+}
+
+test "a spare that the lightest cut would scrap isn't suggested, and its row says why" {
+  uneven = Spare { ..spare_of("U", 841.9, 32), right: Reading { diameter: 841.3, flange: 32 } }
+  book = steady_book([844; 8], [26, 26, 30, 30, 30, 30, 30, 30], spares: [uneven])
+  tab = open_book(book, "/cars/1?tab=plan")
+  expect fitted(tab) == ["new"] and tab.is_disabled("Fit U on axle 1")
+  expect rows(tab, "Choices for axle 1")[1]
+    == "U Can't be fitted: the lightest cut to match would leave 1L at or below the scrap size. Fit"
 }
