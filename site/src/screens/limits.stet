@@ -112,7 +112,7 @@ const groups: List<Group> = [
   },
   Group {
     title: "The lathe",
-    help: "A flange is made thicker by cutting the tread down. Enter the diameter that goes for each millimeter won back, and the least that a reshaping takes.",
+    help: "A flange is made thicker by cutting the tread down. Enter the diameter that goes for each millimeter won back. The lightest cut covers every cut, whether it's to reshape, for damage or to match, on spares and new wheelsets too.",
     settings: [:cut_ratio, :lightest_cut],
   },
   Group {

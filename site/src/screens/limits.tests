@@ -18,6 +18,10 @@ test "new limits change the forecast and the plan" {
   expect tab.texts(css(".wheel b")) == ["−13.5", "−14.0", "−2.1", "−2.1"]
 }
 
+test "Limits says that the lightest cut covers every cut" {
+  expect open_depot("/limits").screen().contains("The lightest cut covers every cut")
+}
+
 test "a lower scrap size saves a wheelset" {
   tab = open_depot("/limits")
   tab.type("Scrap size", "830")

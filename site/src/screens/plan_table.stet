@@ -68,10 +68,11 @@ fn work_on(step: Step, layout: Layout) -> Text {
   }
 
   partner = "to match {wheel_name(leader)} on its {layout.tie(step.wheel, leader).name}"
+  depth: Text = if step.is_deepened { ", deepened to the lightest cut" } else { "" }
   match (step.is_replaced, step.own_cut > 0) {
     (true, true) => "Replace with {replacement}, reshape, and cut {step.forced_cut} more {partner}"
-    (true, false) => "Replace with {replacement}, and cut {partner}"
+    (true, false) => "Replace with {replacement}, and cut {partner}{depth}"
     (false, true) => "Reshape, and cut {step.forced_cut} more {partner}"
-    (false, false) => "Cut {partner}"
+    (false, false) => "Cut {partner}{depth}"
   }
 }
