@@ -178,3 +178,38 @@ test "the spares, sizes and metal of any plan agree with a plain model" (
   expect (steps.map(step => step.after.diameter.units), plans.metal(steps).units)
     == model_plan(axles, store, chosen)
 }
+
+// Tenths of a millimeter. Sizes this far above the scrap size are often too small to be matched.
+type Margin = Int where 0 <= it <= 70
+
+fn above_scrap(margin: Margin) -> Reading {
+  Reading { diameter: Mm.units(8400 + margin), flange: 32 }
+}
+
+test "near the scrap size, a plan can be cut, and its spares go on without costing a wheelset" (
+  layout: Layout,
+  margins: [Margin; 12],
+  store: [(Margin, Margin); 4],
+  picked: [Grade; 6],
+  lightest: Margin,
+) {
+  depot = Limits { ..example_limits, lightest_cut: Mm.units(lightest) }
+  wheels = layout.wheels().map(i => WheelState { size: above_scrap(margins[i]), wear: Wear {} })
+  car = Condition { day: 0, layout, wheels, has_rates: true }
+  spares = List.filled_by(4, k => Spare {
+    serial: "S{k}",
+    left: above_scrap(store[k].0),
+    right: above_scrap(store[k].1),
+  })
+
+  picks = Map.of([0, 1, 2, 3, 4, 5], axle => (axle, Pick.spare("S{picked[axle]}")))
+
+  bare = Order { day: 0, flange: 32, jobs: List.filled(layout.wheel_count(), Job {}) }
+  order = with_spares(depot, car, bare, Stock { spares }, picks)
+  without_store = plans.steps_for(depot, car, bare)
+  for i, step in plans.steps_for(depot, car, order) {
+    expect step.after.diameter >= 840 and (step.cut() == 0 or step.cut() >= depot.lightest_cut)
+    expect step.is_replaced == without_store[i].is_replaced
+    expect step.spare == order.spares.get(i / 2)?.serial
+  }
+}
