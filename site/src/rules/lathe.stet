@@ -23,10 +23,16 @@ pub data Outcome {
   is_deepened: Bool = false,
 }
 
+// For claims: there's a request for each wheel, whose own cut can be made and doesn't scrap it.
+pub spec fn are_sound(limits: Limits, layout: Layout, requests: [Request]) -> Bool {
+  requests.size == layout.wheel_count() and every request in requests {
+    request.diameter - request.cut >= limits.scrap_diameter
+      and (request.cut == 0 or request.cut >= limits.lightest_cut)
+  }
+}
+
 pub fn propose(limits: Limits, layout: Layout, requests: [Request]) -> List<Outcome> {
-  require requests.size == layout.wheel_count()
-  require every request in requests { request.diameter - request.cut >= limits.scrap_diameter }
-  require every request in requests { request.cut == 0 or request.cut >= limits.lightest_cut }
+  proved require are_sound(limits, layout, requests)
   claim result.size == requests.size
 
   // Each wheel gets all of the cut that it needs, and none is taken below the scrap size.
@@ -60,8 +66,31 @@ pub fn propose(limits: Limits, layout: Layout, requests: [Request]) -> List<Outc
     }
   }
 
+  // No metal is wasted. Whatever other sizes would do, none of them leaves any wheel larger.
+  claim every others: List<Length> {
+    if would_do(limits, layout, requests, others) {
+      every i, outcome in result { others[i] <= outcome.diameter }
+    }
+  }
+
   var ceilings = requests.map(request => Outcome { diameter: request.diameter - request.cut })
   loop {
+    decreases ceilings.count(ceiling => not ceiling.is_deepened)
+    invariant ceilings.size == requests.size
+    invariant every i, ceiling in ceilings {
+      if ceiling.is_deepened {
+        requests[i].is_deepened_to(ceiling, i, limits, layout, ceilings)
+      } else {
+        ceiling.follows is none and ceiling.diameter == requests[i].diameter - requests[i].cut
+      }
+    }
+
+    invariant every others: List<Length> {
+      if would_do(limits, layout, requests, others) {
+        every i, ceiling in ceilings { others[i] <= ceiling.diameter }
+      }
+    }
+
     sizes = match_sizes(limits.off_lathe, layout, ceilings)
     if not layout.wheels().any(i => requests[i].is_to_deepen(limits, sizes[i])) { return sizes }
     ceilings = List.filled_by(sizes.size, i => if requests[i].is_to_deepen(limits, sizes[i]) {
@@ -80,11 +109,33 @@ pub fn propose(limits: Limits, layout: Layout, requests: [Request]) -> List<Outc
 // several, it's the one that's most closely tied to the wheel it follows, since an axle that can't
 // be matched in itself may be all that's dragging the others down.
 pub fn stuck_wheel(limits: Limits, layout: Layout, requests: [Request]) -> Wheel? {
+  proved require are_sound(limits, layout, requests)
+  claim if propose(limits, layout, requests) returns proposed {
+    (result is none)
+      == every i, outcome in proposed { not requests[i].is_cut_too_lightly(limits, outcome) }
+  }
+
+  // No other way of cutting the car would have kept that wheel above the scrap size.
+  claim if result is some(stuck) {
+    stuck < requests.size
+      and limits.lightest_cut > 0
+      and requests[stuck].diameter - limits.lightest_cut <= limits.scrap_diameter
+      and every others: List<Length> {
+        if would_do(limits, layout, requests, others) { others[stuck] <= limits.scrap_diameter }
+      }
+  }
+
   if requests.all(request => request.can_take_lightest_cut(limits)) { return none }
   outcomes = propose(limits, layout, requests)
   layout.wheels()
     .filter(i => requests[i].is_cut_too_lightly(limits, outcomes[i]))
     .min_by(i => Int(layout.tie(i, outcomes[i].follows else panic("a light cut is one to match"))))
+}
+
+pub spec fn needs_no_light_cut(limits: Limits, layout: Layout, requests: [Request]) -> Bool {
+  if are_sound(limits, layout, requests) and propose(limits, layout, requests) returns outcomes {
+    every i, outcome in outcomes { not requests[i].is_cut_too_lightly(limits, outcome) }
+  }
 }
 
 fn Request.is_to_deepen(self, limits: Limits, outcome: Outcome) -> Bool {
@@ -117,20 +168,17 @@ spec fn Request.is_deepened_to(
     and @diameter > sizes[j].diameter + limits.off_lathe.of_tie(layout.tie(wheel, j))
 }
 
-// No metal is wasted. Whatever other sizes would do, none of them leaves any wheel larger.
-pub proof fn takes_the_least(limits: Limits, layout: Layout, requests: [Request], sizes: [Length]) {
-  require requests.size == layout.wheel_count() and sizes.size == requests.size
-  require every i, size in sizes {
+// For claims: the sizes are within tolerance, and give each wheel its cut in a way that the lathe
+// can.
+pub spec fn would_do(limits: Limits, layout: Layout, requests: [Request], sizes: [Length]) -> Bool {
+  if sizes.size != requests.size or sizes.size != layout.wheel_count() { return false }
+  can_be_cut = every i, size in sizes {
     cut = requests[i].diameter - size
     cut >= requests[i].cut and (cut == 0 or cut >= limits.lightest_cut)
   }
 
-  require every i, a in sizes {
+  can_be_cut and every i, a in sizes {
     every j, b in sizes { a - b <= limits.off_lathe.of_tie(layout.tie(i, j)) }
-  }
-
-  claim if propose(limits, layout, requests) returns outcomes {
-    every i, outcome in outcomes { sizes[i] <= outcome.diameter }
   }
 }
 

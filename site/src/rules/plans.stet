@@ -29,6 +29,17 @@ spec fn Order.is_met(self, wheel: Wheel, limits: Limits, size: Reading, cut: Mm)
     and (not job.reshape or (wins_the_flange and cut >= limits.lightest_cut))
 }
 
+// For claims: a wheel is asked to go, or even a cut down to the scrap size wouldn't do its job.
+spec fn Order.rules_out(self, wheel: Wheel, limits: Limits, size: Reading) -> Bool {
+  @jobs[wheel].replace or not @is_met(wheel, limits, size, size.diameter - limits.scrap_diameter)
+}
+
+// For claims: the lightest cut would scrap one of these two wheels, or even a new one.
+spec fn may_get_stuck(limits: Limits, wheel: Reading, mate: Reading) -> Bool {
+  smallest = min(min(wheel.diameter, mate.diameter), limits.new_diameter)
+  limits.lightest_cut > 0 and smallest - limits.lightest_cut <= limits.scrap_diameter
+}
+
 // For claims: whether cutting this many tenths gives a spare's wheel the flange that's wanted.
 spec fn Order.readies(self, limits: Limits, size: Reading, tenths: Int) -> Bool {
   wins_the_flange = 10 * tenths >= (@flange - size.flange).units * limits.cut_ratio.units
@@ -166,6 +177,11 @@ pub fn steps_for(limits: Limits, condition: Condition, order: Order) -> List<Ste
     not (0 < step.start.diameter - step.after.diameter < limits.lightest_cut)
   }
 
+  // Only a cut for its own sake, or a partner that has one, leaves a wheel at the scrap size.
+  claim if every step in result { step.start.diameter - step.own_cut > limits.scrap_diameter } {
+    every step in result { step.after.diameter > limits.scrap_diameter }
+  }
+
   // The plan starts from the sizes that are expected on its day.
   claim every i, step in result { step.before == condition.sizes_on(order.day)[i] }
 
@@ -218,10 +234,7 @@ pub fn steps_for(limits: Limits, condition: Condition, order: Order) -> List<Ste
   // That takes a wheel of its own, or else a new one, that the lightest cut would scrap.
   claim every i, step in result {
     if step.is_unmatchable {
-      smallest = min(step.before.diameter, result[mate_of(i)].before.diameter)
-      step.is_replaced
-        and limits.lightest_cut > 0
-        and min(smallest, limits.new_diameter) - limits.lightest_cut <= limits.scrap_diameter
+      step.is_replaced and may_get_stuck(limits, step.before, result[mate_of(i)].before)
     }
   }
 
@@ -277,6 +290,13 @@ pub fn steps_for(limits: Limits, condition: Condition, order: Order) -> List<Ste
     }
   }
 
+  // This is what `takes_the_least` needs.
+  claim every others: List<Length> {
+    if could_stand_for(limits, condition.layout, result, others) {
+      every i, step in result { others[i] <= step.after.diameter }
+    }
+  }
+
   sizes = condition.sizes_on(order.day)
   with_new = order.without_spares(limits, condition.layout, sizes)
   fitted = order.fit_spares(limits, condition, with_new)
@@ -286,10 +306,26 @@ pub fn steps_for(limits: Limits, condition: Condition, order: Order) -> List<Ste
   List.filled_by(sizes.size, i => step_for(limits, i, sizes[i], pieces[i], outcomes[i]))
 }
 
+// For claims: these diameters match, and give each wheel its own cut in a way that the lathe can.
+spec fn could_stand_for(limits: Limits, layout: Layout, steps: [Step], sizes: [Length]) -> Bool {
+  if sizes.size != steps.size or sizes.size != layout.wheel_count() { return false }
+  every i, step in steps {
+    cut = step.start.diameter - sizes[i]
+    cut >= step.own_cut
+      and (cut == 0 or cut >= limits.lightest_cut)
+      and every j, other in sizes { limits.off_lathe.allow(layout, i, j, sizes[i] - other) }
+  }
+}
+
 // No metal is wasted. Take any other diameters that do the job of each wheel that stays and of
 // each replacement, by cuts that the lathe can make, and are within the off-the-lathe limits: none
 // is above the plan's.
-pub proof fn takes_the_least(limits: Limits, condition: Condition, order: Order, others: [Length]) {
+pub proof fn takes_the_least(
+  limits: Limits,
+  condition: Condition,
+  order: Order,
+  others: List<Length>,
+) {
   require order.jobs.size == condition.wheels.size and others.size == condition.wheels.size
   require every i, a in others {
     every j, b in others { limits.off_lathe.allow(condition.layout, i, j, a - b) }
@@ -332,6 +368,31 @@ fn requests_for(pieces: [Workpiece]) -> List<Request> {
 // What goes on the lathe in each position, for a car that comes in at these sizes. Each wheelset
 // that goes gives way to a new one here, so that the store has no say in which go.
 fn Order.without_spares(self, limits: Limits, layout: Layout, sizes: [Reading]) -> List<Workpiece> {
+  require sizes.size == layout.wheel_count() and @jobs.size == sizes.size
+  claim result.size == sizes.size and lathe.are_sound(limits, layout, requests_for(result))
+  claim lathe.needs_no_light_cut(limits, layout, requests_for(result))
+  claim every i, piece in result {
+    piece.spare is none
+      and if piece.is_replacement {
+        piece.size == new_wheel(limits).size and piece.cut == 0
+      } else {
+        piece.size == sizes[i]
+          and @is_met(i, limits, sizes[i], piece.cut)
+          and not @is_met(i, limits, sizes[i], piece.cut - 0.1)
+      }
+  }
+
+  claim every i, piece in result {
+    (piece.is_replacement and not piece.is_for_unmatchable)
+      == (@rules_out(i, limits, sizes[i]) or @rules_out(mate_of(i), limits, sizes[mate_of(i)]))
+  }
+
+  claim every i, piece in result {
+    if piece.is_for_unmatchable {
+      piece.is_replacement and may_get_stuck(limits, sizes[i], sizes[mate_of(i)])
+    }
+  }
+
   cuts = List.filled_by(sizes.size, i => cut_for(limits, sizes[i], @jobs[i], @flange))
   has_to_go = List.filled_by(
     sizes.size,
@@ -339,17 +400,41 @@ fn Order.without_spares(self, limits: Limits, layout: Layout, sizes: [Reading]) 
   )
 
   // Two wheels are pressed onto one axle, so they're replaced together.
-  var pieces = List.filled_by(sizes.size, i => if has_to_go[i] or has_to_go[mate_of(i)] {
+  pieces = List.filled_by(sizes.size, i => if has_to_go[i] or has_to_go[mate_of(i)] {
     new_wheel(limits)
   } else {
     Workpiece { size: sizes[i], cut: cuts[i] }
   })
 
-  // Wheelsets that can't be matched go one at a time, as each may free the rest. If it's a new
-  // wheel that's stuck, they all go, since a car of new wheels needs no cut.
+  replace_stuck(limits, layout, pieces)
+}
+
+// Wheelsets that can't be matched go one at a time, as each may free the rest. If it's a new wheel
+// that's stuck, they all go, since a car of new wheels needs no cut.
+fn replace_stuck(limits: Limits, layout: Layout, given: List<Workpiece>) -> List<Workpiece> {
+  proved require lathe.are_sound(limits, layout, requests_for(given))
+  proved require every i, piece in given {
+    piece.is_replacement == given[mate_of(i)].is_replacement
+  }
+
+  proved require every piece in given { not piece.is_replacement or piece == new_wheel(limits) }
+  claim lathe.needs_no_light_cut(limits, layout, requests_for(result))
+  claim if lathe.stuck_wheel(limits, layout, requests_for(given)) returns none {
+    identical(result, given)
+  }
+
+  claim only_loses_small_wheelsets(limits, given, result)
+
+  var pieces = given
   loop {
+    decreases pieces.count(piece => not piece.is_replacement)
+    invariant only_loses_small_wheelsets(limits, given, pieces)
+    invariant if lathe.stuck_wheel(limits, layout, requests_for(given)) returns none {
+      identical(pieces, given)
+    }
+
     stuck = lathe.stuck_wheel(limits, layout, requests_for(pieces)) else return pieces
-    pieces = List.filled_by(sizes.size, i => {
+    pieces = List.filled_by(pieces.size, i => {
       goes = axle_of(i) == axle_of(stuck) or pieces[stuck].is_replacement
       if goes and not pieces[i].is_replacement {
         Workpiece { ..new_wheel(limits), is_for_unmatchable: true }
@@ -360,6 +445,22 @@ fn Order.without_spares(self, limits: Limits, layout: Layout, sizes: [Reading]) 
   }
 }
 
+// For claims: each wheelset is as it was, or has gone whole because the lightest cut would scrap
+// one of its wheels, or a new one.
+spec fn only_loses_small_wheelsets(
+  limits: Limits,
+  before: [Workpiece],
+  after: [Workpiece],
+) -> Bool {
+  if after.size != before.size or before.size is not (4 | 8 | 12) { return false }
+  every i, piece in after {
+    has_gone = not before[i].is_replacement
+      and piece == Workpiece { ..new_wheel(limits), is_for_unmatchable: true }
+      and may_get_stuck(limits, before[i].size, before[mate_of(i)].size)
+    piece.is_replacement == after[mate_of(i)].is_replacement and (piece == before[i] or has_gone)
+  }
+}
+
 // Puts each of the order's spares that can be fitted in the place of its axle's new wheelset.
 fn Order.fit_spares(
   self,
@@ -367,6 +468,26 @@ fn Order.fit_spares(
   condition: Condition,
   pieces: [Workpiece],
 ) -> List<Workpiece> {
+  require pieces.size == condition.wheels.size
+  claim result.size == pieces.size
+  claim every i, piece in result {
+    if pieces[i].is_replacement
+        and @spares.get(i / 2) is some(chosen)
+        and @can_fit(limits, condition, i / 2, chosen) {
+      piece == Workpiece {
+        ..pieces[i],
+        size: chosen.size_at(i),
+        cut: piece.cut,
+        spare: chosen.serial,
+      }
+        and @readies(limits, piece.size, piece.cut.units)
+        and not @readies(limits, piece.size, piece.cut.units - 1)
+        and piece.size.diameter - piece.cut > limits.scrap_diameter
+    } else {
+      piece == pieces[i]
+    }
+  }
+
   List.filled_by(pieces.size, wheel => {
     axle = axle_of(wheel)
     if pieces[wheel].is_replacement
@@ -432,6 +553,12 @@ fn step_for(
 
 // Any cut wins back some flange, even one that was only made to match a partner.
 fn flange_after(limits: Limits, flange: Length, cut: Mm) -> Length {
+  claim every wanted: Length {
+    if 10 * cut.units >= (wanted - flange).units * limits.cut_ratio.units {
+      result >= min(wanted, limits.full_flange)
+    }
+  }
+
   regained = Mm.units(cut.units * 10 / limits.cut_ratio.units)
   max(flange, min(flange + regained, limits.full_flange))
 }
@@ -506,6 +633,17 @@ pub fn suggested_jobs(limits: Limits, condition: Condition, day: Int) -> List<Jo
       and job.replace == order.wears_out_soon(limits, condition, wheel)
   }
 
+  // So a wheel that it keeps isn't at the scrap size, and doesn't need cutting down to just that.
+  claim every wheel, job in result {
+    order = Order { day, flange: limits.full_flange, jobs: result }
+    size = condition.sizes_on(day)[wheel]
+    left = size.diameter - limits.scrap_diameter
+    job.replace
+      or (left > 0
+        and (order.is_met(wheel, limits, size, left - 0.1)
+          or not order.is_met(wheel, limits, size, left)))
+  }
+
   soon = condition.sizes_on(day + forecast.soon_days)
   cuts = soon.map(size => Job { reshape: size.flange <= limits.thinnest_flange })
   order = Order { day, flange: limits.full_flange, jobs: cuts }
@@ -560,7 +698,14 @@ pub fn suggested_steps(
 
   day = suggested_day(limits, condition, today)
   order = Order { day, flange: limits.full_flange, jobs: suggested_jobs(limits, condition, day) }
-  steps_for(limits, condition, fitting.with_spares(limits, condition, order, stock, Map()))
+  steps = steps_for(limits, condition, fitting.with_spares(limits, condition, order, stock, Map()))
+  prove every i, step in steps { step.is_replaced or not order.jobs[i].replace }
+  prove every step in steps {
+    step.is_replaced or step.start.diameter - step.own_cut > limits.scrap_diameter
+  }
+
+  prove every step in steps { step.start.diameter - step.own_cut > limits.scrap_diameter }
+  steps
 }
 
 // Under limits that the form accepts, the plan for a car's due day cuts or replaces something.
@@ -571,5 +716,17 @@ pub proof fn due_day_has_work(limits: Limits, condition: Condition, today: Int, 
       and due.day >= today
       and suggested_steps(limits, condition, today, stock) returns steps {
     any step in steps { step.is_replaced or step.cut() > 0 }
+  }
+
+  if condition.next_due(limits) returns some(due)
+      and due.day >= today
+      and suggested_steps(limits, condition, today, stock) returns steps {
+    match due.cause {
+      :thin_flange(i) => { prove steps[i].is_replaced or steps[i].cut() > 0 }
+      :scrap_size(i) => { prove steps[i].is_replaced }
+      :mismatch(i, j) => {
+        prove steps[i].is_replaced or steps[j].is_replaced or steps[i].cut() > 0
+      }
+    }
   }
 }
