@@ -182,6 +182,13 @@ pub spec fn would_do(limits: Limits, layout: Layout, requests: [Request], sizes:
   }
 }
 
+pub spec fn can_be_matched(limits: Limits, layout: Layout, requests: [Request]) -> Bool {
+  any sizes: List<Length> {
+    would_do(limits, layout, requests, sizes)
+      and every size in sizes { size > limits.scrap_diameter }
+  }
+}
+
 fn match_sizes(tolerances: Tolerances, layout: Layout, ceilings: [Outcome]) -> List<Outcome> {
   require ceilings.size <= 12
   claim result.size == ceilings.size

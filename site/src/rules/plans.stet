@@ -40,6 +40,27 @@ spec fn may_get_stuck(limits: Limits, wheel: Reading, mate: Reading) -> Bool {
   limits.lightest_cut > 0 and smallest - limits.lightest_cut <= limits.scrap_diameter
 }
 
+// For claims: the lathe could cut a car of these sizes to these diameters, all above the scrap
+// size, with new wheelsets for just those that are ruled out.
+spec fn Order.could_end_at(
+  self,
+  limits: Limits,
+  layout: Layout,
+  sizes: [Reading],
+  diameters: [Length],
+) -> Bool {
+  count = layout.wheel_count()
+  if @jobs.size != count or sizes.size != count or diameters.size != count { return false }
+  every i, diameter in diameters {
+    is_new = @rules_out(i, limits, sizes[i]) or @rules_out(mate_of(i), limits, sizes[mate_of(i)])
+    cut = (if is_new { limits.new_diameter } else { sizes[i].diameter }) - diameter
+    diameter > limits.scrap_diameter
+      and (cut == 0 or cut >= limits.lightest_cut)
+      and (is_new or @is_met(i, limits, sizes[i], cut))
+      and every j, other in diameters { limits.off_lathe.allow(layout, i, j, diameter - other) }
+  }
+}
+
 // For claims: whether cutting this many tenths gives a spare's wheel the flange that's wanted.
 spec fn Order.readies(self, limits: Limits, size: Reading, tenths: Int) -> Bool {
   wins_the_flange = 10 * tenths >= (@flange - size.flange).units * limits.cut_ratio.units
@@ -238,6 +259,13 @@ pub fn steps_for(limits: Limits, condition: Condition, order: Order) -> List<Ste
     }
   }
 
+  // And none goes for that reason if there's any way to cut the car that keeps them all.
+  claim every others: List<Length> {
+    if order.could_end_at(limits, condition.layout, condition.sizes_on(order.day), others) {
+      every step in result { not step.is_unmatchable }
+    }
+  }
+
   // No flange is left thinner than it was, or than a reshaping asked for, and nor is a spare's. A
   // new wheel has a full one, and is no larger than new.
   claim every i, step in result {
@@ -393,6 +421,12 @@ fn Order.without_spares(self, limits: Limits, layout: Layout, sizes: [Reading]) 
     }
   }
 
+  claim every others: List<Length> {
+    if @could_end_at(limits, layout, sizes, others) {
+      every piece in result { not piece.is_for_unmatchable }
+    }
+  }
+
   cuts = List.filled_by(sizes.size, i => cut_for(limits, sizes[i], @jobs[i], @flange))
   has_to_go = List.filled_by(
     sizes.size,
@@ -405,6 +439,12 @@ fn Order.without_spares(self, limits: Limits, layout: Layout, sizes: [Reading]) 
   } else {
     Workpiece { size: sizes[i], cut: cuts[i] }
   })
+
+  prove every others: List<Length> {
+    if @could_end_at(limits, layout, sizes, others) {
+      lathe.would_do(limits, layout, requests_for(pieces), others)
+    }
+  }
 
   replace_stuck(limits, layout, pieces)
 }
@@ -419,19 +459,15 @@ fn replace_stuck(limits: Limits, layout: Layout, given: List<Workpiece>) -> List
 
   proved require every piece in given { not piece.is_replacement or piece == new_wheel(limits) }
   claim lathe.needs_no_light_cut(limits, layout, requests_for(result))
-  claim if lathe.stuck_wheel(limits, layout, requests_for(given)) returns none {
-    identical(result, given)
-  }
-
+  claim identical(result, given) or not lathe.can_be_matched(limits, layout, requests_for(given))
   claim only_loses_small_wheelsets(limits, given, result)
 
   var pieces = given
   loop {
     decreases pieces.count(piece => not piece.is_replacement)
     invariant only_loses_small_wheelsets(limits, given, pieces)
-    invariant if lathe.stuck_wheel(limits, layout, requests_for(given)) returns none {
-      identical(pieces, given)
-    }
+    invariant identical(pieces, given)
+      or not lathe.can_be_matched(limits, layout, requests_for(given))
 
     stuck = lathe.stuck_wheel(limits, layout, requests_for(pieces)) else return pieces
     pieces = List.filled_by(pieces.size, i => {
