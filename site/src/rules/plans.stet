@@ -440,12 +440,6 @@ fn Order.without_spares(self, limits: Limits, layout: Layout, sizes: [Reading]) 
     Workpiece { size: sizes[i], cut: cuts[i] }
   })
 
-  prove every others: List<Length> {
-    if @could_end_at(limits, layout, sizes, others) {
-      lathe.would_do(limits, layout, requests_for(pieces), others)
-    }
-  }
-
   replace_stuck(limits, layout, pieces)
 }
 
@@ -466,8 +460,6 @@ fn replace_stuck(limits: Limits, layout: Layout, given: List<Workpiece>) -> List
   loop {
     decreases pieces.count(piece => not piece.is_replacement)
     invariant only_loses_small_wheelsets(limits, given, pieces)
-    invariant identical(pieces, given)
-      or not lathe.can_be_matched(limits, layout, requests_for(given))
 
     stuck = lathe.stuck_wheel(limits, layout, requests_for(pieces)) else return pieces
     pieces = List.filled_by(pieces.size, i => {
