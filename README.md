@@ -15,7 +15,7 @@ Serve site/dist at the top of its site, and have the host answer any unknown pat
 
 A first visit has a made-up fleet to explore. **Remove the examples** keeps any that you've renamed or whose log you've changed, with their made-up entries, and any spare that you've changed. The limits that come with it are examples, and not any railway's standard.
 
-1. Under **Limits**, enter the depot's scrap size, its flange sizes, the least flange wear to assume, and how far diameters may differ on an axle, a bogie and a car. The flange is the rim that guides a wheel.
+1. Under **Limits**, enter the depot's scrap size, its flange sizes, the least flange wear to assume, the lathe's lightest cut, and how far diameters may differ on an axle, a bogie and a car. The flange is the rim that guides a wheel.
 2. **Add a car**, and **record** each wheel's diameter and flange at every inspection and after every lathe visit.
 3. **Fleet** shows which cars are due, and when. A car's **Wear** tab charts each wheel.
 4. In a car's **Lathe plan**, press a wheel to reshape it, move the day, restore a thinner flange or cut out damage, and watch the other wheels follow. Then print the plan, or record the visit. The planned sizes can be filled in only for the day that the plan is for.
@@ -29,11 +29,14 @@ A first visit has a made-up fleet to explore. **Remove the examples** keeps any 
 *The lathe plan* (`steps_for` and `takes_the_least` in `rules/plans.stet`, which give the figures that the page shows)
 
 - A proposed cut never makes a wheel larger, and never takes it below the scrap size, spares included. A plan for a later day goes by the sizes that are forecast for that day.
+- No wheel is cut by more than nothing and less than the lightest cut, spares and new wheelsets included. The cuts that a plan shows account for all of the metal that goes.
+- A cut that's called deepened is just the lightest cut, on a wheel with no cut of its own that would otherwise be too far from the partner that's named.
 - After the proposed cuts, every two diameters are within the entered limits for their axle, bogie and car. That includes replacements, whichever spares are picked. The claims have their own table of which wheels share what, and the code is proved to agree with it.
-- A wheel that stays gets all of the cut that its damage or its reshaping needs. No other sizes that do those jobs within the off-the-lathe limits would leave any wheel larger.
-- A spare that's been chosen for a replaced axle goes on just if it can be fitted. It starts from its stored sizes, and its own cut is just what its flange needs.
+- A wheel that stays gets all of the cut that its damage or its reshaping needs. No other sizes that do those jobs within the off-the-lathe limits, with no cut that's too light, would leave any wheel larger.
+- A spare that's been chosen for a replaced axle goes on just if it can take its own cut and no wheel is found that couldn't then be matched. It starts from its stored sizes, and its own cut is just what its flange needs. That the spares that are suggested or picked can always be matched together is only tested.
 - A reshaped flange comes out at least as thick as was asked, up to a full one, and no flange is promised more than its cut wins back.
-- A wheelset is replaced just when that's asked for, or when a cut down to the scrap size wouldn't do the job of one of its wheels. The suggested plan asks for a reshaping or a replacement just where a flange, or a diameter less its own cut, reaches its limit within 90 days of the visit, and what you choose overrides that.
+- A wheelset is replaced when that's asked for, or when a cut down to the scrap size wouldn't do the job of one of its wheels. Any other goes only if the lathe has no way to match the car above the scrap size, and the lightest cut would take one of its wheels, or even a new one, to that size or below. Which of those go is only tested, and they may not be the fewest.
+- The suggested plan asks for a reshaping or a replacement just where a flange, or a diameter less its own cut, reaches its limit within 90 days of the visit, and what you choose overrides that.
 - The suggested plan sends no wheel out at the scrap size or the thinnest flange. The car can still be due again soon, for a difference or for a partner that wears faster.
 - Under limits that the form accepts, the plan that's suggested for a car's due day cuts or replaces something (`due_day_has_work`, and `Typed.limits` in `rules/settings.stet`). That the form takes all the limits that it should is only tested.
 
@@ -69,6 +72,7 @@ The proofs stop at the functions in `rules/`, and cover the calls that return. T
 
 - The value of each rate, which runs it comes from, which rates are marked "assumed", and the height of each fitted line. These are compared with a plain model in whole numbers, on generated cars with up to four visits.
 - Which spare is suggested, which picks stand, and a plan's metal. These are compared with a plain model, on generated cars and stores. An axle's list of choices is compared with cases that were worked out by hand.
+- That the store has no say in which axles are replaced, on generated cars near the scrap size.
 - How much growth is taken for a visit that nobody recorded.
 - The life that's lost, the counts of wheels and wheelsets, the fleet's order and diary, the limit that's listed for each wheel, and a chart's dashed forecast.
 - Reading what's typed, a sheet's warnings, the rule for names and serials, CSV, saving, Undo, two tabs at once, removing the examples, and all that the page draws. Page tests compare its figures and drawings with answers that were worked out by hand.
