@@ -30,15 +30,16 @@ A first visit has a made-up fleet to explore. **Remove the examples** keeps any 
 
 - A proposed cut never makes a wheel larger, and never takes it below the scrap size, spares included. A plan for a later day goes by the sizes that are forecast for that day.
 - No wheel is cut by more than nothing and less than the lightest cut, spares and new wheelsets included. The cuts that a plan shows account for all of the metal that goes.
-- A cut that's called deepened is just the lightest cut, on a wheel with no cut of its own that would otherwise be too far from the partner that's named.
-- After the proposed cuts, every two diameters are within the entered limits for their axle, bogie and car. That includes replacements, whichever spares are picked. The claims have their own table of which wheels share what, and the code is proved to agree with it.
-- A wheel that stays gets all of the cut that its damage or its reshaping needs. No other sizes that do those jobs within the off-the-lathe limits, with no cut that's too light, would leave any wheel larger.
-- A spare that's been chosen for a replaced axle goes on just if it can take its own cut and no wheel is found that couldn't then be matched. It starts from its stored sizes, and its own cut is just what its flange needs. That the spares that are suggested or picked can always be matched together is only tested.
+- Where a cut is marked as deepened, the wheel gets just the lightest cut. It needs none for its own sake, but uncut it would be too far from the partner that's named.
+- After the proposed cuts, every two diameters are within the entered limits for their axle, bogie and car. That includes replacements, whichever spares are picked.
+- A wheel that stays gets all of the cut that its damage or its reshaping needs. With the same wheelsets on the car, no other cuts that the lathe can make would do those jobs, meet the off-the-lathe limits and leave any wheel larger.
+- A spare starts from its stored sizes, and its own cut is just what its flange needs. It never goes on if that cut would leave it within 90 days of the scrap size. Otherwise a chosen spare goes on, unless the car is found not to match with its spares on. That the suggested and picked spares always do match is only tested.
 - A reshaped flange comes out at least as thick as was asked, up to a full one, and no flange is promised more than its cut wins back.
-- A wheelset is replaced when that's asked for, or when a cut down to the scrap size wouldn't do the job of one of its wheels. Any other goes only if the lathe has no way to match the car above the scrap size, and the lightest cut would take one of its wheels, or even a new one, to that size or below. Which of those go is only tested, and they may not be the fewest.
-- The suggested plan asks for a reshaping or a replacement just where a flange, or a diameter less its own cut, reaches its limit within 90 days of the visit, and what you choose overrides that.
-- The suggested plan sends no wheel out at the scrap size or the thinnest flange. The car can still be due again soon, for a difference or for a partner that wears faster.
-- Under limits that the form accepts, the plan that's suggested for a car's due day cuts or replaces something (`due_day_has_work`, and `Typed.limits` in `rules/settings.stet`). That the form takes all the limits that it should is only tested.
+- A wheelset is replaced when that's asked for, or when a cut down to the scrap size wouldn't do the job of one of its wheels.
+- No other wheelset goes if the lathe could keep them all, matched and above the scrap size. If it can't, a wheelset goes only if the lightest cut would take one of its wheels, or even a new one, to that size or below. Which of those go is only tested, and the plan can replace several where replacing a different one would do.
+- The suggested plan reshapes a wheel just if its flange would reach its limit within 90 days of the visit. It also asks to replace a wheelset just if a wheel, after its own cut, would reach the scrap size in that time. What you choose overrides both.
+- The suggested plan sends no wheel out at the scrap size or the thinnest flange. But the 90 days don't count a cut to match, which can leave a wheel or a spare just 0.1 mm above the scrap size. So the car can be due again within days, for that or for a difference. "Due again after" shows when.
+- Under limits that the form accepts, the plan that's suggested for a car's due day cuts or replaces something (`due_day_has_work`, and `Typed.limits` in `rules/settings.stet`). That doesn't cover an overdue car, which is planned for today. That the form takes all the limits that it should is only tested.
 
 *Spares* (`with_spares` in `rules/fitting.stet`, `summaries` in `rules/fleet.stet`, and `record` and `correct_spare` in `rules/book.stet`)
 
@@ -49,14 +50,16 @@ A first visit has a made-up fleet to explore. **Remove the examples** keeps any 
 
 *Wear* (`rules/runs.stet`, `rules/wear.stet`, `rules/history.stet`, and `visits_change_no_rate` in `rules/forecast.stet`)
 
-- Wear is never measured across a recorded lathe visit. Two records that differ only in how the sizes jump on the days of their visits give every wheel exactly the same rates. That they're the right rates is only tested.
-- A car's record is split into runs, and no run reaches across a recorded visit. Each fitted line on a chart comes from the entries of one run alone, and neither it nor another wheel's gray line is drawn across a visit.
+- Wear is never measured across a recorded lathe visit: however much the sizes jump on the day of a visit, every wheel's rates stay exactly the same. That they're the right rates is only tested.
+- A car's record is split into stretches called runs, and no run reaches across a recorded visit. Each fitted line on a chart comes from the entries of one run alone, and neither it nor another wheel's gray line is drawn across a visit.
 
 *The due day* (`rules/forecast.stet`, and `summary_of` and `misses_no_thin_flange` in `rules/fleet.stet`)
 
 - Once a car has rates, no flange is forecast to thin more slowly than the least flange wear. So the car is due by the day that any flange would reach its limit at that rate, if that's within 20 years.
 - Given its rates, a car is due on the first day, from its last entry on, that it reaches any limit: a flange, the scrap size, or a difference on an axle, a bogie or the car. The limit that's named is one that it reaches that day. It has no due day only if it reaches none within 20 years of that entry.
-- On each day before then, all the sizes that are forecast are within the limits for service.
+- From its last entry until it's due, or for those 20 years, all the sizes that are forecast are within the limits for service.
+
+Whether a car has rates is only tested. One that has none is taken not to wear, so it's due only if it was measured at or past a limit.
 
 *The record* (`rules/cars.stet`, and `change_car` in `rules/book.stet`)
 
@@ -64,7 +67,7 @@ A first visit has a made-up fleet to explore. **Remove the examples** keeps any 
 - A correction writes over no entry but the one that was opened, as it was when it was opened. That it's accepted when nothing has changed is only tested.
 - An example car stops being one as soon as it's changed.
 
-The proofs stop at the functions in `rules/`, and cover the calls that return. That the screens pass them the right values and show their answers is only tested, and so is that no record makes them panic.
+The proofs stop at the functions in `rules/`, and cover the calls that return. These parts are only tested: that the screens pass them the right values and show their answers, that a changed car is put back in the book with the other cars left alone, that a refused correction keeps its entry, and that no record makes them panic.
 
 **Checked as it runs:** a saved book or a backup isn't loaded if a car's entries are out of order or lack a wheel, or if its limits contradict each other. A backup isn't restored if a name or a serial is blank or repeated.
 
