@@ -1,5 +1,6 @@
-import test_tabs { css, open_tab }
+import test_tabs { BrowserTab, css, open_tab }
 import ../rules/cars { Entry }
+import ../rules/wheels { Length }
 import ../helpers {
   book_with, entry, open_book, open_depot, open_long_cars, rows, unchanged_readings,
 }
@@ -191,4 +192,40 @@ test "a reading that's 0.2 mm out, 60 days after a visit, doesn't make a car due
       + "Its diameter rates are fitted to 5 sets of measurements from Jan 1, 2025 to Mar 1, 2027, "
       + "leaving out the steps that the lathe made."
   )
+}
+
+// Four years in which a flange loses 1.2 mm a year, then a lathe visit and today's inspection.
+fn fast_flange(visit: Str, diameter: Length, flanges: [Length]) -> BrowserTab {
+  entries = [
+    entry("2022-03-01", :inspection, [920; 4], [32; 4]),
+    entry("2026-03-01", :inspection, [904; 4], [27.2; 4]),
+    entry(visit, :lathe, [892; 4], [32; 4]),
+    entry("2027-03-01", :inspection, [diameter; 4], flanges),
+  ]
+  open_book(book_with(entries), "/cars/1")
+}
+
+// Each wheel's figure in one column of the table, which are counted from 1.
+fn figures(tab: BrowserTab, column: Int) -> List<Text> {
+  rows(tab, "Wheels").map(row => Text(row.words().list()[column - 1]))
+}
+
+test "a flange that has worn fast since its cut goes by that, and not by its earlier years" {
+  // 1L has lost 5.2 mm in 181 days, and has 0.8 left.
+  tab = fast_flange("2026-09-01", 890, [26.8, 31.7, 31.7, 31.7])
+  expect figures(tab, 5) == ["10.49", "1.19", "1.19", "1.19"]
+  expect figures(tab, 3) == ["4.00", "4.00", "4.00", "4.00"]
+  expect tab.texts(css(".verdict"))
+    == ["Due at the lathe on Mar 29, 2027, in 28 days. Thin flange on 1L."]
+
+  tab.click("Fleet")
+  expect rows(tab, "Cars")[0].starts_with("Gum Due soon Mar 29, 2027")
+}
+
+test "a fast flange shows once its run is 60 days long, and not a day sooner" {
+  (visit, first_rate, due) =
+    each(("2026-12-31", "6.08", "Dec 27, 2027"), ("2027-01-01", "1.21", "Apr 18, 2031"))
+  tab = fast_flange(visit, 891.4, [31, 32, 32, 32])
+  expect figures(tab, 5) == [first_rate, "1.20", "1.20", "1.20"]
+  expect tab.has_text(css(".verdict"), "Due at the lathe on {due},")
 }
