@@ -39,6 +39,11 @@ pub fn condition_of(car: Car, limits: Limits) -> Condition? {
     }
   }
 
+  // Earlier years never hide a flange that has been wearing faster for 60 days of the present run.
+  claim if result is some(condition) {
+    every i, wheel in condition.wheels { wear.keeps_up_with_the_present(car, i, wheel.wear.flange) }
+  }
+
   latest = try car.entries.last()
   runs = evidence(car)
   least: Rate = if runs.is_empty() { 0 } else { Rate.units(10 * limits.least_flange_wear.units) }

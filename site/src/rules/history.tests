@@ -143,6 +143,25 @@ test "the present stretch takes over each measure on its own day, and no sooner"
   }
 }
 
+test "no flange is forecast to thin more slowly than it has in a present stretch of 60 days" (
+  layout: Layout,
+  story: Story,
+  present: Gaps,
+  seed: u64,
+) {
+  last = Stretch { gaps: present, is_inspected_at_visit: false }
+  (car, stretches) = lived(layout, story.first_items(4).list() + [last], seed)
+  seen = stretches[stretches.size - 1]
+  if length_of(seen) < 60 { return }
+
+  // With no past at all, the car has only the present stretch to go by.
+  var young = Car(1, "Test car", layout)
+  for entry in seen { young.add(entry) }
+  for wheel, state in with_least_wear(car, 0).wheels {
+    expect state.wear.flange >= with_least_wear(young, 0).wheels[wheel].wear.flange
+  }
+}
+
 fn points_in(entries: [Entry], wheel: Wheel, measure: Measure) -> List<Point> {
   entries.map(entry => Point { day: entry.day(), size: F64(size_in(entry, wheel, measure)) })
 }

@@ -85,6 +85,16 @@ fn rate_of(car: Car, runs: [Run], wheel: Wheel, measure: Measure) -> Rate {
   shared_rate(trends_of(car, runs, wheel, measure))
 }
 
+// For claims: if the present run covers 60 days, this rate is no slower than the flange's own line
+// through that run, however many entries it has.
+pub spec fn keeps_up_with_the_present(car: Car, wheel: Wheel, rate: Rate) -> Bool {
+  if runs_of(car).last() is some(present)
+      and car.entries[present.last].day() - car.entries[present.first].day() >= 60
+      and rate_of(car, [present], wheel, :flange) returns seen {
+    rate >= seen
+  }
+}
+
 fn trends_of(car: Car, runs: [Run], wheel: Wheel, measure: Measure) -> List<Trend> {
   proved require every run in runs { run.crosses_no_visit(car) }
   claim result.size == runs.size
