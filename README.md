@@ -56,6 +56,7 @@ A first visit has a made-up fleet to explore. **Remove the examples** keeps any 
 *The due day* (`rules/forecast.stet`, and `summary_of` and `misses_no_thin_flange` in `rules/fleet.stet`)
 
 - Once a car has rates, no flange is forecast to thin more slowly than the least flange wear. So the car is due by the day that any flange would reach its limit at that rate, if that's within 20 years.
+- Once the present run covers 60 days, no flange is forecast to thin more slowly than its rate in that run alone, whatever its earlier runs were.
 - Given its rates, a car is due on the first day, from its last entry on, that it reaches any limit: a flange, the scrap size, or a difference on an axle, a bogie or the car. The limit that's named is one that it reaches that day. It has no due day only if it reaches none within 20 years of that entry.
 - From its last entry until it's due, or for those 20 years, all the sizes that are forecast are within the limits for service.
 
@@ -73,7 +74,7 @@ The proofs stop at the functions in `rules/`, and cover the calls that return. T
 
 **Only tested:**
 
-- The value of each rate, which runs it comes from, which rates are marked "assumed", and the height of each fitted line. These are compared with a plain model in whole numbers, on generated cars with up to four visits.
+- The value of each rate, which runs it comes from, which rates are marked "assumed" or "recent", and the height of each fitted line. These are compared with a plain model in whole numbers, on generated cars with up to four visits.
 - Which spare is suggested, which picks stand, and a plan's metal. These are compared with a plain model, on generated cars and stores. An axle's list of choices is compared with cases that were worked out by hand.
 - That the store has no say in which axles are replaced, on generated cars near the scrap size.
 - How much growth is taken for a visit that nobody recorded.
@@ -84,6 +85,7 @@ The proofs stop at the functions in `rules/`, and cover the calls that return. T
 
 - **Wear goes by the calendar,** since the book has no mileage. A rate is a least-squares line. A forecast starts from the last entry, and looks 20 years ahead.
 - **A young run leans on earlier ones.** Flange rates come from the present run alone once it has three entries over 60 days, and diameter rates once it has three over 180 days. Until then they come from all runs of 28 days or more, each measured from its own average, and the Wear tab says which entries were used. So a real change in tread wear can take 180 days to show in full.
+- **A fast flange doesn't wait for a third entry.** While the present run has just two entries, 60 days or more apart, each flange takes that run's own rate if it's faster than both its fitted rate and the least flange wear. Due days, plans, life lost and the chart's forecast go by it, and the Wear tab marks it "recent". A flange that speeds up may not show in a run's first 60 days.
 - **A flange always wears,** even if a gauge can't see it. Once a car has rates, a flange whose fitted rate is below the least flange wear is taken to thin at that rate, in due days, plans, life lost and the chart's forecast. The Wear table marks it "assumed", and the fitted lines stay as measured. The least wear is 1.0 mm a year in the example limits and in books and backups that were saved without one, and 0 turns it off.
 - **A lathe visit ends the run for the whole car,** even for wheels that weren't cut. An inspection on the same day counts as before the cut, and is left out of the rates, so it doesn't change the forecast. Its sheet warns of that. Sizes that are found after the cut belong in the visit's entry.
 - **A visit that nobody recorded** ends a run too, if a flange has grown by 1.5 mm or a diameter by 3 mm. One that made nothing grow, such as a cut for a flat, counts as wear and can make the car due far too early. The form and the log both point out such a sudden drop, and recording the visit puts it right.

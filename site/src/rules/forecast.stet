@@ -13,8 +13,11 @@ const horizon_days = horizon_years * days_in_a_year
 // Rates are in hundredths a year and sizes in tenths, so this many rate-days wear off one tenth.
 const rate_days_per_tenth = 10 * days_in_a_year
 
-// A flange's rate is assumed if it's the depot's least flange wear, in place of a lower fitted one.
-pub data WheelState { size: Reading, wear: Wear, is_flange_assumed: Bool = false }
+// A flange takes the fastest of its fitted rate, the depot's least flange wear, which is assumed,
+// and its rate in the recent run. A tie goes to the first of those.
+pub type FlangeBasis = fitted | assumed | recent
+
+pub data WheelState { size: Reading, wear: Wear, flange_basis: FlangeBasis = :fitted }
 
 // A car's wheels on one day, and how fast each is wearing.
 pub data Condition { day: Int, layout: Layout, wheels: List<WheelState>, has_rates: Bool }
@@ -35,7 +38,7 @@ pub fn condition_of(car: Car, limits: Limits) -> Condition? {
     every wheel in condition.wheels {
       above_least = wheel.wear.flange.units - 10 * limits.least_flange_wear.units
       (above_least >= 0 or not condition.has_rates)
-        and (not wheel.is_flange_assumed or (condition.has_rates and above_least == 0))
+        and (wheel.flange_basis != :assumed or (condition.has_rates and above_least == 0))
     }
   }
 
@@ -49,10 +52,18 @@ pub fn condition_of(car: Car, limits: Limits) -> Condition? {
   least: Rate = if runs.is_empty() { 0 } else { Rate.units(10 * limits.least_flange_wear.units) }
   wheels = List.filled_by(latest.readings.size, wheel => {
     fitted = wear_of(car, runs, wheel)
+    recent = wear.recent_flange_rate(car, runs, wheel)
+    flange = max(max(fitted.flange, least), recent)
     WheelState {
       size: latest.readings[wheel],
-      wear: Wear { ..fitted, flange: max(fitted.flange, least) },
-      is_flange_assumed: fitted.flange < least,
+      wear: Wear { ..fitted, flange },
+      flange_basis: if flange == fitted.flange {
+        :fitted
+      } else if flange == least {
+        :assumed
+      } else {
+        :recent
+      },
     }
   })
 

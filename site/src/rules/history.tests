@@ -101,18 +101,28 @@ fn check_rates(layout: Layout, story: Story, seed: u64, least: Length) {
   condition = with_least_wear(car, 0)
   expect condition.has_rates == not for_flanges.is_empty()
   expect condition.has_rates == not for_diameters.is_empty()
+  present = stretches[stretches.size - 1]
   for wheel, state in condition.wheels {
-    expect is_best_rate(state.wear.flange, for_flanges, wheel, :flange)
-      and not state.is_flange_assumed
+    // Two entries that are 60 days apart give a flange its rate, if that's the faster.
+    usual = wear.wear_of(car, wear.evidence(car), wheel).flange
+    expect is_best_rate(usual, for_flanges, wheel, :flange)
+    if state.flange_basis == :recent {
+      expect present.size == 2 and length_of(present) >= 60 and state.wear.flange > usual
+      expect is_best_rate(state.wear.flange, [present], wheel, :flange)
+    } else {
+      expect state.wear.flange == usual and state.flange_basis == :fitted
+    }
+
     expect is_best_rate(state.wear.diameter, for_diameters, wheel, :diameter)
   }
 
   // A least flange wear takes the place of each lower flange rate, and changes nothing else.
   for wheel, state in with_least_wear(car, least).wheels {
     var expected = copy condition.wheels[wheel]
-    if condition.has_rates and expected.wear.flange.units < 10 * least.units {
+    is_tied = expected.flange_basis == :recent and expected.wear.flange.units == 10 * least.units
+    if condition.has_rates and (expected.wear.flange.units < 10 * least.units or is_tied) {
       expected.wear.flange = Rate.units(10 * least.units)
-      expected.is_flange_assumed = true
+      expected.flange_basis = :assumed
     }
 
     expect state == expected

@@ -32,13 +32,15 @@ pub fn Measure.of(self, reading: Reading) -> Length {
 pub data Wear { flange: Rate = 0, diameter: Rate = 0 }
 
 // The runs that each of a car's rates come from. There are none if it has too short a record.
-pub data Evidence { flange: List<Run>, diameter: List<Run> }
+// `recent` is the present run, if it's long enough to show a fast flange but has just two entries.
+pub data Evidence { flange: List<Run>, diameter: List<Run>, recent: Run? }
 
 pub fn Evidence.is_empty(self) -> Bool { @flange.is_empty() }
 
 pub spec fn Evidence.crosses_no_visit(self, car: Car) -> Bool {
   (every run in @flange { run.crosses_no_visit(car) })
     and (every run in @diameter { run.crosses_no_visit(car) })
+    and if @recent is some(run) { run.crosses_no_visit(car) }
 }
 
 pub fn evidence(car: Car) -> Evidence {
@@ -52,7 +54,14 @@ pub fn evidence(car: Car) -> Evidence {
   Evidence {
     flange: runs_to_fit(car, runs, trusted_flange_days),
     diameter: runs_to_fit(car, runs, trusted_diameter_days),
+    recent: recent_run(car, runs),
   }
+}
+
+fn recent_run(car: Car, runs: [Run]) -> Run? {
+  present = try runs.last()
+  is_sparse = present.entry_count() < trusted_run_entries
+  if is_sparse and days_of(car, present) >= trusted_flange_days { present } else { none }
 }
 
 fn runs_to_fit(car: Car, runs: [Run], trusted_days: Int) -> List<Run> {
@@ -75,6 +84,13 @@ pub fn wear_of(car: Car, runs: Evidence, wheel: Wheel) -> Wear {
     flange: rate_of(car, runs.flange, wheel, :flange),
     diameter: rate_of(car, runs.diameter, wheel, :diameter),
   }
+}
+
+// A flange's rate in the recent run alone, or nothing if there's no such run.
+pub fn recent_flange_rate(car: Car, runs: Evidence, wheel: Wheel) -> Rate {
+  proved require runs.crosses_no_visit(car)
+
+  if runs.recent is some(run) { rate_of(car, [run], wheel, :flange) } else { 0 }
 }
 
 // The runs share one slope, but each is measured from its own average. So the step that the lathe

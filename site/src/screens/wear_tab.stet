@@ -7,7 +7,7 @@ import ../drawings/profile { Profile }
 import ../drawings/undercarriage { Disc, Undercarriage }
 import ../drawings/wear_chart { WearChart }
 import ../rules/cars { Car }
-import ../rules/forecast { Condition, Due }
+import ../rules/forecast { Condition, Due, FlangeBasis }
 import ../rules/history
 import ../rules/runs { Run }
 import ../rules/wear { Measure, Rate }
@@ -88,6 +88,7 @@ view Charts(car: Car, condition: Condition, wheel: Wheel) {
   </div>
   <p class="muted basis">
     "Dots are measurements, gray lines are the other wheels, and dashes are the forecast. {basis(car)}"
+    {recent_note(car, condition)}
   </p>
 }
 
@@ -96,6 +97,14 @@ fn basis(car: Car) -> Text {
   if runs.is_empty() { return "" }
   if runs.flange == runs.diameter { return "Its rates are fitted to {source(car, runs.flange)}." }
   "Its flange rates are fitted to {source(car, runs.flange)}. Its diameter rates are fitted to {source(car, runs.diameter)}."
+}
+
+fn recent_note(car: Car, condition: Condition) -> Text {
+  run = wear.evidence(car).recent else return ""
+  wheels = car.layout.wheels().filter(wheel => condition.wheels[wheel].flange_basis == :recent)
+  if wheels.is_empty() { return "" }
+  since = words.day(car.entries[run.first].day())
+  " Flanges that have thinned faster since {since} go by that recent rate: {wheels.map(wheel_name).join(", ")}."
 }
 
 fn source(car: Car, runs: [Run]) -> Text {
@@ -112,7 +121,7 @@ data Row {
   diameter_rate: Rate?,
   flange: Length,
   flange_rate: Rate?,
-  is_flange_assumed: Bool,
+  flange_basis: FlangeBasis,
   due: Date?,
   cause: Text,
 }
@@ -127,10 +136,16 @@ fn row_of(condition: Condition, wheel: Wheel, due: Due?) -> Row {
     diameter_rate: if condition.has_rates { state.wear.diameter } else { none },
     flange: state.size.flange,
     flange_rate: if condition.has_rates { state.wear.flange } else { none },
-    is_flange_assumed: state.is_flange_assumed,
+    flange_basis: state.flange_basis,
     due: due.map(it => Date.from_day_number(it.day)),
     cause: due.map(it => words.cause(it.cause, condition.layout)) else "",
   }
+}
+
+table explain(basis: FlangeBasis) -> Str? {
+  :fitted  => none
+  :assumed => "The fitted rate is below the least flange wear in Limits."
+  :recent  => "It has thinned faster than its fitted rate between the last two entries."
 }
 
 view WheelTable(condition: Condition, dues: List<Due>) {
@@ -151,12 +166,10 @@ view WheelTable(condition: Condition, dues: List<Due>) {
     view cell(row, field) {
       if field == "due" and row.due is some(due) {
         {words.day(due.day_number())}
-      } else if field == "flange_rate" and row.is_flange_assumed {
+      } else if field == "flange_rate" and explain(row.flange_basis) is some(tip) {
         <span>
           "{@table.cell_text(row, field)} "
-          <small class="muted" data-tip="The fitted rate is below the least flange wear in Limits.">
-            "assumed"
-          </small>
+          <small class="muted" data-tip={tip}>{row.flange_basis.name}</small>
         </span>
       } else {
         "{@table.cell_text(row, field)}"

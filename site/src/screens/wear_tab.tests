@@ -229,3 +229,33 @@ test "a fast flange shows once its run is 60 days long, and not a day sooner" {
   expect figures(tab, 5) == [first_rate, "1.20", "1.20", "1.20"]
   expect tab.has_text(css(".verdict"), "Due at the lathe on {due},")
 }
+
+test "the Wear tab says which flanges go by their recent rate, and the chart and the plan use it" {
+  tab = fast_flange("2026-09-01", 890, [26.8, 31.7, 31.7, 31])
+  expect rows(tab, "Wheels")[..2] == [
+    "1L 890.0 4.00 26.8 10.49 recent Mar 29, 2027 Thin flange on 1L",
+    "1R 890.0 4.00 31.7 1.19 Dec 14, 2031 Thin flange on 1R",
+  ]
+  expect tab.texts(css(".basis"))[0].ends_with(
+    "the lathe made. Flanges that have thinned faster since Sep 1, 2026 go by that recent rate: 1L, 2R."
+  )
+
+  // The chart is 470 wide for 2,036 days, and 218 high for 24 to 34 mm. 1L has 28 days left.
+  expect tab.attribute(css(".chart:first-child .ahead"), "d") == "M461.5 179L468 196.5"
+
+  // A cut of 15 mm lasts 6.0 months, at 4 mm a year on the tread and 2.5 × 10.49 for the flange.
+  tab.click("Lathe plan")
+  expect rows(tab, "Work order")[0] == "1L Reshape 889.7 15.0 874.7 26.0 → 32.0 6.0"
+}
+
+test "a recent rate that's no faster than the least flange wear leaves the flange assumed" {
+  entries = [
+    entry("2022-03-01", :inspection, [920; 4], [32; 4]),
+    entry("2026-02-01", :inspection, [904; 4], [32; 4]),
+    entry("2026-03-01", :lathe, [892; 4], [32; 4]),
+    entry("2027-03-01", :inspection, [888; 4], [31.1, 31, 30.9, 32]),
+  ]
+  tab = open_book(book_with(entries), "/cars/1")
+  expect figures(tab, 5) == ["1.00", "1.00", "1.10", "1.00"]
+  expect figures(tab, 6) == ["assumed", "assumed", "recent", "assumed"]
+}
