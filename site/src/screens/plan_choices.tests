@@ -3,7 +3,7 @@ import test_tabs { BrowserTab, css }
 import ../helpers { open_book, rows, steady_book, worn_book }
 import ../rules/helpers as samples { four_spares, spare_of }
 import ../rules/spares { Spare }
-import ../rules/wheels { Reading }
+import ../rules/wheels { Length, Reading }
 
 with test_tabs
 
@@ -100,4 +100,19 @@ test "a spare that the lightest cut would scrap isn't suggested, and its row say
   expect fitted(tab) == ["new"] and tab.is_disabled("Fit U on axle 1")
   expect rows(tab, "Choices for axle 1")[1]
     == "U Can't be fitted: the lightest cut to match would leave 1L at or below the scrap size. Fit"
+}
+
+fn uneven_spare(left: Length, right: Length) -> Spare {
+  Spare { ..spare_of("S1", left, 32), right: Reading { diameter: right, flange: 32 } }
+}
+
+test "a spare that the lightest cut would leave within 90 days of the scrap size can't be fitted" {
+  tab = open_book(worn_book([:a], [uneven_spare(842.7, 842.1)]), "/cars/1?tab=plan")
+  expect fitted(tab) == ["new"] and tab.is_disabled("Fit S1 on axle 1")
+  expect sizes(tab) == "864.0 864.0 860.0 860.0 860.0 860.0 860.0 860.0"
+  expect rows(tab, "Choices for axle 1")[1]
+    == "S1 Can't be fitted: the lightest cut to match would leave 1L within 90 days of the scrap size. Fit"
+
+  tab.store(:local, "wheel-book", json.encode(worn_book([:a], [uneven_spare(843.6, 843)])))
+  expect fitted(tab) == ["S1"] and sizes(tab).starts_with("841.5 841.0")
 }

@@ -1,5 +1,6 @@
 import test_tabs { BrowserTab, css, open_tab }
 import ../helpers { open_book, open_depot, open_long_cars, rows, steady_book }
+import ../rules/wheels { Length }
 
 with test_tabs
 
@@ -250,4 +251,34 @@ test "on a phone, the labels under the bars are large enough to read, and clear 
       }
     }
   }
+}
+
+// The rear bogie is due today, and the first axle needs a light cut to match in itself.
+fn uneven_car(left: Length, right: Length) -> BrowserTab {
+  book = steady_book([left, right, 845, 845, 865, 865, 865, 865], [30, 30, 30, 30, 26, 26, 26, 26])
+  open_book(book, "/cars/1?tab=plan")
+}
+
+fn sizes(tab: BrowserTab) -> Text { tab.texts(css(".bar .size")).join(" ") }
+
+test "a wheelset is replaced if the lightest cut to match would leave it days from the scrap size" {
+  tab = uneven_car(842.7, 842.1)
+  expect sizes(tab) == "849.0 849.0 845.0 845.0 850.0 850.0 850.0 850.0"
+  expect tab.texts(css(".next-visit dd"))[0] == "15 months"
+  expect tab.texts(css(".replacement")) == [
+    "Wheelset 1 is replaced, as the lightest cut to match would leave a wheel within 90 days of the scrap size. To suit the rest of the car, a new one is turned down to 849.0 mm.",
+  ]
+
+  tab.click("Replace wheelset 1")
+  expect sizes(tab) == "840.6 840.1 843.0 843.0 850.0 850.0 850.0 850.0"
+  expect tab.texts(css(".next-visit dd"))[0] == "10 days"
+
+  tab.click("Fleet")
+  expect rows(tab, "Cars")[0].contains("Replace 1 wheelset, reshape 4 wheels 275.8 wheel-months")
+}
+
+test "a wheelset that the lightest cut leaves more than 90 days from the scrap size is kept" {
+  // A tread loses 0.99 mm in 90 days.
+  expect sizes(uneven_car(843.5, 842.9)).starts_with("849.0 849.0 845.0 845.0")
+  expect sizes(uneven_car(843.6, 843)).starts_with("841.5 841.0 845.0 845.0")
 }
