@@ -1,3 +1,4 @@
+import random
 import ./forecast { WheelState }
 import ./helpers { four_spares, spare_of }
 import ./limits { example_limits }
@@ -212,4 +213,37 @@ test "near the scrap size, a plan can be cut, and its spares go on without costi
     expect step.is_replaced == without_store[i].is_replaced
     expect step.spare == order.spares.get(i / 2)?.serial
   }
+}
+
+// A car and a store whose wheels are a little above the lightest cut from the scrap size, and wear
+// at up to 12 mm a year. The two wheels of an axle are often just too far apart.
+fn worn_down(layout: Layout, lightest_cut: Length, seed: u64) -> (Condition, Stock) {
+  var chance = random.new(seed), sizes = List<Reading>()
+  for _ in 0..layout.axle_count() + 3 {
+    margin = lightest_cut.units + chance.below(70)
+    for _ in 0..2 {
+      sizes.push(Reading { diameter: Mm.units(8400 + margin + chance.below(10)), flange: 32 })
+    }
+  }
+
+  wheels = layout.wheels().map(i => WheelState {
+    size: sizes[6 + i],
+    wear: Wear { diameter: Rate.units(chance.below(1200)) },
+  })
+
+  spares =
+    List.filled_by(3, k => Spare { serial: "S{k}", left: sizes[2 * k], right: sizes[2 * k + 1] })
+  (Condition { day: 0, layout, wheels, has_rates: true }, Stock { spares })
+}
+
+test "no wheel that a suggested plan gives a deepened cut is at the scrap size 90 days later" (
+  layout: Layout,
+  lightest: Margin,
+  seed: u64,
+) {
+  depot = Limits { ..example_limits, lightest_cut: Mm.units(lightest) }
+  (car, stock) = worn_down(layout, depot.lightest_cut, seed)
+  steps = plans.suggested_steps(depot, car, 0, stock)
+  later = plans.condition_after(car, 0, steps).sizes_on(90)
+  expect steps.all(step => not step.is_deepened or later[step.wheel].diameter > 840)
 }

@@ -150,6 +150,15 @@ pub data Step {
 
 pub fn Step.cut(self) -> Mm { @own_cut + @forced_cut }
 
+// For claims: the wheel isn't new, and after its deepened cut it reaches the scrap size in 90 days.
+pub spec fn Step.is_deepened_near_scrap(self, limits: Limits, condition: Condition) -> Bool {
+  left = @after.diameter - limits.scrap_diameter
+  @is_deepened
+    and (not @is_replaced or @spare is not none)
+    and @wheel < condition.wheels.size
+    and left.units * 3650 <= condition.wheels[@wheel].wear.diameter.units * 90
+}
+
 pub fn metal(steps: [Step]) -> Mm { Mm.units(steps.sum(step => step.cut().units)) }
 
 // `forced` counts the wheels that would have been left alone but for their partners. A replacement
@@ -718,6 +727,9 @@ pub fn suggested_steps(
   claim every step in result {
     step.after.diameter > limits.scrap_diameter and step.after.flange > limits.thinnest_flange
   }
+
+  // Nor does a deepened cut send one out for 90 days or less, unless it's new.
+  claim every step in result { not step.is_deepened_near_scrap(limits, condition) }
 
   // No spare is suggested that a car ahead has taken.
   claim every step in result {
