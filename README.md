@@ -37,8 +37,9 @@ A first visit has a made-up fleet to explore. **Remove the examples** keeps any 
 - A reshaped flange comes out at least as thick as was asked, up to a full one, and no flange is promised more than its cut wins back.
 - A wheelset is replaced when that's asked for, or when a cut down to the scrap size wouldn't do the job of one of its wheels.
 - No other wheelset goes if the lathe could keep them all, matched and above the scrap size. If it can't, a wheelset goes only if the lightest cut would take one of its wheels, or even a new one, to that size or below. Which of those go is only tested, and the plan can replace several where replacing a different one would do.
-- The suggested plan reshapes a wheel just if its flange would reach its limit within 90 days of the visit. It also asks to replace a wheelset just if a wheel, after its own cut, would reach the scrap size in that time. What you choose overrides both.
-- The suggested plan sends no wheel out at the scrap size or the thinnest flange. But the 90 days don't count a cut to match, which can leave a wheel or a spare just 0.1 mm above the scrap size. So the car can be due again within days, for that or for a difference. "Due again after" shows when.
+- The suggested plan reshapes a wheel just if its flange would reach its limit within 90 days of the visit. It also asks to replace a wheelset if a wheel, after its own cut, would reach the scrap size in that time. It asks for no other, unless the lightest cut would do that to one of its wheels. That such a wheel really needed a cut to match, and which of several go, is only tested. What you choose overrides all of these.
+- No suggested plan has a cut that's marked as deepened and leaves its wheel within 90 days of the scrap size, unless the wheel is new. That includes spares. That the same goes for a picked spare, and for a deepened cut that a partner's then takes further, is only tested.
+- The suggested plan sends no wheel out at the scrap size or the thinnest flange. But the 90 days don't count a cut to match that needs no deepening, which can still leave a wheel or a spare near the scrap size if it wears faster than its partner. So the car can be due again within days, for that or for a difference. "Due again after" shows when.
 - Under limits that the form accepts, the plan that's suggested for a car's due day cuts or replaces something (`due_day_has_work`, and `Typed.limits` in `rules/settings.stet`). That doesn't cover an overdue car, which is planned for today. That the form takes all the limits that it should is only tested.
 
 *Spares* (`with_spares` in `rules/fitting.stet`, `summaries` in `rules/fleet.stet`, and `record` and `correct_spare` in `rules/book.stet`)
@@ -96,9 +97,10 @@ The proofs stop at the functions in `rules/`, and cover the calls that return. T
 - **A deepened cut can force others.** On an axle of 900.6 and 900.0 under the example limits, 2.0 off the larger wheel leaves the smaller one too large, so they end at 898.5 and 898.0. Only a row whose cut ends as just the lightest says that it is.
 - **A cut to match is never deepened to the scrap size, or below it.** That wheel's wheelset has to go instead. If several can't be matched, they go one at a time for as long as any can't, starting with the one that's most closely tied to the wheel it has to match. If the lightest cut is so deep that it would scrap a new wheel that needs sizing, every wheelset goes.
 - **The suggested plan** also deals with any flange or diameter that would reach its limit within 90 days of the visit. For a diameter, that counts the wheel's own cut, so a wheel that the cut would leave that near the scrap size is replaced. You can clear its Replace box.
+- **It also replaces a wheelset that the lightest cut to match would leave within 90 days of the scrap size,** and says why. That goes by the size that the wheel would leave with, at its own rate. If there are several, they go one at a time, in the same order as at the scrap size, once those that have to go have gone. You can clear the box, and another wheelset may then be suggested if the kept one drags it down that far. A new wheel is exempt.
 - **An overdue car is planned for today,** at the sizes that are forecast for today. If it was due for a difference that's forecast to have closed since, because the larger wheel wears faster, its plan can be "Nothing to cut". It stays due until it's measured again.
 - **Wheels are replaced in pairs,** by a spare or a new wheelset. The store has no say in which axles are replaced.
-- **A spare starts from its stored sizes,** left on the left, and takes its position's wear rates. It doesn't wear in the store. A flange that's thinner than "Restore flanges to" is reshaped to that, and the spare is then matched like any wheel. It can't be fitted if its own cut, even one of nothing, would leave a wheel below the scrap size or within 90 days of it. Nor can it if, with the other axles as they are, a cut to match would have to be deepened to the scrap size, on the spare or on any other wheel.
+- **A spare starts from its stored sizes,** left on the left, and takes its position's wear rates. It doesn't wear in the store. A flange that's thinner than "Restore flanges to" is reshaped to that, and the spare is then matched like any wheel. It can't be fitted if its own cut, even one of nothing, would leave a wheel below the scrap size or within 90 days of it. Nor can it if, with the other axles as they are, a cut to match would have to be deepened to the scrap size, on the spare or on any other wheel, or to within 90 days of it, on any wheel but a new one. A wheel that gets such a cut anyway, because its Replace box is cleared, doesn't count against a spare.
 - **The suggestion saves metal,** which is the sum of all of a plan's cuts. From the front, each replaced axle gets the choice that makes that least, with undecided axles counted as new, so another combination can sometimes take less. In a tie a spare beats a new wheelset, then the spare whose smaller wheel is larger wins, then the one added first.
 - **Picks are settled first,** and the suggestion fills the rest, so a pick can change what's suggested for another axle. A pick that's gone or can't be fitted gives way to the suggestion for as long as that's so.
 - **Cars take spares in the fleet's order,** each by its suggested plan and for that plan's day, which is today if it's overdue. A car with no due day takes none. A car is never suggested a spare that a car ahead has taken, but staff may pick it. Changing a plan reserves nothing, and a changed plan may be suggested a spare that a car behind has taken.

@@ -3,8 +3,9 @@
 import ./fitting { Pick, Stock }
 import ./forecast { Condition }
 import ./limits { Limits }
+import ./near_scrap
 import ./plans { Job, Order }
-import ./wheels { Length, Wheel, axle_of }
+import ./wheels { Layout, Length, Wheel, axle_of }
 
 pub data Choices {
   day: Int? = none,
@@ -16,6 +17,21 @@ pub data Choices {
 }
 
 pub fn Choices.order(self, limits: Limits, condition: Condition, today: Int) -> Order {
+  // Cuts to match change no job, except to replace a small wheel whose box hasn't been touched.
+  claim near_scrap.only_gives_up_small_wheels(limits, condition, @own_order(limits, condition, today), result, @decided(condition.layout))
+
+  near_scrap.with_replacements(limits, condition, @own_order(limits, condition, today), @decided(condition.layout))
+}
+
+// The wheels whose Replace box has been ticked or cleared.
+fn Choices.decided(self, layout: Layout) -> List<Wheel> {
+  claim every wheel in 0..layout.wheel_count() { result.has(wheel) == @replace_axle.has(wheel / 2) }
+
+  layout.wheels().filter(wheel => @replace_axle.has(axle_of(wheel)))
+}
+
+// What each wheel needs for its own sake.
+fn Choices.own_order(self, limits: Limits, condition: Condition, today: Int) -> Order {
   claim result.day >= today and result.day >= condition.day
   claim limits.thinnest_flange <= result.flange <= limits.full_flange
 
@@ -66,7 +82,8 @@ pub proof fn starts_as_suggested(limits: Limits, condition: Condition, today: In
     shown == listed
   }
 
-  if Choices {}.order(limits, condition, today) returns order {
+  if Choices {}.own_order(limits, condition, today) returns order {
     prove identical(order.jobs, plans.suggested_jobs(limits, condition, order.day))
+    prove Choices {}.decided(condition.layout).is_empty()
   }
 }

@@ -1,6 +1,7 @@
 // Decides which spare, if any, goes on each axle that a plan replaces.
 import ./forecast { Condition }
 import ./limits { Limits }
+import ./near_scrap
 import ./plans { Misfit, Order, Step }
 import ./spares { Spare }
 import ./wheels { Wheel }
@@ -25,13 +26,16 @@ pub fn with_spares(
   claim identical(result, Order { ..order, spares: result.spares })
   claim are_all_different(result.spares)
   claim stock.allows(result.spares, picks)
+  claim near_scrap.spares_add_none(limits, condition, result)
 
   axles = replaced_axles(limits, condition, order)
   var filled = Order { ..order, spares: settled(limits, condition, order, stock, picks, axles) }
   for axle in axles {
+    invariant near_scrap.spares_add_none(limits, condition, filled)
+
     if filled.spares.has(axle) or picks.get(axle) == Pick.new { continue }
     if best_spare(limits, condition, filled, stock, axle) is some(spare) {
-      filled.spares[axle] = spare
+      filled = fitted_with(filled, axle, spare)
     }
   }
 
@@ -68,10 +72,14 @@ fn settled(
   picks: Map<Int, Pick>,
   axles: [Int],
 ) -> Map<Int, Spare> {
+  require order.jobs.size == condition.wheels.size
   claim are_all_different(result) and stock.allows(result, picks)
+  claim near_scrap.spares_add_none(limits, condition, Order { ..order, spares: result })
 
   var picked = Order { ..order, spares: Map() }
   for axle in axles {
+    invariant near_scrap.spares_add_none(limits, condition, picked)
+
     some(:spare(serial)) = picks.get(axle) else continue
     spare = stock.spares.first_where(spare => spare.serial == serial) else continue
     if obstacle(limits, condition, picked, axle, spare) is none
@@ -83,8 +91,9 @@ fn settled(
   picked.spares
 }
 
-// Why a spare can't be fitted: it's too small in itself, or with it this wheel couldn't be matched.
-pub type Obstacle = too_small(Misfit) | stuck(Wheel)
+// Why a spare can't be fitted: it's too small in itself, or with it this wheel couldn't be matched,
+// or the lightest cut to match would leave this wheel within 90 days of the scrap size.
+pub type Obstacle = too_small(Misfit) | stuck(Wheel) | near_scrap(Wheel)
 
 // This goes by the order's spares on the other axles.
 fn obstacle(
@@ -94,10 +103,20 @@ fn obstacle(
   axle: Int,
   spare: Spare,
 ) -> Obstacle? {
+  claim if result is none {
+    near_scrap.spares_add_none(limits, condition, fitted_with(order, axle, spare))
+  }
+
   if order.misfit(limits, condition, axle, spare) is some(misfit) { return :too_small(misfit) }
+  changed = fitted_with(order, axle, spare)
+  if changed.stuck_wheel(limits, condition) is some(wheel) { return :stuck(wheel) }
+  :near_scrap(try near_scrap.caused_by_spares(limits, condition, changed))
+}
+
+fn fitted_with(order: Order, axle: Int, spare: Spare) -> Order {
   var changed = copy order
   changed.spares[axle] = spare
-  :stuck(try changed.stuck_wheel(limits, condition))
+  changed
 }
 
 fn is_elsewhere(fitted: Map<Int, Spare>, axle: Int, spare: Spare) -> Bool {
@@ -119,6 +138,9 @@ fn best_spare(
   axle: Int,
 ) -> Spare? {
   claim if result is some(spare) { stock.is_free(spare, order.spares, axle) }
+  claim if result is some(spare) {
+    near_scrap.spares_add_none(limits, condition, fitted_with(order, axle, spare))
+  }
 
   var best: Spare? = none
   var best_rank = rank(none, steps_with(limits, condition, order, axle, none))
@@ -126,11 +148,9 @@ fn best_spare(
     if stock.taken.has(spare.serial) or is_elsewhere(order.spares, axle, spare) { continue }
     if order.misfit(limits, condition, axle, spare) is not none { continue }
 
-    // A plan leaves off a spare with which a wheel would be stuck.
-    steps = steps_with(limits, condition, order, axle, spare)
-    if steps[2 * axle].spare is none { continue }
-    its_rank = rank(spare, steps)
-    if its_rank < best_rank {
+    // The other obstacles take longer to find, so they're only sought for a spare that would win.
+    its_rank = rank(spare, steps_with(limits, condition, order, axle, spare))
+    if its_rank < best_rank and obstacle(limits, condition, order, axle, spare) is none {
       best = spare
       best_rank = its_rank
     }

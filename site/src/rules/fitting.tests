@@ -1,4 +1,5 @@
 import random
+import ./choices { Choices }
 import ./forecast { WheelState }
 import ./helpers { four_spares, spare_of }
 import ./limits { example_limits }
@@ -246,4 +247,23 @@ test "no wheel that a suggested plan gives a deepened cut is at the scrap size 9
   steps = plans.suggested_steps(depot, car, 0, stock)
   later = plans.condition_after(car, 0, steps).sizes_on(90)
   expect steps.all(step => not step.is_deepened or later[step.wheel].diameter > 840)
+}
+
+test "a plan only changes for such a cut, and clearing the boxes gives the plan as it was" (
+  layout: Layout,
+  lightest: Margin,
+  seed: u64,
+) {
+  depot = Limits { ..example_limits, lightest_cut: Mm.units(lightest) }
+  (car, _) = worn_down(layout, depot.lightest_cut, seed)
+  own = Order { day: 0, flange: 32, jobs: plans.suggested_jobs(depot, car, 0) }
+  steps = plans.steps_for(depot, car, own)
+  later = plans.condition_after(car, 0, steps).sizes_on(90)
+  if steps.all(step => step.forced_cut == 0 or later[step.wheel].diameter > 840) {
+    expect Choices { day: 0 }.order(depot, car, 0) == own
+  }
+
+  boxes = Map.of(layout.wheels(), wheel => (wheel / 2, own.asks_to_replace(wheel)))
+  cleared = Choices { day: 0, replace_axle: boxes }.order(depot, car, 0)
+  expect plans.steps_for(depot, car, cleared) == steps
 }

@@ -13,7 +13,8 @@ import ./wheels { Layout, Length, Mm, Wheel }
 pub type Cut = Mm where it >= 0
 
 // A wheel that goes on the lathe, and the cut that it needs before its partners are considered.
-pub data Request { diameter: Length, cut: Cut = 0 }
+// A cut to match is only deepened if that leaves it more than `reserve` above the scrap size.
+pub data Request { diameter: Length, cut: Cut = 0, reserve: Length = 0 }
 
 pub data Outcome {
   diameter: Length,
@@ -48,7 +49,7 @@ pub fn propose(limits: Limits, layout: Layout, requests: [Request]) -> List<Outc
     }
   }
 
-  // A cut is only left too light where the lightest would scrap the wheel.
+  // A cut is only left too light where the lightest would scrap the wheel, or take its reserve.
   claim every i, outcome in result { not requests[i].is_to_deepen(limits, outcome) }
 
   // Unless a cut was deepened, the wheel that's blamed for it is exactly a tolerance smaller, and
@@ -115,13 +116,16 @@ pub fn stuck_wheel(limits: Limits, layout: Layout, requests: [Request]) -> Wheel
       == every i, outcome in proposed { not requests[i].is_cut_too_lightly(limits, outcome) }
   }
 
-  // No other way of cutting the car would have kept that wheel above the scrap size.
+  // No other way of cutting the car would have kept that wheel's reserve above the scrap size.
   claim if result is some(stuck) {
     stuck < requests.size
       and limits.lightest_cut > 0
-      and requests[stuck].diameter - limits.lightest_cut <= limits.scrap_diameter
+      and requests[stuck].diameter - limits.lightest_cut
+        <= limits.scrap_diameter + requests[stuck].reserve
       and every others: List<Length> {
-        if would_do(limits, layout, requests, others) { others[stuck] <= limits.scrap_diameter }
+        if would_do(limits, layout, requests, others) {
+          others[stuck] <= limits.scrap_diameter + requests[stuck].reserve
+        }
       }
   }
 
@@ -148,7 +152,11 @@ fn Request.is_cut_too_lightly(self, limits: Limits, outcome: Outcome) -> Bool {
 
 // A wheel that ended exactly at the scrap size would bring the car straight back.
 fn Request.can_take_lightest_cut(self, limits: Limits) -> Bool {
-  @diameter - limits.lightest_cut > limits.scrap_diameter
+  @diameter - limits.lightest_cut > limits.scrap_diameter + @reserve
+}
+
+pub fn Request.lacks_reserve(self, limits: Limits) -> Bool {
+  @reserve > 0 and not @can_take_lightest_cut(limits)
 }
 
 // The wheel gets just the lightest cut, and uncut it would be too far from the one it follows.

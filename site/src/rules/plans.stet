@@ -3,12 +3,19 @@ import ./fitting { Stock }
 import ./forecast { Condition, WheelState }
 import ./lathe { Cut, Outcome, Request }
 import ./limits { Limits }
+import ./near_scrap
 import ./spares { Spare }
 import ./wear { Wear }
 import ./wheels { Layout, Length, Mm, Reading, Wheel, axle_of, mate_of, share_an_axle }
 
 // What's wanted for one wheel. `damage` is the diameter that has to go to remove a flat or a crack.
-pub data Job { reshape: Bool = false, replace: Bool = false, damage: Length = 0 }
+pub data Job {
+  reshape: Bool = false,
+  replace: Bool = false,
+  damage: Length = 0,
+  // It's only to be replaced because the lightest cut to match would leave it near the scrap size.
+  is_near_scrap: Bool = false,
+}
 
 // `flange` is the thickness that reshaped wheels are brought back to. An axle that's replaced gets
 // its entry in `spares` if that can be fitted and they leave no wheel stuck, and otherwise a new
@@ -737,8 +744,13 @@ pub fn suggested_steps(
   }
 
   day = suggested_day(limits, condition, today)
-  order = Order { day, flange: limits.full_flange, jobs: suggested_jobs(limits, condition, day) }
-  steps = steps_for(limits, condition, fitting.with_spares(limits, condition, order, stock, Map()))
+  own = Order { day, flange: limits.full_flange, jobs: suggested_jobs(limits, condition, day) }
+  order = near_scrap.with_replacements(limits, condition, own, [])
+  filled = fitting.with_spares(limits, condition, order, stock, Map())
+  prove identical(Order { ..filled, spares: Map() }, order)
+  prove near_scrap.has_none(limits, condition, filled, [])
+  steps = steps_for(limits, condition, filled)
+  prove every step in steps { not step.is_deepened_near_scrap(limits, condition) }
   prove every i, step in steps { step.is_replaced or not order.jobs[i].replace }
   prove every step in steps {
     step.is_replaced or step.start.diameter - step.own_cut > limits.scrap_diameter

@@ -89,6 +89,7 @@ fn explain(obstacle: Obstacle) -> Text {
   match obstacle {
     :too_small(misfit) => explain_size(misfit)
     :stuck(wheel) => "Can't be fitted: the lightest cut to match would leave {wheel_name(wheel)} at or below the scrap size."
+    :near_scrap(wheel) => "Can't be fitted: the lightest cut to match would leave {wheel_name(wheel)} within {forecast.soon_days} days of the scrap size."
   }
 }
 

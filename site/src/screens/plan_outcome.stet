@@ -5,7 +5,7 @@ import ../drawings/cascade { Cascade }
 import ../rules/fitting { Pick, Stock }
 import ../rules/forecast { Condition }
 import ../rules/plans { Months, Order, Step }
-import ../rules/wheels { Layout, Tie, Wheel, axle_of, wheel_name }
+import ../rules/wheels { Layout, Tie, Wheel, axle_of, mate_of, wheel_name }
 import ../words
 import ./plan_choices { AxleChoices }
 
@@ -29,7 +29,7 @@ pub view PlanOutcome(
     </p>
   }
   for step in steps if step.is_replaced and step.wheel % 2 == 0 key step.wheel {
-    <Replacement step={step} is_asked_for={order.asks_to_replace(step.wheel)}/>
+    <Replacement step={step} order={order}/>
     axle = axle_of(step.wheel)
     <AxleChoices
       condition={condition}
@@ -69,10 +69,12 @@ fn sizes_note(condition: Condition, day: Int) -> Text {
   "Sizes are estimates, {words.span(day - condition.day)} on from the last measurements."
 }
 
-view Replacement(step: Step, is_asked_for: Bool) {
+view Replacement(step: Step, order: Order) {
   <p class="replacement">
     <b>"Wheelset {axle_of(step.wheel) + 1}"</b>
-    if is_asked_for {
+    if order.jobs[step.wheel].is_near_scrap or order.jobs[mate_of(step.wheel)].is_near_scrap {
+      " is replaced, as the lightest cut to match would leave a wheel within {forecast.soon_days} days of the scrap size. "
+    } else if order.asks_to_replace(step.wheel) {
       " is replaced. "
     } else if step.is_unmatchable {
       " has to go, as the lightest cut to match would leave a wheel at or below the scrap size. "
