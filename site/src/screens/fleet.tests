@@ -1,5 +1,8 @@
 import test_tabs { css, open_tab, wait }
-import ../helpers { open_depot, rows }
+import ../helpers { open_book, open_depot, rows, steady_book }
+import ../rules/helpers as samples { spare_of }
+import ../rules/spares { Spare }
+import ../rules/wheels { Length }
 
 with test_tabs
 
@@ -41,4 +44,17 @@ test "a crowded month in the diary counts the cars that it has no room for" {
   tab.click("Save the limits")
   tab.click("Fleet")
   expect tab.count(css(".now .carriage")) == 4 and tab.is_visible("and 3 more")
+}
+
+// The wheelsets to order for a car whose treads lose 4 mm a year.
+fn to_replace(first_axle: [Length], rest: Length, spares: List<Spare> = []) -> List<Text> {
+  book = steady_book(first_axle.list() + [rest; 6], [30; 8], spares)
+  open_book(book, "/").texts(css(".stats dd"))[3..].list()
+}
+
+test "wheelsets that leave a visit and reach the scrap size within the year are counted as new" {
+  expect to_replace([841, 841], 843) == ["4", "4 must be new"]
+  expect to_replace([841, 841], 843, [spare_of("S1", 846, 32)]) == ["4", "3 must be new"]
+  expect to_replace([841, 841], 844.1) == ["1", "1 must be new"]
+  expect to_replace([844.6, 842.5], 843) == ["4", "4 must be new"]
 }
