@@ -78,8 +78,9 @@ The proofs stop at the functions in `rules/`, and cover the calls that return. T
 - The value of each rate, which runs it comes from, which rates are marked "assumed" or "recent", and the height of each fitted line. These are compared with a plain model in whole numbers, on generated cars with up to four visits.
 - Which spare is suggested, which picks stand, and a plan's metal. These are compared with a plain model, on generated cars and stores. An axle's list of choices is compared with cases that were worked out by hand.
 - That the store has no say in which axles are replaced, on generated cars near the scrap size.
+- The wheelsets to replace within a year. These are compared with a plain model that wears generated cars down a day at a time.
 - How much growth is taken for a visit that nobody recorded.
-- The life that's lost, the counts of wheels and wheelsets, the fleet's order and diary, the limit that's listed for each wheel, and a chart's dashed forecast.
+- The life that's lost, a plan's counts of wheels and wheelsets, the fleet's order and diary, the limit that's listed for each wheel, and a chart's dashed forecast.
 - Reading what's typed, a sheet's warnings, the rule for names and serials, CSV, saving, Undo, two tabs at once, removing the examples, and all that the page draws. Page tests compare its figures and drawings with answers that were worked out by hand.
 
 ## What it assumes
@@ -104,6 +105,7 @@ The proofs stop at the functions in `rules/`, and cover the calls that return. T
 - **The suggestion saves metal,** which is the sum of all of a plan's cuts. From the front, each replaced axle gets the choice that makes that least, with undecided axles counted as new, so another combination can sometimes take less. In a tie a spare beats a new wheelset, then the spare whose smaller wheel is larger wins, then the one added first.
 - **Picks are settled first,** and the suggestion fills the rest, so a pick can change what's suggested for another axle. A pick that's gone or can't be fitted gives way to the suggestion for as long as that's so.
 - **Cars take spares in the fleet's order,** each by its suggested plan and for that plan's day, which is today if it's overdue. A car with no due day takes none. A car is never suggested a spare that a car ahead has taken, but staff may pick it. Changing a plan reserves nothing, and a changed plan may be suggested a spare that a car behind has taken.
+- **"Wheelsets to replace within a year"** counts those that each car's suggested visit replaces, if it's due within 365 days. It adds each wheelset that leaves that visit, replacements included, and would wear to the scrap size within 365 days of today. No spare is held for those, so they count under "must be new". Cuts at later visits aren't foreseen, so the figure can still be low.
 - **Saving a new lathe visit takes its spares out of the store,** in the same Undo step. It's refused if one is named twice or has left the store. Correcting or deleting the visit doesn't bring them back.
 - **A spare is known by its serial,** which is unique among spares by the rule for car names. So to an open plan or sheet, one whose serial has been corrected has left the store. Backups hold the store, CSV doesn't, and older books and backups have an empty one.
 - **Life lost** is the cut, divided by the diameter that the wheel uses in a year: its tread wear, plus the cut that makes good a year's flange wear. It gives no credit for the flange that a forced cut wins back. All that's cut from a spare or a new wheelset is "Life lost to sizing replacements", at its position's rates.

@@ -6,7 +6,7 @@ import ./fitting { Stock, Taker }
 import ./forecast { Condition, Due, Urgency }
 import ./limits { Limits }
 import ./plans { Months, Step }
-import ./wheels { Layout, Wheel }
+import ./wheels { Layout, Wheel, mate_of }
 import ./wear
 
 pub data Summary {
@@ -20,6 +20,8 @@ pub data Summary {
   // The visit that's suggested for the day that it's due, and the life that costs.
   steps: List<Step> = [],
   life_lost: Months? = none,
+  // The wheelsets that leave that visit, and are at the scrap size within a year of today.
+  worn_out: Int = 0,
 }
 
 // The most pressing car comes first, and has first call on the spares.
@@ -81,19 +83,52 @@ fn Summary.take_spares(self, edit stock: Stock, today: Int) {
 }
 
 fn Summary.planned(self, limits: Limits, today: Int, stock: Stock) -> Summary {
-  claim identical(result, Summary { ..self, steps: result.steps, life_lost: result.life_lost })
+  claim identical(result, Summary {
+    ..self,
+    steps: result.steps,
+    life_lost: result.life_lost,
+    worn_out: result.worn_out,
+  })
+
   claim if @due is not none and @condition is some(condition) {
     result.steps == plans.suggested_steps(limits, condition, today, stock)
   } else {
     result.steps.is_empty()
   }
 
-  if @due is not none and @condition is some(condition) {
+  if @due is some(due) and @condition is some(condition) {
     steps = plans.suggested_steps(limits, condition, today, stock)
-    return Summary { ..self, steps, life_lost: plans.total_cost(limits, condition, steps)?.total() }
+    return Summary {
+      ..self,
+      steps,
+      life_lost: plans.total_cost(limits, condition, steps)?.total(),
+      worn_out: worn_out_in_a_year(limits, condition, max(due.day, today), steps, today),
+    }
   }
 
-  Summary { ..self, steps: [], life_lost: none }
+  Summary { ..self, steps: [], life_lost: none, worn_out: 0 }
+}
+
+// A wheel that the visit leaves alone keeps the forecast that the Wear tab has for it. Starting it
+// again from its rounded size could put its scrap day off by a day or more.
+fn worn_out_in_a_year(
+  limits: Limits,
+  condition: Condition,
+  visit: Int,
+  steps: [Step],
+  today: Int,
+) -> Int {
+  last_day = today + wear.days_in_a_year
+  if_left_alone = condition.sizes_on(last_day)
+  if_worked_on = plans.condition_after(condition, visit, steps).sizes_on(last_day)
+  is_scrap = steps.map(step => {
+    sizes = if step.is_replaced or step.cut() > 0 { if_worked_on } else { if_left_alone }
+    sizes[step.wheel].diameter <= limits.scrap_diameter
+  })
+
+  steps.count(
+    step => step.wheel % 2 == 0 and (is_scrap[step.wheel] or is_scrap[mate_of(step.wheel)])
+  )
 }
 
 // This has no plan yet, since that depends on the spares that other cars take.
@@ -140,15 +175,17 @@ pub proof fn misses_no_thin_flange(car: Car, limits: Limits, today: Int, wheel: 
 
 pub data Totals { overdue: Int, soon: Int, wheelsets: Int, new_wheelsets: Int }
 
-// `wheelsets` counts the replacements at the visits that are due within a year.
+// `wheelsets` counts the replacements at the visits that are due within a year, and the wheelsets
+// that wear out in the rest of that year. No spare is held for those.
 pub fn totals(cars: [Summary], today: Int) -> Totals {
   within_a_year =
     cars.filter(car => car.due is some(due) and due.day <= today + wear.days_in_a_year)
+  worn_out = within_a_year.sum(car => car.worn_out)
   Totals {
     overdue: cars.count(car => car.urgency == :overdue),
     soon: cars.count(car => car.urgency == :soon),
-    wheelsets: within_a_year.sum(car => plans.tally(car.steps).wheelsets),
-    new_wheelsets: within_a_year.sum(
+    wheelsets: worn_out + within_a_year.sum(car => plans.tally(car.steps).wheelsets),
+    new_wheelsets: worn_out + within_a_year.sum(
       car => car.steps.count(step => step.is_replaced and step.spare is none) / 2
     ),
   }

@@ -58,3 +58,13 @@ test "wheelsets that leave a visit and reach the scrap size within the year are 
   expect to_replace([841, 841], 844.1) == ["1", "1 must be new"]
   expect to_replace([844.6, 842.5], 843) == ["4", "4 must be new"]
 }
+
+test "a wheelset that's left alone is counted if the Wear tab has it at scrap on the 365th day" {
+  expect to_replace([841, 841], 844) == ["4", "4 must be new"]
+}
+
+test "a spare that's fitted and then wears out within the year is counted twice" {
+  // It goes on in 92 days, and loses 2.99 mm in the other 273.
+  expect to_replace([841, 841], 845, [spare_of("S1", 842.9, 32)]) == ["2", "1 must be new"]
+  expect to_replace([841, 841], 845, [spare_of("S1", 843, 32)]) == ["1", "0 must be new"]
+}
