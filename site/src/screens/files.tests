@@ -1,9 +1,11 @@
 import json
-import test_tabs { BrowserTab, css, open_tab, role }
+import test_tabs { BrowserTab, css, open_blank_tab, open_tab, role }
+import time { Date }
 import ../helpers { older_book, open_book, open_depot, rows, small_book, stored_book }
 import ../rules/book { Book }
-import ../rules/cars { Car }
+import ../rules/cars { Car, Entry }
 import ../rules/helpers as samples { four_spares, spare_of }
+import ../rules/wheels { Mm, Reading }
 
 with test_tabs
 
@@ -210,4 +212,77 @@ test "no book that couldn't be read is lost, however the page has been used sinc
   tab.visit("/files")
   tab.click("Download what couldn't be read")
   expect tab.downloads().map(file => file.text()).sorted() == books.sorted()
+}
+
+// Each car has four axles, and 60 entries four weeks apart. The last is on 28 February 2026.
+fn long_book(car_count: Int) -> Book {
+  var book = Book()
+  for id in 1..=car_count {
+    var car = Car(id, "Car {id}", :four_axles)
+    for at in 0..60 {
+      size = Reading { diameter: 920 - Mm.units(3 * at), flange: 32 - Mm.units(at / 2) }
+      date = Date.from_day_number(samples.date("2026-02-28").day_number() - 28 * (59 - at))
+      car.add(Entry { date, kind: :inspection, readings: List.filled(8, size) }) catch _ {
+        panic("the entries fit the car")
+      }
+    }
+
+    book.cars.push(car)
+  }
+
+  book
+}
+
+fn open_unreadable(text: Str) -> BrowserTab {
+  tab = open_blank_tab()
+  tab.store(:local, "wheel-book", text)
+  tab.visit("/files")
+  tab
+}
+
+fn restore(tab: BrowserTab, backup: Str) {
+  drop(tab, "backup", backup)
+  tab.click("Restore")
+}
+
+fn discard(tab: BrowserTab, answer: Str = "Discard") {
+  tab.click("Discard what couldn't be read")
+  tab.click(answer)
+}
+
+// This fills Chromium's own storage, which holds the book once but not twice.
+test "a large book that couldn't be read can be discarded, and its mended backup is then saved" {
+  set_time_limit(240s)
+  mended = json.encode(long_book(150))
+  (before, after) = mended.cut_text("2026-02-28")
+  damaged = "{before}2026-02-31{after else ""}"
+  tab = open_unreadable(damaged)
+  restore(tab, mended)
+  expect not tab.is_visible("The backup is restored.")
+  expect tab.has_text(css(".backup .alert"), "discard what couldn't be read")
+
+  discard(tab, answer: "Cancel")
+  tab.click("Download what couldn't be read")
+  expect tab.downloads().size == 1 and tab.downloads()[0].text() == damaged
+
+  discard(tab)
+  restore(tab, mended)
+  expect tab.is_visible("The backup is restored.")
+  tab.reload()
+  expect tab.count(role(:alert)) == 0 and not tab.is_visible("A book that couldn't be read")
+  tab.click("Fleet")
+  expect tab.texts(css(".stats dd"))[0] == "150"
+}
+
+test "a small backup is saved at once, and the old text can then be discarded by itself" {
+  set_time_limit(120s)
+  mended = json.encode(long_book(20))
+  tab = open_unreadable(mended.replace("2026-02-28", "2026-02-31"))
+  restore(tab, mended)
+  expect tab.is_visible("The backup is restored.")
+    and tab.is_visible("A book that couldn't be read")
+
+  discard(tab)
+  expect not tab.is_visible("A book that couldn't be read") and not tab.is_disabled("Undo")
+  expect tab.stored_keys(:local) == ["wheel-book"] and stored_book(tab) == long_book(20)
 }
