@@ -1,7 +1,9 @@
 import json
 import test_tabs { BrowserTab, css, open_blank_tab, open_tab, role }
 import time { Date }
-import ../helpers { older_book, open_book, open_depot, rows, small_book, stored_book }
+import ../helpers {
+  book_with, fill_in, older_book, open_book, open_depot, rows, small_book, stored_book,
+}
 import ../rules/book { Book }
 import ../rules/cars { Car, Entry }
 import ../rules/helpers as samples { four_spares, spare_of }
@@ -285,4 +287,42 @@ test "a small backup is saved at once, and the old text can then be discarded by
   discard(tab)
   expect not tab.is_visible("A book that couldn't be read") and not tab.is_disabled("Undo")
   expect tab.stored_keys(:local) == ["wheel-book"] and stored_book(tab) == long_book(20)
+}
+
+table Work    | address: Str | confirmation: Str {
+  backup      | "/files"     | "The backup is restored."
+  spreadsheet | "/files"     | "Added 1 new entry."
+  limits      | "/limits"    | "The limits are saved."
+  inspection  | "/cars/1"    | "The inspection is in the book."
+}
+
+fn carry_out(tab: BrowserTab, work: Work) {
+  match work {
+    :backup => restore(tab, older_book)
+    :spreadsheet => {
+      wheels = ["1L", "1R", "2L", "2R"].map(wheel => "Elm,2027-03-01,inspection,{wheel},905,32\n")
+      drop(tab, "spreadsheet", "car,date,entry,wheel,diameter,flange\n{wheels.join("")}")
+    }
+    :limits => {
+      tab.type("Scrap size", "830")
+      tab.click("Save the limits")
+    }
+    :inspection => {
+      tab.click("Record measurements")
+      fill_in(tab, "919.6", "31.9")
+      tab.click("Save")
+    }
+  }
+}
+
+test "work is confirmed just if it has reached the browser's storage" {
+  set_time_limit(120s)
+  work = each(Work.all)
+  tab = open_book(book_with([samples.uniform("2027-02-01", :inspection, 920, 32)]), work.address)
+  before = stored_book(tab)
+  is_full = each(false, true)
+  tab.set_storage_full(is_full)
+  carry_out(tab, work)
+  expect (stored_book(tab) == before) == is_full
+  expect tab.is_visible(work.confirmation) == not is_full
 }
