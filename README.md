@@ -20,7 +20,7 @@ A first visit has a made-up fleet to explore. **Remove the examples** keeps any 
 3. **Fleet** shows which cars are due, and when. A car's **Wear** tab charts each wheel.
 4. In a car's **Lathe plan**, press a wheel to reshape it, move the day, restore a thinner flange or cut out damage, and watch the other wheels follow. Then print the plan, or record the visit. The planned sizes can be filled in only for the day that the plan is for.
 5. **Spares** has the wheelsets in the store, and the car that each is suggested for. In a plan, each replaced axle lists its choices, and **Fit** picks one. A new lathe visit's sheet asks which spares went on.
-6. **Log** corrects or deletes an entry, and Undo takes back the last 50 changes until the page is reloaded. **Files** has backups and CSV, and the text of any saved book that couldn't be read.
+6. **Log** corrects or deletes an entry, and Undo takes back the last 50 changes until the page is reloaded. **Files** has backups and CSV, and the text of any saved book that couldn't be read, to download or discard.
 
 ## The rules that it keeps
 
@@ -69,7 +69,11 @@ Whether a car has rates is only tested. One that has none is taken not to wear, 
 - A correction writes over no entry but the one that was opened, as it was when it was opened. That it's accepted when nothing has changed is only tested.
 - An example car stops being one as soon as it's changed.
 
-The proofs stop at the functions in `rules/`, and cover the calls that return. These parts are only tested: that the screens pass them the right values and show their answers, that a changed car is put back in the book with the other cars left alone, that a refused correction keeps its entry, and that no record makes them panic.
+*Files* (`app.stet`)
+
+- The page only discards what couldn't be read after a question has been answered with yes. That it discards just that text, and that nothing else loses it, is only tested.
+
+The other proofs stop at the functions in `rules/`, and cover the calls that return. These parts are only tested: that the screens pass them the right values and show their answers, that a changed car is put back in the book with the other cars left alone, that a refused correction keeps its entry, and that no record makes them panic.
 
 **Checked as it runs:** a saved book or a backup isn't loaded if a car's entries are out of order or lack a wheel, or if its limits contradict each other. A backup isn't restored if a name or a serial is blank or repeated.
 
@@ -112,6 +116,8 @@ The proofs stop at the functions in `rules/`, and cover the calls that return. T
 - **Each car has a name of its own,** whatever its case or the spaces round it. A backup with a blank or repeated name is refused. A book that's already saved with such names opens, but rename those cars before you back it up, or that backup will be refused.
 - **One set of limits covers every car,** and a car has 2, 4 or 6 axles. Sizes are in millimeters, to a tenth.
 - **Unfinished work isn't kept.** A plan's choices, including damage and picks, go when you leave the car or its sizes or rates change. A half-typed spare goes when its form is closed. A half-typed sheet goes if another tab removes its car, and half-typed limits go if another tab saves others.
+- **The text of a book that couldn't be read is kept until staff discard it** in Files, which asks first. Undo doesn't bring it back. Until then it takes up room, and one of about 2.7 MB or more stops anything else from being saved. Discarding it saves the changes that had no room.
+- **Work that couldn't be saved isn't confirmed.** The page says so in place of its usual message, and a restore points to discarding if there's anything to discard.
 - **The book is in the browser's ordinary storage.** A browser that's killed can lose a minute of saves, and two tabs that save within a few milliseconds can lose one change.
 
 A browser gives the book about 5 MB, and an entry for four axles takes about 330 bytes. A book of 100 cars with 60 entries each opened in about half a second. With 300 spares, and 240 cars that each need three wheelsets, Fleet took about a second longer in a page test, and a move of a plan's slider about a third of a second. If a save fails, the page says so, and the browser asks before it's closed.

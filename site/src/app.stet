@@ -1,11 +1,16 @@
 // A depot's record of wheel wear. The rules are in rules/, the state is in depot.stet, and each
 // screen is in screens/.
+import widgets/dialog
+import ./depot
 import ./screens/car
 import ./screens/files
 import ./screens/fleet
 import ./screens/frame { Frame }
 import ./screens/limits
 import ./screens/spares
+
+// The text of a book that couldn't be read is only discarded once staff have said yes.
+claim before depot.discard_unread(_) { dialog.confirm returned true }
 
 view NotFound() at else in Frame {
   <title>"Not found"</title>

@@ -1,4 +1,5 @@
 // The page's state: the saved book, its earlier versions and today's date.
+import json
 import locale
 import storage
 import time { Date }
@@ -28,6 +29,7 @@ live saved =
 pub live book = @saved.value
 pub live is_unreadable = @saved.is_unreadable
 pub live has_save_failed = @saved.has_failed
+pub live is_saved = not @is_unreadable and not @has_save_failed
 pub live limits = @book.limits
 
 pub live can_undo = @history.can_undo()
@@ -35,6 +37,7 @@ pub live can_redo = @history.can_redo()
 
 // Every change goes through here, and is one step for Undo. One that fails changes nothing.
 fn change<E>(make_change: pure fn(edit Book) fails E) fails E {
+  save_if_discarded()
   before = @saved.change(latest => {
     var changed = copy latest
     make_change(edit changed)
@@ -42,6 +45,12 @@ fn change<E>(make_change: pure fn(edit Book) fails E) fails E {
   })
 
   if before != @book { @history.record(before) }
+}
+
+// After a failed save, the slot takes an empty key for another tab's work, and `change` would go on
+// failing. There's nothing there to lose, so this one save may use `set`.
+fn save_if_discarded() {
+  if @has_save_failed and Storage.get(:local, book_key) is none { @saved.set(@book) }
 }
 
 pub fn undo() {
@@ -57,6 +66,7 @@ pub fn redo() {
 // A tab that was asleep, or couldn't save, may not have heard of another's change. So this uses
 // `change`, which sees what's really saved, and never `set`, which would write over it.
 fn go_to(version: Book) {
+  save_if_discarded()
   shown = @book
   @saved.change(latest => if latest == shown { latest = copy version })
 }
@@ -120,10 +130,27 @@ pub fn save_spare(spare: Spare, replacing: Spare?) {
 pub fn remove_spare(serial: Str) { change(latest => latest.remove_spare(serial)) }
 
 // The text of each saved book that couldn't be read. The slot sets one aside when it saves over it.
-pub fn unread_books() -> List<Text> {
-  keys = Storage.keys(:local)
-    .filter(key => key.starts_with("{book_key}.unread") or (key == book_key and @is_unreadable))
-  keys.filter_map(key => Storage.get(:local, key))
+pub fn unread_books() -> List<Text> { unread_keys().filter_map(key => Storage.get(:local, key)) }
+
+// Only the texts that staff have `seen` go, whatever another tab has put there since.
+pub fn discard_unread(seen: [Text]) {
+  for key in unread_keys() {
+    if Storage.get(:local, key) is some(text) and seen.has(text) { _ = Storage.set(:local, key, none) }
+  }
+
+  // There may now be room for the changes that couldn't be saved. A slot that still remembers the
+  // old text would set it aside again.
+  save_if_discarded()
+  if @has_save_failed and not @is_unreadable { @saved.change(_ => {}) }
+}
+
+fn unread_keys() -> List<Text> {
+  Storage.keys(:local).filter(key => key.starts_with("{book_key}.unread") or (key == book_key and is_still_unreadable()))
+}
+
+// A tab that couldn't save doesn't hear that another has since put a sound book there.
+fn is_still_unreadable() -> Bool {
+  @is_unreadable and json.try_decode<Book>(Storage.get(:local, book_key) else "") is none
 }
 
 fn local_date() -> Date { locale.local_date(Clock.now()) else time.date(Clock.now()) }

@@ -1,7 +1,6 @@
 // The form for an inspection or a lathe visit, whether it's new or being corrected.
 import router
 import widgets/dialog
-import widgets/toasts
 import ../depot
 import ../rules/book { FittingRefusal, NoSuchCar }
 import ../rules/cars { Car, Entry, EntryRefusal, Kind }
@@ -9,6 +8,7 @@ import ../rules/sheet { Cells, Doubt, Problem, Sheet }
 import ../rules/wear { Measure }
 import ../rules/wheels { Reading, Wheel, wheel_name }
 import ../words
+import ./confirmation { confirm_saved }
 
 // The sizes that a lathe plan would leave. They include the wear that's forecast up to its day, so
 // they can only be copied into a sheet for that day. Its spares suit a sheet for any day.
@@ -68,7 +68,7 @@ pub view EntryDialog(car: Car, opening: Opening, on.close) {
       return
     }
 
-    toasts.show("The {@draft.kind.noun} is in the book.", kind: :success)
+    confirm_saved("The {@draft.kind.noun} is in the book.")
     on.close()
   }
 

@@ -4,13 +4,21 @@ import icons { Icon }
 import json
 import uploads { DropZone, FileButton }
 import widgets/dialog
-import widgets/toasts
 import ../depot
 import ../rules/book { BadName, Book }
 import ../rules/spreadsheet
+import ./confirmation { confirm_saved }
 import ./frame { Frame }
 
 pub view FilesScreen() at "/files" in Frame {
+  var unread = depot.unread_books()
+
+  task follow_the_book {
+    restart on depot.is_unreadable
+
+    @unread = depot.unread_books()
+  }
+
   <title>"Files · Wheel Wear Book"</title>
   <header>
     <hgroup>
@@ -19,36 +27,61 @@ pub view FilesScreen() at "/files" in Frame {
     </hgroup>
   </header>
   <div class="columns">
-    <Backup/>
+    <Backup can_discard={not @unread.is_empty()}/>
     <Spreadsheet/>
   </div>
-  <Unread key={depot.is_unreadable}/>
+  if not @unread.is_empty() {
+    <Unread texts={@unread} on.discard={@unread = depot.unread_books()}/>
+  }
 }
 
-view Unread() {
-  var texts = depot.unread_books()
-
+view Unread(texts: List<Text>, on.discard) {
   fn download() {
-    for at, text in @texts {
+    for at, text in texts {
       Files.download(File([text], "wheel-book-unread-{at + 1}.json"))
     }
   }
 
-  if not @texts.is_empty() {
-    <section class="card stack">
-      <h2>"A book that couldn't be read"</h2>
-      <p>"This browser has kept its text. Once that's mended, it can be restored as a backup."</p>
-      <div class="row">
-        <button on.click={download()}>
-          <Icon name={icons.download}/>"Download what couldn't be read"
-        </button>
-      </div>
-    </section>
+  action discard() {
+    skip if running
+
+    seen = copy texts
+    if await dialog.confirm(
+      "Discard what couldn't be read?",
+      "Undo can't bring it back, so download it first if you may want to mend it.",
+      accept: "Discard",
+      is_destructive: true,
+    ) {
+      depot.discard_unread(seen)
+      await on.discard()
+    }
   }
+
+  <section class="card stack">
+    <h2>"A book that couldn't be read"</h2>
+    <p>
+      "This browser has kept its text. Once that's mended, it can be restored as a backup. The text takes up room until it's discarded, and a large one can stop anything else from being saved."
+    </p>
+    <div class="row">
+      <button on.click={download()}>
+        <Icon name={icons.download}/>"Download what couldn't be read"
+      </button>
+      <button on.click={discard()}>
+        <Icon name={icons.trash_2}/>"Discard what couldn't be read"
+      </button>
+    </div>
+  </section>
 }
 
-view Backup() {
+view Backup(can_discard: Bool) {
   var problem: Text? = none
+  var is_unsaved = false
+
+  task forget_once_saved {
+    run while @is_unsaved and depot.is_saved
+
+    @is_unsaved = false
+  }
 
   action restore(file: File) {
     skip if running
@@ -72,7 +105,8 @@ view Backup() {
       is_destructive: true,
     ) {
       depot.restore(restored)
-      toasts.show("The backup is restored.", kind: :success)
+      @is_unsaved = not depot.is_saved
+      if not @is_unsaved { confirm_saved("The backup is restored.") }
     }
   }
 
@@ -96,6 +130,12 @@ view Backup() {
       </FileButton>
     </div>
     if @problem is some(message) { <p class="alert danger" role="alert">{message}</p> }
+    if @is_unsaved {
+      <p class="alert danger" role="alert">
+        "The backup wasn't saved, and will be gone after a reload."
+        if can_discard { " To make way for it, discard what couldn't be read, below." }
+      </p>
+    }
   </DropZone>
 }
 
@@ -126,8 +166,9 @@ view Spreadsheet() {
       return
     }
 
-    toasts.show(
-      "Added {(depot.book.entry_count() - before).with_noun("new entry", "new entries")}."
+    confirm_saved(
+      "Added {(depot.book.entry_count() - before).with_noun("new entry", "new entries")}.",
+      kind: :info,
     )
   }
 

@@ -289,16 +289,20 @@ test "a small backup is saved at once, and the old text can then be discarded by
   expect tab.stored_keys(:local) == ["wheel-book"] and stored_book(tab) == long_book(20)
 }
 
-table Work    | address: Str | confirmation: Str {
-  backup      | "/files"     | "The backup is restored."
-  spreadsheet | "/files"     | "Added 1 new entry."
-  limits      | "/limits"    | "The limits are saved."
-  inspection  | "/cars/1"    | "The inspection is in the book."
+table Work    | address: Str      | confirmation: Str {
+  backup      | "/files"          | "The backup is restored."
+  spreadsheet | "/files"          | "Added 1 new entry."
+  limits      | "/limits"         | "The limits are saved."
+  inspection  | "/cars/1"         | "The inspection is in the book."
+  deletion    | "/cars/1?tab=log" | "The inspection is deleted. Undo brings it back."
+  removal     | "/spares"         | "S1 is removed. Undo brings it back."
 }
 
 fn carry_out(tab: BrowserTab, work: Work) {
   match work {
     :backup => restore(tab, older_book)
+    :deletion => tab.click("Delete the inspection of Feb 1, 2027")
+    :removal => tab.click("Remove S1")
     :spreadsheet => {
       wheels = ["1L", "1R", "2L", "2R"].map(wheel => "Elm,2027-03-01,inspection,{wheel},905,32\n")
       drop(tab, "spreadsheet", "car,date,entry,wheel,diameter,flange\n{wheels.join("")}")
@@ -316,13 +320,107 @@ fn carry_out(tab: BrowserTab, work: Work) {
 }
 
 test "work is confirmed just if it has reached the browser's storage" {
-  set_time_limit(120s)
+  set_time_limit(240s)
   work = each(Work.all)
-  tab = open_book(book_with([samples.uniform("2027-02-01", :inspection, 920, 32)]), work.address)
+  book = book_with([samples.uniform("2027-02-01", :inspection, 920, 32)])
+  tab = open_book(Book { ..book, spares: four_spares() }, work.address)
   before = stored_book(tab)
   is_full = each(false, true)
   tab.set_storage_full(is_full)
   carry_out(tab, work)
   expect (stored_book(tab) == before) == is_full
   expect tab.is_visible(work.confirmation) == not is_full
+}
+
+test "discarding saves the restore that had no room, and takes its warning away" {
+  tab = open_unreadable(damaged_book())
+  tab.set_storage_full(true)
+  restore(tab, older_book)
+  expect tab.texts(css(".backup .alert")) == [
+    "The backup wasn't saved, and will be gone after a reload. To make way for it, discard what couldn't be read, below.",
+  ]
+
+  tab.set_storage_full(false)
+  discard(tab)
+  expect tab.count(role(:alert)) == 0 and tab.stored_keys(:local) == ["wheel-book"]
+  expect stored_book(tab).cars.map(car => car.name) == ["Gum"]
+}
+
+test "a restore that isn't saved doesn't point to discarding if there's nothing to discard" {
+  tab = open_depot("/files")
+  tab.set_storage_full(true)
+  restore(tab, older_book)
+  expect tab.texts(css(".backup .alert"))
+    == ["The backup wasn't saved, and will be gone after a reload."]
+
+  tab.set_storage_full(false)
+  restore(tab, older_book)
+  expect tab.count(role(:alert)) == 0 and stored_book(tab).cars.size == 1
+}
+
+test "discarding before a restore takes the notice away, and leaves nothing stored" {
+  tab = open_unreadable(damaged_book())
+  discard(tab)
+  expect tab.count(role(:alert)) == 0 and tab.stored_keys(:local).is_empty()
+  restore(tab, older_book)
+  expect tab.stored_keys(:local) == ["wheel-book"]
+}
+
+test "a backup of the examples that are showing isn't called restored while the old text stays" {
+  tab = open_unreadable(damaged_book())
+  tab.click("Download a backup")
+  restore(tab, tab.downloads()[0].text())
+  expect tab.stored(:local, "wheel-book") == damaged_book()
+  expect not tab.is_visible("The backup is restored.")
+  expect tab.has_text(css(".backup .alert"), "discard what couldn't be read")
+}
+
+test "discarding loses nothing that another tab has stored meanwhile" {
+  set_time_limit(120s)
+  tab = open_unreadable(damaged_book())
+  if each(false, true) {
+    tab.set_storage_full(true)
+    restore(tab, older_book)
+    tab.set_storage_full(false)
+  }
+
+  theirs = each(json.encode(small_book()), Text(damaged_book()[..300]))
+  tab.click("Discard what couldn't be read")
+  tab.store(:local, "wheel-book.unread", damaged_book())
+  tab.store(:local, "wheel-book", theirs, is_heard: each(false, true))
+  tab.click("Discard")
+  expect tab.stored_keys(:local).map(key => tab.stored(:local, key)) == [theirs]
+}
+
+test "a tab that couldn't save doesn't offer to discard the sound book that another has saved" {
+  tab = open_unreadable(damaged_book())
+  tab.set_storage_full(true)
+  restore(tab, older_book)
+  tab.set_storage_full(false)
+  tab.store(:local, "wheel-book", json.encode(small_book()))
+  tab.click("Fleet")
+  tab.click("Files")
+  expect not tab.is_visible("Discard what couldn't be read")
+}
+
+test "a restore is saved once another tab has discarded the text that was in its way" {
+  tab = open_unreadable(damaged_book())
+  tab.set_storage_full(true)
+  restore(tab, older_book)
+  tab.set_storage_full(false)
+  tab.store(:local, "wheel-book", none)
+  restore(tab, older_book)
+  expect stored_book(tab).cars.size == 1 and tab.count(role(:alert)) == 0
+  expect tab.stored_keys(:local) == ["wheel-book"]
+}
+
+test "discarding a text that was set aside earlier saves the changes that had no room" {
+  tab = open_unreadable(damaged_book())
+  restore(tab, older_book)
+  tab.set_storage_full(true)
+  restore(tab, json.encode(small_book()))
+  tab.set_storage_full(false)
+  discard(tab)
+  expect tab.stored_keys(:local) == ["wheel-book"] and stored_book(tab) == small_book()
+  expect tab.count(role(:alert)) == 0
 }

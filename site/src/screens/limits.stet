@@ -1,8 +1,8 @@
 // The sizes and tolerances that the depot works to.
 import router
-import widgets/toasts
 import ../depot
 import ../rules/settings { Refusal, Setting, Typed }
+import ./confirmation { confirm_saved }
 import ./frame { Frame }
 
 pub view LimitsScreen() at "/limits" in Frame {
@@ -52,7 +52,7 @@ view LimitsForm() {
 
     depot.set_limits(limits)
     revert()
-    toasts.show("The limits are saved.", kind: :success)
+    confirm_saved("The limits are saved.")
   }
 
   <form class="limits" on.submit={save()} on.input={@refusal = none}>

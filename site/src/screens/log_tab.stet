@@ -3,13 +3,13 @@ import fields
 import icons { Icon }
 import time { Date }
 import extra/data_table { column }
-import widgets/toasts
 import ../depot
 import ../rules/cars { Car, Entry, EntryId, Kind }
 import ../rules/runs
 import ../rules/sheet
 import ../rules/wheels { Length, wheel_name }
 import ../words
+import ./confirmation { confirm_saved }
 
 data Row { date: Date, kind: Kind, smallest: Text, thinnest: Text, note: Text }
 
@@ -31,7 +31,7 @@ pub view LogTab(car: Car, on.correct: Entry) {
 
   fn delete(row: Row) {
     depot.remove_entry(car.id, row.id())
-    toasts.show("The {row.kind.noun} is deleted. Undo brings it back.")
+    confirm_saved("The {row.kind.noun} is deleted. Undo brings it back.", kind: :info)
   }
 
   <data_table.Table table={@table} label="Log">

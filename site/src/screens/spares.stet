@@ -3,13 +3,13 @@ import fields
 import icons { Icon }
 import time { Date }
 import extra/data_table { DataTable, column }
-import widgets/toasts
 import ../depot
 import ../rules/fitting { Taker }
 import ../rules/fleet
 import ../rules/spares { Spare }
 import ../rules/wheels { Length }
 import ../words
+import ./confirmation { confirm_saved }
 import ./example_note { ExampleNote }
 import ./frame { Frame }
 import ./spare_dialog { SpareDialog }
@@ -89,7 +89,7 @@ view SpareTable(spares: List<Spare>, on.correct: Spare) {
 
   fn remove(serial: Str) {
     depot.remove_spare(serial)
-    toasts.show("{serial} is removed. Undo brings it back.")
+    confirm_saved("{serial} is removed. Undo brings it back.", kind: :info)
   }
 
   <DataTable table={@table} label="Spares">
