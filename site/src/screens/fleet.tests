@@ -1,4 +1,4 @@
-import test_tabs { css, open_tab, wait }
+import test_tabs { BrowserTab, css, open_tab, role, wait }
 import ../helpers { open_book, open_depot, rows, steady_book }
 import ../rules/helpers as samples { spare_of }
 import ../rules/spares { Spare }
@@ -67,4 +67,31 @@ test "a spare that's fitted and then wears out within the year is counted twice"
   // It goes on in 92 days, and loses 2.99 mm in the other 273.
   expect to_replace([841, 841], 845, [spare_of("S1", 842.9, 32)]) == ["2", "1 must be new"]
   expect to_replace([841, 841], 845, [spare_of("S1", 843, 32)]) == ["1", "0 must be new"]
+}
+
+fn search(tab: BrowserTab, words: Str) -> List<Text> {
+  tab.type(css("input[type=search]"), words)
+  wait(1s)
+  tab.texts(css("table a"))
+}
+
+test "each state is found by the words that its row shows" {
+  tab = open_tab("/")
+  expect search(tab, "Due now") == ["Motor 5512"]
+  expect search(tab, "Due soon") == ["Coach 2041", "Wagon 88"]
+  expect search(tab, "In good shape") == ["Loco 407", "Coach 2044", "Motor 5518", "Coach 2047"]
+  expect search(tab, "No forecast yet") == ["Coach 2050"]
+  for word in ["overdue", "fine", "unknown"] { expect search(tab, word) == [] }
+}
+
+test "sorting by State goes by urgency, and not by the alphabet" {
+  tab = open_tab("/")
+  tab.click(role(:button, "State"))
+  states: List<Text> = [
+    "Due now", "Due soon", "Due soon", "In good shape", "In good shape", "In good shape",
+    "In good shape", "No forecast yet",
+  ]
+  expect tab.texts(css("table .status")) == states
+  tab.click(role(:button, "State"))
+  expect tab.texts(css("table .status")) == states.reversed()
 }
