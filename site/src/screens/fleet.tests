@@ -95,3 +95,18 @@ test "sorting by State goes by urgency, and not by the alphabet" {
   tab.click(role(:button, "State"))
   expect tab.texts(css("table .status")) == states.reversed()
 }
+
+test "a search for any state's words, or its name in the code, finds just the rows that show them" {
+  tab = open_tab("/")
+  (names, shown) = (tab.texts(css("table a")), rows(tab, "Cars").map(row => row.lower_ascii()))
+  urgency = each(forecast.Urgency.all)
+  for words in [urgency.label, urgency.name] {
+    showing = List
+      .filled_by(names.size, at => at)
+      .filter(at => words.lower_ascii().words().list().all(word => shown[at].contains(word)))
+    expect search(tab, words) == showing.map(at => names[at])
+  }
+
+  // The example fleet has a car in every state, so a search that finds nothing can't pass.
+  expect not search(tab, urgency.label).is_empty()
+}
