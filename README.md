@@ -85,7 +85,7 @@ The other proofs stop at the functions in `rules/`, and cover the calls that ret
 - The wheelsets to replace within a year. These are compared with a plain model that wears generated cars down a day at a time.
 - How much growth is taken for a visit that nobody recorded.
 - The life that's lost, a plan's counts of wheels and wheelsets, the fleet's order and diary, the limit that's listed for each wheel, and a chart's dashed forecast.
-- Reading what's typed, a sheet's warnings, the rule for names and serials, CSV, saving, Undo, two tabs at once, removing the examples, and all that the page draws. Page tests compare its figures and drawings with answers that were worked out by hand.
+- Reading what's typed, a sheet's warnings, the rule for names and serials, Fleet's search, CSV, saving, Undo, two tabs at once, removing the examples, and all that the page draws. Page tests compare its figures and drawings with answers that were worked out by hand.
 
 ## What it assumes
 

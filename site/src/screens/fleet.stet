@@ -60,7 +60,9 @@ view Totals(totals: fleet.Totals, car_count: Int) {
 data Row {
   id: Int,
   name: Text,
+  // The State column sorts by `urgency`, and is searched by the words in `state`.
   urgency: forecast.Urgency,
+  state: Text,
   due: Date?,
   cause: Text,
   work: Text,
@@ -75,6 +77,7 @@ fn row_of(car: Summary) -> Row {
     id: car.id,
     name: car.name,
     urgency: car.urgency,
+    state: car.urgency.label,
     due: car.due.map(due => Date.from_day_number(due.day)),
     cause: car.due.map(due => words.cause(due.cause, car.layout)) else "",
     work: if car.due is none { "" } else { words.work(car.steps) },
@@ -86,7 +89,7 @@ fn row_of(car: Summary) -> Row {
 view CarTable(cars: List<Summary>) {
   live columns = [
     column("name", "Car"),
-    column("urgency", "State", cell_class: "card-top"),
+    column("urgency", "State", cell_class: "card-top", searchable: false, also_shows: ["state"]),
     column("due", "Lathe due"),
     column("cause", "Why, and the work", sortable: false, cell_class: "wrap", also_shows: ["work"]),
     column("life_lost", "Life it costs"),
@@ -98,7 +101,7 @@ view CarTable(cars: List<Summary>) {
     view cell(row, field) {
       match field {
         "name" => <a class="row-link" href="/cars/{row.id}">{row.name}</a>
-        "urgency" => <span class="status {words.tone(row.urgency)}">{row.urgency.label}</span>
+        "urgency" => <span class="status {words.tone(row.urgency)}">{row.state}</span>
         "due" => if row.due is some(due) {
           <span class="two-lines">
             "{words.day(due.day_number())} "
