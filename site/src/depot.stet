@@ -135,17 +135,23 @@ pub fn unread_books() -> List<Text> { unread_keys().filter_map(key => Storage.ge
 // Only the texts that staff have `seen` go, whatever another tab has put there since.
 pub fn discard_unread(seen: [Text]) {
   for key in unread_keys() {
-    if Storage.get(:local, key) is some(text) and seen.has(text) { _ = Storage.set(:local, key, none) }
+    if Storage.get(:local, key) is some(text) and seen.has(text) {
+      _ = Storage.set(:local, key, none)
+    }
   }
 
   // There may now be room for the changes that couldn't be saved. A slot that still remembers the
   // old text would set it aside again.
   save_if_discarded()
-  if @has_save_failed and not @is_unreadable { @saved.change(_ => {}) }
+  if @has_save_failed and not @is_unreadable {
+    @saved.change(_ => {})
+  }
 }
 
 fn unread_keys() -> List<Text> {
-  Storage.keys(:local).filter(key => key.starts_with("{book_key}.unread") or (key == book_key and is_still_unreadable()))
+  Storage.keys(:local).filter(
+    key => key.starts_with("{book_key}.unread") or (key == book_key and is_still_unreadable())
+  )
 }
 
 // A tab that couldn't save doesn't hear that another has since put a sound book there.

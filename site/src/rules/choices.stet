@@ -18,9 +18,20 @@ pub data Choices {
 
 pub fn Choices.order(self, limits: Limits, condition: Condition, today: Int) -> Order {
   // Cuts to match change no job, except to replace a small wheel whose box hasn't been touched.
-  claim near_scrap.only_gives_up_small_wheels(limits, condition, @own_order(limits, condition, today), result, @decided(condition.layout))
+  claim near_scrap.only_gives_up_small_wheels(
+    limits,
+    condition,
+    @own_order(limits, condition, today),
+    result,
+    @decided(condition.layout),
+  )
 
-  near_scrap.with_replacements(limits, condition, @own_order(limits, condition, today), @decided(condition.layout))
+  near_scrap.with_replacements(
+    limits,
+    condition,
+    @own_order(limits, condition, today),
+    @decided(condition.layout),
+  )
 }
 
 // The wheels whose Replace box has been ticked or cleared.

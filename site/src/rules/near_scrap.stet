@@ -23,6 +23,8 @@ pub fn with_replacements(
   var changed = copy order
   loop {
     decreases changed.jobs.count(job => not job.replace)
+
+    // Each pass changes one job, and only in that way.
     invariant only_gives_up_small_wheels(limits, condition, order, changed, excused)
 
     wheel = first_wheel(limits, condition, changed, excused) else return changed

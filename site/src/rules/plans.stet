@@ -747,15 +747,10 @@ pub fn suggested_steps(
   own = Order { day, flange: limits.full_flange, jobs: suggested_jobs(limits, condition, day) }
   order = near_scrap.with_replacements(limits, condition, own, [])
   filled = fitting.with_spares(limits, condition, order, stock, Map())
-  prove identical(Order { ..filled, spares: Map() }, order)
   prove near_scrap.has_none(limits, condition, filled, [])
   steps = steps_for(limits, condition, filled)
   prove every step in steps { not step.is_deepened_near_scrap(limits, condition) }
   prove every i, step in steps { step.is_replaced or not order.jobs[i].replace }
-  prove every step in steps {
-    step.is_replaced or step.start.diameter - step.own_cut > limits.scrap_diameter
-  }
-
   prove every step in steps { step.start.diameter - step.own_cut > limits.scrap_diameter }
   steps
 }
@@ -775,6 +770,7 @@ pub proof fn due_day_has_work(limits: Limits, condition: Condition, today: Int, 
       and suggested_steps(limits, condition, today, stock) returns steps {
     match due.cause {
       :thin_flange(i) => { prove steps[i].is_replaced or steps[i].cut() > 0 }
+      // A wheel that's due at the scrap size is always replaced.
       :scrap_size(i) => { prove steps[i].is_replaced }
       :mismatch(i, j) => {
         prove steps[i].is_replaced or steps[j].is_replaced or steps[i].cut() > 0

@@ -52,5 +52,7 @@ pub proof fn same_wear(a: Car, b: Car, runs: Evidence, wheel: Wheel) {
   // The argument is the same for each rate.
   same_rate(a, b, runs.flange, wheel, :flange)
   same_rate(a, b, runs.diameter, wheel, :diameter)
+
+  // The recent rate is a fit like the others, to one run.
   if runs.recent is some(run) { same_rate(a, b, [run], wheel, :flange) }
 }
