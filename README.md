@@ -26,7 +26,7 @@ A first visit has a made-up fleet to explore. **Remove the examples** keeps any 
 
 **Proved,** for any sizes, any limits and cars of every layout:
 
-*The lathe plan* (`steps_for` and `takes_the_least` in `rules/plans.stet`, which give the figures that the page shows)
+*The lathe plan* (`steps_for`, `suggested_steps` and `takes_the_least` in `rules/plans.stet`, which give the figures that the page shows, and `rules/near_scrap.stet`)
 
 - A proposed cut never makes a wheel larger, and never takes it below the scrap size, spares included. A plan for a later day goes by the sizes that are forecast for that day.
 - No wheel is cut by more than nothing and less than the lightest cut, spares and new wheelsets included. The cuts that a plan shows account for all of the metal that goes.
@@ -71,7 +71,7 @@ Whether a car has rates is only tested. One that has none is taken not to wear, 
 
 *Files* (`app.stet`)
 
-- The page only discards what couldn't be read after a question has been answered with yes. That it discards just that text, and that nothing else loses it, is only tested.
+- The function that discards what couldn't be read is only called once a question has been answered with yes. That it discards just that text, and that nothing else loses it, is only tested.
 
 The other proofs stop at the functions in `rules/`, and cover the calls that return. These parts are only tested: that the screens pass them the right values and show their answers, that a changed car is put back in the book with the other cars left alone, that a refused correction keeps its entry, and that no record makes them panic.
 
