@@ -163,6 +163,9 @@ pub fn rows(tab: BrowserTab, label: Str) -> List<Text> {
   tab.texts(css("table[aria-label=\"{label}\"] tbody tr"))
 }
 
+// The diameters that the plan on the screen leaves, from the front.
+pub fn sizes(tab: BrowserTab) -> Text { tab.texts(css(".bar .size")).join(" ") }
+
 // Gives all four wheels the same sizes, in the form that's open.
 pub fn fill_in(tab: BrowserTab, diameter: Str, flange: Str) {
   for wheel in ["1L", "1R", "2L", "2R"] {

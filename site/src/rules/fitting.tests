@@ -1,7 +1,7 @@
 import random
 import ./choices { Choices }
 import ./forecast { WheelState }
-import ./helpers { four_spares, spare_of }
+import ./helpers { condition_with, four_spares, spare_of, uneven_spare, wheel_of }
 import ./limits { example_limits }
 import ./plans { Job }
 import ./wear { Rate, Wear }
@@ -9,12 +9,7 @@ import ./wheels { Layout, Length, Mm, Reading }
 
 // The first axle's spare and the plan's metal, when that axle of a car of this size is replaced.
 fn suggestion(diameter: Length, spares: List<Spare>) -> (Text?, Mm) {
-  wheel = WheelState {
-    size: Reading { diameter, flange: 30 },
-    wear: Wear { diameter: 4, flange: 2 },
-  }
-
-  car = Condition { day: 0, layout: :four_axles, wheels: List.filled(8, wheel), has_rates: true }
+  car = condition_with([wheel_of(diameter, 30, tread_rate: 4, flange_rate: 2); 8])
   bare = Order { day: 0, flange: 32, jobs: List.filled_by(8, i => Job { replace: i < 2 }) }
   order = with_spares(example_limits, car, bare, Stock { spares }, Map())
   steps = plans.steps_for(example_limits, car, order)
@@ -31,15 +26,13 @@ test "a tie goes to a spare, then to the one whose smaller wheel is larger, then
   expect suggestion(860, spares) == ("T2", 0)
   expect suggestion(860, [spare_of("T4", 920, 32)]) == ("T4", 112)
 
-  uneven = Spare { ..spare_of("T5", 863.4, 32), right: Reading { diameter: 862.9, flange: 32 } }
-  expect suggestion(860, [uneven, spares[1]]) == ("T2", 0)
+  expect suggestion(860, [uneven_spare("T5", 863.4, 862.9), spares[1]]) == ("T2", 0)
 }
 
 // The spare on each axle of a car at 845.5 mm, whose lightest cut of 6 mm is more than it can take.
 fn near_scrap(replaced: Int, spares: List<Spare>, picks: Map<Int, Pick> = Map()) -> List<Text?> {
   depot = Limits { ..example_limits, lightest_cut: 6 }
-  wheel = WheelState { size: Reading { diameter: 845.5, flange: 30 }, wear: Wear {} }
-  car = Condition { day: 0, layout: :four_axles, wheels: List.filled(8, wheel), has_rates: true }
+  car = condition_with([wheel_of(845.5, 30); 8])
   bare = Order {
     day: 0,
     flange: 32,
@@ -141,9 +134,7 @@ fn model_choices(axles: [DrawnAxle], store: [DrawnSpare]) -> List<Int?> {
   chosen
 }
 
-fn reading(grade: Grade, flange: Length) -> Reading {
-  Reading { diameter: Mm.units(tenths(grade)), flange }
-}
+fn diameter_of(grade: Grade) -> Length { Mm.units(tenths(grade)) }
 
 test "the spares, sizes and metal of any plan agree with a plain model" (
   layout: Layout,
@@ -153,12 +144,8 @@ test "the spares, sizes and metal of any plan agree with a plain model" (
   axles = drawn[..layout.axle_count()]
   var wheels = List<WheelState>(), jobs = List<Job>(), picks = Map<Int, Pick>()
   for at, axle in axles {
-    wheels.push(WheelState { size: reading(axle.left, 30), wear: Wear {} })
-    wheels.push(WheelState {
-      size: reading(axle.right, 30),
-      wear: Wear { diameter: Rate.units(100 * axle.wear) },
-    })
-
+    wheels.push(wheel_of(diameter_of(axle.left), 30))
+    wheels.push(wheel_of(diameter_of(axle.right), 30, tread_rate: Rate.units(100 * axle.wear)))
     jobs.extend([Job { replace: axle.is_replaced }, Job {}])
     if axle.pick is some(k) {
       picks[at] = if k == 5 { :new } else { :spare("S{k}") }
@@ -167,12 +154,14 @@ test "the spares, sizes and metal of any plan agree with a plain model" (
 
   var stock = Stock {}
   for k, spare in store {
-    right = reading(spare.right, if spare.is_thin { 28 } else { 32 })
-    stock.spares.push(Spare { serial: "S{k}", left: reading(spare.left, 32), right })
+    (left, right) = (diameter_of(spare.left), diameter_of(spare.right))
+    stock.spares.push(
+      uneven_spare("S{k}", left, right, right_flange: if spare.is_thin { 28 } else { 32 })
+    )
     if spare.is_taken { stock.taken["S{k}"] = Taker { id: 1, name: "Ahead", day: 0 } }
   }
 
-  car = Condition { day: 0, layout, wheels, has_rates: true }
+  car = condition_with(wheels)
   order = with_spares(example_limits, car, Order { day: 0, flange: 32, jobs }, stock, picks)
   steps = plans.steps_for(example_limits, car, order)
   chosen = model_choices(axles, store)
@@ -184,9 +173,7 @@ test "the spares, sizes and metal of any plan agree with a plain model" (
 // Tenths of a millimeter. Sizes this far above the scrap size are often too small to be matched.
 type Margin = Int where 0 <= it <= 70
 
-fn above_scrap(margin: Margin) -> Reading {
-  Reading { diameter: Mm.units(8400 + margin), flange: 32 }
-}
+fn above_scrap(margin: Margin) -> Length { Mm.units(8400 + margin) }
 
 test "near the scrap size, a plan can be cut, and its spares go on without costing a wheelset" (
   layout: Layout,
@@ -196,14 +183,9 @@ test "near the scrap size, a plan can be cut, and its spares go on without costi
   lightest: Margin,
 ) {
   depot = Limits { ..example_limits, lightest_cut: Mm.units(lightest) }
-  wheels = layout.wheels().map(i => WheelState { size: above_scrap(margins[i]), wear: Wear {} })
-  car = Condition { day: 0, layout, wheels, has_rates: true }
-  spares = List.filled_by(4, k => Spare {
-    serial: "S{k}",
-    left: above_scrap(store[k].0),
-    right: above_scrap(store[k].1),
-  })
-
+  car = condition_with(layout.wheels().map(i => wheel_of(above_scrap(margins[i]), 32)))
+  spares =
+    List.filled_by(4, k => uneven_spare("S{k}", above_scrap(store[k].0), above_scrap(store[k].1)))
   picks = Map.of([0, 1, 2, 3, 4, 5], axle => (axle, Pick.spare("S{picked[axle]}")))
 
   bare = Order { day: 0, flange: 32, jobs: List.filled(layout.wheel_count(), Job {}) }
@@ -219,22 +201,16 @@ test "near the scrap size, a plan can be cut, and its spares go on without costi
 // A car and a store whose wheels are a little above the lightest cut from the scrap size, and wear
 // at up to 12 mm a year. The two wheels of an axle are often just too far apart.
 fn worn_down(layout: Layout, lightest_cut: Length, seed: u64) -> (Condition, Stock) {
-  var chance = random.new(seed), sizes = List<Reading>()
+  var chance = random.new(seed), sizes = List<Length>()
   for _ in 0..layout.axle_count() + 3 {
     margin = lightest_cut.units + chance.below(70)
-    for _ in 0..2 {
-      sizes.push(Reading { diameter: Mm.units(8400 + margin + chance.below(10)), flange: 32 })
-    }
+    for _ in 0..2 { sizes.push(Mm.units(8400 + margin + chance.below(10))) }
   }
 
-  wheels = layout.wheels().map(i => WheelState {
-    size: sizes[6 + i],
-    wear: Wear { diameter: Rate.units(chance.below(1200)) },
-  })
-
-  spares =
-    List.filled_by(3, k => Spare { serial: "S{k}", left: sizes[2 * k], right: sizes[2 * k + 1] })
-  (Condition { day: 0, layout, wheels, has_rates: true }, Stock { spares })
+  wheels =
+    layout.wheels().map(i => wheel_of(sizes[6 + i], 32, tread_rate: Rate.units(chance.below(1200))))
+  spares = List.filled_by(3, k => uneven_spare("S{k}", sizes[2 * k], sizes[2 * k + 1]))
+  (condition_with(wheels), Stock { spares })
 }
 
 test "no wheel that a suggested plan gives a deepened cut is at the scrap size 90 days later" (

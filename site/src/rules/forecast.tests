@@ -1,40 +1,23 @@
 import random
-import ./helpers { car_with, date, uniform }
+import ./helpers { car_with, condition_with, date, uniform, wheel_of }
 import ./limits { example_limits }
-
-fn wheel(
-  diameter: Length,
-  flange: Length,
-  tread_rate: Rate = 0,
-  flange_rate: Rate = 0,
-) -> WheelState {
-  WheelState {
-    size: Reading { diameter, flange },
-    wear: Wear { flange: flange_rate, diameter: tread_rate },
-  }
-}
 
 // On day 0, a car has one odd wheel, 2L, and three that are 900 mm across and don't wear.
 fn due_with(odd: WheelState) -> Due? {
-  plain = wheel(900, 32)
-  Condition {
-    day: 0,
-    layout: :two_axles,
-    wheels: [plain, plain, odd, plain],
-    has_rates: true,
-  }.next_due(example_limits)
+  plain = wheel_of(900, 32)
+  condition_with([plain, plain, odd, plain]).next_due(example_limits)
 }
 
-expect due_with(wheel(900, 32)) is none
-expect due_with(wheel(900, 28, flange_rate: 4)) == Due { day: 183, cause: :thin_flange(2) }
-expect due_with(wheel(900, 26)) == Due { day: 0, cause: :thin_flange(2) }
-expect due_with(wheel(900, 32, flange_rate: 0.29)) is none
-expect due_with(wheel(899, 32, tread_rate: 5)) == Due { day: 73, cause: :mismatch(3, 2) }
-expect due_with(wheel(898, 32)) is none
-expect due_with(wheel(897.9, 32)) == Due { day: 0, cause: :mismatch(3, 2) }
+expect due_with(wheel_of(900, 32)) is none
+expect due_with(wheel_of(900, 28, flange_rate: 4)) == Due { day: 183, cause: :thin_flange(2) }
+expect due_with(wheel_of(900, 26)) == Due { day: 0, cause: :thin_flange(2) }
+expect due_with(wheel_of(900, 32, flange_rate: 0.29)) is none
+expect due_with(wheel_of(899, 32, tread_rate: 5)) == Due { day: 73, cause: :mismatch(3, 2) }
+expect due_with(wheel_of(898, 32)) is none
+expect due_with(wheel_of(897.9, 32)) == Due { day: 0, cause: :mismatch(3, 2) }
 
 // A wheel that starts larger has to wear past its mate before they're too far apart.
-expect due_with(wheel(901, 32, tread_rate: 5)) == Due { day: 219, cause: :mismatch(3, 2) }
+expect due_with(wheel_of(901, 32, tread_rate: 5)) == Due { day: 219, cause: :mismatch(3, 2) }
 
 test "the forecast starts from the last entry, at the fitted rates" {
   car = car_with([
@@ -61,14 +44,14 @@ data Sample { lost: Small, flange_left: Small, tread_rate: Small, flange_rate: S
 
 test "the car is within every limit on each day before it's due" (samples: [Sample; 4]) {
   wheels = samples.map(
-    sample => wheel(
+    sample => wheel_of(
       843 - Mm.units(sample.lost),
       26 + Mm.units(sample.flange_left + 1),
       tread_rate: Rate.units(sample.tread_rate * 37),
       flange_rate: Rate.units(sample.flange_rate * 23),
     )
   )
-  condition = Condition { day: 0, layout: :two_axles, wheels, has_rates: true }
+  condition = condition_with(wheels)
   for day in 0..min(condition.next_due(example_limits)?.day else 400, 400) {
     sizes = condition.sizes_on(day)
     expect sizes.all(size => size.flange > 26 and size.diameter > 840)
@@ -79,8 +62,9 @@ test "the car is within every limit on each day before it's due" (samples: [Samp
 
 // Both wheels of one axle lose 5 mm a year from 900 mm, and the others don't wear.
 fn due_with_axle(layout: Layout, axle: Int) -> Due? {
-  wheels = layout.wheels().map(i => wheel(900, 32, tread_rate: if i / 2 == axle { 5 } else { 0 }))
-  Condition { day: 100, layout, wheels, has_rates: true }.next_due(example_limits)
+  wheels =
+    layout.wheels().map(i => wheel_of(900, 32, tread_rate: if i / 2 == axle { 5 } else { 0 }))
+  condition_with(wheels, day: 100).next_due(example_limits)
 }
 
 // A bogie's 8 mm take 584 days, and a car's 16 mm take twice that.
@@ -93,13 +77,13 @@ test due_with_axle {
 }
 
 test "a limit that's exactly 20 years off is due, and one that's further isn't" {
-  expect due_with(wheel(900, 32, flange_rate: 0.3))?.day == 7300
-  expect due_with(wheel(900, 32.1, flange_rate: 0.3)) is none
+  expect due_with(wheel_of(900, 32, flange_rate: 0.3))?.day == 7300
+  expect due_with(wheel_of(900, 32.1, flange_rate: 0.3)) is none
 }
 
 test "of two limits on one day, the graver is named" {
-  wheels = [wheel(843, 32), wheel(840, 26), wheel(841, 32), wheel(841, 32)]
-  condition = Condition { day: 0, layout: :two_axles, wheels, has_rates: true }
+  wheels = [wheel_of(843, 32), wheel_of(840, 26), wheel_of(841, 32), wheel_of(841, 32)]
+  condition = condition_with(wheels)
   expect condition.dues(example_limits).map(due => due.cause)
     == [:scrap_size(1), :thin_flange(1), :mismatch(0, 1)]
   expect condition.next_due(example_limits)?.cause == :scrap_size(1)
@@ -134,7 +118,7 @@ fn drifting_car(layout: Layout, seed: u64) -> Condition {
   by_bogie = List.filled_by(2, _ => chance.below(12_000))
   by_axle = List.filled_by(6, _ => chance.below(3000))
   wheels = layout.wheels().map(
-    i => wheel(
+    i => wheel_of(
       880 + Mm.units(chance.below(10)),
       28 + Mm.units(chance.below(40)),
       tread_rate: Rate.units(
@@ -144,7 +128,7 @@ fn drifting_car(layout: Layout, seed: u64) -> Condition {
     )
   )
 
-  Condition { day: 20_000, layout, wheels, has_rates: true }
+  condition_with(wheels, day: 20_000)
 }
 
 test "a car of any layout is due on the first day that a walk through the calendar finds a limit" {

@@ -1,8 +1,10 @@
 // Builds small cars whose figures can be worked out by hand.
 import time { Date }
 import ./cars { Car, Entry, Kind }
+import ./forecast { Condition, WheelState }
 import ./spares { Spare }
-import ./wheels { Length, Reading }
+import ./wear { Rate, Wear }
+import ./wheels { Layout, Length, Reading }
 
 pub fn date(text: Str) -> Date { Date.parse(text) else panic("{text} isn't a date") }
 
@@ -20,14 +22,38 @@ pub fn car_with(entries: [Entry]) -> Car {
   car
 }
 
+pub fn wheel_of(
+  diameter: Length,
+  flange: Length,
+  tread_rate: Rate = 0,
+  flange_rate: Rate = 0,
+) -> WheelState {
+  WheelState {
+    size: Reading { diameter, flange },
+    wear: Wear { flange: flange_rate, diameter: tread_rate },
+  }
+}
+
+// A car that has rates, and whichever layout has this many wheels.
+pub fn condition_with(wheels: [WheelState], day: Int = 0) -> Condition {
+  layout = Layout.all.first_where(layout => layout.wheel_count() == wheels.size)
+    else panic("no car has {wheels.size} wheels")
+  Condition { day, layout, wheels: wheels.list(), has_rates: true }
+}
+
 // A spare whose two wheels are alike.
 pub fn spare_of(serial: Str, diameter: Length, flange: Length) -> Spare {
   Spare { serial, left: Reading { diameter, flange }, right: Reading { diameter, flange } }
 }
 
+// A spare whose wheels differ in diameter, and have full flanges unless the right one's is given.
+pub fn uneven_spare(serial: Str, left: Length, right: Length, right_flange: Length = 32) -> Spare {
+  Spare { ..spare_of(serial, left, 32), right: Reading { diameter: right, flange: right_flange } }
+}
+
 pub fn four_spares() -> List<Spare> {
   [
-    Spare { ..spare_of("S1", 866, 32), right: Reading { diameter: 863, flange: 32 } },
+    uneven_spare("S1", 866, 863),
     spare_of("S2", 850, 32),
     spare_of("S3", 880, 28),
     spare_of("S4", 850.5, 28),

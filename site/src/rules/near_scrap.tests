@@ -1,19 +1,14 @@
 import ./choices { Choices }
 import ./fitting { Pick, Stock }
 import ./forecast { WheelState }
-import ./helpers { spare_of }
+import ./helpers { condition_with, spare_of, wheel_of }
 import ./limits { example_limits }
 import ./wear { Rate, Wear }
 import ./wheels { Length, Reading }
 
 // At 4 mm a year, a wheel of 840.9 mm is within 90 days of the scrap size.
 fn car_of(diameters: [Length], rates: [Rate] = [4; 8]) -> Condition {
-  wheels = List.filled_by(8, i => WheelState {
-    size: Reading { diameter: diameters[i], flange: 32 },
-    wear: Wear { diameter: rates[i] },
-  })
-
-  Condition { day: 0, layout: :four_axles, wheels, has_rates: true }
+  condition_with(List.filled_by(8, i => wheel_of(diameters[i], 32, tread_rate: rates[i])))
 }
 
 // What goes on each axle at a visit today. `boxes` are those that staff have ticked or cleared.

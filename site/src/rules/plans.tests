@@ -1,12 +1,15 @@
-import ./helpers { spare_of }
+import ./helpers { condition_with, spare_of, uneven_spare, wheel_of }
 import ./limits { example_limits }
 
 // Each wheel uses 5 mm of diameter a year on its tread, and 2.5 × 2 mm for its flange.
 const steady = Wear { flange: 2, diameter: 5 }
 
+fn steady_wheel(diameter: Length, flange: Length) -> WheelState {
+  wheel_of(diameter, flange, tread_rate: steady.diameter, flange_rate: steady.flange)
+}
+
 fn car_of(diameter: Length, flanges: [Length]) -> Condition {
-  wheels = flanges.map(flange => WheelState { size: Reading { diameter, flange }, wear: steady })
-  Condition { day: 0, layout: :two_axles, wheels, has_rates: true }
+  condition_with(flanges.map(flange => steady_wheel(diameter, flange)))
 }
 
 fn with_first(condition: Condition, job: Job, flange: Length = 32) -> List<Step> {
@@ -67,9 +70,7 @@ test "light damage costs a wheelset that can't take the lightest cut" {
 
 // The plan for a car with four axles and these diameters, where only the last wheel has a job.
 fn long_plan(diameters: [Length], last: Job = Job {}, lightest_cut: Length = 2) -> List<Step> {
-  wheels =
-    diameters.map(diameter => WheelState { size: Reading { diameter, flange: 30 }, wear: steady })
-  car = Condition { day: 0, layout: :four_axles, wheels, has_rates: true }
+  car = condition_with(diameters.map(diameter => steady_wheel(diameter, 30)))
   steps_for(Limits { ..example_limits, lightest_cut }, car, Order {
     day: 0,
     flange: 32,
@@ -166,12 +167,9 @@ test "a wheel that's already below the scrap size has no life left to lose" {
 test "each wheel's cut is costed at its own rate" {
   // The wheels use 1 to 8 mm a year. The last loses 12 mm, its mate 11.5, the rest of its bogie 8,
   // and the front bogie 2.
-  wheels = List.filled_by(8, i => WheelState {
-    size: Reading { diameter: 900, flange: 32 },
-    wear: Wear { diameter: wear.Rate.units(100 * (i + 1)) },
-  })
-
-  car = Condition { day: 0, layout: :four_axles, wheels, has_rates: true }
+  car = condition_with(
+    List.filled_by(8, i => wheel_of(900, 32, tread_rate: wear.Rate.units(100 * (i + 1))))
+  )
   jobs = List.filled(7, Job {}) + [Job { damage: 12 }]
   steps = steps_for(example_limits, car, Order { day: 0, flange: 32, jobs })
 
@@ -194,7 +192,7 @@ fn order_with(spare: Spare) -> Order {
 }
 
 test "a spare's thin flange is reshaped, and then it's matched like any wheel" {
-  spare = Spare { ..spare_of("S1", 890, 32), right: Reading { diameter: 891, flange: 30 } }
+  spare = uneven_spare("S1", 890, 891, right_flange: 30)
   steps = steps_for(example_limits, car_of(900, [30; 4]), order_with(spare))
   expect steps.map(step => step.spare) == ["S1", "S1", none, none]
   expect steps.map(step => step.own_cut) == [0, 5, 0, 0]

@@ -1,13 +1,9 @@
 import json
 import test_tabs { BrowserTab, css }
-import ../helpers { open_book, rows, steady_book, worn_book }
-import ../rules/helpers as samples { four_spares, spare_of }
-import ../rules/spares { Spare }
-import ../rules/wheels { Length, Reading }
+import ../helpers { open_book, rows, sizes, steady_book, worn_book }
+import ../rules/helpers as samples { four_spares, uneven_spare }
 
 with test_tabs
-
-fn sizes(tab: BrowserTab) -> Text { tab.texts(css(".bar .size")).join(" ") }
 
 // The serial on each replaced axle, from the front, or "new".
 fn fitted(tab: BrowserTab) -> List<Text> {
@@ -94,25 +90,22 @@ test "a pick on an axle that's kept after all doesn't hold its spare, or take it
 }
 
 test "a spare that the lightest cut would scrap isn't suggested, and its row says why" {
-  uneven = Spare { ..spare_of("U", 841.9, 32), right: Reading { diameter: 841.3, flange: 32 } }
-  book = steady_book([844; 8], [26, 26, 30, 30, 30, 30, 30, 30], spares: [uneven])
+  book = steady_book([844; 8], [26, 26, 30, 30, 30, 30, 30, 30], spares: [
+    uneven_spare("U", 841.9, 841.3),
+  ])
   tab = open_book(book, "/cars/1?tab=plan")
   expect fitted(tab) == ["new"] and tab.is_disabled("Fit U on axle 1")
   expect rows(tab, "Choices for axle 1")[1]
     == "U Can't be fitted: the lightest cut to match would leave 1L at or below the scrap size. Fit"
 }
 
-fn uneven_spare(left: Length, right: Length) -> Spare {
-  Spare { ..spare_of("S1", left, 32), right: Reading { diameter: right, flange: 32 } }
-}
-
 test "a spare that the lightest cut would leave within 90 days of the scrap size can't be fitted" {
-  tab = open_book(worn_book([:a], [uneven_spare(842.7, 842.1)]), "/cars/1?tab=plan")
+  tab = open_book(worn_book([:a], [uneven_spare("S1", 842.7, 842.1)]), "/cars/1?tab=plan")
   expect fitted(tab) == ["new"] and tab.is_disabled("Fit S1 on axle 1")
   expect sizes(tab) == "864.0 864.0 860.0 860.0 860.0 860.0 860.0 860.0"
   expect rows(tab, "Choices for axle 1")[1]
     == "S1 Can't be fitted: the lightest cut to match would leave 1L within 90 days of the scrap size. Fit"
 
-  tab.store(:local, "wheel-book", json.encode(worn_book([:a], [uneven_spare(843.6, 843)])))
+  tab.store(:local, "wheel-book", json.encode(worn_book([:a], [uneven_spare("S1", 843.6, 843)])))
   expect fitted(tab) == ["S1"] and sizes(tab).starts_with("841.5 841.0")
 }

@@ -1,5 +1,5 @@
 import test_tabs { BrowserTab, css, open_tab }
-import ../helpers { open_book, open_depot, open_long_cars, rows, steady_book }
+import ../helpers { open_book, open_depot, open_long_cars, rows, sizes, steady_book }
 import ../rules/wheels { Length }
 
 with test_tabs
@@ -127,7 +127,7 @@ test "the bars show what's kept and what's cut, with an arc to each follower" {
   tab = open_depot("/cars/1?tab=plan")
   expect tab.texts(css(".bar .name")) == ["1L", "1R", "2L", "2R"]
   expect tab.texts(css(".bar .cut")) == ["−14.5", "−15.0", "−9.0", "−9.0"]
-  expect tab.texts(css(".bar .size")) == ["880.5", "880.0", "890.0", "890.0"]
+  expect sizes(tab) == "880.5 880.0 890.0 890.0"
   expect tab.count(css(".arc")) == 3 and tab.count(css(".arc[data-from='1R']")) == 3
 
   // The 59 mm from scrap to the largest wheel are drawn from 270 up to 84.
@@ -258,8 +258,6 @@ fn uneven_car(left: Length, right: Length) -> BrowserTab {
   book = steady_book([left, right, 845, 845, 865, 865, 865, 865], [30, 30, 30, 30, 26, 26, 26, 26])
   open_book(book, "/cars/1?tab=plan")
 }
-
-fn sizes(tab: BrowserTab) -> Text { tab.texts(css(".bar .size")).join(" ") }
 
 test "a wheelset is replaced if the lightest cut to match would leave it days from the scrap size" {
   tab = uneven_car(842.7, 842.1)

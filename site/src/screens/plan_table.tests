@@ -1,6 +1,6 @@
 // The lightest cut, as the work order and the figures round it show it.
 import test_tabs { BrowserTab, css }
-import ../helpers { open_book, rows, steady_book, worn_book }
+import ../helpers { open_book, rows, sizes, steady_book, worn_book }
 import ../rules/book { Book }
 import ../rules/helpers as samples { four_spares, spare_of }
 import ../rules/limits { Limits, example_limits }
@@ -120,6 +120,6 @@ test "spares are suggested and listed by their deeper cuts" {
   ]
 
   tab.click("Fit P on axle 1")
-  expect tab.texts(css(".bar .size")).join(" ") == "862.3 862.3 860.0 860.0 860.0 860.0 860.0 860.0"
+  expect sizes(tab) == "862.3 862.3 860.0 860.0 860.0 860.0 860.0 860.0"
   expect deepened(tab) == "1L 1R"
 }
