@@ -1,5 +1,3 @@
-import random
-import ./choices { Choices }
 import ./forecast { WheelState }
 import ./helpers { condition_with, four_spares, spare_of, uneven_spare, wheel_of }
 import ./limits { example_limits }
@@ -30,7 +28,11 @@ test "a tie goes to a spare, then to the one whose smaller wheel is larger, then
 }
 
 // The spare on each axle of a car at 845.5 mm, whose lightest cut of 6 mm is more than it can take.
-fn near_scrap(replaced: Int, spares: List<Spare>, picks: Map<Int, Pick> = Map()) -> List<Text?> {
+fn fitted_to_small_car(
+  replaced: Int,
+  spares: List<Spare>,
+  picks: Map<Int, Pick> = Map(),
+) -> List<Text?> {
   depot = Limits { ..example_limits, lightest_cut: 6 }
   car = condition_with([wheel_of(845.5, 30); 8])
   bare = Order {
@@ -45,16 +47,22 @@ fn near_scrap(replaced: Int, spares: List<Spare>, picks: Map<Int, Pick> = Map())
 
 test "a spare that would cost another axle its wheelset isn't fitted, even if it's picked" {
   picks = Map.of([0], axle => (axle, Pick.spare("Small")))
-  expect near_scrap(1, [spare_of("Small", 841.5, 32)]) == ["Small"]
-  expect near_scrap(1, [spare_of("Small", 841.4, 32)]) == [none]
-  expect near_scrap(1, [spare_of("Small", 841.4, 32), spare_of("Large", 849, 32)], picks: picks)
-    == ["Large"]
+  expect fitted_to_small_car(1, [spare_of("Small", 841.5, 32)]) == ["Small"]
+  expect fitted_to_small_car(1, [spare_of("Small", 841.4, 32)]) == [none]
+  expect fitted_to_small_car(
+    1,
+    [spare_of("Small", 841.4, 32), spare_of("Large", 849, 32)],
+    picks: picks,
+  ) == ["Large"]
 }
 
 test "of two picks that can't be matched with each other, the one in front stands" {
   spares = [spare_of("S0", 841, 32), spare_of("S1", 845.5, 32)].list()
-  expect near_scrap(2, spares, picks: Map.of([0, 1], axle => (axle, Pick.spare("S{axle}"))))
-    == ["S0", none]
+  expect fitted_to_small_car(
+    2,
+    spares,
+    picks: Map.of([0, 1], axle => (axle, Pick.spare("S{axle}"))),
+  ) == ["S0", none]
 }
 
 // What follows is a plain model of the rules under the example limits, in tenths of a millimeter.
@@ -196,50 +204,4 @@ test "near the scrap size, a plan can be cut, and its spares go on without costi
     expect step.is_replaced == without_store[i].is_replaced
     expect step.spare == order.spares.get(i / 2)?.serial
   }
-}
-
-// A car and a store whose wheels are a little above the lightest cut from the scrap size, and wear
-// at up to 12 mm a year. The two wheels of an axle are often just too far apart.
-fn worn_down(layout: Layout, lightest_cut: Length, seed: u64) -> (Condition, Stock) {
-  var chance = random.new(seed), sizes = List<Length>()
-  for _ in 0..layout.axle_count() + 3 {
-    margin = lightest_cut.units + chance.below(70)
-    for _ in 0..2 { sizes.push(Mm.units(8400 + margin + chance.below(10))) }
-  }
-
-  wheels =
-    layout.wheels().map(i => wheel_of(sizes[6 + i], 32, tread_rate: Rate.units(chance.below(1200))))
-  spares = List.filled_by(3, k => uneven_spare("S{k}", sizes[2 * k], sizes[2 * k + 1]))
-  (condition_with(wheels), Stock { spares })
-}
-
-test "no wheel that a suggested plan gives a deepened cut is at the scrap size 90 days later" (
-  layout: Layout,
-  lightest: Margin,
-  seed: u64,
-) {
-  depot = Limits { ..example_limits, lightest_cut: Mm.units(lightest) }
-  (car, stock) = worn_down(layout, depot.lightest_cut, seed)
-  steps = plans.suggested_steps(depot, car, 0, stock)
-  later = plans.condition_after(car, 0, steps).sizes_on(90)
-  expect steps.all(step => not step.is_deepened or later[step.wheel].diameter > 840)
-}
-
-test "a plan only changes for such a cut, and clearing the boxes gives the plan as it was" (
-  layout: Layout,
-  lightest: Margin,
-  seed: u64,
-) {
-  depot = Limits { ..example_limits, lightest_cut: Mm.units(lightest) }
-  (car, _) = worn_down(layout, depot.lightest_cut, seed)
-  own = Order { day: 0, flange: 32, jobs: plans.suggested_jobs(depot, car, 0) }
-  steps = plans.steps_for(depot, car, own)
-  later = plans.condition_after(car, 0, steps).sizes_on(90)
-  if steps.all(step => step.forced_cut == 0 or later[step.wheel].diameter > 840) {
-    expect Choices { day: 0 }.order(depot, car, 0) == own
-  }
-
-  boxes = Map.of(layout.wheels(), wheel => (wheel / 2, own.asks_to_replace(wheel)))
-  cleared = Choices { day: 0, replace_axle: boxes }.order(depot, car, 0)
-  expect plans.steps_for(depot, car, cleared) == steps
 }

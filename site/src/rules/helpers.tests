@@ -2,6 +2,7 @@
 import time { Date }
 import ./cars { Car, Entry, Kind }
 import ./forecast { Condition, WheelState }
+import ./limits { Limits, example_limits }
 import ./spares { Spare }
 import ./wear { Rate, Wear }
 import ./wheels { Layout, Length, Reading }
@@ -20,6 +21,11 @@ pub fn car_with(entries: [Entry]) -> Car {
   }
 
   car
+}
+
+pub fn with_least_wear(car: Car, least_flange_wear: Length) -> Condition {
+  forecast.condition_of(car, Limits { ..example_limits, least_flange_wear })
+    else panic("the car has entries")
 }
 
 pub fn wheel_of(

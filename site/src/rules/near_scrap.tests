@@ -1,10 +1,10 @@
+import random
 import ./choices { Choices }
 import ./fitting { Pick, Stock }
-import ./forecast { WheelState }
-import ./helpers { condition_with, spare_of, wheel_of }
+import ./helpers { condition_with, spare_of, uneven_spare, wheel_of }
 import ./limits { example_limits }
-import ./wear { Rate, Wear }
-import ./wheels { Length, Reading }
+import ./wear { Rate }
+import ./wheels { Layout, Length, Mm }
 
 // At 4 mm a year, a wheel of 840.9 mm is within 90 days of the scrap size.
 fn car_of(diameters: [Length], rates: [Rate] = [4; 8]) -> Condition {
@@ -81,4 +81,53 @@ test "a cut that staff have chosen to keep isn't held against a spare" {
   car = car_of([842.7, 842.1, 845, 845, 845, 845, 845, 845])
   stock = Stock { spares: [spare_of("S1", 846, 32)] }
   expect plan(car, boxes: [(0, false), (3, true)], stock: stock) == "kept kept kept S1"
+}
+
+// The lightest cut of a generated depot, in tenths of a millimeter.
+type Tenths = Int where 0 <= it <= 70
+
+// A car and a store whose wheels are a little above the lightest cut from the scrap size, and wear
+// at up to 12 mm a year. The two wheels of an axle are often just too far apart.
+fn worn_down(layout: Layout, lightest_cut: Length, seed: u64) -> (Condition, Stock) {
+  var chance = random.new(seed), sizes = List<Length>()
+  for _ in 0..layout.axle_count() + 3 {
+    margin = lightest_cut.units + chance.below(70)
+    for _ in 0..2 { sizes.push(Mm.units(8400 + margin + chance.below(10))) }
+  }
+
+  wheels =
+    layout.wheels().map(i => wheel_of(sizes[6 + i], 32, tread_rate: Rate.units(chance.below(1200))))
+  spares = List.filled_by(3, k => uneven_spare("S{k}", sizes[2 * k], sizes[2 * k + 1]))
+  (condition_with(wheels), Stock { spares })
+}
+
+test "no wheel that a suggested plan gives a deepened cut is at the scrap size 90 days later" (
+  layout: Layout,
+  lightest: Tenths,
+  seed: u64,
+) {
+  depot = Limits { ..example_limits, lightest_cut: Mm.units(lightest) }
+  (car, stock) = worn_down(layout, depot.lightest_cut, seed)
+  steps = plans.suggested_steps(depot, car, 0, stock)
+  later = plans.condition_after(car, 0, steps).sizes_on(90)
+  expect steps.all(step => not step.is_deepened or later[step.wheel].diameter > 840)
+}
+
+test "a plan only changes for such a cut, and clearing the boxes gives the plan as it was" (
+  layout: Layout,
+  lightest: Tenths,
+  seed: u64,
+) {
+  depot = Limits { ..example_limits, lightest_cut: Mm.units(lightest) }
+  (car, _) = worn_down(layout, depot.lightest_cut, seed)
+  own = Order { day: 0, flange: 32, jobs: plans.suggested_jobs(depot, car, 0) }
+  steps = plans.steps_for(depot, car, own)
+  later = plans.condition_after(car, 0, steps).sizes_on(90)
+  if steps.all(step => step.forced_cut == 0 or later[step.wheel].diameter > 840) {
+    expect Choices { day: 0 }.order(depot, car, 0) == own
+  }
+
+  boxes = Map.of(layout.wheels(), wheel => (wheel / 2, own.asks_to_replace(wheel)))
+  cleared = Choices { day: 0, replace_axle: boxes }.order(depot, car, 0)
+  expect plans.steps_for(depot, car, cleared) == steps
 }

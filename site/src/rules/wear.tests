@@ -1,5 +1,7 @@
 import ./cars { Entry }
-import ./helpers { car_with, uniform }
+import ./helpers { car_with, uniform, with_least_wear }
+import ./stories { Gap, Gaps, Story, Stretch, is_best_rate, length_of, lived }
+import ./wheels { Layout }
 
 // The dates are multiples of 73 days apart, which is a fifth of a year.
 const earlier_run = [
@@ -101,4 +103,90 @@ test "nor does it tip a rate that's halfway between two hundredths" {
   })
 
   expect rates[0] is some(0.36 | 0.37) and rates.all(rate => rate == rates[0])
+}
+
+// What follows checks the rates of generated cars against a plain model.
+
+// The present stretch stands alone once it has three entries over this many days.
+fn stretches_used(stretches: [List<Entry>], days: Int) -> List<List<Entry>> {
+  present = stretches[stretches.size - 1]
+  if present.size >= 3 and length_of(present) >= days { return [present] }
+  stretches.filter(stretch => length_of(stretch) >= 28)
+}
+
+fn check_rates(layout: Layout, story: Story, seed: u64, least: Length) {
+  (car, stretches) = lived(layout, story, seed)
+  (for_flanges, for_diameters) = (stretches_used(stretches, 60), stretches_used(stretches, 180))
+  condition = with_least_wear(car, 0)
+  expect condition.has_rates == not for_flanges.is_empty()
+  expect condition.has_rates == not for_diameters.is_empty()
+  present = stretches[stretches.size - 1]
+  for wheel, state in condition.wheels {
+    // Two entries that are 60 days apart give a flange its rate, if that's the faster.
+    usual = wear_of(car, evidence(car), wheel).flange
+    expect is_best_rate(usual, for_flanges, wheel, :flange)
+    if state.flange_basis == :recent {
+      expect present.size == 2 and length_of(present) >= 60 and state.wear.flange > usual
+      expect is_best_rate(state.wear.flange, [present], wheel, :flange)
+    } else {
+      expect state.wear.flange == usual and state.flange_basis == :fitted
+    }
+
+    expect is_best_rate(state.wear.diameter, for_diameters, wheel, :diameter)
+  }
+
+  // A least flange wear takes the place of each lower flange rate, and changes nothing else.
+  for wheel, state in with_least_wear(car, least).wheels {
+    var expected = copy condition.wheels[wheel]
+    is_tied = expected.flange_basis == :recent and expected.wear.flange.units == 10 * least.units
+    if condition.has_rates and (expected.wear.flange.units < 10 * least.units or is_tied) {
+      expected.wear.flange = Rate.units(10 * least.units)
+      expected.flange_basis = :assumed
+    }
+
+    expect state == expected
+  }
+}
+
+// These cars' flanges lose a few millimeters a year, so this can be above their rates or below.
+type LeastWear = Length where it <= 10
+
+test "each wheel's rates come from its own readings, within the stretches between visits" (
+  layout: Layout,
+  story: Story,
+  seed: u64,
+  least: LeastWear,
+) {
+  check_rates(layout, story, seed, least)
+}
+
+// A generated story seldom ends with a few months that follow a longer stretch.
+test "the present stretch takes over each measure on its own day, and no sooner" {
+  earlier = Stretch { gaps: [90, 90, 90, 30], is_inspected_at_visit: false }
+  steps = each(1..=4)
+  for days in steps..=min(90 * steps, 200) {
+    var gaps = List.filled_by(steps, step => Gap((days + step) / steps))
+    gaps.push(1)
+    present = Stretch { gaps, is_inspected_at_visit: days % 2 == 0 }
+    check_rates(:two_axles, [earlier, present], u64(days), 4)
+  }
+}
+
+test "no flange is forecast to thin more slowly than it has in a present stretch of 60 days" (
+  layout: Layout,
+  story: Story,
+  present: Gaps,
+  seed: u64,
+) {
+  last = Stretch { gaps: present, is_inspected_at_visit: false }
+  (car, stretches) = lived(layout, story.first_items(4).list() + [last], seed)
+  seen = stretches[stretches.size - 1]
+  if length_of(seen) < 60 { return }
+
+  // With no past at all, the car has only the present stretch to go by.
+  var young = Car(1, "Test car", layout)
+  for entry in seen { young.add(entry) }
+  for wheel, state in with_least_wear(car, 0).wheels {
+    expect state.wear.flange >= with_least_wear(young, 0).wheels[wheel].wear.flange
+  }
 }
