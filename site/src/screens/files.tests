@@ -424,3 +424,40 @@ test "discarding a text that was set aside earlier saves the changes that had no
   expect tab.stored_keys(:local) == ["wheel-book"] and stored_book(tab) == small_book()
   expect tab.count(role(:alert)) == 0
 }
+
+test "one discard removes both a text that was set aside and the one that's in the book's place" {
+  tab = open_unreadable(damaged_book())
+  tab.click("Fleet")
+  tab.click("Remove the examples")
+  tab.store(:local, "wheel-book", damaged_book()[..300])
+  tab.reload()
+  tab.click("Files")
+  tab.click("Download what couldn't be read")
+  expect tab.downloads().size == 2 and tab.count(role(:alert)) == 1
+
+  discard(tab)
+  expect tab.count(role(:alert)) == 0 and not tab.is_visible("A book that couldn't be read")
+  expect tab.stored_keys(:local).is_empty()
+}
+
+test "undoing a restore after a discard brings back the examples, and not the old text" {
+  tab = open_unreadable(damaged_book())
+  restore(tab, json.encode(small_book()))
+  discard(tab)
+  tab.click("Undo")
+  for is_reloaded in [false, true] {
+    if is_reloaded { tab.reload() }
+    tab.click("Files")
+    expect tab.count(role(:alert)) == 0 and not tab.is_visible("A book that couldn't be read")
+    tab.click("Fleet")
+    expect rows(tab, "Cars").size == 8
+  }
+}
+
+test "a spreadsheet that adds nothing says so, though the saved book couldn't be read" {
+  tab = open_unreadable(damaged_book())
+  tab.click("Download as CSV")
+  drop(tab, "spreadsheet", tab.downloads()[0].text())
+  expect tab.is_visible("Added 0 new entries.")
+  expect tab.stored(:local, "wheel-book") == damaged_book()
+}

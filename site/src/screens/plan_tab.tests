@@ -1,5 +1,7 @@
 import test_tabs { BrowserTab, css, open_tab }
 import ../helpers { open_book, open_depot, open_long_cars, rows, sizes, steady_book }
+import ../rules/helpers as samples { spare_of }
+import ../rules/spares { Spare }
 import ../rules/wheels { Length }
 
 with test_tabs
@@ -254,8 +256,12 @@ test "on a phone, the labels under the bars are large enough to read, and clear 
 }
 
 // The rear bogie is due today, and the first axle needs a light cut to match in itself.
-fn uneven_car(left: Length, right: Length) -> BrowserTab {
-  book = steady_book([left, right, 845, 845, 865, 865, 865, 865], [30, 30, 30, 30, 26, 26, 26, 26])
+fn uneven_car(left: Length, right: Length, spares: List<Spare> = []) -> BrowserTab {
+  book = steady_book(
+    [left, right, 845, 845, 865, 865, 865, 865],
+    [30, 30, 30, 30, 26, 26, 26, 26],
+    spares,
+  )
   open_book(book, "/cars/1?tab=plan")
 }
 
@@ -279,4 +285,76 @@ test "a wheelset that the lightest cut leaves more than 90 days from the scrap s
   // A tread loses 0.99 mm in 90 days.
   expect sizes(uneven_car(843.5, 842.9)).starts_with("849.0 849.0 845.0 845.0")
   expect sizes(uneven_car(843.6, 843)).starts_with("841.5 841.0 845.0 845.0")
+}
+
+// Why each replaced wheelset goes, from the front.
+fn reasons(tab: BrowserTab) -> List<Text> {
+  tab.texts(css(".replacement")).map(text => Text(text.cut('.').0))
+}
+
+const near_scrap_reason = "Wheelset 1 is replaced, as the lightest cut to match would leave a wheel within 90 days of the scrap size"
+
+test "each wheelset that goes has its own reason, which doesn't change with the others' boxes" {
+  book =
+    steady_book([842.7, 842.1, 845, 845, 850, 850, 841.9, 841.3], [30, 30, 30, 30, 26, 26, 30, 30])
+  tab = open_book(book, "/cars/1?tab=plan")
+  forced: List<Text> = [
+    "Wheelset 3 has to go, as it would leave the lathe below the scrap size",
+    "Wheelset 4 has to go, as the lightest cut to match would leave a wheel at or below the scrap size",
+  ]
+  suggested = "849.0 849.0 845.0 845.0 855.0 855.0 855.0 855.0"
+  expect reasons(tab) == [Text(near_scrap_reason)] + forced and sizes(tab) == suggested
+  expect [1, 2, 3, 4].filter(axle => tab.is_disabled("Replace wheelset {axle}")) == [3, 4]
+
+  tab.click("Replace wheelset 2")
+  expect reasons(tab) == [Text(near_scrap_reason), "Wheelset 2 is replaced"] + forced
+  expect tab.texts(css(".replacement"))[1] == "Wheelset 2 is replaced. A new one fits."
+  expect sizes(tab) == ["920.0"; 8].join(" ")
+
+  tab.click("Back to the suggested plan")
+  tab.click("Replace wheelset 1")
+  tab.click("Replace wheelset 1")
+  expect reasons(tab) == [Text("Wheelset 1 is replaced")] + forced and sizes(tab) == suggested
+}
+
+// A tread has lost 0.1 mm after 10 days, and 1.0 after 92. The next two tests
+// differ in whether the days before the visit are rounded together with the 90 after it.
+test "a wheel's own cut is judged by its wear from the last measurements to 90 days after the visit" {
+  tab = open_book(
+    steady_book([856, 856, 850, 850, 850, 850, 850, 850], [26, 26, 30, 30, 30, 30, 30, 30]),
+    "/cars/1?tab=plan",
+  )
+  for days in [0, 1] {
+    tab.type("Days until the visit", "{days}")
+    expect sizes(tab) == "841.0 841.0 845.0 845.0 850.0 850.0 850.0 850.0" and reasons(tab) == []
+  }
+
+  tab.type("Days until the visit", "2")
+  expect sizes(tab) == "854.0 854.0 850.0 850.0 850.0 850.0 850.0 850.0"
+  expect reasons(tab) == ["Wheelset 1 is replaced"] and cuts(tab)[2..].all(cut => cut == "no cut")
+}
+
+test "a deepened cut is judged by 90 days' wear from the size that the wheel leaves with" {
+  tab = uneven_car(843.6, 843)
+  for days in [2, 9] {
+    tab.type("Days until the visit", "{days}")
+    expect sizes(tab).starts_with("841.5 841.0") and reasons(tab) == []
+  }
+
+  tab.type("Days until the visit", "10")
+  expect sizes(tab).starts_with("848.9 848.9") and reasons(tab) == [near_scrap_reason]
+}
+
+test "such a wheelset gets a spare, which stays suggested for its car once the box is cleared" {
+  tab = uneven_car(842.7, 842.1, spares: [spare_of("S1", 846, 32)])
+  expect tab.texts(css(".replacement")) == ["{near_scrap_reason}. Fit the spare S1."]
+  expect sizes(tab).starts_with("846.0 846.0")
+
+  tab.click("Replace wheelset 1")
+  expect reasons(tab) == []
+  tab.click("Spares")
+  expect rows(tab, "Spares") == ["S1 846.0 32.0 846.0 32.0 Car D Mar 1, 2027"]
+  tab.click("Fleet")
+  expect rows(tab, "Cars")[0].contains(" 86.4 wheel-months")
+  expect tab.texts(css(".stats dd"))[3..] == ["1", "0 must be new"]
 }

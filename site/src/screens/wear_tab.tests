@@ -248,6 +248,22 @@ test "the Wear tab says which flanges go by their recent rate, and the chart and
   expect rows(tab, "Work order")[0] == "1L Reshape 889.7 15.0 874.7 26.0 → 32.0 6.0"
 }
 
+test "with a third entry, a fast flange's rate is its fitted one, and isn't called recent" {
+  entries = [
+    entry("2022-03-01", :inspection, [920; 4], [32; 4]),
+    entry("2026-03-01", :inspection, [904; 4], [27.2; 4]),
+    entry("2026-09-01", :lathe, [892; 4], [32; 4]),
+    entry("2026-12-01", :inspection, [891; 4], [29.4, 31.9, 31.9, 31.9]),
+    entry("2027-03-01", :inspection, [890; 4], [26.8, 31.7, 31.7, 31.7]),
+  ]
+  tab = open_book(book_with(entries), "/cars/1")
+  expect rows(tab, "Wheels")[0] == "1L 890.0 4.03 26.8 10.49 Mar 29, 2027 Thin flange on 1L"
+  expect figures(tab, 3) == ["4.03", "4.03", "4.03", "4.03"]
+  expect rows(tab, "Wheels")[1..].all(row => row.contains(" 31.7 1.00 assumed "))
+  expect not tab.texts(css(".basis"))[0].contains("recent")
+  expect tab.has_text(css(".verdict"), "Due at the lathe on Mar 29, 2027,")
+}
+
 test "a recent rate that's no faster than the least flange wear leaves the flange assumed" {
   entries = [
     entry("2022-03-01", :inspection, [920; 4], [32; 4]),
