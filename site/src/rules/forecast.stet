@@ -13,11 +13,7 @@ const horizon_days = horizon_years * days_in_a_year
 // Rates are in hundredths a year and sizes in tenths, so this many rate-days wear off one tenth.
 const rate_days_per_tenth = 10 * days_in_a_year
 
-// A flange takes the fastest of its fitted rate, the depot's least flange wear, which is assumed,
-// and its rate in the recent run. A tie goes to the first of those.
-pub type FlangeBasis = fitted | assumed | recent
-
-pub data WheelState { size: Reading, wear: Wear, flange_basis: FlangeBasis = :fitted }
+pub data WheelState { size: Reading, wear: Wear }
 
 // A car's wheels on one day, and how fast each is wearing.
 pub data Condition { day: Int, layout: Layout, wheels: List<WheelState>, has_rates: Bool }
@@ -38,7 +34,7 @@ pub fn condition_of(car: Car, limits: Limits) -> Condition? {
     every wheel in condition.wheels {
       above_least = wheel.wear.flange.units - 10 * limits.least_flange_wear.units
       (above_least >= 0 or not condition.has_rates)
-        and (wheel.flange_basis != :assumed or (condition.has_rates and above_least == 0))
+        and (wheel.wear.flange_basis != :assumed or (condition.has_rates and above_least == 0))
     }
   }
 
@@ -49,22 +45,9 @@ pub fn condition_of(car: Car, limits: Limits) -> Condition? {
 
   latest = try car.entries.last()
   runs = evidence(car)
-  least: Rate = if runs.is_empty() { 0 } else { Rate.units(10 * limits.least_flange_wear.units) }
-  wheels = List.filled_by(latest.readings.size, wheel => {
-    fitted = wear_of(car, runs, wheel)
-    recent = wear.recent_flange_rate(car, runs, wheel)
-    flange = max(max(fitted.flange, least), recent)
-    WheelState {
-      size: latest.readings[wheel],
-      wear: Wear { ..fitted, flange },
-      flange_basis: if flange == fitted.flange {
-        :fitted
-      } else if flange == least {
-        :assumed
-      } else {
-        :recent
-      },
-    }
+  wheels = List.filled_by(latest.readings.size, wheel => WheelState {
+    size: latest.readings[wheel],
+    wear: wear_of(car, runs, wheel, limits.least_flange_wear),
   })
 
   Condition { day: latest.day(), layout: car.layout, wheels, has_rates: not runs.is_empty() }
@@ -80,7 +63,7 @@ pub proof fn visits_change_no_rate(a: Car, b: Car, limits: Limits) {
   if condition_of(a, limits) returns some(x) and condition_of(b, limits) returns some(y) {
     same_evidence(a, b)
     prove every i, wheel in x.wheels { wheel.wear == y.wheels[i].wear } by {
-      same_wear(a, b, evidence(a), i)
+      same_wear(a, b, evidence(a), i, limits.least_flange_wear)
     }
   }
 }

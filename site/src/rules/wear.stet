@@ -29,7 +29,11 @@ pub fn Measure.of(self, reading: Reading) -> Length {
   if self == :flange { reading.flange } else { reading.diameter }
 }
 
-pub data Wear { flange: Rate = 0, diameter: Rate = 0 }
+// Where a flange's rate comes from: the fit to its runs, the depot's least flange wear, which is
+// assumed, or the recent run alone.
+pub type FlangeBasis = fitted | assumed | recent
+
+pub data Wear { flange: Rate = 0, diameter: Rate = 0, flange_basis: FlangeBasis = :fitted }
 
 // The runs that each of a car's rates come from. There are none if it has too short a record.
 // `recent` is the present run, if it's long enough to show a fast flange but has just two entries.
@@ -77,20 +81,29 @@ fn is_trusted(car: Car, run: Run, trusted_days: Int) -> Bool {
 
 fn days_of(car: Car, run: Run) -> Int { car.entries[run.last].day() - car.entries[run.first].day() }
 
-pub fn wear_of(car: Car, runs: Evidence, wheel: Wheel) -> Wear {
+// The rates that a wheel is forecast by. A car with too short a record is taken not to wear.
+pub fn wear_of(car: Car, runs: Evidence, wheel: Wheel, least_flange_wear: Length) -> Wear {
   proved require runs.crosses_no_visit(car)
 
-  Wear {
-    flange: rate_of(car, runs.flange, wheel, :flange),
-    diameter: rate_of(car, runs.diameter, wheel, :diameter),
+  if runs.is_empty() { return Wear {} }
+  diameter = rate_of(car, runs.diameter, wheel, :diameter)
+  fitted = rate_of(car, runs.flange, wheel, :flange)
+  assumed = Rate.units(10 * least_flange_wear.units)
+
+  // A flange takes the fastest of its three rates. In a tie, the fitted one wins, and then the
+  // assumed.
+  if runs.recent is some(run) {
+    recent = rate_of(car, [run], wheel, :flange)
+    if recent > max(fitted, assumed) {
+      return Wear { flange: recent, diameter, flange_basis: :recent }
+    }
   }
-}
 
-// A flange's rate in the recent run alone, or nothing if there's no such run.
-pub fn recent_flange_rate(car: Car, runs: Evidence, wheel: Wheel) -> Rate {
-  proved require runs.crosses_no_visit(car)
+  if assumed > fitted {
+    return Wear { flange: assumed, diameter, flange_basis: :assumed }
+  }
 
-  if runs.recent is some(run) { rate_of(car, [run], wheel, :flange) } else { 0 }
+  Wear { flange: fitted, diameter, flange_basis: :fitted }
 }
 
 // The runs share one slope, but each is measured from its own average. So the step that the lathe

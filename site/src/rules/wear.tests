@@ -10,26 +10,32 @@ const earlier_run = [
   uniform("2025-05-27", :inspection, 898, 29.2),
 ]
 
-fn fitted(entries: [Entry]) -> Wear? {
+// The first wheel's wear, at a depot that has no least flange wear.
+fn wear_after(entries: [Entry]) -> Wear? {
   car = car_with(entries)
   runs = evidence(car)
-  if runs.is_empty() { none } else { wear_of(car, runs, 0) }
+  if runs.is_empty() { none } else { wear_of(car, runs, 0, 0) }
 }
 
-expect fitted(earlier_run) == Wear { flange: 2, diameter: 5 }
+// A flange's rate by the fit alone, whether or not a faster one takes its place.
+fn fitted_flange(car: Car, wheel: Wheel = 0) -> Rate {
+  rate_of(car, evidence(car).flange, wheel, :flange)
+}
+
+expect wear_after(earlier_run) == Wear { flange: 2, diameter: 5 }
 
 test "there's no rate until one run covers four weeks" {
   first = uniform("2025-01-01", :inspection, 900, 30)
-  expect fitted([]) is none
-  expect fitted([first, uniform("2025-01-28", :inspection, 899, 29)]) is none
-  expect fitted([first, uniform("2025-01-29", :inspection, 899, 29)])
+  expect wear_after([]) is none
+  expect wear_after([first, uniform("2025-01-28", :inspection, 899, 29)]) is none
+  expect wear_after([first, uniform("2025-01-29", :inspection, 899, 29)])
     == Wear { flange: 13.04, diameter: 13.04 }
-  expect fitted([first, uniform("2026-01-01", :lathe, 880, 30)]) is none
+  expect wear_after([first, uniform("2026-01-01", :lathe, 880, 30)]) is none
 }
 
 test "every reading counts, and not just the two ends" {
   // About its average, the days are -1.5, -0.5, 0.5 and 1.5 fifths, so the slope is 4/5 mm a fifth.
-  expect fitted([
+  expect wear_after([
     uniform("2025-01-01", :inspection, 900, 30),
     uniform("2025-03-15", :inspection, 900, 30),
     uniform("2025-05-27", :inspection, 898, 30.1),
@@ -40,18 +46,20 @@ test "every reading counts, and not just the two ends" {
 test "a young run leans on earlier ones, and then takes over" {
   var entries = earlier_run.list()
   entries.push(uniform("2025-08-08", :lathe, 880, 32))
-  expect fitted(entries) == Wear { flange: 2, diameter: 5 }
+  expect wear_after(entries) == Wear { flange: 2, diameter: 5 }
 
   // The earlier run has four times the variation in days: (4 × 5 + 10) / 5 and (4 × 2 + 5) / 5.
+  // But the flange is wearing faster than that fit, so it goes by its 73 days since the visit.
   entries.push(uniform("2025-10-20", :inspection, 878, 31))
-  expect fitted(entries) == Wear { flange: 2.6, diameter: 6 }
+  expect fitted_flange(car_with(entries)) == 2.6
+  expect wear_after(entries) == Wear { flange: 5, diameter: 6, flange_basis: :recent }
 
   // After 146 days it has taken over for the flange. For the diameter, the two runs weigh the same.
   entries.push(uniform("2026-01-01", :inspection, 876, 30))
-  expect fitted(entries) == Wear { flange: 5, diameter: 7.5 }
+  expect wear_after(entries) == Wear { flange: 5, diameter: 7.5 }
 
   entries.push(uniform("2026-03-15", :inspection, 874, 29))
-  expect fitted(entries) == Wear { flange: 5, diameter: 10 }
+  expect wear_after(entries) == Wear { flange: 5, diameter: 10 }
 }
 
 test "three entries take over for flanges once they cover 60 days, and not a day sooner" {
@@ -71,7 +79,7 @@ test "three entries take over for flanges once they cover 60 days, and not a day
 }
 
 test "they take over for diameters once they cover 180 days" {
-  rates = ["2026-09-02", "2026-09-03"].map(visit => fitted([
+  rates = ["2026-09-02", "2026-09-03"].map(visit => wear_after([
     uniform("2025-01-01", :inspection, 920, 32),
     uniform("2026-01-01", :inspection, 916, 30),
     uniform(visit, :lathe, 900, 32),
@@ -88,14 +96,15 @@ test "the depth of a cut makes no difference to a rate" (cut: Depth, gain: Depth
   var entries = earlier_run.list()
   entries.push(uniform("2025-05-28", :lathe, 898 - cut, 29 + gain))
   entries.push(uniform("2025-08-09", :inspection, 896 - cut, 28 + gain))
-  expect fitted(entries) == Wear { flange: 2.6, diameter: 6 }
+  expect fitted_flange(car_with(entries)) == 2.6
+  expect wear_after(entries) == Wear { flange: 5, diameter: 6, flange_basis: :recent }
 }
 
 test "nor does it tip a rate that's halfway between two hundredths" {
   // A tenth in 100 days is 0.365 mm a year.
   rates = List.filled_by(20, deeper => {
     size = 880 - Mm.units(deeper)
-    fitted([
+    wear_after([
       uniform("2024-06-01", :inspection, 900, 30),
       uniform("2025-01-01", :lathe, size, 32),
       uniform("2025-04-11", :inspection, size - 0.1, 32),
@@ -123,13 +132,13 @@ fn check_rates(layout: Layout, story: Story, seed: u64, least: Length) {
   present = stretches[stretches.size - 1]
   for wheel, state in condition.wheels {
     // Two entries that are 60 days apart give a flange its rate, if that's the faster.
-    usual = wear_of(car, evidence(car), wheel).flange
+    usual = fitted_flange(car, wheel)
     expect is_best_rate(usual, for_flanges, wheel, :flange)
-    if state.flange_basis == :recent {
+    if state.wear.flange_basis == :recent {
       expect present.size == 2 and length_of(present) >= 60 and state.wear.flange > usual
       expect is_best_rate(state.wear.flange, [present], wheel, :flange)
     } else {
-      expect state.wear.flange == usual and state.flange_basis == :fitted
+      expect state.wear.flange == usual and state.wear.flange_basis == :fitted
     }
 
     expect is_best_rate(state.wear.diameter, for_diameters, wheel, :diameter)
@@ -138,10 +147,11 @@ fn check_rates(layout: Layout, story: Story, seed: u64, least: Length) {
   // A least flange wear takes the place of each lower flange rate, and changes nothing else.
   for wheel, state in with_least_wear(car, least).wheels {
     var expected = copy condition.wheels[wheel]
-    is_tied = expected.flange_basis == :recent and expected.wear.flange.units == 10 * least.units
+    is_tied =
+      expected.wear.flange_basis == :recent and expected.wear.flange.units == 10 * least.units
     if condition.has_rates and (expected.wear.flange.units < 10 * least.units or is_tied) {
       expected.wear.flange = Rate.units(10 * least.units)
-      expected.flange_basis = :assumed
+      expected.wear.flange_basis = :assumed
     }
 
     expect state == expected

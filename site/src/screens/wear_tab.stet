@@ -7,10 +7,10 @@ import ../drawings/profile { Profile }
 import ../drawings/undercarriage { Disc, Undercarriage }
 import ../drawings/wear_chart { WearChart }
 import ../rules/cars { Car }
-import ../rules/forecast { Condition, Due, FlangeBasis }
+import ../rules/forecast { Condition, Due }
 import ../rules/history
 import ../rules/runs { Run }
-import ../rules/wear { Measure, Rate }
+import ../rules/wear { FlangeBasis, Measure, Rate }
 import ../rules/wheels { Length, Wheel, wheel_name }
 import ../words
 
@@ -101,7 +101,7 @@ fn basis(car: Car) -> Text {
 
 fn recent_note(car: Car, condition: Condition) -> Text {
   run = wear.evidence(car).recent else return ""
-  wheels = car.layout.wheels().filter(wheel => condition.wheels[wheel].flange_basis == :recent)
+  wheels = car.layout.wheels().filter(wheel => condition.wheels[wheel].wear.flange_basis == :recent)
   if wheels.is_empty() { return "" }
   since = words.day(car.entries[run.first].day())
   " Flanges that have thinned faster since {since} go by that recent rate: {wheels.map(wheel_name).join(", ")}."
@@ -136,7 +136,7 @@ fn row_of(condition: Condition, wheel: Wheel, due: Due?) -> Row {
     diameter_rate: if condition.has_rates { state.wear.diameter } else { none },
     flange: state.size.flange,
     flange_rate: if condition.has_rates { state.wear.flange } else { none },
-    flange_basis: state.flange_basis,
+    flange_basis: state.wear.flange_basis,
     due: due.map(it => Date.from_day_number(it.day)),
     cause: due.map(it => words.cause(it.cause, condition.layout)) else "",
   }

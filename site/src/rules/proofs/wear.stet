@@ -40,14 +40,13 @@ proof fn same_rate(a: Car, b: Car, runs: [Run], wheel: Wheel, measure: Measure) 
   }
 }
 
-pub proof fn same_wear(a: Car, b: Car, runs: Evidence, wheel: Wheel) {
+pub proof fn same_wear(a: Car, b: Car, runs: Evidence, wheel: Wheel, least: Length) {
   require differ_only_at_visits(a, b) and wheel < a.layout.wheel_count()
   require runs.crosses_no_visit(a) and runs.crosses_no_visit(b)
-  require wear_of(a, runs, wheel) returns _ and wear_of(b, runs, wheel) returns _
-  require recent_flange_rate(a, runs, wheel) returns _
-    and recent_flange_rate(b, runs, wheel) returns _
-  claim wear_of(a, runs, wheel) == wear_of(b, runs, wheel)
-  claim recent_flange_rate(a, runs, wheel) == recent_flange_rate(b, runs, wheel)
+  require wear_of(a, runs, wheel, least) returns _ and wear_of(b, runs, wheel, least) returns _
+  claim wear_of(a, runs, wheel, least) == wear_of(b, runs, wheel, least)
+
+  if runs.is_empty() { return }
 
   // The argument is the same for each rate.
   same_rate(a, b, runs.flange, wheel, :flange)
