@@ -61,12 +61,12 @@ view Bar(step: Step, scale: Scale) {
   live thickness = (scale.place() * 0.82).round()
   live left = @x - @thickness / 2.0
 
-  <g class="bar" class.replaced={step.is_replaced} class.right={step.wheel % 2 == 1}>
+  <g class="bar" class.replaced={step.is_replaced()} class.right={step.wheel % 2 == 1}>
     <rect class="own" x={@left} width={@thickness} y={@whole} height={@matched - @whole}/>
     <rect class="forced" x={@left} width={@thickness} y={@matched} height={@kept - @matched}/>
     <rect class="kept" x={@left} width={@thickness} y={@kept} height={bottom - @kept}/>
     <text class="cut" x={@x} y={@whole - 6.0}>
-      if step.cut() > 0 { "−{step.cut()}" } else if step.is_replaced { "swap" }
+      if step.cut() > 0 { "−{step.cut()}" } else if step.is_replaced() { "swap" }
     </text>
     <text class="name" x={@x} y={bottom + 17.0}>{wheel_name(step.wheel)}</text>
     <text class="size" x={@x} y={bottom + 33.0}>"{step.after.diameter}"</text>

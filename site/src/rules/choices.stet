@@ -51,8 +51,9 @@ fn Choices.own_order(self, limits: Limits, condition: Condition, today: Int) -> 
   claim every wheel, job in result.jobs {
     usual = plans.suggested_jobs(limits, condition, result.day)[wheel]
     job.reshape == (@reshape.get(wheel) else usual.reshape)
-      and job.replace
-        == (@replace_axle.get(wheel / 2) else result.wears_out_soon(limits, condition, wheel))
+      and job.replace == plans.asked_if(
+        @replace_axle.get(wheel / 2) else result.wears_out_soon(limits, condition, wheel)
+      )
       and job.damage == (@damage.get(wheel) else 0)
   }
 
@@ -72,7 +73,9 @@ fn Choices.own_order(self, limits: Limits, condition: Condition, today: Int) -> 
   order = Order { day, flange, jobs: cuts }
   jobs = condition.layout.wheels().map(wheel => Job {
     ..cuts[wheel],
-    replace: @replace_axle.get(axle_of(wheel)) else order.wears_out_soon(limits, condition, wheel),
+    replace: plans.asked_if(
+      @replace_axle.get(axle_of(wheel)) else order.wears_out_soon(limits, condition, wheel)
+    ),
   })
 
   Order { day, flange, jobs }

@@ -60,7 +60,7 @@ fn replaced_axles(limits: Limits, condition: Condition, order: Order) -> List<In
   steps = plans.steps_for(limits, condition, order)
   List
     .filled_by(condition.layout.axle_count(), axle => axle)
-    .filter(axle => steps[2 * axle].is_replaced)
+    .filter(axle => steps[2 * axle].is_replaced())
 }
 
 // The picked spares that are still in the store and can be fitted.

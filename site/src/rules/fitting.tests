@@ -8,7 +8,12 @@ import ./wheels { Layout, Length, Mm, Reading }
 // The first axle's spare and the plan's metal, when that axle of a car of this size is replaced.
 fn suggestion(diameter: Length, spares: List<Spare>) -> (Text?, Mm) {
   car = condition_with([wheel_of(diameter, 30, tread_rate: 4, flange_rate: 2); 8])
-  bare = Order { day: 0, flange: 32, jobs: List.filled_by(8, i => Job { replace: i < 2 }) }
+  bare = Order {
+    day: 0,
+    flange: 32,
+    jobs: List.filled_by(8, i => Job { replace: plans.asked_if(i < 2) }),
+  }
+
   order = with_spares(example_limits, car, bare, Stock { spares }, Map())
   steps = plans.steps_for(example_limits, car, order)
   (steps[0].spare, plans.metal(steps))
@@ -38,11 +43,11 @@ fn fitted_to_small_car(
   bare = Order {
     day: 0,
     flange: 32,
-    jobs: List.filled_by(8, i => Job { replace: i / 2 < replaced }),
+    jobs: List.filled_by(8, i => Job { replace: plans.asked_if(i / 2 < replaced) }),
   }
 
   steps = plans.steps_for(depot, car, with_spares(depot, car, bare, Stock { spares }, picks))
-  steps.filter(step => step.is_replaced and step.wheel % 2 == 0).map(step => step.spare)
+  steps.filter(step => step.is_replaced() and step.wheel % 2 == 0).map(step => step.spare)
 }
 
 test "a spare that would cost another axle its wheelset isn't fitted, even if it's picked" {
@@ -154,7 +159,7 @@ test "the spares, sizes and metal of any plan agree with a plain model" (
   for at, axle in axles {
     wheels.push(wheel_of(diameter_of(axle.left), 30))
     wheels.push(wheel_of(diameter_of(axle.right), 30, tread_rate: Rate.units(100 * axle.wear)))
-    jobs.extend([Job { replace: axle.is_replaced }, Job {}])
+    jobs.extend([Job { replace: plans.asked_if(axle.is_replaced) }, Job {}])
     if axle.pick is some(k) {
       picks[at] = if k == 5 { :new } else { :spare("S{k}") }
     }
@@ -201,7 +206,7 @@ test "near the scrap size, a plan can be cut, and its spares go on without costi
   without_store = plans.steps_for(depot, car, bare)
   for i, step in plans.steps_for(depot, car, order) {
     expect step.after.diameter >= 840 and (step.cut() == 0 or step.cut() >= depot.lightest_cut)
-    expect step.is_replaced == without_store[i].is_replaced
+    expect step.is_replaced() == without_store[i].is_replaced()
     expect step.spare == order.spares.get(i / 2)?.serial
   }
 }

@@ -122,7 +122,7 @@ fn worn_out_in_a_year(
   if_left_alone = condition.sizes_on(last_day)
   if_worked_on = plans.condition_after(condition, visit, steps).sizes_on(last_day)
   is_scrap = steps.map(step => {
-    sizes = if step.is_replaced or step.cut() > 0 { if_worked_on } else { if_left_alone }
+    sizes = if step.is_replaced() or step.cut() > 0 { if_worked_on } else { if_left_alone }
     sizes[step.wheel].diameter <= limits.scrap_diameter
   })
 
@@ -186,7 +186,7 @@ pub fn totals(cars: [Summary], today: Int) -> Totals {
     soon: cars.count(car => car.urgency == :soon),
     wheelsets: worn_out + within_a_year.sum(car => plans.tally(car.steps).wheelsets),
     new_wheelsets: worn_out + within_a_year.sum(
-      car => car.steps.count(step => step.is_replaced and step.spare is none) / 2
+      car => car.steps.count(step => step.is_replaced() and step.spare is none) / 2
     ),
   }
 }

@@ -48,7 +48,7 @@ test "any record and any limits can be summed up, planned for and charted" (
   )
   condition = forecast.condition_of(car, limits) else return
   steps = plans.steps_for(limits, condition, Choices {}.order(limits, condition, today))
-  expect steps.all(step => step.after.flange >= step.before.flange or step.is_replaced)
+  expect steps.all(step => step.after.flange >= step.before.flange or step.is_replaced())
 
   chart = history.history_of(car, condition, limits, wheel % layout.wheel_count(), measure, today)
   expect chart.readings.size == car.entries.size and chart.first_day < chart.last_day
@@ -62,7 +62,7 @@ test "only the wheelsets that are needed within a year are counted" {
     before: size,
     start: size,
     after: size,
-    is_replaced: true,
+    reason: :asked,
     own_cut: 0,
     forced_cut: 0,
     follows: none,
@@ -111,8 +111,8 @@ fn wheelsets_used(car: Summary, today: Int) -> (Int, Int) {
 
     if car.due is some(due) and day == max(due.day, today) {
       for i, step in car.steps {
-        if step.is_replaced or step.cut() > 0 { sizes[i] = step.after.diameter.units * 3650 }
-        if step.is_replaced and i % 2 == 0 { used += 1 }
+        if step.is_replaced() or step.cut() > 0 { sizes[i] = step.after.diameter.units * 3650 }
+        if step.is_replaced() and i % 2 == 0 { used += 1 }
         if step.spare is not none and i % 2 == 0 { spares += 1 }
       }
     }

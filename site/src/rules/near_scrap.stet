@@ -22,13 +22,13 @@ pub fn with_replacements(
 
   var changed = copy order
   loop {
-    decreases changed.jobs.count(job => not job.replace)
+    decreases changed.jobs.count(job => job.replace is none)
 
     // Each pass changes one job, and only in that way.
     invariant only_gives_up_small_wheels(limits, condition, order, changed, excused)
 
     wheel = first_wheel(limits, condition, changed, excused) else return changed
-    changed.jobs[wheel] = Job { ..changed.jobs[wheel], replace: true, is_near_scrap: true }
+    changed.jobs[wheel] = Job { ..changed.jobs[wheel], replace: :near_scrap }
   }
 }
 
@@ -46,7 +46,7 @@ pub spec fn only_gives_up_small_wheels(
     and after.jobs.size == condition.wheels.size
     and every i, job in after.jobs {
       job == before.jobs[i]
-        or (job == Job { ..before.jobs[i], replace: true, is_near_scrap: true }
+        or (job == Job { ..before.jobs[i], replace: :near_scrap }
           and not excused.has(i)
           and is_small(limits, condition, before.day, i))
     }
@@ -94,7 +94,7 @@ fn first_wheel(limits: Limits, condition: Condition, order: Order, excused: [Whe
     wheel < condition.wheels.size
       and not excused.has(wheel)
       and if order.spares.is_empty() {
-        not order.jobs[wheel].replace and is_small(limits, condition, order.day, wheel)
+        order.reason_asked(wheel) is none and is_small(limits, condition, order.day, wheel)
       }
   } else {
     every step in plans.steps_for(limits, condition, order) {
@@ -118,7 +118,7 @@ fn first_wheel(limits: Limits, condition: Condition, order: Order, excused: [Whe
 
 fn request_for(step: Step, condition: Condition, excused: [Wheel]) -> Request {
   request = Request { diameter: step.start.diameter, cut: step.own_cut }
-  if excused.has(step.wheel) or (step.is_replaced and step.spare is none) { return request }
+  if excused.has(step.wheel) or (step.is_replaced() and step.spare is none) { return request }
   rate = condition.wheels[step.wheel].wear.diameter
   Request {
     ..request,

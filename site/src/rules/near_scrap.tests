@@ -23,7 +23,7 @@ fn plan(
   order = Choices { day: 0, replace_axle: Map.of(boxes, box => box) }.order(depot, car, 0)
   plans.steps_for(depot, car, fitting.with_spares(depot, car, order, stock, picks))
     .filter(step => step.wheel % 2 == 0)
-    .map(step => Text(step.spare else (if step.is_replaced { "new" } else { "kept" })))
+    .map(step => Text(step.spare else (if step.is_replaced() { "new" } else { "kept" })))
     .join(" ")
 }
 
@@ -127,7 +127,7 @@ test "a plan only changes for such a cut, and clearing the boxes gives the plan 
     expect Choices { day: 0 }.order(depot, car, 0) == own
   }
 
-  boxes = Map.of(layout.wheels(), wheel => (wheel / 2, own.asks_to_replace(wheel)))
+  boxes = Map.of(layout.wheels(), wheel => (wheel / 2, own.reason_asked(wheel) is not none))
   cleared = Choices { day: 0, replace_axle: boxes }.order(depot, car, 0)
   expect plans.steps_for(depot, car, cleared) == steps
 }

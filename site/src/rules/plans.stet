@@ -8,23 +8,34 @@ import ./spares { Spare }
 import ./wear { Wear }
 import ./wheels { Layout, Length, Mm, Reading, Wheel, axle_of, mate_of, share_an_axle }
 
-// What's wanted for one wheel. `damage` is the diameter that has to go to remove a flat or a crack.
-pub data Job {
-  reshape: Bool = false,
-  replace: Bool = false,
-  damage: Length = 0,
-  // It's only to be replaced because the lightest cut to match would leave it near the scrap size.
-  is_near_scrap: Bool = false,
+// Why a wheelset goes. One that's forced can't be kept, whatever staff ask.
+pub table Reason | is_forced: Bool {
+  // Staff have ticked its box, or it's suggested because a wheel would soon be scrap.
+  asked          | false
+  // It's suggested because the lightest cut to match would leave a wheel near the scrap size.
+  near_scrap     | false
+  // A wheel would leave the lathe below the scrap size.
+  too_small      | true
+  // The lightest cut to match would leave a wheel at the scrap size, or below it.
+  unmatchable    | true
 }
+
+// An order can only give these reasons. The others are found when its plan is worked out.
+pub type AskedReason = Reason where not it.is_forced
+
+// What's wanted for one wheel. `damage` is the diameter that has to go to remove a flat or a crack.
+pub data Job { reshape: Bool = false, replace: AskedReason? = none, damage: Length = 0 }
 
 // `flange` is the thickness that reshaped wheels are brought back to. An axle that's replaced gets
 // its entry in `spares` if that can be fitted and they leave no wheel stuck, and otherwise a new
 // wheelset.
 pub data Order { day: Int, flange: Length, jobs: List<Job>, spares: Map<Int, Spare> = Map() }
 
-// Whether the wheelset that has this wheel was asked to go, as opposed to being too small to cut.
-pub fn Order.asks_to_replace(self, wheel: Wheel) -> Bool {
-  @jobs[wheel].replace or @jobs[mate_of(wheel)].replace
+// Why the wheelset that has this wheel is asked to go, if either of its jobs asks for that.
+pub fn Order.reason_asked(self, wheel: Wheel) -> Reason? {
+  left = 2 * axle_of(wheel)
+  if @jobs[left].replace is some(reason) { return reason }
+  @jobs[left + 1].replace
 }
 
 // For claims: whether taking `cut` off a wheel of this size does all that's wanted for it.
@@ -38,7 +49,8 @@ spec fn Order.is_met(self, wheel: Wheel, limits: Limits, size: Reading, cut: Mm)
 
 // For claims: a wheel is asked to go, or even a cut down to the scrap size wouldn't do its job.
 spec fn Order.rules_out(self, wheel: Wheel, limits: Limits, size: Reading) -> Bool {
-  @jobs[wheel].replace or not @is_met(wheel, limits, size, size.diameter - limits.scrap_diameter)
+  @jobs[wheel].replace is not none
+    or not @is_met(wheel, limits, size, size.diameter - limits.scrap_diameter)
 }
 
 // For claims: the lightest cut would scrap one of these two wheels, or even a new one.
@@ -142,9 +154,8 @@ pub data Step {
   // What goes on the lathe, which is the replacement if there is one.
   start: Reading,
   after: Reading,
-  is_replaced: Bool,
-  // It's only replaced because the lightest cut to match would scrap a wheel.
-  is_unmatchable: Bool = false,
+  // Why its wheelset is replaced, if it is.
+  reason: Reason? = none,
   // The serial of the spare that it's replaced with, unless that's a new wheelset.
   spare: Text? = none,
   // The diameter that's taken off for the wheel's own sake, and then to match the wheel it follows.
@@ -155,13 +166,15 @@ pub data Step {
   is_deepened: Bool = false,
 }
 
+pub fn Step.is_replaced(self) -> Bool { @reason is not none }
+
 pub fn Step.cut(self) -> Mm { @own_cut + @forced_cut }
 
 // For claims: the wheel isn't new, and after its deepened cut it reaches the scrap size in 90 days.
 pub spec fn Step.is_deepened_near_scrap(self, limits: Limits, condition: Condition) -> Bool {
   left = @after.diameter - limits.scrap_diameter
   @is_deepened
-    and (not @is_replaced or @spare is not none)
+    and (not @is_replaced() or @spare is not none)
     and @wheel < condition.wheels.size
     and left.units * 3650 <= condition.wheels[@wheel].wear.diameter.units * 90
 }
@@ -174,9 +187,11 @@ pub data Tally { reshaped: Int, forced: Int, wheelsets: Int }
 
 pub fn tally(steps: [Step]) -> Tally {
   Tally {
-    reshaped: steps.count(step => not step.is_replaced and step.own_cut > 0),
-    forced: steps.count(step => not step.is_replaced and step.own_cut == 0 and step.forced_cut > 0),
-    wheelsets: steps.count(step => step.is_replaced) / 2,
+    reshaped: steps.count(step => not step.is_replaced() and step.own_cut > 0),
+    forced: steps.count(
+      step => not step.is_replaced() and step.own_cut == 0 and step.forced_cut > 0
+    ),
+    wheelsets: steps.count(step => step.is_replaced()) / 2,
   }
 }
 
@@ -189,7 +204,7 @@ pub fn steps_for(limits: Limits, condition: Condition, order: Order) -> List<Ste
   claim every i, step in result {
     step.wheel == i
       and limits.scrap_diameter <= step.after.diameter <= step.start.diameter
-      and (step.is_replaced
+      and (step.is_replaced()
         or step.after.diameter <= step.before.diameter <= condition.wheels[i].size.diameter)
   }
 
@@ -225,7 +240,7 @@ pub fn steps_for(limits: Limits, condition: Condition, order: Order) -> List<Ste
   // A replaced axle gets the order's spare just if that can be fitted and no wheel would be stuck,
   // left on the left.
   claim every i, step in result {
-    if not step.is_replaced {
+    if not step.is_replaced() {
       step.spare is none and step.start == step.before
     } else if order.spares.get(i / 2) is some(spare)
         and order.can_fit(limits, condition, i / 2, spare)
@@ -248,7 +263,7 @@ pub fn steps_for(limits: Limits, condition: Condition, order: Order) -> List<Ste
 
   // A wheel that stays gets all of the cut that its job needs, and a tenth less wouldn't do.
   claim every i, step in result {
-    step.is_replaced
+    step.is_replaced()
       or (order.is_met(i, limits, step.before, step.own_cut)
         and not order.is_met(i, limits, step.before, step.own_cut - 0.1))
   }
@@ -256,9 +271,9 @@ pub fn steps_for(limits: Limits, condition: Condition, order: Order) -> List<Ste
   // A wheelset goes just when that's asked for, or when even a cut down to the scrap size wouldn't
   // do the job of one of its wheels, or else when it can't be matched.
   claim every i, step in result {
-    (step.is_replaced and not step.is_unmatchable) == any j, other in result {
+    (step.is_replaced() and step.reason != Reason.unmatchable) == any j, other in result {
       share_an_axle(i, j)
-        and (order.jobs[j].replace
+        and (order.jobs[j].replace is not none
           or not order.is_met(
             j,
             limits,
@@ -270,26 +285,40 @@ pub fn steps_for(limits: Limits, condition: Condition, order: Order) -> List<Ste
 
   // That takes a wheel of its own, or else a new one, that the lightest cut would scrap.
   claim every i, step in result {
-    if step.is_unmatchable {
-      step.is_replaced and may_get_stuck(limits, step.before, result[mate_of(i)].before)
+    if step.reason == Reason.unmatchable {
+      may_get_stuck(limits, step.before, result[mate_of(i)].before)
     }
   }
 
   // And none goes for that reason if there's any way to cut the car that keeps them all.
   claim every others: List<Length> {
     if order.could_end_at(limits, condition.layout, condition.sizes_on(order.day), others) {
-      every step in result { not step.is_unmatchable }
+      every step in result { step.reason != Reason.unmatchable }
     }
+  }
+
+  // Both wheels give the same reason. It's one that their jobs give, and it's forced just if they
+  // give none.
+  claim every i, step in result {
+    (job, mate) = (order.jobs[i], order.jobs[mate_of(i)])
+    step.reason == result[mate_of(i)].reason
+      and if step.reason is some(reason) {
+        if reason.is_forced {
+          job.replace is none and mate.replace is none
+        } else {
+          job.replace == reason or mate.replace == reason
+        }
+      }
   }
 
   // No flange is left thinner than it was, or than a reshaping asked for, and nor is a spare's. A
   // new wheel has a full one, and is no larger than new.
   claim every i, step in result {
-    if step.is_replaced and step.spare is none {
+    if step.is_replaced() and step.spare is none {
       step.after.flange == limits.full_flange and step.after.diameter <= limits.new_diameter
     } else {
       step.after.flange >= step.start.flange
-        and (not (order.jobs[i].reshape or step.is_replaced)
+        and (not (order.jobs[i].reshape or step.is_replaced())
           or step.after.flange >= min(order.flange, limits.full_flange))
     }
   }
@@ -379,7 +408,7 @@ pub proof fn takes_the_least(
     would_do = every i, step in steps {
       if step.spare is not none {
         order.readies(limits, step.start, step.start.diameter.units - others[i].units)
-      } else if step.is_replaced {
+      } else if step.is_replaced() {
         others[i] <= limits.new_diameter
       } else {
         order.is_met(i, limits, step.before, step.before.diameter - others[i])
@@ -397,13 +426,9 @@ pub proof fn takes_the_least(
 }
 
 // A wheel that goes on the lathe, with the cut that it needs for its own sake.
-data Workpiece {
-  size: Reading,
-  cut: Cut,
-  is_replacement: Bool = false,
-  is_for_unmatchable: Bool = false,
-  spare: Text? = none,
-}
+data Workpiece { size: Reading, cut: Cut, reason: Reason? = none, spare: Text? = none }
+
+fn Workpiece.is_replacement(self) -> Bool { @reason is not none }
 
 fn requests_for(pieces: [Workpiece]) -> List<Request> {
   pieces.map(piece => Request { diameter: piece.size.diameter, cut: piece.cut })
@@ -417,8 +442,9 @@ fn Order.without_spares(self, limits: Limits, layout: Layout, sizes: [Reading]) 
   claim lathe.needs_no_light_cut(limits, layout, requests_for(result))
   claim every i, piece in result {
     piece.spare is none
-      and if piece.is_replacement {
-        piece.size == new_wheel(limits).size and piece.cut == 0
+      and if piece.is_replacement() {
+        piece.size == Reading { diameter: limits.new_diameter, flange: limits.full_flange }
+          and piece.cut == 0
       } else {
         piece.size == sizes[i]
           and @is_met(i, limits, sizes[i], piece.cut)
@@ -427,31 +453,38 @@ fn Order.without_spares(self, limits: Limits, layout: Layout, sizes: [Reading]) 
   }
 
   claim every i, piece in result {
-    (piece.is_replacement and not piece.is_for_unmatchable)
+    (piece.is_replacement() and piece.reason != Reason.unmatchable)
       == (@rules_out(i, limits, sizes[i]) or @rules_out(mate_of(i), limits, sizes[mate_of(i)]))
   }
 
   claim every i, piece in result {
-    if piece.is_for_unmatchable {
-      piece.is_replacement and may_get_stuck(limits, sizes[i], sizes[mate_of(i)])
-    }
+    if piece.reason == Reason.unmatchable { may_get_stuck(limits, sizes[i], sizes[mate_of(i)]) }
   }
 
   claim every others: List<Length> {
     if @could_end_at(limits, layout, sizes, others) {
-      every piece in result { not piece.is_for_unmatchable }
+      every piece in result { piece.reason != Reason.unmatchable }
     }
   }
 
+  claim every i, piece in result {
+    piece.reason == result[mate_of(i)].reason
+      and if @reason_asked(i) is some(given) {
+        piece.reason == given
+      } else {
+        piece.reason?.is_forced != false
+      }
+  }
+
   cuts = List.filled_by(sizes.size, i => cut_for(limits, sizes[i], @jobs[i], @flange))
-  has_to_go = List.filled_by(
-    sizes.size,
-    i => @jobs[i].replace or sizes[i].diameter - cuts[i] < limits.scrap_diameter,
-  )
+  is_too_small =
+    List.filled_by(sizes.size, i => sizes[i].diameter - cuts[i] < limits.scrap_diameter)
 
   // Two wheels are pressed onto one axle, so they're replaced together.
-  pieces = List.filled_by(sizes.size, i => if has_to_go[i] or has_to_go[mate_of(i)] {
-    new_wheel(limits)
+  pieces = List.filled_by(sizes.size, i => if @reason_asked(i) is some(reason) {
+    new_wheel(limits, reason)
+  } else if is_too_small[i] or is_too_small[mate_of(i)] {
+    new_wheel(limits, :too_small)
   } else {
     Workpiece { size: sizes[i], cut: cuts[i] }
   })
@@ -463,25 +496,26 @@ fn Order.without_spares(self, limits: Limits, layout: Layout, sizes: [Reading]) 
 // that's stuck, they all go, since a car of new wheels needs no cut.
 fn replace_stuck(limits: Limits, layout: Layout, given: List<Workpiece>) -> List<Workpiece> {
   proved require lathe.are_sound(limits, layout, requests_for(given))
-  proved require every i, piece in given {
-    piece.is_replacement == given[mate_of(i)].is_replacement
+  proved require every i, piece in given { piece.reason == given[mate_of(i)].reason }
+
+  proved require every piece in given {
+    if piece.reason is some(reason) { piece == new_wheel(limits, reason) }
   }
 
-  proved require every piece in given { not piece.is_replacement or piece == new_wheel(limits) }
   claim lathe.needs_no_light_cut(limits, layout, requests_for(result))
   claim identical(result, given) or not lathe.can_be_matched(limits, layout, requests_for(given))
   claim only_loses_small_wheelsets(limits, given, result)
 
   var pieces = given
   loop {
-    decreases pieces.count(piece => not piece.is_replacement)
+    decreases pieces.count(piece => not piece.is_replacement())
     invariant only_loses_small_wheelsets(limits, given, pieces)
 
     stuck = lathe.stuck_wheel(limits, layout, requests_for(pieces)) else return pieces
     pieces = List.filled_by(pieces.size, i => {
-      goes = axle_of(i) == axle_of(stuck) or pieces[stuck].is_replacement
-      if goes and not pieces[i].is_replacement {
-        Workpiece { ..new_wheel(limits), is_for_unmatchable: true }
+      goes = axle_of(i) == axle_of(stuck) or pieces[stuck].is_replacement()
+      if goes and not pieces[i].is_replacement() {
+        new_wheel(limits, :unmatchable)
       } else {
         pieces[i]
       }
@@ -498,10 +532,10 @@ spec fn only_loses_small_wheelsets(
 ) -> Bool {
   if after.size != before.size or before.size is not (4 | 8 | 12) { return false }
   every i, piece in after {
-    has_gone = not before[i].is_replacement
-      and piece == Workpiece { ..new_wheel(limits), is_for_unmatchable: true }
+    has_gone = not before[i].is_replacement()
+      and piece == new_wheel(limits, :unmatchable)
       and may_get_stuck(limits, before[i].size, before[mate_of(i)].size)
-    piece.is_replacement == after[mate_of(i)].is_replacement and (piece == before[i] or has_gone)
+    piece.reason == after[mate_of(i)].reason and (piece == before[i] or has_gone)
   }
 }
 
@@ -515,7 +549,7 @@ fn Order.fit_spares(
   require pieces.size == condition.wheels.size
   claim result.size == pieces.size
   claim every i, piece in result {
-    if pieces[i].is_replacement
+    if pieces[i].is_replacement()
         and @spares.get(i / 2) is some(chosen)
         and @can_fit(limits, condition, i / 2, chosen) {
       piece == Workpiece {
@@ -534,7 +568,7 @@ fn Order.fit_spares(
 
   List.filled_by(pieces.size, wheel => {
     axle = axle_of(wheel)
-    if pieces[wheel].is_replacement
+    if pieces[wheel].is_replacement()
         and @spares.get(axle) is some(spare)
         and @misfit(limits, condition, axle, spare) is none {
       size = spare.size_at(wheel)
@@ -550,9 +584,9 @@ fn Order.fit_spares(
   })
 }
 
-fn new_wheel(limits: Limits) -> Workpiece {
+fn new_wheel(limits: Limits, reason: Reason) -> Workpiece {
   size = Reading { diameter: limits.new_diameter, flange: limits.full_flange }
-  Workpiece { size, cut: 0, is_replacement: true }
+  Workpiece { size, cut: 0, reason }
 }
 
 fn cut_for(limits: Limits, size: Reading, job: Job, flange: Length) -> Cut {
@@ -585,8 +619,7 @@ fn step_for(
     before,
     start: piece.size,
     after: Reading { diameter: outcome.diameter, flange },
-    is_replaced: piece.is_replacement,
-    is_unmatchable: piece.is_for_unmatchable,
+    reason: piece.reason,
     spare: piece.spare,
     own_cut: piece.cut,
     forced_cut: cut - piece.cut,
@@ -615,7 +648,7 @@ pub fn Cost.total(self) -> Months { @own + @forced + @sizing + @discarded }
 
 // This is none if metal goes from a wheel that has no wear rate to turn it into time.
 pub fn Step.cost(self, limits: Limits, wear: Wear) -> Cost? {
-  if @is_replaced {
+  if @is_replaced() {
     return Cost {
       own: 0,
       forced: 0,
@@ -674,7 +707,7 @@ pub fn suggested_jobs(limits: Limits, condition: Condition, day: Int) -> List<Jo
     order = Order { day, flange: limits.full_flange, jobs: result }
     job.damage == 0
       and job.reshape == condition.has_reached(limits, :thin_flange(wheel), days)
-      and job.replace == order.wears_out_soon(limits, condition, wheel)
+      and job.replace == asked_if(order.wears_out_soon(limits, condition, wheel))
   }
 
   // So a wheel that it keeps isn't at the scrap size, and doesn't need cutting down to just that.
@@ -682,7 +715,7 @@ pub fn suggested_jobs(limits: Limits, condition: Condition, day: Int) -> List<Jo
     order = Order { day, flange: limits.full_flange, jobs: result }
     size = condition.sizes_on(day)[wheel]
     left = size.diameter - limits.scrap_diameter
-    job.replace
+    job.replace is not none
       or (left > 0
         and (order.is_met(wheel, limits, size, left - 0.1)
           or not order.is_met(wheel, limits, size, left)))
@@ -691,8 +724,14 @@ pub fn suggested_jobs(limits: Limits, condition: Condition, day: Int) -> List<Jo
   soon = condition.sizes_on(day + forecast.soon_days)
   cuts = soon.map(size => Job { reshape: size.flange <= limits.thinnest_flange })
   order = Order { day, flange: limits.full_flange, jobs: cuts }
-  condition.layout.wheels()
-    .map(wheel => Job { ..cuts[wheel], replace: order.wears_out_soon(limits, condition, wheel) })
+  condition.layout.wheels().map(wheel => Job {
+    ..cuts[wheel],
+    replace: asked_if(order.wears_out_soon(limits, condition, wheel)),
+  })
+}
+
+pub fn asked_if(is_wanted: Bool) -> AskedReason? {
+  if is_wanted { :asked } else { none }
 }
 
 // Whether a wheel would be down to the scrap size within 90 days of the visit, by wear alone or
@@ -750,7 +789,7 @@ pub fn suggested_steps(
   prove near_scrap.has_none(limits, condition, filled, [])
   steps = steps_for(limits, condition, filled)
   prove every step in steps { not step.is_deepened_near_scrap(limits, condition) }
-  prove every i, step in steps { step.is_replaced or not order.jobs[i].replace }
+  prove every i, step in steps { step.is_replaced() or order.jobs[i].replace is none }
   prove every step in steps { step.start.diameter - step.own_cut > limits.scrap_diameter }
   steps
 }
@@ -762,18 +801,18 @@ pub proof fn due_day_has_work(limits: Limits, condition: Condition, today: Int, 
   claim if condition.next_due(limits) returns some(due)
       and due.day >= today
       and suggested_steps(limits, condition, today, stock) returns steps {
-    any step in steps { step.is_replaced or step.cut() > 0 }
+    any step in steps { step.is_replaced() or step.cut() > 0 }
   }
 
   if condition.next_due(limits) returns some(due)
       and due.day >= today
       and suggested_steps(limits, condition, today, stock) returns steps {
     match due.cause {
-      :thin_flange(i) => { prove steps[i].is_replaced or steps[i].cut() > 0 }
+      :thin_flange(i) => { prove steps[i].is_replaced() or steps[i].cut() > 0 }
       // A wheel that's due at the scrap size is always replaced.
-      :scrap_size(i) => { prove steps[i].is_replaced }
+      :scrap_size(i) => { prove steps[i].is_replaced() }
       :mismatch(i, j) => {
-        prove steps[i].is_replaced or steps[j].is_replaced or steps[i].cut() > 0
+        prove steps[i].is_replaced() or steps[j].is_replaced() or steps[i].cut() > 0
       }
     }
   }

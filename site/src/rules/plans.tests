@@ -38,7 +38,7 @@ test "a wheel that's due within 90 days of the visit is reshaped with it" {
 test "wheels that wear down to the scrap size are replaced, though their flanges are good" {
   steps = suggested_steps(example_limits, car_of(841, [32, 32, 32, 32]), 0)
   expect steps.all(
-    step => step.is_replaced and step.before.diameter == 840 and step.after.diameter == 920
+    step => step.is_replaced() and step.before.diameter == 840 and step.after.diameter == 920
   )
 }
 
@@ -64,7 +64,7 @@ test "a cut for damage is at least the lightest cut, and is the wheel's own" {
 }
 
 test "light damage costs a wheelset that can't take the lightest cut" {
-  expect with_first(car_of(841.9, [30; 4]), Job { damage: 0.5 }).map(step => step.is_replaced)
+  expect with_first(car_of(841.9, [30; 4]), Job { damage: 0.5 }).map(step => step.is_replaced())
     == [true, true, false, false]
 }
 
@@ -86,7 +86,7 @@ test "a cut may end at the scrap size, and a tenth more calls for a wheelset" {
 
   steps = long_plan([850; 8], Job { damage: 10.1 })
   expect diameters_after(steps) == [850, 850, 850, 850, 850, 850, 854, 854]
-  expect steps.map(step => step.is_replaced)
+  expect steps.map(step => step.is_replaced())
     == [false, false, false, false, false, false, true, true]
 }
 
@@ -105,7 +105,7 @@ test "a wheelset goes if the lightest cut to match would leave a wheel at or bel
   for (before, after) in cases {
     steps = long_plan(before.list() + [843; 6])
     expect diameters_after(steps) == after + [843; 6]
-    expect steps.all(step => step.is_unmatchable == (step.after.diameter == 847))
+    expect steps.all(step => (step.reason == Reason.unmatchable) == (step.after.diameter == 847))
   }
 }
 
@@ -119,11 +119,11 @@ test "a wheelset that's only dragged down by one that has to go is kept" {
 test "it's the wheelset that can't take the cut that goes, and not the one that it has to match" {
   steps = long_plan([841, 841, 845.5, 845.5, 850, 850, 850, 850], lightest_cut: 6)
   expect diameters_after(steps) == [841, 841, 845, 845, 850, 850, 850, 850]
-  expect steps.filter(step => step.is_replaced).map(step => step.wheel) == [2, 3]
+  expect steps.filter(step => step.is_replaced()).map(step => step.wheel) == [2, 3]
 }
 
 test "every wheelset goes if the lightest cut would scrap a new one that needs sizing" {
-  steps = long_plan([900; 8], Job { replace: true }, lightest_cut: 80)
+  steps = long_plan([900; 8], Job { replace: :asked }, lightest_cut: 80)
   expect diameters_after(steps) == List.filled(8, Length(920))
   expect diameters_after(long_plan([900; 8], lightest_cut: 9999.9)) == List.filled(8, Length(900))
 }
@@ -131,7 +131,7 @@ test "every wheelset goes if the lightest cut would scrap a new one that needs s
 test "a thinner flange can save a wheelset" {
   car = car_of(850, [26, 30, 30, 30])
   full = with_first(car, Job { reshape: true })
-  expect full.map(step => step.is_replaced) == [true, true, false, false]
+  expect full.map(step => step.is_replaced()) == [true, true, false, false]
   expect full[0].after == Reading { diameter: 860, flange: 32 }
   expect full[0].cost(example_limits, steady)
     == Cost { own: 0, forced: 0, sizing: 72, discarded: 12 }
@@ -145,23 +145,23 @@ test "a wheel that's smaller than its cut is replaced, even where the scrap size
   order = Order { day: 0, flange: 32, jobs: [Job { reshape: true }, Job {}, Job {}, Job {}] }
   steps =
     steps_for(Limits { ..example_limits, scrap_diameter: 0 }, car_of(10, [26, 32, 32, 32]), order)
-  expect steps.map(step => step.is_replaced) == [true, true, false, false]
+  expect steps.map(step => step.is_replaced()) == [true, true, false, false]
 }
 
 test "a wheel that's reshaped and then cut to match is counted once" {
-  jobs = [Job { damage: 15 }, Job { damage: 1 }, Job {}, Job { replace: true }]
+  jobs = [Job { damage: 15 }, Job { damage: 1 }, Job {}, Job { replace: :asked }]
   order = Order { day: 0, flange: 32, jobs }
   steps = steps_for(example_limits, car_of(900, [32; 4]), order)
   expect steps[1].forced_cut == 12.5
   expect tally(steps) == Tally { reshaped: 2, forced: 0, wheelsets: 1 }
 
   // Asking for one wheel to go is asking for its mate too.
-  expect List.filled_by(4, wheel => order.asks_to_replace(wheel)) == [false, false, true, true]
+  expect List.filled_by(4, wheel => order.reason_asked(wheel)) == [none, none, :asked, :asked]
 }
 
 test "a wheel that's already below the scrap size has no life left to lose" {
   steps = with_first(car_of(835, [32; 4]), Job {})
-  expect steps[0].is_replaced and steps[0].cost(example_limits, steady)?.total() == 0
+  expect steps[0].is_replaced() and steps[0].cost(example_limits, steady)?.total() == 0
 }
 
 test "each wheel's cut is costed at its own rate" {
@@ -185,7 +185,7 @@ test "a cut has no cost in months without a wear rate" {
 
 // The first wheelset goes, with a job that mustn't pass to the spare.
 fn order_with(spare: Spare) -> Order {
-  jobs = [Job { reshape: true, replace: true, damage: 7 }, Job {}, Job {}, Job {}]
+  jobs = [Job { reshape: true, replace: :asked, damage: 7 }, Job {}, Job {}, Job {}]
   var order = Order { day: 0, flange: 32, jobs }
   order.spares[0] = spare
   order

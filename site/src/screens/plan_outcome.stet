@@ -4,8 +4,8 @@ import ../depot
 import ../drawings/cascade { Cascade }
 import ../rules/fitting { Pick, Stock }
 import ../rules/forecast { Condition }
-import ../rules/plans { Months, Order, Step }
-import ../rules/wheels { Layout, Tie, Wheel, axle_of, mate_of, wheel_name }
+import ../rules/plans { Months, Order, Reason, Step }
+import ../rules/wheels { Layout, Tie, Wheel, axle_of, wheel_name }
 import ../words
 import ./plan_choices { AxleChoices }
 
@@ -28,8 +28,9 @@ pub view PlanOutcome(
       "That's {words.span(order.day - due.day)} after the car reaches a limit."
     </p>
   }
-  for step in steps if step.is_replaced and step.wheel % 2 == 0 key step.wheel {
-    <Replacement step={step} order={order}/>
+  for step in steps if step.wheel % 2 == 0 key step.wheel {
+    reason = step.reason else continue
+    <Replacement step={step} reason={reason}/>
     axle = axle_of(step.wheel)
     <AxleChoices
       condition={condition}
@@ -42,7 +43,7 @@ pub view PlanOutcome(
   <dl class="stats">
     <Loss label="Life lost to reshaping" months={@cost?.own}/>
     <Loss label="Life lost to matching partners" months={@cost?.forced}/>
-    if steps.any(step => step.is_replaced) {
+    if steps.any(step => step.is_replaced()) {
       <Loss label="Life lost to sizing replacements" months={@cost?.sizing}/>
       <Loss label="Life left in replaced wheels" months={@cost?.discarded}/>
     }
@@ -69,18 +70,17 @@ fn sizes_note(condition: Condition, day: Int) -> Text {
   "Sizes are estimates, {words.span(day - condition.day)} on from the last measurements."
 }
 
-view Replacement(step: Step, order: Order) {
+table explain(reason: Reason) -> Text {
+  :asked => "is replaced"
+  :near_scrap => "is replaced, as the lightest cut to match would leave a wheel within {forecast.soon_days} days of the scrap size"
+  :too_small => "has to go, as it would leave the lathe below the scrap size"
+  :unmatchable => "has to go, as the lightest cut to match would leave a wheel at or below the scrap size"
+}
+
+view Replacement(step: Step, reason: Reason) {
   <p class="replacement">
     <b>"Wheelset {axle_of(step.wheel) + 1}"</b>
-    if order.jobs[step.wheel].is_near_scrap or order.jobs[mate_of(step.wheel)].is_near_scrap {
-      " is replaced, as the lightest cut to match would leave a wheel within {forecast.soon_days} days of the scrap size. "
-    } else if order.asks_to_replace(step.wheel) {
-      " is replaced. "
-    } else if step.is_unmatchable {
-      " has to go, as the lightest cut to match would leave a wheel at or below the scrap size. "
-    } else {
-      " has to go, as it would leave the lathe below the scrap size. "
-    }
+    " {explain(reason)}. "
     if step.spare is some(serial) {
       "Fit the spare {serial}."
     } else if step.follows is none {

@@ -6,7 +6,7 @@ import ../rules/choices { Choices }
 import ../rules/fitting
 import ../rules/fleet
 import ../rules/forecast { Condition }
-import ../rules/plans { Order, Step }
+import ../rules/plans { Reason, Step }
 import ../rules/wheels { Wheel, axle_of, wheel_name }
 import ./entry_dialog { Planned }
 import ./plan_controls { PlanControls }
@@ -32,8 +32,7 @@ pub view PlanTab(car_id: Int, condition: Condition, edit choices: Choices, on.re
       view axle(left) {
         <ReplaceSwitch
           left={left}
-          order={@order}
-          is_replaced={@steps[left].is_replaced}
+          reason={@steps[left].reason}
           on.choose={@choices.replace_axle[axle_of(left)] = value}
         />
       }
@@ -73,7 +72,7 @@ fn planned(day: Int, steps: [Step]) -> Planned {
 view PlannedWheel(step: Step, is_chosen: Bool, on.toggle) {
   <button
     class="wheel"
-    class.replaced={step.is_replaced}
+    class.replaced={step.is_replaced()}
     aria-label="Reshape {wheel_name(step.wheel)}"
     aria-pressed={is_chosen}
     on.click={on.toggle()}
@@ -87,7 +86,7 @@ view PlannedWheel(step: Step, is_chosen: Bool, on.toggle) {
     />
     <span>
       <b>
-        if step.is_replaced {
+        if step.is_replaced() {
           "replace "
         } else if step.cut() > 0 {
           "−{step.cut()} "
@@ -101,14 +100,14 @@ view PlannedWheel(step: Step, is_chosen: Bool, on.toggle) {
 }
 
 // A wheelset that can't take its cut has to go, so there's nothing to choose.
-view ReplaceSwitch(left: Wheel, order: Order, is_replaced: Bool, on.choose: Bool) {
-  live is_forced = is_replaced and not order.asks_to_replace(left)
+view ReplaceSwitch(left: Wheel, reason: Reason?, on.choose: Bool) {
+  live is_forced = reason?.is_forced else false
 
   <label class="axle-tag" data-tip={if @is_forced { "Too little is left to make this cut." }}>
     <input
       type="checkbox"
       aria-label="Replace wheelset {axle_of(left) + 1}"
-      checked={is_replaced}
+      checked={reason is not none}
       disabled={@is_forced}
       on.change={on.choose(checked)}
     />

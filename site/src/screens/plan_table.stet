@@ -23,7 +23,7 @@ pub view PlanTable(condition: Condition, steps: List<Step>) {
   live rows = steps.map(step => Row {
     wheel: wheel_name(step.wheel),
     work: work_on(step, condition.layout),
-    old_wheel: if step.is_replaced {
+    old_wheel: if step.is_replaced() {
       "Old wheel: ⌀ {step.before.diameter}, flange {step.before.flange}"
     } else {
       ""
@@ -60,7 +60,7 @@ pub view PlanTable(condition: Condition, steps: List<Step>) {
 fn work_on(step: Step, layout: Layout) -> Text {
   replacement = step.spare.map(serial => "spare {serial}") else "a new wheel"
   some(leader) = step.follows else {
-    if not step.is_replaced {
+    if not step.is_replaced() {
       return if step.own_cut > 0 { "Reshape" } else { "Leave as it is" }
     }
 
@@ -69,7 +69,7 @@ fn work_on(step: Step, layout: Layout) -> Text {
 
   partner = "to match {wheel_name(leader)} on its {layout.tie(step.wheel, leader).name}"
   depth: Text = if step.is_deepened { ", deepened to the lightest cut" } else { "" }
-  match (step.is_replaced, step.own_cut > 0) {
+  match (step.is_replaced(), step.own_cut > 0) {
     (true, true) => "Replace with {replacement}, reshape, and cut {step.forced_cut} more {partner}"
     (true, false) => "Replace with {replacement}, and cut {partner}{depth}"
     (false, true) => "Reshape, and cut {step.forced_cut} more {partner}"
