@@ -88,7 +88,7 @@ pub fn Condition.sizes_on(self, day: Int) -> List<Reading> {
   })
 }
 
-pub fn worn(size: Length, rate: Rate, days: Int) -> Length {
+fn worn(size: Length, rate: Rate, days: Int) -> Length {
   require days >= 0
 
   Mm.units(max(size.units - rate.units * days / rate_days_per_tenth, 0))
@@ -315,6 +315,20 @@ pub table Urgency | label: Str {
 }
 
 pub const soon_days = 90
+
+// Whether a wheel that loses `cut` at a visit is down to the scrap size within 90 days of it. It
+// had this diameter `days_before` the visit, and all of its wear from then on is rounded once. So
+// starting from its last measurement can give a tenth more wear than starting from the rounded size
+// that a plan shows.
+pub fn is_near_scrap(
+  limits: Limits,
+  diameter: Length,
+  rate: Rate,
+  cut: Mm,
+  days_before: Int = 0,
+) -> Bool {
+  worn(diameter, rate, max(days_before + soon_days, 0)) - cut <= limits.scrap_diameter
+}
 
 pub fn urgency_of(due: Due?, has_rates: Bool, today: Int) -> Urgency {
   claim (result == :overdue) == (due is some(next) and next.day <= today)

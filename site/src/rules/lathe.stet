@@ -13,8 +13,7 @@ import ./wheels { Layout, Length, Mm, Wheel }
 pub type Cut = Mm where it >= 0
 
 // A wheel that goes on the lathe, and the cut that it needs before its partners are considered.
-// A cut to match is only deepened if that leaves it more than `reserve` above the scrap size.
-pub data Request { diameter: Length, cut: Cut = 0, reserve: Length = 0 }
+pub data Request { diameter: Length, cut: Cut = 0 }
 
 pub data Outcome {
   diameter: Length,
@@ -49,7 +48,7 @@ pub fn propose(limits: Limits, layout: Layout, requests: [Request]) -> List<Outc
     }
   }
 
-  // A cut is only left too light where the lightest would scrap the wheel, or take its reserve.
+  // A cut is only left too light where the lightest would scrap the wheel.
   claim every i, outcome in result { not requests[i].is_to_deepen(limits, outcome) }
 
   // Unless a cut was deepened, the wheel that's blamed for it is exactly a tolerance smaller, and
@@ -74,6 +73,18 @@ pub fn propose(limits: Limits, layout: Layout, requests: [Request]) -> List<Outc
     }
   }
 
+  match_and_deepen(limits, layout, requests, [])
+}
+
+// No cut is deepened on a wheel that's `held_back`, so it may be left too light.
+fn match_and_deepen(
+  limits: Limits,
+  layout: Layout,
+  requests: [Request],
+  held_back: [Wheel],
+) -> List<Outcome> {
+  proved require are_sound(limits, layout, requests)
+
   var ceilings = requests.map(request => Outcome { diameter: request.diameter - request.cut })
   loop {
     decreases ceilings.count(ceiling => not ceiling.is_deepened)
@@ -93,8 +104,10 @@ pub fn propose(limits: Limits, layout: Layout, requests: [Request]) -> List<Outc
     }
 
     sizes = match_sizes(limits.off_lathe, layout, ceilings)
-    if not layout.wheels().any(i => requests[i].is_to_deepen(limits, sizes[i])) { return sizes }
-    ceilings = List.filled_by(sizes.size, i => if requests[i].is_to_deepen(limits, sizes[i]) {
+    deepens =
+      layout.wheels().map(i => requests[i].is_to_deepen(limits, sizes[i]) and not held_back.has(i))
+    if not deepens.has(true) { return sizes }
+    ceilings = List.filled_by(sizes.size, i => if deepens[i] {
       Outcome {
         ..sizes[i],
         diameter: requests[i].diameter - limits.lightest_cut,
@@ -106,9 +119,7 @@ pub fn propose(limits: Limits, layout: Layout, requests: [Request]) -> List<Outc
   }
 }
 
-// A wheel that has to be cut to match, but is too near the scrap size for the lightest cut. Of
-// several, it's the one that's most closely tied to the wheel it follows, since an axle that can't
-// be matched in itself may be all that's dragging the others down.
+// The first wheel that has to be cut to match, but is too near the scrap size for the lightest cut.
 pub fn stuck_wheel(limits: Limits, layout: Layout, requests: [Request]) -> Wheel? {
   proved require are_sound(limits, layout, requests)
   claim if propose(limits, layout, requests) returns proposed {
@@ -116,24 +127,46 @@ pub fn stuck_wheel(limits: Limits, layout: Layout, requests: [Request]) -> Wheel
       == every i, outcome in proposed { not requests[i].is_cut_too_lightly(limits, outcome) }
   }
 
-  // No other way of cutting the car would have kept that wheel's reserve above the scrap size.
+  // No other way of cutting the car would have kept that wheel above the scrap size.
   claim if result is some(stuck) {
     stuck < requests.size
       and limits.lightest_cut > 0
-      and requests[stuck].diameter - limits.lightest_cut
-        <= limits.scrap_diameter + requests[stuck].reserve
+      and requests[stuck].diameter - limits.lightest_cut <= limits.scrap_diameter
       and every others: List<Length> {
-        if would_do(limits, layout, requests, others) {
-          others[stuck] <= limits.scrap_diameter + requests[stuck].reserve
-        }
+        if would_do(limits, layout, requests, others) { others[stuck] <= limits.scrap_diameter }
       }
   }
 
   if requests.all(request => request.can_take_lightest_cut(limits)) { return none }
-  outcomes = propose(limits, layout, requests)
+  light_cuts(limits, layout, requests, []).first()
+}
+
+// The wheels that are left with a cut too light to make, when no cut is deepened on those that are
+// `held_back`. One that's more closely tied to the wheel it follows comes first, since an axle that
+// can't be matched in itself may be all that's dragging the others down.
+pub fn light_cuts(
+  limits: Limits,
+  layout: Layout,
+  requests: [Request],
+  held_back: [Wheel],
+) -> List<Wheel> {
+  proved require are_sound(limits, layout, requests)
+
+  // However the car is cut to match, each of them loses at least the lightest cut.
+  claim every wheel in result {
+    wheel < requests.size and limits.lightest_cut > 0 and every others: List<Length> {
+      if would_do(limits, layout, requests, others) {
+        others[wheel] <= requests[wheel].diameter - limits.lightest_cut
+      }
+    }
+  }
+
+  outcomes = match_and_deepen(limits, layout, requests, held_back)
   layout.wheels()
     .filter(i => requests[i].is_cut_too_lightly(limits, outcomes[i]))
-    .min_by(i => Int(layout.tie(i, outcomes[i].follows else panic("a light cut is one to match"))))
+    .sorted_by(
+      i => Int(layout.tie(i, outcomes[i].follows else panic("a light cut is one to match")))
+    )
 }
 
 pub spec fn needs_no_light_cut(limits: Limits, layout: Layout, requests: [Request]) -> Bool {
@@ -152,11 +185,7 @@ fn Request.is_cut_too_lightly(self, limits: Limits, outcome: Outcome) -> Bool {
 
 // A wheel that ended exactly at the scrap size would bring the car straight back.
 fn Request.can_take_lightest_cut(self, limits: Limits) -> Bool {
-  @diameter - limits.lightest_cut > limits.scrap_diameter + @reserve
-}
-
-pub fn Request.lacks_reserve(self, limits: Limits) -> Bool {
-  @reserve > 0 and not @can_take_lightest_cut(limits)
+  @diameter - limits.lightest_cut > limits.scrap_diameter
 }
 
 // The wheel gets just the lightest cut, and uncut it would be too far from the one it follows.

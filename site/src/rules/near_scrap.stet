@@ -5,7 +5,7 @@ import ./forecast { Condition }
 import ./lathe { Request }
 import ./limits { Limits }
 import ./plans { Job, Order, Step }
-import ./wheels { Wheel }
+import ./wheels { Layout, Wheel }
 
 // Asks for their wheelsets to be replaced, one at a time, as each may free the rest. Staff have
 // decided for themselves about the wheels that are `excused`.
@@ -18,7 +18,7 @@ pub fn with_replacements(
   require order.jobs.size == condition.wheels.size
   proved require order.spares.is_empty()
   claim only_gives_up_small_wheels(limits, condition, order, result, excused)
-  claim has_none(limits, condition, result, excused)
+  claim deepens_none_near_scrap(limits, condition, result, excused)
 
   var changed = copy order
   loop {
@@ -27,7 +27,7 @@ pub fn with_replacements(
     // Each pass changes one job, and only in that way.
     invariant only_gives_up_small_wheels(limits, condition, order, changed, excused)
 
-    wheel = first_wheel(limits, condition, changed, excused) else return changed
+    wheel = first_deepened_near_scrap(limits, condition, changed, excused) else return changed
     changed.jobs[wheel] = Job { ..changed.jobs[wheel], replace: :near_scrap }
   }
 }
@@ -61,14 +61,19 @@ spec fn is_small(limits: Limits, condition: Condition, day: Int, wheel: Int) -> 
 
 // For claims: if the order has no such wheel without its spares, it has none with them.
 pub spec fn spares_add_none(limits: Limits, condition: Condition, order: Order) -> Bool {
-  if has_none(limits, condition, Order { ..order, spares: Map() }, []) {
-    has_none(limits, condition, order, [])
+  if deepens_none_near_scrap(limits, condition, Order { ..order, spares: Map() }, []) {
+    deepens_none_near_scrap(limits, condition, order, [])
   }
 }
 
-pub spec fn has_none(limits: Limits, condition: Condition, order: Order, excused: [Wheel]) -> Bool {
-  first_wheel(limits, condition, order, excused) returns _
-    and first_wheel(limits, condition, order, excused) is none
+pub spec fn deepens_none_near_scrap(
+  limits: Limits,
+  condition: Condition,
+  order: Order,
+  excused: [Wheel],
+) -> Bool {
+  first_deepened_near_scrap(limits, condition, order, excused) returns _
+    and first_deepened_near_scrap(limits, condition, order, excused) is none
 }
 
 // The first such wheel that the order's spares are to blame for. One that staff have kept, though
@@ -76,19 +81,25 @@ pub spec fn has_none(limits: Limits, condition: Condition, order: Order, excused
 pub fn caused_by_spares(limits: Limits, condition: Condition, order: Order) -> Wheel? {
   claim result is not none or spares_add_none(limits, condition, order)
 
-  if first_wheel(limits, condition, order, []) is none { return none }
+  if first_deepened_near_scrap(limits, condition, order, []) is none { return none }
   var excused = List<Wheel>()
   bare = Order { ..order, spares: Map() }
-  while first_wheel(limits, condition, bare, excused) is some(other) {
-    invariant excused.is_empty() or first_wheel(limits, condition, bare, []) is not none
+  while first_deepened_near_scrap(limits, condition, bare, excused) is some(other) {
+    invariant excused.is_empty()
+      or first_deepened_near_scrap(limits, condition, bare, []) is not none
 
     excused.push(other)
   }
 
-  first_wheel(limits, condition, order, excused)
+  first_deepened_near_scrap(limits, condition, order, excused)
 }
 
-fn first_wheel(limits: Limits, condition: Condition, order: Order, excused: [Wheel]) -> Wheel? {
+fn first_deepened_near_scrap(
+  limits: Limits,
+  condition: Condition,
+  order: Order,
+  excused: [Wheel],
+) -> Wheel? {
   require order.jobs.size == condition.wheels.size
   claim if result is some(wheel) {
     wheel < condition.wheels.size
@@ -103,25 +114,30 @@ fn first_wheel(limits: Limits, condition: Condition, order: Order, excused: [Whe
   }
 
   steps = plans.steps_for(limits, condition, order)
-  requests = steps.map(step => request_for(step, condition, excused))
-
-  // They come in the same order as the wheels that are stuck at the scrap size itself.
-  if lathe.stuck_wheel(limits, condition.layout, requests) is some(wheel)
-      and requests[wheel].lacks_reserve(limits) {
-    return wheel
-  }
-
-  // A deepened cut isn't stuck if another one happens to force just the same cut on its wheel.
-  condition.layout.wheels()
-    .first_where(i => steps[i].is_deepened and requests[i].lacks_reserve(limits))
+  at_risk = condition.layout.wheels()
+    .filter(i => not excused.has(i) and is_at_risk(limits, condition, steps[i]))
+  if at_risk.is_empty() { return none }
+  deepened_wheels(limits, condition.layout, steps, at_risk).first_where(wheel => at_risk.has(wheel))
 }
 
-fn request_for(step: Step, condition: Condition, excused: [Wheel]) -> Request {
-  request = Request { diameter: step.start.diameter, cut: step.own_cut }
-  if excused.has(step.wheel) or (step.is_replaced() and step.spare is none) { return request }
+// The wheel isn't new, and the lightest cut would leave it within 90 days of the scrap size. This
+// starts from the size that the plan shows, as "Due again after" does.
+fn is_at_risk(limits: Limits, condition: Condition, step: Step) -> Bool {
+  is_new = step.is_replaced() and step.spare is none
   rate = condition.wheels[step.wheel].wear.diameter
-  Request {
-    ..request,
-    reserve: request.diameter - forecast.worn(request.diameter, rate, forecast.soon_days),
-  }
+  not is_new and forecast.is_near_scrap(limits, step.start.diameter, rate, limits.lightest_cut)
+}
+
+// The wheels whose cuts to match are deepened, in the order that they should go. The steps don't
+// mark one that its partner's cut then takes further, but it shows as a light cut when the wheels
+// at risk are held back. A marked one doesn't show that way if a partner forces just the same cut.
+fn deepened_wheels(limits: Limits, layout: Layout, steps: [Step], at_risk: [Wheel]) -> List<Wheel> {
+  proved require lathe.are_sound(limits, layout, requests_for(steps))
+
+  marked = layout.wheels().filter(wheel => steps[wheel].is_deepened)
+  lathe.light_cuts(limits, layout, requests_for(steps), at_risk) + marked
+}
+
+fn requests_for(steps: [Step]) -> List<Request> {
+  steps.map(step => Request { diameter: step.start.diameter, cut: step.own_cut })
 }

@@ -131,8 +131,8 @@ fn Order.misfit_at(
   size: Reading,
 ) -> Misfit? {
   cut = readying_cut(limits, size, @flange)
-  soon = forecast.worn(size.diameter, condition.wheels[wheel].wear.diameter, forecast.soon_days)
-  if soon - cut > limits.scrap_diameter { return none }
+  rate = condition.wheels[wheel].wear.diameter
+  if not forecast.is_near_scrap(limits, size.diameter, rate, cut) { return none }
   Misfit { wheel, cut, is_below_scrap: size.diameter - cut < limits.scrap_diameter }
 }
 
@@ -749,7 +749,16 @@ pub fn Order.wears_out_soon(self, limits: Limits, condition: Condition, wheel: W
   size = condition.sizes_on(@day)[wheel]
   needed = cut_for(limits, size, @jobs[wheel], @flange)
   cut = if size.diameter - needed >= limits.scrap_diameter { needed } else { 0 }
-  condition.sizes_on(@day + forecast.soon_days)[wheel].diameter - cut <= limits.scrap_diameter
+
+  // This starts from the last measurement, as the wheel's due day does.
+  measured = condition.wheels[wheel]
+  forecast.is_near_scrap(
+    limits,
+    measured.size.diameter,
+    measured.wear.diameter,
+    cut,
+    days_before: @day - condition.day,
+  )
 }
 
 pub fn earliest_day(condition: Condition, today: Int) -> Int { max(today, condition.day) }
@@ -786,7 +795,7 @@ pub fn suggested_steps(
   own = Order { day, flange: limits.full_flange, jobs: suggested_jobs(limits, condition, day) }
   order = near_scrap.with_replacements(limits, condition, own, [])
   filled = fitting.with_spares(limits, condition, order, stock, Map())
-  prove near_scrap.has_none(limits, condition, filled, [])
+  prove near_scrap.deepens_none_near_scrap(limits, condition, filled, [])
   steps = steps_for(limits, condition, filled)
   prove every step in steps { not step.is_deepened_near_scrap(limits, condition) }
   prove every i, step in steps { step.is_replaced() or order.jobs[i].replace is none }
