@@ -1,10 +1,11 @@
-// What someone has changed about the suggested plan. Whatever they haven't touched goes on
-// following the suggestion, so moving the day brings in the wheels that are due by then.
-import ./fitting { Pick, Stock }
+// Makes the order for a visit, from what's suggested and what staff have changed. Whatever they
+// haven't touched goes on following the suggestion, so moving the day brings in the wheels that are
+// due by then.
+import ./fitting { Pick }
 import ./forecast { Condition }
 import ./limits { Limits }
 import ./near_scrap
-import ./plans { Job, Order }
+import ./plans { Job, Order, Reason }
 import ./wheels { Layout, Length, Wheel, axle_of }
 
 pub data Choices {
@@ -41,63 +42,85 @@ fn Choices.decided(self, layout: Layout) -> List<Wheel> {
   layout.wheels().filter(wheel => @replace_axle.has(axle_of(wheel)))
 }
 
-// What each wheel needs for its own sake.
-fn Choices.own_order(self, limits: Limits, condition: Condition, today: Int) -> Order {
+// What each wheel needs for its own sake. The suggestion deals with each one that would otherwise
+// bring the car back soon after the visit.
+pub fn Choices.own_order(self, limits: Limits, condition: Condition, today: Int) -> Order {
   claim result.day >= today and result.day >= condition.day
   claim limits.thinnest_flange <= result.flange <= limits.full_flange
 
-  // Each wheel's job is what was chosen for it or its axle, and otherwise what's suggested.
+  // Each wheel's job is what was chosen for it or its axle. Otherwise it asks for a cut or a
+  // replacement just where the wheel's own limit is within 90 days.
   claim result.jobs.size == condition.wheels.size
   claim every wheel, job in result.jobs {
-    usual = plans.suggested_jobs(limits, condition, result.day)[wheel]
-    job.reshape == (@reshape.get(wheel) else usual.reshape)
-      and job.replace == plans.asked_if(
-        @replace_axle.get(wheel / 2) else result.wears_out_soon(limits, condition, wheel)
-      )
+    is_thin = condition.has_reached(limits, :thin_flange(wheel), result.day - condition.day + 90)
+    goes = @replace_axle.get(wheel / 2) else wears_out_soon(limits, condition, result, wheel)
+    job.reshape == (@reshape.get(wheel) else is_thin)
+      and (if goes { job.replace == Reason.asked } else { job.replace is none })
       and job.damage == (@damage.get(wheel) else 0)
   }
 
+  // So a wheel that the suggestion keeps isn't at the scrap size, and doesn't need cutting down to
+  // just that.
+  claim every wheel, job in result.jobs {
+    size = condition.sizes_on(result.day)[wheel]
+    left = size.diameter - limits.scrap_diameter
+    @replace_axle.has(wheel / 2)
+      or job.replace is not none
+      or (left > 0
+        and (result.is_met(wheel, limits, size, left - 0.1)
+          or not result.is_met(wheel, limits, size, left)))
+  }
+
   day = max(
-    @day else plans.suggested_day(limits, condition, today),
-    plans.earliest_day(condition, today),
+    @day else forecast.suggested_day(limits, condition, today),
+    forecast.earliest_day(condition, today),
   )
-  suggested = plans.suggested_jobs(limits, condition, day)
+  flange = (@flange else limits.full_flange).clamp(limits.thinnest_flange, limits.full_flange)
+  soon = condition.sizes_on(day + forecast.soon_days)
   cuts = condition.layout.wheels().map(wheel => Job {
-    reshape: @reshape.get(wheel) else suggested[wheel].reshape,
+    reshape: @reshape.get(wheel) else (soon[wheel].flange <= limits.thinnest_flange),
     damage: @damage.get(wheel) else 0,
   })
 
-  flange = (@flange else limits.full_flange).clamp(limits.thinnest_flange, limits.full_flange)
-
   // Whether a wheel is worth keeping depends on the cut that's been chosen for it.
   order = Order { day, flange, jobs: cuts }
-  jobs = condition.layout.wheels().map(wheel => Job {
-    ..cuts[wheel],
-    replace: plans.asked_if(
-      @replace_axle.get(axle_of(wheel)) else order.wears_out_soon(limits, condition, wheel)
-    ),
+  jobs = condition.layout.wheels().map(wheel => {
+    goes = @replace_axle.get(axle_of(wheel)) else wears_out_soon(limits, condition, order, wheel)
+    Job { ..cuts[wheel], replace: plans.asked_if(goes) }
   })
 
   Order { day, flange, jobs }
+}
+
+// Whether a wheel would be down to the scrap size within 90 days of the visit, by wear alone or
+// with the cut that its job needs. A cut that it can't take isn't counted, since that leaves no
+// choice to suggest: `steps_for` replaces the wheel whatever is asked.
+fn wears_out_soon(limits: Limits, condition: Condition, order: Order, wheel: Wheel) -> Bool {
+  require wheel < order.jobs.size and wheel < condition.wheels.size
+  spec before = condition.sizes_on(order.day)[wheel]
+  spec left_in_90_days = condition.sizes_on(order.day + 90)[wheel].diameter - limits.scrap_diameter
+  claim result
+    == (left_in_90_days <= 0
+      or (order.is_met(wheel, limits, before, before.diameter - limits.scrap_diameter)
+        and not order.is_met(wheel, limits, before, left_in_90_days - 0.1)))
+
+  size = condition.sizes_on(order.day)[wheel]
+  needed = plans.cut_for(limits, size, order.jobs[wheel], order.flange)
+  cut = if size.diameter - needed >= limits.scrap_diameter { needed } else { 0 }
+
+  // This starts from the last measurement, as the wheel's due day does.
+  measured = condition.wheels[wheel]
+  forecast.is_near_scrap(
+    limits,
+    measured.size.diameter,
+    measured.wear.diameter,
+    cut,
+    days_before: order.day - condition.day,
+  )
 }
 
 // An earlier pick of the same spare may be lying idle on another axle, and mustn't take it back.
 pub fn Choices.pick(edit self, axle: Int, pick: Pick) {
   if pick != :new { @picks.retain((_, earlier) => earlier != pick) }
   @picks[axle] = pick
-}
-
-// The work that the fleet lists for a car is the plan that its own screen opens with.
-pub proof fn starts_as_suggested(limits: Limits, condition: Condition, today: Int, stock: Stock) {
-  claim if Choices {}.order(limits, condition, today) returns order
-      and fitting.with_spares(limits, condition, order, stock, Choices {}.picks) returns filled
-      and plans.steps_for(limits, condition, filled) returns shown
-      and plans.suggested_steps(limits, condition, today, stock) returns listed {
-    shown == listed
-  }
-
-  if Choices {}.own_order(limits, condition, today) returns order {
-    prove identical(order.jobs, plans.suggested_jobs(limits, condition, order.day))
-    prove Choices {}.decided(condition.layout).is_empty()
-  }
 }

@@ -8,6 +8,7 @@ import ./forecast { Condition, WheelState }
 import ./limits { example_limits }
 import ./plans
 import ./spares { Spare }
+import ./suggestion
 import ./wear { Rate, Wear }
 import ./wheels { Layout, Length, Mm, Reading, Wheel }
 
@@ -113,8 +114,11 @@ fn lived(id: Int, story: Story, today: Int) -> Car {
 
   for day in today - story.days..today by days_between_inspections {
     if truth.next_due(example_limits) is some(due) and due.day < min(day, today - waiting_days) {
-      truth =
-        plans.condition_after(truth, due.day, plans.suggested_steps(example_limits, truth, due.day))
+      truth = plans.condition_after(
+        truth,
+        due.day,
+        suggestion.suggested_steps(example_limits, truth, due.day),
+      )
       record(edit car, due.day, :lathe, truth.sizes_on(due.day))
     }
 

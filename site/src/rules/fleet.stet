@@ -6,6 +6,7 @@ import ./fitting { Stock, Taker }
 import ./forecast { Condition, Due, Urgency }
 import ./limits { Limits }
 import ./plans { Months, Step }
+import ./suggestion
 import ./wheels { Layout, Wheel, mate_of }
 import ./wear
 
@@ -91,13 +92,13 @@ fn Summary.planned(self, limits: Limits, today: Int, stock: Stock) -> Summary {
   })
 
   claim if @due is not none and @condition is some(condition) {
-    result.steps == plans.suggested_steps(limits, condition, today, stock)
+    result.steps == suggestion.suggested_steps(limits, condition, today, stock)
   } else {
     result.steps.is_empty()
   }
 
   if @due is some(due) and @condition is some(condition) {
-    steps = plans.suggested_steps(limits, condition, today, stock)
+    steps = suggestion.suggested_steps(limits, condition, today, stock)
     return Summary {
       ..self,
       steps,

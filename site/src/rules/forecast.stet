@@ -339,3 +339,14 @@ pub fn urgency_of(due: Due?, has_rates: Bool, today: Int) -> Urgency {
   if next.day <= today { return :overdue }
   if next.day <= today + soon_days { :soon } else { :fine }
 }
+
+pub fn earliest_day(condition: Condition, today: Int) -> Int { max(today, condition.day) }
+
+// The day that a car is due, unless that has passed or there isn't one.
+pub fn suggested_day(limits: Limits, condition: Condition, today: Int) -> Int {
+  claim result >= today and result >= condition.day
+  claim if condition.next_due(limits) is some(due) and due.day >= today { result == due.day }
+
+  earliest = earliest_day(condition, today)
+  max(condition.next_due(limits)?.day else earliest, earliest)
+}

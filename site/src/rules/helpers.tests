@@ -47,6 +47,18 @@ pub fn condition_with(wheels: [WheelState], day: Int = 0) -> Condition {
   Condition { day, layout, wheels: wheels.list(), has_rates: true }
 }
 
+// Such a wheel uses 5 mm of diameter a year on its tread, and 2.5 × 2 mm for its flange.
+pub const steady = Wear { flange: 2, diameter: 5 }
+
+pub fn steady_wheel(diameter: Length, flange: Length) -> WheelState {
+  wheel_of(diameter, flange, tread_rate: steady.diameter, flange_rate: steady.flange)
+}
+
+// A car with two axles, whose wheels differ only in their flanges.
+pub fn steady_car(diameter: Length, flanges: [Length]) -> Condition {
+  condition_with(flanges.map(flange => steady_wheel(diameter, flange)))
+}
+
 // A spare whose two wheels are alike.
 pub fn spare_of(serial: Str, diameter: Length, flange: Length) -> Spare {
   Spare { serial, left: Reading { diameter, flange }, right: Reading { diameter, flange } }

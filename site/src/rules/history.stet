@@ -2,7 +2,6 @@
 import ./cars { Car }
 import ./forecast { Condition }
 import ./limits { Limits }
-import ./plans
 import ./runs { Run, runs_of }
 import ./wear { Measure, Rate, days_in_a_year }
 import ./wheels { Wheel }
@@ -83,7 +82,7 @@ pub fn history_of(
 }
 
 fn last_day_shown(condition: Condition, limits: Limits, today: Int) -> Int {
-  due = plans.suggested_day(limits, condition, today)
+  due = forecast.suggested_day(limits, condition, today)
   max(min(due, today + most_days_ahead), condition.day) + days_in_a_year / 2
 }
 

@@ -3,6 +3,7 @@ import ./choices { Choices }
 import ./fitting { Pick, Stock }
 import ./helpers { condition_with, spare_of, uneven_spare, wheel_of }
 import ./limits { example_limits }
+import ./suggestion
 import ./wear { Rate }
 import ./wheels { Layout, Length, Mm }
 
@@ -108,7 +109,7 @@ test "no wheel that a suggested plan gives a deepened cut is at the scrap size 9
 ) {
   depot = Limits { ..example_limits, lightest_cut: Mm.units(lightest) }
   (car, stock) = worn_down(layout, depot.lightest_cut, seed)
-  steps = plans.suggested_steps(depot, car, 0, stock)
+  steps = suggestion.suggested_steps(depot, car, 0, stock)
   later = plans.condition_after(car, 0, steps).sizes_on(90)
   expect steps.all(step => not step.is_deepened or later[step.wheel].diameter > 840)
 }
@@ -120,7 +121,7 @@ test "a plan only changes for such a cut, and clearing the boxes gives the plan 
 ) {
   depot = Limits { ..example_limits, lightest_cut: Mm.units(lightest) }
   (car, _) = worn_down(layout, depot.lightest_cut, seed)
-  own = Order { day: 0, flange: 32, jobs: plans.suggested_jobs(depot, car, 0) }
+  own = Choices { day: 0 }.own_order(depot, car, 0)
   steps = plans.steps_for(depot, car, own)
   later = plans.condition_after(car, 0, steps).sizes_on(90)
   if steps.all(step => step.forced_cut == 0 or later[step.wheel].diameter > 840) {

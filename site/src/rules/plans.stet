@@ -1,9 +1,7 @@
 // A plan for one lathe visit: what's done to each wheel, why, and how much of its life that costs.
-import ./fitting { Stock }
 import ./forecast { Condition, WheelState }
 import ./lathe { Cut, Outcome, Request }
 import ./limits { Limits }
-import ./near_scrap
 import ./spares { Spare }
 import ./wear { Wear }
 import ./wheels { Layout, Length, Mm, Reading, Wheel, axle_of, mate_of, share_an_axle }
@@ -39,7 +37,7 @@ pub fn Order.reason_asked(self, wheel: Wheel) -> Reason? {
 }
 
 // For claims: whether taking `cut` off a wheel of this size does all that's wanted for it.
-spec fn Order.is_met(self, wheel: Wheel, limits: Limits, size: Reading, cut: Mm) -> Bool {
+pub spec fn Order.is_met(self, wheel: Wheel, limits: Limits, size: Reading, cut: Mm) -> Bool {
   job = @jobs[wheel]
   wins_the_flange = 10 * cut.units >= (@flange - size.flange).units * limits.cut_ratio.units
   cut >= job.damage
@@ -589,7 +587,7 @@ fn new_wheel(limits: Limits, reason: Reason) -> Workpiece {
   Workpiece { size, cut: 0, reason }
 }
 
-fn cut_for(limits: Limits, size: Reading, job: Job, flange: Length) -> Cut {
+pub fn cut_for(limits: Limits, size: Reading, job: Job, flange: Length) -> Cut {
   for_shape = if job.reshape { reshaping_cut(limits, size, flange) } else { 0 }
   for_damage = if job.damage > 0 { max(job.damage, limits.lightest_cut) } else { 0 }
   max(for_shape, for_damage)
@@ -697,132 +695,6 @@ pub fn condition_after(before: Condition, day: Int, steps: [Step]) -> Condition 
   Condition { ..before, day, wheels }
 }
 
-// Deals with each wheel that would otherwise bring the car back soon after `day`.
-pub fn suggested_jobs(limits: Limits, condition: Condition, day: Int) -> List<Job> {
-  claim result.size == condition.wheels.size
-
-  // It asks for a cut or a replacement just where a wheel's own limit is within 90 days.
-  claim every wheel, job in result {
-    days = max(day - condition.day + 90, 0)
-    order = Order { day, flange: limits.full_flange, jobs: result }
-    job.damage == 0
-      and job.reshape == condition.has_reached(limits, :thin_flange(wheel), days)
-      and job.replace == asked_if(order.wears_out_soon(limits, condition, wheel))
-  }
-
-  // So a wheel that it keeps isn't at the scrap size, and doesn't need cutting down to just that.
-  claim every wheel, job in result {
-    order = Order { day, flange: limits.full_flange, jobs: result }
-    size = condition.sizes_on(day)[wheel]
-    left = size.diameter - limits.scrap_diameter
-    job.replace is not none
-      or (left > 0
-        and (order.is_met(wheel, limits, size, left - 0.1)
-          or not order.is_met(wheel, limits, size, left)))
-  }
-
-  soon = condition.sizes_on(day + forecast.soon_days)
-  cuts = soon.map(size => Job { reshape: size.flange <= limits.thinnest_flange })
-  order = Order { day, flange: limits.full_flange, jobs: cuts }
-  condition.layout.wheels().map(wheel => Job {
-    ..cuts[wheel],
-    replace: asked_if(order.wears_out_soon(limits, condition, wheel)),
-  })
-}
-
 pub fn asked_if(is_wanted: Bool) -> AskedReason? {
   if is_wanted { :asked } else { none }
-}
-
-// Whether a wheel would be down to the scrap size within 90 days of the visit, by wear alone or
-// with the cut that its job needs. A cut that it can't take isn't counted, since that leaves no
-// choice to suggest: `steps_for` replaces the wheel whatever is asked.
-pub fn Order.wears_out_soon(self, limits: Limits, condition: Condition, wheel: Wheel) -> Bool {
-  require wheel < @jobs.size and wheel < condition.wheels.size
-  spec before = condition.sizes_on(@day)[wheel]
-  spec left_in_90_days = condition.sizes_on(@day + 90)[wheel].diameter - limits.scrap_diameter
-  claim result
-    == (left_in_90_days <= 0
-      or (@is_met(wheel, limits, before, before.diameter - limits.scrap_diameter)
-        and not @is_met(wheel, limits, before, left_in_90_days - 0.1)))
-
-  size = condition.sizes_on(@day)[wheel]
-  needed = cut_for(limits, size, @jobs[wheel], @flange)
-  cut = if size.diameter - needed >= limits.scrap_diameter { needed } else { 0 }
-
-  // This starts from the last measurement, as the wheel's due day does.
-  measured = condition.wheels[wheel]
-  forecast.is_near_scrap(
-    limits,
-    measured.size.diameter,
-    measured.wear.diameter,
-    cut,
-    days_before: @day - condition.day,
-  )
-}
-
-pub fn earliest_day(condition: Condition, today: Int) -> Int { max(today, condition.day) }
-
-// The day that a car is due, unless that has passed or there isn't one.
-pub fn suggested_day(limits: Limits, condition: Condition, today: Int) -> Int {
-  claim result >= today and result >= condition.day
-  claim if condition.next_due(limits) is some(due) and due.day >= today { result == due.day }
-
-  earliest = earliest_day(condition, today)
-  max(condition.next_due(limits)?.day else earliest, earliest)
-}
-
-pub fn suggested_steps(
-  limits: Limits,
-  condition: Condition,
-  today: Int,
-  stock: Stock = Stock {},
-) -> List<Step> {
-  // No wheel is sent out at a size that would bring it straight back.
-  claim every step in result {
-    step.after.diameter > limits.scrap_diameter and step.after.flange > limits.thinnest_flange
-  }
-
-  // Nor does a deepened cut send one out for 90 days or less, unless it's new.
-  claim every step in result { not step.is_deepened_near_scrap(limits, condition) }
-
-  // No spare is suggested that a car ahead has taken.
-  claim every step in result {
-    if step.spare is some(serial) { not stock.taken.has(serial) }
-  }
-
-  day = suggested_day(limits, condition, today)
-  own = Order { day, flange: limits.full_flange, jobs: suggested_jobs(limits, condition, day) }
-  order = near_scrap.with_replacements(limits, condition, own, [])
-  filled = fitting.with_spares(limits, condition, order, stock, Map())
-  prove near_scrap.deepens_none_near_scrap(limits, condition, filled, [])
-  steps = steps_for(limits, condition, filled)
-  prove every step in steps { not step.is_deepened_near_scrap(limits, condition) }
-  prove every i, step in steps { step.is_replaced() or order.jobs[i].replace is none }
-  prove every step in steps { step.start.diameter - step.own_cut > limits.scrap_diameter }
-  steps
-}
-
-// Under limits that the form accepts, the plan for a car's due day cuts or replaces something.
-pub proof fn due_day_has_work(limits: Limits, condition: Condition, today: Int, stock: Stock) {
-  require limits.leave_room()
-
-  claim if condition.next_due(limits) returns some(due)
-      and due.day >= today
-      and suggested_steps(limits, condition, today, stock) returns steps {
-    any step in steps { step.is_replaced() or step.cut() > 0 }
-  }
-
-  if condition.next_due(limits) returns some(due)
-      and due.day >= today
-      and suggested_steps(limits, condition, today, stock) returns steps {
-    match due.cause {
-      :thin_flange(i) => { prove steps[i].is_replaced() or steps[i].cut() > 0 }
-      // A wheel that's due at the scrap size is always replaced.
-      :scrap_size(i) => { prove steps[i].is_replaced() }
-      :mismatch(i, j) => {
-        prove steps[i].is_replaced() or steps[j].is_replaced() or steps[i].cut() > 0
-      }
-    }
-  }
 }

@@ -1,16 +1,7 @@
-import ./helpers { condition_with, spare_of, uneven_spare, wheel_of }
+import ./helpers {
+  condition_with, spare_of, steady, steady_car, steady_wheel, uneven_spare, wheel_of,
+}
 import ./limits { example_limits }
-
-// Each wheel uses 5 mm of diameter a year on its tread, and 2.5 × 2 mm for its flange.
-const steady = Wear { flange: 2, diameter: 5 }
-
-fn steady_wheel(diameter: Length, flange: Length) -> WheelState {
-  wheel_of(diameter, flange, tread_rate: steady.diameter, flange_rate: steady.flange)
-}
-
-fn car_of(diameter: Length, flanges: [Length]) -> Condition {
-  condition_with(flanges.map(flange => steady_wheel(diameter, flange)))
-}
 
 fn with_first(condition: Condition, job: Job, flange: Length = 32) -> List<Step> {
   steps_for(example_limits, condition, Order {
@@ -20,51 +11,21 @@ fn with_first(condition: Condition, job: Job, flange: Length = 32) -> List<Step>
   })
 }
 
-test "a suggested visit reshapes the wheel that's due, at the sizes expected that day" {
-  // The first flange has half a year left, in which each wheel loses 2.5 mm across.
-  steps = suggested_steps(example_limits, car_of(900, [27, 30, 30, 30]), 0)
-  expect steps[0].before == Reading { diameter: 897.5, flange: 26 }
-  expect steps.map(step => step.own_cut) == [15, 0, 0, 0]
-  expect steps.map(step => step.forced_cut) == [0, 14.5, 5, 5]
-  expect steps.map(step => step.after.flange) == [32, 32, 31, 31]
-  expect steps.map(step => step.cost(example_limits, steady)?.total()) == [18, 17.4, 6, 6]
-}
-
-test "a wheel that's due within 90 days of the visit is reshaped with it" {
-  jobs = suggested_jobs(example_limits, car_of(900, [26, 26.4, 26.5, 30]), 0)
-  expect jobs.map(job => job.reshape) == [true, true, false, false]
-}
-
-test "wheels that wear down to the scrap size are replaced, though their flanges are good" {
-  steps = suggested_steps(example_limits, car_of(841, [32, 32, 32, 32]), 0)
-  expect steps.all(
-    step => step.is_replaced() and step.before.diameter == 840 and step.after.diameter == 920
-  )
-}
-
-test "a wheel that its cut would leave at or near the scrap size is replaced instead" {
-  // The first flange needs a cut of 15 mm, and a tread loses 1.23 mm in 90 days.
-  for (diameter, first_after) in [(Length(855), Length(865)), (856.2, 866.2), (856.3, 841.3)] {
-    steps = suggested_steps(example_limits, car_of(diameter, [26, 32, 32, 32]), 0)
-    expect steps[0].after.diameter == first_after
-  }
-}
-
 test "a reshaping takes the lightest cut or the damage, if either is deeper" {
-  car = car_of(900, [31.9, 32, 32, 32])
+  car = steady_car(900, [31.9, 32, 32, 32])
   expect with_first(car, Job { reshape: true })[0].own_cut == 2
   expect with_first(car, Job { reshape: true, damage: 7 })[0].own_cut == 7
 }
 
 test "a cut for damage is at least the lightest cut, and is the wheel's own" {
   for (damage, cut) in [(Length(0), Mm(0)), (0.5, 2), (2, 2), (2.5, 2.5)] {
-    steps = with_first(car_of(900, [30; 4]), Job { damage })
+    steps = with_first(steady_car(900, [30; 4]), Job { damage })
     expect steps.map(step => step.own_cut) == [cut, 0, 0, 0]
   }
 }
 
 test "light damage costs a wheelset that can't take the lightest cut" {
-  expect with_first(car_of(841.9, [30; 4]), Job { damage: 0.5 }).map(step => step.is_replaced())
+  expect with_first(steady_car(841.9, [30; 4]), Job { damage: 0.5 }).map(step => step.is_replaced())
     == [true, true, false, false]
 }
 
@@ -129,7 +90,7 @@ test "every wheelset goes if the lightest cut would scrap a new one that needs s
 }
 
 test "a thinner flange can save a wheelset" {
-  car = car_of(850, [26, 30, 30, 30])
+  car = steady_car(850, [26, 30, 30, 30])
   full = with_first(car, Job { reshape: true })
   expect full.map(step => step.is_replaced()) == [true, true, false, false]
   expect full[0].after == Reading { diameter: 860, flange: 32 }
@@ -143,15 +104,18 @@ test "a thinner flange can save a wheelset" {
 test "a wheel that's smaller than its cut is replaced, even where the scrap size is nothing" {
   // The first flange needs a cut of 15 mm.
   order = Order { day: 0, flange: 32, jobs: [Job { reshape: true }, Job {}, Job {}, Job {}] }
-  steps =
-    steps_for(Limits { ..example_limits, scrap_diameter: 0 }, car_of(10, [26, 32, 32, 32]), order)
+  steps = steps_for(
+    Limits { ..example_limits, scrap_diameter: 0 },
+    steady_car(10, [26, 32, 32, 32]),
+    order,
+  )
   expect steps.map(step => step.is_replaced()) == [true, true, false, false]
 }
 
 test "a wheel that's reshaped and then cut to match is counted once" {
   jobs = [Job { damage: 15 }, Job { damage: 1 }, Job {}, Job { replace: :asked }]
   order = Order { day: 0, flange: 32, jobs }
-  steps = steps_for(example_limits, car_of(900, [32; 4]), order)
+  steps = steps_for(example_limits, steady_car(900, [32; 4]), order)
   expect steps[1].forced_cut == 12.5
   expect tally(steps) == Tally { reshaped: 2, forced: 0, wheelsets: 1 }
 
@@ -160,7 +124,7 @@ test "a wheel that's reshaped and then cut to match is counted once" {
 }
 
 test "a wheel that's already below the scrap size has no life left to lose" {
-  steps = with_first(car_of(835, [32; 4]), Job {})
+  steps = with_first(steady_car(835, [32; 4]), Job {})
   expect steps[0].is_replaced() and steps[0].cost(example_limits, steady)?.total() == 0
 }
 
@@ -179,7 +143,7 @@ test "each wheel's cut is costed at its own rate" {
 }
 
 test "a cut has no cost in months without a wear rate" {
-  steps = with_first(car_of(900, [30, 30, 30, 30]), Job { damage: 1 })
+  steps = with_first(steady_car(900, [30, 30, 30, 30]), Job { damage: 1 })
   expect steps.map(step => step.cost(example_limits, Wear {})?.total()) == [none, none, 0, 0]
 }
 
@@ -193,7 +157,7 @@ fn order_with(spare: Spare) -> Order {
 
 test "a spare's thin flange is reshaped, and then it's matched like any wheel" {
   spare = uneven_spare("S1", 890, 891, right_flange: 30)
-  steps = steps_for(example_limits, car_of(900, [30; 4]), order_with(spare))
+  steps = steps_for(example_limits, steady_car(900, [30; 4]), order_with(spare))
   expect steps.map(step => step.spare) == ["S1", "S1", none, none]
   expect steps.map(step => step.own_cut) == [0, 5, 0, 0]
   expect steps.map(step => step.after.diameter) == [886.5, 886, 896, 896]
@@ -204,7 +168,7 @@ test "a spare's thin flange is reshaped, and then it's matched like any wheel" {
 
 test "a spare can't be fitted if its own cut leaves it below the scrap size or within 90 days" {
   // A flange of 28 mm needs a cut of 10, and a tread loses 1.23 mm in 90 days.
-  car = car_of(850, [30; 4])
+  car = steady_car(850, [30; 4])
   cases: List<(Spare, Bool?)> = [
     (spare_of("S1", 849.9, 28), true),
     (spare_of("S1", 850, 28), false),

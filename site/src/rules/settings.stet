@@ -63,7 +63,7 @@ pub fn faults_in(saved: Limits) -> List<Refusal> {
 }
 
 pub fn Typed.limits(self) -> Limits {
-  // This is what `plans.due_day_has_work` needs.
+  // This is what `suggestion.due_day_has_work` needs.
   claim if succeeds { result.leave_room() }
 
   @require_below(:scrap_diameter, :new_diameter)

@@ -11,8 +11,8 @@ import ../words
 const deepest_damage = 40
 
 pub view PlanControls(condition: Condition, order: Order, edit choices: Choices) {
-  live earliest = plans.earliest_day(condition, depot.today)
-  live latest = plans.suggested_day(depot.limits, condition, depot.today) + days_in_a_year
+  live earliest = forecast.earliest_day(condition, depot.today)
+  live latest = forecast.suggested_day(depot.limits, condition, depot.today) + days_in_a_year
 
   <div class="controls">
     <div class="control">
