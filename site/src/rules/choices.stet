@@ -5,7 +5,7 @@ import ./fitting { Pick }
 import ./forecast { Condition }
 import ./limits { Limits }
 import ./near_scrap
-import ./plans { Job, Order, Reason }
+import ./orders { Job, Order, Reason }
 import ./wheels { Layout, Length, Wheel, axle_of }
 
 pub data Choices {
@@ -86,7 +86,7 @@ pub fn Choices.own_order(self, limits: Limits, condition: Condition, today: Int)
   order = Order { day, flange, jobs: cuts }
   jobs = condition.layout.wheels().map(wheel => {
     goes = @replace_axle.get(axle_of(wheel)) else wears_out_soon(limits, condition, order, wheel)
-    Job { ..cuts[wheel], replace: plans.asked_if(goes) }
+    Job { ..cuts[wheel], replace: orders.asked_if(goes) }
   })
 
   Order { day, flange, jobs }
@@ -105,7 +105,7 @@ fn wears_out_soon(limits: Limits, condition: Condition, order: Order, wheel: Whe
         and not order.is_met(wheel, limits, before, left_in_90_days - 0.1)))
 
   size = condition.sizes_on(order.day)[wheel]
-  needed = plans.cut_for(limits, size, order.jobs[wheel], order.flange)
+  needed = orders.cut_for(limits, size, order.jobs[wheel], order.flange)
   cut = if size.diameter - needed >= limits.scrap_diameter { needed } else { 0 }
 
   // This starts from the last measurement, as the wheel's due day does.

@@ -1,8 +1,10 @@
 // Decides which spare, if any, goes on each axle that a plan replaces.
 import ./forecast { Condition }
 import ./limits { Limits }
+import ./misfits { Misfit }
 import ./near_scrap
-import ./plans { Misfit, Order, Step }
+import ./orders { Order }
+import ./plans { Step }
 import ./spares { Spare }
 import ./wheels { Wheel }
 
@@ -107,9 +109,12 @@ fn obstacle(
     near_scrap.spares_add_none(limits, condition, fitted_with(order, axle, spare))
   }
 
-  if order.misfit(limits, condition, axle, spare) is some(misfit) { return :too_small(misfit) }
+  if misfits.misfit_of(limits, condition, order, axle, spare) is some(misfit) {
+    return :too_small(misfit)
+  }
+
   changed = fitted_with(order, axle, spare)
-  if changed.stuck_wheel(limits, condition) is some(wheel) { return :stuck(wheel) }
+  if plans.stuck_wheel(limits, condition, changed) is some(wheel) { return :stuck(wheel) }
   :near_scrap(try near_scrap.caused_by_spares(limits, condition, changed))
 }
 
@@ -146,7 +151,7 @@ fn best_spare(
   var best_rank = rank(none, steps_with(limits, condition, order, axle, none))
   for spare in stock.spares {
     if stock.taken.has(spare.serial) or is_elsewhere(order.spares, axle, spare) { continue }
-    if order.misfit(limits, condition, axle, spare) is not none { continue }
+    if misfits.misfit_of(limits, condition, order, axle, spare) is not none { continue }
 
     // The other obstacles take longer to find, so they're only sought for a spare that would win.
     its_rank = rank(spare, steps_with(limits, condition, order, axle, spare))
@@ -174,18 +179,18 @@ pub fn alternatives(
 ) -> Alternatives {
   var ranked =
     [Alternative { spare: none, steps: steps_with(limits, condition, order, axle, none) }].list()
-  var misfits = List<(Spare, Obstacle)>()
+  var ruled_out = List<(Spare, Obstacle)>()
   for spare in store {
     if is_elsewhere(order.spares, axle, spare) { continue }
     if obstacle(limits, condition, order, axle, spare) is some(reason) {
-      misfits.push((spare, reason))
+      ruled_out.push((spare, reason))
     } else {
       ranked.push(Alternative { spare, steps: steps_with(limits, condition, order, axle, spare) })
     }
   }
 
   ranked.sort_by(choice => rank(choice.spare, choice.steps))
-  Alternatives { ranked, misfits }
+  Alternatives { ranked, misfits: ruled_out }
 }
 
 // Less metal comes first, then a spare before a new wheelset, and then the larger spare.

@@ -1,7 +1,8 @@
 import ./forecast { WheelState }
 import ./helpers { condition_with, four_spares, spare_of, uneven_spare, wheel_of }
 import ./limits { example_limits }
-import ./plans { Job }
+import ./orders { Job }
+import ./plans
 import ./wear { Rate, Wear }
 import ./wheels { Layout, Length, Mm, Reading }
 
@@ -11,7 +12,7 @@ fn suggestion(diameter: Length, spares: List<Spare>) -> (Text?, Mm) {
   bare = Order {
     day: 0,
     flange: 32,
-    jobs: List.filled_by(8, i => Job { replace: plans.asked_if(i < 2) }),
+    jobs: List.filled_by(8, i => Job { replace: orders.asked_if(i < 2) }),
   }
 
   order = with_spares(example_limits, car, bare, Stock { spares }, Map())
@@ -43,7 +44,7 @@ fn fitted_to_small_car(
   bare = Order {
     day: 0,
     flange: 32,
-    jobs: List.filled_by(8, i => Job { replace: plans.asked_if(i / 2 < replaced) }),
+    jobs: List.filled_by(8, i => Job { replace: orders.asked_if(i / 2 < replaced) }),
   }
 
   steps = plans.steps_for(depot, car, with_spares(depot, car, bare, Stock { spares }, picks))
@@ -159,7 +160,7 @@ test "the spares, sizes and metal of any plan agree with a plain model" (
   for at, axle in axles {
     wheels.push(wheel_of(diameter_of(axle.left), 30))
     wheels.push(wheel_of(diameter_of(axle.right), 30, tread_rate: Rate.units(100 * axle.wear)))
-    jobs.extend([Job { replace: plans.asked_if(axle.is_replaced) }, Job {}])
+    jobs.extend([Job { replace: orders.asked_if(axle.is_replaced) }, Job {}])
     if axle.pick is some(k) {
       picks[at] = if k == 5 { :new } else { :spare("S{k}") }
     }

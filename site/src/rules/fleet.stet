@@ -4,11 +4,12 @@ import ./book { Book }
 import ./cars { Car }
 import ./fitting { Stock, Taker }
 import ./forecast { Condition, Due, Urgency }
+import ./life { Months }
 import ./limits { Limits }
-import ./plans { Months, Step }
+import ./plans { Step }
 import ./suggestion
-import ./wheels { Layout, Wheel, mate_of }
 import ./wear
+import ./wheels { Layout, Wheel, mate_of }
 
 pub data Summary {
   key id: Int,
@@ -102,7 +103,7 @@ fn Summary.planned(self, limits: Limits, today: Int, stock: Stock) -> Summary {
     return Summary {
       ..self,
       steps,
-      life_lost: plans.total_cost(limits, condition, steps)?.total(),
+      life_lost: life.total_cost(limits, condition, steps)?.total(),
       worn_out: worn_out_in_a_year(limits, condition, max(due.day, today), steps, today),
     }
   }

@@ -3,6 +3,8 @@ import time { Date }
 import ./cars { Car, Entry, Kind }
 import ./forecast { Condition, WheelState }
 import ./limits { Limits, example_limits }
+import ./orders { Job, Order }
+import ./plans { Step }
 import ./spares { Spare }
 import ./wear { Rate, Wear }
 import ./wheels { Layout, Length, Reading }
@@ -76,4 +78,21 @@ pub fn four_spares() -> List<Spare> {
     spare_of("S3", 880, 28),
     spare_of("S4", 850.5, 28),
   ]
+}
+
+// The plan for a car with two axles, where only the first wheel has a job.
+pub fn with_first(condition: Condition, job: Job, flange: Length = 32) -> List<Step> {
+  plans.steps_for(example_limits, condition, Order {
+    day: 0,
+    flange,
+    jobs: [job, Job {}, Job {}, Job {}],
+  })
+}
+
+// The first wheelset goes, with a job that mustn't pass to the spare.
+pub fn order_with(spare: Spare) -> Order {
+  jobs = [Job { reshape: true, replace: :asked, damage: 7 }, Job {}, Job {}, Job {}]
+  var order = Order { day: 0, flange: 32, jobs }
+  order.spares[0] = spare
+  order
 }

@@ -4,7 +4,8 @@
 import ./forecast { Condition }
 import ./lathe { Request }
 import ./limits { Limits }
-import ./plans { Job, Order, Step }
+import ./orders { Job, Order }
+import ./plans { Step }
 import ./wheels { Layout, Wheel }
 
 // Asks for their wheelsets to be replaced, one at a time, as each may free the rest. Staff have

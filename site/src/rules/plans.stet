@@ -1,54 +1,15 @@
-// A plan for one lathe visit: what's done to each wheel, why, and how much of its life that costs.
+// A plan for one lathe visit: what's done to each wheel, and why.
 import ./forecast { Condition, WheelState }
 import ./lathe { Cut, Outcome, Request }
 import ./limits { Limits }
-import ./spares { Spare }
-import ./wear { Wear }
+import ./misfits
+import ./orders { Order, Reason }
 import ./wheels { Layout, Length, Mm, Reading, Wheel, axle_of, mate_of, share_an_axle }
 
-// Why a wheelset goes. One that's forced can't be kept, whatever staff ask.
-pub table Reason | is_forced: Bool {
-  // Staff have ticked its box, or it's suggested because a wheel would soon be scrap.
-  asked          | false
-  // It's suggested because the lightest cut to match would leave a wheel near the scrap size.
-  near_scrap     | false
-  // A wheel would leave the lathe below the scrap size.
-  too_small      | true
-  // The lightest cut to match would leave a wheel at the scrap size, or below it.
-  unmatchable    | true
-}
-
-// An order can only give these reasons. The others are found when its plan is worked out.
-pub type AskedReason = Reason where not it.is_forced
-
-// What's wanted for one wheel. `damage` is the diameter that has to go to remove a flat or a crack.
-pub data Job { reshape: Bool = false, replace: AskedReason? = none, damage: Length = 0 }
-
-// `flange` is the thickness that reshaped wheels are brought back to. An axle that's replaced gets
-// its entry in `spares` if that can be fitted and they leave no wheel stuck, and otherwise a new
-// wheelset.
-pub data Order { day: Int, flange: Length, jobs: List<Job>, spares: Map<Int, Spare> = Map() }
-
-// Why the wheelset that has this wheel is asked to go, if either of its jobs asks for that.
-pub fn Order.reason_asked(self, wheel: Wheel) -> Reason? {
-  left = 2 * axle_of(wheel)
-  if @jobs[left].replace is some(reason) { return reason }
-  @jobs[left + 1].replace
-}
-
-// For claims: whether taking `cut` off a wheel of this size does all that's wanted for it.
-pub spec fn Order.is_met(self, wheel: Wheel, limits: Limits, size: Reading, cut: Mm) -> Bool {
-  job = @jobs[wheel]
-  wins_the_flange = 10 * cut.units >= (@flange - size.flange).units * limits.cut_ratio.units
-  cut >= job.damage
-    and (job.damage == 0 or cut >= limits.lightest_cut)
-    and (not job.reshape or (wins_the_flange and cut >= limits.lightest_cut))
-}
-
 // For claims: a wheel is asked to go, or even a cut down to the scrap size wouldn't do its job.
-spec fn Order.rules_out(self, wheel: Wheel, limits: Limits, size: Reading) -> Bool {
-  @jobs[wheel].replace is not none
-    or not @is_met(wheel, limits, size, size.diameter - limits.scrap_diameter)
+spec fn rules_out(limits: Limits, order: Order, wheel: Wheel, size: Reading) -> Bool {
+  order.jobs[wheel].replace is not none
+    or not order.is_met(wheel, limits, size, size.diameter - limits.scrap_diameter)
 }
 
 // For claims: the lightest cut would scrap one of these two wheels, or even a new one.
@@ -59,92 +20,35 @@ spec fn may_get_stuck(limits: Limits, wheel: Reading, mate: Reading) -> Bool {
 
 // For claims: the lathe could cut a car of these sizes to these diameters, all above the scrap
 // size, with new wheelsets for just those that are ruled out.
-spec fn Order.could_end_at(
-  self,
+spec fn could_end_at(
   limits: Limits,
   layout: Layout,
+  order: Order,
   sizes: [Reading],
   diameters: [Length],
 ) -> Bool {
   count = layout.wheel_count()
-  if @jobs.size != count or sizes.size != count or diameters.size != count { return false }
+  if order.jobs.size != count or sizes.size != count or diameters.size != count { return false }
   every i, diameter in diameters {
-    is_new = @rules_out(i, limits, sizes[i]) or @rules_out(mate_of(i), limits, sizes[mate_of(i)])
+    is_new = rules_out(limits, order, i, sizes[i])
+      or rules_out(limits, order, mate_of(i), sizes[mate_of(i)])
     cut = (if is_new { limits.new_diameter } else { sizes[i].diameter }) - diameter
     diameter > limits.scrap_diameter
       and (cut == 0 or cut >= limits.lightest_cut)
-      and (is_new or @is_met(i, limits, sizes[i], cut))
+      and (is_new or order.is_met(i, limits, sizes[i], cut))
       and every j, other in diameters { limits.off_lathe.allow(layout, i, j, diameter - other) }
   }
 }
 
-// For claims: whether cutting this many tenths gives a spare's wheel the flange that's wanted.
-spec fn Order.readies(self, limits: Limits, size: Reading, tenths: Int) -> Bool {
-  wins_the_flange = 10 * tenths >= (@flange - size.flange).units * limits.cut_ratio.units
-  tenths >= 0
-    and (size.flange >= @flange or (wins_the_flange and tenths >= limits.lightest_cut.units))
-}
-
-// For claims: whether a spare's wheel can be readied, and still be above the scrap size after 90
-// days in this position.
-spec fn Order.can_use(self, limits: Limits, size: Reading, position: WheelState) -> Bool {
-  wear_in_90_days = position.wear.diameter.units * 90 / 3650
-  @readies(limits, size, size.diameter.units - limits.scrap_diameter.units - wear_in_90_days - 1)
-}
-
-pub spec fn Order.can_fit(
-  self,
-  limits: Limits,
-  condition: Condition,
-  axle: Int,
-  spare: Spare,
-) -> Bool {
-  0 <= axle < condition.layout.axle_count()
-    and @can_use(limits, spare.left, condition.wheels[2 * axle])
-    and @can_use(limits, spare.right, condition.wheels[2 * axle + 1])
-}
-
-// Why a spare can't be fitted: the wheel that would go in this position is too small after `cut`.
-pub data Misfit { wheel: Wheel, cut: Cut, is_below_scrap: Bool }
-
-pub fn Order.misfit(
-  self,
-  limits: Limits,
-  condition: Condition,
-  axle: Int,
-  spare: Spare,
-) -> Misfit? {
-  require 0 <= axle < condition.layout.axle_count()
-  claim (result is none) == @can_fit(limits, condition, axle, spare)
-
-  if @misfit_at(limits, condition, 2 * axle, spare.left) is some(misfit) { return misfit }
-  @misfit_at(limits, condition, 2 * axle + 1, spare.right)
-}
-
-fn Order.misfit_at(
-  self,
-  limits: Limits,
-  condition: Condition,
-  wheel: Wheel,
-  size: Reading,
-) -> Misfit? {
-  cut = readying_cut(limits, size, @flange)
-  rate = condition.wheels[wheel].wear.diameter
-  if not forecast.is_near_scrap(limits, size.diameter, rate, cut) { return none }
-  Misfit { wheel, cut, is_below_scrap: size.diameter - cut < limits.scrap_diameter }
-}
-
 // A wheel that couldn't be cut to match with the order's spares on. It needn't be a spare's.
-pub fn Order.stuck_wheel(self, limits: Limits, condition: Condition) -> Wheel? {
-  with_new = @without_spares(limits, condition.layout, condition.sizes_on(@day))
+pub fn stuck_wheel(limits: Limits, condition: Condition, order: Order) -> Wheel? {
+  with_new = without_spares(limits, condition.layout, order, condition.sizes_on(order.day))
   lathe.stuck_wheel(
     limits,
     condition.layout,
-    requests_for(@fit_spares(limits, condition, with_new)),
+    requests_for(fit_spares(limits, condition, order, with_new)),
   )
 }
-
-pub type Months = Decimal(1)
 
 pub data Step {
   wheel: Wheel,
@@ -241,8 +145,8 @@ pub fn steps_for(limits: Limits, condition: Condition, order: Order) -> List<Ste
     if not step.is_replaced() {
       step.spare is none and step.start == step.before
     } else if order.spares.get(i / 2) is some(spare)
-        and order.can_fit(limits, condition, i / 2, spare)
-        and order.stuck_wheel(limits, condition) is none {
+        and misfits.can_fit(limits, condition, order, i / 2, spare)
+        and stuck_wheel(limits, condition, order) is none {
       step.spare == spare.serial and step.start == if i % 2 == 0 { spare.left } else { spare.right }
     } else {
       step.spare is none
@@ -290,7 +194,7 @@ pub fn steps_for(limits: Limits, condition: Condition, order: Order) -> List<Ste
 
   // And none goes for that reason if there's any way to cut the car that keeps them all.
   claim every others: List<Length> {
-    if order.could_end_at(limits, condition.layout, condition.sizes_on(order.day), others) {
+    if could_end_at(limits, condition.layout, order, condition.sizes_on(order.day), others) {
       every step in result { step.reason != Reason.unmatchable }
     }
   }
@@ -369,8 +273,8 @@ pub fn steps_for(limits: Limits, condition: Condition, order: Order) -> List<Ste
   }
 
   sizes = condition.sizes_on(order.day)
-  with_new = order.without_spares(limits, condition.layout, sizes)
-  fitted = order.fit_spares(limits, condition, with_new)
+  with_new = without_spares(limits, condition.layout, order, sizes)
+  fitted = fit_spares(limits, condition, order, with_new)
   can_be_matched = lathe.stuck_wheel(limits, condition.layout, requests_for(fitted)) is none
   pieces = if can_be_matched { fitted } else { with_new }
   outcomes = lathe.propose(limits, condition.layout, requests_for(pieces))
@@ -434,8 +338,13 @@ fn requests_for(pieces: [Workpiece]) -> List<Request> {
 
 // What goes on the lathe in each position, for a car that comes in at these sizes. Each wheelset
 // that goes gives way to a new one here, so that the store has no say in which go.
-fn Order.without_spares(self, limits: Limits, layout: Layout, sizes: [Reading]) -> List<Workpiece> {
-  require sizes.size == layout.wheel_count() and @jobs.size == sizes.size
+fn without_spares(
+  limits: Limits,
+  layout: Layout,
+  order: Order,
+  sizes: [Reading],
+) -> List<Workpiece> {
+  require sizes.size == layout.wheel_count() and order.jobs.size == sizes.size
   claim result.size == sizes.size and lathe.are_sound(limits, layout, requests_for(result))
   claim lathe.needs_no_light_cut(limits, layout, requests_for(result))
   claim every i, piece in result {
@@ -445,14 +354,15 @@ fn Order.without_spares(self, limits: Limits, layout: Layout, sizes: [Reading]) 
           and piece.cut == 0
       } else {
         piece.size == sizes[i]
-          and @is_met(i, limits, sizes[i], piece.cut)
-          and not @is_met(i, limits, sizes[i], piece.cut - 0.1)
+          and order.is_met(i, limits, sizes[i], piece.cut)
+          and not order.is_met(i, limits, sizes[i], piece.cut - 0.1)
       }
   }
 
   claim every i, piece in result {
     (piece.is_replacement() and piece.reason != Reason.unmatchable)
-      == (@rules_out(i, limits, sizes[i]) or @rules_out(mate_of(i), limits, sizes[mate_of(i)]))
+      == (rules_out(limits, order, i, sizes[i])
+        or rules_out(limits, order, mate_of(i), sizes[mate_of(i)]))
   }
 
   claim every i, piece in result {
@@ -460,26 +370,27 @@ fn Order.without_spares(self, limits: Limits, layout: Layout, sizes: [Reading]) 
   }
 
   claim every others: List<Length> {
-    if @could_end_at(limits, layout, sizes, others) {
+    if could_end_at(limits, layout, order, sizes, others) {
       every piece in result { piece.reason != Reason.unmatchable }
     }
   }
 
   claim every i, piece in result {
     piece.reason == result[mate_of(i)].reason
-      and if @reason_asked(i) is some(given) {
+      and if order.reason_asked(i) is some(given) {
         piece.reason == given
       } else {
         piece.reason?.is_forced != false
       }
   }
 
-  cuts = List.filled_by(sizes.size, i => cut_for(limits, sizes[i], @jobs[i], @flange))
+  cuts =
+    List.filled_by(sizes.size, i => orders.cut_for(limits, sizes[i], order.jobs[i], order.flange))
   is_too_small =
     List.filled_by(sizes.size, i => sizes[i].diameter - cuts[i] < limits.scrap_diameter)
 
   // Two wheels are pressed onto one axle, so they're replaced together.
-  pieces = List.filled_by(sizes.size, i => if @reason_asked(i) is some(reason) {
+  pieces = List.filled_by(sizes.size, i => if order.reason_asked(i) is some(reason) {
     new_wheel(limits, reason)
   } else if is_too_small[i] or is_too_small[mate_of(i)] {
     new_wheel(limits, :too_small)
@@ -538,26 +449,26 @@ spec fn only_loses_small_wheelsets(
 }
 
 // Puts each of the order's spares that can be fitted in the place of its axle's new wheelset.
-fn Order.fit_spares(
-  self,
+fn fit_spares(
   limits: Limits,
   condition: Condition,
+  order: Order,
   pieces: [Workpiece],
 ) -> List<Workpiece> {
   require pieces.size == condition.wheels.size
   claim result.size == pieces.size
   claim every i, piece in result {
     if pieces[i].is_replacement()
-        and @spares.get(i / 2) is some(chosen)
-        and @can_fit(limits, condition, i / 2, chosen) {
+        and order.spares.get(i / 2) is some(chosen)
+        and misfits.can_fit(limits, condition, order, i / 2, chosen) {
       piece == Workpiece {
         ..pieces[i],
         size: chosen.size_at(i),
         cut: piece.cut,
         spare: chosen.serial,
       }
-        and @readies(limits, piece.size, piece.cut.units)
-        and not @readies(limits, piece.size, piece.cut.units - 1)
+        and order.readies(limits, piece.size, piece.cut.units)
+        and not order.readies(limits, piece.size, piece.cut.units - 1)
         and piece.size.diameter - piece.cut > limits.scrap_diameter
     } else {
       piece == pieces[i]
@@ -567,13 +478,13 @@ fn Order.fit_spares(
   List.filled_by(pieces.size, wheel => {
     axle = axle_of(wheel)
     if pieces[wheel].is_replacement()
-        and @spares.get(axle) is some(spare)
-        and @misfit(limits, condition, axle, spare) is none {
+        and order.spares.get(axle) is some(spare)
+        and misfits.misfit_of(limits, condition, order, axle, spare) is none {
       size = spare.size_at(wheel)
       Workpiece {
         ..pieces[wheel],
         size,
-        cut: readying_cut(limits, size, @flange),
+        cut: orders.readying_cut(limits, size, order.flange),
         spare: spare.serial,
       }
     } else {
@@ -587,22 +498,6 @@ fn new_wheel(limits: Limits, reason: Reason) -> Workpiece {
   Workpiece { size, cut: 0, reason }
 }
 
-pub fn cut_for(limits: Limits, size: Reading, job: Job, flange: Length) -> Cut {
-  for_shape = if job.reshape { reshaping_cut(limits, size, flange) } else { 0 }
-  for_damage = if job.damage > 0 { max(job.damage, limits.lightest_cut) } else { 0 }
-  max(for_shape, for_damage)
-}
-
-fn readying_cut(limits: Limits, size: Reading, flange: Length) -> Cut {
-  if size.flange < flange { reshaping_cut(limits, size, flange) } else { 0 }
-}
-
-// This is rounded up, so that the flange does come back to `flange`.
-fn reshaping_cut(limits: Limits, size: Reading, flange: Length) -> Cut {
-  needed = Mm.units(((flange - size.flange).units * limits.cut_ratio.units).ceil_div(10))
-  max(needed, limits.lightest_cut)
-}
-
 fn step_for(
   limits: Limits,
   wheel: Wheel,
@@ -611,7 +506,7 @@ fn step_for(
   outcome: Outcome,
 ) -> Step {
   cut: Mm = piece.size.diameter - outcome.diameter
-  flange = flange_after(limits, piece.size.flange, cut)
+  flange = orders.flange_after(limits, piece.size.flange, cut)
   Step {
     wheel,
     before,
@@ -626,64 +521,6 @@ fn step_for(
   }
 }
 
-// Any cut wins back some flange, even one that was only made to match a partner.
-fn flange_after(limits: Limits, flange: Length, cut: Mm) -> Length {
-  claim every wanted: Length {
-    if 10 * cut.units >= (wanted - flange).units * limits.cut_ratio.units {
-      result >= min(wanted, limits.full_flange)
-    }
-  }
-
-  regained = Mm.units(cut.units * 10 / limits.cut_ratio.units)
-  max(flange, min(flange + regained, limits.full_flange))
-}
-
-// The months of running that a step costs a wheel. `discarded` is what a replaced one had left, and
-// `sizing` is all that's cut from its replacement.
-pub data Cost { own: Months, forced: Months, sizing: Months, discarded: Months }
-
-pub fn Cost.total(self) -> Months { @own + @forced + @sizing + @discarded }
-
-// This is none if metal goes from a wheel that has no wear rate to turn it into time.
-pub fn Step.cost(self, limits: Limits, wear: Wear) -> Cost? {
-  if @is_replaced() {
-    return Cost {
-      own: 0,
-      forced: 0,
-      sizing: try months_in(@cut(), limits, wear),
-      discarded: try months_in(max(@before.diameter - limits.scrap_diameter, 0), limits, wear),
-    }
-  }
-
-  Cost {
-    own: try months_in(@own_cut, limits, wear),
-    forced: try months_in(@forced_cut, limits, wear),
-    sizing: 0,
-    discarded: 0,
-  }
-}
-
-pub fn total_cost(limits: Limits, condition: Condition, steps: [Step]) -> Cost? {
-  var total = Cost { own: 0, forced: 0, sizing: 0, discarded: 0 }
-  for step in steps {
-    cost = try step.cost(limits, condition.wheels[step.wheel].wear)
-    total.own += cost.own
-    total.forced += cost.forced
-    total.sizing += cost.sizing
-    total.discarded += cost.discarded
-  }
-
-  total
-}
-
-// A wheel loses diameter in two ways: its tread wears, and the lathe makes good its flange.
-fn months_in(metal: Mm, limits: Limits, wear: Wear) -> Months? {
-  if metal == 0 { return 0 }
-  thousandths_a_year = wear.diameter.units * 10 + wear.flange.units * limits.cut_ratio.units
-  if thousandths_a_year == 0 { return none }
-  Months.from_ratio(metal.units * 100 * 12, thousandths_a_year, :half_up)
-}
-
 // The car as it would leave the lathe, with each position wearing as it did before.
 pub fn condition_after(before: Condition, day: Int, steps: [Step]) -> Condition {
   claim result.day == day and result.layout == before.layout
@@ -693,8 +530,4 @@ pub fn condition_after(before: Condition, day: Int, steps: [Step]) -> Condition 
 
   wheels = steps.map(step => WheelState { ..before.wheels[step.wheel], size: step.after })
   Condition { ..before, day, wheels }
-}
-
-pub fn asked_if(is_wanted: Bool) -> AskedReason? {
-  if is_wanted { :asked } else { none }
 }

@@ -1,4 +1,5 @@
 import ./helpers { steady, steady_car }
+import ./life
 import ./limits { example_limits }
 import ./wheels { Length, Reading }
 
@@ -9,7 +10,7 @@ test "a suggested visit reshapes the wheel that's due, at the sizes expected tha
   expect steps.map(step => step.own_cut) == [15, 0, 0, 0]
   expect steps.map(step => step.forced_cut) == [0, 14.5, 5, 5]
   expect steps.map(step => step.after.flange) == [32, 32, 31, 31]
-  expect steps.map(step => step.cost(example_limits, steady)?.total()) == [18, 17.4, 6, 6]
+  expect steps.map(step => life.cost_of(step, example_limits, steady)?.total()) == [18, 17.4, 6, 6]
 }
 
 test "a wheel that's due within 90 days of the visit is reshaped with it" {

@@ -6,7 +6,7 @@ import extra/data_table { DataTable, column }
 import ../depot
 import ../rules/fleet { Summary }
 import ../rules/forecast
-import ../rules/plans { Months }
+import ../rules/life { Months }
 import ../words
 import ../drawings/diary { Diary }
 import ./car_dialog { AddCarDialog }

@@ -4,7 +4,10 @@ import extra/data_table { column }
 import ../depot
 import ../rules/fitting { Alternative, Obstacle, Pick, Stock }
 import ../rules/forecast { Condition }
-import ../rules/plans { Misfit, Order }
+import ../rules/life
+import ../rules/misfits { Misfit }
+import ../rules/orders { Order }
+import ../rules/plans
 import ../rules/wheels { wheel_name }
 import ../words
 
@@ -75,7 +78,7 @@ view PickButton(row: Row, axle: Int, is_chosen: Bool, on.pick: Pick) {
 }
 
 fn row_of(choice: Alternative, condition: Condition, day: Int) -> Row {
-  cost = plans.total_cost(depot.limits, condition, choice.steps)
+  cost = life.total_cost(depot.limits, condition, choice.steps)
   after = plans.condition_after(condition, day, choice.steps)
   Row {
     serial: choice.spare?.serial,

@@ -3,7 +3,7 @@ import icons { Icon }
 import ../depot
 import ../rules/choices { Choices }
 import ../rules/forecast { Condition }
-import ../rules/plans { Order }
+import ../rules/orders { Order }
 import ../rules/wear { days_in_a_year }
 import ../rules/wheels { Wheel, wheel_name }
 import ../words

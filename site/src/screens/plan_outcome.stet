@@ -4,7 +4,9 @@ import ../depot
 import ../drawings/cascade { Cascade }
 import ../rules/fitting { Pick, Stock }
 import ../rules/forecast { Condition }
-import ../rules/plans { Months, Order, Reason, Step }
+import ../rules/life { Months }
+import ../rules/orders { Order, Reason }
+import ../rules/plans { Step }
 import ../rules/wheels { Layout, Tie, Wheel, axle_of, wheel_name }
 import ../words
 import ./plan_choices { AxleChoices }
@@ -17,7 +19,7 @@ pub view PlanOutcome(
   on.reshape: Wheel,
   on.pick: (Int, Pick),
 ) {
-  live cost = plans.total_cost(depot.limits, condition, steps)
+  live cost = life.total_cost(depot.limits, condition, steps)
 
   <h2 class="work">
     "{words.work(steps)} " <small>"for a visit on {words.day(order.day)}"</small>
@@ -71,9 +73,9 @@ fn sizes_note(condition: Condition, day: Int) -> Text {
 }
 
 table explain(reason: Reason) -> Text {
-  :asked => "is replaced"
-  :near_scrap => "is replaced, as the lightest cut to match would leave a wheel within {forecast.soon_days} days of the scrap size"
-  :too_small => "has to go, as it would leave the lathe below the scrap size"
+  :asked       => "is replaced"
+  :near_scrap  => "is replaced, as the lightest cut to match would leave a wheel within {forecast.soon_days} days of the scrap size"
+  :too_small   => "has to go, as it would leave the lathe below the scrap size"
   :unmatchable => "has to go, as the lightest cut to match would leave a wheel at or below the scrap size"
 }
 

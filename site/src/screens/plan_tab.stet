@@ -6,7 +6,8 @@ import ../rules/choices { Choices }
 import ../rules/fitting
 import ../rules/fleet
 import ../rules/forecast { Condition }
-import ../rules/plans { Reason, Step }
+import ../rules/orders { Reason }
+import ../rules/plans { Step }
 import ../rules/wheels { Wheel, axle_of, wheel_name }
 import ./entry_dialog { Planned }
 import ./plan_controls { PlanControls }

@@ -3,7 +3,8 @@ import fields
 import extra/data_table { column }
 import ../depot
 import ../rules/forecast { Condition }
-import ../rules/plans { Months, Step }
+import ../rules/life { Months }
+import ../rules/plans { Step }
 import ../rules/wheels { Layout, Length, Mm, wheel_name }
 
 data Row {
@@ -32,7 +33,7 @@ pub view PlanTable(condition: Condition, steps: List<Step>) {
     cut: step.cut(),
     after: step.after.diameter,
     flange: "{step.start.flange} → {step.after.flange}",
-    life_lost: step.cost(depot.limits, condition.wheels[step.wheel].wear)?.total(),
+    life_lost: life.cost_of(step, depot.limits, condition.wheels[step.wheel].wear)?.total(),
   })
 
   live columns = [
