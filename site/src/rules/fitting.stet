@@ -7,6 +7,7 @@ import ./orders { Order }
 import ./plans { Step }
 import ./spares { Spare }
 import ./wheels { Wheel }
+import ./workpieces
 
 // The car that a spare is suggested for, and the day of that car's plan.
 pub data Taker { id: Int, name: Text, day: Int }
@@ -114,7 +115,7 @@ fn obstacle(
   }
 
   changed = fitted_with(order, axle, spare)
-  if plans.stuck_wheel(limits, condition, changed) is some(wheel) { return :stuck(wheel) }
+  if workpieces.stuck_wheel(limits, condition, changed) is some(wheel) { return :stuck(wheel) }
   :near_scrap(try near_scrap.caused_by_spares(limits, condition, changed))
 }
 

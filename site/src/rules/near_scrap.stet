@@ -33,50 +33,6 @@ pub fn with_replacements(
   }
 }
 
-// For claims: each job is as it was, unless the lightest cut would leave its wheel within 90 days
-// of the scrap size, and it's now to be replaced for that reason.
-pub spec fn only_gives_up_small_wheels(
-  limits: Limits,
-  condition: Condition,
-  before: Order,
-  after: Order,
-  excused: [Wheel],
-) -> Bool {
-  identical(after, Order { ..before, jobs: after.jobs })
-    and after.jobs.size == before.jobs.size
-    and after.jobs.size == condition.wheels.size
-    and every i, job in after.jobs {
-      job == before.jobs[i]
-        or (job == Job { ..before.jobs[i], replace: :near_scrap }
-          and not excused.has(i)
-          and is_small(limits, condition, before.day, i))
-    }
-}
-
-spec fn is_small(limits: Limits, condition: Condition, day: Int, wheel: Int) -> Bool {
-  require 0 <= wheel < condition.wheels.size
-
-  left = condition.sizes_on(day)[wheel].diameter - limits.lightest_cut - limits.scrap_diameter
-  left.units * 3650 <= condition.wheels[wheel].wear.diameter.units * 90
-}
-
-// For claims: if the order has no such wheel without its spares, it has none with them.
-pub spec fn spares_add_none(limits: Limits, condition: Condition, order: Order) -> Bool {
-  if deepens_none_near_scrap(limits, condition, Order { ..order, spares: Map() }, []) {
-    deepens_none_near_scrap(limits, condition, order, [])
-  }
-}
-
-pub spec fn deepens_none_near_scrap(
-  limits: Limits,
-  condition: Condition,
-  order: Order,
-  excused: [Wheel],
-) -> Bool {
-  first_deepened_near_scrap(limits, condition, order, excused) returns _
-    and first_deepened_near_scrap(limits, condition, order, excused) is none
-}
-
 // The first such wheel that the order's spares are to blame for. One that staff have kept, though
 // it gets such a cut among new wheelsets too, doesn't count against them.
 pub fn caused_by_spares(limits: Limits, condition: Condition, order: Order) -> Wheel? {
@@ -95,6 +51,7 @@ pub fn caused_by_spares(limits: Limits, condition: Condition, order: Order) -> W
   first_deepened_near_scrap(limits, condition, order, excused)
 }
 
+// The next wheel to deal with, of those whose deepened cut leaves them near the scrap size.
 fn first_deepened_near_scrap(
   limits: Limits,
   condition: Condition,
@@ -110,7 +67,7 @@ fn first_deepened_near_scrap(
       }
   } else {
     every step in plans.steps_for(limits, condition, order) {
-      excused.has(step.wheel) or not step.is_deepened_near_scrap(limits, condition)
+      excused.has(step.wheel) or not is_deepened_near_scrap(limits, condition, step)
     }
   }
 
@@ -141,4 +98,59 @@ fn deepened_wheels(limits: Limits, layout: Layout, steps: [Step], at_risk: [Whee
 
 fn requests_for(steps: [Step]) -> List<Request> {
   steps.map(step => Request { diameter: step.start.diameter, cut: step.own_cut })
+}
+
+// For claims: the wheel isn't new, and after its deepened cut it reaches the scrap size in 90 days.
+pub spec fn is_deepened_near_scrap(limits: Limits, condition: Condition, step: Step) -> Bool {
+  left = step.after.diameter - limits.scrap_diameter
+  step.is_deepened
+    and (not step.is_replaced() or step.spare is not none)
+    and step.wheel < condition.wheels.size
+    and left.units * 3650 <= condition.wheels[step.wheel].wear.diameter.units * 90
+}
+
+// For claims: each job is as it was, unless the lightest cut would leave its wheel within 90 days
+// of the scrap size, and it's now to be replaced for that reason.
+pub spec fn only_gives_up_small_wheels(
+  limits: Limits,
+  condition: Condition,
+  before: Order,
+  after: Order,
+  excused: [Wheel],
+) -> Bool {
+  identical(after, Order { ..before, jobs: after.jobs })
+    and after.jobs.size == before.jobs.size
+    and after.jobs.size == condition.wheels.size
+    and every i, job in after.jobs {
+      job == before.jobs[i]
+        or (job == Job { ..before.jobs[i], replace: :near_scrap }
+          and not excused.has(i)
+          and is_small(limits, condition, before.day, i))
+    }
+}
+
+// For claims: the lightest cut would leave the wheel within 90 days of the scrap size.
+spec fn is_small(limits: Limits, condition: Condition, day: Int, wheel: Int) -> Bool {
+  require 0 <= wheel < condition.wheels.size
+
+  left = condition.sizes_on(day)[wheel].diameter - limits.lightest_cut - limits.scrap_diameter
+  left.units * 3650 <= condition.wheels[wheel].wear.diameter.units * 90
+}
+
+// For claims: if the order has no such wheel without its spares, it has none with them.
+pub spec fn spares_add_none(limits: Limits, condition: Condition, order: Order) -> Bool {
+  if deepens_none_near_scrap(limits, condition, Order { ..order, spares: Map() }, []) {
+    deepens_none_near_scrap(limits, condition, order, [])
+  }
+}
+
+// For claims: no wheel but those that are excused gets a deepened cut to near the scrap size.
+pub spec fn deepens_none_near_scrap(
+  limits: Limits,
+  condition: Condition,
+  order: Order,
+  excused: [Wheel],
+) -> Bool {
+  first_deepened_near_scrap(limits, condition, order, excused) returns _
+    and first_deepened_near_scrap(limits, condition, order, excused) is none
 }

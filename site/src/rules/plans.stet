@@ -1,54 +1,11 @@
 // A plan for one lathe visit: what's done to each wheel, and why.
 import ./forecast { Condition, WheelState }
-import ./lathe { Cut, Outcome, Request }
+import ./lathe { Outcome }
 import ./limits { Limits }
 import ./misfits
 import ./orders { Order, Reason }
-import ./wheels { Layout, Length, Mm, Reading, Wheel, axle_of, mate_of, share_an_axle }
-
-// For claims: a wheel is asked to go, or even a cut down to the scrap size wouldn't do its job.
-spec fn rules_out(limits: Limits, order: Order, wheel: Wheel, size: Reading) -> Bool {
-  order.jobs[wheel].replace is not none
-    or not order.is_met(wheel, limits, size, size.diameter - limits.scrap_diameter)
-}
-
-// For claims: the lightest cut would scrap one of these two wheels, or even a new one.
-spec fn may_get_stuck(limits: Limits, wheel: Reading, mate: Reading) -> Bool {
-  smallest = min(min(wheel.diameter, mate.diameter), limits.new_diameter)
-  limits.lightest_cut > 0 and smallest - limits.lightest_cut <= limits.scrap_diameter
-}
-
-// For claims: the lathe could cut a car of these sizes to these diameters, all above the scrap
-// size, with new wheelsets for just those that are ruled out.
-spec fn could_end_at(
-  limits: Limits,
-  layout: Layout,
-  order: Order,
-  sizes: [Reading],
-  diameters: [Length],
-) -> Bool {
-  count = layout.wheel_count()
-  if order.jobs.size != count or sizes.size != count or diameters.size != count { return false }
-  every i, diameter in diameters {
-    is_new = rules_out(limits, order, i, sizes[i])
-      or rules_out(limits, order, mate_of(i), sizes[mate_of(i)])
-    cut = (if is_new { limits.new_diameter } else { sizes[i].diameter }) - diameter
-    diameter > limits.scrap_diameter
-      and (cut == 0 or cut >= limits.lightest_cut)
-      and (is_new or order.is_met(i, limits, sizes[i], cut))
-      and every j, other in diameters { limits.off_lathe.allow(layout, i, j, diameter - other) }
-  }
-}
-
-// A wheel that couldn't be cut to match with the order's spares on. It needn't be a spare's.
-pub fn stuck_wheel(limits: Limits, condition: Condition, order: Order) -> Wheel? {
-  with_new = without_spares(limits, condition.layout, order, condition.sizes_on(order.day))
-  lathe.stuck_wheel(
-    limits,
-    condition.layout,
-    requests_for(fit_spares(limits, condition, order, with_new)),
-  )
-}
+import ./wheels { Layout, Length, Mm, Reading, Wheel, mate_of, share_an_axle }
+import ./workpieces { Workpiece, requests_for }
 
 pub data Step {
   wheel: Wheel,
@@ -71,15 +28,6 @@ pub data Step {
 pub fn Step.is_replaced(self) -> Bool { @reason is not none }
 
 pub fn Step.cut(self) -> Mm { @own_cut + @forced_cut }
-
-// For claims: the wheel isn't new, and after its deepened cut it reaches the scrap size in 90 days.
-pub spec fn Step.is_deepened_near_scrap(self, limits: Limits, condition: Condition) -> Bool {
-  left = @after.diameter - limits.scrap_diameter
-  @is_deepened
-    and (not @is_replaced() or @spare is not none)
-    and @wheel < condition.wheels.size
-    and left.units * 3650 <= condition.wheels[@wheel].wear.diameter.units * 90
-}
 
 pub fn metal(steps: [Step]) -> Mm { Mm.units(steps.sum(step => step.cut().units)) }
 
@@ -146,7 +94,7 @@ pub fn steps_for(limits: Limits, condition: Condition, order: Order) -> List<Ste
       step.spare is none and step.start == step.before
     } else if order.spares.get(i / 2) is some(spare)
         and misfits.can_fit(limits, condition, order, i / 2, spare)
-        and stuck_wheel(limits, condition, order) is none {
+        and workpieces.stuck_wheel(limits, condition, order) is none {
       step.spare == spare.serial and step.start == if i % 2 == 0 { spare.left } else { spare.right }
     } else {
       step.spare is none
@@ -188,13 +136,19 @@ pub fn steps_for(limits: Limits, condition: Condition, order: Order) -> List<Ste
   // That takes a wheel of its own, or else a new one, that the lightest cut would scrap.
   claim every i, step in result {
     if step.reason == Reason.unmatchable {
-      may_get_stuck(limits, step.before, result[mate_of(i)].before)
+      workpieces.may_get_stuck(limits, step.before, result[mate_of(i)].before)
     }
   }
 
   // And none goes for that reason if there's any way to cut the car that keeps them all.
   claim every others: List<Length> {
-    if could_end_at(limits, condition.layout, order, condition.sizes_on(order.day), others) {
+    if workpieces.could_end_at(
+      limits,
+      condition.layout,
+      order,
+      condition.sizes_on(order.day),
+      others,
+    ) {
       every step in result { step.reason != Reason.unmatchable }
     }
   }
@@ -273,23 +227,46 @@ pub fn steps_for(limits: Limits, condition: Condition, order: Order) -> List<Ste
   }
 
   sizes = condition.sizes_on(order.day)
-  with_new = without_spares(limits, condition.layout, order, sizes)
-  fitted = fit_spares(limits, condition, order, with_new)
+  with_new = workpieces.without_spares(limits, condition.layout, order, sizes)
+  fitted = workpieces.fit_spares(limits, condition, order, with_new)
   can_be_matched = lathe.stuck_wheel(limits, condition.layout, requests_for(fitted)) is none
   pieces = if can_be_matched { fitted } else { with_new }
   outcomes = lathe.propose(limits, condition.layout, requests_for(pieces))
   List.filled_by(sizes.size, i => step_for(limits, i, sizes[i], pieces[i], outcomes[i]))
 }
 
-// For claims: these diameters match, and give each wheel its own cut in a way that the lathe can.
-spec fn could_stand_for(limits: Limits, layout: Layout, steps: [Step], sizes: [Length]) -> Bool {
-  if sizes.size != steps.size or sizes.size != layout.wheel_count() { return false }
-  every i, step in steps {
-    cut = step.start.diameter - sizes[i]
-    cut >= step.own_cut
-      and (cut == 0 or cut >= limits.lightest_cut)
-      and every j, other in sizes { limits.off_lathe.allow(layout, i, j, sizes[i] - other) }
+fn step_for(
+  limits: Limits,
+  wheel: Wheel,
+  before: Reading,
+  piece: Workpiece,
+  outcome: Outcome,
+) -> Step {
+  cut: Mm = piece.size.diameter - outcome.diameter
+  flange = orders.flange_after(limits, piece.size.flange, cut)
+  Step {
+    wheel,
+    before,
+    start: piece.size,
+    after: Reading { diameter: outcome.diameter, flange },
+    reason: piece.reason,
+    spare: piece.spare,
+    own_cut: piece.cut,
+    forced_cut: cut - piece.cut,
+    follows: outcome.follows,
+    is_deepened: outcome.is_deepened,
   }
+}
+
+// The car as it would leave the lathe, with each position wearing as it did before.
+pub fn condition_after(before: Condition, day: Int, steps: [Step]) -> Condition {
+  claim result.day == day and result.layout == before.layout
+  claim every i, wheel in result.wheels {
+    wheel.size == steps[i].after and wheel.wear == before.wheels[steps[i].wheel].wear
+  }
+
+  wheels = steps.map(step => WheelState { ..before.wheels[step.wheel], size: step.after })
+  Condition { ..before, day, wheels }
 }
 
 // No metal is wasted. Take any other diameters that do the job of each wheel that stays and of
@@ -327,207 +304,13 @@ pub proof fn takes_the_least(
   }
 }
 
-// A wheel that goes on the lathe, with the cut that it needs for its own sake.
-data Workpiece { size: Reading, cut: Cut, reason: Reason? = none, spare: Text? = none }
-
-fn Workpiece.is_replacement(self) -> Bool { @reason is not none }
-
-fn requests_for(pieces: [Workpiece]) -> List<Request> {
-  pieces.map(piece => Request { diameter: piece.size.diameter, cut: piece.cut })
-}
-
-// What goes on the lathe in each position, for a car that comes in at these sizes. Each wheelset
-// that goes gives way to a new one here, so that the store has no say in which go.
-fn without_spares(
-  limits: Limits,
-  layout: Layout,
-  order: Order,
-  sizes: [Reading],
-) -> List<Workpiece> {
-  require sizes.size == layout.wheel_count() and order.jobs.size == sizes.size
-  claim result.size == sizes.size and lathe.are_sound(limits, layout, requests_for(result))
-  claim lathe.needs_no_light_cut(limits, layout, requests_for(result))
-  claim every i, piece in result {
-    piece.spare is none
-      and if piece.is_replacement() {
-        piece.size == Reading { diameter: limits.new_diameter, flange: limits.full_flange }
-          and piece.cut == 0
-      } else {
-        piece.size == sizes[i]
-          and order.is_met(i, limits, sizes[i], piece.cut)
-          and not order.is_met(i, limits, sizes[i], piece.cut - 0.1)
-      }
+// For claims: these diameters match, and give each wheel its own cut in a way that the lathe can.
+spec fn could_stand_for(limits: Limits, layout: Layout, steps: [Step], sizes: [Length]) -> Bool {
+  if sizes.size != steps.size or sizes.size != layout.wheel_count() { return false }
+  every i, step in steps {
+    cut = step.start.diameter - sizes[i]
+    cut >= step.own_cut
+      and (cut == 0 or cut >= limits.lightest_cut)
+      and every j, other in sizes { limits.off_lathe.allow(layout, i, j, sizes[i] - other) }
   }
-
-  claim every i, piece in result {
-    (piece.is_replacement() and piece.reason != Reason.unmatchable)
-      == (rules_out(limits, order, i, sizes[i])
-        or rules_out(limits, order, mate_of(i), sizes[mate_of(i)]))
-  }
-
-  claim every i, piece in result {
-    if piece.reason == Reason.unmatchable { may_get_stuck(limits, sizes[i], sizes[mate_of(i)]) }
-  }
-
-  claim every others: List<Length> {
-    if could_end_at(limits, layout, order, sizes, others) {
-      every piece in result { piece.reason != Reason.unmatchable }
-    }
-  }
-
-  claim every i, piece in result {
-    piece.reason == result[mate_of(i)].reason
-      and if order.reason_asked(i) is some(given) {
-        piece.reason == given
-      } else {
-        piece.reason?.is_forced != false
-      }
-  }
-
-  cuts =
-    List.filled_by(sizes.size, i => orders.cut_for(limits, sizes[i], order.jobs[i], order.flange))
-  is_too_small =
-    List.filled_by(sizes.size, i => sizes[i].diameter - cuts[i] < limits.scrap_diameter)
-
-  // Two wheels are pressed onto one axle, so they're replaced together.
-  pieces = List.filled_by(sizes.size, i => if order.reason_asked(i) is some(reason) {
-    new_wheel(limits, reason)
-  } else if is_too_small[i] or is_too_small[mate_of(i)] {
-    new_wheel(limits, :too_small)
-  } else {
-    Workpiece { size: sizes[i], cut: cuts[i] }
-  })
-
-  replace_stuck(limits, layout, pieces)
-}
-
-// Wheelsets that can't be matched go one at a time, as each may free the rest. If it's a new wheel
-// that's stuck, they all go, since a car of new wheels needs no cut.
-fn replace_stuck(limits: Limits, layout: Layout, given: List<Workpiece>) -> List<Workpiece> {
-  proved require lathe.are_sound(limits, layout, requests_for(given))
-  proved require every i, piece in given { piece.reason == given[mate_of(i)].reason }
-
-  proved require every piece in given {
-    if piece.reason is some(reason) { piece == new_wheel(limits, reason) }
-  }
-
-  claim lathe.needs_no_light_cut(limits, layout, requests_for(result))
-  claim identical(result, given) or not lathe.can_be_matched(limits, layout, requests_for(given))
-  claim only_loses_small_wheelsets(limits, given, result)
-
-  var pieces = given
-  loop {
-    decreases pieces.count(piece => not piece.is_replacement())
-    invariant only_loses_small_wheelsets(limits, given, pieces)
-
-    stuck = lathe.stuck_wheel(limits, layout, requests_for(pieces)) else return pieces
-    pieces = List.filled_by(pieces.size, i => {
-      goes = axle_of(i) == axle_of(stuck) or pieces[stuck].is_replacement()
-      if goes and not pieces[i].is_replacement() {
-        new_wheel(limits, :unmatchable)
-      } else {
-        pieces[i]
-      }
-    })
-  }
-}
-
-// For claims: each wheelset is as it was, or has gone whole because the lightest cut would scrap
-// one of its wheels, or a new one.
-spec fn only_loses_small_wheelsets(
-  limits: Limits,
-  before: [Workpiece],
-  after: [Workpiece],
-) -> Bool {
-  if after.size != before.size or before.size is not (4 | 8 | 12) { return false }
-  every i, piece in after {
-    has_gone = not before[i].is_replacement()
-      and piece == new_wheel(limits, :unmatchable)
-      and may_get_stuck(limits, before[i].size, before[mate_of(i)].size)
-    piece.reason == after[mate_of(i)].reason and (piece == before[i] or has_gone)
-  }
-}
-
-// Puts each of the order's spares that can be fitted in the place of its axle's new wheelset.
-fn fit_spares(
-  limits: Limits,
-  condition: Condition,
-  order: Order,
-  pieces: [Workpiece],
-) -> List<Workpiece> {
-  require pieces.size == condition.wheels.size
-  claim result.size == pieces.size
-  claim every i, piece in result {
-    if pieces[i].is_replacement()
-        and order.spares.get(i / 2) is some(chosen)
-        and misfits.can_fit(limits, condition, order, i / 2, chosen) {
-      piece == Workpiece {
-        ..pieces[i],
-        size: chosen.size_at(i),
-        cut: piece.cut,
-        spare: chosen.serial,
-      }
-        and order.readies(limits, piece.size, piece.cut.units)
-        and not order.readies(limits, piece.size, piece.cut.units - 1)
-        and piece.size.diameter - piece.cut > limits.scrap_diameter
-    } else {
-      piece == pieces[i]
-    }
-  }
-
-  List.filled_by(pieces.size, wheel => {
-    axle = axle_of(wheel)
-    if pieces[wheel].is_replacement()
-        and order.spares.get(axle) is some(spare)
-        and misfits.misfit_of(limits, condition, order, axle, spare) is none {
-      size = spare.size_at(wheel)
-      Workpiece {
-        ..pieces[wheel],
-        size,
-        cut: orders.readying_cut(limits, size, order.flange),
-        spare: spare.serial,
-      }
-    } else {
-      pieces[wheel]
-    }
-  })
-}
-
-fn new_wheel(limits: Limits, reason: Reason) -> Workpiece {
-  size = Reading { diameter: limits.new_diameter, flange: limits.full_flange }
-  Workpiece { size, cut: 0, reason }
-}
-
-fn step_for(
-  limits: Limits,
-  wheel: Wheel,
-  before: Reading,
-  piece: Workpiece,
-  outcome: Outcome,
-) -> Step {
-  cut: Mm = piece.size.diameter - outcome.diameter
-  flange = orders.flange_after(limits, piece.size.flange, cut)
-  Step {
-    wheel,
-    before,
-    start: piece.size,
-    after: Reading { diameter: outcome.diameter, flange },
-    reason: piece.reason,
-    spare: piece.spare,
-    own_cut: piece.cut,
-    forced_cut: cut - piece.cut,
-    follows: outcome.follows,
-    is_deepened: outcome.is_deepened,
-  }
-}
-
-// The car as it would leave the lathe, with each position wearing as it did before.
-pub fn condition_after(before: Condition, day: Int, steps: [Step]) -> Condition {
-  claim result.day == day and result.layout == before.layout
-  claim every i, wheel in result.wheels {
-    wheel.size == steps[i].after and wheel.wear == before.wheels[steps[i].wheel].wear
-  }
-
-  wheels = steps.map(step => WheelState { ..before.wheels[step.wheel], size: step.after })
-  Condition { ..before, day, wheels }
 }

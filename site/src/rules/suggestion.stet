@@ -18,7 +18,9 @@ pub fn suggested_steps(
   }
 
   // Nor does a deepened cut send one out for 90 days or less, unless it's new.
-  claim every step in result { not step.is_deepened_near_scrap(limits, condition) }
+  claim every step in result {
+    not near_scrap.is_deepened_near_scrap(limits, condition, step)
+  }
 
   // No spare is suggested that a car ahead has taken.
   claim every step in result {
@@ -29,7 +31,10 @@ pub fn suggested_steps(
   filled = fitting.with_spares(limits, condition, order, stock, Map())
   prove near_scrap.deepens_none_near_scrap(limits, condition, filled, [])
   steps = steps_for(limits, condition, filled)
-  prove every step in steps { not step.is_deepened_near_scrap(limits, condition) }
+  prove every step in steps {
+    not near_scrap.is_deepened_near_scrap(limits, condition, step)
+  }
+
   prove every i, step in steps { step.is_replaced() or order.jobs[i].replace is none }
   prove every step in steps { step.start.diameter - step.own_cut > limits.scrap_diameter }
   steps
