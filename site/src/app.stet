@@ -1,7 +1,7 @@
-// A depot's record of wheel wear. The rules are in rules/, the state is in depot.stet, and each
-// screen is in screens/.
+// A depot's record of wheel wear. The rules are in rules/, the state is in depot.stet and
+// saving.stet, and each screen is in screens/.
 import widgets/dialog
-import ./depot
+import ./saving
 import ./screens/car
 import ./screens/files
 import ./screens/fleet
@@ -10,7 +10,7 @@ import ./screens/limits
 import ./screens/spares
 
 // The text of a book that couldn't be read is only discarded once staff have said yes.
-claim before depot.discard_unread(_) { dialog.confirm returned true }
+claim before saving.discard_unread(_) { dialog.confirm returned true }
 
 view NotFound() at else in Frame {
   <title>"Not found"</title>

@@ -4,20 +4,16 @@ import icons { Icon }
 import json
 import uploads { DropZone, FileButton }
 import widgets/dialog
+import widgets/toasts
 import ../depot
 import ../rules/book { BadName, Book }
 import ../rules/spreadsheet
+import ../saving
 import ./confirmation { confirm_saved }
 import ./frame { Frame }
 
 pub view FilesScreen() at "/files" in Frame {
-  var unread = depot.unread_books()
-
-  task follow_the_book {
-    restart on depot.is_unreadable
-
-    @unread = depot.unread_books()
-  }
+  live unread = saving.unread_books()
 
   <title>"Files · Wheel Wear Book"</title>
   <header>
@@ -27,15 +23,15 @@ pub view FilesScreen() at "/files" in Frame {
     </hgroup>
   </header>
   <div class="columns">
-    <Backup can_discard={not @unread.is_empty()}/>
+    <Backup can_discard={not @unread.texts.is_empty()}/>
     <Spreadsheet/>
   </div>
-  if not @unread.is_empty() {
-    <Unread texts={@unread} on.discard={@unread = depot.unread_books()}/>
+  if not @unread.texts.is_empty() {
+    <Unread texts={@unread.texts}/>
   }
 }
 
-view Unread(texts: List<Text>, on.discard) {
+view Unread(texts: List<Text>) {
   fn download() {
     for at, text in texts {
       Files.download(File([text], "wheel-book-unread-{at + 1}.json"))
@@ -52,8 +48,7 @@ view Unread(texts: List<Text>, on.discard) {
       accept: "Discard",
       is_destructive: true,
     ) {
-      depot.discard_unread(seen)
-      await on.discard()
+      saving.discard_unread(seen)
     }
   }
 
@@ -78,7 +73,7 @@ view Backup(can_discard: Bool) {
   var is_unsaved = false
 
   task forget_once_saved {
-    run while @is_unsaved and depot.is_saved
+    run while @is_unsaved and saving.is_saved
 
     @is_unsaved = false
   }
@@ -104,9 +99,8 @@ view Backup(can_discard: Bool) {
       accept: "Restore",
       is_destructive: true,
     ) {
-      depot.restore(restored)
-      @is_unsaved = not depot.is_saved
-      if not @is_unsaved { confirm_saved("The backup is restored.") }
+      @is_unsaved = not depot.restore(restored)
+      if not @is_unsaved { toasts.show("The backup is restored.", kind: :success) }
     }
   }
 

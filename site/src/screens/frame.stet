@@ -4,12 +4,11 @@ import router
 import widgets/dialog
 import widgets/toasts
 import widgets/tooltips
-import ../depot
+import ../saving
 
 pub view Frame(children: view()) {
   live section = router.segments().first() else "cars"
-  live leaving =
-    router.hold_before_leaving(depot.has_save_failed, "Leave without your latest changes?")
+  live leaving = router.hold_before_leaving(saving.has_failed, "Leave without your latest changes?")
 
   // Changes that couldn't be saved are lost with the page, but not by a move between its screens.
   task allow_other_screens {
@@ -42,8 +41,8 @@ pub view Frame(children: view()) {
           class="ghost icon"
           aria-label="Undo"
           data-tip="Undo"
-          disabled={not depot.can_undo}
-          on.click={depot.undo()}
+          disabled={not saving.can_undo}
+          on.click={saving.undo()}
         >
           <Icon name={icons.undo_2}/>
         </button>
@@ -51,20 +50,20 @@ pub view Frame(children: view()) {
           class="ghost icon"
           aria-label="Redo"
           data-tip="Redo"
-          disabled={not depot.can_redo}
-          on.click={depot.redo()}
+          disabled={not saving.can_redo}
+          on.click={saving.redo()}
         >
           <Icon name={icons.redo_2}/>
         </button>
       </div>
     </header>
     <main class="flow">
-      if depot.is_unreadable {
+      if saving.is_unreadable {
         <p class="alert danger" role="alert">
           "The book that's saved in this browser couldn't be read, so the examples are showing. In Files, you can download it or restore a backup."
         </p>
       }
-      if depot.has_save_failed {
+      if saving.has_failed {
         <p class="alert danger" role="alert">
           "This browser couldn't save your latest changes. Download a backup from Files before you close the page."
         </p>
