@@ -104,10 +104,10 @@ fn match_and_deepen(
     }
 
     sizes = match_sizes(limits.off_lathe, layout, ceilings)
-    deepens =
-      layout.wheels().map(i => requests[i].is_to_deepen(limits, sizes[i]) and not held_back.has(i))
-    if not deepens.has(true) { return sizes }
-    ceilings = List.filled_by(sizes.size, i => if deepens[i] {
+    to_deepen = layout.wheels()
+      .filter(i => requests[i].is_to_deepen(limits, sizes[i]) and not held_back.has(i))
+    if to_deepen.is_empty() { return sizes }
+    ceilings = List.filled_by(sizes.size, i => if to_deepen.has(i) {
       Outcome {
         ..sizes[i],
         diameter: requests[i].diameter - limits.lightest_cut,
