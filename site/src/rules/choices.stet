@@ -2,11 +2,11 @@
 // haven't touched goes on following the suggestion, so moving the day brings in the wheels that are
 // due by then.
 import ./fitting { Pick }
-import ./forecast { Condition }
+import ./forecast { Condition, WheelState }
 import ./limits { Limits }
 import ./near_scrap
 import ./orders { Job, Order, Reason }
-import ./wheels { Layout, Length, Wheel, axle_of }
+import ./wheels { Layout, Length, Mm, Wheel, axle_of }
 
 pub data Choices {
   day: Int? = none,
@@ -98,11 +98,12 @@ pub fn Choices.own_order(self, limits: Limits, condition: Condition, today: Int)
 fn wears_out_soon(limits: Limits, condition: Condition, order: Order, wheel: Wheel) -> Bool {
   require wheel < order.jobs.size and wheel < condition.wheels.size
   spec before = condition.sizes_on(order.day)[wheel]
-  spec left_in_90_days = condition.sizes_on(order.day + 90)[wheel].diameter - limits.scrap_diameter
+  spec left_in_90_days =
+    tenths_left(limits, condition.wheels[wheel], order.day + 90 - condition.day)
   claim result
     == (left_in_90_days <= 0
       or (order.is_met(wheel, limits, before, before.diameter - limits.scrap_diameter)
-        and not order.is_met(wheel, limits, before, left_in_90_days - 0.1)))
+        and not order.is_met(wheel, limits, before, Mm.units(left_in_90_days - 1))))
 
   size = condition.sizes_on(order.day)[wheel]
   needed = orders.cut_for(limits, size, order.jobs[wheel], order.flange)
@@ -123,4 +124,11 @@ fn wears_out_soon(limits: Limits, condition: Condition, order: Order, wheel: Whe
 pub fn Choices.pick(edit self, axle: Int, pick: Pick) {
   if pick != :new { @picks.retain((_, earlier) => earlier != pick) }
   @picks[axle] = pick
+}
+
+// For claims: the tenths of a millimeter that a wheel has above the scrap size, some days after it
+// was measured.
+spec fn tenths_left(limits: Limits, wheel: WheelState, days: Int) -> Int {
+  (wheel.size.diameter - limits.scrap_diameter).units
+    - wheel.wear.diameter.units * max(days, 0) / 3650
 }

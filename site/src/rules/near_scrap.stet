@@ -74,6 +74,10 @@ fn first_deepened_near_scrap(
   steps = plans.steps_for(limits, condition, order)
   at_risk = condition.layout.wheels()
     .filter(i => not excused.has(i) and is_at_risk(limits, condition, steps[i]))
+  prove every i, step in steps {
+    if is_deepened_near_scrap(limits, condition, step) and not excused.has(i) { at_risk.has(i) }
+  }
+
   if at_risk.is_empty() { return none }
   deepened_wheels(limits, condition.layout, steps, at_risk).first_where(wheel => at_risk.has(wheel))
 }
@@ -90,14 +94,16 @@ fn is_at_risk(limits: Limits, condition: Condition, step: Step) -> Bool {
 // mark one that its partner's cut then takes further, but it shows as a light cut when the wheels
 // at risk are held back. A marked one doesn't show that way if a partner forces just the same cut.
 fn deepened_wheels(limits: Limits, layout: Layout, steps: [Step], at_risk: [Wheel]) -> List<Wheel> {
-  proved require lathe.are_sound(limits, layout, requests_for(steps))
+  proved require steps.size == layout.wheel_count() and every step in steps {
+    step.start.diameter - step.own_cut >= limits.scrap_diameter
+      and (step.own_cut == 0 or step.own_cut >= limits.lightest_cut)
+  }
 
+  claim every wheel, step in steps { result.has(wheel) or not step.is_deepened }
+
+  requests = steps.map(step => Request { diameter: step.start.diameter, cut: step.own_cut })
   marked = layout.wheels().filter(wheel => steps[wheel].is_deepened)
-  lathe.light_cuts(limits, layout, requests_for(steps), at_risk) + marked
-}
-
-fn requests_for(steps: [Step]) -> List<Request> {
-  steps.map(step => Request { diameter: step.start.diameter, cut: step.own_cut })
+  lathe.light_cuts(limits, layout, requests, at_risk) + marked
 }
 
 // For claims: the wheel isn't new, and after its deepened cut it reaches the scrap size in 90 days.
@@ -133,7 +139,8 @@ pub spec fn only_gives_up_small_wheels(
 spec fn is_small(limits: Limits, condition: Condition, day: Int, wheel: Int) -> Bool {
   require 0 <= wheel < condition.wheels.size
 
-  left = condition.sizes_on(day)[wheel].diameter - limits.lightest_cut - limits.scrap_diameter
+  size = condition.sizes_on(day).get(wheel) else return false
+  left = size.diameter - limits.lightest_cut - limits.scrap_diameter
   left.units * 3650 <= condition.wheels[wheel].wear.diameter.units * 90
 }
 

@@ -232,7 +232,25 @@ pub fn steps_for(limits: Limits, condition: Condition, order: Order) -> List<Ste
   can_be_matched = lathe.stuck_wheel(limits, condition.layout, requests_for(fitted)) is none
   pieces = if can_be_matched { fitted } else { with_new }
   outcomes = lathe.propose(limits, condition.layout, requests_for(pieces))
-  List.filled_by(sizes.size, i => step_for(limits, i, sizes[i], pieces[i], outcomes[i]))
+  steps = List.filled_by(sizes.size, i => step_for(limits, i, sizes[i], pieces[i], outcomes[i]))
+
+  // Whatever could stand for these steps would do for the lathe, which wastes no metal.
+  prove every others: List<Length> {
+    if could_stand_for(limits, condition.layout, steps, others) {
+      lathe.would_do(limits, condition.layout, requests_for(pieces), others)
+    }
+  } by {
+    if could_stand_for(limits, condition.layout, steps, others) {
+      prove every i, piece in pieces {
+        cut = piece.size.diameter - others[i]
+        steps[i].start == piece.size
+          and cut >= piece.cut
+          and (cut == 0 or cut >= limits.lightest_cut)
+      }
+    }
+  }
+
+  steps
 }
 
 fn step_for(
