@@ -239,15 +239,6 @@ pub fn steps_for(limits: Limits, condition: Condition, order: Order) -> List<Ste
     if could_stand_for(limits, condition.layout, steps, others) {
       lathe.would_do(limits, condition.layout, requests_for(pieces), others)
     }
-  } by {
-    if could_stand_for(limits, condition.layout, steps, others) {
-      prove every i, piece in pieces {
-        cut = piece.size.diameter - others[i]
-        steps[i].start == piece.size
-          and cut >= piece.cut
-          and (cut == 0 or cut >= limits.lightest_cut)
-      }
-    }
   }
 
   steps
