@@ -1,13 +1,47 @@
 // Tests of the page as a whole, on odd books and in bad conditions.
 import json
-import test_tabs { BrowserTab, css, open_tab, role }
-import ./helpers { fill_in, open_depot, small_book, stored_book }
+import test_tabs { BrowserTab, css, open_tab, role, wait }
+import time
+import ./helpers { fill_in, open_depot, rows, small_book, stored_book }
 
 with test_tabs
 
 const addresses: List<Text> = [
   "/", "/cars/1", "/cars/1?tab=plan", "/cars/1?tab=log", "/spares", "/limits", "/files",
 ]
+
+// The last of these days is just after a leap day.
+test "the example in README.md gives the figures that it shows, on whatever day it's tried" {
+  set_time_limit(120s)
+  wait(24h * each(0, 306, 366))
+  tab = open_tab("/")
+  tab.click("Add a car")
+  tab.type("Name or number", "Wagon 1")
+  tab.type("Axles", "2 axles")
+  tab.click("Add")
+
+  tab.click("Record measurements")
+  today = time.Date.parse(tab.value("Date")) else panic("the form starts with today's date")
+  tab.type("Date", "{time.Date.from_day_number(today.day_number() - 70)}")
+  fill_in(tab, "901", "31")
+  tab.type("1L flange", "28")
+  tab.click("Save")
+
+  tab.click("Record measurements")
+  fill_in(tab, "900", "30.6")
+  tab.type("1L flange", "27")
+  tab.click("Save")
+  expect tab.texts(css(".verdict"))[0].ends_with(", in 71 days. Thin flange on 1L.")
+  expect rows(tab, "Wheels")[0].starts_with("1L 900.0 5.21 27.0 5.21 ")
+
+  tab.click("Lathe plan")
+  expect rows(tab, "Work order") == [
+    "1L Reshape 899.0 15.0 884.0 26.0 → 32.0 9.9",
+    "1R Cut to match 1L on its axle 899.0 14.5 884.5 30.2 → 32.0 16.7",
+    "2L Cut to match 1L on its car 899.0 5.0 894.0 30.2 → 32.0 5.7",
+    "2R Cut to match 1L on its car 899.0 5.0 894.0 30.2 → 32.0 5.7",
+  ]
+}
 
 test "clicking and typing at random never breaks the page" {
   set_time_limit(120s)

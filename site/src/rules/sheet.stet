@@ -144,3 +144,18 @@ pub fn has_dropped(before: Reading, after: Reading, days: Int) -> Bool {
 
 expect [" 851 ", "851.2", "851,2"].map(text => read_size(text)) == [851, 851.2, 851.2]
 expect ["", "0", "-3", "851.25", "1,000", "10000", "8e2", "mm"].all(text => read_size(text) is none)
+
+test "a drop is pointed out once it's more than a gauge's error and fast wear would explain" {
+  before = Reading { diameter: 900, flange: 32 }
+
+  // The most that a diameter and a flange can lose in this many days without a warning.
+  cases: List<(Int, Length, Length)> = [
+    (0, 3, 1.5), (30, 4.6, 2.4), (183, 13, 7.5), (365, 23, 13.5),
+  ]
+  for (days, diameter, flange) in cases {
+    after = Reading { diameter: 900 - diameter, flange: 32 - flange }
+    expect not has_dropped(before, after, days)
+    expect has_dropped(before, Reading { ..after, diameter: after.diameter - 0.1 }, days)
+    expect has_dropped(before, Reading { ..after, flange: after.flange - 0.1 }, days)
+  }
+}
