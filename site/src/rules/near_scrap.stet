@@ -74,6 +74,8 @@ fn first_deepened_near_scrap(
   steps = plans.steps_for(limits, condition, order)
   at_risk = condition.layout.wheels()
     .filter(i => not excused.has(i) and is_at_risk(limits, condition, steps[i]))
+
+  // A marked cut is just the lightest, so one that ends near the scrap size is on a wheel at risk.
   prove every i, step in steps {
     if is_deepened_near_scrap(limits, condition, step) and not excused.has(i) { at_risk.has(i) }
   }
